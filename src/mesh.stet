@@ -1,0 +1,67 @@
+// A triangle mesh, checked and prepared for slicing.
+
+import vectors { Vec3 }
+import ./edges { Neighbors }
+
+// A volume multiplies three coordinates, and beyond this size the product could overflow an F64.
+pub const max_coordinate = 1e100
+
+pub type Vertex = Vec3<F64>
+
+// Three positions in the list of vertices, counterclockwise as seen from outside the solid.
+pub type Triangle = [Int; 3]
+
+// Each case holds the position of the first vertex or triangle that's at fault.
+pub type MeshError = bad_vertex(Int) | bad_triangle(Int)
+
+pub MeshError is Shown {
+  fn text(self) -> Text {
+    match self {
+      :bad_vertex(at) => "vertex {at} has a coordinate that isn't a number within ±{max_coordinate}"
+      :bad_triangle(at) => "triangle {at} refers to a vertex that doesn't exist"
+    }
+  }
+}
+
+// A triangle, with its position in the caller's list and the heights that it reaches.
+internal data Face { corners: Triangle, source: Int, bottom: F64, top: F64 }
+
+// The faces are in order of their bottoms, which is the order in which a sweep meets them.
+pub type Mesh {
+  internal readonly vertices: List<Vertex>,
+  internal readonly faces: List<Face>,
+  internal readonly neighbors: List<Neighbors>,
+}
+
+// Checks a mesh, and finds which triangles share an edge. They share one only if they use the same
+// two positions in `vertices`, and not if they use other vertices with equal coordinates.
+pub fn Mesh.new(take vertices: List<Vertex>, triangles: [Triangle]) -> Mesh fails MeshError {
+  if vertices.find_where(vertex => not is_in_range(vertex)) is some(at) { fail :bad_vertex(at) }
+
+  var faces = List<Face>()
+  for source, corners in triangles {
+    if not corners.all(corner => 0 <= corner < vertices.size) { fail :bad_triangle(source) }
+
+    // A triangle that repeats a vertex is a line whose two sides cancel, so it bounds nothing.
+    [a, b, c] = corners
+    if a == b or b == c or c == a { continue }
+
+    bottom = min(vertices[a].z, min(vertices[b].z, vertices[c].z))
+    top = max(vertices[a].z, max(vertices[b].z, vertices[c].z))
+    faces.push(Face { corners, source, bottom, top })
+  }
+
+  faces.sort_by(face => face.bottom)
+  neighbors = edges.link(vertices, faces.map(face => face.corners))
+  Mesh { vertices, faces, neighbors }
+}
+
+// Returns true if the mesh is closed and consistently oriented, which means that as many triangles
+// run along each edge in one direction as in the other.
+pub fn Mesh.is_closed(self) -> Bool {
+  @neighbors.all(across => across.all(neighbor => neighbor is not none))
+}
+
+fn is_in_range(vertex: Vertex) -> Bool {
+  [vertex.x, vertex.y, vertex.z].all(coordinate => coordinate.abs() <= max_coordinate)
+}
