@@ -11,12 +11,12 @@ fn is_cut(face: Face, level: F64) -> Bool {
 
 // The faces before `reached` begin below the plane, and `cut` lists, in order, those of them that
 // the plane still cuts.
-internal type Sweep { reached: Size = 0, internal readonly cut: List<Int> = [] }
+pub type Sweep { reached: Size = 0, pub readonly cut: List<Int> = [] }
 
-internal fn Sweep.new() -> Sweep { Sweep {} }
+pub fn Sweep.new() -> Sweep { Sweep {} }
 
 // Moves the plane to `level`, which mustn't be lower than before.
-internal fn Sweep.rise_to(edit self, mesh: Mesh, level: F64) {
+pub fn Sweep.rise_to(edit self, mesh: Mesh, level: F64) {
   @cut.retain(face => is_cut(mesh.faces[face], level))
   while @reached < mesh.faces.size and is_below(mesh.faces[@reached].bottom, level) {
     if is_cut(mesh.faces[@reached], level) { @cut.push(@reached) }

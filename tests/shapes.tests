@@ -40,3 +40,40 @@ pub fn prism(outline: [(F64, F64)], bottom: F64, top: F64) -> Shape {
 pub fn cube(low: F64, high: F64) -> Shape {
   prism([(low, low), (high, low), (high, high), (low, high)], low, high)
 }
+
+pub fn square(radius: F64, z: F64) -> List<Vertex> {
+  [(-1.0, -1.0), (1.0, -1.0), (1.0, 1.0), (-1.0, 1.0)].map(
+    ((x, y)) => vec3(x * radius, y * radius, z)
+  )
+}
+
+pub fn Shape.moved(self, x: F64, y: F64, z: F64) -> Shape {
+  Shape { ..self, vertices: @vertices.map(vertex => vertex + vec3(x, y, z)) }
+}
+
+// Turns a solid into a cavity.
+pub fn Shape.inverted(self) -> Shape {
+  Shape { ..self, triangles: @triangles.map(([a, b, c]) => [a, c, b]) }
+}
+
+// Puts shapes in one mesh, in which they share no vertices.
+pub fn together(shapes: [Shape]) -> Shape {
+  var all = Shape {}
+  for shape in shapes {
+    first = all.vertices.size
+    all.vertices.extend(shape.vertices)
+    for [a, b, c] in shape.triangles { all.triangles.push([first + a, first + b, first + c]) }
+  }
+
+  all
+}
+
+// Its equator is at height 0, and its poles are at -1 and 1.
+pub fn octahedron() -> Shape {
+  var shape = Shape { vertices: square(1.0, 0.0) + [vec3(0.0, 0.0, -1.0), vec3(0.0, 0.0, 1.0)] }
+  for at in 0..4 {
+    shape.triangles.extend([[(at + 1) % 4, at, 4], [at, (at + 1) % 4, 5]])
+  }
+
+  shape
+}
