@@ -1,22 +1,23 @@
-// Where an edge of the mesh passes through a plane.
+// Where an edge of the mesh passes through a plane, and how such crossings lie among each other.
+//
+// A vertex on a plane counts as above it, just as if the plane were infinitesimally lower. The
+// comparisons here are exact for that lowered plane, so outlines that meet on the plane itself, or
+// that rounding has pushed through each other, are still told apart.
 
 import vectors { Vec2, vec2 }
+import ./exact { Axis, Exact, Vector, cross, difference }
 import ./mesh { Vertex }
 
 pub type Point = Vec2<F64>
 
 // `below` and `above` are the edge's ends, and `point` is the crossing, rounded.
-internal type Crossing {
-  internal readonly below: Vertex,
-  internal readonly above: Vertex,
-  internal readonly point: Point,
-}
+internal type Crossing { below: Vertex, above: Vertex, level: F64, internal readonly point: Point }
 
 internal fn Crossing.new(below: Vertex, above: Vertex, level: F64) -> Crossing {
   // Measuring from the upper end gives a vertex that's on the plane exactly, with no rounding.
   share = (above.z - level) / (above.z - below.z)
   point = vec2(above.x + share * (below.x - above.x), above.y + share * (below.y - above.y))
-  Crossing { below, above, point }
+  Crossing { below, above, level, point }
 }
 
 // Returns a bound on how far each coordinate of `point` is from the true crossing. The roundings
@@ -24,4 +25,73 @@ internal fn Crossing.new(below: Vertex, above: Vertex, level: F64) -> Crossing {
 internal fn Crossing.error(self) -> F64 {
   largest = max(@below.xy().max_abs_component(), @above.xy().max_abs_component())
   8.0 * F64.epsilon() * largest + F64.smallest_normal()
+}
+
+// Returns the sign of a's coordinate minus b's.
+internal fn compare(a: Crossing, b: Crossing, axis: Axis) -> Int {
+  gap = a.point.component(Int(axis)) - b.point.component(Int(axis))
+
+  // Upright walls make many ties, and their crossings aren't rounded.
+  is_exact = a.is_upright(axis) and b.is_upright(axis)
+  if is_exact or gap.abs() > a.error() + b.error() { return sign_of(gap) }
+
+  offset = a.exact().offset_from(b.exact())
+  at_level = offset.at_level.along(axis).sign()
+  if at_level != 0 { at_level } else { offset.drift.along(axis).sign() }
+}
+
+// Returns 1 if c is to the left of the line from a to b, -1 if it's to the right, and 0 if it's on
+// that line.
+internal fn turn(a: Crossing, b: Crossing, c: Crossing) -> Int {
+  (to_b, to_c) = (b.point - a.point, c.point - a.point)
+  estimate = to_b.cross(to_c)
+
+  // Each difference is off by at most two errors, and the product's own rounding adds less than
+  // one.
+  error = max(a.error(), max(b.error(), c.error()))
+  reach = to_b.x.abs() + to_b.y.abs() + to_c.x.abs() + to_c.y.abs()
+  if estimate.abs() > 4.0 * error * (reach + 4.0 * error) + F64.smallest_normal() {
+    return sign_of(estimate)
+  }
+
+  exact_turn(a, b, c)
+}
+
+// The cross product is a quadratic in how far the plane is lowered, so its sign is that of the
+// first coefficient that isn't zero.
+fn exact_turn(a: Crossing, b: Crossing, c: Crossing) -> Int {
+  origin = a.exact()
+  (to_b, to_c) = (b.exact().offset_from(origin), c.exact().offset_from(origin))
+
+  constant = cross(to_b.at_level, to_c.at_level).sign()
+  if constant != 0 { return constant }
+
+  linear = cross(to_b.at_level, to_c.drift).plus(cross(to_b.drift, to_c.at_level)).sign()
+  if linear != 0 { linear } else { cross(to_b.drift, to_c.drift).sign() }
+}
+
+fn sign_of(number: F64) -> Int { Int(number > 0.0) - Int(number < 0.0) }
+
+fn Crossing.is_upright(self, axis: Axis) -> Bool {
+  @below.component(Int(axis)) == @above.component(Int(axis))
+}
+
+// When the plane is lowered by e, the point is at (at_level + e * drift) / scale. The scale is
+// positive.
+type MovingPoint { at_level: Vector, drift: Vector, scale: Exact }
+
+fn Crossing.exact(self) -> MovingPoint {
+  scale = difference(@above.z, @below.z)
+  drift = Vector { x: difference(@below.x, @above.x), y: difference(@below.y, @above.y) }
+  top = Vector { x: Exact(@above.x), y: Exact(@above.y) }
+  at_level = top.times(scale).plus(drift.times(difference(@above.z, @level)))
+  MovingPoint { at_level, drift, scale }
+}
+
+fn MovingPoint.offset_from(self, origin: MovingPoint) -> MovingPoint {
+  MovingPoint {
+    at_level: @at_level.times(origin.scale).minus(origin.at_level.times(@scale)),
+    drift: @drift.times(origin.scale).minus(origin.drift.times(@scale)),
+    scale: @scale.times(origin.scale),
+  }
 }
