@@ -5,6 +5,7 @@
 // that rounding has pushed through each other, are still told apart.
 
 import vectors { Vec2, vec2 }
+import ./bounds { Bounds }
 import ./exact { Axis, Exact, Vector, cross, difference }
 import ./mesh { Vertex }
 
@@ -26,6 +27,9 @@ internal fn Crossing.error(self) -> F64 {
   largest = max(@below.xy().max_abs_component(), @above.xy().max_abs_component())
   8.0 * F64.epsilon() * largest + F64.smallest_normal()
 }
+
+// Returns a rectangle that holds the true crossing.
+internal fn Crossing.bounds(self) -> Bounds { Bounds.around(@point, @error()) }
 
 // Returns the sign of a's coordinate minus b's.
 internal fn compare(a: Crossing, b: Crossing, axis: Axis) -> Int {

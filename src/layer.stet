@@ -3,9 +3,11 @@
 import ./crossing { Crossing, Point }
 import ./edges { next_corner }
 import ./mesh { Mesh }
+import ./nesting
 import ./ring { Ring }
 import ./walks { Slope, Walk }
 
+// The loops are in order of their leftmost points, so a parent comes before its children.
 pub data Layer { level: F64, loops: List<Loop>, open_chains: List<Chain>, contacts: List<Contact> }
 
 // Seen from above, an outer loop runs counterclockwise and a hole clockwise, so the solid is always
@@ -15,7 +17,10 @@ pub type LoopKind = outer | hole
 // A closed outline. `triangles[n]` made the side from `points[n]` to the next point, and the last
 // side returns to the first point, which isn't repeated. `area` is positive, even for a hole, and
 // covers all that the outline surrounds.
-pub data Loop { kind: LoopKind, points: List<Point>, triangles: List<Int>, area: F64 }
+//
+// `parent` is a position in the layer's loops: that of the innermost outer loop around a hole, or
+// of the innermost hole around an outer loop. Only a damaged mesh can give a hole that has none.
+pub data Loop { kind: LoopKind, points: List<Point>, triangles: List<Int>, area: F64, parent: Int? }
 
 // A cut that stops at a gap in the mesh. `triangles[n]` made the side from `points[n]` to the next
 // point, so there's one more point than triangles. It starts on `start_edge` and stops on
@@ -42,26 +47,40 @@ pub fn Layer.area(self) -> F64 {
 
 // Builds a layer from the faces that its plane cuts, which are in ascending order.
 pub fn build(mesh: Mesh, level: F64, cut: [Int]) -> Layer {
-  var loops = List<Loop>(), open_chains = List<Chain>(), contacts = List<Contact>()
-  for walk in walks.link(mesh, level, cut) {
+  var open_chains = List<Chain>(), contacts = List<Contact>()
+  var rings = List<Ring>(), ring_walks = List<Walk>()
+  for walk in take walks.link(mesh, level, cut) {
     if not walk.is_closed {
       open_chains.push(open_chain(mesh, level, walk))
       continue
     }
 
     ring = Ring.new(entries(mesh, level, walk))
-    (points, triangles) = sides(mesh, walk, ring.crossings, ring.crossings[0].point)
     if ring.has_area() {
-      kind: LoopKind = if ring.is_hole() { :hole } else { :outer }
-      loops.push(Loop { kind, points, triangles, area: ring.signed_area.abs() })
-    } else if points.is_empty() {
-      contacts.push(Contact { points: [ring.crossings[0].point], triangles })
+      rings.push(ring)
+      ring_walks.push(walk)
     } else {
-      contacts.push(Contact { points, triangles })
+      contacts.push(contact(mesh, walk, ring))
     }
   }
 
+  loops = nesting.nest(rings).map(placed => {
+    closed_loop(mesh, ring_walks[placed.ring], rings[placed.ring], placed.parent)
+  })
+
   Layer { level, loops, open_chains, contacts }
+}
+
+fn closed_loop(mesh: Mesh, walk: Walk, ring: Ring, parent: Int?) -> Loop {
+  (points, triangles) = sides(mesh, walk, ring.crossings, ring.crossings[0].point)
+  kind: LoopKind = if ring.is_hole() { :hole } else { :outer }
+  Loop { kind, points, triangles, area: ring.signed_area.abs(), parent }
+}
+
+fn contact(mesh: Mesh, walk: Walk, ring: Ring) -> Contact {
+  first = ring.crossings[0].point
+  (points, triangles) = sides(mesh, walk, ring.crossings, first)
+  Contact { points: if points.is_empty() { [first] } else { points }, triangles }
 }
 
 fn open_chain(mesh: Mesh, level: F64, walk: Walk) -> Chain {

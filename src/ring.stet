@@ -1,6 +1,7 @@
 // The shape of a closed walk.
 
 import math { ExactSum }
+import ./bounds { Bounds }
 import ./crossing { Crossing }
 
 internal type Ring {
@@ -10,8 +11,7 @@ internal type Ring {
   // This is positive if the ring runs counterclockwise.
   internal readonly signed_area: F64,
 
-  // Bounds on how far rounding can have moved a coordinate, and the area.
-  internal readonly point_error: F64,
+  // A bound on how far rounding can have moved the area.
   internal readonly area_error: F64,
 }
 
@@ -35,10 +35,20 @@ internal fn Ring.new(take crossings: List<Crossing>) -> Ring {
   // for rounding the trapezoids.
   strips = point_error * (length + F64(crossings.size) * point_error)
   area_error = 2.0 * strips + F64.smallest_normal()
-  Ring { crossings, signed_area: doubled_area.value() / 2.0, point_error, area_error }
+  Ring { crossings, signed_area: doubled_area.value() / 2.0, area_error }
 }
 
 // Returns false if the area is nothing, or so little that rounding could have changed its sign.
 internal fn Ring.has_area(self) -> Bool { @signed_area.abs() > @area_error }
 
 internal fn Ring.is_hole(self) -> Bool { @signed_area < 0.0 }
+
+internal fn Ring.side(self, at: Int) -> (Crossing, Crossing) {
+  (@crossings[at], @crossings[if at + 1 == @crossings.size { 0 } else { at + 1 }])
+}
+
+internal fn Ring.extent(self) -> Bounds {
+  var extent = @crossings[0].bounds()
+  for crossing in @crossings[1..] { extent = extent.union(crossing.bounds()) }
+  extent
+}

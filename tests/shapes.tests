@@ -1,5 +1,6 @@
 // Meshes for the tests.
 
+import math { tau }
 import slicer { Mesh, Triangle, Vertex }
 import vectors { vec3 }
 
@@ -73,6 +74,21 @@ pub fn octahedron() -> Shape {
   var shape = Shape { vertices: square(1.0, 0.0) + [vec3(0.0, 0.0, -1.0), vec3(0.0, 0.0, 1.0)] }
   for at in 0..4 {
     shape.triangles.extend([[(at + 1) % 4, at, 4], [at, (at + 1) % 4, 5]])
+  }
+
+  shape
+}
+
+// Turns a profile of (radius, height) pairs, which runs counterclockwise, around the z axis.
+pub fn revolve(profile: [(F64, F64)], steps: Int) -> Shape {
+  var shape = Shape {}
+  for at, (radius, z) in profile {
+    for step in 0..steps {
+      angle = tau * F64(step) / F64(steps)
+      shape.vertices.push(vec3(radius * angle.cos(), radius * angle.sin(), z))
+    }
+
+    shape.add_band(at * steps, (at + 1) % profile.size * steps, steps)
   }
 
   shape

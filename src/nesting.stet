@@ -1,0 +1,143 @@
+// Finds the outer loop that each hole is in, and the hole that each island is in.
+
+import vectors { vec2 }
+import ./bounds { Bounds, BoundsTree }
+import ./crossing { Crossing, compare, turn }
+import ./ring { Ring }
+
+// `ring` is a position in the list of rings, and `parent` is a position in the list of Placements.
+internal data Placement { ring: Int, parent: Int? }
+
+// Orders the rings from left to right, and gives each the innermost ring of the other kind that
+// surrounds it. A parent comes before its children. Each ring must have an area.
+internal fn nest(rings: [Ring]) -> List<Placement> {
+  order = outermost_first(rings)
+  extents = order.map(ring => rings[ring].extent())
+  places = in_strips(extents)
+  tree = BoundsTree.new(places.map(place => extents[place]))
+
+  var placements = List<Placement>(), side_trees = Map<Int, BoundsTree>(), found = List<Int>()
+  for place, at in order {
+    ring = rings[at]
+    tree.find(ring.crossings[0].bounds(), edit found)
+    for edit hit in found { hit = places[hit] }
+    found.retain(other => other < place and rings[order[other]].is_hole() != ring.is_hole())
+    found.sort()
+
+    var parent: Int? = none
+    for other in reverse found {
+      around = rings[order[other]]
+      sides = side_trees.get_or_insert_by(other, () => side_tree(around))
+      if surrounds(around, sides, ring) {
+        parent = other
+        break
+      }
+    }
+
+    placements.push(Placement { ring: at, parent })
+  }
+
+  placements
+}
+
+// A ring reaches further left than any that's inside it, unless they touch there. Then the larger
+// is outermost, and if they're the same size, the outer loop is a plug that fills the hole.
+fn outermost_first(rings: [Ring]) -> List<Int> {
+  leftmost = rings.map(ring => leftmost_crossing(ring))
+  sizes = rings.map(ring => {
+    ring.signed_area.abs() + if ring.is_hole() { ring.area_error } else { -ring.area_error }
+  })
+
+  var order = List.filled_by(rings.size, at => at)
+  order.sort_with((a, b) => {
+    sign = compare(leftmost[a], leftmost[b], :x)
+    if sign != 0 { sign < 0 } else { sizes[a] > sizes[b] }
+  })
+
+  order
+}
+
+fn leftmost_crossing(ring: Ring) -> Crossing {
+  var leftmost = ring.crossings[0]
+  for crossing in ring.crossings[1..] {
+    if compare(crossing, leftmost, :x) < 0 { leftmost = crossing }
+  }
+
+  leftmost
+}
+
+// Orders rectangles that run from left to right so that neighbors stay together, by cutting them
+// into upright strips and sorting each from bottom to top.
+fn in_strips(extents: [Bounds]) -> List<Int> {
+  var places = List.filled_by(extents.size, at => at)
+  width = extents.size.isqrt() + 1
+  for first in 0..places.size by width {
+    places[first..min(first + width, places.size)].sort_by(place => extents[place].low.y)
+  }
+
+  places
+}
+
+fn side_tree(ring: Ring) -> BoundsTree {
+  BoundsTree.new(List.filled_by(ring.crossings.size, at => side_bounds(ring.side(at))))
+}
+
+fn side_bounds(side: (Crossing, Crossing)) -> Bounds { side.0.bounds().union(side.1.bounds()) }
+
+// Returns true if every corner of `inner` is inside `around`, whose sides are in `sides`. One
+// corner would do if rings never crossed, but those of overlapping bodies do.
+fn surrounds(around: Ring, sides: BoundsTree, inner: Ring) -> Bool {
+  var is_known_inside = false, found = List<Int>()
+  for at in 0..inner.crossings.size {
+    (start, end) = inner.side(at)
+
+    // A ring can only get out by a side that comes close to the other ring.
+    sides.find(side_bounds((start, end)), edit found)
+    stays_clear = found.is_empty()
+    if is_known_inside and stays_clear { continue }
+    if compare(start, end, :x) == 0 and compare(start, end, :y) == 0 { continue }
+
+    probe = Probe { start, end, inward: if inner.is_hole() { -1 } else { 1 } }
+    sides.find(probe.ray(), edit found)
+    if found.sum(side => probe.winding(around.side(side))) == 0 { return false }
+    is_known_inside = stays_clear
+  }
+
+  true
+}
+
+// A point that's just inside a ring, and so is on no side of any other ring, even one that touches
+// it. It's infinitesimally far from `start` toward `end`, and then less far again to the left, or
+// to the right if `inward` is -1.
+type Probe { start: Crossing, end: Crossing, inward: Int }
+
+// Covers the ray from the probe to the right.
+fn Probe.ray(self) -> Bounds {
+  near = @start.bounds()
+  Bounds { low: near.low, high: vec2(F64.infinity(), near.high.y) }
+}
+
+// Returns 1 if a side crosses the probe's ray going up, -1 if it does going down, and otherwise 0.
+fn Probe.winding(self, side: (Crossing, Crossing)) -> Int {
+  (tail, head) = side
+  rise = Int(@is_lower_than(head)) - Int(@is_lower_than(tail))
+  if rise != 0 and @turn_from(tail, head, rise) == rise { rise } else { 0 }
+}
+
+fn Probe.is_lower_than(self, crossing: Crossing) -> Bool {
+  at_start = compare(@start, crossing, :y)
+  if at_start != 0 { return at_start < 0 }
+
+  heading = compare(@end, @start, :y)
+  if heading != 0 { heading < 0 } else { @inward * compare(@end, @start, :x) < 0 }
+}
+
+// Returns 1 if the probe is to the left of a side, and -1 if it's to the right. `rise` is 1 if the
+// side runs up, and -1 if it runs down.
+fn Probe.turn_from(self, tail: Crossing, head: Crossing, rise: Int) -> Int {
+  at_start = turn(tail, head, @start)
+  if at_start != 0 { return at_start }
+
+  heading = turn(tail, head, @end)
+  if heading != 0 { heading } else { @inward * rise * compare(@end, @start, :y) }
+}

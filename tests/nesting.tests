@@ -1,0 +1,85 @@
+import slicer { LoopKind, slice_at }
+import vectors { vec3 }
+import ./shapes { Shape, cube, loft, prism, revolve, together }
+
+fn nesting(shapes: [Shape], level: F64) -> List<(LoopKind, Int?)> {
+  slice_at(together(shapes).mesh(), level).loops.map(outline => (outline.kind, outline.parent))
+}
+
+fn block(left: F64, front: F64, right: F64, back: F64) -> Shape {
+  prism([(left, front), (right, front), (right, back), (left, back)], 0.0, 9.0)
+}
+
+test "each of a set of nested shells is in the next one out" {
+  shells = [cube(3.0, 5.0).inverted(), cube(0.0, 8.0), cube(2.0, 6.0), cube(1.0, 7.0).inverted()]
+  expect nesting(shells, each(4.0, 5.0)) == [(:outer, none), (:hole, 0), (:outer, 1), (:hole, 2)]
+}
+
+test "a hole belongs to the loop around it, and not to one that only wraps around that" {
+  corners = [(0.0, 0.0), (9.0, 0.0), (9.0, 1.0), (1.0, 1.0), (1.0, 9.0), (0.0, 9.0)]
+  parts = [prism(corners, 0.0, 9.0), block(3.0, 3.0, 4.0, 4.0).inverted()]
+  expect nesting(parts, 1.0) == [(:outer, none), (:hole, none)]
+  expect nesting(parts + [block(2.0, 2.0, 5.0, 5.0)], 1.0)
+    == [(:outer, none), (:outer, none), (:hole, 1)]
+}
+
+test "a hole stays in its loop where the wall between them thins to nothing" {
+  // The rim is a sharp edge at height 1. The wall under it may lean in, lean out or taper.
+  (inside, outside) = each((2.0, 4.0), (4.0, 5.0), (1.0, 2.0))
+  cup = revolve([(inside, 0.0), (outside, 0.0), (3.0, 1.0)], each(3, 4, 17)).moved(100.1, -7.3, 0.0)
+  level = 1.0 - F64(each(0..4)) * F64.epsilon() / 2.0
+  expect nesting([cup], level) == [(:outer, none), (:hole, 0)]
+}
+
+test "an island stays in its hole where the moat between them narrows to nothing" {
+  moat = revolve([(2.0, 0.0), (4.0, 0.0), (3.0, 1.0)], 11).inverted()
+  level = 1.0 - F64(each(0..4)) * F64.epsilon() / 2.0
+  expect nesting([moat, cube(-9.0, 9.0)], level) == [(:outer, none), (:hole, 0), (:outer, 1)]
+}
+
+test "a plug that exactly fills a leaning hole is inside it" {
+  // The two start from different corners, so their walls are split along different diagonals.
+  corners = [(1.0, 1.0), (5.0, 2.0), (4.0, 6.0), (0.0, 5.0)]
+  leaning = [0, each(0..4)].map(first => {
+    loft([0.0, 3.0].map(z => List.filled_by(4, at => {
+      (x, y) = corners[(first + at) % 4]
+      vec3(x + z / 3.0, y + z / 1.5, z)
+    })))
+  })
+
+  parts = [leaning[0], leaning[1].inverted(), cube(-9.0, 9.0)]
+  expect nesting(parts, each(0.1, 1.0, 2.9, 3.0)) == [(:outer, none), (:hole, 0), (:outer, 1)]
+}
+
+test "a hole may touch its loop along any wall" {
+  (x, y) = (F64(each(0..3)), F64(each(0..3)))
+  parts = [block(x, y, x + 1.0, y + 1.0).inverted(), block(0.0, 0.0, 3.0, 3.0)]
+  expect nesting(parts, 1.0) == [(:outer, none), (:hole, 0)]
+}
+
+test "a body that overlaps a hole doesn't take it from the loop around it" {
+  var corners = [(3.0, 3.0), (5.0, 3.0), (5.0, 5.0), (3.0, 5.0)]
+  corners.rotate_left(each(0..4))
+  overlapping = prism([(2.0, 2.0), (7.0, 2.0), (2.0, 7.0)], 0.0, 9.0)
+  parts = [cube(0.0, 9.0), overlapping, prism(corners, 0.0, 9.0).inverted()]
+  expect nesting(parts, 1.0) == [(:outer, none), (:outer, none), (:hole, 0)]
+}
+
+test "a body that's buried in another is solid" {
+  expect nesting([cube(0.0, 4.0), cube(1.0, 3.0)], 2.0) == [(:outer, none), (:outer, none)]
+}
+
+test "each of a tray of washers has its own hole" {
+  washer = revolve([(1.0, 0.0), (2.0, 0.0), (2.0, 1.0), (1.0, 1.0)], 5)
+  tray = together(List.filled_by(100, at => washer.moved(F64(at % 10 * 4), F64(at / 10 * 4), 0.0)))
+  loops = slice_at(tray.mesh(), 0.5).loops
+  expect loops.count(outline => outline.kind is :hole) == 100
+
+  per_washer = washer.triangles.size
+  for outline in loops {
+    expect (outline.parent is none) == (outline.kind is :outer)
+    if outline.parent is some(parent) {
+      expect loops[parent].triangles[0] / per_washer == outline.triangles[0] / per_washer
+    }
+  }
+}
