@@ -86,7 +86,7 @@ type MovingPoint { at_level: Vector, drift: Vector, scale: Exact }
 
 fn Crossing.exact(self) -> MovingPoint {
   scale = difference(@above.z, @below.z)
-  drift = Vector { x: difference(@below.x, @above.x), y: difference(@below.y, @above.y) }
+  drift = exact.offset(@above, @below)
   top = Vector { x: Exact(@above.x), y: Exact(@above.y) }
   at_level = top.times(scale).plus(drift.times(difference(@above.z, @level)))
   MovingPoint { at_level, drift, scale }

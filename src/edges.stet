@@ -1,6 +1,8 @@
 // Links each triangle to those that share its edges. It's done once for a mesh, so that following a
 // cut from one triangle to the next needs no search and compares no coordinates.
 
+import arrays
+import ./exact { Vector, cross, difference }
 import ./mesh { Triangle, Vertex }
 
 // Side n of a triangle runs from corner n to the next corner.
@@ -35,24 +37,68 @@ internal fn link(vertices: [Vertex], triangles: [Triangle]) -> List<Neighbors> {
   for sharing in halves.chunks_by(half => half.edge) {
     if sharing is [a, b] {
       if a.is_forward != b.is_forward { join(edit neighbors, a, b) }
-    } else {
-      join_in_turn(edit neighbors, sharing)
+    } else if sharing.size > 2 {
+      spokes = sharing.map(half => Spoke.new(vertices, triangles[half.triangle], half))
+      join_wedges(edit neighbors, spokes)
     }
   }
 
   neighbors
 }
 
-// Pairs opposite sides as brackets are paired, leaving over only those that have no opposite.
-fn join_in_turn(edit neighbors: [Neighbors], sharing: [HalfEdge]) {
-  var waiting = List<HalfEdge>()
-  for half in sharing {
-    if waiting.last() is some(other) and other.is_forward != half.is_forward {
-      join(edit neighbors, other, half)
-      _ = waiting.pop()
+// Where bodies touch along an edge, more than two triangles meet there. Seen from above, their cuts
+// are spokes from one point, and each wedge of solid runs counterclockwise from a spoke that leaves
+// the point to one that arrives.
+type Spoke { half: HalfEdge, direction: Vector, is_leaving: Bool }
+
+fn Spoke.new(vertices: [Vertex], corners: Triangle, half: HalfEdge) -> Spoke {
+  [start, end, tip] = arrays.map([0, 1, 2], step => vertices[corners[(half.side + step) % 3]])
+
+  // A level edge is never cut, so either of its ends will do as the upper one.
+  is_leaving = if start.z == end.z { half.is_forward } else { start.z > end.z }
+  (low, high) = if is_leaving { (end, start) } else { (start, end) }
+
+  // This is the way from the edge to the tip, at the tip's height.
+  to_tip = exact.offset(low, tip).times(difference(high.z, low.z))
+  direction = to_tip.minus(exact.offset(low, high).times(difference(tip.z, low.z)))
+  Spoke { half, direction, is_leaving }
+}
+
+// Orders spokes counterclockwise. Where two walls coincide, one wedge ends before the next begins.
+fn is_before(a: Spoke, b: Spoke) -> Bool {
+  (a_half, b_half) = (half_turn(a.direction), half_turn(b.direction))
+  if a_half != b_half { return a_half < b_half }
+
+  sign = cross(a.direction, b.direction).sign()
+  if sign != 0 { sign > 0 } else { b.is_leaving and not a.is_leaving }
+}
+
+// Returns 1 or -1 for the half of the circle that a direction is in. A triangle with no area has no
+// direction, and gets 0.
+fn half_turn(direction: Vector) -> Int {
+  if direction.y.sign() != 0 { direction.y.sign() } else { direction.x.sign() }
+}
+
+// Pairs the two walls of each wedge, as brackets are paired, so that each body keeps its own
+// outline and no two outlines cross. Sides are left over only if more of them run one way than the
+// other.
+fn join_wedges(edit neighbors: [Neighbors], take spokes: List<Spoke>) {
+  spokes.sort_with(is_before)
+
+  var leaving = List<HalfEdge>(), arriving = List<HalfEdge>()
+  for spoke in spokes {
+    if spoke.is_leaving {
+      leaving.push(spoke.half)
+    } else if leaving.pop() is some(other) {
+      join(edit neighbors, other, spoke.half)
     } else {
-      waiting.push(half)
+      arriving.push(spoke.half)
     }
+  }
+
+  // These wedges run on past the place where the circle began.
+  for half in arriving {
+    if leaving.pop() is some(other) { join(edit neighbors, other, half) }
   }
 }
 

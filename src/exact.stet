@@ -1,6 +1,7 @@
 // Sums and products of floats with no rounding, for the close calls that floats can't settle.
 
 import big { Integer }
+import vectors { Vec3 }
 
 // The number mantissa * 2^exponent.
 internal type Exact { mantissa: Integer, exponent: Int }
@@ -34,6 +35,11 @@ fn Exact.in_units_of(self, exponent: Int) -> Integer { @mantissa.shl(@exponent -
 
 internal type Axis = x | y
 internal data Vector { x: Exact, y: Exact }
+
+// Returns the way from `start` to `end`, as seen from above.
+internal fn offset(start: Vec3<F64>, end: Vec3<F64>) -> Vector {
+  Vector { x: difference(end.x, start.x), y: difference(end.y, start.y) }
+}
 
 internal fn Vector.along(self, axis: Axis) -> read Exact {
   if axis is :x { @x } else { @y }

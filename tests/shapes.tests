@@ -1,6 +1,8 @@
 // Meshes for the tests.
 
+import arrays
 import math { tau }
+import random
 import slicer { Mesh, Triangle, Vertex }
 import vectors { vec3 }
 
@@ -92,4 +94,18 @@ pub fn revolve(profile: [(F64, F64)], steps: Int) -> Shape {
   }
 
   shape
+}
+
+// Makes the triangles share their vertices wherever those coincide.
+pub fn Shape.welded(self) -> Shape {
+  first_equal = @vertices.map(vertex => @vertices.find(vertex) else panic("it's in the list"))
+  Shape { ..self, triangles: @triangles.map(corners => arrays.map(corners, at => first_equal[at])) }
+}
+
+// Lists the triangles in another order, each starting from any of its corners.
+pub fn Shape.shuffled(self, seed: u32) -> Shape {
+  var rng = random.new(seed), triangles = copy @triangles
+  rng.shuffle(edit triangles)
+  for edit corners in triangles { corners.rotate_left(rng.below(3)) }
+  Shape { ..self, triangles }
 }

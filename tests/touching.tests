@@ -1,0 +1,32 @@
+import slicer { slice_at }
+import ./shapes { cube, prism, together }
+
+test "cubes that share an edge or a wall keep their own outlines" (seed: u32) {
+  other = cube(0.0, 1.0).moved(each(-1.0, 1.0), each(-1.0, 0.0, 1.0), 0.0)
+  layer = slice_at(together([cube(0.0, 1.0), other]).welded().shuffled(seed).mesh(), each(0.5, 1.0))
+  expect layer.loops.map(outline => outline.area) == [1.0, 1.0]
+  expect layer.open_chains.is_empty() and layer.contacts.is_empty()
+}
+
+test "wedges around one leaning edge keep their own outlines" (seed: u32) {
+  blades = [(1.0, 0.0), (1.0, 1.0), (0.0, 1.0), (-1.0, 0.0), (-1.0, -1.0), (0.0, -1.0)]
+  var shape = together(blades.map(((x, y)) => {
+    prism([(0.0, 0.0), (4.0 * x, 4.0 * y), (4.0 * x - y, 4.0 * y + x)], 0.0, 1.0)
+  }))
+
+  for edit vertex in shape.vertices { vertex.x += 9.0 * vertex.z }
+
+  layer = slice_at(shape.welded().shuffled(seed).mesh(), 0.5)
+  expect layer.loops.map(outline => outline.area).sorted() == [2.0, 2.0, 2.0, 2.0, 4.0, 4.0]
+}
+
+test "a fin on a cube's edge is an open chain, and leaves the cube's outline whole" (seed: u32) {
+  tip = cube(0.0, 1.0).moved(-1.0, -1.0, 0.0).vertices[0]
+  var shape = cube(0.0, 1.0)
+  shape.vertices.push(tip)
+  shape.triangles.push(each([0, 4, 8], [4, 0, 8]))
+
+  layer = slice_at(shape.shuffled(seed).mesh(), 0.5)
+  expect layer.loops.map(outline => outline.area) == [1.0]
+  expect layer.open_chains.map(chain => chain.triangles.size) == [1]
+}
