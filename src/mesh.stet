@@ -1,5 +1,6 @@
 // A triangle mesh, checked and prepared for slicing.
 
+import arrays
 import vectors { Vec3 }
 import ./edges { Neighbors }
 
@@ -35,6 +36,8 @@ pub type Mesh {
 
 // Checks a mesh, and finds which triangles share an edge. They share one only if they use the same
 // two positions in `vertices`, and not if they use other vertices with equal coordinates.
+//
+// A closed mesh that's wholly inside out is turned right side out.
 pub fn Mesh.new(take vertices: List<Vertex>, triangles: [Triangle]) -> Mesh fails MeshError {
   if vertices.find_where(vertex => not is_in_range(vertex)) is some(at) { fail :bad_vertex(at) }
 
@@ -52,14 +55,37 @@ pub fn Mesh.new(take vertices: List<Vertex>, triangles: [Triangle]) -> Mesh fail
   }
 
   faces.sort_by(face => face.bottom)
-  neighbors = edges.link(vertices, faces.map(face => face.corners))
+  var neighbors = edges.link(vertices, faces.map(face => face.corners))
+
+  // Without this, a mirrored model would come out as holes in nothing. A mesh with gaps has no
+  // volume to go by.
+  if has_no_gaps(neighbors) and signed_volume(vertices, faces) < 0.0 {
+    for edit face in faces { face.corners.swap(1, 2) }
+    neighbors = edges.link(vertices, faces.map(face => face.corners))
+  }
+
   Mesh { vertices, faces, neighbors }
 }
 
 // Returns true if the mesh is closed and consistently oriented, which means that as many triangles
 // run along each edge in one direction as in the other.
-pub fn Mesh.is_closed(self) -> Bool {
-  @neighbors.all(across => across.all(neighbor => neighbor is not none))
+pub fn Mesh.is_closed(self) -> Bool { has_no_gaps(@neighbors) }
+
+fn has_no_gaps(neighbors: [Neighbors]) -> Bool {
+  neighbors.all(across => across.all(neighbor => neighbor is not none))
+}
+
+// Adds up the columns between each face and the lowest point. It's negative if the faces point
+// inward.
+fn signed_volume(vertices: [Vertex], faces: [Face]) -> F64 {
+  var total = 0.0
+  for face in faces {
+    [a, b, c] = arrays.map(face.corners, corner => vertices[corner])
+    floor = faces[0].bottom
+    total += (b - a).xy().cross((c - a).xy()) * ((a.z - floor) + (b.z - floor) + (c.z - floor))
+  }
+
+  total / 6.0
 }
 
 fn is_in_range(vertex: Vertex) -> Bool {

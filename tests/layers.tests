@@ -110,3 +110,19 @@ test "each_layer stops when its visitor fails" {
 
   expect visited == [0.0, 0.5]
 }
+
+test "a closed mesh that's inside out gives the same solid" {
+  shift = each(0.0, -1e9, 1e9)
+  hollow = together([cube(0.0, 4.0), cube(1.0, 2.0).inverted()]).moved(shift, shift, shift)
+  level = shift + each(1.5, 2.0)
+  expect slice_at(hollow.inverted().mesh(), level) == slice_at(hollow.mesh(), level)
+}
+
+test "a mesh with a gap is taken as it faces" {
+  var shape = together([cube(0.0, 4.0), cube(1.0, 2.0).inverted()])
+  _ = shape.triangles.remove(0)
+
+  layer = slice_at(shape.mesh(), 1.5)
+  expect layer.loops.map(outline => (outline.kind, outline.parent)) == [(:hole, none)]
+  expect layer.open_chains.size == 1
+}
