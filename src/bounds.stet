@@ -53,6 +53,8 @@ internal fn BoundsTree.find(self, area: Bounds, edit found: List<Int>) {
 }
 
 fn BoundsTree.search(self, tier: Size, first: Size, area: Bounds, edit found: List<Int>) {
+  claim terminates
+
   for at in first..min(first + branching, @tiers[tier].size) {
     if not @tiers[tier][at].touches(area) { continue }
     if tier == 0 { found.push(at) } else { @search(tier - 1, at * branching, area, edit found) }

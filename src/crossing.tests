@@ -1,4 +1,3 @@
-import arrays
 import random
 import vectors { vec3 }
 
@@ -35,7 +34,9 @@ test "comparisons agree with a slightly lower plane" (a: GridEdge, b: GridEdge, 
 test "a rounded crossing is within its error of the true one" (seed: u32) {
   var rng = random.new(seed)
   for _ in 0..20 {
-    [a, b, c, d] = arrays.map([0; 4], _ => (rng.float() - 0.5).ldexp(rng.below(6)))
+    var drawn = [0.0; 4]
+    for edit number in drawn { number = (rng.float() - 0.5).ldexp(rng.below(6)) }
+    [a, b, c, d] = drawn
     level = rng.float() - 0.5
     crossing =
       Crossing.new(vec3(a, 0.0, level - c.abs() - 1e-9), vec3(b, 0.0, level + d.abs()), level)

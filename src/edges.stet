@@ -1,7 +1,6 @@
 // Links each triangle to those that share its edges. It's done once for a mesh, so that following a
 // cut from one triangle to the next needs no search and compares no coordinates.
 
-import arrays
 import ./exact { Vector, cross, difference }
 import ./mesh { Triangle, Vertex }
 
@@ -52,7 +51,8 @@ internal fn link(vertices: [Vertex], triangles: [Triangle]) -> List<Neighbors> {
 type Spoke { half: HalfEdge, direction: Vector, is_leaving: Bool }
 
 fn Spoke.new(vertices: [Vertex], corners: Triangle, half: HalfEdge) -> Spoke {
-  [start, end, tip] = arrays.map([0, 1, 2], step => vertices[corners[(half.side + step) % 3]])
+  (start, end) = (vertices[corners[half.side]], vertices[corners[next_corner(half.side)]])
+  tip = vertices[corners[next_corner(next_corner(half.side))]]
 
   // A level edge is never cut, so either of its ends will do as the upper one.
   is_leaving = if start.z == end.z { half.is_forward } else { start.z > end.z }

@@ -1,6 +1,5 @@
 // A triangle mesh, checked and prepared for slicing.
 
-import arrays
 import vectors { Vec3 }
 import ./edges { Neighbors }
 
@@ -80,7 +79,7 @@ fn has_no_gaps(neighbors: [Neighbors]) -> Bool {
 fn signed_volume(vertices: [Vertex], faces: [Face]) -> F64 {
   var total = 0.0
   for face in faces {
-    [a, b, c] = arrays.map(face.corners, corner => vertices[corner])
+    (a, b, c) = (vertices[face.corners[0]], vertices[face.corners[1]], vertices[face.corners[2]])
     floor = faces[0].bottom
     total += (b - a).xy().cross((c - a).xy()) * ((a.z - floor) + (b.z - floor) + (c.z - floor))
   }

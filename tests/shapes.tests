@@ -1,6 +1,5 @@
 // Meshes for the tests.
 
-import arrays
 import math { tau }
 import random
 import slicer { Mesh, Triangle, Vertex }
@@ -99,7 +98,10 @@ pub fn revolve(profile: [(F64, F64)], steps: Int) -> Shape {
 // Makes the triangles share their vertices wherever those coincide.
 pub fn Shape.welded(self) -> Shape {
   first_equal = @vertices.map(vertex => @vertices.find(vertex) else panic("it's in the list"))
-  Shape { ..self, triangles: @triangles.map(corners => arrays.map(corners, at => first_equal[at])) }
+  Shape {
+    ..self,
+    triangles: @triangles.map(([a, b, c]) => [first_equal[a], first_equal[b], first_equal[c]]),
+  }
 }
 
 // Lists the triangles in another order, each starting from any of its corners.
