@@ -5,7 +5,7 @@ pub module
 import ./src/crossing
 import ./src/layer as layers
 import ./src/mesh as meshes
-import ./src/sweep { Sweep }
+import ./src/sweep { Sweep, cut_at }
 
 pub type Mesh = meshes.Mesh
 pub type MeshError = meshes.MeshError
@@ -37,25 +37,33 @@ pub LevelError is Shown {
 // Returns a layer for each level. The levels are heights along z, in ascending order, and may
 // repeat. A vertex that's exactly on a plane counts as above it.
 pub fn slice(mesh: Mesh, levels: [F64]) -> List<Layer> fails LevelError {
+  claim succeeds == are_usable(levels)
+  claim if succeeds {
+    result.size == levels.size
+      and every at, layer in result { identical(layer, slice_at(mesh, levels[at])) }
+  }
+
   check_levels(levels)
 
   var sweep = Sweep.new(), found = List<Layer>()
-  for level in levels {
-    sweep.rise_to(mesh, level)
-    found.push(layers.build(mesh, level, sweep.cut))
+  for at, level in levels {
+    invariant sweep.is_in(mesh)
+      and sweep.level == if at == 0 { -F64.infinity() } else { levels[at - 1] }
+    invariant found.size == at
+    invariant every done, layer in found { identical(layer, slice_at(mesh, levels[done])) }
+
+    found.push(next_layer(edit sweep, mesh, level))
   }
 
   found
 }
 
-// Returns the layer at one level. It looks at every triangle that begins below that level, so
-// `slice` is faster for many.
+// Returns the layer at one level. It looks at every triangle, so `slice` is faster for many.
 pub fn slice_at(mesh: Mesh, level: F64) -> Layer fails LevelError {
-  check_levels([level])
+  claim succeeds == level.is_finite()
 
-  var sweep = Sweep.new()
-  sweep.rise_to(mesh, level)
-  layers.build(mesh, level, sweep.cut)
+  if not level.is_finite() { fail :not_finite(0) }
+  layers.build(mesh, level, cut_at(mesh, level))
 }
 
 // Like `slice`, but hands over each layer as it's made, so that they needn't all fit in memory. It
@@ -65,15 +73,34 @@ pub fn each_layer<E>(mesh: Mesh, levels: [F64], visit: fn(take Layer) fails E)
   check_levels(levels)
 
   var sweep = Sweep.new()
-  for level in levels {
-    sweep.rise_to(mesh, level)
-    visit(layers.build(mesh, level, sweep.cut))
+  for at, level in levels {
+    invariant sweep.is_in(mesh)
+      and sweep.level == if at == 0 { -F64.infinity() } else { levels[at - 1] }
+
+    visit(next_layer(edit sweep, mesh, level))
   }
 }
 
+fn next_layer(edit sweep: Sweep, mesh: Mesh, level: F64) -> Layer {
+  proved require sweep.is_in(mesh) and sweep.level <= level and level.is_finite()
+
+  claim sweep.is_in(mesh) and sweep.level == level
+  claim identical(result, slice_at(mesh, level))
+
+  sweep.rise_to(mesh, level)
+  layers.build(mesh, level, sweep.cut)
+}
+
 fn check_levels(levels: [F64]) fails LevelError {
+  claim succeeds == are_usable(levels)
+
   for at, level in levels {
     if not level.is_finite() { fail :not_finite(at) }
     if at > 0 and level < levels[at - 1] { fail :out_of_order(at) }
   }
+}
+
+spec fn are_usable(levels: [F64]) -> Bool {
+  (every level in levels { level.is_finite() })
+    and every at in 1..levels.size { levels[at - 1] <= levels[at] }
 }

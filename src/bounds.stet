@@ -57,6 +57,8 @@ fn BoundsTree.search(self, tier: Size, first: Size, area: Bounds, edit found: Li
 
   for at in first..min(first + branching, @tiers[tier].size) {
     if not @tiers[tier][at].touches(area) { continue }
+
+    // allow(deep-input): each tier is an eighth the size of the last, so there are at most 20.
     if tier == 0 { found.push(at) } else { @search(tier - 1, at * branching, area, edit found) }
   }
 }

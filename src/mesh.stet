@@ -32,38 +32,60 @@ pub type Mesh {
   internal readonly faces: List<Face>,
   internal readonly neighbors: List<Neighbors>,
 }
+  claim are_in_order(@faces)
+  claim every face in @faces { spans_its_corners(face, @vertices) }
 
 // Checks a mesh, and finds which triangles share an edge. They share one only if they use the same
 // two positions in `vertices`, and not if they use other vertices with equal coordinates.
 //
 // A closed mesh that's wholly inside out is turned right side out.
 pub fn Mesh.new(take vertices: List<Vertex>, triangles: [Triangle]) -> Mesh fails MeshError {
+  claim succeeds
+    == ((every vertex in old vertices {
+      vertex.x.abs() <= 1e100 and vertex.y.abs() <= 1e100 and vertex.z.abs() <= 1e100
+    })
+      and every corners in triangles {
+        every corner in corners { 0 <= corner < (old vertices).size }
+      })
+
   if vertices.find_where(vertex => not is_in_range(vertex)) is some(at) { fail :bad_vertex(at) }
-
-  var faces = List<Face>()
-  for source, corners in triangles {
-    if not corners.all(corner => 0 <= corner < vertices.size) { fail :bad_triangle(source) }
-
-    // A triangle that repeats a vertex is a line whose two sides cancel, so it bounds nothing.
-    [a, b, c] = corners
-    if a == b or b == c or c == a { continue }
-
-    bottom = min(vertices[a].z, min(vertices[b].z, vertices[c].z))
-    top = max(vertices[a].z, max(vertices[b].z, vertices[c].z))
-    faces.push(Face { corners, source, bottom, top })
+  if triangles.find_where(corners => not are_among(corners, vertices.size)) is some(at) {
+    fail :bad_triangle(at)
   }
 
-  faces.sort_by(face => face.bottom)
+  var faces = sorted_faces(vertices, triangles)
   var neighbors = edges.link(vertices, faces.map(face => face.corners))
 
   // Without this, a mirrored model would come out as holes in nothing. A mesh with gaps has no
   // volume to go by.
   if has_no_gaps(neighbors) and signed_volume(vertices, faces) < 0.0 {
-    for edit face in faces { face.corners.swap(1, 2) }
+    faces = sorted_faces(vertices, triangles.map(([a, b, c]) => [a, c, b]))
     neighbors = edges.link(vertices, faces.map(face => face.corners))
   }
 
   Mesh { vertices, faces, neighbors }
+}
+
+fn sorted_faces(vertices: [Vertex], triangles: [Triangle]) -> List<Face> {
+  proved require every vertex in vertices { is_in_range(vertex) }
+
+  claim every face in result { spans_its_corners(face, vertices) }
+  claim are_in_order(result)
+
+  var faces = List<Face>()
+  for source, [a, b, c] in triangles {
+    invariant every face in faces { spans_its_corners(face, vertices) }
+
+    // A triangle that repeats a vertex is a line whose two sides cancel, so it bounds nothing.
+    if a == b or b == c or c == a { continue }
+
+    bottom = min(vertices[a].z, min(vertices[b].z, vertices[c].z))
+    top = max(vertices[a].z, max(vertices[b].z, vertices[c].z))
+    faces.push(Face { corners: [a, b, c], source, bottom, top })
+  }
+
+  faces.sort_by(face => face.bottom)
+  faces
 }
 
 // Returns true if the mesh is closed and consistently oriented, which means that as many triangles
@@ -89,4 +111,23 @@ fn signed_volume(vertices: [Vertex], faces: [Face]) -> F64 {
 
 fn is_in_range(vertex: Vertex) -> Bool {
   [vertex.x, vertex.y, vertex.z].all(coordinate => coordinate.abs() <= max_coordinate)
+}
+
+fn are_among(corners: Triangle, count: Int) -> Bool { corners.all(corner => 0 <= corner < count) }
+
+spec fn are_in_order(faces: [Face]) -> Bool {
+  every later, face in faces {
+    every earlier in 0..later { faces[earlier].bottom <= face.bottom }
+  }
+}
+
+// A face's bottom and top are the heights of its lowest and highest corners.
+spec fn spans_its_corners(face: Face, vertices: [Vertex]) -> Bool {
+  [a, b, c] = face.corners
+  vertices.get(a) is some(p)
+    and vertices.get(b) is some(q)
+    and vertices.get(c) is some(r)
+    and [p.z, q.z, r.z].all(z => face.bottom <= z <= face.top)
+    and (face.bottom == p.z or face.bottom == q.z or face.bottom == r.z)
+    and (face.top == p.z or face.top == q.z or face.top == r.z)
 }

@@ -11,15 +11,86 @@ fn is_cut(face: Face, level: F64) -> Bool {
 
 // The faces before `reached` begin below the plane, and `cut` lists, in order, those of them that
 // the plane still cuts.
-pub type Sweep { reached: Size = 0, pub readonly cut: List<Int> = [] }
+pub type Sweep {
+  pub readonly level: F64 = -F64.infinity(),
+  reached: Size = 0,
+  pub readonly cut: List<Int> = [],
+}
 
 pub fn Sweep.new() -> Sweep { Sweep {} }
 
 // Moves the plane to `level`, which mustn't be lower than before.
 pub fn Sweep.rise_to(edit self, mesh: Mesh, level: F64) {
+  proved require @is_in(mesh) and @level <= level
+
+  claim @level == level and @is_in(mesh)
+  claim @cut == cut_among(mesh, level, mesh.faces.size)
+
+  proof rising_only_drops(mesh, @level, level, @reached)
+  @level = level
   @cut.retain(face => is_cut(mesh.faces[face], level))
   while @reached < mesh.faces.size and is_below(mesh.faces[@reached].bottom, level) {
+    invariant @is_in(mesh) and @level == level
+
     if is_cut(mesh.faces[@reached], level) { @cut.push(@reached) }
     @reached += 1
   }
+
+  proof higher_faces_add_nothing(mesh, level, @reached, mesh.faces.size)
+}
+
+// Returns the faces that a plane cuts, in order, by looking at every face.
+pub fn cut_at(mesh: Mesh, level: F64) -> List<Int> {
+  claim result == cut_among(mesh, level, mesh.faces.size)
+
+  // A face is cut exactly if it has a corner below the plane, and one on it or above it.
+  claim if level.is_finite() {
+    every at, face in mesh.faces {
+      result.has(at)
+        == ((any corner in face.corners { mesh.vertices[corner].z < level })
+          and any corner in face.corners { mesh.vertices[corner].z >= level })
+    }
+  }
+
+  var cut = List<Int>()
+  for at, face in mesh.faces {
+    invariant cut == cut_among(mesh, level, at)
+
+    if is_cut(face, level) { cut.push(at) }
+  }
+
+  cut
+}
+
+// Those of the first `count` faces that begin below a level, and end on it or above it.
+pub spec fn cut_among(mesh: Mesh, level: F64, count: Int) -> [Int] {
+  range_list(0, count).filter(at => spans(mesh, at, level))
+}
+
+spec fn spans(mesh: Mesh, at: Int, level: F64) -> Bool {
+  mesh.faces.get(at) is some(face) and face.bottom < level and not (face.top < level)
+}
+
+pub spec fn Sweep.is_in(self, mesh: Mesh) -> Bool {
+  @reached <= mesh.faces.size
+    and (every at in 0..@reached { mesh.faces[at].bottom < @level })
+    and @cut == cut_among(mesh, @level, @reached)
+}
+
+proof fn rising_only_drops(mesh: Mesh, from: F64, to: F64, count: Int) {
+  require from <= to and 0 <= count <= mesh.faces.size
+  require every at in 0..count { mesh.faces[at].bottom < from }
+
+  claim cut_among(mesh, from, count).filter(at => spans(mesh, at, to)) == cut_among(mesh, to, count)
+
+  if count > 0 { rising_only_drops(mesh, from, to, count - 1) }
+}
+
+proof fn higher_faces_add_nothing(mesh: Mesh, level: F64, reached: Int, count: Int) {
+  require 0 <= reached <= count <= mesh.faces.size
+  require reached == mesh.faces.size or not (mesh.faces[reached].bottom < level)
+
+  claim cut_among(mesh, level, count) == cut_among(mesh, level, reached)
+
+  if count > reached { higher_faces_add_nothing(mesh, level, reached, count - 1) }
 }
