@@ -61,6 +61,8 @@ pub fn slice(mesh: Mesh, levels: [F64]) -> List<Layer> fails LevelError {
 // Returns the layer at one level. It looks at every triangle, so `slice` is faster for many.
 pub fn slice_at(mesh: Mesh, level: F64) -> Layer fails LevelError {
   claim succeeds == level.is_finite()
+  claim if succeeds { result.level == level }
+  claim if succeeds and mesh.is_closed() { result.open_chains.is_empty() }
 
   if not level.is_finite() { fail :not_finite(0) }
   layers.build(mesh, level, cut_at(mesh, level))

@@ -48,9 +48,14 @@ pub fn Layer.area(self) -> F64 {
 
 // Builds a layer from the faces that its plane cuts, which are in ascending order.
 pub fn build(mesh: Mesh, level: F64, cut: [Int]) -> Layer {
+  claim result.level == level or level.is_nan()
+  claim if mesh.is_closed() { result.open_chains.is_empty() }
+
   var open_chains = List<Chain>(), contacts = List<Contact>()
   var rings = List<Ring>(), ring_walks = List<Walk>()
   for walk in take walks.link(mesh, level, cut) {
+    invariant if mesh.is_closed() { open_chains.is_empty() }
+
     if not walk.is_closed {
       open_chains.push(open_chain(mesh, level, walk))
       continue

@@ -40,13 +40,7 @@ pub type Mesh {
 //
 // A closed mesh that's wholly inside out is turned right side out.
 pub fn Mesh.new(take vertices: List<Vertex>, triangles: [Triangle]) -> Mesh fails MeshError {
-  claim succeeds
-    == ((every vertex in old vertices {
-      vertex.x.abs() <= 1e100 and vertex.y.abs() <= 1e100 and vertex.z.abs() <= 1e100
-    })
-      and every corners in triangles {
-        every corner in corners { 0 <= corner < (old vertices).size }
-      })
+  claim succeeds == is_well_formed(old vertices, triangles)
 
   if vertices.find_where(vertex => not is_in_range(vertex)) is some(at) { fail :bad_vertex(at) }
   if triangles.find_where(corners => not are_among(corners, vertices.size)) is some(at) {
@@ -114,6 +108,15 @@ fn is_in_range(vertex: Vertex) -> Bool {
 }
 
 fn are_among(corners: Triangle, count: Int) -> Bool { corners.all(corner => 0 <= corner < count) }
+
+spec fn is_well_formed(vertices: [Vertex], triangles: [Triangle]) -> Bool {
+  (every v in vertices {
+    v.x.abs() <= 1e100 and v.y.abs() <= 1e100 and v.z.abs() <= 1e100
+  })
+    and every corners in triangles {
+      every corner in corners { 0 <= corner < vertices.size }
+    }
+}
 
 spec fn are_in_order(faces: [Face]) -> Bool {
   every later, face in faces {

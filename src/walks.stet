@@ -16,11 +16,19 @@ internal type Slope = down | up
 
 // Puts each of the faces in `cut`, which are in ascending order, into exactly one walk.
 internal fn link(mesh: Mesh, level: F64, cut: [Int]) -> List<Walk> {
+  claim if mesh.is_closed() {
+    every walk in result { walk.is_closed }
+  }
+
   lowest = cut.first() else return []
 
   // Counting from the lowest face keeps the set small, however much of the mesh is below the plane.
   var walked = BitSet.new(), walks = List<Walk>()
   for start in cut {
+    invariant if mesh.is_closed() {
+      every walk in walks { walk.is_closed }
+    }
+
     if walked.has(start - lowest) { continue }
     walk = walk_through(mesh, level, start)
     for face in walk.faces { walked.add(face - lowest) }
@@ -40,6 +48,8 @@ fn walk_through(mesh: Mesh, level: F64, start: Int) -> Walk {
 
 // Leaves each face by the side that has this slope, until there's a gap or it's back at the start.
 fn follow(mesh: Mesh, level: F64, start: Int, slope: Slope) -> Walk {
+  claim if mesh.is_closed() { result.is_closed }
+
   var faces = List<Int>(), face = start
   while faces.size < mesh.faces.size {
     faces.push(face)
