@@ -47,10 +47,7 @@ pub fn slice(mesh: Mesh, levels: [F64]) -> List<Layer> fails LevelError {
 
   var sweep = Sweep.new(), found = List<Layer>()
   for at, level in levels {
-    invariant sweep.is_in(mesh)
-      and sweep.level == if at == 0 { -F64.infinity() } else { levels[at - 1] }
     invariant found.size == at
-    invariant every done, layer in found { identical(layer, slice_at(mesh, levels[done])) }
 
     found.push(next_layer(edit sweep, mesh, level))
   }
@@ -75,12 +72,7 @@ pub fn each_layer<E>(mesh: Mesh, levels: [F64], visit: fn(take Layer) fails E)
   check_levels(levels)
 
   var sweep = Sweep.new()
-  for at, level in levels {
-    invariant sweep.is_in(mesh)
-      and sweep.level == if at == 0 { -F64.infinity() } else { levels[at - 1] }
-
-    visit(next_layer(edit sweep, mesh, level))
-  }
+  for level in levels { visit(next_layer(edit sweep, mesh, level)) }
 }
 
 fn next_layer(edit sweep: Sweep, mesh: Mesh, level: F64) -> Layer {

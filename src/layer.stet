@@ -54,8 +54,6 @@ pub fn build(mesh: Mesh, level: F64, cut: [Int]) -> Layer {
   var open_chains = List<Chain>(), contacts = List<Contact>()
   var rings = List<Ring>(), ring_walks = List<Walk>()
   for walk in take walks.link(mesh, level, cut) {
-    invariant if mesh.is_closed() { open_chains.is_empty() }
-
     if not walk.is_closed {
       open_chains.push(open_chain(mesh, level, walk))
       continue

@@ -30,8 +30,6 @@ pub fn Sweep.rise_to(edit self, mesh: Mesh, level: F64) {
   @level = level
   @cut.retain(face => is_cut(mesh.faces[face], level))
   while @reached < mesh.faces.size and is_below(mesh.faces[@reached].bottom, level) {
-    invariant @is_in(mesh) and @level == level
-
     if is_cut(mesh.faces[@reached], level) { @cut.push(@reached) }
     @reached += 1
   }

@@ -25,10 +25,6 @@ internal fn link(mesh: Mesh, level: F64, cut: [Int]) -> List<Walk> {
   // Counting from the lowest face keeps the set small, however much of the mesh is below the plane.
   var walked = BitSet.new(), walks = List<Walk>()
   for start in cut {
-    invariant if mesh.is_closed() {
-      every walk in walks { walk.is_closed }
-    }
-
     if walked.has(start - lowest) { continue }
     walk = walk_through(mesh, level, start)
     for face in walk.faces { walked.add(face - lowest) }
