@@ -13,7 +13,7 @@
 6. A bad mesh or list of levels is refused, with the position of the fault, before any layer is delivered.
 
 ## Other rules
-- A triangle that the plane cuts in a single point adds no side, so it isn't among the source triangles, and no point is repeated. An open chain may then be just one point.
+- A triangle that the plane cuts in a single point adds no side, so it isn't among the source triangles, and no point comes twice in a row. An open chain may then be just one point.
 - A triangle that names a vertex twice is ignored.
 - A closed cut is a contact if rounding could account for its area, which is when its average width is under about 1e-14 of its coordinates. So is a self-crossing cut whose lobes cancel.
 - A ridge that's on the plane and joins a loop is part of that loop, as a spike with no width. A ridge that forms a circle gives an outer loop and a hole that coincide.

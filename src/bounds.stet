@@ -31,8 +31,12 @@ internal type BoundsTree { tiers: List<List<Bounds>> }
 internal fn BoundsTree.new(take leaves: List<Bounds>) -> BoundsTree {
   var tiers = List<List<Bounds>>(), tier = leaves
   while tier.size > 1 {
-    var covers = List<Bounds>()
-    for run in tier.chunks(branching) { covers.push(cover(run)) }
+    decreases tier.size
+
+    covers = List.filled_by(tier.size.ceil_div(branching), run => {
+      cover(tier[run * branching..].first_items(branching))
+    })
+
     tiers.push(replace(edit tier, covers))
   }
 
