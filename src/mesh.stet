@@ -2,6 +2,7 @@
 
 import vectors { Vec3 }
 import ./edges { Neighbors }
+import ./exact { Exact }
 
 // A volume multiplies three coordinates, and beyond this size the product could overflow an F64.
 pub const max_coordinate = 1e100
@@ -52,7 +53,7 @@ pub fn Mesh.new(take vertices: List<Vertex>, triangles: [Triangle]) -> Mesh fail
 
   // Without this, a mirrored model would come out as holes in nothing. A mesh with gaps has no
   // volume to go by.
-  if has_no_gaps(neighbors) and signed_volume(vertices, faces) < 0.0 {
+  if has_no_gaps(neighbors) and is_inside_out(vertices, faces) {
     faces = sorted_faces(vertices, triangles.map(([a, b, c]) => [a, c, b]))
     neighbors = edges.link(vertices, faces.map(face => face.corners))
   }
@@ -90,17 +91,38 @@ fn has_no_gaps(neighbors: [Neighbors]) -> Bool {
   neighbors.all(across => across.all(neighbor => neighbor is not none))
 }
 
-// Adds up the columns between each face and the lowest point. It's negative if the faces point
-// inward.
-fn signed_volume(vertices: [Vertex], faces: [Face]) -> F64 {
-  var total = 0.0
+// Returns true if a closed mesh's volume is negative. That's the sum of the columns between each
+// face and the lowest point.
+fn is_inside_out(vertices: [Vertex], faces: [Face]) -> Bool {
+  var total = 0.0, magnitude = 0.0, heights = 0.0
   for face in faces {
-    (a, b, c) = (vertices[face.corners[0]], vertices[face.corners[1]], vertices[face.corners[2]])
-    floor = faces[0].bottom
-    total += (b - a).xy().cross((c - a).xy()) * ((a.z - floor) + (b.z - floor) + (c.z - floor))
+    [a, b, c] = face.points(vertices)
+    (to_b, to_c, floor) = ((b - a).xy(), (c - a).xy(), faces[0].bottom)
+    height = (a.z - floor) + (b.z - floor) + (c.z - floor)
+    total += to_b.cross(to_c) * height
+    magnitude += ((to_b.x * to_c.y).abs() + (to_b.y * to_c.x).abs()) * height
+    heights += height + 1.0
   }
 
-  total / 6.0
+  // A column is rounded 8 times, and the sum once for each face. The second term is for underflow.
+  error = F64(faces.size + 8) * F64.epsilon() * magnitude + F64.smallest_normal() * heights
+  if total.abs() > error { total < 0.0 } else { exact_volume(vertices, faces).sign() < 0 }
+}
+
+// Returns six times a closed mesh's volume.
+fn exact_volume(vertices: [Vertex], faces: [Face]) -> Exact {
+  var total = Exact(0.0)
+  for face in faces {
+    [a, b, c] = face.points(vertices)
+    height = Exact(a.z).plus(Exact(b.z)).plus(Exact(c.z))
+    total = total.plus(exact.cross(exact.offset(a, b), exact.offset(a, c)).times(height))
+  }
+
+  total
+}
+
+fn Face.points(self, vertices: [Vertex]) -> [Vertex; 3] {
+  [vertices[@corners[0]], vertices[@corners[1]], vertices[@corners[2]]]
 }
 
 fn is_in_range(vertex: Vertex) -> Bool {

@@ -1,6 +1,6 @@
 import slicer { Contact, Edge, Layer, LevelError, Vertex, each_layer, slice, slice_at }
 import vectors { vec2, vec3 }
-import ./shapes { Shape, cube, loft, octahedron, square, together }
+import ./shapes { Shape, cube, loft, octahedron, revolve, square, together }
 
 fn is_empty(layer: Layer) -> Bool {
   layer.loops.is_empty() and layer.open_chains.is_empty() and layer.contacts.is_empty()
@@ -125,4 +125,24 @@ test "a mesh with a gap is taken as it faces" {
   layer = slice_at(shape.mesh(), 1.5)
   expect layer.loops.map(outline => (outline.kind, outline.parent)) == [(:hole, none)]
   expect layer.open_chains.size == 1
+}
+
+test "a solid that's inside out is turned, though its volume underflows" {
+  layer = slice_at(cube(0.0, 1e-120).inverted().mesh(), 1e-120)
+  expect layer.loops.map(outline => outline.kind) == [:outer]
+}
+
+test "a hollow solid faces outward, though rounding hides its volume" (seed: u32) {
+  // The cavity is the solid itself, with one vertex moved inward by the least step that there is.
+  solid = revolve([(0.3, 0.1), (1.7, 0.2), (0.9, 1.3)], 7).moved(0.1, 0.2, 0.3)
+  var cavity = solid.inverted()
+  cavity.vertices[7].x = cavity.vertices[7].x.nextafter(0.0)
+
+  // Triangle 14 is on the solid's outer wall.
+  hollow = together([solid, cavity])
+  var shape = each(hollow, hollow.inverted()).shuffled(seed)
+  loops = slice_at(shape.mesh(), 1.0).loops
+  wall = shape.triangles.find_where(corners => corners.sorted() == hollow.triangles[14].sorted())
+  expect loops.filter(outline => outline.triangles.has(wall else -1)).map(outline => outline.kind)
+    == [:outer]
 }
