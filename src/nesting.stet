@@ -41,20 +41,64 @@ internal fn nest(rings: [Ring]) -> List<Placement> {
 }
 
 // A ring reaches further left than any that's inside it, unless they touch there. Then the larger
-// is outermost, and if they're the same size, the outer loop is a plug that fills the hole.
+// is outermost, unless rounding hides which that is.
 fn outermost_first(rings: [Ring]) -> List<Int> {
   leftmost = rings.map(ring => leftmost_crossing(ring))
-  sizes = rings.map(ring => {
-    ring.signed_area.abs() + if ring.is_hole() { ring.area_error } else { -ring.area_error }
-  })
 
   var order = List.filled_by(rings.size, at => at)
   order.sort_with((a, b) => {
     sign = compare(leftmost[a], leftmost[b], :x)
-    if sign != 0 { sign < 0 } else { sizes[a] > sizes[b] }
+    if sign != 0 { sign < 0 } else { rings[a].most_area() > rings[b].most_area() }
   })
 
-  order
+  var settled = List<Int>()
+  while settled.size < order.size {
+    rest = order[settled.size..]
+    tied = rest[..count_tied(rings, leftmost, rest)]
+    if tied.all(at => rings[at].is_hole() == rings[tied[0]].is_hole()) {
+      settled.extend(tied)
+    } else {
+      settled.extend(shallowest_first(rings, tied))
+    }
+  }
+
+  settled
+}
+
+// Counts the rings at the start of `order` that reach equally far left, and are too close in size
+// to tell apart.
+fn count_tied(rings: [Ring], leftmost: [Crossing], order: [Int]) -> Size {
+  var least = rings[order[0]].least_area()
+  for count in 1..order.size {
+    at = order[count]
+    if rings[at].most_area() < least or compare(leftmost[order[0]], leftmost[at], :x) != 0 {
+      return count
+    }
+
+    least = min(least, rings[at].least_area())
+  }
+
+  order.size
+}
+
+// Orders some of the rings by how many of the others enclose each one.
+fn shallowest_first(rings: [Ring], some_rings: [Int]) -> List<Int> {
+  upward = some_rings.sorted_by(at => rings[at].crossings[0].point.y)
+  tree = BoundsTree.new(upward.map(at => rings[at].extent()))
+
+  var depths = Map<Int, Int>(), found = List<Int>()
+  for at in upward {
+    tree.find(rings[at].crossings[0].bounds(), edit found)
+    depths[at] = found.count(hit => upward[hit] != at and encloses(rings[upward[hit]], rings[at]))
+  }
+
+  some_rings.sorted_by(at => depths[at])
+}
+
+// If an outer loop and a hole surround each other, the outer loop is a plug that fills the hole.
+fn encloses(around: Ring, inner: Ring) -> Bool {
+  surrounds(around, side_tree(around), inner)
+    and (around.is_hole() or not surrounds(inner, side_tree(inner), around))
 }
 
 fn leftmost_crossing(ring: Ring) -> Crossing {

@@ -12,7 +12,7 @@ internal type Ring {
   internal readonly signed_area: F64,
 
   // A bound on how far rounding can have moved the area.
-  internal readonly area_error: F64,
+  area_error: F64,
 }
 
 internal fn Ring.new(take crossings: List<Crossing>) -> Ring {
@@ -40,6 +40,10 @@ internal fn Ring.new(take crossings: List<Crossing>) -> Ring {
 
 // Returns false if the area is nothing, or so little that rounding could have changed its sign.
 internal fn Ring.has_area(self) -> Bool { @signed_area.abs() > @area_error }
+
+// The true area, without its sign, is between these two.
+internal fn Ring.least_area(self) -> F64 { @signed_area.abs() - @area_error }
+internal fn Ring.most_area(self) -> F64 { @signed_area.abs() + @area_error }
 
 internal fn Ring.is_hole(self) -> Bool { @signed_area < 0.0 }
 

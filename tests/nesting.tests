@@ -57,6 +57,45 @@ test "a hole may touch its loop along any wall" {
   expect nesting(parts, 1.0) == [(:outer, none), (:hole, 0)]
 }
 
+test "a hole that touches its loop on the left stays in it, though rounding hides the wall" {
+  almost = 1.0.nextafter(0.0)
+  parts = [block(0.0, 0.0, 1.0, 1.0), block(0.0, 1e-16, almost, almost).inverted()]
+  expect nesting(parts, 1.0) == [(:outer, none), (:hole, 0)]
+}
+
+// How far a shell's side is inside that of the shell around it.
+type Gap = touching | least | wide
+type Shells = List<[Gap; 4]> where it.size <= 6
+
+fn Gap.inward(self, side: F64) -> F64 {
+  match self {
+    :touching => side
+    :least => side.nextafter(0.0)
+    :wide => side * 0.875
+  }
+}
+
+test "shells stay in each other, whichever of their sides touch or nearly touch" (
+  seed: u32,
+  shells: Shells,
+) {
+  var sides = [-1.1, -0.7, 2.3, 1.9]
+  var parts: List<Shape> = [block(sides[0], sides[1], sides[2], sides[3])]
+  var expected: List<(LoopKind, Int?)> = [(:outer, none)]
+  for gaps in shells {
+    // A plug may fill its hole, but a hole that fills its loop leaves no solid.
+    is_hole = parts.size % 2 == 1
+    if is_hole and gaps.all(gap => gap is :touching) { continue }
+
+    for at, gap in gaps { sides[at] = gap.inward(sides[at]) }
+    shell = block(sides[0], sides[1], sides[2], sides[3])
+    expected.push((if is_hole { :hole } else { :outer }, parts.size - 1))
+    parts.push(if is_hole { shell.inverted() } else { shell })
+  }
+
+  expect nesting([together(parts).shuffled(seed)], each(1.0, 9.0)) == expected
+}
+
 test "a body that overlaps a hole doesn't take it from the loop around it" {
   var corners = [(3.0, 3.0), (5.0, 3.0), (5.0, 5.0), (3.0, 5.0)]
   corners.rotate_left(each(0..4))
