@@ -1,34 +1,101 @@
 // Tries the rules on arbitrary triangles, which cross, repeat, collapse and often touch the planes.
 
+import big { Integer }
 import math
 import random
-import slicer { Layer, Point, Triangle, Vertex, each_layer, slice, slice_at }
-import vectors { vec3 }
+import slicer { Layer, Loop, Point, Triangle, Vertex, each_layer, slice, slice_at }
+import vectors { vec2, vec3 }
 import ./shapes { Shape }
 
 type Corner = Int where 0 <= it < 8
 type Corners = [Corner; 3]
 
-const levels = [0.0, 0.5, 1.0, 1.0, 1.75, 2.0, 3.0, 4.0]
+// Where the vertices are: at whole coordinates from 0 to 3, a hair away from those, anywhere, or in
+// a small cluster that's far from the origin.
+type Layout = grid | near_grid | scattered | distant
 
-fn tangle(seed: u32, take triangles: List<Triangle>) -> Shape {
-  var rng = random.new(seed)
-  vertices = List.filled_by(8, _ => vec3(F64(rng.below(4)), F64(rng.below(4)), F64(rng.below(4))))
-  Shape { vertices, triangles }.shuffled(seed)
+// Each axis is scaled by a power of two.
+table Scale | exponents: [Int; 3] {
+  ordinary  | [0, 0, 0]
+  tiny      | [-400, -400, -400]
+  huge      | [275, 275, 275]
+  flat      | [0, 0, -1020]
+  stretched | [-300, 200, 30]
 }
 
-fn open_tangle(seed: u32, triangles: [Corners]) -> Shape {
-  tangle(seed, triangles.map(([a, b, c]) => [a, b, c]))
+data Space { seed: u32, layout: Layout, scale: Scale }
+
+// Each coordinate is a whole number of units, which lets the model work out a volume exactly.
+data Tangle { shape: Shape, units: List<[Int; 3]>, levels: List<F64> }
+
+fn Space.tangle(self, take triangles: List<Triangle>) -> Tangle {
+  var rng = random.new(@seed)
+  units = List.filled_by(8, _ => {
+    var point = [0; 3]
+    for edit count in point {
+      count = match @layout {
+        :grid => rng.below(4) << 50
+        :near_grid => (rng.below(4) << 50) + rng.below(3) - 1
+        :scattered => rng.below(1 << 53) - (1 << 52)
+        :distant => (1 << 52) + rng.below(1000)
+      }
+    }
+
+    point
+  })
+
+  [x, y, z] = @scale.exponents
+  vertices =
+    units.map(([a, b, c]) => vec3(F64(a).ldexp(x - 50), F64(b).ldexp(y - 50), F64(c).ldexp(z - 50)))
+
+  // There are also planes through vertices, just above and below them, and between them.
+  var levels = [0.0, 0.5, 1.0, 1.0, 1.75, 2.0, 3.0, 4.0].map(level => level.ldexp(z))
+  for at, vertex in vertices[..3] {
+    levels.extend([vertex.z, vertex.z.nextafter(1e300), vertex.z.nextafter(-1e300)])
+    levels.push(vertex.mix(vertices[at + 1], rng.float()).z)
+  }
+
+  Tangle { shape: Shape { vertices, triangles }.shuffled(@seed), units, levels: levels.sorted() }
+}
+
+fn Space.open_tangle(self, triangles: [Corners]) -> Tangle {
+  @tangle(triangles.map(([a, b, c]) => [a, b, c]))
 }
 
 // Tetrahedra are closed and consistently oriented, whichever vertices they share.
-fn closed_tangle(seed: u32, tetrahedra: [[Corner; 4]]) -> Shape {
+fn Space.closed_tangle(self, tetrahedra: [[Corner; 4]]) -> Tangle {
   var triangles = List<Triangle>()
   for [a, b, c, d] in tetrahedra {
     triangles.extend([[a, c, b], [a, b, d], [b, c, d], [c, a, d]])
   }
 
-  tangle(seed, triangles)
+  @tangle(triangles)
+}
+
+fn Tangle.layers(self) -> List<Layer> { slice(@shape.mesh(), @levels) }
+
+// Counts the triangles that run from one vertex to another.
+fn uses(shape: Shape, start: Int, end: Int) -> Int {
+  shape.triangles.count(([a, b, c]) => [(a, b), (b, c), (c, a)].has((start, end)))
+}
+
+// The model's volume is a sum of determinants, one for each triangle.
+fn Tangle.is_inside_out(self) -> Bool {
+  var volume = Integer.from_int(0)
+  for corners in @shape.triangles {
+    [a, b, c] = corners
+    if [(a, b), (b, c), (c, a)].any(((p, q)) => uses(@shape, p, q) != uses(@shape, q, p)) {
+      return false
+    }
+
+    for (i, j, k) in [(0, 1, 2), (1, 2, 0), (2, 0, 1)] {
+      first = Integer.from_int(@units[a][i])
+      volume = volume.add(first.mul_int(@units[b][j]).mul_int(@units[c][k]))
+      volume = volume.sub(first.mul_int(@units[b][k]).mul_int(@units[c][j]))
+    }
+  }
+
+  volume.sign() < 0
 }
 
 // The model cuts each triangle alone, and knows nothing of its neighbors.
@@ -52,43 +119,66 @@ fn sides_of(points: [Point], triangles: [Int]) -> List<Side> {
   })
 }
 
-fn is_near(a: Point, b: Point) -> Bool { (a - b).length() < 1e-12 }
-
 fn expect_every_cut_once(shape: Shape, layer: Layer) {
   sides = layer.loops.flat_map(outline => sides_of(outline.points, outline.triangles))
     + layer.open_chains.flat_map(chain => sides_of(chain.points, chain.triangles))
     + layer.contacts.flat_map(contact => sides_of(contact.points, contact.triangles))
-  expect sides.all(side => side.start != side.end)
+  expect sides.all(side => side.start != side.end and 0 <= side.triangle < shape.triangles.size)
+
+  var reach = vec2(0.0, 0.0)
+  for vertex in shape.vertices { reach = reach.max(vertex.xy().abs()) }
+  slack = reach.scale(16.0 * F64.epsilon())
 
   for triangle, corners in shape.triangles {
     found = sides.filter(side => side.triangle == triangle)
     if model_cut(corners.map(at => shape.vertices[at]), layer.level) is some((start, end)) {
-      expect found.size == 1 or (found.is_empty() and is_near(start, end))
-      expect found.all(side => is_near(side.start, start) and is_near(side.end, end))
+      expect found.size == 1 or (found.is_empty() and is_near(start, end, slack))
+      expect found.all(side => is_near(side.start, start, slack) and is_near(side.end, end, slack))
     } else {
       expect found.is_empty()
     }
   }
 }
 
-test "every cut is reported once, with its triangle" (seed: u32, triangles: List<Corners>) {
-  // A lone triangle is added, since a closed mesh might be turned right side out.
-  var shape = open_tangle(seed, triangles)
-  shape.vertices.push(vec3(9.0, 9.0, 9.0))
-  shape.triangles.push([0, 1, 8])
-  for layer in slice(shape.mesh(), levels) { expect_every_cut_once(shape, layer) }
+fn is_near(a: Point, b: Point, slack: Point) -> Bool {
+  (a.x - b.x).abs() <= slack.x and (a.y - b.y).abs() <= slack.y
 }
 
-test "a closed mesh gives only closed loops" (seed: u32, tetrahedra: List<[Corner; 4]>) {
-  shape = closed_tangle(seed, tetrahedra)
-  for layer in slice(shape.mesh(), levels) {
+test "every cut is reported once, with its triangle" (space: Space, triangles: List<Corners>) {
+  tangle = space.open_tangle(triangles)
+  facing_out = if tangle.is_inside_out() { tangle.shape.inverted() } else { tangle.shape }
+  for layer in tangle.layers() { expect_every_cut_once(facing_out, layer) }
+}
+
+test "every cut of a closed mesh is reported once, whichever way it faced" (
+  space: Space,
+  tetrahedra: List<[Corner; 4]>,
+) {
+  var tangle = space.closed_tangle(tetrahedra)
+  if each(false, true) { tangle.shape = tangle.shape.inverted() }
+
+  facing_out = if tangle.is_inside_out() { tangle.shape.inverted() } else { tangle.shape }
+  for layer in tangle.layers() { expect_every_cut_once(facing_out, layer) }
+}
+
+fn expect_right_area(outline: Loop) {
+  offsets = outline.points.map(point => point - outline.points[0])
+  doubled = sides_of(offsets, outline.triangles).map(side => side.start.cross(side.end))
+
+  var reach = vec2(0.0, 0.0)
+  for offset in offsets { reach = reach.max(offset.abs()) }
+  slack = 16.0 * F64.epsilon() * F64(offsets.size) * reach.x * reach.y
+
+  signed_area = if outline.kind is :hole { -outline.area } else { outline.area }
+  expect outline.area > 0.0 and (math.sum(doubled) / 2.0 - signed_area).abs() <= slack
+}
+
+test "a closed mesh gives only closed loops" (space: Space, tetrahedra: List<[Corner; 4]>) {
+  for layer in space.closed_tangle(tetrahedra).layers() {
     expect layer.open_chains.is_empty()
     for at, outline in layer.loops {
       expect outline.points.size == outline.triangles.size and outline.points.size >= 3
-
-      doubled = sides_of(outline.points, outline.triangles).map(side => side.start.cross(side.end))
-      signed_area = if outline.kind is :hole { -outline.area } else { outline.area }
-      expect outline.area > 0.0 and (math.sum(doubled) / 2.0).is_near(signed_area, 1e-9)
+      expect_right_area(outline)
       if outline.parent is some(parent) {
         expect parent < at and layer.loops[parent].kind != outline.kind
       }
@@ -96,14 +186,10 @@ test "a closed mesh gives only closed loops" (seed: u32, tetrahedra: List<[Corne
   }
 }
 
-// Counts the triangles that run from one vertex to another.
-fn uses(shape: Shape, start: Int, end: Int) -> Int {
-  shape.triangles.count(([a, b, c]) => [(a, b), (b, c), (c, a)].has((start, end)))
-}
-
-test "an open chain starts and stops at gaps" (seed: u32, triangles: List<Corners>) {
-  shape = open_tangle(seed, triangles)
-  for layer in slice(shape.mesh(), levels) {
+test "an open chain starts and stops at gaps" (space: Space, triangles: List<Corners>) {
+  tangle = space.open_tangle(triangles)
+  shape = tangle.shape
+  for layer in tangle.layers() {
     for chain in layer.open_chains {
       (start, end) = (chain.start_edge, chain.end_edge)
       expect uses(shape, start.above, start.below) > uses(shape, start.below, start.above)
@@ -114,15 +200,16 @@ test "an open chain starts and stops at gaps" (seed: u32, triangles: List<Corner
 }
 
 test "levels give the same layers together as alone" (
-  seed: u32,
+  space: Space,
   triangles: List<Corners>,
   tetrahedra: List<[Corner; 4]>,
 ) {
-  mesh = each(open_tangle(seed, triangles), closed_tangle(seed, tetrahedra)).mesh()
-  alone = levels.map(level => slice_at(mesh, level))
-  expect slice(mesh, levels) == alone
+  tangle = each(space.open_tangle(triangles), space.closed_tangle(tetrahedra))
+  mesh = tangle.shape.mesh()
+  alone = tangle.levels.map(level => slice_at(mesh, level))
+  expect slice(mesh, tangle.levels) == alone
 
   var delivered = List<Layer>()
-  each_layer(mesh, levels, layer => delivered.push(layer))
+  each_layer(mesh, tangle.levels, layer => delivered.push(layer))
   expect delivered == alone
 }
