@@ -38,6 +38,7 @@ pub LevelError is Shown {
 // repeat. A vertex that's exactly on a plane counts as above it.
 pub fn slice(mesh: Mesh, levels: [F64]) -> List<Layer> fails LevelError {
   claim succeeds == are_usable(levels)
+  claim if fails problem { is_first_fault(problem, levels) }
   claim if succeeds {
     result.size == levels.size
       and every at, layer in result { identical(layer, slice_at(mesh, levels[at])) }
@@ -69,11 +70,26 @@ pub fn slice_at(mesh: Mesh, level: F64) -> Layer fails LevelError {
 // stops if `visit` fails.
 pub fn each_layer<E>(mesh: Mesh, levels: [F64], visit: fn(take Layer) fails E)
     fails LevelError | E {
+  // Nothing is delivered if any level is bad. Otherwise each level's layer is, in order, until
+  // `visit` fails.
+  claim before deliver(layer, _) {
+    are_usable(levels)
+      and deliver.calls.size < levels.size
+      and identical(layer, slice_at(mesh, levels[deliver.calls.size]))
+      and deliver never failed
+  }
+
+  claim succeeds == (are_usable(levels) and deliver never failed)
+  claim if succeeds { deliver.calls.size == levels.size }
+
   check_levels(levels)
 
   var sweep = Sweep.new()
-  for level in levels { visit(next_layer(edit sweep, mesh, level)) }
+  for level in levels { deliver(next_layer(edit sweep, mesh, level), visit) }
 }
+
+// A claim can name the calls of this function, but not those of `visit` itself.
+fn deliver<E>(take layer: Layer, visit: fn(take Layer) fails E) fails E { visit(layer) }
 
 fn next_layer(edit sweep: Sweep, mesh: Mesh, level: F64) -> Layer {
   proved require sweep.is_in(mesh) and sweep.level <= level and level.is_finite()
@@ -87,6 +103,7 @@ fn next_layer(edit sweep: Sweep, mesh: Mesh, level: F64) -> Layer {
 
 fn check_levels(levels: [F64]) fails LevelError {
   claim succeeds == are_usable(levels)
+  claim if fails problem { is_first_fault(problem, levels) }
 
   for at, level in levels {
     if not level.is_finite() { fail :not_finite(at) }
@@ -97,4 +114,13 @@ fn check_levels(levels: [F64]) fails LevelError {
 spec fn are_usable(levels: [F64]) -> Bool {
   (every level in levels { level.is_finite() })
     and every at in 1..levels.size { levels[at - 1] <= levels[at] }
+}
+
+spec fn is_first_fault(problem: LevelError, levels: [F64]) -> Bool {
+  match problem {
+    :not_finite(at) =>
+      0 <= at < levels.size and are_usable(levels[..at]) and not levels[at].is_finite()
+    :out_of_order(at) =>
+      0 < at < levels.size and are_usable(levels[..at]) and levels[at] < levels[at - 1]
+  }
 }

@@ -42,6 +42,7 @@ pub type Mesh {
 // A closed mesh that's wholly inside out is turned right side out.
 pub fn Mesh.new(take vertices: List<Vertex>, triangles: [Triangle]) -> Mesh fails MeshError {
   claim succeeds == is_well_formed(old vertices, triangles)
+  claim if fails problem { is_first_fault(problem, old vertices, triangles) }
 
   if vertices.find_where(vertex => not is_in_range(vertex)) is some(at) { fail :bad_vertex(at) }
   if triangles.find_where(corners => not are_among(corners, vertices.size)) is some(at) {
@@ -138,6 +139,18 @@ spec fn is_well_formed(vertices: [Vertex], triangles: [Triangle]) -> Bool {
     and every corners in triangles {
       every corner in corners { 0 <= corner < vertices.size }
     }
+}
+
+// The vertices are checked before the triangles.
+spec fn is_first_fault(problem: MeshError, vertices: [Vertex], triangles: [Triangle]) -> Bool {
+  match problem {
+    :bad_vertex(at) => 0 <= at < vertices.size
+      and is_well_formed(vertices[..at], [])
+      and not is_well_formed([vertices[at]], [])
+    :bad_triangle(at) => 0 <= at < triangles.size
+      and is_well_formed(vertices, triangles[..at])
+      and not is_well_formed(vertices, [triangles[at]])
+  }
 }
 
 spec fn are_in_order(faces: [Face]) -> Bool {
