@@ -61,6 +61,7 @@ pub fn slice_at(mesh: Mesh, level: F64) -> Layer fails LevelError {
   claim succeeds == level.is_finite()
   claim if succeeds { result.level == level }
   claim if succeeds and mesh.is_closed() { result.open_chains.is_empty() }
+  claim if succeeds { result.has_parents_first() and result.has_matching_lists() }
 
   if not level.is_finite() { fail :not_finite(0) }
   layers.build(mesh, level, cut_at(mesh, level))

@@ -46,10 +46,26 @@ pub fn Layer.area(self) -> F64 {
   total
 }
 
+// A parent comes before its child, and is of the other kind.
+pub spec fn Layer.has_parents_first(self) -> Bool {
+  every at, outline in @loops {
+    if outline.parent is some(parent) { 0 <= parent < at and @loops[parent].kind != outline.kind }
+  }
+}
+
+// Each side has a starting point and a triangle. A chain also has its last point, and a peak its
+// only one.
+pub spec fn Layer.has_matching_lists(self) -> Bool {
+  (every outline in @loops { outline.points.size == outline.triangles.size })
+    and (every chain in @open_chains { chain.points.size == chain.triangles.size + 1 })
+    and every touch in @contacts { touch.points.size == max(touch.triangles.size, 1) }
+}
+
 // Builds a layer from the faces that its plane cuts, which are in ascending order.
 pub fn build(mesh: Mesh, level: F64, cut: [Int]) -> Layer {
   claim result.level == level or level.is_nan()
   claim if mesh.is_closed() { result.open_chains.is_empty() }
+  claim result.has_parents_first() and result.has_matching_lists()
 
   var open_chains = List<Chain>(), contacts = List<Contact>()
   var rings = List<Ring>(), ring_walks = List<Walk>()
@@ -103,6 +119,8 @@ fn entries(mesh: Mesh, level: F64, walk: Walk) -> List<Crossing> {
 // Returns the start and the triangle of each side that has any length. A triangle whose peak is on
 // the plane is cut in a single point, and would only repeat that point.
 fn sides(mesh: Mesh, walk: Walk, entered: [Crossing], end: Point) -> (List<Point>, List<Int>) {
+  claim result.0.size == result.1.size
+
   var starts = List<Point>(), triangles = List<Int>()
   for at, entry in entered {
     exit = if at + 1 < entered.size { entered[at + 1].point } else { end }

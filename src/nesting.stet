@@ -11,6 +11,9 @@ internal data Placement { ring: Int, parent: Int? }
 // Orders the rings from left to right, and gives each the innermost ring of the other kind that
 // surrounds it. A parent comes before its children. Each ring must have an area.
 internal fn nest(rings: [Ring]) -> List<Placement> {
+  claim is_permutation(result.map(placed => placed.ring), range_list(0, rings.size))
+  claim has_parents_first(result, rings)
+
   order = outermost_first(rings)
   extents = order.map(ring => rings[ring].extent())
   places = in_strips(extents)
@@ -18,6 +21,9 @@ internal fn nest(rings: [Ring]) -> List<Placement> {
 
   var placements = List<Placement>(), side_trees = Map<Int, BoundsTree>(), found = List<Int>()
   for place, at in order {
+    invariant placements.map(placed => placed.ring) == order[..place]
+    invariant has_parents_first(placements, rings)
+
     ring = rings[at]
     tree.find(ring.crossings[0].bounds(), edit found)
     for edit hit in found { hit = places[hit] }
@@ -40,9 +46,22 @@ internal fn nest(rings: [Ring]) -> List<Placement> {
   placements
 }
 
+internal spec fn has_parents_first(placements: [Placement], rings: [Ring]) -> Bool {
+  every place, placed in placements {
+    0 <= placed.ring < rings.size
+      and if placed.parent is some(parent) {
+        0 <= parent < place
+          and rings.get(placements[parent].ring) is some(around)
+          and around.is_hole() != rings[placed.ring].is_hole()
+      }
+  }
+}
+
 // A ring reaches further left than any that's inside it, unless they touch there. Then the larger
 // is outermost, unless rounding hides which that is.
 fn outermost_first(rings: [Ring]) -> List<Int> {
+  claim is_permutation(result, range_list(0, rings.size))
+
   leftmost = rings.map(ring => leftmost_crossing(ring))
 
   var order = List.filled_by(rings.size, at => at)
@@ -53,6 +72,8 @@ fn outermost_first(rings: [Ring]) -> List<Int> {
 
   var settled = List<Int>()
   while settled.size < order.size {
+    invariant settled.size <= order.size and is_permutation(settled, order[..settled.size])
+
     rest = order[settled.size..]
     tied = rest[..count_tied(rings, leftmost, rest)]
     if tied.all(at => rings[at].is_hole() == rings[tied[0]].is_hole()) {
@@ -83,6 +104,8 @@ fn count_tied(rings: [Ring], leftmost: [Crossing], order: [Int]) -> Size {
 
 // Orders some of the rings by how many of the others enclose each one.
 fn shallowest_first(rings: [Ring], some_rings: [Int]) -> List<Int> {
+  claim is_permutation(result, some_rings)
+
   upward = some_rings.sorted_by(at => rings[at].crossings[0].point.y)
   tree = BoundsTree.new(upward.map(at => rings[at].extent()))
 
