@@ -32,7 +32,11 @@ pub type Mesh {
   internal readonly vertices: List<Vertex>,
   internal readonly faces: List<Face>,
   internal readonly neighbors: List<Neighbors>,
+
+  // The caller's triangles, turned over if they were inside out.
+  internal readonly triangles: ProofOnly<List<Triangle>>,
 }
+  claim are_faces_of(@faces, @triangles)
   claim are_in_order(@faces)
   claim every face in @faces { spans_its_corners(face, @vertices) }
 
@@ -43,33 +47,41 @@ pub type Mesh {
 pub fn Mesh.new(take vertices: List<Vertex>, triangles: [Triangle]) -> Mesh fails MeshError {
   claim succeeds == is_well_formed(old vertices, triangles)
   claim if fails problem { is_first_fault(problem, old vertices, triangles) }
+  claim if succeeds { identical(result.vertices, old vertices) }
+  claim if succeeds {
+    result.triangles == triangles or result.triangles == turned_over(triangles)
+  }
 
   if vertices.find_where(vertex => not is_in_range(vertex)) is some(at) { fail :bad_vertex(at) }
   if triangles.find_where(corners => not are_among(corners, vertices.size)) is some(at) {
     fail :bad_triangle(at)
   }
 
+  var held: ProofOnly<List<Triangle>> = proof_only(triangles)
   var faces = sorted_faces(vertices, triangles)
   var neighbors = edges.link(vertices, faces.map(face => face.corners))
 
   // Without this, a mirrored model would come out as holes in nothing. A mesh with gaps has no
   // volume to go by.
   if has_no_gaps(neighbors) and is_inside_out(vertices, faces) {
+    held = proof_only(turned_over(triangles))
     faces = sorted_faces(vertices, triangles.map(([a, b, c]) => [a, c, b]))
     neighbors = edges.link(vertices, faces.map(face => face.corners))
   }
 
-  Mesh { vertices, faces, neighbors }
+  Mesh { vertices, faces, neighbors, triangles: held }
 }
 
 fn sorted_faces(vertices: [Vertex], triangles: [Triangle]) -> List<Face> {
   proved require every vertex in vertices { is_in_range(vertex) }
 
+  claim are_faces_of(result, triangles)
   claim every face in result { spans_its_corners(face, vertices) }
   claim are_in_order(result)
 
   var faces = List<Face>()
   for source, [a, b, c] in triangles {
+    invariant are_faces_of(faces, triangles[..source])
     invariant every face in faces { spans_its_corners(face, vertices) }
 
     // A triangle that repeats a vertex is a line whose two sides cancel, so it bounds nothing.
@@ -151,6 +163,27 @@ spec fn is_first_fault(problem: MeshError, vertices: [Vertex], triangles: [Trian
       and is_well_formed(vertices, triangles[..at])
       and not is_well_formed(vertices, [triangles[at]])
   }
+}
+
+pub spec fn turned_over(triangles: [Triangle]) -> [Triangle] {
+  triangles.map(([a, b, c]) => [a, c, b])
+}
+
+internal spec fn has_three_vertices(corners: Triangle) -> Bool {
+  corners[0] != corners[1] and corners[1] != corners[2] and corners[2] != corners[0]
+}
+
+// Each triangle that has three vertices is one face, and there are no other faces.
+spec fn are_faces_of(faces: [Face], triangles: [Triangle]) -> Bool {
+  (every face in faces {
+    triangles.get(face.source) == face.corners and has_three_vertices(face.corners)
+  })
+    and faces.all_distinct(face => face.source)
+    and every source, corners in triangles {
+      if has_three_vertices(corners) {
+        any face in faces { face.source == source }
+      }
+    }
 }
 
 spec fn are_in_order(faces: [Face]) -> Bool {
