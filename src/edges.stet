@@ -1,8 +1,10 @@
 // Links each triangle to those that share its edges. It's done once for a mesh, so that following a
 // cut from one triangle to the next needs no search and compares no coordinates.
 
+part proofs/edges
+
 import ./exact { Vector, cross, difference }
-import ./mesh { Triangle, Vertex }
+import ./mesh { Triangle, Vertex, has_three_vertices }
 
 // Side n of a triangle runs from corner n to the next corner.
 internal type Side = Int where 0 <= it < 3
@@ -21,28 +23,129 @@ internal fn next_corner(corner: Side) -> Side {
 // Pairs sides that run along the same edge in opposite directions. Each side gets at most one
 // partner, so a walk from neighbor to neighbor can only end at a gap or where it began.
 internal fn link(vertices: [Vertex], triangles: [Triangle]) -> List<Neighbors> {
+  proved require every vertex in vertices { not vertex.z.is_nan() }
+  proved require are_proper(triangles, vertices.size)
+
+  claim are_paired(triangles, result)
+  claim leaves_no_pair(triangles, result)
+
+  halves = sorted_halves(triangles, vertices.size)
+  var links = Links {
+    triangles: proof_only(triangles),
+    neighbors: List.filled(triangles.size, [none, none, none]),
+  }
+
+  var first = 0
+  while first < halves.size {
+    invariant 0 <= first <= halves.size and links.triangles == triangles
+    invariant first == 0 or first == halves.size or halves[first - 1].edge < halves[first].edge
+    invariant every at in first..halves.size { links.is_open(halves[at]) }
+    invariant every i in 0..first {
+      every j in 0..first {
+        if halves[i].edge == halves[j].edge
+            and links.is_open(halves[i])
+            and links.is_open(halves[j]) {
+          halves[i].is_forward == halves[j].is_forward
+        }
+      }
+    }
+
+    var end = first + 1
+    while end < halves.size and halves[end].edge == halves[first].edge { end += 1 }
+    links.pair_up(vertices, triangles, halves[first..end])
+    first = end
+  }
+
+  prove every at in 0..triangles.size {
+    every side in 0..3 {
+      every other in 0..triangles.size {
+        every back in 0..3 {
+          if links.neighbors[at][side] is none and links.neighbors[other][back] is none {
+            not are_opposite(run_of(triangles[at], side), run_of(triangles[other], back))
+          }
+        }
+      }
+    }
+  } by {
+    no_pair_is_left(links, halves, at, side, other, back)
+  }
+
+  links.neighbors
+}
+
+// Lists every side once, with those that are on the same edge together.
+fn sorted_halves(triangles: [Triangle], vertex_count: Int) -> List<HalfEdge> {
+  proved require are_proper(triangles, vertex_count)
+
+  claim every half in result { half.is_in(triangles) }
+  claim result.all_distinct(half => half.id())
+  claim are_all_sides(result, triangles)
+  claim result.sorted((a, b) => a.edge < b.edge)
+  claim every a in result {
+    every b in result {
+      (a.edge == b.edge) == (a.ends(triangles) == b.ends(triangles))
+    }
+  }
+
   var halves = List<HalfEdge>()
   for triangle, corners in triangles {
+    invariant halves.size == 3 * triangle
+    invariant every at, half in halves {
+      half.id() == at
+        and half.is_in(triangles)
+        and half.edge == edge_number(half.ends(triangles), vertex_count)
+    }
+
     for side in 0..3 {
+      invariant halves.size == 3 * triangle + side
+      invariant every at, half in halves {
+        half.id() == at
+          and half.is_in(triangles)
+          and half.edge == edge_number(half.ends(triangles), vertex_count)
+      }
+
       (start, end) = (corners[side], corners[next_corner(side)])
-      edge = min(start, end) * vertices.size + max(start, end)
+      edge = min(start, end) * vertex_count + max(start, end)
       halves.push(HalfEdge { edge, triangle, side, is_forward: start < end })
     }
   }
 
-  halves.sort_by_int(half => half.edge)
-
-  var neighbors = List<Neighbors>.filled(triangles.size, [none, none, none])
-  for sharing in halves.chunks_by(half => half.edge) {
-    if sharing is [a, b] {
-      if a.is_forward != b.is_forward { join(edit neighbors, a, b) }
-    } else if sharing.size > 2 {
-      spokes = sharing.map(half => Spoke.new(vertices, triangles[half.triangle], half))
-      join_wedges(edit neighbors, spokes)
+  prove every triangle in 0..triangles.size {
+    every side in 0..3 {
+      halves[3 * triangle + side].triangle == triangle and halves[3 * triangle + side].side == side
     }
   }
 
-  neighbors
+  halves.sort_by_int(half => half.edge)
+  prove every a in halves {
+    every b in halves {
+      (a.edge == b.edge) == (a.ends(triangles) == b.ends(triangles))
+    }
+  } by {
+    edge_numbers_differ(a.ends(triangles), b.ends(triangles), vertex_count)
+  }
+
+  halves
+}
+
+// The sides that have been paired so far.
+type Links { triangles: ProofOnly<List<Triangle>>, neighbors: List<Neighbors> }
+  claim are_paired(@triangles, @neighbors)
+
+// Pairs as many as it can of the sides that share one edge.
+fn Links.pair_up(edit self, vertices: [Vertex], triangles: [Triangle], sharing: [HalfEdge]) {
+  proved require every vertex in vertices { not vertex.z.is_nan() }
+  proved require triangles == @triangles and sharing.size > 0
+  proved require @are_waiting(sharing, sharing[0].ends(triangles))
+
+  claim @differs_only_on(old self, sharing[0].ends(triangles))
+  claim @has_no_pair_among(sharing)
+
+  if sharing is [a, b] {
+    if a.is_forward != b.is_forward { @join(a, b) }
+  } else if sharing.size > 2 {
+    @join_wedges(vertices, triangles, sharing)
+  }
 }
 
 // Where bodies touch along an edge, more than two triangles meet there. Seen from above, their cuts
@@ -51,6 +154,12 @@ internal fn link(vertices: [Vertex], triangles: [Triangle]) -> List<Neighbors> {
 type Spoke { half: HalfEdge, direction: Vector, is_leaving: Bool }
 
 fn Spoke.new(vertices: [Vertex], corners: Triangle, half: HalfEdge) -> Spoke {
+  proved require every vertex in vertices { not vertex.z.is_nan() }
+  proved require half.is_forward == (corners[half.side] < corners[next_corner(half.side)])
+
+  claim result.half == half
+  claim result.is_leaving == (half.is_forward == runs_down(vertices, ends_of(corners, half.side)))
+
   (start, end) = (vertices[corners[half.side]], vertices[corners[next_corner(half.side)]])
   tip = vertices[corners[next_corner(next_corner(half.side))]]
 
@@ -82,27 +191,142 @@ fn half_turn(direction: Vector) -> Int {
 // Pairs the two walls of each wedge, as brackets are paired, so that each body keeps its own
 // outline and no two outlines cross. Sides are left over only if more of them run one way than the
 // other.
-fn join_wedges(edit neighbors: [Neighbors], take spokes: List<Spoke>) {
+fn Links.join_wedges(edit self, vertices: [Vertex], triangles: [Triangle], sharing: [HalfEdge]) {
+  proved require every vertex in vertices { not vertex.z.is_nan() }
+  proved require triangles == @triangles and sharing.size > 0
+  proved require @are_waiting(sharing, sharing[0].ends(triangles))
+
+  claim @differs_only_on(old self, sharing[0].ends(triangles))
+  claim @has_no_pair_among(sharing)
+
+  spec ends = sharing[0].ends(triangles)
+  spec down = runs_down(vertices, ends)
+
+  var spokes = sharing.map(half => Spoke.new(vertices, triangles[half.triangle], half))
+  prove spokes.all_distinct(spoke => spoke.half.id())
   spokes.sort_with(is_before)
+  prove spokes.all_distinct(spoke => spoke.half.id())
+  prove every spoke in spokes {
+    spoke.is_leaving == (spoke.half.is_forward == down)
+      and spoke.half.is_in(triangles)
+      and spoke.half.ends(triangles) == ends
+      and @is_open(spoke.half)
+  }
+
+  prove every half in sharing {
+    any spoke in spokes { spoke.half == half }
+  }
 
   var leaving = List<HalfEdge>(), arriving = List<HalfEdge>()
-  for spoke in spokes {
+  for at, spoke in spokes {
+    invariant @differs_only_on(old self, ends)
+    invariant @are_waiting(leaving, ends) and every half in leaving { half.is_forward == down }
+    invariant @are_waiting(arriving, ends) and every half in arriving { half.is_forward != down }
+    invariant every later in at..spokes.size { @is_open(spokes[later].half) }
+    invariant every later in at..spokes.size {
+      every half in leaving { half.id() != spokes[later].half.id() }
+    }
+
+    invariant every later in at..spokes.size {
+      every half in arriving { half.id() != spokes[later].half.id() }
+    }
+
+    invariant every done in 0..at {
+      if @is_open(spokes[done].half) {
+        leaving.has(spokes[done].half) or arriving.has(spokes[done].half)
+      }
+    }
+
     if spoke.is_leaving {
       leaving.push(spoke.half)
     } else if leaving.pop() is some(other) {
-      join(edit neighbors, other, spoke.half)
+      prove every half in arriving { half.id() != other.id() and half.id() != spoke.half.id() }
+      @join(other, spoke.half)
     } else {
       arriving.push(spoke.half)
     }
   }
 
   // These wedges run on past the place where the circle began.
-  for half in arriving {
-    if leaving.pop() is some(other) { join(edit neighbors, other, half) }
+  for at, half in arriving {
+    invariant @differs_only_on(old self, ends)
+    invariant @are_waiting(leaving, ends) and every other in leaving { other.is_forward == down }
+    invariant every later in at..arriving.size { @is_open(arriving[later]) }
+    invariant leaving.is_empty() or every done in 0..at { not @is_open(arriving[done]) }
+    invariant every other in sharing {
+      if @is_open(other) { leaving.has(other) or arriving.has(other) }
+    }
+
+    if leaving.pop() is some(other) { @join(other, half) }
   }
 }
 
-fn join(edit neighbors: [Neighbors], a: HalfEdge, b: HalfEdge) {
-  neighbors[a.triangle][a.side] = b.triangle
-  neighbors[b.triangle][b.side] = a.triangle
+fn Links.join(edit self, a: HalfEdge, b: HalfEdge) {
+  proved require a.is_in(@triangles) and b.is_in(@triangles) and @is_open(a) and @is_open(b)
+  proved require a.ends(@triangles) == b.ends(@triangles) and a.is_forward != b.is_forward
+
+  claim @triangles == old @triangles
+  claim every half: HalfEdge {
+    @is_open(half) == ((old self).is_open(half) and half.id() != a.id() and half.id() != b.id())
+  }
+
+  claim every triangle in 0..@neighbors.size {
+    every side in 0..3 {
+      (@neighbors[triangle][side] is none)
+        == ((old @neighbors)[triangle][side] is none
+          and (triangle, side) != (a.triangle, a.side)
+          and (triangle, side) != (b.triangle, b.side))
+    }
+  }
+
+  @neighbors[a.triangle][a.side] = b.triangle
+  @neighbors[b.triangle][b.side] = a.triangle
+}
+
+// The vertices that a side runs from and to.
+internal spec fn run_of(corners: Triangle, side: Int) -> (Int, Int) {
+  if side == 0 {
+    (corners[0], corners[1])
+  } else if side == 1 {
+    (corners[1], corners[2])
+  } else {
+    (corners[2], corners[0])
+  }
+}
+
+internal spec fn are_opposite(a: (Int, Int), b: (Int, Int)) -> Bool { a.0 == b.1 and a.1 == b.0 }
+
+spec fn are_proper(triangles: [Triangle], vertex_count: Int) -> Bool {
+  every corners in triangles {
+    has_three_vertices(corners) and every corner in corners { 0 <= corner < vertex_count }
+  }
+}
+
+// A side's neighbor has a side that runs the other way along the same edge, and leads back.
+internal spec fn are_paired(triangles: [Triangle], neighbors: [Neighbors]) -> Bool {
+  neighbors.size == triangles.size and every at in 0..triangles.size {
+    every side in 0..3 {
+      if neighbors[at][side] is some(other) {
+        0 <= other < triangles.size and any back in 0..3 {
+          are_opposite(run_of(triangles[at], side), run_of(triangles[other], back))
+            and neighbors[other][back] == at
+        }
+      }
+    }
+  }
+}
+
+// No two sides that lack a neighbor could have been paired.
+spec fn leaves_no_pair(triangles: [Triangle], neighbors: [Neighbors]) -> Bool {
+  neighbors.size == triangles.size and every at in 0..triangles.size {
+    every side in 0..3 {
+      every other in 0..triangles.size {
+        every back in 0..3 {
+          if neighbors[at][side] is none and neighbors[other][back] is none {
+            not are_opposite(run_of(triangles[at], side), run_of(triangles[other], back))
+          }
+        }
+      }
+    }
+  }
 }

@@ -37,6 +37,7 @@ pub type Mesh {
   internal readonly triangles: ProofOnly<List<Triangle>>,
 }
   claim are_faces_of(@faces, @triangles)
+  claim edges.are_paired(@faces.map(face => face.corners), @neighbors)
   claim are_in_order(@faces)
   claim every face in @faces { spans_its_corners(face, @vertices) }
 
