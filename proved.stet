@@ -1,6 +1,20 @@
 // Rules about several calls, as a user of the package would make them.
 
-import ./slicer { Layer, Mesh, each_layer, slice, slice_at }
+import ./slicer { Layer, Mesh, Triangle, Vertex, each_layer, slice, slice_at }
+import ./src/mesh { is_balanced }
+
+// A closed, consistently oriented mesh gives no open chain at any level.
+pub proof fn closed_meshes_give_closed_loops(
+  vertices: List<Vertex>,
+  triangles: [Triangle],
+  level: F64,
+) {
+  require is_balanced(triangles)
+
+  claim if Mesh.new(vertices, triangles) returns given and slice_at(given, level) returns layer {
+    layer.open_chains.is_empty()
+  }
+}
 
 data Full {}
 

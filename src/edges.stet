@@ -4,7 +4,7 @@
 part proofs/edges
 
 import ./exact { Vector, cross, difference }
-import ./mesh { Triangle, Vertex, has_three_vertices }
+import ./mesh { Triangle, Vertex, has_three_vertices, is_balanced, surplus }
 
 // Side n of a triangle runs from corner n to the next corner.
 internal type Side = Int where 0 <= it < 3
@@ -27,7 +27,8 @@ internal fn link(vertices: [Vertex], triangles: [Triangle]) -> List<Neighbors> {
   proved require are_proper(triangles, vertices.size)
 
   claim are_paired(triangles, result)
-  claim leaves_no_pair(triangles, result)
+  claim has_only_real_gaps(triangles, result)
+  claim has_no_gaps(result) == is_balanced(triangles)
 
   halves = sorted_halves(triangles, vertices.size)
   var links = Links {
@@ -70,7 +71,13 @@ internal fn link(vertices: [Vertex], triangles: [Triangle]) -> List<Neighbors> {
     no_pair_is_left(links, halves, at, side, other, back)
   }
 
+  proof gaps_match_surpluses(links)
+
   links.neighbors
+}
+
+internal fn has_no_gaps(neighbors: [Neighbors]) -> Bool {
+  neighbors.all(across => across.all(neighbor => neighbor is not none))
 }
 
 // Lists every side once, with those that are on the same edge together.
@@ -131,6 +138,9 @@ fn sorted_halves(triangles: [Triangle], vertex_count: Int) -> List<HalfEdge> {
 // The sides that have been paired so far.
 type Links { triangles: ProofOnly<List<Triangle>>, neighbors: List<Neighbors> }
   claim are_paired(@triangles, @neighbors)
+  claim every start: Int {
+    every end: Int { linked_surplus(@triangles, @neighbors, start, end) == 0 }
+  }
 
 // Pairs as many as it can of the sides that share one edge.
 fn Links.pair_up(edit self, vertices: [Vertex], triangles: [Triangle], sharing: [HalfEdge]) {
@@ -279,8 +289,17 @@ fn Links.join(edit self, a: HalfEdge, b: HalfEdge) {
     }
   }
 
+  spec before = @neighbors
   @neighbors[a.triangle][a.side] = b.triangle
+  spec halfway = @neighbors
   @neighbors[b.triangle][b.side] = a.triangle
+
+  prove every start: Int {
+    every end: Int { linked_surplus(@triangles, @neighbors, start, end) == 0 }
+  } by {
+    linking_one_side(@triangles, before, halfway, a, start, end)
+    linking_one_side(@triangles, halfway, @neighbors, b, start, end)
+  }
 }
 
 // The vertices that a side runs from and to.
@@ -316,16 +335,12 @@ internal spec fn are_paired(triangles: [Triangle], neighbors: [Neighbors]) -> Bo
   }
 }
 
-// No two sides that lack a neighbor could have been paired.
-spec fn leaves_no_pair(triangles: [Triangle], neighbors: [Neighbors]) -> Bool {
+// A side only lacks a neighbor if more triangles run along its edge that way than the other.
+internal spec fn has_only_real_gaps(triangles: [Triangle], neighbors: [Neighbors]) -> Bool {
   neighbors.size == triangles.size and every at in 0..triangles.size {
     every side in 0..3 {
-      every other in 0..triangles.size {
-        every back in 0..3 {
-          if neighbors[at][side] is none and neighbors[other][back] is none {
-            not are_opposite(run_of(triangles[at], side), run_of(triangles[other], back))
-          }
-        }
+      if neighbors[at][side] is none {
+        surplus(triangles, run_of(triangles[at], side).0, run_of(triangles[at], side).1) > 0
       }
     }
   }

@@ -1,7 +1,7 @@
 // A triangle mesh, checked and prepared for slicing.
 
 import vectors { Vec3 }
-import ./edges { Neighbors }
+import ./edges { Neighbors, has_no_gaps }
 import ./exact { Exact }
 
 // A volume multiplies three coordinates, and beyond this size the product could overflow an F64.
@@ -38,6 +38,9 @@ pub type Mesh {
 }
   claim are_faces_of(@faces, @triangles)
   claim edges.are_paired(@faces.map(face => face.corners), @neighbors)
+  claim edges.has_only_real_gaps(@faces.map(face => face.corners), @neighbors)
+  claim has_no_gaps(@neighbors) == is_balanced(@triangles)
+  claim have_same_surpluses(@faces.map(face => face.corners), @triangles)
   claim are_in_order(@faces)
   claim every face in @faces { spans_its_corners(face, @vertices) }
 
@@ -48,9 +51,11 @@ pub type Mesh {
 pub fn Mesh.new(take vertices: List<Vertex>, triangles: [Triangle]) -> Mesh fails MeshError {
   claim succeeds == is_well_formed(old vertices, triangles)
   claim if fails problem { is_first_fault(problem, old vertices, triangles) }
+  claim if succeeds { result.is_closed() == is_balanced(triangles) }
   claim if succeeds { identical(result.vertices, old vertices) }
   claim if succeeds {
-    result.triangles == triangles or result.triangles == turned_over(triangles)
+    result.triangles == triangles
+      or (is_balanced(triangles) and result.triangles == turned_over(triangles))
   }
 
   if vertices.find_where(vertex => not is_in_range(vertex)) is some(at) { fail :bad_vertex(at) }
@@ -65,6 +70,7 @@ pub fn Mesh.new(take vertices: List<Vertex>, triangles: [Triangle]) -> Mesh fail
   // Without this, a mirrored model would come out as holes in nothing. A mesh with gaps has no
   // volume to go by.
   if has_no_gaps(neighbors) and is_inside_out(vertices, faces) {
+    proof turning_keeps_balance(triangles)
     held = proof_only(turned_over(triangles))
     faces = sorted_faces(vertices, triangles.map(([a, b, c]) => [a, c, b]))
     neighbors = edges.link(vertices, faces.map(face => face.corners))
@@ -77,12 +83,14 @@ fn sorted_faces(vertices: [Vertex], triangles: [Triangle]) -> List<Face> {
   proved require every vertex in vertices { is_in_range(vertex) }
 
   claim are_faces_of(result, triangles)
+  claim have_same_surpluses(result.map(face => face.corners), triangles)
   claim every face in result { spans_its_corners(face, vertices) }
   claim are_in_order(result)
 
   var faces = List<Face>()
   for source, [a, b, c] in triangles {
     invariant are_faces_of(faces, triangles[..source])
+    invariant have_same_surpluses(faces.map(face => face.corners), triangles[..source])
     invariant every face in faces { spans_its_corners(face, vertices) }
 
     // A triangle that repeats a vertex is a line whose two sides cancel, so it bounds nothing.
@@ -99,10 +107,10 @@ fn sorted_faces(vertices: [Vertex], triangles: [Triangle]) -> List<Face> {
 
 // Returns true if the mesh is closed and consistently oriented, which means that as many triangles
 // run along each edge in one direction as in the other.
-pub fn Mesh.is_closed(self) -> Bool { has_no_gaps(@neighbors) }
+pub fn Mesh.is_closed(self) -> Bool {
+  claim result == is_balanced(@triangles)
 
-fn has_no_gaps(neighbors: [Neighbors]) -> Bool {
-  neighbors.all(across => across.all(neighbor => neighbor is not none))
+  has_no_gaps(@neighbors)
 }
 
 // Returns true if a closed mesh's volume is negative. That's the sum of the columns between each
@@ -163,6 +171,42 @@ spec fn is_first_fault(problem: MeshError, vertices: [Vertex], triangles: [Trian
     :bad_triangle(at) => 0 <= at < triangles.size
       and is_well_formed(vertices, triangles[..at])
       and not is_well_formed(vertices, [triangles[at]])
+  }
+}
+
+// What it means for triangles to be closed and consistently oriented: as many of them run along
+// each edge in one direction as in the other.
+pub spec fn is_balanced(triangles: [Triangle]) -> Bool {
+  every start: Int {
+    every end: Int { surplus(triangles, start, end) == 0 }
+  }
+}
+
+// How many more sides run from `start` to `end` than run back.
+pub spec fn surplus(triangles: [Triangle], start: Int, end: Int) -> Int {
+  triangles.sum(corners => sides_along(corners, start, end) - sides_along(corners, end, start))
+}
+
+spec fn sides_along(corners: Triangle, start: Int, end: Int) -> Int {
+  [a, b, c] = corners
+  Int(a == start and b == end) + Int(b == start and c == end) + Int(c == start and a == end)
+}
+
+spec fn have_same_surpluses(a: [Triangle], b: [Triangle]) -> Bool {
+  every start: Int {
+    every end: Int { surplus(a, start, end) == surplus(b, start, end) }
+  }
+}
+
+proof fn turning_keeps_balance(triangles: [Triangle]) {
+  require is_balanced(triangles)
+
+  claim is_balanced(turned_over(triangles))
+
+  prove every start: Int {
+    every end: Int {
+      surplus(turned_over(triangles), start, end) == surplus(triangles, end, start)
+    }
   }
 }
 
