@@ -5,6 +5,7 @@ import ./edges { next_corner }
 import ./mesh { Mesh }
 import ./nesting
 import ./ring { Ring }
+import ./sweep { cut_among }
 import ./walks { Slope, Walk }
 
 // The loops are in order of their leftmost points, so a parent comes before its children.
@@ -63,6 +64,8 @@ pub spec fn Layer.has_matching_lists(self) -> Bool {
 
 // Builds a layer from the faces that its plane cuts, which are in ascending order.
 pub fn build(mesh: Mesh, level: F64, cut: [Int]) -> Layer {
+  proved require cut == cut_among(mesh, level, mesh.faces.size)
+
   claim result.level == level or level.is_nan()
   claim if mesh.is_closed() { result.open_chains.is_empty() }
   claim result.has_parents_first() and result.has_matching_lists()

@@ -65,7 +65,7 @@ pub spec fn cut_among(mesh: Mesh, level: F64, count: Int) -> [Int] {
   range_list(0, count).filter(at => spans(mesh, at, level))
 }
 
-spec fn spans(mesh: Mesh, at: Int, level: F64) -> Bool {
+pub spec fn spans(mesh: Mesh, at: Int, level: F64) -> Bool {
   mesh.faces.get(at) is some(face) and face.bottom < level and not (face.top < level)
 }
 

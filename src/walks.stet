@@ -1,10 +1,12 @@
 // Links the faces that a plane cuts into walks, by following their shared edges. Only heights are
 // compared, so no rounding can break a walk or join two.
 
+part proofs/walks
+
 import bitset { BitSet }
-import ./edges { Side, next_corner }
-import ./mesh { Mesh }
-import ./sweep { is_below }
+import ./edges { Side, next_corner, run_of }
+import ./mesh { Mesh, Triangle }
+import ./sweep { cut_among, is_below, spans }
 
 // Faces in the order that the cut passes through them, with the solid on its left as seen from
 // above. A closed walk goes on from its last face to its first.
@@ -16,18 +18,48 @@ internal type Slope = down | up
 
 // Puts each of the faces in `cut`, which are in ascending order, into exactly one walk.
 internal fn link(mesh: Mesh, level: F64, cut: [Int]) -> List<Walk> {
+  proved require cut == cut_among(mesh, level, mesh.faces.size)
+
+  claim every walk in result { walk.is_whole(mesh, level) }
+  claim every face: Int {
+    result.count(walk => walk.faces.has(face)) == Int(spans(mesh, face, level))
+  }
+
   claim if mesh.is_closed() {
     every walk in result { walk.is_closed }
   }
 
+  proof cut_is_listed(mesh, level, mesh.faces.size)
   lowest = cut.first() else return []
 
   // Counting from the lowest face keeps the set small, however much of the mesh is below the plane.
   var walked = BitSet.new(), walks = List<Walk>()
-  for start in cut {
+  for at, start in cut {
+    invariant every walk in walks { walk.is_whole(mesh, level) }
+    invariant every face: Int {
+      walks.count(walk => walk.faces.has(face)) == Int(face >= lowest and walked.has(face - lowest))
+    }
+
+    invariant every done in cut[..at] { walked.has(done - lowest) }
+
     if walked.has(start - lowest) { continue }
     walk = walk_through(mesh, level, start)
-    for face in walk.faces { walked.add(face - lowest) }
+    prove every face in walk.faces { walks.count(other => other.faces.has(face)) == 0 } by {
+      is_unwalked(mesh, level, walks, walk, start, face)
+    }
+
+    spec before = walked
+    for count, face in walk.faces {
+      invariant every other: Int {
+        if other >= lowest {
+          walked.has(other - lowest)
+            == (before.has(other - lowest) or walk.faces[..count].has(other))
+        }
+      }
+
+      walked.add(face - lowest)
+    }
+
     walks.push(walk)
   }
 
@@ -35,20 +67,35 @@ internal fn link(mesh: Mesh, level: F64, cut: [Int]) -> List<Walk> {
 }
 
 fn walk_through(mesh: Mesh, level: F64, start: Int) -> Walk {
+  proved require spans(mesh, start, level)
+
+  claim result.is_whole(mesh, level) and result.faces.has(start)
+  claim if mesh.is_closed() { result.is_closed }
+
   ahead = follow(mesh, level, start, :up)
   if ahead.is_closed { return ahead }
 
   behind = follow(mesh, level, start, :down)
+  proof open_both_ways(mesh, level, ahead, behind)
+  proof halves_join(mesh, level, ahead, behind)
   Walk { faces: behind.faces[1..].reversed() + ahead.faces, is_closed: false }
 }
 
 // Leaves each face by the side that has this slope, until there's a gap or it's back at the start.
 fn follow(mesh: Mesh, level: F64, start: Int, slope: Slope) -> Walk {
+  proved require spans(mesh, start, level)
+
+  claim result.runs_to_its_end(mesh, level, slope) and result.faces[0] == start
+  claim result.faces.all_distinct(face => face)
   claim if mesh.is_closed() { result.is_closed }
 
   var faces = List<Int>(), face = start
   while faces.size < mesh.faces.size {
+    invariant is_path(mesh, level, faces + [face], slope) and (faces + [face])[0] == start
+    invariant (faces + [face]).all_distinct(each => each)
+
     faces.push(face)
+    proof steps_lead_back(mesh, level, face, slope)
     side = crossed_side(mesh, level, face, slope)
     face = mesh.neighbors[face][side] else return Walk { faces, is_closed: false }
     if face == start { return Walk { faces, is_closed: true } }
@@ -58,6 +105,8 @@ fn follow(mesh: Mesh, level: F64, start: Int, slope: Slope) -> Walk {
 }
 
 internal fn crossed_side(mesh: Mesh, level: F64, face: Int, slope: Slope) -> Side {
+  claim result == side_with(mesh, level, mesh.faces[face].corners, slope)
+
   corners = mesh.faces[face].corners
   for side in 0..3 {
     starts_below = is_below(mesh.vertices[corners[side]].z, level)
@@ -66,4 +115,60 @@ internal fn crossed_side(mesh: Mesh, level: F64, face: Int, slope: Slope) -> Sid
   }
 
   panic("a face that's cut has a corner on each side of the plane")
+}
+
+// The side of a triangle that passes through the plane with this slope, if the plane cuts it.
+internal spec fn side_with(mesh: Mesh, level: F64, corners: Triangle, slope: Slope) -> Int {
+  claim 0 <= result < 3
+
+  if has_slope(mesh, level, run_of(corners, 0), slope) { return 0 }
+  if has_slope(mesh, level, run_of(corners, 1), slope) { 1 } else { 2 }
+}
+
+internal spec fn has_slope(mesh: Mesh, level: F64, run: (Int, Int), slope: Slope) -> Bool {
+  (low, high) = if slope is :up { run } else { (run.1, run.0) }
+  mesh.vertices.get(low) is some(a)
+    and mesh.vertices.get(high) is some(b)
+    and a.z < level
+    and not (b.z < level)
+}
+
+// The face across the side that has this slope, or none at a gap.
+internal spec fn step(mesh: Mesh, level: F64, face: Int, slope: Slope) -> Int? {
+  opaque
+
+  held = mesh.faces.get(face) else return none
+  across = mesh.neighbors.get(face) else return none
+  across[side_with(mesh, level, held.corners, slope)]
+}
+
+// The plane cuts each of these faces, and each is a step from the one before.
+internal spec fn is_path(mesh: Mesh, level: F64, faces: [Int], slope: Slope) -> Bool {
+  faces.size > 0
+    and (every face in faces { spans(mesh, face, level) })
+    and every at in 1..faces.size {
+      step(mesh, level, faces[at - 1], slope) == faces[at]
+        and step(mesh, level, faces[at], opposite(slope)) == faces[at - 1]
+    }
+}
+
+internal spec fn opposite(slope: Slope) -> Slope {
+  if slope is :up { :down } else { :up }
+}
+
+internal spec fn Walk.runs_to_its_end(self, mesh: Mesh, level: F64, slope: Slope) -> Bool {
+  is_path(mesh, level, @faces, slope)
+    and if @is_closed {
+      step(mesh, level, @faces[@faces.size - 1], slope) == @faces[0]
+        and step(mesh, level, @faces[0], opposite(slope)) == @faces[@faces.size - 1]
+    } else {
+      step(mesh, level, @faces[@faces.size - 1], slope) is none
+    }
+}
+
+// It meets no face twice, and goes all the way around, or from a gap to a gap.
+internal spec fn Walk.is_whole(self, mesh: Mesh, level: F64) -> Bool {
+  @runs_to_its_end(mesh, level, :up)
+    and @faces.all_distinct(face => face)
+    and (@is_closed or step(mesh, level, @faces[0], :down) is none)
 }
