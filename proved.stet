@@ -1,7 +1,8 @@
 // Rules about several calls, as a user of the package would make them.
 
 import ./slicer { Layer, Mesh, Triangle, Vertex, each_layer, slice, slice_at }
-import ./src/mesh { is_balanced }
+import ./src/cuts { gives_side }
+import ./src/mesh { is_balanced, turned_over }
 
 // A closed, consistently oriented mesh gives no open chain at any level.
 pub proof fn closed_meshes_give_closed_loops(
@@ -13,6 +14,25 @@ pub proof fn closed_meshes_give_closed_loops(
 
   claim if Mesh.new(vertices, triangles) returns given and slice_at(given, level) returns layer {
     layer.open_chains.is_empty()
+  }
+}
+
+// Each of the caller's triangles that's cut in more than a point is named exactly once, and no
+// other number is named, whether or not the mesh was turned right side out.
+pub proof fn every_cut_comes_back_once(
+  vertices: List<Vertex>,
+  triangles: [Triangle],
+  level: F64,
+  at: Int,
+) {
+  claim if Mesh.new(vertices, triangles) returns given and slice_at(given, level) returns layer {
+    layer.times_named(at)
+      == Int(triangles.get(at) is some(corners) and gives_side(vertices, level, corners))
+  }
+
+  if triangles.get(at) is some([a, b, c]) and [a, b, c].all(corner => 0 <= corner < vertices.size) {
+    prove turned_over(triangles)[at] == [a, c, b]
+    prove gives_side(vertices, level, [a, c, b]) == gives_side(vertices, level, [a, b, c])
   }
 }
 

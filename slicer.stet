@@ -59,9 +59,10 @@ pub fn slice(mesh: Mesh, levels: [F64]) -> List<Layer> fails LevelError {
 // Returns the layer at one level. It looks at every triangle, so `slice` is faster for many.
 pub fn slice_at(mesh: Mesh, level: F64) -> Layer fails LevelError {
   claim succeeds == level.is_finite()
-  claim if succeeds { result.level == level }
+  claim if succeeds { identical(result.level, level) }
   claim if succeeds and mesh.is_closed() { result.open_chains.is_empty() }
   claim if succeeds { result.has_parents_first() and result.has_matching_lists() }
+  claim if succeeds { result.has_every_cut_once(mesh) }
 
   if not level.is_finite() { fail :not_finite(0) }
   layers.build(mesh, level, cut_at(mesh, level))

@@ -1,11 +1,14 @@
 // What a plane cuts from a mesh.
 
+part proofs/layer
+
 import ./crossing { Crossing, Point }
+import ./cuts { cut_end, edge_with, gives_side, has_length, point_on }
 import ./edges { next_corner }
 import ./mesh { Mesh }
-import ./nesting
+import ./nesting { Placement }
 import ./ring { Ring }
-import ./sweep { cut_among }
+import ./sweep { cut_among, spans }
 import ./walks { Slope, Walk }
 
 // The loops are in order of their leftmost points, so a parent comes before its children.
@@ -62,17 +65,48 @@ pub spec fn Layer.has_matching_lists(self) -> Bool {
     and every touch in @contacts { touch.points.size == max(touch.triangles.size, 1) }
 }
 
+// Each of the mesh's triangles that gives a side is named once, and nothing else is named.
+pub spec fn Layer.has_every_cut_once(self, mesh: Mesh) -> Bool {
+  every triangle: Int {
+    @times_named(triangle) == Int(
+      mesh.triangles.get(triangle) is some(corners) and gives_side(mesh.vertices, @level, corners)
+    )
+  }
+}
+
+pub spec fn Layer.times_named(self, triangle: Int) -> Int {
+  @loops.sum(outline => outline.triangles.count_of(triangle))
+    + @open_chains.sum(chain => chain.triangles.count_of(triangle))
+    + @contacts.sum(touch => touch.triangles.count_of(triangle))
+}
+
 // Builds a layer from the faces that its plane cuts, which are in ascending order.
 pub fn build(mesh: Mesh, level: F64, cut: [Int]) -> Layer {
-  proved require cut == cut_among(mesh, level, mesh.faces.size)
+  proved require cut == cut_among(mesh, level, mesh.faces.size) and level.is_finite()
 
-  claim result.level == level or level.is_nan()
+  claim identical(result.level, level)
   claim if mesh.is_closed() { result.open_chains.is_empty() }
   claim result.has_parents_first() and result.has_matching_lists()
+  claim result.has_every_cut_once(mesh)
+
+  found = walks.link(mesh, level, cut)
+  spec all = found
 
   var open_chains = List<Chain>(), contacts = List<Contact>()
   var rings = List<Ring>(), ring_walks = List<Walk>()
-  for walk in take walks.link(mesh, level, cut) {
+  for at, walk in take found {
+    invariant rings.size == ring_walks.size
+    invariant every place, ring in rings {
+      ring_walks[place].is_closed and are_entries(ring.crossings, mesh, level, ring_walks[place])
+    }
+
+    invariant every triangle: Int {
+      open_chains.sum(chain => chain.triangles.count_of(triangle))
+          + contacts.sum(touch => touch.triangles.count_of(triangle))
+          + times_walked(mesh, level, ring_walks, triangle)
+        == times_walked(mesh, level, all[..at], triangle)
+    }
+
     if not walk.is_closed {
       open_chains.push(open_chain(mesh, level, walk))
       continue
@@ -83,50 +117,103 @@ pub fn build(mesh: Mesh, level: F64, cut: [Int]) -> Layer {
       rings.push(ring)
       ring_walks.push(walk)
     } else {
-      contacts.push(contact(mesh, walk, ring))
+      contacts.push(contact(mesh, level, walk, ring))
     }
   }
 
-  loops = nesting.nest(rings).map(placed => {
-    closed_loop(mesh, ring_walks[placed.ring], rings[placed.ring], placed.parent)
+  placements = nesting.nest(rings)
+  loops = placements.map(placed => {
+    closed_loop(mesh, level, ring_walks[placed.ring], rings[placed.ring], placed.parent)
   })
+
+  prove every triangle: Int {
+    loops.sum(outline => outline.triangles.count_of(triangle))
+      == times_walked(mesh, level, ring_walks, triangle)
+  } by {
+    nesting_keeps_sides(mesh, level, ring_walks, placements, loops, triangle)
+  }
+
+  prove every triangle: Int {
+    times_walked(mesh, level, all, triangle) == Int(
+      mesh.triangles.get(triangle) is some(corners) and gives_side(mesh.vertices, level, corners)
+    )
+  } by {
+    walks_give_each_side_once(mesh, level, all, triangle)
+  }
 
   Layer { level, loops, open_chains, contacts }
 }
 
-fn closed_loop(mesh: Mesh, walk: Walk, ring: Ring, parent: Int?) -> Loop {
-  (points, triangles) = sides(mesh, walk, ring.crossings, ring.crossings[0].point)
+fn closed_loop(mesh: Mesh, level: F64, walk: Walk, ring: Ring, parent: Int?) -> Loop {
+  proved require walk.is_closed and are_entries(ring.crossings, mesh, level, walk)
+
+  claim result.triangles == sources(mesh, level, walk.faces)
+
+  (points, triangles) = sides(mesh, level, walk, ring.crossings, ring.crossings[0].point)
   kind: LoopKind = if ring.is_hole() { :hole } else { :outer }
   Loop { kind, points, triangles, area: ring.signed_area.abs(), parent }
 }
 
-fn contact(mesh: Mesh, walk: Walk, ring: Ring) -> Contact {
+fn contact(mesh: Mesh, level: F64, walk: Walk, ring: Ring) -> Contact {
+  proved require walk.is_closed and are_entries(ring.crossings, mesh, level, walk)
+
+  claim result.triangles == sources(mesh, level, walk.faces)
+
   first = ring.crossings[0].point
-  (points, triangles) = sides(mesh, walk, ring.crossings, first)
+  (points, triangles) = sides(mesh, level, walk, ring.crossings, first)
   Contact { points: if points.is_empty() { [first] } else { points }, triangles }
 }
 
 fn open_chain(mesh: Mesh, level: F64, walk: Walk) -> Chain {
+  proved require walk.is_whole(mesh, level) and not walk.is_closed
+
+  claim result.triangles == sources(mesh, level, walk.faces)
+
   start_edge = crossed_edge(mesh, level, walk.faces[0], :down)
   end_edge = crossed_edge(mesh, level, walk.faces[walk.faces.size - 1], :up)
   end = end_edge.crossing(mesh, level).point
-  (starts, triangles) = sides(mesh, walk, entries(mesh, level, walk), end)
+  (starts, triangles) = sides(mesh, level, walk, entries(mesh, level, walk), end)
   Chain { points: starts + [end], triangles, start_edge, end_edge }
 }
 
 // Returns where the cut enters each face.
 fn entries(mesh: Mesh, level: F64, walk: Walk) -> List<Crossing> {
+  proved require walk.is_whole(mesh, level)
+
+  claim are_entries(result, mesh, level, walk)
+
   walk.faces.map(face => crossed_edge(mesh, level, face, :down).crossing(mesh, level))
 }
 
 // Returns the start and the triangle of each side that has any length. A triangle whose peak is on
 // the plane is cut in a single point, and would only repeat that point.
-fn sides(mesh: Mesh, walk: Walk, entered: [Crossing], end: Point) -> (List<Point>, List<Int>) {
+fn sides(
+  mesh: Mesh,
+  level: F64,
+  walk: Walk,
+  entered: [Crossing],
+  end: Point,
+) -> (List<Point>, List<Int>) {
+  proved require are_entries(entered, mesh, level, walk)
+  proved require identical(
+    end,
+    if walk.is_closed {
+      entered[0].point
+    } else {
+      face_end(mesh, level, walk.faces[walk.faces.size - 1], :up)
+    },
+  )
+
   claim result.0.size == result.1.size
+  claim result.1 == sources(mesh, level, walk.faces)
 
   var starts = List<Point>(), triangles = List<Int>()
   for at, entry in entered {
+    invariant triangles == sources(mesh, level, walk.faces[..at])
+
     exit = if at + 1 < entered.size { entered[at + 1].point } else { end }
+    proof cuts_meet(mesh, level, walk, at)
+    prove identical(exit, face_end(mesh, level, walk.faces[at], :up))
     if entry.point != exit {
       starts.push(entry.point)
       triangles.push(mesh.faces[walk.faces[at]].source)
@@ -137,6 +224,9 @@ fn sides(mesh: Mesh, walk: Walk, entered: [Crossing], end: Point) -> (List<Point
 }
 
 fn crossed_edge(mesh: Mesh, level: F64, face: Int, slope: Slope) -> Edge {
+  claim (result.below, result.above)
+    == edge_with(mesh.vertices, level, mesh.faces[face].corners, slope)
+
   side = walks.crossed_side(mesh, level, face, slope)
   corners = mesh.faces[face].corners
   (start, end) = (corners[side], corners[next_corner(side)])
@@ -144,5 +234,7 @@ fn crossed_edge(mesh: Mesh, level: F64, face: Int, slope: Slope) -> Edge {
 }
 
 fn Edge.crossing(self, mesh: Mesh, level: F64) -> Crossing {
+  claim identical(result.point, point_on(mesh.vertices, level, (@below, @above)))
+
   Crossing.new(mesh.vertices[@below], mesh.vertices[@above], level)
 }

@@ -4,8 +4,9 @@
 part proofs/walks
 
 import bitset { BitSet }
-import ./edges { Side, next_corner, run_of }
-import ./mesh { Mesh, Triangle }
+import ./cuts { edge_with, has_slope, side_with }
+import ./edges { Side, are_opposite, next_corner, run_of }
+import ./mesh { Mesh }
 import ./sweep { cut_among, is_below, spans }
 
 // Faces in the order that the cut passes through them, with the solid on its left as seen from
@@ -105,7 +106,7 @@ fn follow(mesh: Mesh, level: F64, start: Int, slope: Slope) -> Walk {
 }
 
 internal fn crossed_side(mesh: Mesh, level: F64, face: Int, slope: Slope) -> Side {
-  claim result == side_with(mesh, level, mesh.faces[face].corners, slope)
+  claim result == side_with(mesh.vertices, level, mesh.faces[face].corners, slope)
 
   corners = mesh.faces[face].corners
   for side in 0..3 {
@@ -117,29 +118,13 @@ internal fn crossed_side(mesh: Mesh, level: F64, face: Int, slope: Slope) -> Sid
   panic("a face that's cut has a corner on each side of the plane")
 }
 
-// The side of a triangle that passes through the plane with this slope, if the plane cuts it.
-internal spec fn side_with(mesh: Mesh, level: F64, corners: Triangle, slope: Slope) -> Int {
-  claim 0 <= result < 3
-
-  if has_slope(mesh, level, run_of(corners, 0), slope) { return 0 }
-  if has_slope(mesh, level, run_of(corners, 1), slope) { 1 } else { 2 }
-}
-
-internal spec fn has_slope(mesh: Mesh, level: F64, run: (Int, Int), slope: Slope) -> Bool {
-  (low, high) = if slope is :up { run } else { (run.1, run.0) }
-  mesh.vertices.get(low) is some(a)
-    and mesh.vertices.get(high) is some(b)
-    and a.z < level
-    and not (b.z < level)
-}
-
 // The face across the side that has this slope, or none at a gap.
 internal spec fn step(mesh: Mesh, level: F64, face: Int, slope: Slope) -> Int? {
   opaque
 
   held = mesh.faces.get(face) else return none
   across = mesh.neighbors.get(face) else return none
-  across[side_with(mesh, level, held.corners, slope)]
+  across[side_with(mesh.vertices, level, held.corners, slope)]
 }
 
 // The plane cuts each of these faces, and each is a step from the one before.

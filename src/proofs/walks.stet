@@ -17,18 +17,22 @@ internal proof fn steps_lead_back(mesh: Mesh, level: F64, face: Int, slope: Slop
   require spans(mesh, face, level)
 
   claim if step(mesh, level, face, slope) is some(next) {
-    spans(mesh, next, level) and step(mesh, level, next, opposite(slope)) == face
+    spans(mesh, next, level)
+      and step(mesh, level, next, opposite(slope)) == face
+      and edge_with(mesh.vertices, level, mesh.faces[next].corners, opposite(slope))
+        == edge_with(mesh.vertices, level, mesh.faces[face].corners, slope)
   }
 
   corners = mesh.faces[face].corners
-  side = side_with(mesh, level, corners, slope)
-  prove has_slope(mesh, level, run_of(corners, side), slope)
+  side = side_with(mesh.vertices, level, corners, slope)
+  prove has_slope(mesh.vertices, level, run_of(corners, side), slope)
   prove mesh.faces.map(each => each.corners)[face] == corners
   if mesh.neighbors[face][side] is some(next) {
     prove 0 <= next < mesh.faces.size
     prove mesh.faces.map(each => each.corners)[next] == mesh.faces[next].corners
     prove any back in 0..3 {
-      has_slope(mesh, level, run_of(mesh.faces[next].corners, back), opposite(slope))
+      are_opposite(run_of(corners, side), run_of(mesh.faces[next].corners, back))
+        and has_slope(mesh.vertices, level, run_of(mesh.faces[next].corners, back), opposite(slope))
         and mesh.neighbors[next][back] == face
     }
   }

@@ -1,0 +1,118 @@
+// The terms and lemmas that only the proof of `build` needs.
+
+part of layer
+
+spec fn corners_of(mesh: Mesh, face: Int) -> [Int; 3] {
+  if mesh.faces.get(face) is some(held) { held.corners } else { [0, 0, 0] }
+}
+
+spec fn source_of(mesh: Mesh, face: Int) -> Int {
+  if mesh.faces.get(face) is some(held) { held.source } else { -1 }
+}
+
+spec fn face_end(mesh: Mesh, level: F64, face: Int, slope: Slope) -> Point {
+  cut_end(mesh.vertices, level, corners_of(mesh, face), slope)
+}
+
+spec fn has_side(mesh: Mesh, level: F64, face: Int) -> Bool {
+  opaque
+
+  has_length(mesh.vertices, level, corners_of(mesh, face))
+}
+
+// The triangles that are reported for these faces.
+spec fn sources(mesh: Mesh, level: F64, faces: [Int]) -> [Int] {
+  faces.filter(face => has_side(mesh, level, face)).map(face => source_of(mesh, face))
+}
+
+spec fn times_walked(mesh: Mesh, level: F64, found: [Walk], triangle: Int) -> Int {
+  found.sum(walk => sources(mesh, level, walk.faces).count_of(triangle))
+}
+
+// The walk is whole, and these are where it enters its faces.
+spec fn are_entries(entered: [Crossing], mesh: Mesh, level: F64, walk: Walk) -> Bool {
+  walk.is_whole(mesh, level) and entered.size == walk.faces.size and every at, entry in entered {
+    identical(entry.point, face_end(mesh, level, walk.faces[at], :down))
+  }
+}
+
+// One face's cut ends just where the next one's starts, since both are worked out from one edge.
+proof fn cuts_meet(mesh: Mesh, level: F64, walk: Walk, at: Int) {
+  require walk.is_whole(mesh, level) and 0 <= at < walk.faces.size
+
+  spec next = if at + 1 < walk.faces.size { at + 1 } else { 0 }
+  claim if next > 0 or walk.is_closed {
+    identical(
+      face_end(mesh, level, walk.faces[at], :up),
+      face_end(mesh, level, walk.faces[next], :down),
+    )
+  }
+
+  walks.steps_lead_back(mesh, level, walk.faces[at], :up)
+}
+
+proof fn nesting_keeps_sides(
+  mesh: Mesh,
+  level: F64,
+  ring_walks: [Walk],
+  placements: [Placement],
+  loops: [Loop],
+  triangle: Int,
+) {
+  require is_permutation(placements.map(placed => placed.ring), range_list(0, ring_walks.size))
+  require loops.size == placements.size
+  require every at, placed in placements {
+    ring_walks.get(placed.ring) is some(walk)
+      and loops[at].triangles == sources(mesh, level, walk.faces)
+  }
+
+  claim loops.sum(outline => outline.triangles.count_of(triangle))
+    == times_walked(mesh, level, ring_walks, triangle)
+
+  counts = ring_walks.map(walk => sources(mesh, level, walk.faces).count_of(triangle))
+  order = placements.map(placed => placed.ring)
+  permutation_sum(order, range_list(0, ring_walks.size), at => counts.get(at) else 0)
+  prove loops.map(outline => outline.triangles.count_of(triangle))
+    == order.map(at => counts.get(at) else 0)
+  prove range_list(0, ring_walks.size).map(at => counts.get(at) else 0) == counts
+}
+
+proof fn walks_give_each_side_once(mesh: Mesh, level: F64, found: [Walk], triangle: Int) {
+  require every walk in found { walk.is_whole(mesh, level) }
+  require every face: Int {
+    found.count(walk => walk.faces.has(face)) == Int(spans(mesh, face, level))
+  }
+
+  claim times_walked(mesh, level, found, triangle) == Int(
+    mesh.triangles.get(triangle) is some(corners) and gives_side(mesh.vertices, level, corners)
+  )
+
+  face = mesh.faces.find_where(held => held.source == triangle) else -1
+  prove every other in 0..mesh.faces.size {
+    (source_of(mesh, other) == triangle) == (other == face)
+  }
+
+  prove every walk in found {
+    sources(mesh, level, walk.faces).count_of(triangle)
+      == Int(has_side(mesh, level, face) and walk.faces.has(face))
+  } by {
+    names_only_one_face(mesh, level, walk.faces, face, triangle)
+  }
+
+  prove times_walked(mesh, level, found, triangle)
+    == if has_side(mesh, level, face) { found.count(walk => walk.faces.has(face)) } else { 0 }
+  prove (has_side(mesh, level, face) and spans(mesh, face, level))
+    == (mesh.triangles.get(triangle) is some(corners) and gives_side(mesh.vertices, level, corners))
+}
+
+proof fn names_only_one_face(mesh: Mesh, level: F64, faces: [Int], face: Int, triangle: Int) {
+  require faces.all_distinct(each => each)
+  require every other in faces { (source_of(mesh, other) == triangle) == (other == face) }
+
+  claim sources(mesh, level, faces).count_of(triangle)
+    == Int(has_side(mesh, level, face) and faces.has(face))
+
+  if faces.size > 0 {
+    names_only_one_face(mesh, level, faces[..faces.size - 1], face, triangle)
+  }
+}
