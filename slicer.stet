@@ -63,6 +63,9 @@ pub fn slice_at(mesh: Mesh, level: F64) -> Layer fails LevelError {
   claim if succeeds and mesh.is_closed() { result.open_chains.is_empty() }
   claim if succeeds { result.has_parents_first() and result.has_matching_lists() }
   claim if succeeds { result.has_every_cut_once(mesh) }
+  claim if succeeds {
+    result.has_only_true_sides(mesh) and result.stops_only_at_gaps(mesh)
+  }
 
   if not level.is_finite() { fail :not_finite(0) }
   layers.build(mesh, level, cut_at(mesh, level))

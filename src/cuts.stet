@@ -4,7 +4,7 @@
 import vectors { vec2 }
 import ./crossing { Point }
 import ./edges { run_of }
-import ./mesh { Triangle, Vertex, has_three_vertices }
+import ./mesh { Mesh, Triangle, Vertex, has_three_vertices }
 import ./walks { Slope }
 
 // A triangle gives a layer a side if it has a corner below the plane and a corner on or above it,
@@ -15,6 +15,22 @@ pub spec fn gives_side(vertices: [Vertex], level: F64, corners: Triangle) -> Boo
     and (any corner in corners { vertices.get(corner) is some(vertex) and vertex.z >= level })
     and has_length(vertices, level, corners)
 }
+
+// The way from `start` to `end` is the cut of this triangle of the mesh.
+internal spec fn is_cut_of(
+  mesh: Mesh,
+  level: F64,
+  triangle: Int,
+  start: Point,
+  end: Point,
+) -> Bool {
+  mesh.triangles.get(triangle) is some(corners)
+    and is_same(start, cut_end(mesh.vertices, level, corners, :down))
+    and is_same(end, cut_end(mesh.vertices, level, corners, :up))
+}
+
+// No point is NaN, but that isn't proved, so `==` alone wouldn't do.
+internal spec fn is_same(a: Point, b: Point) -> Bool { a == b or identical(a, b) }
 
 internal spec fn has_length(vertices: [Vertex], level: F64, corners: Triangle) -> Bool {
   cut_end(vertices, level, corners, :down) != cut_end(vertices, level, corners, :up)

@@ -3,9 +3,9 @@
 part proofs/layer
 
 import ./crossing { Crossing, Point }
-import ./cuts { cut_end, edge_with, gives_side, has_length, point_on }
+import ./cuts { cut_end, edge_with, gives_side, has_length, is_cut_of, is_same, point_on }
 import ./edges { next_corner }
-import ./mesh { Mesh }
+import ./mesh { Mesh, surplus }
 import ./nesting { Placement }
 import ./ring { Ring }
 import ./sweep { cut_among, spans }
@@ -80,6 +80,40 @@ pub spec fn Layer.times_named(self, triangle: Int) -> Int {
     + @contacts.sum(touch => touch.triangles.count_of(triangle))
 }
 
+// Each side is the cut of the triangle that's named for it, so no gap is bridged.
+pub spec fn Layer.has_only_true_sides(self, mesh: Mesh) -> Bool {
+  (every outline in @loops { are_cuts(mesh, @level, outline.points, outline.triangles) })
+    and (every chain in @open_chains { are_cuts(mesh, @level, chain.points, chain.triangles) })
+    and every touch in @contacts { are_cuts(mesh, @level, touch.points, touch.triangles) }
+}
+
+spec fn are_cuts(mesh: Mesh, level: F64, points: [Point], triangles: [Int]) -> Bool {
+  triangles.size <= points.size and every at, triangle in triangles {
+    is_cut_of(
+      mesh,
+      level,
+      triangle,
+      points[at],
+      points[if at + 1 < points.size { at + 1 } else { 0 }],
+    )
+  }
+}
+
+pub spec fn Layer.stops_only_at_gaps(self, mesh: Mesh) -> Bool {
+  every chain in @open_chains { chain.joins_gaps(mesh, @level) }
+}
+
+// A chain's ends are on its two edges, and along each of those more triangles run its way than the
+// other.
+spec fn Chain.joins_gaps(self, mesh: Mesh, level: F64) -> Bool {
+  (start, end) = (@start_edge, @end_edge)
+  @points.size > 0
+    and is_same(@points[0], point_on(mesh.vertices, level, (start.below, start.above)))
+    and is_same(@points[@points.size - 1], point_on(mesh.vertices, level, (end.below, end.above)))
+    and surplus(mesh.triangles, start.above, start.below) > 0
+    and surplus(mesh.triangles, end.below, end.above) > 0
+}
+
 // Builds a layer from the faces that its plane cuts, which are in ascending order.
 pub fn build(mesh: Mesh, level: F64, cut: [Int]) -> Layer {
   proved require cut == cut_among(mesh, level, mesh.faces.size) and level.is_finite()
@@ -88,6 +122,7 @@ pub fn build(mesh: Mesh, level: F64, cut: [Int]) -> Layer {
   claim if mesh.is_closed() { result.open_chains.is_empty() }
   claim result.has_parents_first() and result.has_matching_lists()
   claim result.has_every_cut_once(mesh)
+  claim result.has_only_true_sides(mesh) and result.stops_only_at_gaps(mesh)
 
   found = walks.link(mesh, level, cut)
   spec all = found
@@ -96,6 +131,11 @@ pub fn build(mesh: Mesh, level: F64, cut: [Int]) -> Layer {
   var rings = List<Ring>(), ring_walks = List<Walk>()
   for at, walk in take found {
     invariant rings.size == ring_walks.size
+    invariant every chain in open_chains {
+      are_cuts(mesh, level, chain.points, chain.triangles) and chain.joins_gaps(mesh, level)
+    }
+
+    invariant every touch in contacts { are_cuts(mesh, level, touch.points, touch.triangles) }
     invariant every place, ring in rings {
       ring_walks[place].is_closed and are_entries(ring.crossings, mesh, level, ring_walks[place])
     }
@@ -148,6 +188,7 @@ fn closed_loop(mesh: Mesh, level: F64, walk: Walk, ring: Ring, parent: Int?) -> 
   proved require walk.is_closed and are_entries(ring.crossings, mesh, level, walk)
 
   claim result.triangles == sources(mesh, level, walk.faces)
+  claim are_cuts(mesh, level, result.points, result.triangles)
 
   (points, triangles) = sides(mesh, level, walk, ring.crossings, ring.crossings[0].point)
   kind: LoopKind = if ring.is_hole() { :hole } else { :outer }
@@ -158,6 +199,7 @@ fn contact(mesh: Mesh, level: F64, walk: Walk, ring: Ring) -> Contact {
   proved require walk.is_closed and are_entries(ring.crossings, mesh, level, walk)
 
   claim result.triangles == sources(mesh, level, walk.faces)
+  claim are_cuts(mesh, level, result.points, result.triangles)
 
   first = ring.crossings[0].point
   (points, triangles) = sides(mesh, level, walk, ring.crossings, first)
@@ -168,7 +210,11 @@ fn open_chain(mesh: Mesh, level: F64, walk: Walk) -> Chain {
   proved require walk.is_whole(mesh, level) and not walk.is_closed
 
   claim result.triangles == sources(mesh, level, walk.faces)
+  claim are_cuts(mesh, level, result.points, result.triangles)
+  claim result.joins_gaps(mesh, level)
 
+  proof gaps_have_surplus(mesh, level, walk.faces[0], :down)
+  proof gaps_have_surplus(mesh, level, walk.faces[walk.faces.size - 1], :up)
   start_edge = crossed_edge(mesh, level, walk.faces[0], :down)
   end_edge = crossed_edge(mesh, level, walk.faces[walk.faces.size - 1], :up)
   end = end_edge.crossing(mesh, level).point
@@ -206,10 +252,14 @@ fn sides(
 
   claim result.0.size == result.1.size
   claim result.1 == sources(mesh, level, walk.faces)
+  claim lead_to(end, mesh, level, result.0, result.1)
+    and is_same(result.0.first() else end, entered[0].point)
 
   var starts = List<Point>(), triangles = List<Int>()
   for at, entry in entered {
     invariant triangles == sources(mesh, level, walk.faces[..at])
+    invariant lead_to(point_at(entered, at, end), mesh, level, starts, triangles)
+    invariant is_same(starts.first() else point_at(entered, at, end), entered[0].point)
 
     exit = if at + 1 < entered.size { entered[at + 1].point } else { end }
     proof cuts_meet(mesh, level, walk, at)

@@ -36,6 +36,36 @@ spec fn are_entries(entered: [Crossing], mesh: Mesh, level: F64, walk: Walk) -> 
   }
 }
 
+spec fn point_at(entered: [Crossing], at: Int, end: Point) -> Point {
+  if entered.get(at) is some(entry) { entry.point } else { end }
+}
+
+// These are the starts of these triangles' cuts, which follow each other and stop at `end`.
+spec fn lead_to(end: Point, mesh: Mesh, level: F64, starts: [Point], triangles: [Int]) -> Bool {
+  starts.size == triangles.size and every at, triangle in triangles {
+    is_cut_of(
+      mesh,
+      level,
+      triangle,
+      starts[at],
+      if at + 1 < starts.size { starts[at + 1] } else { end },
+    )
+  }
+}
+
+proof fn gaps_have_surplus(mesh: Mesh, level: F64, face: Int, slope: Slope) {
+  require spans(mesh, face, level) and walks.step(mesh, level, face, slope) is none
+
+  spec edge = edge_with(mesh.vertices, level, mesh.faces[face].corners, slope)
+  claim if slope is :up {
+    surplus(mesh.triangles, edge.0, edge.1) > 0
+  } else {
+    surplus(mesh.triangles, edge.1, edge.0) > 0
+  }
+
+  prove mesh.faces.map(each => each.corners)[face] == mesh.faces[face].corners
+}
+
 // One face's cut ends just where the next one's starts, since both are worked out from one edge.
 proof fn cuts_meet(mesh: Mesh, level: F64, walk: Walk, at: Int) {
   require walk.is_whole(mesh, level) and 0 <= at < walk.faces.size
