@@ -21,6 +21,8 @@ internal type Slope = down | up
 internal fn link(mesh: Mesh, level: F64, cut: [Int]) -> List<Walk> {
   proved require cut == cut_among(mesh, level, mesh.faces.size)
 
+  claim never panics
+  claim terminates
   claim every walk in result { walk.is_whole(mesh, level) }
   claim every face: Int {
     result.count(walk => walk.faces.has(face)) == Int(spans(mesh, face, level))
@@ -70,6 +72,7 @@ internal fn link(mesh: Mesh, level: F64, cut: [Int]) -> List<Walk> {
 fn walk_through(mesh: Mesh, level: F64, start: Int) -> Walk {
   proved require spans(mesh, start, level)
 
+  claim never panics
   claim result.is_whole(mesh, level) and result.faces.has(start)
   claim if mesh.is_closed() { result.is_closed }
 
@@ -86,6 +89,7 @@ fn walk_through(mesh: Mesh, level: F64, start: Int) -> Walk {
 fn follow(mesh: Mesh, level: F64, start: Int, slope: Slope) -> Walk {
   proved require spans(mesh, start, level)
 
+  claim never panics
   claim result.runs_to_its_end(mesh, level, slope) and result.faces[0] == start
   claim result.faces.all_distinct(face => face)
   claim if mesh.is_closed() { result.is_closed }
@@ -102,6 +106,7 @@ fn follow(mesh: Mesh, level: F64, start: Int, slope: Slope) -> Walk {
     if face == start { return Walk { faces, is_closed: true } }
   }
 
+  proof pigeonhole_in_range(faces + [face], each => each, 0, mesh.faces.size)
   panic("sides are linked in pairs, so a walk meets no face twice")
 }
 
