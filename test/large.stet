@@ -74,4 +74,9 @@ fn main() {
   var rim = Model {}
   rim.revolve([(2.0, 0.0), (4.0, 0.0), (3.0, 1.0)], 2000 * scale)
   run("a sharp rim", rim, 1, 1)
+
+  // Rounding hides these walls, so the volume needs exact arithmetic too.
+  var foil = Model {}
+  foil.revolve([(1.0, 0.0), (1.0 + 1e-14, 0.0), (2.0 + 1e-14, 1.0), (2.0, 1.0)], 2000 * scale)
+  run("a cone of foil", foil, 1, 1)
 }

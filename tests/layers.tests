@@ -1,6 +1,6 @@
 import slicer { Contact, Edge, Layer, LevelError, Vertex, each_layer, slice, slice_at }
 import vectors { vec2, vec3 }
-import ./shapes { Shape, cube, loft, octahedron, revolve, square, together }
+import ./shapes { Shape, cube, loft, octahedron, prism, revolve, square, together }
 
 fn is_empty(layer: Layer) -> Bool {
   layer.loops.is_empty() and layer.open_chains.is_empty() and layer.contacts.is_empty()
@@ -132,6 +132,14 @@ test "a solid that's inside out is turned, though its volume underflows" {
   expect layer.loops.map(outline => outline.kind) == [:outer]
 }
 
+test "small solids outweigh a cavity, though each one's volume underflows" {
+  // The cavity's volume is the least float, and each solid's is an eighth of that.
+  width = 1.0.ldexp(-358)
+  solids = List.filled_by(9, at => cube(0.0, width / 2.0).moved(F64(at + 2) * width, 0.0, 0.0))
+  layer = slice_at(together(solids + [cube(0.0, width).inverted()]).mesh(), width / 2.0)
+  expect layer.loops.count(outline => outline.kind is :outer) == 9
+}
+
 test "a hollow solid faces outward, though rounding hides its volume" (seed: u32) {
   // The cavity is the solid itself, with one vertex moved inward by the least step that there is.
   solid = revolve([(0.3, 0.1), (1.7, 0.2), (0.9, 1.3)], 7).moved(0.1, 0.2, 0.3)
@@ -145,4 +153,48 @@ test "a hollow solid faces outward, though rounding hides its volume" (seed: u32
   wall = shape.triangles.find_where(corners => corners.sorted() == hollow.triangles[14].sorted())
   expect loops.filter(outline => outline.triangles.has(wall else -1)).map(outline => outline.kind)
     == [:outer]
+}
+
+test "a body that's inside out beside a larger one is taken as it faces" {
+  layer =
+    slice_at(together([cube(0.0, 4.0), cube(1.0, 2.0).moved(9.0, 0.0, 0.0).inverted()]).mesh(), 1.5)
+  expect layer.loops.map(outline => (outline.kind, outline.parent))
+    == [(:outer, none), (:hole, none)]
+}
+
+test "a closed mesh with no volume is taken as it faces" {
+  (solid, cavity) = (cube(0.0, 1.0), cube(0.0, 1.0).moved(2.0, 0.0, 0.0).inverted())
+  expect slice_at(together([solid, cavity]).mesh(), 0.5).loops.map(outline => outline.kind)
+    == [:outer, :hole]
+}
+
+test "bodies that overlap keep their own loops, and the overlap counts twice" {
+  layer = slice_at(together([cube(0.0, 2.0), cube(1.0, 3.0)]).mesh(), 1.5)
+  expect layer.loops.map(outline => outline.area) == [4.0, 4.0] and layer.area() == 8.0
+}
+
+test "a cut that crosses itself is a contact if its lobes cancel" {
+  bow_tie = prism([(0.0, 0.0), (2.0, 2.0), (2.0, 0.0), (0.0, 2.0)], 0.0, 1.0)
+  layer = slice_at(bow_tie.mesh(), 1.0)
+  expect layer.loops.is_empty() and layer.contacts.map(contact => contact.points.size) == [4]
+}
+
+test "a sliver that's wider than rounding is a loop" {
+  sliver = prism([(1.0, 1.0), (2.0, 1.0), (2.0, 1.0 + 1e-13), (1.0, 1.0 + 1e-13)], 0.0, 1.0)
+  expect slice_at(sliver.mesh(), 0.5).loops.map(outline => outline.kind) == [:outer]
+}
+
+test "a ridge that joins a loop is a spike in that loop" {
+  base = [(0.0, 0.0), (2.0, 0.0), (2.0, 0.5), (4.0, 1.0), (2.0, 1.5), (2.0, 2.0), (0.0, 2.0)]
+  top = base.map(((x, y)) => vec3(x, if 0.0 < y < 2.0 { 1.0 } else { y }, 1.0))
+  layer = slice_at(loft([base.map(((x, y)) => vec3(x, y, 0.0)), top]).mesh(), 1.0)
+  expect layer.contacts.is_empty() and layer.loops.map(outline => outline.area) == [4.0]
+  expect layer.loops[0].points.has(vec2(4.0, 1.0))
+}
+
+test "a lone triangle whose peak is on the plane is a chain of one point" {
+  vertices = [vec3(0.0, 0.0, 0.0), vec3(2.0, 0.0, 0.0), vec3(1.0, 0.0, 1.0)]
+  layer = slice_at(Shape { vertices, triangles: [[0, 1, 2]] }.mesh(), 1.0)
+  expect layer.open_chains.map(chain => (chain.points, chain.triangles.size))
+    == [([vec2(1.0, 0.0)], 0)]
 }

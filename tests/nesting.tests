@@ -63,6 +63,31 @@ test "a hole that touches its loop on the left stays in it, though rounding hide
   expect nesting(parts, 1.0) == [(:outer, none), (:hole, 0)]
 }
 
+// Leans a block, and leaves its section at height 4.5 where it was. Its far corners make that
+// section's bounds on rounding much wider.
+fn leaned(take shape: Shape, x: F64, y: F64) -> Shape {
+  for edit vertex in shape.vertices { vertex += vec3(x, y, 0.0).scale(vertex.z / 4.5 - 1.0) }
+  shape
+}
+
+test "a hole belongs to its island, though the island's bounds reach past the loop around it" {
+  parts = [
+    block(0.0, 0.0, 8.0, 8.0),
+    block(1.0, 0.0, 7.0, 7.0).inverted(),
+    leaned(block(2.0, 0.0, 6.0, 6.0), 1024.0, 0.0),
+    block(3.0, 1.0, 5.0, 5.0).inverted(),
+  ]
+
+  expect nesting(parts, 4.5) == [(:outer, none), (:hole, 0), (:outer, 1), (:hole, 2)]
+}
+
+test "a hole stays in its loop, though another loop comes between them in size" {
+  wall = 1.0.ldexp(-32)
+  hole = leaned(block(0.0, wall, 1.0, 1.0 - wall), 0.0, 1.0.ldexp(20)).inverted()
+  parts = [block(0.0, 0.0, 1.0, 1.0), hole, block(0.0, 2.0, 1.0 + wall, 3.0)]
+  expect nesting(parts, 4.5) == [(:outer, none), (:outer, none), (:hole, 1)]
+}
+
 // How far a shell's side is inside that of the shell around it.
 type Gap = touching | least | wide
 type Shells = List<[Gap; 4]> where it.size <= 6

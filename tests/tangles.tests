@@ -18,6 +18,7 @@ type Layout = grid | near_grid | scattered | distant
 table Scale | exponents: [Int; 3] {
   ordinary  | [0, 0, 0]
   tiny      | [-400, -400, -400]
+  faint     | [-359, -359, -359]  // A volume is just a few of the least floats.
   huge      | [275, 275, 275]
   flat      | [0, 0, -1020]
   stretched | [-300, 200, 30]
@@ -125,10 +126,7 @@ fn expect_every_cut_once(shape: Shape, layer: Layer) {
     + layer.contacts.flat_map(contact => sides_of(contact.points, contact.triangles))
   expect sides.all(side => side.start != side.end and 0 <= side.triangle < shape.triangles.size)
 
-  var reach = vec2(0.0, 0.0)
-  for vertex in shape.vertices { reach = reach.max(vertex.xy().abs()) }
-  slack = reach.scale(16.0 * F64.epsilon())
-
+  slack = rounding(shape)
   for triangle, corners in shape.triangles {
     found = sides.filter(side => side.triangle == triangle)
     if model_cut(corners.map(at => shape.vertices[at]), layer.level) is some((start, end)) {
@@ -138,6 +136,13 @@ fn expect_every_cut_once(shape: Shape, layer: Layer) {
       expect found.is_empty()
     }
   }
+}
+
+// How far rounding may move a point along each axis.
+fn rounding(shape: Shape) -> Point {
+  var reach = vec2(0.0, 0.0)
+  for vertex in shape.vertices { reach = reach.max(vertex.xy().abs()) }
+  reach.scale(16.0 * F64.epsilon())
 }
 
 fn is_near(a: Point, b: Point, slack: Point) -> Bool {
@@ -183,6 +188,14 @@ test "a closed mesh gives only closed loops" (space: Space, tetrahedra: List<[Co
         expect parent < at and layer.loops[parent].kind != outline.kind
       }
     }
+  }
+}
+
+test "loops are in order of their leftmost points" (space: Space, tetrahedra: List<[Corner; 4]>) {
+  tangle = space.closed_tangle(tetrahedra)
+  for layer in tangle.layers() {
+    lefts = layer.loops.filter_map(outline => outline.points.map(point => point.x).min())
+    for at in 1..lefts.size { expect lefts[at - 1] <= lefts[at] + rounding(tangle.shape).x }
   }
 }
 
