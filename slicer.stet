@@ -47,11 +47,7 @@ pub fn slice(mesh: Mesh, levels: [F64]) -> List<Layer> fails LevelError {
   check_levels(levels)
 
   var sweep = Sweep.new(), found = List<Layer>()
-  for at, level in levels {
-    invariant found.size == at
-
-    found.push(next_layer(edit sweep, mesh, level))
-  }
+  for level in levels { found.push(next_layer(edit sweep, mesh, level)) }
 
   found
 }

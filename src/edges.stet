@@ -38,7 +38,6 @@ internal fn link(vertices: [Vertex], triangles: [Triangle]) -> List<Neighbors> {
 
   var first = 0
   while first < halves.size {
-    invariant 0 <= first <= halves.size and links.triangles == triangles
     invariant first == 0 or first == halves.size or halves[first - 1].edge < halves[first].edge
     invariant every at in first..halves.size { links.is_open(halves[at]) }
     invariant every i in 0..first {
@@ -57,20 +56,7 @@ internal fn link(vertices: [Vertex], triangles: [Triangle]) -> List<Neighbors> {
     first = end
   }
 
-  prove every at in 0..triangles.size {
-    every side in 0..3 {
-      every other in 0..triangles.size {
-        every back in 0..3 {
-          if links.neighbors[at][side] is none and links.neighbors[other][back] is none {
-            not are_opposite(run_of(triangles[at], side), run_of(triangles[other], back))
-          }
-        }
-      }
-    }
-  } by {
-    no_pair_is_left(links, halves, at, side, other, back)
-  }
-
+  proof no_pair_is_left(links, halves)
   proof gaps_match_surpluses(links)
 
   links.neighbors
@@ -104,22 +90,9 @@ fn sorted_halves(triangles: [Triangle], vertex_count: Int) -> List<HalfEdge> {
     }
 
     for side in 0..3 {
-      invariant halves.size == 3 * triangle + side
-      invariant every at, half in halves {
-        half.id() == at
-          and half.is_in(triangles)
-          and half.edge == edge_number(half.ends(triangles), vertex_count)
-      }
-
       (start, end) = (corners[side], corners[next_corner(side)])
       edge = min(start, end) * vertex_count + max(start, end)
       halves.push(HalfEdge { edge, triangle, side, is_forward: start < end })
-    }
-  }
-
-  prove every triangle in 0..triangles.size {
-    every side in 0..3 {
-      halves[3 * triangle + side].triangle == triangle and halves[3 * triangle + side].side == side
     }
   }
 
@@ -215,16 +188,11 @@ fn Links.join_wedges(edit self, vertices: [Vertex], triangles: [Triangle], shari
   var spokes = sharing.map(half => Spoke.new(vertices, triangles[half.triangle], half))
   prove spokes.all_distinct(spoke => spoke.half.id())
   spokes.sort_with(is_before)
-  prove spokes.all_distinct(spoke => spoke.half.id())
   prove every spoke in spokes {
     spoke.is_leaving == (spoke.half.is_forward == down)
       and spoke.half.is_in(triangles)
       and spoke.half.ends(triangles) == ends
       and @is_open(spoke.half)
-  }
-
-  prove every half in sharing {
-    any spoke in spokes { spoke.half == half }
   }
 
   var leaving = List<HalfEdge>(), arriving = List<HalfEdge>()
@@ -250,7 +218,6 @@ fn Links.join_wedges(edit self, vertices: [Vertex], triangles: [Triangle], shari
     if spoke.is_leaving {
       leaving.push(spoke.half)
     } else if leaving.pop() is some(other) {
-      prove every half in arriving { half.id() != other.id() and half.id() != spoke.half.id() }
       @join(other, spoke.half)
     } else {
       arriving.push(spoke.half)

@@ -69,21 +69,10 @@ spec fn are_all_sides(halves: [HalfEdge], triangles: [Triangle]) -> Bool {
   }
 }
 
-proof fn no_pair_is_left(
-  links: Links,
-  halves: [HalfEdge],
-  at: Int,
-  side: Int,
-  other: Int,
-  back: Int,
-) {
-  require 0 <= at < links.triangles.size
-    and 0 <= other < links.triangles.size
-    and 0 <= side < 3
-    and 0 <= back < 3
+proof fn no_pair_is_left(links: Links, halves: [HalfEdge]) {
   require are_all_sides(halves, links.triangles)
     and every half in halves { half.is_in(links.triangles) }
-  require has_three_vertices(links.triangles[at])
+  require every corners in links.triangles { has_three_vertices(corners) }
   require every a in halves {
     every b in halves {
       if a.ends(links.triangles) == b.ends(links.triangles)
@@ -94,18 +83,7 @@ proof fn no_pair_is_left(
     }
   }
 
-  claim if links.neighbors[at][side] is none and links.neighbors[other][back] is none {
-    not are_opposite(run_of(links.triangles[at], side), run_of(links.triangles[other], back))
-  }
-
-  if halves.first_where(half => half.triangle == at and half.side == side) is some(a)
-      and halves.first_where(half => half.triangle == other and half.side == back) is some(b) {
-    prove if a.ends(links.triangles) == b.ends(links.triangles)
-        and links.is_open(a)
-        and links.is_open(b) {
-      a.is_forward == b.is_forward
-    }
-  }
+  claim leaves_no_pair(links.triangles, links.neighbors)
 }
 
 // No two sides that lack a neighbor could have been paired.
@@ -200,7 +178,6 @@ proof fn gaps_match_surpluses(links: Links) {
   } by {
     (start, end) = run_of(links.triangles[at], side)
     open_sides_add(links.triangles, links.neighbors, start, end, links.triangles.size)
-    prove has_open_run(links.triangles[at], links.neighbors[at], start, end)
   }
 
   if every across in links.neighbors {

@@ -62,8 +62,6 @@ proof fn gaps_have_surplus(mesh: Mesh, level: F64, face: Int, slope: Slope) {
   } else {
     surplus(mesh.triangles, edge.1, edge.0) > 0
   }
-
-  prove mesh.faces.map(each => each.corners)[face] == mesh.faces[face].corners
 }
 
 // One face's cut ends just where the next one's starts, since both are worked out from one edge.
@@ -104,7 +102,6 @@ proof fn nesting_keeps_sides(
   permutation_sum(order, range_list(0, ring_walks.size), at => counts.get(at) else 0)
   prove loops.map(outline => outline.triangles.count_of(triangle))
     == order.map(at => counts.get(at) else 0)
-  prove range_list(0, ring_walks.size).map(at => counts.get(at) else 0) == counts
 }
 
 proof fn walks_give_each_side_once(mesh: Mesh, level: F64, found: [Walk], triangle: Int) {

@@ -46,11 +46,6 @@ proof fn open_both_ways(mesh: Mesh, level: F64, ahead: Walk, behind: Walk) {
   claim not behind.is_closed
 
   if behind.is_closed {
-    prove every at in 0..behind.faces.size {
-      step(mesh, level, behind.faces[at], :up)
-        == behind.faces[if at == 0 { behind.faces.size - 1 } else { at - 1 }]
-    }
-
     prove every at in 0..ahead.faces.size { behind.faces.has(ahead.faces[at]) }
   }
 }
@@ -63,12 +58,7 @@ proof fn halves_join(mesh: Mesh, level: F64, ahead: Walk, behind: Walk) {
   claim is_path(mesh, level, faces, :up) and step(mesh, level, faces[0], :down) is none
   claim faces.all_distinct(face => face)
 
-  prove every at in 0..behind.faces.size { faces[at] == behind.faces[behind.faces.size - 1 - at] }
-  prove every at in behind.faces.size - 1..faces.size {
-    faces[at] == ahead.faces[at + 1 - behind.faces.size]
-  }
-
-  prove is_path(mesh, level, faces, :up)
+  // The two halves can't overlap, since the whole path begins at a gap.
   prove every later in 0..faces.size {
     every earlier in 0..later { faces[earlier] != faces[later] }
   } by {
@@ -92,16 +82,7 @@ proof fn meeting_walks_agree(mesh: Mesh, level: F64, a: Walk, b: Walk, at: Int) 
 
   claim b.faces.has(a.faces[at]) == b.faces.has(a.faces[0])
 
-  if at > 0 {
-    meeting_walks_agree(mesh, level, a, b, at - 1)
-    if b.faces.find(a.faces[at - 1]) is some(place) {
-      prove b.faces[if place + 1 == b.faces.size { 0 } else { place + 1 }] == a.faces[at]
-    }
-
-    if b.faces.find(a.faces[at]) is some(place) {
-      prove b.faces[if place == 0 { b.faces.size - 1 } else { place - 1 }] == a.faces[at - 1]
-    }
-  }
+  if at > 0 { meeting_walks_agree(mesh, level, a, b, at - 1) }
 }
 
 proof fn is_unwalked(mesh: Mesh, level: F64, walks: [Walk], walk: Walk, start: Int, face: Int) {
