@@ -118,10 +118,29 @@ fn shallowest_first(rings: [Ring], some_rings: [Int]) -> List<Int> {
   some_rings.sorted_by(at => depths[at])
 }
 
-// If an outer loop and a hole surround each other, the outer loop is a plug that fills the hole.
 fn encloses(around: Ring, inner: Ring) -> Bool {
-  surrounds(around, side_tree(around), inner)
-    and (around.is_hole() or not surrounds(inner, side_tree(inner), around))
+  if not surrounds(around, side_tree(around), inner) { return false }
+  if not surrounds(inner, side_tree(inner), around) { return true }
+
+  // Each has all of the other's corners, but one may have a notch. If neither has, the outer loop
+  // is a plug that fills the hole.
+  if around.is_hole() { not is_notched(around, inner) } else { is_notched(inner, around) }
+}
+
+// Returns true if there's a point just outside a corner of `ring` that's inside `other`.
+fn is_notched(ring: Ring, other: Ring) -> Bool {
+  sides = side_tree(other)
+
+  var found = List<Int>()
+  for at in 0..ring.crossings.size {
+    (start, end) = ring.side(at)
+    if coincide(start, end) { continue }
+
+    outside = Probe { start, end, leftward: if ring.is_hole() { 1 } else { -1 } }
+    if outside.is_inside(other, sides, edit found) { return true }
+  }
+
+  false
 }
 
 fn leftmost_crossing(ring: Ring) -> Crossing {
@@ -162,21 +181,28 @@ fn surrounds(around: Ring, sides: BoundsTree, inner: Ring) -> Bool {
     sides.find(side_bounds((start, end)), edit found)
     stays_clear = found.is_empty()
     if is_known_inside and stays_clear { continue }
-    if compare(start, end, :x) == 0 and compare(start, end, :y) == 0 { continue }
+    if coincide(start, end) { continue }
 
-    probe = Probe { start, end, inward: if inner.is_hole() { -1 } else { 1 } }
-    sides.find(probe.ray(), edit found)
-    if found.sum(side => probe.winding(around.side(side))) == 0 { return false }
+    probe = Probe { start, end, leftward: if inner.is_hole() { -1 } else { 1 } }
+    if not probe.is_inside(around, sides, edit found) { return false }
     is_known_inside = stays_clear
   }
 
   true
 }
 
-// A point that's just inside a ring, and so is on no side of any other ring, even one that touches
+fn coincide(a: Crossing, b: Crossing) -> Bool { compare(a, b, :x) == 0 and compare(a, b, :y) == 0 }
+
+// A point that's just beside a ring, and so is on no side of any other ring, even one that touches
 // it. It's infinitesimally far from `start` toward `end`, and then less far again to the left, or
-// to the right if `inward` is -1.
-type Probe { start: Crossing, end: Crossing, inward: Int }
+// to the right if `leftward` is -1.
+type Probe { start: Crossing, end: Crossing, leftward: Int }
+
+// The ring's sides are in `sides`, and `found` is scratch space.
+fn Probe.is_inside(self, ring: Ring, sides: BoundsTree, edit found: List<Int>) -> Bool {
+  sides.find(@ray(), edit found)
+  found.sum(side => @winding(ring.side(side))) != 0
+}
 
 // Covers the ray from the probe to the right.
 fn Probe.ray(self) -> Bounds {
@@ -196,7 +222,7 @@ fn Probe.is_lower_than(self, crossing: Crossing) -> Bool {
   if at_start != 0 { return at_start < 0 }
 
   heading = compare(@end, @start, :y)
-  if heading != 0 { heading < 0 } else { @inward * compare(@end, @start, :x) < 0 }
+  if heading != 0 { heading < 0 } else { @leftward * compare(@end, @start, :x) < 0 }
 }
 
 // Returns 1 if the probe is to the left of a side, and -1 if it's to the right. `rise` is 1 if the
@@ -206,5 +232,5 @@ fn Probe.turn_from(self, tail: Crossing, head: Crossing, rise: Int) -> Int {
   if at_start != 0 { return at_start }
 
   heading = turn(tail, head, @end)
-  if heading != 0 { heading } else { @inward * rise * compare(@end, @start, :y) }
+  if heading != 0 { heading } else { @leftward * rise * compare(@end, @start, :y) }
 }

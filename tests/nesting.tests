@@ -63,6 +63,18 @@ test "a hole that touches its loop on the left stays in it, though rounding hide
   expect nesting(parts, 1.0) == [(:outer, none), (:hole, 0)]
 }
 
+test "a notch that's smaller than rounding decides which of two loops is inside" {
+  step = 1.0.ldexp(-30)
+  notch = [(0.25, 0.0), (0.25 + step, step), (0.25 + 2.0 * step, 0.0)]
+  notched = prism(notch + [(1.0, 0.0), (1.0, 1.0), (0.0, 1.0), (0.0, 0.0)], 0.0, 9.0)
+  whole = block(0.0, 0.0, 1.0, 1.0)
+
+  level = each(4.5, 9.0)
+  expect nesting([whole, notched.inverted()], level) == [(:outer, none), (:hole, 0)]
+  expect nesting([cube(-9.0, 9.0), whole.inverted(), notched], level)
+    == [(:outer, none), (:hole, 0), (:outer, 1)]
+}
+
 // Leans a block, and leaves its section at height 4.5 where it was. Its far corners make that
 // section's bounds on rounding much wider.
 fn leaned(take shape: Shape, x: F64, y: F64) -> Shape {
