@@ -51,18 +51,22 @@ A vertex exactly on a plane counts as above it. So a box has one outline at the 
 NOTES.md says what happens when bodies touch, overlap or are inside out.
 
 ## Speed
-On one core, a torus of two million triangles takes 0.7 s to prepare, and 0.7 s more to slice at 2,000 levels (8 million points). A layer of 30,000 washers takes 0.4 s. To measure these, build test/large.stet and run it with the argument 10.
+On one core, a torus of two million triangles takes 0.7 s to prepare, and 0.7 s more to slice at 2,000 levels (8 million points). A layer of 30,000 washers takes 0.4 s. A closed mesh whose volume is lost in rounding needs exact arithmetic, and takes about three times as long to prepare. To measure these, build test/large.stet and run it with the argument 10.
 
 ## What's proved, and what's tested
-These are proved for every call that returns:
-- `slice` gives, for each level, exactly the layer that `slice_at` gives for it alone.
-- A mesh for which `is_closed()` is true never gives an open chain. That `is_closed()` is true of just the closed, consistently oriented meshes is only tested.
-- Of the triangles that a Mesh holds, those chosen for cutting are exactly the ones with a corner below the plane and a corner on or above it. That it holds the caller's triangles, and how they're then cut, are only tested.
-- `Mesh.new`, `slice` and `slice_at` refuse the input that the table above says they do, and no other.
+These are proved for every call that returns. proved.stet states the main ones from the caller's own vertices and triangles, and src/cuts.stet defines a triangle's cut.
+- **Closed meshes give no open chains,** at any level. *Closed* means that as many of the triangles that you passed run along each edge one way as the other, and `is_closed()` is true exactly then.
+- **Every cut comes back once.** A triangle with three different vertices, one below the plane and one on or above it, is named exactly once among a layer's loops, chains and contacts, unless its cut starts and ends at the same rounded point. No other triangle is named, so a flat face never is.
+- **No gap is bridged.** Each side runs from the start to the end of the cut of the triangle that's named for it. An open chain starts on `start_edge` and stops on `end_edge`, and along each of those more triangles run one way than the other.
+- **A Mesh holds your vertices and triangles,** as they were given or, only if it's closed, all turned over.
+- **Levels give the same layers together as alone.** `slice` returns, for each level, exactly what `slice_at` does. `each_layer` hands over those same layers in order until its visitor fails, and none if a level is bad. That's proved with a visitor that collects layers and may fail at any one, and not for each visitor that you might write.
+- **A layer is safe to index.** A parent comes before its child and is of the other kind. A loop has as many triangles as points, and a chain has one fewer. A contact has as many, or else one point and no triangles.
+- **Bad input is refused, and no other.** That's the input that the table above names. An error about a mesh, or from `slice`, has the position of the first fault.
 
-These are only tested:
-- Every cut is reported once, with its triangle, and open chains end at real gaps. This is tried on random tangles of triangles, against a model that cuts each one alone.
-- Flat faces give no doubled outlines, and areas, kinds and parents are right. This is tried on landscapes flooded to their peaks and passes, grids of cells that meet at corners, and walls thinner than rounding.
-- `each_layer` delivers what `slice` returns, and errors name the right position.
+The proofs stop at geometry. They show that a point is what the formula for its edge gives in floats, but not how near that is to the true crossing. These are only tested:
+- How accurate points and areas are, that a loop has at least three points, and the order of the loops. This is tried on random tangles of triangles, open and closed, against a model that cuts each triangle alone. Their vertices are on a grid, a hair off it, scattered or far from the origin, at scales from 1e-120 to 1e83.
+- That a closed mesh is turned just when its volume is negative. The model works that out exactly.
+- Whether a closed cut is an outer loop, a hole or a contact, and which loop is its parent, or that it has one. This is tried on landscapes flooded to their peaks and passes, grids of cells that meet at corners, and walls thinner than rounding.
+- Which triangles are paired where more than two share an edge, so that bodies that touch keep their own loops.
 
-Indexes, and that a cut never runs in a circle that misses its start, are checked at run time. Only a bug in the package could make those checks panic.
+Following the cuts from triangle to triangle is proved to end, and never to panic. Elsewhere, indexes and sums, and that exact arithmetic is only given finite numbers, are checked at run time. Only a bug in the package could make those checks panic.
