@@ -183,77 +183,107 @@ fn Links.join_wedges(edit self, vertices: [Vertex], triangles: [Triangle], shari
   claim @has_no_pair_among(sharing)
 
   spec ends = sharing[0].ends(triangles)
-  spec down = runs_down(vertices, ends)
+  spokes = sorted_spokes(vertices, triangles, sharing)
+  pairs = wedges(spokes)
+  for done, (leaving, arriving) in pairs {
+    invariant @differs_only_on(old self, ends)
+    invariant every at, spoke in spokes {
+      @is_open(spoke.half) == (times_paired(pairs[..done], at) == 0)
+    }
+
+    proof a_later_pair_counts(pairs, done, leaving)
+    proof a_later_pair_counts(pairs, done, arriving)
+    @join(spokes[leaving].half, spokes[arriving].half)
+  }
+}
+
+fn sorted_spokes(vertices: [Vertex], triangles: [Triangle], sharing: [HalfEdge]) -> List<Spoke> {
+  proved require every vertex in vertices { not vertex.z.is_nan() }
+  proved require sharing.size > 0 and sharing.all_distinct(half => half.id())
+  proved require every half in sharing {
+    half.is_in(triangles) and half.ends(triangles) == sharing[0].ends(triangles)
+  }
+
+  spec down = runs_down(vertices, sharing[0].ends(triangles))
+  claim result.all_distinct(spoke => spoke.half.id())
+  claim every spoke in result {
+    sharing.has(spoke.half) and spoke.is_leaving == (spoke.half.is_forward == down)
+  }
+
+  claim every half in sharing {
+    any spoke in result { spoke.half == half }
+  }
 
   var spokes = sharing.map(half => Spoke.new(vertices, triangles[half.triangle], half))
   prove spokes.all_distinct(spoke => spoke.half.id())
   spokes.sort_with(is_before)
-  prove every spoke in spokes {
-    spoke.is_leaving == (spoke.half.is_forward == down)
-      and spoke.half.is_in(triangles)
-      and spoke.half.ends(triangles) == ends
-      and @is_open(spoke.half)
+  spokes
+}
+
+// Returns the positions of the spoke that leaves and the spoke that arrives, for each wedge.
+fn wedges(spokes: [Spoke]) -> List<(Int, Int)> {
+  claim every pair in result {
+    has_way(spokes, pair.0, true) and has_way(spokes, pair.1, false)
   }
 
-  var leaving = List<HalfEdge>(), arriving = List<HalfEdge>()
+  claim every at: Int { times_paired(result, at) <= 1 }
+  claim (every at, spoke in spokes {
+    if spoke.is_leaving { times_paired(result, at) == 1 }
+  })
+    or every at, spoke in spokes {
+      if not spoke.is_leaving { times_paired(result, at) == 1 }
+    }
+
+  var pairs = List<(Int, Int)>(), leaving = List<Int>(), arriving = List<Int>()
   for at, spoke in spokes {
-    invariant @differs_only_on(old self, ends)
-    invariant @are_waiting(leaving, ends) and every half in leaving { half.is_forward == down }
-    invariant @are_waiting(arriving, ends) and every half in arriving { half.is_forward != down }
-    invariant every later in at..spokes.size { @is_open(spokes[later].half) }
-    invariant every later in at..spokes.size {
-      every half in leaving { half.id() != spokes[later].half.id() }
+    invariant every pair in pairs {
+      has_way(spokes, pair.0, true) and has_way(spokes, pair.1, false)
     }
 
-    invariant every later in at..spokes.size {
-      every half in arriving { half.id() != spokes[later].half.id() }
-    }
-
-    invariant every done in 0..at {
-      if @is_open(spokes[done].half) {
-        leaving.has(spokes[done].half) or arriving.has(spokes[done].half)
-      }
+    invariant every other in leaving { has_way(spokes, other, true) }
+    invariant every other in arriving { has_way(spokes, other, false) }
+    invariant every other: Int {
+      times_paired(pairs, other) + leaving.count_of(other) + arriving.count_of(other)
+        == Int(0 <= other < at)
     }
 
     if spoke.is_leaving {
-      leaving.push(spoke.half)
+      leaving.push(at)
     } else if leaving.pop() is some(other) {
-      @join(other, spoke.half)
+      pairs.push((other, at))
     } else {
-      arriving.push(spoke.half)
+      arriving.push(at)
     }
   }
 
   // These wedges run on past the place where the circle began.
-  for at, half in arriving {
-    invariant @differs_only_on(old self, ends)
-    invariant @are_waiting(leaving, ends) and every other in leaving { other.is_forward == down }
-    invariant every later in at..arriving.size { @is_open(arriving[later]) }
-    invariant leaving.is_empty() or every done in 0..at { not @is_open(arriving[done]) }
-    invariant every other in sharing {
-      if @is_open(other) { leaving.has(other) or arriving.has(other) }
+  var next = 0
+  while next < arriving.size and leaving.pop() is some(last) {
+    invariant 0 <= next <= arriving.size
+    invariant every pair in pairs {
+      has_way(spokes, pair.0, true) and has_way(spokes, pair.1, false)
     }
 
-    if leaving.pop() is some(other) { @join(other, half) }
+    invariant every other in leaving { has_way(spokes, other, true) }
+    invariant every other: Int {
+      times_paired(pairs, other) + leaving.count_of(other) + arriving[next..].count_of(other)
+        == Int(0 <= other < spokes.size)
+    }
+
+    pairs.push((last, arriving[next]))
+    next += 1
   }
+
+  pairs
 }
 
 fn Links.join(edit self, a: HalfEdge, b: HalfEdge) {
   proved require a.is_in(@triangles) and b.is_in(@triangles) and @is_open(a) and @is_open(b)
   proved require a.ends(@triangles) == b.ends(@triangles) and a.is_forward != b.is_forward
 
-  claim @triangles == old @triangles
+  claim @differs_only_on(old self, a.ends(@triangles))
   claim every half: HalfEdge {
     @is_open(half) == ((old self).is_open(half) and half.id() != a.id() and half.id() != b.id())
-  }
-
-  claim every triangle in 0..@neighbors.size {
-    every side in 0..3 {
-      (@neighbors[triangle][side] is none)
-        == ((old @neighbors)[triangle][side] is none
-          and (triangle, side) != (a.triangle, a.side)
-          and (triangle, side) != (b.triangle, b.side))
-    }
   }
 
   spec before = @neighbors

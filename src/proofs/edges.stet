@@ -61,6 +61,22 @@ spec fn Links.differs_only_on(self, before: Links, ends: (Int, Int)) -> Bool {
     }
 }
 
+spec fn has_way(spokes: [Spoke], at: Int, is_leaving: Bool) -> Bool {
+  spokes.get(at) is some(spoke) and spoke.is_leaving == is_leaving
+}
+
+spec fn times_paired(pairs: [(Int, Int)], at: Int) -> Int {
+  pairs.count(pair => pair.0 == at or pair.1 == at)
+}
+
+proof fn a_later_pair_counts(pairs: [(Int, Int)], done: Int, at: Int) {
+  require 0 <= done < pairs.size and (at == pairs[done].0 or at == pairs[done].1)
+
+  claim times_paired(pairs[..done], at) < times_paired(pairs, at)
+
+  if done + 1 < pairs.size { a_later_pair_counts(pairs[..pairs.size - 1], done, at) }
+}
+
 spec fn are_all_sides(halves: [HalfEdge], triangles: [Triangle]) -> Bool {
   every triangle in 0..triangles.size {
     every side in 0..3 {
