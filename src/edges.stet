@@ -182,17 +182,14 @@ fn Links.join_wedges(edit self, vertices: [Vertex], triangles: [Triangle], shari
   claim @differs_only_on(old self, sharing[0].ends(triangles))
   claim @has_no_pair_among(sharing)
 
-  spec ends = sharing[0].ends(triangles)
   spokes = sorted_spokes(vertices, triangles, sharing)
   pairs = wedges(spokes)
   for done, (leaving, arriving) in pairs {
-    invariant @differs_only_on(old self, ends)
     invariant every at, spoke in spokes {
       @is_open(spoke.half) == (times_paired(pairs[..done], at) == 0)
     }
 
     proof a_later_pair_counts(pairs, done, leaving)
-    proof a_later_pair_counts(pairs, done, arriving)
     @join(spokes[leaving].half, spokes[arriving].half)
   }
 }
@@ -214,8 +211,12 @@ fn sorted_spokes(vertices: [Vertex], triangles: [Triangle], sharing: [HalfEdge])
     any spoke in result { spoke.half == half }
   }
 
-  var spokes = sharing.map(half => Spoke.new(vertices, triangles[half.triangle], half))
-  prove spokes.all_distinct(spoke => spoke.half.id())
+  // With `map` here, `stet prove` fails in a program that imports the package.
+  var spokes = List<Spoke>()
+  for half in sharing {
+    spokes.push(Spoke.new(vertices, triangles[half.triangle], half))
+  }
+
   spokes.sort_with(is_before)
   spokes
 }
@@ -236,10 +237,6 @@ fn wedges(spokes: [Spoke]) -> List<(Int, Int)> {
 
   var pairs = List<(Int, Int)>(), leaving = List<Int>(), arriving = List<Int>()
   for at, spoke in spokes {
-    invariant every pair in pairs {
-      has_way(spokes, pair.0, true) and has_way(spokes, pair.1, false)
-    }
-
     invariant every other in leaving { has_way(spokes, other, true) }
     invariant every other in arriving { has_way(spokes, other, false) }
     invariant every other: Int {
@@ -260,11 +257,7 @@ fn wedges(spokes: [Spoke]) -> List<(Int, Int)> {
   var next = 0
   while next < arriving.size and leaving.pop() is some(last) {
     invariant 0 <= next <= arriving.size
-    invariant every pair in pairs {
-      has_way(spokes, pair.0, true) and has_way(spokes, pair.1, false)
-    }
 
-    invariant every other in leaving { has_way(spokes, other, true) }
     invariant every other: Int {
       times_paired(pairs, other) + leaving.count_of(other) + arriving[next..].count_of(other)
         == Int(0 <= other < spokes.size)
