@@ -1,7 +1,8 @@
 // Bodies that overlap, so that more than one outer loop may be around a hole.
 
-import slicer { slice_at }
-import ./shapes { Shape, revolve, together }
+import slicer { Layer, Point, slice_at }
+import vectors { vec2 }
+import ./shapes { Shape, holds, prism, revolve, together }
 
 fn tube(inside: F64, outside: F64) -> Shape {
   revolve([(inside, 0.0), (outside, 0.0), (outside, 1.0), (inside, 1.0)], 8)
@@ -11,4 +12,61 @@ test "a housing keeps its bore when a bushing is pressed into it" {
   loops = slice_at(together([tube(3.0, 5.0), tube(2.0, 3.01)]).mesh(), 0.5).loops
   expect loops.map(outline => (outline.kind, outline.parent))
     == [(:outer, none), (:outer, none), (:hole, 0), (:hole, 1)]
+}
+
+// What a caller gets by drawing each outer loop, less its own holes.
+fn is_drawn(layer: Layer, point: Point) -> Bool {
+  for at, outline in layer.loops {
+    if outline.kind is :hole or not holds(outline, point) { continue }
+    if not layer.loops.any(hole => hole.parent == at and holds(hole, point)) { return true }
+  }
+
+  false
+}
+
+type Length = Int where 1 <= it <= 4
+type Offset = Int where -2 <= it <= 2
+
+data Pipe { bore: Length, wall: Length, x: Offset, y: Offset }
+type Pipes = List<Pipe> where it.size <= 6
+
+fn Pipe.shape(self) -> Shape {
+  tube(F64(@bore), F64(@bore + @wall)).moved(F64(@x), F64(@y), 0.0)
+}
+
+test "each pipe keeps its own bore, however the pipes overlap" (pipes: Pipes) {
+  shape = together(pipes.map(pipe => pipe.shape()))
+  loops = slice_at(shape.mesh(), each(0.5, 1.0)).loops
+  expect loops.count(outline => outline.kind is :hole) == pipes.size
+
+  per_pipe = tube(1.0, 2.0).triangles.size
+  for hole in loops.filter(outline => outline.kind is :hole) {
+    expect hole.parent.map(at => loops[at].triangles[0] / per_pipe) == hole.triangles[0] / per_pipe
+  }
+}
+
+// A hollow that's sealed isn't joined to the surface around it, as a bore is.
+data Vessel { hollow: Length, wall: Length, is_sealed: Bool }
+type Vessels = List<Vessel> where it.size <= 6
+
+fn rod(radius: F64, height: F64) -> Shape {
+  rim = tube(radius, radius).vertices[..8]
+  prism(rim.map(vertex => (vertex.x, vertex.y)), -height, height)
+}
+
+fn Vessel.shape(self) -> Shape {
+  (inside, outside) = (F64(@hollow), F64(@hollow + @wall))
+  if not @is_sealed { return tube(inside, outside) }
+  together([rod(outside, 2.0), rod(inside, 1.0).inverted()])
+}
+
+test "vessels that overlap are drawn solid just where one of them is" (
+  seed: u32,
+  vessels: Vessels,
+) {
+  layer = slice_at(together(vessels.map(vessel => vessel.shape())).shuffled(seed).mesh(), 0.5)
+  for step in 0..9 {
+    is_solid = vessels.any(vessel => vessel.hollow <= step < vessel.hollow + vessel.wall)
+    expect is_drawn(layer, vec2(F64(step) + 0.5, 0.01)) == is_solid
+  }
 }

@@ -1,8 +1,8 @@
-// Meshes for the tests.
+// Meshes for the tests, and a way to look at their sections.
 
 import math { tau }
 import random
-import slicer { Mesh, Triangle, Vertex }
+import slicer { Loop, Mesh, Point, Triangle, Vertex }
 import vectors { vec3 }
 
 pub data Shape { vertices: List<Vertex> = [], triangles: List<Triangle> = [] }
@@ -110,4 +110,16 @@ pub fn Shape.shuffled(self, seed: u32) -> Shape {
   rng.shuffle(edit triangles)
   for edit corners in triangles { corners.rotate_left(rng.below(3)) }
   Shape { ..self, triangles }
+}
+
+pub fn holds(outline: Loop, point: Point) -> Bool {
+  var is_inside = false
+  for at, a in outline.points {
+    b = outline.points[(at + 1) % outline.points.size]
+    if (a.y > point.y) != (b.y > point.y) and point.x < a.mix(b, (point.y - a.y) / (b.y - a.y)).x {
+      is_inside = not is_inside
+    }
+  }
+
+  is_inside
 }

@@ -1,23 +1,11 @@
 // Checks outlines and their nesting on solids whose sections are known by other means.
 
 import random
-import slicer { Layer, Loop, Point, slice_at }
+import slicer { Layer, Point, slice_at }
 import vectors { vec2, vec3 }
-import ./shapes { Shape, cube, together }
+import ./shapes { Shape, cube, holds, together }
 
 const width = 8
-
-fn holds(outline: Loop, point: Point) -> Bool {
-  var is_inside = false
-  for at, a in outline.points {
-    b = outline.points[(at + 1) % outline.points.size]
-    if (a.y > point.y) != (b.y > point.y) and point.x < a.mix(b, (point.y - a.y) / (b.y - a.y)).x {
-      is_inside = not is_inside
-    }
-  }
-
-  is_inside
-}
 
 // The loops around a point must be one line of descent, which ends in an outer loop exactly if the
 // point is solid.
