@@ -20,5 +20,6 @@
 - Loops are ordered by their leftmost points.
 - Bodies that touch along an edge or a wall keep their own loops, even if they share vertices. A body that exactly fills a hole has that hole as its parent. A tube whose wall has no thickness anywhere gives the same two loops, so it's read that way too, and its hole has no parent unless something else surrounds it.
 - Bodies that overlap aren't merged, so their loops cross, and `area()` counts the overlap twice. A loop's parent must surround all of its corners.
+- Where bodies overlap, several outer loops may be around a hole. It goes to one that doesn't already have a hole around it: the one that its walls are joined to, as a bore's are, or else the innermost.
 - A closed mesh whose total volume is negative, by however little, is turned right side out. Any other mesh is taken as it faces, so a hole has no parent if the wall around it has a gap, or if just one of several bodies is inside out.
 - Coordinates are limited to ±1e100, even in unused vertices, so that no area or volume overflows.

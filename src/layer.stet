@@ -23,7 +23,8 @@ pub type LoopKind = outer | hole
 // covers all that the outline surrounds.
 //
 // `parent` is a position in the layer's loops: that of the innermost outer loop around a hole, or
-// of the innermost hole around an outer loop. Only a damaged mesh can give a hole that has none.
+// of the innermost hole around an outer loop. Where bodies overlap, each keeps its own bores. Only
+// a damaged mesh can give a hole that has no parent.
 pub data Loop { kind: LoopKind, points: List<Point>, triangles: List<Int>, area: F64, parent: Int? }
 
 // A cut that stops at a gap in the mesh. `triangles[n]` made the side from `points[n]` to the next
@@ -152,7 +153,7 @@ pub fn build(mesh: Mesh, level: F64, cut: [Int]) -> Layer {
       continue
     }
 
-    ring = Ring.new(entries(mesh, level, walk))
+    ring = Ring.new(entries(mesh, level, walk), mesh.shell_of[walk.faces[0]])
     if ring.has_area() {
       rings.push(ring)
       ring_walks.push(walk)

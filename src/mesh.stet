@@ -3,6 +3,7 @@
 import vectors { Vec3 }
 import ./edges { Neighbors, has_no_gaps }
 import ./exact { Exact }
+import ./shells
 
 // A volume multiplies three coordinates, and beyond this size the product could overflow an F64.
 pub const max_coordinate = 1e100
@@ -32,6 +33,7 @@ pub type Mesh {
   internal readonly vertices: List<Vertex>,
   internal readonly faces: List<Face>,
   internal readonly neighbors: List<Neighbors>,
+  internal readonly shell_of: List<Int>,
 
   // The caller's triangles, turned over if they were inside out.
   internal readonly triangles: ProofOnly<List<Triangle>>,
@@ -76,7 +78,7 @@ pub fn Mesh.new(take vertices: List<Vertex>, triangles: [Triangle]) -> Mesh fail
     neighbors = edges.link(vertices, faces.map(face => face.corners))
   }
 
-  Mesh { vertices, faces, neighbors, triangles: held }
+  Mesh { vertices, faces, neighbors, shell_of: shells.label(neighbors), triangles: held }
 }
 
 fn sorted_faces(vertices: [Vertex], triangles: [Triangle]) -> List<Face> {

@@ -8,8 +8,8 @@ import ./ring { Ring }
 // `ring` is a position in the list of rings, and `parent` is a position in the list of Placements.
 internal data Placement { ring: Int, parent: Int? }
 
-// Orders the rings from left to right, and gives each the innermost ring of the other kind that
-// surrounds it. A parent comes before its children. Each ring must have an area.
+// Orders the rings from left to right, and gives each a ring of the other kind that surrounds it.
+// A parent comes before its children. Each ring must have an area.
 internal fn nest(rings: [Ring]) -> List<Placement> {
   claim is_permutation(result.map(placed => placed.ring), range_list(0, rings.size))
   claim has_parents_first(result, rings)
@@ -19,31 +19,84 @@ internal fn nest(rings: [Ring]) -> List<Placement> {
   places = in_strips(extents)
   tree = BoundsTree.new(places.map(place => extents[place]))
 
-  var placements = List<Placement>(), side_trees = Map<Int, BoundsTree>(), found = List<Int>()
+  var placements = List<Placement>(), trees = SideTrees(), found = List<Int>()
   for place, at in order {
     invariant placements.map(placed => placed.ring) == order[..place]
     invariant has_parents_first(placements, rings)
 
-    ring = rings[at]
-    tree.find(ring.crossings[0].bounds(), edit found)
+    tree.find(rings[at].crossings[0].bounds(), edit found)
     for edit hit in found { hit = places[hit] }
-    found.retain(other => other < place and rings[order[other]].is_hole() != ring.is_hole())
+    found.retain(other => other < place)
     found.sort()
 
-    var parent: Int? = none
-    for other in reverse found {
-      around = rings[order[other]]
-      sides = side_trees.get_or_insert_by(other, () => side_tree(around))
-      if surrounds(around, sides, ring) {
-        parent = other
-        break
-      }
-    }
-
+    site = Site { rings, placements, ring: at, nearby: found }
+    parent = if rings[at].is_hole() { site.owner(edit trees) } else { site.hole_around(edit trees) }
     placements.push(Placement { ring: at, parent })
   }
 
   placements
+}
+
+// A ring that's about to be placed. `nearby` has the places of those that might surround it, from
+// the outermost in.
+type Site { rings: [Ring], placements: [Placement], ring: Int, nearby: [Int] }
+
+// The tree of each placed ring's sides, made when it's first needed.
+type SideTrees = Map<Int, BoundsTree>
+
+fn Site.ring_at(self, place: Int) -> read Ring { @rings[@placements[place].ring] }
+
+fn Site.is_in(self, place: Int, edit trees: SideTrees) -> Bool {
+  around = @ring_at(place)
+  surrounds(around, trees.get_or_insert_by(place, () => side_tree(around)), @rings[@ring])
+}
+
+// Returns the innermost hole around an outer loop.
+fn Site.hole_around(self, edit trees: SideTrees) -> Int? {
+  for place in reverse @nearby {
+    if @ring_at(place).is_hole() and @is_in(place, edit trees) { return place }
+  }
+
+  none
+}
+
+// Returns the outer loop that a hole belongs to. There's only a choice where bodies overlap. Then
+// it has to be a loop that's still solid there, or another would be left to cover the hole. Of
+// those, one from the hole's own shell is best, and otherwise the innermost.
+fn Site.owner(self, edit trees: SideTrees) -> Int? {
+  around = @outers_around(edit trees)
+  if around.size <= 1 { return around.first() }
+
+  var solid = List<Int>()
+  for outer in around {
+    if not @is_in_hole_of(outer, edit trees) { solid.push(outer) }
+  }
+
+  own = solid.first_where(outer => @ring_at(outer).shell == @rings[@ring].shell)
+  own else solid.first() else around[0]
+}
+
+// Lists the outer loops around the ring, from the innermost out. It leaves out the innermost one's
+// ancestors, since the ring is in a hole of each.
+fn Site.outers_around(self, edit trees: SideTrees) -> List<Int> {
+  var around = List<Int>(), ancestor: Int? = none
+  for place in reverse @nearby {
+    while ancestor is some(later) and later > place { ancestor = @placements[later].parent }
+    if ancestor == place or @ring_at(place).is_hole() or not @is_in(place, edit trees) { continue }
+
+    if around.is_empty() { ancestor = @placements[place].parent }
+    around.push(place)
+  }
+
+  around
+}
+
+fn Site.is_in_hole_of(self, outer: Int, edit trees: SideTrees) -> Bool {
+  for place in @nearby {
+    if @placements[place].parent == outer and @is_in(place, edit trees) { return true }
+  }
+
+  false
 }
 
 internal spec fn has_parents_first(placements: [Placement], rings: [Ring]) -> Bool {

@@ -8,6 +8,9 @@ internal type Ring {
   // Side n runs from crossing n to the next one, and the last side runs back to the first crossing.
   internal readonly crossings: List<Crossing>,
 
+  // The shell of the mesh that the ring is cut from.
+  internal readonly shell: Int,
+
   // This is positive if the ring runs counterclockwise.
   internal readonly signed_area: F64,
 
@@ -15,7 +18,7 @@ internal type Ring {
   area_error: F64,
 }
 
-internal fn Ring.new(take crossings: List<Crossing>) -> Ring {
+internal fn Ring.new(take crossings: List<Crossing>, shell: Int) -> Ring {
   require not crossings.is_empty()
 
   // The area is a sum of trapezoids that reach to the first point, so that it stays accurate far
@@ -35,7 +38,7 @@ internal fn Ring.new(take crossings: List<Crossing>) -> Ring {
   // for rounding the trapezoids.
   strips = point_error * (length + F64(crossings.size) * point_error)
   area_error = 2.0 * strips + F64.smallest_normal()
-  Ring { crossings, signed_area: doubled_area.value() / 2.0, area_error }
+  Ring { crossings, shell, signed_area: doubled_area.value() / 2.0, area_error }
 }
 
 // Returns false if the area is nothing, or so little that rounding could have changed its sign.
