@@ -37,6 +37,11 @@ test "an island stays in its hole where the moat between them narrows to nothing
   expect nesting([moat, cube(-9.0, 9.0)], level) == [(:outer, none), (:hole, 0), (:outer, 1)]
 }
 
+test "a tube whose wall has no thickness is still hollow" {
+  sheet = revolve([(3.0, 0.0), (3.0, 0.0), (3.0, 1.0), (3.0, 1.0)], 8)
+  expect nesting([sheet], 0.5) == [(:outer, none), (:hole, 0)]
+}
+
 test "a plug that exactly fills a leaning hole is inside it" {
   // The two start from different corners, so their walls are split along different diagonals.
   corners = [(1.0, 1.0), (5.0, 2.0), (4.0, 6.0), (0.0, 5.0)]
