@@ -1,6 +1,6 @@
 import slicer { LoopKind, slice_at }
-import vectors { vec3 }
-import ./shapes { Shape, cube, loft, prism, revolve, together }
+import vectors { vec2, vec3 }
+import ./shapes { Shape, cube, holds, loft, prism, revolve, together }
 
 fn nesting(shapes: [Shape], level: F64) -> List<(LoopKind, Int?)> {
   slice_at(together(shapes).mesh(), level).loops.map(outline => (outline.kind, outline.parent))
@@ -125,10 +125,7 @@ test "shells stay in each other, whichever of their sides touch or nearly touch"
   var parts: List<Shape> = [block(sides[0], sides[1], sides[2], sides[3])]
   var expected: List<(LoopKind, Int?)> = [(:outer, none)]
   for gaps in shells {
-    // A plug may fill its hole, but a hole that fills its loop leaves no solid.
     is_hole = parts.size % 2 == 1
-    if is_hole and gaps.all(gap => gap is :touching) { continue }
-
     for at, gap in gaps { sides[at] = gap.inward(sides[at]) }
     shell = block(sides[0], sides[1], sides[2], sides[3])
     expected.push((if is_hole { :hole } else { :outer }, parts.size - 1))
@@ -136,6 +133,36 @@ test "shells stay in each other, whichever of their sides touch or nearly touch"
   }
 
   expect nesting([together(parts).shuffled(seed)], each(1.0, 9.0)) == expected
+}
+
+// Each shell of a stack either coincides with the one around it, or is well inside it.
+type Stack = List<Bool> where it.size <= 7
+type Stacks = List<Stack> where it.size <= 4
+
+test "shells that coincide still take turns as outer loop and hole" (seed: u32, stacks: Stacks) {
+  // The stacks stand in a column, so that they tie for leftmost too.
+  var parts = List<Shape>()
+  for row, stack in stacks {
+    var side = 8.0
+    for depth, is_inset in stack {
+      if is_inset { side -= 1.0 }
+      shell = block(-side, -side, side, side).moved(0.0, 20.0 * F64(row), 0.0)
+      parts.push(if depth % 2 == 1 { shell.inverted() } else { shell })
+    }
+  }
+
+  loops = slice_at(together(parts).shuffled(seed).mesh(), 1.0).loops
+  for row, stack in stacks {
+    var innermost: Int? = none, depth = 0
+    for at, outline in loops {
+      if not holds(outline, vec2(0.0, 20.0 * F64(row))) { continue }
+      expect outline.parent == innermost and (outline.kind is :hole) == (depth % 2 == 1)
+      innermost = at
+      depth += 1
+    }
+
+    expect depth == stack.size
+  }
 }
 
 test "a body that overlaps a hole doesn't take it from the loop around it" {
