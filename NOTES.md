@@ -18,7 +18,7 @@
 - A closed cut is a contact if rounding could account for its area, which is when its average width is under about 1e-14 of its coordinates. So is a self-crossing cut whose lobes cancel.
 - A ridge that's on the plane and joins a loop is part of that loop, as a spike with no width. A ridge that forms a circle gives an outer loop and a hole that coincide.
 - Loops are ordered by their leftmost points.
-- Bodies that touch along an edge or a wall keep their own loops, even if they share vertices. A body that exactly fills a hole has that hole as its parent. A tube whose wall has no thickness anywhere gives the same two loops, so it's read that way too, and its hole has no parent unless something else surrounds it.
+- Bodies that touch along an edge or a wall keep their own loops, even if they share vertices. A body that exactly fills a hole has that hole as its parent. Where there's no solid around them, the same two loops are a wall with no thickness, and the outer loop is the parent. In a layer that has open chains, they're always read as a plug.
 - Bodies that overlap aren't merged, so their loops cross, and `area()` counts the overlap twice. A loop's parent must surround all of its corners.
 - Where bodies overlap, several outer loops may be around a hole. It goes to one that doesn't already have a hole around it: the one that its walls are joined to, as a bore's are, or else the innermost.
 - A closed mesh whose total volume is negative, by however little, is turned right side out. Any other mesh is taken as it faces, so a hole has no parent if the wall around it has a gap, or if just one of several bodies is inside out.

@@ -162,7 +162,7 @@ pub fn build(mesh: Mesh, level: F64, cut: [Int]) -> Layer {
     }
   }
 
-  placements = nesting.nest(rings)
+  placements = nesting.nest(rings, has_gaps: not open_chains.is_empty())
   loops = placements.map(placed => {
     closed_loop(mesh, level, ring_walks[placed.ring], rings[placed.ring], placed.parent)
   })

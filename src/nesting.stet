@@ -9,29 +9,42 @@ import ./ring { Ring }
 internal data Placement { ring: Int, parent: Int? }
 
 // Orders the rings from left to right, and gives each a ring of the other kind that surrounds it.
-// A parent comes before its children. Each ring must have an area.
-internal fn nest(rings: [Ring]) -> List<Placement> {
+// A parent comes before its children. Each ring must have an area. `has_gaps` says that the layer
+// has open chains too.
+internal fn nest(rings: [Ring], has_gaps: Bool) -> List<Placement> {
   claim is_permutation(result.map(placed => placed.ring), range_list(0, rings.size))
   claim has_parents_first(result, rings)
 
-  order = outermost_first(rings)
+  var order = outermost_first(rings)
   extents = order.map(ring => rings[ring].extent())
   places = in_strips(extents)
   tree = BoundsTree.new(places.map(place => extents[place]))
 
   var placements = List<Placement>(), trees = SideTrees(), found = List<Int>()
-  for place, at in order {
+  for place in 0..rings.size {
+    invariant is_permutation(order, range_list(0, rings.size))
     invariant placements.map(placed => placed.ring) == order[..place]
     invariant has_parents_first(placements, rings)
 
-    tree.find(rings[at].crossings[0].bounds(), edit found)
+    ring = rings[order[place]]
+    tree.find(ring.crossings[0].bounds(), edit found)
     for edit hit in found { hit = places[hit] }
-    found.retain(other => other < place)
     found.sort()
+    nearby = found[..found.partition_point(other => other < place)]
 
-    site = Site { rings, placements, ring: at, nearby: found }
-    parent = if rings[at].is_hole() { site.owner(edit trees) } else { site.hole_around(edit trees) }
-    placements.push(Placement { ring: at, parent })
+    // A hole comes before an outer loop that coincides with it, as if that were a plug. But if
+    // there's no solid for the hole to be in, they're the two faces of a wall with no thickness.
+    // That can't be told if a gap may have opened the loop around them.
+    if ring.is_hole()
+        and not has_gaps
+        and found[nearby.size..].first_where(other => fills(rings[order[other]], ring))
+          is some(twin)
+        and not Site { rings, placements, ring: order[place], nearby }.is_in_solid(edit trees) {
+      order.swap(place, twin)  // They have one outline, so the tree's extents still hold.
+    }
+
+    site = Site { rings, placements, ring: order[place], nearby }
+    placements.push(Placement { ring: site.ring, parent: site.parent(edit trees) })
   }
 
   placements
@@ -51,8 +64,22 @@ fn Site.is_in(self, place: Int, edit trees: SideTrees) -> Bool {
   surrounds(around, trees.get_or_insert_by(place, () => side_tree(around)), @rings[@ring])
 }
 
+spec fn Site.has_kind_at(self, place: Int, is_hole: Bool) -> Bool {
+  @placements.get(place) is some(placed)
+    and @rings.get(placed.ring) is some(ring)
+    and ring.is_hole() == is_hole
+}
+
+fn Site.parent(self, edit trees: SideTrees) -> Int? {
+  claim if result is some(place) { @has_kind_at(place, not @rings[@ring].is_hole()) }
+
+  if @rings[@ring].is_hole() { @owner(edit trees) } else { @hole_around(edit trees) }
+}
+
 // Returns the innermost hole around an outer loop.
 fn Site.hole_around(self, edit trees: SideTrees) -> Int? {
+  claim if result is some(place) { @has_kind_at(place, is_hole: true) }
+
   for place in reverse @nearby {
     if @ring_at(place).is_hole() and @is_in(place, edit trees) { return place }
   }
@@ -64,6 +91,8 @@ fn Site.hole_around(self, edit trees: SideTrees) -> Int? {
 // it has to be a loop that's still solid there, or another would be left to cover the hole. Of
 // those, one from the hole's own shell is best, and otherwise the innermost.
 fn Site.owner(self, edit trees: SideTrees) -> Int? {
+  claim if result is some(place) { @has_kind_at(place, is_hole: false) }
+
   around = @outers_around(edit trees)
   if around.size <= 1 { return around.first() }
 
@@ -79,6 +108,8 @@ fn Site.owner(self, edit trees: SideTrees) -> Int? {
 // Lists the outer loops around the ring, from the innermost out. It leaves out the innermost one's
 // ancestors, since the ring is in a hole of each.
 fn Site.outers_around(self, edit trees: SideTrees) -> List<Int> {
+  claim every place in result { @has_kind_at(place, is_hole: false) }
+
   var around = List<Int>(), ancestor: Int? = none
   for place in reverse @nearby {
     while ancestor is some(later) and later > place { ancestor = @placements[later].parent }
@@ -89,6 +120,10 @@ fn Site.outers_around(self, edit trees: SideTrees) -> List<Int> {
   }
 
   around
+}
+
+fn Site.is_in_solid(self, edit trees: SideTrees) -> Bool {
+  @owner(edit trees) is some(outer) and not @is_in_hole_of(outer, edit trees)
 }
 
 fn Site.is_in_hole_of(self, outer: Int, edit trees: SideTrees) -> Bool {
@@ -176,8 +211,17 @@ fn encloses(around: Ring, inner: Ring) -> Bool {
   if not surrounds(inner, side_tree(inner), around) { return true }
 
   // Each has all of the other's corners, but one may have a notch. If neither has, the outer loop
-  // is a plug that fills the hole.
+  // is taken for a plug that fills the hole.
   if around.is_hole() { not is_notched(around, inner) } else { is_notched(inner, around) }
+}
+
+// Returns true if `plug` is an outer loop with just the same outline as `hole`.
+fn fills(plug: Ring, hole: Ring) -> Bool {
+  not plug.is_hole()
+    and plug.most_area() >= hole.least_area()
+    and encloses(hole, plug)
+    and surrounds(plug, side_tree(plug), hole)
+    and not is_notched(plug, hole)
 }
 
 // Returns true if there's a point just outside a corner of `ring` that's inside `other`.

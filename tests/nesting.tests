@@ -56,6 +56,13 @@ test "a plug that exactly fills a leaning hole is inside it" {
   expect nesting(parts, each(0.1, 1.0, 2.9, 3.0)) == [(:outer, none), (:hole, 0), (:outer, 1)]
 }
 
+test "a plug is still solid if the wall around its hole has a gap" {
+  var housing = block(0.0, 0.0, 3.0, 3.0)
+  _ = housing.triangles.remove(0)
+  plug = block(1.0, 1.0, 2.0, 2.0)
+  expect nesting([housing, plug.inverted(), plug], 1.0) == [(:hole, none), (:outer, 0)]
+}
+
 test "a hole may touch its loop along any wall" {
   (x, y) = (F64(each(0..3)), F64(each(0..3)))
   parts = [block(x, y, x + 1.0, y + 1.0).inverted(), block(0.0, 0.0, 3.0, 3.0)]
