@@ -1,5 +1,6 @@
 import slicer { slice_at }
-import ./shapes { cube, prism, together }
+import vectors { vec3 }
+import ./shapes { Shape, cube, prism, together }
 
 test "cubes that share an edge or a wall keep their own outlines" (seed: u32) {
   other = cube(0.0, 1.0).moved(each(-1.0, 1.0), each(-1.0, 0.0, 1.0), 0.0)
@@ -18,6 +19,33 @@ test "wedges around one leaning edge keep their own outlines" (seed: u32) {
 
   layer = slice_at(shape.welded().shuffled(seed).mesh(), 0.5)
   expect layer.loops.map(outline => outline.area).sorted() == [2.0, 2.0, 2.0, 2.0, 4.0, 4.0]
+}
+
+// Splits the triangle that runs along the z axis from one height to another, and closes the crack
+// with a triangle that has no area, as programs that mend T-junctions do.
+fn Shape.split_on_axis(edit self, from: F64, to: F64, at: F64) {
+  (start, end) = (vec3(0.0, 0.0, from), vec3(0.0, 0.0, to))
+  for triangle in 0..@triangles.size {
+    for side in 0..3 {
+      [a, b, c] = [0, 1, 2].map(step => @triangles[triangle][(side + step) % 3]) else continue
+      if @vertices[a] != start or @vertices[b] != end { continue }
+
+      middle = @vertices.size
+      @vertices.push(vec3(0.0, 0.0, at))
+      @triangles[triangle] = [a, b, middle]
+      @triangles.extend([[a, middle, c], [middle, b, c]])
+      return
+    }
+  }
+
+  panic("no triangle runs there")
+}
+
+test "cubes keep their own outlines, though a triangle on their shared edge has no area" {
+  var mended = cube(0.0, 1.0).moved(-1.0, 0.0, 0.0)
+  mended.split_on_axis(1.0, 0.0, 0.25)
+  layer = slice_at(together([mended, cube(0.0, 1.0).moved(0.0, -1.0, 0.0)]).welded().mesh(), 0.5)
+  expect layer.loops.map(outline => outline.area) == [1.0, 1.0]
 }
 
 test "a fin on a cube's edge is an open chain, and leaves the cube's outline whole" (seed: u32) {
