@@ -1,3 +1,4 @@
+import random
 import slicer { slice_at }
 import vectors { vec3 }
 import ./shapes { Shape, cube, prism, together }
@@ -46,6 +47,49 @@ test "cubes keep their own outlines, though a triangle on their shared edge has 
   mended.split_on_axis(1.0, 0.0, 0.25)
   layer = slice_at(together([mended, cube(0.0, 1.0).moved(0.0, -1.0, 0.0)]).welded().mesh(), 0.5)
   expect layer.loops.map(outline => outline.area) == [1.0, 1.0]
+}
+
+// Each of a blade's two walls is split some number of times along the edge that the blades share.
+type Splits = Int where 0 <= it <= 3
+data Blade { is_there: Bool, leaving: Splits, arriving: Splits }
+
+test "wedges around one edge keep their own outlines, however their walls are split" (
+  seed: u32,
+  blades: [Blade; 6],
+  is_first_tall: Bool,
+) {
+  var rng = random.new(seed), parts = List<Shape>(), areas = List<F64>()
+  for at, (x, y) in [(1.0, 0.0), (1.0, 1.0), (0.0, 1.0), (-1.0, 0.0), (-1.0, -1.0), (0.0, -1.0)] {
+    if not blades[at].is_there { continue }
+
+    // A tall blade only shares the edge because its walls are split at the others' height.
+    height = if is_first_tall and parts.is_empty() { 2.0 } else { 1.0 }
+    var part = prism([(0.0, 0.0), (4.0 * x, 4.0 * y), (4.0 * x - y, 4.0 * y + x)], 0.0, height)
+    if height > 1.0 { part.split_on_axis(height, 0.0, 1.0) }
+
+    var leaving_from = 1.0, arriving_to = height
+    for _ in 0..blades[at].leaving {
+      split = leaving_from * (0.1 + 0.8 * rng.float())
+      part.split_on_axis(leaving_from, 0.0, split)
+      leaving_from = split
+    }
+
+    for _ in 0..blades[at].arriving {
+      split = arriving_to * (0.1 + 0.8 * rng.float())
+      part.split_on_axis(0.0, arriving_to, split)
+      arriving_to = split
+    }
+
+    parts.push(part)
+    areas.push(2.0 * (x * x + y * y))
+  }
+
+  mesh = together(parts).welded().shuffled(seed).mesh()
+  for level in [0.0625, 0.5, 1.0] {
+    layer = slice_at(mesh, level)
+    expect layer.loops.map(outline => outline.area.round()).sorted() == areas.sorted()
+    expect layer.open_chains.is_empty() and layer.contacts.is_empty()
+  }
 }
 
 test "a fin on a cube's edge is an open chain, and leaves the cube's outline whole" (seed: u32) {
