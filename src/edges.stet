@@ -5,6 +5,7 @@ part proofs/edges
 
 import ./exact { Vector, cross, difference }
 import ./mesh { Triangle, Vertex, has_three_vertices, is_balanced, surplus }
+import ./sweep { is_below }
 
 // Side n of a triangle runs from corner n to the next corner.
 internal type Side = Int where 0 <= it < 3
@@ -52,7 +53,7 @@ internal fn link(vertices: [Vertex], triangles: [Triangle]) -> List<Neighbors> {
 
     var end = first + 1
     while end < halves.size and halves[end].edge == halves[first].edge { end += 1 }
-    links.pair_up(vertices, triangles, halves[first..end])
+    links.pair_up(vertices, triangles, halves, halves[first..end])
     first = end
   }
 
@@ -91,7 +92,7 @@ fn sorted_halves(triangles: [Triangle], vertex_count: Int) -> List<HalfEdge> {
 
     for side in 0..3 {
       (start, end) = (corners[side], corners[next_corner(side)])
-      edge = min(start, end) * vertex_count + max(start, end)
+      edge = edge_between(start, end, vertex_count)
       halves.push(HalfEdge { edge, triangle, side, is_forward: start < end })
     }
   }
@@ -108,6 +109,8 @@ fn sorted_halves(triangles: [Triangle], vertex_count: Int) -> List<HalfEdge> {
   halves
 }
 
+fn edge_between(a: Int, b: Int, vertex_count: Int) -> Int { min(a, b) * vertex_count + max(a, b) }
+
 // The sides that have been paired so far.
 type Links { triangles: ProofOnly<List<Triangle>>, neighbors: List<Neighbors> }
   claim are_paired(@triangles, @neighbors)
@@ -115,8 +118,14 @@ type Links { triangles: ProofOnly<List<Triangle>>, neighbors: List<Neighbors> }
     every end: Int { linked_surplus(@triangles, @neighbors, start, end) == 0 }
   }
 
-// Pairs as many as it can of the sides that share one edge.
-fn Links.pair_up(edit self, vertices: [Vertex], triangles: [Triangle], sharing: [HalfEdge]) {
+// Pairs as many as it can of the sides that share one edge. `halves` has all of the mesh's sides.
+fn Links.pair_up(
+  edit self,
+  vertices: [Vertex],
+  triangles: [Triangle],
+  halves: [HalfEdge],
+  sharing: [HalfEdge],
+) {
   proved require every vertex in vertices { not vertex.z.is_nan() }
   proved require triangles == @triangles and sharing.size > 0
   proved require @are_waiting(sharing, sharing[0].ends(triangles))
@@ -127,7 +136,7 @@ fn Links.pair_up(edit self, vertices: [Vertex], triangles: [Triangle], sharing: 
   if sharing is [a, b] {
     if a.is_forward != b.is_forward { @join(a, b) }
   } else if sharing.size > 2 {
-    @join_wedges(vertices, triangles, sharing)
+    @join_wedges(vertices, triangles, halves, sharing)
   }
 }
 
@@ -136,7 +145,12 @@ fn Links.pair_up(edit self, vertices: [Vertex], triangles: [Triangle], sharing: 
 // the point to one that arrives.
 type Spoke { half: HalfEdge, direction: Vector, is_leaving: Bool }
 
-fn Spoke.new(vertices: [Vertex], corners: Triangle, half: HalfEdge) -> Spoke {
+fn Spoke.new(
+  vertices: [Vertex],
+  corners: Triangle,
+  half: HalfEdge,
+  take direction: Vector,
+) -> Spoke {
   proved require every vertex in vertices { not vertex.z.is_nan() }
   proved require half.is_forward == (corners[half.side] < corners[next_corner(half.side)])
 
@@ -144,16 +158,49 @@ fn Spoke.new(vertices: [Vertex], corners: Triangle, half: HalfEdge) -> Spoke {
   claim result.is_leaving == (half.is_forward == runs_down(vertices, ends_of(corners, half.side)))
 
   (start, end) = (vertices[corners[half.side]], vertices[corners[next_corner(half.side)]])
-  tip = vertices[corners[next_corner(next_corner(half.side))]]
 
   // A level edge is never cut, so either of its ends will do as the upper one.
   is_leaving = if start.z == end.z { half.is_forward } else { start.z > end.z }
-  (low, high) = if is_leaving { (end, start) } else { (start, end) }
-
-  // This is the way from the edge to the tip, at the tip's height.
-  to_tip = exact.offset(low, tip).times(difference(high.z, low.z))
-  direction = to_tip.minus(exact.offset(low, high).times(difference(tip.z, low.z)))
   Spoke { half, direction, is_leaving }
+}
+
+// Returns the way that a cut leads from a side's edge into its triangle. A triangle with no area
+// leads nowhere, so the cut at the top of the edge is followed through it to the wall beyond.
+fn wall_direction(
+  vertices: [Vertex],
+  triangles: [Triangle],
+  halves: [HalfEdge],
+  half: HalfEdge,
+) -> Vector {
+  // The indexes break a tie, so that all sides of a level edge agree on which end is lower.
+  corners = triangles[half.triangle]
+  var low = corners[half.side], high = corners[next_corner(half.side)]
+  if (vertices[high].z, low) < (vertices[low].z, high) { swap(edit low, edit high) }
+  level = vertices[high].z
+
+  var entered = half
+  for _ in triangles {
+    tip = triangles[entered.triangle][next_corner(next_corner(entered.side))]
+    direction = way_to(vertices[tip], vertices[low], vertices[high])
+    if half_turn(direction) != 0 or not is_below(vertices[low].z, level) { return direction }
+
+    if is_below(vertices[tip].z, level) { low = tip } else { high = tip }
+    [a, b] = sides_on(edge_between(low, high, vertices.size), halves) else return direction
+    entered = if a.triangle == entered.triangle { b } else { a }
+  }
+
+  panic("a cut that only crosses edges with two sides meets no triangle twice")
+}
+
+// Returns the way from an edge to a tip, at the tip's height.
+fn way_to(tip: Vertex, low: Vertex, high: Vertex) -> Vector {
+  to_tip = exact.offset(low, tip).times(difference(high.z, low.z))
+  to_tip.minus(exact.offset(low, high).times(difference(tip.z, low.z)))
+}
+
+fn sides_on(edge: Int, halves: [HalfEdge]) -> [HalfEdge] {
+  rest = halves[halves.partition_point(half => half.edge < edge)..]
+  rest[..rest.partition_point(half => half.edge == edge)]
 }
 
 // Orders spokes counterclockwise. Where two walls coincide, one wedge ends before the next begins.
@@ -165,8 +212,7 @@ fn is_before(a: Spoke, b: Spoke) -> Bool {
   if sign != 0 { sign > 0 } else { b.is_leaving and not a.is_leaving }
 }
 
-// Returns 1 or -1 for the half of the circle that a direction is in. A triangle with no area has no
-// direction, and gets 0.
+// Returns 1 or -1 for the half of the circle that a direction is in, or 0 if it leads nowhere.
 fn half_turn(direction: Vector) -> Int {
   if direction.y.sign() != 0 { direction.y.sign() } else { direction.x.sign() }
 }
@@ -174,7 +220,13 @@ fn half_turn(direction: Vector) -> Int {
 // Pairs the two walls of each wedge, as brackets are paired, so that each body keeps its own
 // outline and no two outlines cross. Sides are left over only if more of them run one way than the
 // other.
-fn Links.join_wedges(edit self, vertices: [Vertex], triangles: [Triangle], sharing: [HalfEdge]) {
+fn Links.join_wedges(
+  edit self,
+  vertices: [Vertex],
+  triangles: [Triangle],
+  halves: [HalfEdge],
+  sharing: [HalfEdge],
+) {
   proved require every vertex in vertices { not vertex.z.is_nan() }
   proved require triangles == @triangles and sharing.size > 0
   proved require @are_waiting(sharing, sharing[0].ends(triangles))
@@ -182,7 +234,7 @@ fn Links.join_wedges(edit self, vertices: [Vertex], triangles: [Triangle], shari
   claim @differs_only_on(old self, sharing[0].ends(triangles))
   claim @has_no_pair_among(sharing)
 
-  spokes = sorted_spokes(vertices, triangles, sharing)
+  spokes = sorted_spokes(vertices, triangles, halves, sharing)
   pairs = wedges(spokes)
   for done, (leaving, arriving) in pairs {
     invariant every at, spoke in spokes {
@@ -194,7 +246,12 @@ fn Links.join_wedges(edit self, vertices: [Vertex], triangles: [Triangle], shari
   }
 }
 
-fn sorted_spokes(vertices: [Vertex], triangles: [Triangle], sharing: [HalfEdge]) -> List<Spoke> {
+fn sorted_spokes(
+  vertices: [Vertex],
+  triangles: [Triangle],
+  halves: [HalfEdge],
+  sharing: [HalfEdge],
+) -> List<Spoke> {
   proved require every vertex in vertices { not vertex.z.is_nan() }
   proved require sharing.size > 0 and sharing.all_distinct(half => half.id())
   proved require every half in sharing {
@@ -214,7 +271,8 @@ fn sorted_spokes(vertices: [Vertex], triangles: [Triangle], sharing: [HalfEdge])
   // With `map` here, `stet prove` fails in a program that imports the package.
   var spokes = List<Spoke>()
   for half in sharing {
-    spokes.push(Spoke.new(vertices, triangles[half.triangle], half))
+    direction = wall_direction(vertices, triangles, halves, half)
+    spokes.push(Spoke.new(vertices, triangles[half.triangle], half, direction))
   }
 
   spokes.sort_with(is_before)
