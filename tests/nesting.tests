@@ -180,6 +180,11 @@ test "a body that overlaps a hole doesn't take it from the loop around it" {
   expect nesting(parts, 1.0) == [(:outer, none), (:outer, none), (:hole, 0)]
 }
 
+test "a hole that pokes through its wall has no parent, however little it does" {
+  hole = block(1.0, 1.0, 3.0.nextafter(4.0), 2.0).inverted()
+  expect nesting([block(0.0, 0.0, 3.0, 3.0), hole], 1.0) == [(:outer, none), (:hole, none)]
+}
+
 test "a body that's buried in another is solid" {
   expect nesting([cube(0.0, 4.0), cube(1.0, 3.0)], 2.0) == [(:outer, none), (:outer, none)]
 }

@@ -14,6 +14,13 @@ test "a housing keeps its bore when a bushing is pressed into it" {
     == [(:outer, none), (:outer, none), (:hole, 0), (:hole, 1)]
 }
 
+test "a bore belongs to the wall around it, though a sealed channel parts that from the outside" {
+  channel = revolve([(2.0, 0.25), (3.0, 0.25), (3.0, 0.75), (2.0, 0.75)], 8).inverted()
+  loops = slice_at(together([tube(1.0, 4.0), channel, tube(0.5, 5.0)]).mesh(), 0.5).loops
+  expect loops.map(outline => (outline.kind, outline.parent))
+    == [(:outer, none), (:outer, none), (:hole, 1), (:outer, 2), (:hole, 3), (:hole, 0)]
+}
+
 // What a caller gets by drawing each outer loop, less its own holes.
 fn is_drawn(layer: Layer, point: Point) -> Bool {
   for at, outline in layer.loops {
