@@ -43,7 +43,7 @@ Triangles are neighbors only if they use the same vertex indexes, so merge the e
 ## Layers
 A vertex exactly on a plane counts as above it. So a box has one outline at the height of its top, and none at its bottom.
 
-- **`loops`** are the closed outlines. Each has a `kind` (`:outer`, counterclockwise, or `:hole`, clockwise), `points`, a positive `area`, and `triangles`, the source of each side. `parent` is the position of the outer loop that a hole is in, or of the hole that an island is in. Parents come first.
+- **`loops`** are the closed outlines. Each has a `kind` (`:outer`, counterclockwise, or `:hole`, clockwise), `points`, a positive `area`, and `triangles`, the source of each side. `parent` is the position of the outer loop that a hole is in, or of the hole that an island is in. Parents come first. A hole with no parent is a sign of damage, such as a body that's inside out or a wall that crosses itself, and a closed mesh can have one too.
 - **`open_chains`** are cuts that stop at a gap, or at a triangle that faces the wrong way. `start_edge` and `end_edge` say where in the mesh to look.
 - **`contacts`** are closed cuts with no area, where the plane just touches a peak or a ridge.
 - **`area()`** is the area of the outer loops, less that of the holes.
@@ -52,6 +52,8 @@ NOTES.md says what happens when bodies touch, overlap or are inside out.
 
 ## Speed
 On one core, a torus of two million triangles takes 0.7 s to prepare, and 0.7 s more to slice at 2,000 levels (8 million points). A layer of 30,000 washers takes 0.4 s. A closed mesh whose volume is lost in rounding needs exact arithmetic, and takes about three times as long to prepare. To measure these, build test/large.stet and run it with the argument 10.
+
+Finding a hole's parent takes longer the more often the loop around it winds back and forth to its right. So one layer of a comb with 4,000 hollow teeth takes about 1 s, and twice the teeth take four times as long. One layer of a rough terrain of two million triangles takes 1 to 3 s, and up to 10 s if the plane passes through a tenth of its vertices.
 
 ## What's proved, and what's tested
 These are proved for every call that returns. proved.stet states the main ones from the caller's own vertices and triangles, and src/cuts.stet defines a triangle's cut.
@@ -66,7 +68,7 @@ These are proved for every call that returns. proved.stet states the main ones f
 The proofs stop at geometry. They show that a point is what the formula for its edge gives in floats, but not how near that is to the true crossing. These are only tested:
 - How accurate points and areas are, that a loop has at least three points, and the order of the loops. This is tried on random tangles of triangles, open and closed, against a model that cuts each triangle alone. Their vertices are on a grid, a hair off it, scattered or far from the origin, at scales from 1e-120 to 1e83.
 - That a closed mesh is turned just when its volume is negative. The model works that out exactly.
-- Whether a closed cut is an outer loop, a hole or a contact, and which loop is its parent, or that it has one. This is tried on landscapes flooded to their peaks and passes, grids of cells that meet at corners, and walls thinner than rounding.
-- Which triangles are paired where more than two share an edge, so that bodies that touch keep their own loops.
+- Whether a closed cut is an outer loop, a hole or a contact, and which loop is its parent, or that it has one. This is tried on landscapes flooded to their peaks and passes, grids of cells that meet at corners, walls that are thinner than rounding or have no thickness, and pipes and vessels that overlap.
+- Which triangles are paired where more than two share an edge, so that bodies that touch keep their own loops. This is tried on cubes and wedges, with and without triangles that have no area.
 
 Following the cuts from triangle to triangle is proved to end, and never to panic. Elsewhere, indexes and sums, and that exact arithmetic is only given finite numbers, are checked at run time. Only a bug in the package could make those checks panic.
