@@ -2,8 +2,8 @@
 
 import math { tau }
 import random
-import slicer { Loop, Mesh, Point, Triangle, Vertex }
-import vectors { vec3 }
+import slicer { Loop, LoopKind, Mesh, Point, Triangle, Vertex, slice_at }
+import vectors { Vec3, vec2, vec3 }
 
 pub data Shape { vertices: List<Vertex> = [], triangles: List<Triangle> = [] }
 
@@ -43,6 +43,11 @@ pub fn cube(low: F64, high: F64) -> Shape {
   prism([(low, low), (high, low), (high, high), (low, high)], low, high)
 }
 
+pub fn box(low: [F64; 3], high: [F64; 3]) -> Shape {
+  ([left, front, bottom], [right, back, top]) = (low, high)
+  prism([(left, front), (right, front), (right, back), (left, back)], bottom, top)
+}
+
 pub fn square(radius: F64, z: F64) -> List<Vertex> {
   [(-1.0, -1.0), (1.0, -1.0), (1.0, 1.0), (-1.0, 1.0)].map(
     ((x, y)) => vec3(x * radius, y * radius, z)
@@ -51,6 +56,12 @@ pub fn square(radius: F64, z: F64) -> List<Vertex> {
 
 pub fn Shape.moved(self, x: F64, y: F64, z: F64) -> Shape {
   Shape { ..self, vertices: @vertices.map(vertex => vertex + vec3(x, y, z)) }
+}
+
+// Rotates a shape about the z axis.
+pub fn Shape.rotated(self, degrees: F64) -> Shape {
+  turn = vec2(degrees.to_radians().cos(), degrees.to_radians().sin())
+  Shape { ..self, vertices: @vertices.map(vertex => Vec3.of(vertex.xy().rotate(turn), vertex.z)) }
 }
 
 // Turns a solid into a cavity.
@@ -122,4 +133,11 @@ pub fn holds(outline: Loop, point: Point) -> Bool {
   }
 
   is_inside
+}
+
+// Gives each loop's kind, its area to three decimal places, and its parent.
+pub fn Shape.section(self, level: F64) -> List<(LoopKind, F64, Int?)> {
+  slice_at(@mesh(), level).loops.map(outline => {
+    (outline.kind, (outline.area * 1000.0).round() / 1000.0, outline.parent)
+  })
 }
