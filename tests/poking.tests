@@ -1,6 +1,9 @@
 // Holes that poke through the wall around them, if only by rounding.
 
-import ./shapes { Shape, box, cube, revolve, together }
+import random
+import slicer { LoopKind }
+import vectors { vec2, vec3 }
+import ./shapes { Shape, box, cube, loft, prism, revolve, together }
 
 fn with_cavity(low: [F64; 3], high: [F64; 3]) -> Shape {
   together([cube(0.0, 10.0), box(low, high).inverted()])
@@ -42,4 +45,74 @@ test "a thin tube keeps its bore inside another body's cavity" {
 
   expect together(parts).section(5.0)
     == [(:outer, 1600.0, none), (:hole, 900.0, 0), (:outer, 306.147, 1), (:hole, 300.054, 2)]
+}
+
+// Each side of a shell either touches that of the shell around it, or is well inside it.
+type Insets = List<[Bool; 4]> where it.size <= 6
+
+test "shells that at most touch stay in each other at any rotation" (seed: u32, insets: Insets) {
+  var rng = random.new(seed), sides = [-8.0, -7.0, 9.0, 8.0]
+  var parts = List<Shape>(), expected = List<(LoopKind, F64, Int?)>()
+  for depth, inset in insets {
+    for at in 0..4 {
+      if inset[at] {
+        sides[at] += if at < 2 { 1.0 } else { -1.0 }
+      }
+    }
+
+    // With a vertex of its own along each side, no shell is rounded just as another is.
+    [left, front, right, back] = sides
+    corners = [vec2(left, front), vec2(right, front), vec2(right, back), vec2(left, back)]
+    outline = [0, 1, 2, 3].flat_map(at => {
+      [corners[at], corners[at].mix(corners[(at + 1) % 4], F64(1 + rng.below(7)) / 8.0)]
+    })
+
+    shell = prism(outline.map(point => (point.x, point.y)), 0.0, 9.0)
+    is_hole = depth % 2 == 1
+    parts.push(if is_hole { shell.inverted() } else { shell })
+    parent: Int? = if depth > 0 { depth - 1 } else { none }
+    expected.push((if is_hole { :hole } else { :outer }, (right - left) * (back - front), parent))
+  }
+
+  shape = together(parts).moved(each(0.0, 1000.0), 0.0, 0.0).rotated(360.0 * rng.float())
+  expect shape.shuffled(seed).section(each(1.0, 9.0)) == expected
+}
+
+type Start = Int where -2 <= it <= 5
+type Length = Int where 1 <= it <= 11
+type Surroundings = nothing | solid | cavity
+
+test "a hole belongs to its wall just when the wall holds most of it" (
+  corner: (Start, Start),
+  size: (Length, Length),
+  surroundings: Surroundings,
+  degrees: u8,
+) {
+  // The wall is a square of 64 cells, less 4 in one corner.
+  outline = [(0.0, 0.0), (8.0, 0.0), (8.0, 6.0), (6.0, 6.0), (6.0, 8.0), (0.0, 8.0)]
+  var parts: List<Shape> = [prism(outline, -1000.0, 9.0)], held = 0
+  for x in corner.0..corner.0 + size.0 {
+    for y in corner.1..corner.1 + size.1 { held += Int(0 <= min(x, y) < 6 and max(x, y) < 8) }
+  }
+
+  // The cavity is a long shaft that's well inside, and only strays near its top.
+  shaft = [2.0, 2.0, 5.0, 5.0]
+  top = [F64(corner.0), F64(corner.1), F64(corner.0 + size.0), F64(corner.1 + size.1)]
+  rings = [(shaft, -999.0), (shaft, 0.0), (top, 1.0), (top, 2.0)].map((([a, b, c, d], z)) => {
+    [(a, b), (c, b), (c, d), (a, d)].map(((x, y)) => vec3(x, y, z))
+  })
+
+  parts.push(loft(rings).inverted())
+  if surroundings is not :nothing { parts.push(cube(-2000.0, 2000.0)) }
+  if surroundings is :cavity { parts.push(cube(-1500.0, 1500.0).inverted()) }
+
+  area = size.0 * size.1
+  loops = together(parts).rotated(F64(degrees)).section(1.5)
+  hole =
+    loops.first_where(found => found.0 is :hole and found.1 == F64(area)) else panic("it's cut")
+  has_wall = hole.2 is some(parent) and loops[parent].1 == 60.0
+
+  // In solid, a loop that's smaller than the hole is an island in it. A tie may go either way.
+  if 2 * held == area or (surroundings is :solid and area == 60) { return }
+  expect has_wall == (2 * held > area and not (surroundings is :solid and area > 60))
 }
