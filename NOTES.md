@@ -4,7 +4,6 @@
 - **What if a plane only touches a peak or a ridge?** Its vertices count as above the plane, so the cuts close, but around no area. SPEC.md doesn't say whether that's a loop. It's returned as a *contact*, apart from the loops, so that nothing is lost and every loop has an area.
 - **What makes a loop a hole: how its triangles face, or how deeply it's nested?** They differ only where bodies overlap. Facing decides here, so a body that's buried in another is solid, and not a hole.
 - **Should a body that's inside out be turned by itself?** Only a whole closed mesh is turned. So of a part and its mirror image in one mesh, one comes back as a hole with no parent, and it's the correct one if the mirrored one is larger. An inside-out mesh with one gap gives such holes at every level. Both fall short of rule 5. The alternative is to turn each surface that no solid surrounds.
-- **Should a hole that pokes through its wall keep its parent?** It doesn't, so a caller that only draws holes with parents fills it in. That happens to a thin tube whose two faces are faceted differently, and, by rounding, to a hole that touches its wall in a model that's been rotated. The alternative is the loop that holds most of it, and then loops couldn't be both in order from the left and parents first.
 - **Should bodies that overlap be merged into one outline?** They aren't, which keeps each side's triangle, but leaves two flaws. If the sealed cavities of two bodies cross, and both are inside both bodies, one body gets both holes and the other covers them. And bodies that share vertices may come back as one loop, with the right area, as the rules below say.
 
 ## Rules that must always hold
@@ -21,10 +20,12 @@
 - A one-sided wall inside a body is a gap, and the open chain may take part of the body's outline with it.
 - A closed cut is a contact if rounding could account for its area, which is when its average width is under about 1e-14 of its coordinates, or its area is under about 1e-308. So is a self-crossing cut whose lobes cancel.
 - A ridge that's on the plane and joins a loop is part of that loop, as a spike with no width. A ridge that forms a circle gives an outer loop and a hole that coincide.
-- Loops are ordered by their leftmost points.
+- Loops are ordered by their leftmost points, except that one that reaches further left than its parent waits, and comes after it.
 - Bodies that touch along an edge or a wall keep their own loops, even if they share vertices. But those that share an edge may be joined there if they overlap, even by rounding, as two rotated cubes with a common wall do. They also may if a triangle on that edge has no area but for rounding, or has none and lies between two shared edges.
 - A body that exactly fills a hole has that hole as its parent. Where there's no solid around them, the same two loops are a wall with no thickness, and the outer loop is the parent. In a layer that has open chains, they're always read as a plug.
-- Other bodies that overlap aren't merged, so their loops cross, and `area()` counts the overlap twice. A loop's parent must surround all of its corners.
-- Where bodies overlap, several outer loops may be around a hole. It goes to one that doesn't already have a hole around it: the one that its walls are joined to, as a bore's are, or else the innermost.
+- Other bodies that overlap aren't merged, so their loops cross, and `area()` counts the overlap twice.
+- A hole's parent holds most of its area, so a hole that pokes through its wall keeps it. Near a half, either answer will do. An island's parent holds all of it, to within rounding.
+- Where bodies overlap, several outer loops may hold most of a hole. It goes to one that doesn't already have a hole around it: the one that its walls are joined to, as a bore's are, or else the innermost. But a loop that has only part of the hole loses to one that has all of it, unless that one surrounds both.
+- An outer loop that's smaller than a hole is its parent only if there's no other solid for the hole to be in. In a mesh with a gap, it also has to reach out of the hole, or it's an island.
 - A closed mesh whose total volume is negative, by however little, is turned right side out. Any other mesh is taken as it faces, so a hole has no parent if the wall around it has a gap, or if just one of several bodies is inside out.
 - Coordinates are limited to ±1e100, even in unused vertices, so that no area or volume overflows.

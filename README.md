@@ -43,7 +43,7 @@ Triangles are neighbors only if they use the same vertex indexes, so merge the e
 ## Layers
 A vertex exactly on a plane counts as above it. So a box has one outline at the height of its top, and none at its bottom.
 
-- **`loops`** are the closed outlines. Each has a `kind` (`:outer`, counterclockwise, or `:hole`, clockwise), `points`, a positive `area`, and `triangles`, the source of each side. `parent` is the position of the outer loop that a hole is in, or of the hole that an island is in. Parents come first. A hole with no parent is a sign of damage, such as a body that's inside out or a wall that crosses itself, and a closed mesh can have one too.
+- **`loops`** are the closed outlines. Each has a `kind` (`:outer`, counterclockwise, or `:hole`, clockwise), `points`, a positive `area`, and `triangles`, the source of each side. `parent` is the position of the outer loop that holds most of a hole, even one that pokes through its wall, or of the hole that an island is in. Loops run from left to right, except that parents always come first. A hole with no parent is a sign of damage, such as a body that's inside out or a wall that crosses itself, and a closed mesh can have one too.
 - **`open_chains`** are cuts that stop at a gap, or at a triangle that faces the wrong way. `start_edge` and `end_edge` say where in the mesh to look.
 - **`contacts`** are closed cuts with no area, where the plane just touches a peak or a ridge.
 - **`area()`** is the area of the outer loops, less that of the holes.

@@ -16,6 +16,11 @@ internal fn Bounds.union(self, other: Bounds) -> Bounds {
   Bounds { low: @low.min(other.low), high: @high.max(other.high) }
 }
 
+// Stretches a rectangle to the right without end.
+internal fn Bounds.and_rightward(self) -> Bounds {
+  Bounds { low: @low, high: vec2(F64.infinity(), @high.y) }
+}
+
 internal fn Bounds.touches(self, other: Bounds) -> Bool {
   @low.x <= other.high.x
     and other.low.x <= @high.x

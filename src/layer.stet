@@ -6,12 +6,13 @@ import ./crossing { Crossing, Point }
 import ./cuts { cut_end, edge_with, gives_side, has_length, is_cut_of, is_same, point_on }
 import ./edges { next_corner }
 import ./mesh { Mesh, surplus }
-import ./nesting { Placement }
+import ./nesting { Gaps, Placement }
 import ./ring { Ring }
 import ./sweep { cut_among, spans }
 import ./walks { Slope, Walk }
 
-// The loops are in order of their leftmost points, so a parent comes before its children.
+// The loops are in order of their leftmost points, except that a parent always comes before its
+// children.
 pub data Layer { level: F64, loops: List<Loop>, open_chains: List<Chain>, contacts: List<Contact> }
 
 // Seen from above, an outer loop runs counterclockwise and a hole clockwise, so the solid is always
@@ -22,9 +23,9 @@ pub type LoopKind = outer | hole
 // side returns to the first point, which isn't repeated. `area` is positive, even for a hole, and
 // covers all that the outline surrounds.
 //
-// `parent` is a position in the layer's loops: that of the innermost outer loop around a hole, or
-// of the innermost hole around an outer loop. Where bodies overlap, each keeps its own bores. Only
-// a damaged mesh can give a hole that has no parent.
+// `parent` is a position in the layer's loops: that of the innermost outer loop that holds most of
+// a hole, or of the innermost hole around an outer loop. Where bodies overlap, each keeps its own
+// bores. Only a damaged mesh can give a hole that has no parent.
 pub data Loop { kind: LoopKind, points: List<Point>, triangles: List<Int>, area: F64, parent: Int? }
 
 // A cut that stops at a gap in the mesh. `triangles[n]` made the side from `points[n]` to the next
@@ -162,7 +163,15 @@ pub fn build(mesh: Mesh, level: F64, cut: [Int]) -> Layer {
     }
   }
 
-  placements = nesting.nest(rings, has_gaps: not open_chains.is_empty())
+  gaps: Gaps = if mesh.is_closed() {
+    :nowhere
+  } else if open_chains.is_empty() {
+    :elsewhere
+  } else {
+    :here
+  }
+
+  placements = nesting.nest(rings, gaps)
   loops = placements.map(placed => {
     closed_loop(mesh, level, ring_walks[placed.ring], rings[placed.ring], placed.parent)
   })

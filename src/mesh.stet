@@ -34,6 +34,7 @@ pub type Mesh {
   internal readonly faces: List<Face>,
   internal readonly neighbors: List<Neighbors>,
   internal readonly shell_of: List<Int>,
+  has_gaps: Bool,
 
   // The caller's triangles, turned over if they were inside out.
   internal readonly triangles: ProofOnly<List<Triangle>>,
@@ -42,6 +43,7 @@ pub type Mesh {
   claim edges.are_paired(@faces.map(face => face.corners), @neighbors)
   claim edges.has_only_real_gaps(@faces.map(face => face.corners), @neighbors)
   claim has_no_gaps(@neighbors) == is_balanced(@triangles)
+  claim @has_gaps != is_balanced(@triangles)
   claim have_same_surpluses(@faces.map(face => face.corners), @triangles)
   claim are_in_order(@faces)
   claim every face in @faces { spans_its_corners(face, @vertices) }
@@ -71,14 +73,15 @@ pub fn Mesh.new(take vertices: List<Vertex>, triangles: [Triangle]) -> Mesh fail
 
   // Without this, a mirrored model would come out as holes in nothing. A mesh with gaps has no
   // volume to go by.
-  if has_no_gaps(neighbors) and is_inside_out(vertices, faces) {
+  has_gaps = not has_no_gaps(neighbors)
+  if not has_gaps and is_inside_out(vertices, faces) {
     proof turning_keeps_balance(triangles)
     held = proof_only(turned_over(triangles))
     faces = sorted_faces(vertices, triangles.map(([a, b, c]) => [a, c, b]))
     neighbors = edges.link(vertices, faces.map(face => face.corners))
   }
 
-  Mesh { vertices, faces, neighbors, shell_of: shells.label(neighbors), triangles: held }
+  Mesh { vertices, faces, neighbors, shell_of: shells.label(neighbors), has_gaps, triangles: held }
 }
 
 fn sorted_faces(vertices: [Vertex], triangles: [Triangle]) -> List<Face> {
@@ -112,7 +115,7 @@ fn sorted_faces(vertices: [Vertex], triangles: [Triangle]) -> List<Face> {
 pub fn Mesh.is_closed(self) -> Bool {
   claim result == is_balanced(@triangles)
 
-  has_no_gaps(@neighbors)
+  not @has_gaps
 }
 
 // Returns true if a closed mesh's volume is negative. That's the sum of the columns between each

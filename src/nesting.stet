@@ -1,67 +1,249 @@
 // Finds the outer loop that each hole is in, and the hole that each island is in.
 
-import vectors { vec2 }
+import math { ExactSum }
 import ./bounds { Bounds, BoundsTree }
-import ./crossing { Crossing, compare, turn }
+import ./crossing { Crossing, Point, compare, turn }
 import ./ring { Ring }
 
 // `ring` is a position in the list of rings, and `parent` is a position in the list of Placements.
 internal data Placement { ring: Int, parent: Int? }
 
-// Orders the rings from left to right, and gives each a ring of the other kind that surrounds it.
-// A parent comes before its children. Each ring must have an area. `has_gaps` says that the layer
-// has open chains too.
-internal fn nest(rings: [Ring], has_gaps: Bool) -> List<Placement> {
+// Where the mesh has gaps. They're `here` if the layer has open chains.
+internal type Gaps = nowhere | elsewhere | here
+
+// Orders the rings from left to right, and gives each a ring of the other kind that holds it. A
+// parent comes before its children, even those that reach further left. Each ring must have an
+// area.
+internal fn nest(rings: [Ring], gaps: Gaps) -> List<Placement> {
   claim is_permutation(result.map(placed => placed.ring), range_list(0, rings.size))
   claim has_parents_first(result, rings)
 
-  var order = outermost_first(rings)
-  extents = order.map(ring => rings[ring].extent())
-  places = in_strips(extents)
-  tree = BoundsTree.new(places.map(place => extents[place]))
+  from_left = outermost_first(rings)
+  reordered(find_parents(rings, from_left, gaps), rings, ranks: positions_in(from_left))
+}
 
+// Places the rings from the largest down. Those that may hold a ring are then placed before it,
+// whichever of them reaches furthest left.
+fn find_parents(rings: [Ring], from_left: [Int], gaps: Gaps) -> List<Placement> {
+  proved require is_permutation(from_left, range_list(0, rings.size))
+
+  claim is_permutation(result.map(placed => placed.ring), range_list(0, rings.size))
+  claim has_parents_first(result, rings)
+
+  var order = largest_first(rings, from_left), index = RingIndex.new(rings, from_left, order)
   var placements = List<Placement>(), trees = SideTrees(), found = List<Int>()
   for place in 0..rings.size {
     invariant is_permutation(order, range_list(0, rings.size))
     invariant placements.map(placed => placed.ring) == order[..place]
     invariant has_parents_first(placements, rings)
 
-    ring = rings[order[place]]
-    tree.find(ring.crossings[0].bounds(), edit found)
-    for edit hit in found { hit = places[hit] }
-    found.sort()
-    nearby = found[..found.partition_point(other => other < place)]
+    earlier = index.find(order[place], place, edit found)
+    site = Site { rings, placements, ring: order[place], nearby: found[..earlier] }
+    var parent = site.parent(edit trees)
+    if site.gives_way_to(order, found[earlier..], parent, gaps, edit trees) is some(other) {
+      index.places.swap(order[place], order[other])
+      order.swap(place, other)
 
-    // A hole comes before an outer loop that coincides with it, as if that were a plug. But if
-    // there's no solid for the hole to be in, they're the two faces of a wall with no thickness.
-    // That can't be told if a gap may have opened the loop around them.
-    if ring.is_hole()
-        and not has_gaps
-        and found[nearby.size..].first_where(other => fills(rings[order[other]], ring))
-          is some(twin)
-        and not Site { rings, placements, ring: order[place], nearby }.is_in_solid(edit trees) {
-      order.swap(place, twin)  // They have one outline, so the tree's extents still hold.
+      count = index.find(order[place], place, edit found)
+      parent =
+        Site { rings, placements, ring: order[place], nearby: found[..count] }.parent(edit trees)
     }
 
-    site = Site { rings, placements, ring: order[place], nearby }
-    placements.push(Placement { ring: site.ring, parent: site.parent(edit trees) })
+    placements.push(Placement { ring: order[place], parent })
   }
 
   placements
 }
 
-// A ring that's about to be placed. `nearby` has the places of those that might surround it, from
-// the outermost in.
+// Rings that are too close in size to tell apart stay in the order that they're given in.
+fn largest_first(rings: [Ring], order: [Int]) -> List<Int> {
+  claim is_permutation(result, order)
+
+  var classes = List.filled(rings.size, 0), class = 0, least = F64.infinity()
+  for at in order.sorted_by(at => -rings[at].most_area()) {
+    if rings[at].most_area() < least { class += 1 }
+    least = min(least, rings[at].least_area())
+    classes[at] = class
+  }
+
+  order.sorted_by(at => classes[at])
+}
+
+// Puts placements in the order of their rings' ranks, except that a child waits for its parent.
+fn reordered(placements: [Placement], rings: [Ring], ranks: [Int]) -> List<Placement> {
+  proved require has_parents_first(placements, rings)
+
+  claim is_permutation(result.map(placed => placed.ring), placements.map(placed => placed.ring))
+  claim has_parents_first(result, rings)
+
+  // A key is the rank that a ring waits for, its depth below that ring, and its own rank.
+  var keys = List<(Int, Int, Int)>()
+  for place, placed in placements {
+    invariant keys.size == place and every at in 0..place {
+      if placements[at].parent is some(parent) { keys[parent] < keys[at] }
+    }
+
+    rank = ranks[placed.ring]
+    keys.push(
+      if placed.parent is some(parent) and keys[parent].0 >= rank {
+        (keys[parent].0, keys[parent].1 + 1, rank)
+      } else {
+        (rank, 0, rank)
+      }
+    )
+  }
+
+  order = List.filled_by(placements.size, place => place).sorted_by(place => keys[place])
+  moved_to = positions_in(order)
+  moved = order.map(place => {
+    Placement { ..placements[place], parent: placements[place].parent.map(at => moved_to[at]) }
+  })
+
+  spec all = range_list(0, placements.size)
+  prove is_permutation(order, all)
+  proof permutation_map(order, all, place => placements.get(place)?.ring else 0)
+  prove moved.map(placed => placed.ring) == order.map(place => placements.get(place)?.ring else 0)
+  prove placements.map(placed => placed.ring)
+    == all.map(place => placements.get(place)?.ring else 0)
+  prove every at in 0..placements.size { order.has(at) }
+  prove every at in 0..placements.size { order.get(moved_to[at]) == at }
+  moved
+}
+
+// Returns where each number is in a list of all those below its size.
+fn positions_in(order: [Int]) -> List<Int> {
+  claim result.size == order.size
+  claim every number in order {
+    0 <= number < order.size and order.get(result[number]) == number
+  }
+
+  var positions = List.filled(order.size, 0)
+  for position, number in order {
+    invariant every done in order[..position] {
+      0 <= done < order.size and order.get(positions[done]) == done
+    }
+
+    positions[number] = position
+  }
+
+  positions
+}
+
+// `leaves` has the ring at each of the tree's leaves, and `places` has each ring's turn to be
+// placed.
+type RingIndex { tree: BoundsTree, leaves: List<Int>, cores: List<Bounds>, places: List<Int> }
+
+fn RingIndex.new(rings: [Ring], from_left: [Int], order: [Int]) -> RingIndex {
+  extents = rings.map(ring => ring.extent())
+  leaves = in_strips(from_left, extents)
+  RingIndex {
+    tree: BoundsTree.new(leaves.map(ring => extents[ring])),
+    leaves,
+    cores: List.filled_by(rings.size, ring => core(rings[ring], extents[ring])),
+    places: positions_in(order),
+  }
+}
+
+// Returns a rectangle that a ring's parent must reach. An island's holds all of it. A hole's holds
+// most of it, and what's left off each side of the extent has room for only half.
+fn core(ring: Ring, extent: Bounds) -> Bounds {
+  if not ring.is_hole() { return ring.crossings[0].bounds() }
+
+  size = extent.high - extent.low
+  margin = size.scale(min(ring.least_area() / (size.x * size.y), 1.0) / 2.0)
+  Bounds { low: extent.low + margin, high: extent.high - margin }
+}
+
+// Puts in `found`, in order, the places of the rings that may be this one's parent, and returns
+// how many of them are before its own `place`.
+fn RingIndex.find(self, ring: Int, place: Int, edit found: List<Int>) -> Size {
+  claim result <= found.size and every other in found[result..] { other >= place }
+
+  @tree.find(@cores[ring], edit found)
+  for edit hit in found { hit = @places[@leaves[hit]] }
+  found.sort()
+  found.partition_point(other => other < place)
+}
+
+// A ring that's about to be placed. `nearby` has the places of those that might hold it, from the
+// outermost in.
 type Site { rings: [Ring], placements: [Placement], ring: Int, nearby: [Int] }
 
-// The tree of each placed ring's sides, made when it's first needed.
+// The tree of each ring's sides, made when it's first needed.
 type SideTrees = Map<Int, BoundsTree>
 
 fn Site.ring_at(self, place: Int) -> read Ring { @rings[@placements[place].ring] }
 
+// How much of one ring is inside another. `all` allows for rounding, which pushes walls that touch
+// through each other.
+type Share = little | most | all
+
+fn Site.share(self, inner: Int, around: Int, edit trees: SideTrees) -> Share {
+  edit sides = trees.get_or_insert_by(around, () => side_tree(@rings[around]))
+  if surrounds(@rings[around], sides, @rings[inner]) { return :all }
+
+  inside = shared_area(@rings[around], sides, @rings[inner])
+  outside = @rings[inner].signed_area.abs() - inside
+  if inside <= outside { return :little }
+  if outside <= @rings[inner].area_error + @rings[around].area_error { :all } else { :most }
+}
+
+fn Site.share_in(self, place: Int, edit trees: SideTrees) -> Share {
+  @share(@ring, @placements[place].ring, edit trees)
+}
+
 fn Site.is_in(self, place: Int, edit trees: SideTrees) -> Bool {
-  around = @ring_at(place)
-  surrounds(around, trees.get_or_insert_by(place, () => side_tree(around)), @rings[@ring])
+  @share_in(place, edit trees) is :all
+}
+
+// Returns the first of some later places whose ring is really around this one, though it's no
+// larger. Sizes can't settle that, so it goes by whether there's solid here.
+fn Site.gives_way_to(
+  self,
+  order: [Int],
+  later: [Int],
+  parent: Int?,
+  gaps: Gaps,
+  edit trees: SideTrees,
+) -> Int? {
+  claim if result is some(place) { later.has(place) }
+
+  is_hole = @rings[@ring].is_hole()
+  for place in later {
+    other = order[place]
+    if @rings[other].is_hole() == is_hole { continue }
+
+    if is_hole {
+      if @is_solid_in(parent, edit trees) { return none }
+      if @has_wall(other, gaps, edit trees) { return place }
+    } else if @fills(other, edit trees) {
+      return if @is_solid_in(@owner(edit trees), edit trees) { place } else { none }
+    }
+  }
+
+  none
+}
+
+// Returns true if an outer loop is the wall of a hole that has no solid to be in. A gap may have
+// opened the real wall, and then a loop that's within the hole is an island or a plug.
+fn Site.has_wall(self, outer: Int, gaps: Gaps, edit trees: SideTrees) -> Bool {
+  held = @share(@ring, outer, edit trees)
+  if held is :little { return false }
+
+  match gaps {
+    :nowhere => true
+    :elsewhere if held is :all => true
+    else => @share(outer, @ring, edit trees) is not :all
+  }
+}
+
+// Returns true if an outer loop has the outline of another shell's hole, to within rounding. Rings
+// of one shell are rounded together, so their exact order holds.
+fn Site.fills(self, hole: Int, edit trees: SideTrees) -> Bool {
+  @rings[hole].shell != @rings[@ring].shell
+    and @rings[hole].most_area() >= @rings[@ring].least_area()
+    and @share(@ring, hole, edit trees) is :all
+    and @share(hole, @ring, edit trees) is :all
 }
 
 spec fn Site.has_kind_at(self, place: Int, is_hole: Bool) -> Bool {
@@ -89,7 +271,8 @@ fn Site.hole_around(self, edit trees: SideTrees) -> Int? {
 
 // Returns the outer loop that a hole belongs to. There's only a choice where bodies overlap. Then
 // it has to be a loop that's still solid there, or another would be left to cover the hole. Of
-// those, one from the hole's own shell is best, and otherwise the innermost.
+// those, one from the hole's own shell is best, and otherwise the innermost that doesn't just
+// overlap it.
 fn Site.owner(self, edit trees: SideTrees) -> Int? {
   claim if result is some(place) { @has_kind_at(place, is_hole: false) }
 
@@ -102,18 +285,27 @@ fn Site.owner(self, edit trees: SideTrees) -> Int? {
   }
 
   own = solid.first_where(outer => @ring_at(outer).shell == @rings[@ring].shell)
-  own else solid.first() else around[0]
+  own else solid.first_where(outer => not @only_overlaps(outer, solid, edit trees)) else around[0]
 }
 
-// Lists the outer loops around the ring, from the innermost out. It leaves out the innermost one's
-// ancestors, since the ring is in a hole of each.
+// Returns true if a loop has just part of the hole, and reaches out of a rival that has all of it.
+fn Site.only_overlaps(self, outer: Int, rivals: [Int], edit trees: SideTrees) -> Bool {
+  not @is_in(outer, edit trees) and rivals.any(rival => {
+    @is_in(rival, edit trees)
+      and @share(@placements[outer].ring, @placements[rival].ring, edit trees) is not :all
+  })
+}
+
+// Lists the outer loops that hold most of the ring, from the innermost out. It leaves out the
+// innermost one's ancestors, since the ring is in a hole of each.
 fn Site.outers_around(self, edit trees: SideTrees) -> List<Int> {
   claim every place in result { @has_kind_at(place, is_hole: false) }
 
   var around = List<Int>(), ancestor: Int? = none
   for place in reverse @nearby {
     while ancestor is some(later) and later > place { ancestor = @placements[later].parent }
-    if ancestor == place or @ring_at(place).is_hole() or not @is_in(place, edit trees) { continue }
+    if ancestor == place or @ring_at(place).is_hole() { continue }
+    if @share_in(place, edit trees) is :little { continue }
 
     if around.is_empty() { ancestor = @placements[place].parent }
     around.push(place)
@@ -122,8 +314,8 @@ fn Site.outers_around(self, edit trees: SideTrees) -> List<Int> {
   around
 }
 
-fn Site.is_in_solid(self, edit trees: SideTrees) -> Bool {
-  @owner(edit trees) is some(outer) and not @is_in_hole_of(outer, edit trees)
+fn Site.is_solid_in(self, owner: Int?, edit trees: SideTrees) -> Bool {
+  owner is some(outer) and not @is_in_hole_of(outer, edit trees)
 }
 
 fn Site.is_in_hole_of(self, outer: Int, edit trees: SideTrees) -> Bool {
@@ -215,15 +407,6 @@ fn encloses(around: Ring, inner: Ring) -> Bool {
   if around.is_hole() { not is_notched(around, inner) } else { is_notched(inner, around) }
 }
 
-// Returns true if `plug` is an outer loop with just the same outline as `hole`.
-fn fills(plug: Ring, hole: Ring) -> Bool {
-  not plug.is_hole()
-    and plug.most_area() >= hole.least_area()
-    and encloses(hole, plug)
-    and surrounds(plug, side_tree(plug), hole)
-    and not is_notched(plug, hole)
-}
-
 // Returns true if there's a point just outside a corner of `ring` that's inside `other`.
 fn is_notched(ring: Ring, other: Ring) -> Bool {
   sides = side_tree(other)
@@ -249,16 +432,16 @@ fn leftmost_crossing(ring: Ring) -> Crossing {
   leftmost
 }
 
-// Orders rectangles that run from left to right so that neighbors stay together, by cutting them
-// into upright strips and sorting each from bottom to top.
-fn in_strips(extents: [Bounds]) -> List<Int> {
-  var places = List.filled_by(extents.size, at => at)
-  width = extents.size.isqrt() + 1
-  for first in 0..places.size by width {
-    places[first..min(first + width, places.size)].sort_by(place => extents[place].low.y)
+// Orders rings that run from left to right so that neighbors stay together, by cutting them into
+// upright strips and sorting each from bottom to top.
+fn in_strips(from_left: [Int], extents: [Bounds]) -> List<Int> {
+  var order = copy from_left
+  width = order.size.isqrt() + 1
+  for first in 0..order.size by width {
+    order[first..min(first + width, order.size)].sort_by(ring => extents[ring].low.y)
   }
 
-  places
+  order
 }
 
 fn side_tree(ring: Ring) -> BoundsTree {
@@ -288,6 +471,40 @@ fn surrounds(around: Ring, sides: BoundsTree, inner: Ring) -> Bool {
   true
 }
 
+// Returns the area that's inside both rings, from their rounded points. Each side of `inner` adds
+// or takes away the part of `around` that's to its right.
+fn shared_area(around: Ring, sides: BoundsTree, inner: Ring) -> F64 {
+  var total = ExactSum.new(), found = List<Int>()
+  for at in 0..inner.crossings.size {
+    side = inner.side(at)
+    sides.find(side_bounds(side).and_rightward(), edit found)
+    for other in found { total.add(area_between(side, around.side(other))) }
+  }
+
+  total.value().abs()
+}
+
+// Returns the area that has one side on its left and the other on its right. It's negative if one
+// of them runs up and the other down.
+fn area_between(left: (Crossing, Crossing), right: (Crossing, Crossing)) -> F64 {
+  (a, b, c, d) = (left.0.point, left.1.point, right.0.point, right.1.point)
+  (low, high) = (max(min(a.y, b.y), min(c.y, d.y)), min(max(a.y, b.y), max(c.y, d.y)))
+  if low >= high { return 0.0 }
+
+  (below, above) = (x_at(c, d, low) - x_at(a, b, low), x_at(c, d, high) - x_at(a, b, high))
+  (narrow, wide) = (min(below, above), max(below, above))
+  if wide <= 0.0 { return 0.0 }
+
+  // It's a trapezoid, or a triangle if the sides cross.
+  widths = if narrow >= 0.0 { narrow + wide } else { wide * (wide / (wide - narrow)) }
+  area = widths * (high - low) / 2.0
+  if (a.y < b.y) == (c.y < d.y) { area } else { -area }
+}
+
+fn x_at(start: Point, end: Point, y: F64) -> F64 {
+  start.x + (end.x - start.x) * ((y - start.y) / (end.y - start.y))
+}
+
 fn coincide(a: Crossing, b: Crossing) -> Bool { compare(a, b, :x) == 0 and compare(a, b, :y) == 0 }
 
 // A point that's just beside a ring, and so is on no side of any other ring, even one that touches
@@ -297,17 +514,11 @@ type Probe { start: Crossing, end: Crossing, leftward: Int }
 
 // The ring's sides are in `sides`, and `found` is scratch space.
 fn Probe.is_inside(self, ring: Ring, sides: BoundsTree, edit found: List<Int>) -> Bool {
-  sides.find(@ray(), edit found)
+  sides.find(@start.bounds().and_rightward(), edit found)
   found.sum(side => @winding(ring.side(side))) != 0
 }
 
-// Covers the ray from the probe to the right.
-fn Probe.ray(self) -> Bounds {
-  near = @start.bounds()
-  Bounds { low: near.low, high: vec2(F64.infinity(), near.high.y) }
-}
-
-// Returns 1 if a side crosses the probe's ray going up, -1 if it does going down, and otherwise 0.
+// Returns 1 if a side passes to the probe's right going up, -1 if it does going down, or else 0.
 fn Probe.winding(self, side: (Crossing, Crossing)) -> Int {
   (tail, head) = side
   rise = Int(@is_lower_than(head)) - Int(@is_lower_than(tail))

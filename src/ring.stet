@@ -15,7 +15,7 @@ internal type Ring {
   internal readonly signed_area: F64,
 
   // A bound on how far rounding can have moved the area.
-  area_error: F64,
+  internal readonly area_error: F64,
 }
 
 internal fn Ring.new(take crossings: List<Crossing>, shell: Int) -> Ring {

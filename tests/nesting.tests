@@ -172,17 +172,26 @@ test "shells that coincide still take turns as outer loop and hole" (seed: u32, 
   }
 }
 
-test "a body that overlaps a hole doesn't take it from the loop around it" {
+fn overlapped_hole(reach: F64) -> List<Shape> {
   var corners = [(3.0, 3.0), (5.0, 3.0), (5.0, 5.0), (3.0, 5.0)]
   corners.rotate_left(each(0..4))
-  overlapping = prism([(2.0, 2.0), (7.0, 2.0), (2.0, 7.0)], 0.0, 9.0)
-  parts = [cube(0.0, 9.0), overlapping, prism(corners, 0.0, 9.0).inverted()]
-  expect nesting(parts, 1.0) == [(:outer, none), (:outer, none), (:hole, 0)]
+  overlapping = prism([(2.0, 2.0), (reach, 2.0), (2.0, 7.0)], 0.0, 9.0)
+  [cube(0.0, 9.0), overlapping, prism(corners, 0.0, 9.0).inverted()]
 }
 
-test "a hole that pokes through its wall has no parent, however little it does" {
+test "a body that overlaps a hole doesn't take it from the loop around it" {
+  // It either has less than half of the hole, or has most of it and reaches out of the loop.
+  expect nesting(overlapped_hole(each(5.0, 9.25)), 1.0)
+    == [(:outer, none), (:outer, none), (:hole, 0)]
+}
+
+test "a buried body that has most of a hole is its wall" {
+  expect nesting(overlapped_hole(7.0), 1.0) == [(:outer, none), (:outer, none), (:hole, 1)]
+}
+
+test "a hole that pokes through its wall keeps its parent, however little it does" {
   hole = block(1.0, 1.0, 3.0.nextafter(4.0), 2.0).inverted()
-  expect nesting([block(0.0, 0.0, 3.0, 3.0), hole], 1.0) == [(:outer, none), (:hole, none)]
+  expect nesting([block(0.0, 0.0, 3.0, 3.0), hole], 1.0) == [(:outer, none), (:hole, 0)]
 }
 
 test "a body that's buried in another is solid" {

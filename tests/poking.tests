@@ -116,3 +116,31 @@ test "a hole belongs to its wall just when the wall holds most of it" (
   if 2 * held == area or (surroundings is :solid and area == 60) { return }
   expect has_wall == (2 * held > area and not (surroundings is :solid and area > 60))
 }
+
+test "a hole that pokes through all around still has its wall" {
+  expect with_cavity([-0.1, -0.1, 2.0], [10.1, 10.1, 8.0]).section(5.0)
+    == [(:outer, 100.0, none), (:hole, 104.04, 0)]
+}
+
+test "a hole whose wall has a gap doesn't take its island for a wall" {
+  var parts = [cube(0.0, 10.0), cube(1.0, 9.0).inverted(), cube(1.5, 8.5)]
+  _ = parts[0].triangles.remove(0)
+  expect together(parts).section(5.0) == [(:hole, 64.0, none), (:outer, 49.0, 0)]
+}
+
+test "only a hole that pokes out on the left, and what's in it, are out of order" {
+  parts = [
+    with_cavity([-1.0, 2.0, 2.0], [8.0, 8.0, 8.0]),
+    box([-0.75, 4.0, 4.0], [0.25, 5.0, 6.0]),
+    box([-0.5, 20.0, 0.0], [1.5, 21.0, 10.0]),
+    box([0.5, 30.0, 0.0], [3.5, 31.0, 10.0]),
+  ]
+
+  expect together(parts).section(5.0) == [
+    (:outer, 2.0, none),
+    (:outer, 100.0, none),
+    (:hole, 54.0, 1),
+    (:outer, 1.0, 2),
+    (:outer, 3.0, none),
+  ]
+}

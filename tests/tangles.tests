@@ -191,10 +191,17 @@ test "a closed mesh gives only closed loops" (space: Space, tetrahedra: List<[Co
   }
 }
 
-test "loops are in order of their leftmost points" (space: Space, tetrahedra: List<[Corner; 4]>) {
+test "loops are in order from the left, but wait for their parents" (
+  space: Space,
+  tetrahedra: List<[Corner; 4]>,
+) {
   tangle = space.closed_tangle(tetrahedra)
   for layer in tangle.layers() {
-    lefts = layer.loops.filter_map(outline => outline.points.map(point => point.x).min())
+    var lefts = layer.loops.filter_map(outline => outline.points.map(point => point.x).min())
+    for at, outline in layer.loops {
+      if outline.parent is some(parent) { lefts[at] = max(lefts[at], lefts[parent]) }
+    }
+
     for at in 1..lefts.size { expect lefts[at - 1] <= lefts[at] + rounding(tangle.shape).x }
   }
 }
