@@ -1,4 +1,5 @@
 import random
+import vectors { vec3 }
 
 type Count = Int where 0 <= it <= 600
 
@@ -19,4 +20,28 @@ test "a tree finds the squares that touch an area, even just at a corner" (
   var found: List<Int> = [-1]
   BoundsTree.new(all[..count]).find(all[count], edit found)
   expect found == expected
+}
+
+test "an index finds the cubes that touch a block, even just at a corner" (
+  seed: u32,
+  count: Count,
+) {
+  var rng = random.new(seed)
+  cubes = List.filled_by(count + 1, _ => {
+    (vec3(0.0, 0.0, 0.0).map(_ => F64(rng.below(15))), F64(rng.below(3)))
+  })
+
+  all = cubes.map(((middle, radius)) => {
+    Block { low: middle.map(at => at - radius), high: middle.map(at => at + radius) }
+  })
+
+  (area, reach) = cubes[count]
+  var expected = List<Int>()
+  for at, (middle, radius) in cubes[..count] {
+    if (middle - area).max_abs_component() <= radius + reach { expected.push(at) }
+  }
+
+  var found: List<Int> = [-1]
+  BlockIndex.new(all[..count]).find(all[count], edit found)
+  expect found.sorted() == expected
 }
