@@ -2,8 +2,8 @@
 
 import vectors { Vec3 }
 import ./edges { Neighbors, has_no_gaps }
-import ./exact { Exact }
 import ./shells
+import ./surface { Surface }
 
 // A volume multiplies three coordinates, and beyond this size the product could overflow an F64.
 pub const max_coordinate = 1e100
@@ -118,38 +118,9 @@ pub fn Mesh.is_closed(self) -> Bool {
   not @has_gaps
 }
 
-// Returns true if a closed mesh's volume is negative. That's the sum of the columns between each
-// face and the lowest point.
 fn is_inside_out(vertices: [Vertex], faces: [Face]) -> Bool {
-  var total = 0.0, magnitude = 0.0, heights = 0.0
-  for face in faces {
-    [a, b, c] = face.points(vertices)
-    (to_b, to_c, floor) = ((b - a).xy(), (c - a).xy(), faces[0].bottom)
-    height = (a.z - floor) + (b.z - floor) + (c.z - floor)
-    total += to_b.cross(to_c) * height
-    magnitude += ((to_b.x * to_c.y).abs() + (to_b.y * to_c.x).abs()) * height
-    heights += height + 1.0
-  }
-
-  // A column is rounded 8 times, and the sum once for each face. The second term is for underflow.
-  error = F64(faces.size + 8) * F64.epsilon() * magnitude + F64.smallest_normal() * heights
-  if total.abs() > error { total < 0.0 } else { exact_volume(vertices, faces).sign() < 0 }
-}
-
-// Returns six times a closed mesh's volume.
-fn exact_volume(vertices: [Vertex], faces: [Face]) -> Exact {
-  var total = Exact(0.0)
-  for face in faces {
-    [a, b, c] = face.points(vertices)
-    height = Exact(a.z).plus(Exact(b.z)).plus(Exact(c.z))
-    total = total.plus(exact.cross(exact.offset(a, b), exact.offset(a, c)).times(height))
-  }
-
-  total
-}
-
-fn Face.points(self, vertices: [Vertex]) -> [Vertex; 3] {
-  [vertices[@corners[0]], vertices[@corners[1]], vertices[@corners[2]]]
+  not faces.is_empty()
+    and Surface.new(vertices, faces.map(face => face.corners)).faces_inward(vertices)
 }
 
 fn is_in_range(vertex: Vertex) -> Bool {
