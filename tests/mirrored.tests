@@ -1,8 +1,10 @@
 // Closed meshes in which some of the bodies are inside out.
 
-import slicer { slice_at }
+import arrays
+import random { Rng }
+import slicer { slice, slice_at }
 import vectors { vec3 }
-import ./shapes { Shape, box, cube, together }
+import ./shapes { Shape, box, cube, revolve, together }
 
 fn either_way(shape: Shape) -> Shape {
   if each(false, true) { shape.inverted() } else { shape }
@@ -44,4 +46,99 @@ test "a body that's inside out and has a gap is taken as it faces" {
   _ = shape.triangles.pop()
   expect not shape.mesh().is_closed()
   expect shape.section(5.0) == [(:hole, 100.0, none)]
+}
+
+// The outside of a body, or a cavity. `parent` is the position of the part that it's in.
+data Part { low: [Int; 3], high: [Int; 3], is_cavity: Bool, is_reversed: Bool, parent: Int? }
+
+// Puts up to two bodies in a space, up to two cavities in each body, and so on. Their walls may
+// touch, but for the left one, which keeps every loop different from its parent.
+fn draw_parts(edit rng: Rng, count: Int) -> List<Part> {
+  all = Part { low: [0; 3], high: [96; 3], is_cavity: true, is_reversed: false, parent: none }
+
+  var parts = List<Part>(), spaces: List<(Part, Int?)> = [(all, none)]
+  while parts.size < count and spaces.pop() is some((space, parent)) {
+    var halves = [space, space]
+    axis = rng.below(3)
+    halves[0].high[axis] = (space.low[axis] + space.high[axis]) / 2
+    halves[1].low[axis] = halves[0].high[axis]
+    for half in halves[..1 + rng.below(2)] {
+      is_reversed = if space.is_cavity { rng.below(2) == 0 } else { space.is_reversed }
+      var part = Part { ..half, is_cavity: not space.is_cavity, is_reversed, parent }
+      for at in 0..3 {
+        part.low[at] += rng.below(2) + Int(at == 0)
+        part.high[at] -= rng.below(2)
+      }
+
+      if [0, 1, 2].any(at => part.low[at] >= part.high[at]) { continue }
+      spaces.insert(rng.below(spaces.size + 1), (part, parts.size))
+      parts.push(part)
+    }
+  }
+
+  parts
+}
+
+fn Part.shape(self) -> Shape {
+  shape = box(arrays.map(@low, at => F64(at)), arrays.map(@high, at => F64(at)))
+  if @is_cavity != @is_reversed { shape.inverted() } else { shape }
+}
+
+type Count = Int where 0 <= it <= 24
+
+test "bodies are solid and cavities are holes, whichever bodies are inside out" (
+  seed: u32,
+  count: Count,
+  degrees: u8,
+) {
+  var rng = random.new(seed)
+  parts = draw_parts(edit rng, count)
+  mesh = together(parts.map(part => part.shape())).rotated(F64(degrees)).mesh()
+  for layer in slice(mesh, [12.0, 30.5, 48.0, 70.5]) {
+    expect layer.loops.size
+      == parts.count(part => F64(part.low[2]) < layer.level <= F64(part.high[2]))
+    for outline in layer.loops {
+      part = parts[outline.triangles[0] / 12]
+      expect (outline.kind is :hole) == part.is_cavity
+      expect outline.area.round()
+        == F64((part.high[0] - part.low[0]) * (part.high[1] - part.low[1]))
+      expect outline.parent.map(at => layer.loops[at].triangles[0] / 12) == part.parent
+    }
+  }
+}
+
+data Ring { is_hollow: Bool, is_reversed: Bool }
+type Rings = List<Ring> where it.size <= 4
+
+test "turning rings that are in each other's bores changes no layer, at any slant or scale" (
+  seed: u32,
+  rings: Rings,
+) {
+  var rng = random.new(seed), upright = List<Shape>(), given = List<Shape>()
+  for at, ring in rings {
+    (middle, steps) = (10.0 + 10.0 * F64(at), 12 + rng.below(4))
+    walls = [3.0, 2.0].map(reach => {
+      revolve(
+        [(middle, -reach), (middle + reach, 0.0), (middle, reach), (middle - reach, 0.0)],
+        steps,
+      )
+    })
+
+    body = if ring.is_hollow { together([walls[0], walls[1].inverted()]) } else { walls[0] }
+    upright.push(body)
+    given.push(if ring.is_reversed { body.inverted() } else { body })
+  }
+
+  (slant, scale) = (rng.float(), 1.0.ldexp([0, -400, 275][rng.below(3)]))
+  layers = [upright, given].map(bodies => {
+    var shape = together(bodies)
+    for edit vertex in shape.vertices {
+      vertex = vec3(vertex.x, vertex.y, vertex.z + slant * vertex.x).scale(scale)
+    }
+
+    slice(shape.mesh(), [-scale, 0.0, 5.0 * scale])
+  })
+
+  expect layers[0] == layers[1]
+  expect rings.is_empty() or layers[0][1].area() > 0.0
 }
