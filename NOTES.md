@@ -3,7 +3,6 @@
 ## Open questions
 - **What if a plane only touches a peak or a ridge?** Its vertices count as above the plane, so the cuts close, but around no area. SPEC.md doesn't say whether that's a loop. It's returned as a *contact*, apart from the loops, so that nothing is lost and every loop has an area.
 - **What makes a loop a hole: how its triangles face, or how deeply it's nested?** They differ only where bodies overlap. Facing decides here, so a body that's buried in another is solid, and not a hole.
-- **Should a body that's inside out be turned by itself?** Only a whole closed mesh is turned. So of a part and its mirror image in one mesh, one comes back as a hole with no parent, and it's the correct one if the mirrored one is larger. An inside-out mesh with one gap gives such holes at every level. Both fall short of rule 5. The alternative is to turn each surface that no solid surrounds.
 - **Should bodies that overlap be merged into one outline?** They aren't, which keeps each side's triangle, but leaves two flaws. If the sealed cavities of two bodies cross, and both are inside both bodies, one body gets both holes and the other covers them. And bodies that share vertices may come back as one loop, with the right area, as the rules below say.
 
 ## Rules that must always hold
@@ -27,5 +26,6 @@
 - A hole's parent holds most of its area, so a hole that pokes through its wall keeps it. Near a half, either answer will do. An island's parent holds all of it, to within rounding.
 - Where bodies overlap, several outer loops may hold most of a hole. It goes to one that doesn't already have a hole around it: the one that its walls are joined to, as a bore's are, or else the innermost. But a loop that has only part of the hole loses to one that has all of it, unless that one surrounds both.
 - An outer loop that's smaller than a hole is its parent only if there's no other solid for the hole to be in. In a mesh with a gap, it also has to reach out of the hole, or it's an island.
-- A closed mesh whose total volume is negative, by however little, is turned right side out. Any other mesh is taken as it faces, so a hole has no parent if the wall around it has a gap, or if just one of several bodies is inside out.
+- In a closed mesh, a surface is a cavity if it lies in the solid of a larger body that faces the other way, and it's turned over just when that body is. Any other surface is the outside of a body, and is turned if its volume is negative, by however little.
+- A mesh with a gap is taken as it faces, so a hole has no parent if the wall around it has a gap, or if it's a body that's inside out.
 - Coordinates are limited to ±1e100, even in unused vertices, so that no area or volume overflows.

@@ -2,7 +2,7 @@
 
 import ./slicer { Layer, Mesh, Triangle, Vertex, each_layer, slice, slice_at }
 import ./src/cuts { gives_side }
-import ./src/mesh { is_balanced, turned_over }
+import ./src/mesh { is_balanced }
 
 // A closed, consistently oriented mesh gives no open chain at any level.
 pub proof fn closed_meshes_give_closed_loops(
@@ -18,7 +18,7 @@ pub proof fn closed_meshes_give_closed_loops(
 }
 
 // Each of the caller's triangles that's cut in more than a point is named exactly once, and no
-// other number is named, whether or not the mesh was turned right side out.
+// other number is named, whether or not it was turned over.
 pub proof fn every_cut_comes_back_once(
   vertices: List<Vertex>,
   triangles: [Triangle],
@@ -31,7 +31,6 @@ pub proof fn every_cut_comes_back_once(
   }
 
   if triangles.get(at) is some([a, b, c]) and [a, b, c].all(corner => 0 <= corner < vertices.size) {
-    prove turned_over(triangles)[at] == [a, c, b]
     prove gives_side(vertices, level, [a, c, b]) == gives_side(vertices, level, [a, b, c])
   }
 }

@@ -17,6 +17,8 @@ internal fn difference(a: F64, b: F64) -> Exact { Exact(a).minus(Exact(b)) }
 
 internal fn Exact.sign(self) -> Int { @mantissa.sign() }
 
+internal fn Exact.abs(self) -> Exact { Exact { mantissa: @mantissa.abs(), exponent: @exponent } }
+
 internal fn Exact.times(self, other: Exact) -> Exact {
   Exact { mantissa: @mantissa.mul(other.mantissa), exponent: @exponent + other.exponent }
 }

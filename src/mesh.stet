@@ -2,6 +2,7 @@
 
 import vectors { Vec3 }
 import ./edges { Neighbors, has_no_gaps }
+import ./facing
 import ./shells
 import ./surface { Surface }
 
@@ -36,7 +37,7 @@ pub type Mesh {
   internal readonly shell_of: List<Int>,
   has_gaps: Bool,
 
-  // The caller's triangles, turned over if they were inside out.
+  // The caller's triangles, with those of each body that was inside out turned over.
   internal readonly triangles: ProofOnly<List<Triangle>>,
 }
   claim are_faces_of(@faces, @triangles)
@@ -51,7 +52,7 @@ pub type Mesh {
 // Checks a mesh, and finds which triangles share an edge. They share one only if they use the same
 // two positions in `vertices`, and not if they use other vertices with equal coordinates.
 //
-// A closed mesh that's wholly inside out is turned right side out.
+// In a closed mesh, each body that's inside out is turned right side out, with its cavities.
 pub fn Mesh.new(take vertices: List<Vertex>, triangles: [Triangle]) -> Mesh fails MeshError {
   claim succeeds == is_well_formed(old vertices, triangles)
   claim if fails problem { is_first_fault(problem, old vertices, triangles) }
@@ -59,7 +60,7 @@ pub fn Mesh.new(take vertices: List<Vertex>, triangles: [Triangle]) -> Mesh fail
   claim if succeeds { identical(result.vertices, old vertices) }
   claim if succeeds {
     result.triangles == triangles
-      or (is_balanced(triangles) and result.triangles == turned_over(triangles))
+      or (is_balanced(triangles) and are_given_or_turned(result.triangles, triangles))
   }
 
   if vertices.find_where(vertex => not is_in_range(vertex)) is some(at) { fail :bad_vertex(at) }
@@ -70,18 +71,20 @@ pub fn Mesh.new(take vertices: List<Vertex>, triangles: [Triangle]) -> Mesh fail
   var held: ProofOnly<List<Triangle>> = proof_only(triangles)
   var faces = sorted_faces(vertices, triangles)
   var neighbors = edges.link(vertices, faces.map(face => face.corners))
+  var shell_of = shells.label(neighbors)
 
-  // Without this, a mirrored model would come out as holes in nothing. A mesh with gaps has no
-  // volume to go by.
+  // A mesh with gaps has no inside to go by.
   has_gaps = not has_no_gaps(neighbors)
-  if not has_gaps and is_inside_out(vertices, faces) {
-    proof turning_keeps_balance(triangles)
-    held = proof_only(turned_over(triangles))
-    faces = sorted_faces(vertices, triangles.map(([a, b, c]) => [a, c, b]))
-    neighbors = edges.link(vertices, faces.map(face => face.corners))
+  if not has_gaps {
+    is_inside_out = facing.find_inside_out(vertices, surfaces(vertices, faces, shell_of))
+    if is_inside_out.has(true) {
+      turn(edit faces, edit held, shell_of.map(shell => is_inside_out[shell]))
+      neighbors = edges.link(vertices, faces.map(face => face.corners))
+      shell_of = shells.label(neighbors)
+    }
   }
 
-  Mesh { vertices, faces, neighbors, shell_of: shells.label(neighbors), has_gaps, triangles: held }
+  Mesh { vertices, faces, neighbors, shell_of, has_gaps, triangles: held }
 }
 
 fn sorted_faces(vertices: [Vertex], triangles: [Triangle]) -> List<Face> {
@@ -118,9 +121,27 @@ pub fn Mesh.is_closed(self) -> Bool {
   not @has_gaps
 }
 
-fn is_inside_out(vertices: [Vertex], faces: [Face]) -> Bool {
-  not faces.is_empty()
-    and Surface.new(vertices, faces.map(face => face.corners)).faces_inward(vertices)
+fn surfaces(vertices: [Vertex], faces: [Face], shell_of: [Int]) -> List<Surface> {
+  var shells_triangles = List<List<Triangle>>()
+  for at, face in faces {
+    if shell_of[at] == shells_triangles.size { shells_triangles.push([]) }
+    shells_triangles[shell_of[at]].push(face.corners)
+  }
+
+  var all = List<Surface>()
+  for triangles in take shells_triangles { all.push(Surface.new(vertices, triangles)) }
+  all
+}
+
+// Turns over the chosen faces, and the triangles that they came from.
+fn turn(edit faces: List<Face>, edit triangles: ProofOnly<List<Triangle>>, is_chosen: [Bool]) {
+  for at in 0..faces.size {
+    if not is_chosen[at] { continue }
+
+    [a, b, c] = faces[at].corners
+    faces[at].corners = [a, c, b]
+    triangles = proof_only(triangles.with_item_at(faces[at].source, [a, c, b]))
+  }
 }
 
 fn is_in_range(vertex: Vertex) -> Bool {
@@ -174,20 +195,11 @@ spec fn have_same_surpluses(a: [Triangle], b: [Triangle]) -> Bool {
   }
 }
 
-proof fn turning_keeps_balance(triangles: [Triangle]) {
-  require is_balanced(triangles)
+pub spec fn turned_over(corners: Triangle) -> Triangle { [corners[0], corners[2], corners[1]] }
 
-  claim is_balanced(turned_over(triangles))
-
-  prove every start: Int {
-    every end: Int {
-      surplus(turned_over(triangles), start, end) == surplus(triangles, end, start)
-    }
-  }
-}
-
-pub spec fn turned_over(triangles: [Triangle]) -> [Triangle] {
-  triangles.map(([a, b, c]) => [a, c, b])
+pub spec fn are_given_or_turned(held: [Triangle], given: [Triangle]) -> Bool {
+  held.size == given.size
+    and every at, corners in given { held[at] == corners or held[at] == turned_over(corners) }
 }
 
 internal spec fn has_three_vertices(corners: Triangle) -> Bool {

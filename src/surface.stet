@@ -13,7 +13,7 @@ internal type Surface {
   triangles: List<Triangle>,
   internal readonly bounds: Block,
   internal readonly volume: F64,
-  internal readonly volume_error: F64,
+  volume_error: F64,
 }
 
 // The volume is the sum of the columns between each triangle and the lowest point.
@@ -53,6 +53,11 @@ internal fn Surface.exact_volume(self, vertices: [Vertex]) -> Exact {
 
 internal fn Surface.faces_inward(self, vertices: [Vertex]) -> Bool {
   if @volume.abs() > @volume_error { @volume < 0.0 } else { @exact_volume(vertices).sign() < 0 }
+}
+
+// Returns true if rounding could hide which of two surfaces encloses more.
+internal fn Surface.may_equal(self, other: Surface) -> Bool {
+  (@volume.abs() - other.volume.abs()).abs() <= @volume_error + other.volume_error
 }
 
 // Returns an index of the triangles, which the searches below need.

@@ -132,12 +132,12 @@ test "a solid that's inside out is turned, though its volume underflows" {
   expect layer.loops.map(outline => outline.kind) == [:outer]
 }
 
-test "small solids outweigh a cavity, though each one's volume underflows" {
-  // The cavity's volume is the least float, and each solid's is an eighth of that.
+test "each body faces outward, though each one's volume underflows" {
+  // The reversed one's volume is the least float, and each other's is an eighth of that.
   width = 1.0.ldexp(-358)
   solids = List.filled_by(9, at => cube(0.0, width / 2.0).moved(F64(at + 2) * width, 0.0, 0.0))
   layer = slice_at(together(solids + [cube(0.0, width).inverted()]).mesh(), width / 2.0)
-  expect layer.loops.count(outline => outline.kind is :outer) == 9
+  expect layer.loops.count(outline => outline.kind is :outer) == 10
 }
 
 test "a hollow solid faces outward, though rounding hides its volume" (seed: u32) {
@@ -155,17 +155,17 @@ test "a hollow solid faces outward, though rounding hides its volume" (seed: u32
     == [:outer]
 }
 
-test "a body that's inside out beside a larger one is taken as it faces" {
+test "a body that's inside out beside a larger one is turned" {
   layer =
     slice_at(together([cube(0.0, 4.0), cube(1.0, 2.0).moved(9.0, 0.0, 0.0).inverted()]).mesh(), 1.5)
   expect layer.loops.map(outline => (outline.kind, outline.parent))
-    == [(:outer, none), (:hole, none)]
+    == [(:outer, none), (:outer, none)]
 }
 
-test "a closed mesh with no volume is taken as it faces" {
-  (solid, cavity) = (cube(0.0, 1.0), cube(0.0, 1.0).moved(2.0, 0.0, 0.0).inverted())
-  expect slice_at(together([solid, cavity]).mesh(), 0.5).loops.map(outline => outline.kind)
-    == [:outer, :hole]
+test "a body that's inside out is turned, though the mesh has no volume" {
+  (solid, reversed) = (cube(0.0, 1.0), cube(0.0, 1.0).moved(2.0, 0.0, 0.0).inverted())
+  expect slice_at(together([solid, reversed]).mesh(), 0.5).loops.map(outline => outline.kind)
+    == [:outer, :outer]
 }
 
 test "bodies that overlap keep their own loops, and the overlap counts twice" {

@@ -142,3 +142,46 @@ test "turning rings that are in each other's bores changes no layer, at any slan
   expect layers[0] == layers[1]
   expect rings.is_empty() or layers[0][1].area() > 0.0
 }
+
+test "a surface that's partly in solid goes by where most of it lies" {
+  // This much of its side of 10 is inside, along one axis.
+  inside = each(1.0, 3.5, 6.5, 9.0)
+  var low = [10.0, 10.0, 10.0]
+  low[each(0..3)] = 30.0 - inside
+  stray = cube(0.0, 10.0).inverted().moved(low[0], low[1], low[2])
+
+  shape = either_way(together([cube(0.0, 30.0), stray])).rotated(each(0.0, 33.0))
+  expect shape.section(low[2] + 0.5)[1].0 == if inside > 5.0 { :hole } else { :outer }
+}
+
+test "a mirrored rod is solid, though its middle passes through a plate" {
+  parts = [
+    box([0.0, 0.0, 4.0], [30.0, 30.0, 6.0]),
+    box([4.0, 4.0, 0.0], [6.0, 6.0, 10.0]).inverted(),
+  ]
+  expect together(parts).section(9.0) == [(:outer, 4.0, none)]
+}
+
+test "a mirrored pin is solid, though it fills a bore or a cavity" {
+  pin = revolve([(1.0, 1.0), (2.0, 1.0), (2.0, 2.0), (1.0, 2.0)], 8)
+  bore = revolve([(2.0, 0.0), (3.0, 0.0), (3.0, 3.0), (2.0, 3.0)], 8)
+  expect together([either_way(bore), either_way(pin)]).section(1.5)
+    == [(:outer, 25.456, none), (:hole, 11.314, 0), (:outer, 11.314, 1), (:hole, 2.828, 2)]
+
+  hollow = together([cube(0.0, 4.0), cube(1.0, 3.0).inverted()])
+  expect together([either_way(hollow), either_way(cube(1.0, 3.0))]).section(2.0)
+    == [(:outer, 16.0, none), (:hole, 4.0, 0), (:outer, 4.0, 1)]
+}
+
+test "a cavity is a hole, though it's spread over bodies that touch" {
+  slabs = [0.0, 4.0, 8.0].map(x => box([x, 0.0, 0.0], [x + 4.0, 20.0, 20.0]))
+  cavity = box([1.0, 1.0, 1.0], [11.0, 3.0, 3.0]).inverted()
+  expect either_way(together(slabs + [cavity])).section(2.0).filter(found => found.0 is :hole).size
+    == 1
+}
+
+test "a cavity is a hole, though a mirrored body overlaps it" {
+  hollow = together([cube(0.0, 10.0), box([8.0, 4.0, 4.0], [9.0, 6.0, 6.0]).inverted()])
+  parts = [hollow, cube(0.0, 10.0).moved(7.0, 0.0, 0.0).inverted()]
+  expect together(parts).section(5.0).map(found => found.0) == [:outer, :outer, :hole]
+}

@@ -10,6 +10,12 @@ fn block(left: F64, front: F64, right: F64, back: F64) -> Shape {
   prism([(left, front), (right, front), (right, back), (left, back)], 0.0, 9.0)
 }
 
+// Leaves a gap in a block's top, so that a hole that strays from any solid isn't turned.
+fn opened(take shape: Shape) -> Shape {
+  _ = shape.triangles.pop()
+  shape
+}
+
 test "each of a set of nested shells is in the next one out" {
   shells = [cube(3.0, 5.0).inverted(), cube(0.0, 8.0), cube(2.0, 6.0), cube(1.0, 7.0).inverted()]
   expect nesting(shells, each(4.0, 5.0)) == [(:outer, none), (:hole, 0), (:outer, 1), (:hole, 2)]
@@ -17,7 +23,7 @@ test "each of a set of nested shells is in the next one out" {
 
 test "a hole belongs to the loop around it, and not to one that only wraps around that" {
   corners = [(0.0, 0.0), (9.0, 0.0), (9.0, 1.0), (1.0, 1.0), (1.0, 9.0), (0.0, 9.0)]
-  parts = [prism(corners, 0.0, 9.0), block(3.0, 3.0, 4.0, 4.0).inverted()]
+  parts = [prism(corners, 0.0, 9.0), opened(block(3.0, 3.0, 4.0, 4.0).inverted())]
   expect nesting(parts, 1.0) == [(:outer, none), (:hole, none)]
   expect nesting(parts + [block(2.0, 2.0, 5.0, 5.0)], 1.0)
     == [(:outer, none), (:outer, none), (:hole, 1)]
@@ -99,7 +105,7 @@ test "a hole belongs to its island, though the island's bounds reach past the lo
     block(0.0, 0.0, 8.0, 8.0),
     block(1.0, 0.0, 7.0, 7.0).inverted(),
     leaned(block(2.0, 0.0, 6.0, 6.0), 1024.0, 0.0),
-    block(3.0, 1.0, 5.0, 5.0).inverted(),
+    opened(block(3.0, 1.0, 5.0, 5.0).inverted()),
   ]
 
   expect nesting(parts, 4.5) == [(:outer, none), (:hole, 0), (:outer, 1), (:hole, 2)]
@@ -108,7 +114,7 @@ test "a hole belongs to its island, though the island's bounds reach past the lo
 test "a hole stays in its loop, though another loop comes between them in size" {
   wall = 1.0.ldexp(-32)
   hole = leaned(block(0.0, wall, 1.0, 1.0 - wall), 0.0, 1.0.ldexp(20)).inverted()
-  parts = [block(0.0, 0.0, 1.0, 1.0), hole, block(0.0, 2.0, 1.0 + wall, 3.0)]
+  parts = [block(0.0, 0.0, 1.0, 1.0), opened(hole), block(0.0, 2.0, 1.0 + wall, 3.0)]
   expect nesting(parts, 4.5) == [(:outer, none), (:outer, none), (:hole, 1)]
 }
 

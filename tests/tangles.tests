@@ -80,15 +80,16 @@ fn uses(shape: Shape, start: Int, end: Int) -> Int {
   shape.triangles.count(([a, b, c]) => [(a, b), (b, c), (c, a)].has((start, end)))
 }
 
+fn is_closed(shape: Shape) -> Bool {
+  shape.triangles.all(([a, b, c]) => {
+    [(a, b), (b, c), (c, a)].all(((p, q)) => uses(shape, p, q) == uses(shape, q, p))
+  })
+}
+
 // The model's volume is a sum of determinants, one for each triangle.
 fn Tangle.is_inside_out(self) -> Bool {
   var volume = Integer.from_int(0)
-  for corners in @shape.triangles {
-    [a, b, c] = corners
-    if [(a, b), (b, c), (c, a)].any(((p, q)) => uses(@shape, p, q) != uses(@shape, q, p)) {
-      return false
-    }
-
+  for [a, b, c] in @shape.triangles {
     for (i, j, k) in [(0, 1, 2), (1, 2, 0), (2, 0, 1)] {
       first = Integer.from_int(@units[a][i])
       volume = volume.add(first.mul_int(@units[b][j]).mul_int(@units[c][k]))
@@ -120,21 +121,33 @@ fn sides_of(points: [Point], triangles: [Int]) -> List<Side> {
   })
 }
 
-fn expect_every_cut_once(shape: Shape, layer: Layer) {
-  sides = layer.loops.flat_map(outline => sides_of(outline.points, outline.triangles))
+fn sides_in(layer: Layer) -> List<Side> {
+  layer.loops.flat_map(outline => sides_of(outline.points, outline.triangles))
     + layer.open_chains.flat_map(chain => sides_of(chain.points, chain.triangles))
     + layer.contacts.flat_map(contact => sides_of(contact.points, contact.triangles))
-  expect sides.all(side => side.start != side.end and 0 <= side.triangle < shape.triangles.size)
+}
+
+// Returns true if the sides that are named for a triangle are just its cut.
+fn are_its_cut(found: [Side], corners: [Vertex], level: F64, slack: Point) -> Bool {
+  (start, end) = model_cut(corners, level) else return found.is_empty()
+  (found.size == 1 or (found.is_empty() and is_near(start, end, slack)))
+    and found.all(side => is_near(side.start, start, slack) and is_near(side.end, end, slack))
+}
+
+// If `may_turn`, a triangle may face either way, but it has to be the same way at every level.
+fn expect_every_cut_once(shape: Shape, layers: [Layer], may_turn: Bool) {
+  cuts = layers.map(layer => (layer.level, sides_in(layer)))
+  for (_, sides) in cuts {
+    expect sides.all(side => side.start != side.end and 0 <= side.triangle < shape.triangles.size)
+  }
 
   slack = rounding(shape)
   for triangle, corners in shape.triangles {
-    found = sides.filter(side => side.triangle == triangle)
-    if model_cut(corners.map(at => shape.vertices[at]), layer.level) is some((start, end)) {
-      expect found.size == 1 or (found.is_empty() and is_near(start, end, slack))
-      expect found.all(side => is_near(side.start, start, slack) and is_near(side.end, end, slack))
-    } else {
-      expect found.is_empty()
-    }
+    given = corners.map(at => shape.vertices[at])
+    ways: List<List<Vertex>> = if may_turn { [given, given.reversed()] } else { [given] }
+    expect ways.any(way => cuts.all(((level, sides)) => {
+      are_its_cut(sides.filter(side => side.triangle == triangle), way, level, slack)
+    }))
   }
 }
 
@@ -151,8 +164,7 @@ fn is_near(a: Point, b: Point, slack: Point) -> Bool {
 
 test "every cut is reported once, with its triangle" (space: Space, triangles: List<Corners>) {
   tangle = space.open_tangle(triangles)
-  facing_out = if tangle.is_inside_out() { tangle.shape.inverted() } else { tangle.shape }
-  for layer in tangle.layers() { expect_every_cut_once(facing_out, layer) }
+  expect_every_cut_once(tangle.shape, tangle.layers(), may_turn: is_closed(tangle.shape))
 }
 
 test "every cut of a closed mesh is reported once, whichever way it faced" (
@@ -161,9 +173,23 @@ test "every cut of a closed mesh is reported once, whichever way it faced" (
 ) {
   var tangle = space.closed_tangle(tetrahedra)
   if each(false, true) { tangle.shape = tangle.shape.inverted() }
+  expect_every_cut_once(tangle.shape, tangle.layers(), may_turn: true)
+}
+
+// A surface of 3 to 6 triangles around each of two tips, which may cross itself.
+type Waist = Int where 3 <= it <= 6
+
+test "a lone surface is turned just when its volume is negative" (space: Space, waist: Waist) {
+  var triangles = List<Triangle>()
+  for at in 0..waist {
+    triangles.extend([[(at + 1) % waist, at, 6], [at, (at + 1) % waist, 7]])
+  }
+
+  var tangle = space.tangle(triangles)
+  if each(false, true) { tangle.shape = tangle.shape.inverted() }
 
   facing_out = if tangle.is_inside_out() { tangle.shape.inverted() } else { tangle.shape }
-  for layer in tangle.layers() { expect_every_cut_once(facing_out, layer) }
+  expect_every_cut_once(facing_out, tangle.layers(), may_turn: false)
 }
 
 fn expect_right_area(outline: Loop) {
