@@ -185,3 +185,12 @@ test "a cavity is a hole, though a mirrored body overlaps it" {
   parts = [hollow, cube(0.0, 10.0).moved(7.0, 0.0, 0.0).inverted()]
   expect together(parts).section(5.0).map(found => found.0) == [:outer, :outer, :hole]
 }
+
+test "a part and its mirror image are both solid, though they share a wall's vertices" {
+  shape = together([cube(0.0, 10.0), mirrored(cube(0.0, 10.0))]).welded()
+  expect shape.section(5.0) == [(:outer, 100.0, none), (:outer, 100.0, none)]
+
+  // Each loop names only its own body's triangles.
+  loops = slice_at(shape.mesh(), 5.0).loops
+  expect loops.map(outline => outline.triangles.map(at => at / 12)) == [[1; 8], [0; 8]]
+}
