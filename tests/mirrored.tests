@@ -84,6 +84,8 @@ fn Part.shape(self) -> Shape {
   if @is_cavity != @is_reversed { shape.inverted() } else { shape }
 }
 
+fn Part.area(self) -> Int { (@high[0] - @low[0]) * (@high[1] - @low[1]) }
+
 type Count = Int where 0 <= it <= 24
 
 test "bodies are solid and cavities are holes, whichever bodies are inside out" (
@@ -100,8 +102,7 @@ test "bodies are solid and cavities are holes, whichever bodies are inside out" 
     for outline in layer.loops {
       part = parts[outline.triangles[0] / 12]
       expect (outline.kind is :hole) == part.is_cavity
-      expect outline.area.round()
-        == F64((part.high[0] - part.low[0]) * (part.high[1] - part.low[1]))
+      expect outline.area.round() == F64(part.area())
       expect outline.parent.map(at => layer.loops[at].triangles[0] / 12) == part.parent
     }
   }
@@ -193,4 +194,75 @@ test "a part and its mirror image are both solid, though they share a wall's ver
   // Each loop names only its own body's triangles.
   loops = slice_at(shape.mesh(), 5.0).loops
   expect loops.map(outline => outline.triangles.map(at => at / 12)) == [[1; 8], [0; 8]]
+}
+
+// Fills some of a grid with bricks that are one or two cells long on each side.
+fn draw_bricks(edit rng: Rng, count: Int) -> List<Part> {
+  var bricks = List<Part>()
+  for _ in 0..count {
+    low = arrays.map([0; 3], _ => rng.below(3))
+    high = arrays.map(low, at => at + 1 + rng.below(4) / 3)
+    if bricks.all(
+      other => [0, 1, 2].any(at => high[at] <= other.low[at] or other.high[at] <= low[at])
+    ) {
+      bricks.push(Part {
+        low,
+        high,
+        is_cavity: false,
+        is_reversed: rng.below(2) == 0,
+        parent: none,
+      })
+    }
+  }
+
+  bricks
+}
+
+// Splits each of a box's faces along either diagonal.
+fn resplit(take shape: Shape, edit rng: Rng) -> Shape {
+  for first in 0..12 {
+    for second in 0..first {
+      (a, b) = (shape.triangles[first], shape.triangles[second])
+      is_one_face = [0, 1, 2].any(axis => {
+        Set.of((a[..] + b).map(at => shape.vertices[at].component(axis).bits())).size == 1
+      })
+
+      if not is_one_face or rng.below(2) == 0 { continue }
+      tip = a.find_where(at => not b.has(at)) else panic("they differ")
+      far = b.first_where(at => not a.has(at)) else panic("they differ")
+      shape.triangles[first] = [a[tip], a[(tip + 1) % 3], far]
+      shape.triangles[second] = [a[tip], far, a[(tip + 2) % 3]]
+    }
+  }
+
+  shape
+}
+
+test "bricks that share vertices are solid, whichever of them are inside out" (
+  seed: u32,
+  count: Count,
+) {
+  var rng = random.new(seed)
+  bricks = draw_bricks(edit rng, 2 * count)
+  shape = together(bricks.map(brick => resplit(brick.shape(), edit rng))).welded().shuffled(seed)
+  for layer in slice(shape.rotated(each(0.0, 360.0 * rng.float())).mesh(), [0.5, 1.5, 2.0, 2.5]) {
+    cut = bricks.filter(brick => F64(brick.low[2]) < layer.level <= F64(brick.high[2]))
+    expect layer.loops.all(outline => outline.kind is :outer or outline.parent is not none)
+    expect layer.area().round() == F64(cut.sum(brick => brick.area()))
+  }
+}
+
+test "cavities that share vertices with their bodies are still empty, whichever are inside out" (
+  seed: u32,
+  count: Count,
+) {
+  var rng = random.new(seed)
+  parts = draw_parts(edit rng, count)
+  shape = together(parts.map(part => resplit(part.shape(), edit rng))).welded().shuffled(seed)
+  for layer in slice(shape.mesh(), [12.0, 30.5, 48.0, 70.5]) {
+    cut = parts.filter(part => F64(part.low[2]) < layer.level <= F64(part.high[2]))
+    expect layer.loops.all(outline => outline.kind is :outer or outline.parent is not none)
+    expect layer.area().round()
+      == F64(cut.sum(part => if part.is_cavity { -part.area() } else { part.area() }))
+  }
 }
