@@ -1,9 +1,12 @@
 // Links each triangle to those that share its edges. It's done once for a mesh, so that following a
 // cut from one triangle to the next needs no search and compares no coordinates.
 
-part proofs/edges
+part untangle, proofs/edges
 
-import ./exact { Vector, cross, difference }
+import arrays
+import graph { UnionFind }
+import vectors { vec3 }
+import ./exact { Exact, Vector, cross, difference }
 import ./mesh { Triangle, Vertex, has_three_vertices, is_balanced, surplus }
 import ./sweep { is_below }
 
@@ -37,7 +40,8 @@ internal fn link(vertices: [Vertex], triangles: [Triangle]) -> List<Neighbors> {
     neighbors: List.filled(triangles.size, [none, none, none]),
   }
 
-  var first = 0
+  // The teams are only found if an edge needs them.
+  var first = 0, teams = List<Bool>()
   while first < halves.size {
     invariant first == 0 or first == halves.size or halves[first - 1].edge < halves[first].edge
     invariant every at in first..halves.size { links.is_open(halves[at]) }
@@ -53,7 +57,7 @@ internal fn link(vertices: [Vertex], triangles: [Triangle]) -> List<Neighbors> {
 
     var end = first + 1
     while end < halves.size and halves[end].edge == halves[first].edge { end += 1 }
-    links.pair_up(vertices, triangles, halves, halves[first..end])
+    links.pair_up(vertices, triangles, halves, halves[first..end], edit teams)
     first = end
   }
 
@@ -125,6 +129,7 @@ fn Links.pair_up(
   triangles: [Triangle],
   halves: [HalfEdge],
   sharing: [HalfEdge],
+  edit teams: List<Bool>,
 ) {
   proved require every vertex in vertices { not vertex.z.is_nan() }
   proved require triangles == @triangles and sharing.size > 0
@@ -136,7 +141,7 @@ fn Links.pair_up(
   if sharing is [a, b] {
     if a.is_forward != b.is_forward { @join(a, b) }
   } else if sharing.size > 2 {
-    @join_wedges(vertices, triangles, halves, sharing)
+    @join_wedges(vertices, triangles, halves, sharing, edit teams)
   }
 }
 
@@ -151,11 +156,11 @@ fn Spoke.new(
   half: HalfEdge,
   take direction: Vector,
 ) -> Spoke {
-  proved require every vertex in vertices { not vertex.z.is_nan() }
-  proved require half.is_forward == (corners[half.side] < corners[next_corner(half.side)])
-
   claim result.half == half
-  claim result.is_leaving == (half.is_forward == runs_down(vertices, ends_of(corners, half.side)))
+  claim if (every vertex in vertices { not vertex.z.is_nan() })
+      and half.is_forward == (corners[half.side] < corners[next_corner(half.side)]) {
+    result.is_leaving == (half.is_forward == runs_down(vertices, ends_of(corners, half.side)))
+  }
 
   (start, end) = (vertices[corners[half.side]], vertices[corners[next_corner(half.side)]])
 
@@ -176,20 +181,32 @@ fn wall_direction(
   corners = triangles[half.triangle]
   var low = corners[half.side], high = corners[next_corner(half.side)]
   if (vertices[high].z, low) < (vertices[low].z, high) { swap(edit low, edit high) }
-  level = vertices[high].z
+  edge = (vertices[low], vertices[high])
+  level = stood_up(edge.1, edge).z
 
   var entered = half
   for _ in triangles {
     tip = triangles[entered.triangle][next_corner(next_corner(entered.side))]
-    direction = way_to(vertices[tip], vertices[low], vertices[high])
-    if half_turn(direction) != 0 or not is_below(vertices[low].z, level) { return direction }
+    [far, bottom, top] = arrays.map([tip, low, high], at => stood_up(vertices[at], edge))
+    direction = way_to(far, bottom, top)
+    if half_turn(direction) != 0 or not is_below(bottom.z, level) { return direction }
 
-    if is_below(vertices[tip].z, level) { low = tip } else { high = tip }
+    if is_below(far.z, level) { low = tip } else { high = tip }
     [a, b] = sides_on(edge_between(low, high, vertices.size), halves) else return direction
     entered = if a.triangle == entered.triangle { b } else { a }
   }
 
   panic("a cut that only crosses edges with two sides meets no triangle twice")
+}
+
+// Rotates a point so that an edge rises from its first end to its second. A level edge is never
+// cut, but its pairs still decide which triangles are one body.
+fn stood_up(point: Vertex, edge: (Vertex, Vertex)) -> Vertex {
+  (low, high) = edge
+  if low.z != high.z { return point }
+  if low.y < high.y { return vec3(point.x, -point.z, point.y) }
+  if low.y > high.y { return vec3(point.x, point.z, -point.y) }
+  if low.x < high.x { vec3(-point.z, point.y, point.x) } else { vec3(point.z, point.y, -point.x) }
 }
 
 // Returns the way from an edge to a tip, at the tip's height.
@@ -226,6 +243,7 @@ fn Links.join_wedges(
   triangles: [Triangle],
   halves: [HalfEdge],
   sharing: [HalfEdge],
+  edit teams: List<Bool>,
 ) {
   proved require every vertex in vertices { not vertex.z.is_nan() }
   proved require triangles == @triangles and sharing.size > 0
@@ -234,7 +252,7 @@ fn Links.join_wedges(
   claim @differs_only_on(old self, sharing[0].ends(triangles))
   claim @has_no_pair_among(sharing)
 
-  spokes = sorted_spokes(vertices, triangles, halves, sharing)
+  spokes = sorted_spokes(vertices, triangles, halves, sharing, edit teams)
   pairs = wedges(spokes)
   for done, (leaving, arriving) in pairs {
     invariant every at, spoke in spokes {
@@ -251,6 +269,7 @@ fn sorted_spokes(
   triangles: [Triangle],
   halves: [HalfEdge],
   sharing: [HalfEdge],
+  edit teams: List<Bool>,
 ) -> List<Spoke> {
   proved require every vertex in vertices { not vertex.z.is_nan() }
   proved require sharing.size > 0 and sharing.all_distinct(half => half.id())
@@ -268,6 +287,24 @@ fn sorted_spokes(
     any spoke in result { spoke.half == half }
   }
 
+  var spokes = spokes_around(vertices, triangles, halves, sharing)
+  spokes.sort_with(is_before)
+  if is_tangled(spokes) {
+    if teams.is_empty() { teams = find_teams(vertices, triangles, halves) }
+    if can_split(spokes, teams) {
+      spokes.sort_by(spoke => (teams[spoke.half.triangle], not spoke.is_leaving))
+    }
+  }
+
+  spokes
+}
+
+fn spokes_around(
+  vertices: [Vertex],
+  triangles: [Triangle],
+  halves: [HalfEdge],
+  sharing: [HalfEdge],
+) -> List<Spoke> {
   // With `map` here, `stet prove` fails in a program that imports the package.
   var spokes = List<Spoke>()
   for half in sharing {
@@ -275,7 +312,6 @@ fn sorted_spokes(
     spokes.push(Spoke.new(vertices, triangles[half.triangle], half, direction))
   }
 
-  spokes.sort_with(is_before)
   spokes
 }
 

@@ -61,3 +61,5 @@ internal fn Vector.minus(self, other: Vector) -> Vector {
 
 // This is positive if b is counterclockwise from a.
 internal fn cross(a: Vector, b: Vector) -> Exact { a.x.times(b.y).minus(a.y.times(b.x)) }
+
+internal fn dot(a: Vector, b: Vector) -> Exact { a.x.times(b.x).plus(a.y.times(b.y)) }

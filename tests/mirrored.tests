@@ -266,3 +266,59 @@ test "cavities that share vertices with their bodies are still empty, whichever 
       == F64(cut.sum(part => if part.is_cavity { -part.area() } else { part.area() }))
   }
 }
+
+// Returns the surface of a set of cells, which needn't be connected.
+fn lump(cells: Set<[Int; 3]>, edit rng: Rng) -> Shape {
+  var sides = List<Shape>()
+  for [x, y, z] in cells {
+    var unit = resplit(cube(0.0, 1.0), edit rng).moved(F64(x), F64(y), F64(z))
+    unit.triangles.retain(corners => {
+      [a, b, c] = arrays.map(corners, at => unit.vertices[at])
+      normal = (b - a).cross(c - a)
+      [dx, dy, dz] = arrays.map([0, 1, 2], axis => normal.component(axis).to_int_clamped(-1, 1))
+      not cells.has([x + dx, y + dy, z + dz])
+    })
+
+    sides.push(unit)
+  }
+
+  together(sides).welded()
+}
+
+fn expect_lumps_are_solid(seed: u32, width: Int, count: Int) {
+  var rng = random.new(seed), lumps = List.filled(count, Set<[Int; 3]>())
+  bias = rng.below(8)
+  for at in 0..width * width * width {
+    owner = if rng.below(10) < bias { 0 } else { rng.below(count + 1) }
+    if owner < count {
+      lumps[owner].add([at % width, at / width % width, at / width / width])
+    }
+  }
+
+  apart = together(lumps.map(cells => {
+    body = lump(cells, edit rng)
+    if rng.below(2) == 0 { body.inverted() } else { body }
+  }))
+
+  for shape in [apart, apart.welded()] {
+    for z, layer in slice(shape.shuffled(seed).mesh(), [0.5, 1.5, 2.5, 3.5]) {
+      expect layer.area() == F64(lumps.sum(cells => cells.count(cell => cell[2] == z)))
+      expect layer.loops.all(outline => outline.kind is :outer or outline.parent is not none)
+    }
+  }
+}
+
+type Few = Int where 2 <= it <= 4
+
+test "lumps that interlock are solid, whichever of them are inside out" (
+  seed: u32,
+  width: Few,
+  count: Few,
+) {
+  expect_lumps_are_solid(seed, width, count)
+}
+
+test "lumps are solid, though all the walls on some of their edges coincide in pairs" {
+  (seed, width, count) = each((u32(611), 5, 2), (u32(678), 4, 3))
+  expect_lumps_are_solid(seed, width, count)
+}
