@@ -319,7 +319,7 @@ fn Site.is_solid_in(self, owner: Int?, edit trees: SideTrees) -> Bool {
 }
 
 fn Site.is_in_hole_of(self, outer: Int, edit trees: SideTrees) -> Bool {
-  for place in @nearby {
+  for place in @nearby[@nearby.partition_point(other => other <= outer)..] {
     if @placements[place].parent == outer and @is_in(place, edit trees) { return true }
   }
 

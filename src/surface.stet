@@ -5,8 +5,6 @@ import ./bounds { Block, BlockIndex }
 import ./exact { Exact, cross, difference }
 import ./mesh { Triangle, Vertex }
 
-const sample_count = 64
-
 // `volume` is six times the enclosed volume, to within `volume_error`. It's negative if the surface
 // faces inward.
 internal type Surface {
@@ -55,9 +53,12 @@ internal fn Surface.faces_inward(self, vertices: [Vertex]) -> Bool {
   if @volume.abs() > @volume_error { @volume < 0.0 } else { @exact_volume(vertices).sign() < 0 }
 }
 
-// Returns true if rounding could hide which of two surfaces encloses more.
+// The true volume, without its sign, is between these two.
+internal fn Surface.least_volume(self) -> F64 { @volume.abs() - @volume_error }
+internal fn Surface.most_volume(self) -> F64 { @volume.abs() + @volume_error }
+
 internal fn Surface.may_equal(self, other: Surface) -> Bool {
-  (@volume.abs() - other.volume.abs()).abs() <= @volume_error + other.volume_error
+  @least_volume() <= other.most_volume() and other.least_volume() <= @most_volume()
 }
 
 // Returns an index of the triangles, which the searches below need.
@@ -75,8 +76,6 @@ internal fn Surface.winding(
   point: Vertex,
   edit found: List<Int>,
 ) -> Int {
-  if not @bounds.touches(Block { low: point, high: point }) { return 0 }
-
   index.find(Block { low: point, high: Vertex { ..point, z: F64.infinity() } }, edit found)
   found.sum(at => facing_above(points(vertices, @triangles[at]), point))
 }
@@ -137,11 +136,24 @@ fn doubled_area(a: Vertex, b: Vertex, c: Vertex) -> (F64, F64) {
   (to_b.cross(to_c), 4.0 * F64.epsilon() * magnitude + F64.smallest_normal())
 }
 
-// Returns points that stand for equal shares of the surface's area. Each is moved to the inside, so
-// that it's clear of any wall that touches the surface, and is left out if it goes right through.
-// The distance is the volume over the area, which is a sixth of a cube's side. If there's no room
-// inside, the points stay on the surface.
-internal fn Surface.samples(self, vertices: [Vertex], index: BlockIndex) -> List<Vertex> {
+// Returns points inside the surface that stand for equal shares of its area. They're clear of any
+// wall that touches it. Those that would go right through a thin part are left out.
+internal fn Surface.samples(
+  self,
+  vertices: [Vertex],
+  count: Size,
+  index: BlockIndex,
+) -> List<Vertex> {
+  var inside = @spots(vertices, count).map(spot => spot.point + spot.inward), found = List<Int>()
+  inside.retain(point => @winding(vertices, index, point, edit found) != 0)
+  inside
+}
+
+// A point on a surface, and a step to the inside. The step's length is the surface's volume over
+// its area, which for a cube is a sixth of a side.
+internal data Spot { point: Vertex, inward: Vertex }
+
+internal fn Surface.spots(self, vertices: [Vertex], count: Size) -> List<Spot> {
   // In units of the surface's size, an area's square can't overflow.
   size = max((@bounds.high - @bounds.low).max_abs_component(), F64.smallest_normal())
   var normals = List<Vertex>(), areas_so_far = List<F64>(), area = 0.0, volume = 0.0
@@ -156,28 +168,20 @@ internal fn Surface.samples(self, vertices: [Vertex], index: BlockIndex) -> List
   }
 
   depth = if area > 0.0 { size * (volume / area) } else { 0.0 }
-  var on_surface = List<Vertex>(), inside = List<Vertex>(), found = List<Int>()
-  for count in 0..sample_count {
-    share = (F64(count) + 0.5) / F64(sample_count)
+  List.filled_by(count, nth => {
+    share = (F64(nth) + 0.5) / F64(count)
     at = areas_so_far.partition_point(so_far => so_far < area * share)
-    spot = spread_over(points(vertices, @triangles[at]), count)
-    on_surface.push(spot)
-
-    moved = spot - normals[at].normalize_or_zero().scale(depth)
-    if @winding(vertices, index, moved, edit found) != 0 { inside.push(moved) }
-  }
-
-  if inside.is_empty() { on_surface } else { inside }
+    point = spread_over(points(vertices, @triangles[at]), nth)
+    Spot { point, inward: normals[at].normalize_or_zero().scale(-depth) }
+  })
 }
 
 // Returns one of a sequence of points that covers a triangle evenly. The steps are those of
 // Roberts' R2 sequence, and the far half of its square is folded back.
-fn spread_over(corners: [Vertex; 3], count: Int) -> Vertex {
+fn spread_over(corners: [Vertex; 3], nth: Int) -> Vertex {
   [a, b, c] = corners
-  [s, t] = arrays.map(
-    [0.7548776662466927, 0.5698402909980532],
-    step => (0.5 + step * F64(count + 1)) % 1.0,
-  )
+  [s, t] =
+    arrays.map([0.7548776662466927, 0.5698402909980532], step => (0.5 + step * F64(nth + 1)) % 1.0)
   (along_b, along_c) = if s + t > 1.0 { (1.0 - s, 1.0 - t) } else { (s, t) }
   a + (b - a).scale(along_b) + (c - a).scale(along_c)
 }

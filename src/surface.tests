@@ -36,7 +36,7 @@ test "a point is inside or outside, even in line with edges and vertices, or on 
 test "samples are inside a surface, and evenly spread, at any scale" {
   exponent = each(0, -400, -1000, 320)
   (vertices, surface) = octahedron(exponent, each(false, true))
-  samples = surface.samples(vertices, surface.index(vertices))
+  samples = surface.samples(vertices, 64, surface.index(vertices))
     .map(point => point.map(coordinate => coordinate.ldexp(-exponent)))
 
   // One is so near a tip that it goes right through.
@@ -48,9 +48,11 @@ test "samples are inside a surface, and evenly spread, at any scale" {
   expect 26 <= samples.count(point => point.component(axis) > 0.0) <= 37
 }
 
-test "a surface with no inside is sampled where it is" {
+test "a surface with no inside has spots, but no samples" {
   vertices = [vec3(0.0, 0.0, 1.0), vec3(each(0.0, 2.0), 0.0, 1.0), vec3(0.0, each(0.0, 2.0), 1.0)]
   surface = Surface.new(vertices, [[0, 1, 2], [0, 2, 1]])
-  samples = surface.samples(vertices, surface.index(vertices))
-  expect samples.size == 64 and samples.all(point => point.z == 1.0 and point.x + point.y <= 2.0)
+  expect surface.samples(vertices, 64, surface.index(vertices)).is_empty()
+
+  points = surface.spots(vertices, 64).map(spot => spot.point)
+  expect points.size == 64 and points.all(point => point.z == 1.0 and point.x + point.y <= 2.0)
 }

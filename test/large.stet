@@ -1,9 +1,10 @@
 // Slices large meshes of several awkward kinds, checks what comes back, and prints the times. Its
-// argument multiplies the sizes.
+// argument multiplies the sizes, except for those of the meshes with mirrored bodies.
 
+import arrays
 import math { tau }
 import slicer { Mesh, Triangle, Vertex }
-import vectors { vec3 }
+import vectors { Vec3, vec2, vec3 }
 
 data Model { vertices: List<Vertex> = [], triangles: List<Triangle> = [] }
 
@@ -27,8 +28,39 @@ fn tube(inside: F64, outside: F64) -> [(F64, F64); 4] {
   [(inside, 0.0), (outside, 0.0), (outside, 1.0), (inside, 1.0)]
 }
 
-// Each layer must have this many outer loops, and as many holes, each with a parent of its own.
-fn run(name: Str, model: Model, level_count: Int, rings: Int) {
+// Adds a box, which faces inward if `is_reversed`.
+fn Model.box(edit self, low: Vertex, size: Vertex, is_reversed: Bool) {
+  first = @vertices.size
+  for at in 0..8 {
+    @vertices.push(low + size.times(vec3(F64(at % 2), F64(at / 2 % 2), F64(at / 4))))
+  }
+
+  for face in [[0, 2, 3, 1], [4, 5, 7, 6], [0, 1, 5, 4], [1, 3, 7, 5], [3, 2, 6, 7], [2, 0, 4, 6]] {
+    [a, b, c, d] = arrays.map(face, at => first + at)
+    @triangles.extend(if is_reversed { [[a, c, b], [a, d, c]] } else { [[a, b, c], [a, c, d]] })
+  }
+}
+
+fn Model.rotate(edit self) {
+  for edit vertex in @vertices {
+    vertex = Vec3.of(vertex.xy().rotate(vec2(0.8, 0.6)), vertex.z)
+  }
+}
+
+// Makes the triangles share their vertices wherever those coincide.
+fn Model.weld(edit self) {
+  var first_at = Map<[u64; 3], Int>()
+  for edit corners in @triangles {
+    for edit corner in corners {
+      vertex = @vertices[corner]
+      corner = first_at.get_or_insert([vertex.x.bits(), vertex.y.bits(), vertex.z.bits()], corner)
+    }
+  }
+}
+
+// Each layer must have this many outer loops and holes. The holes must all have parents, and as
+// many different ones as there can be.
+fn run(name: Str, model: Model, level_count: Int, outers: Int, holes: Int) {
   started = Clock.monotonic()
   mesh = Mesh.new(model.vertices, model.triangles)
   prepared = Clock.monotonic()
@@ -36,9 +68,12 @@ fn run(name: Str, model: Model, level_count: Int, rings: Int) {
   var points = 0
   levels = List.filled_by(level_count, at => F64(at + 1) / F64(level_count))
   slicer.each_layer(mesh, levels, layer => {
-    holes =
+    parents =
       layer.loops.filter_map(outline => if outline.kind is :hole { outline.parent } else { none })
-    is_right = layer.loops.size == 2 * rings and Set.of(holes).size == rings
+    is_right = layer.loops.count(outline => outline.kind is :outer) == outers
+      and layer.loops.size == outers + holes
+      and parents.size == holes
+      and Set.of(parents).size == min(outers, holes)
     if not is_right or not layer.open_chains.is_empty() { panic("a layer is wrong") }
     points += layer.loops.sum(outline => outline.points.size)
   })
@@ -55,7 +90,7 @@ fn main() {
   var torus = Model {}
   circle = List.filled_by(100 * scale, at => tau * F64(at) / F64(100 * scale))
   torus.revolve(circle.map(angle => (3.0 + angle.cos(), 0.5 + 0.6 * angle.sin())), 1000)
-  run("a torus", torus, 200 * scale, 1)
+  run("a torus", torus, 200 * scale, 1, 1)
 
   for (name, columns) in [("a tray of washers", 100), ("a column of washers", 1)] {
     var washers = Model {}
@@ -63,20 +98,66 @@ fn main() {
       washers.revolve(tube(1.0, 2.0), 8, F64(at % columns * 5), F64(at / columns * 5))
     }
 
-    run(name, washers, 10, 3000 * scale)
+    run(name, washers, 10, 3000 * scale, 3000 * scale)
   }
 
   var tubes = Model {}
   for at in 1..=200 * scale { tubes.revolve(tube(F64(2 * at), F64(2 * at + 1)), 32) }
-  run("tubes inside tubes", tubes, 10, 200 * scale)
+  run("tubes inside tubes", tubes, 10, 200 * scale, 200 * scale)
 
   // Here the two loops coincide, so every comparison needs exact arithmetic.
   var rim = Model {}
   rim.revolve([(2.0, 0.0), (4.0, 0.0), (3.0, 1.0)], 2000 * scale)
-  run("a sharp rim", rim, 1, 1)
+  run("a sharp rim", rim, 1, 1, 1)
 
   // Rounding hides these walls, so the volume needs exact arithmetic too.
   var foil = Model {}
   foil.revolve([(1.0, 0.0), (1.0 + 1e-14, 0.0), (2.0 + 1e-14, 1.0), (2.0, 1.0)], 2000 * scale)
-  run("a cone of foil", foil, 1, 1)
+  run("a cone of foil", foil, 1, 1, 1)
+
+  run_mirrored(30_000)
+}
+
+fn run_mirrored(count: Int) {
+  unit = vec3(1.0, 1.0, 1.0)
+  grid = List.filled_by(count, at => vec3(F64(at % 200), F64(at / 200), 0.0))
+
+  var tray = Model {}, stack = Model {}, block = Model {}
+  for at, place in grid {
+    tray.box(place.scale(2.0), unit, is_reversed: at % 3 == 0)
+    stack.box(vec3(0.0, 0.0, F64(at - 9)), unit, is_reversed: at % 3 == 0)
+    block.box(place, unit, is_reversed: at % 3 == 0)
+  }
+
+  run("a tray of cubes, some mirrored", tray, 1, count, 0)
+  run("a stack of them", stack, 1, 1, 0)
+  block.weld()
+  run("a block of them that share vertices", block, 1, count, 0)
+
+  var plate = Model {}, vessels = Model {}
+  plate.box(vec3(0.0, 0.0, -1.0), vec3(400.0, 400.0, 3.0), is_reversed: true)
+  for at, place in grid {
+    plate.box(place.scale(2.0), unit, is_reversed: false)
+    vessels.box(place.scale(2.0), unit.scale(2.0), is_reversed: at % 3 == 0)
+    vessels.box(place.scale(2.0), unit, is_reversed: at % 3 != 0)
+  }
+
+  plate.rotate()
+  run("a mirrored plate of cavities", plate, 1, 1, count)
+  vessels.rotate()
+  run("vessels whose walls all touch, some mirrored", vessels, 1, count, count)
+
+  // Slicing these takes time that grows with the square of their number.
+  var nest = Model {}
+  for at in 0..count / 10 {
+    reach = F64(count - at)
+    nest.box(
+      unit.scale(-reach),
+      unit.scale(2.0 * reach),
+      is_reversed: (at % 2 == 1) != (at % 6 < 2),
+    )
+  }
+
+  nest.rotate()
+  run("vessels inside vessels, some mirrored", nest, 1, count / 20, count / 20)
 }

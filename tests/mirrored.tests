@@ -322,3 +322,18 @@ test "lumps are solid, though all the walls on some of their edges coincide in p
   (seed, width, count) = each((u32(611), 5, 2), (u32(678), 4, 3))
   expect_lumps_are_solid(seed, width, count)
 }
+
+test "bodies in a deep nest are solid, whichever of them are inside out" {
+  var rng = random.new(each(0..3)), parts = List<Shape>()
+  for depth in 0..400 {
+    reach = F64(1000 - 2 * depth)
+    hollow = together([cube(-reach, reach), cube(1.0 - reach, reach - 1.0).inverted()])
+    parts.push(if rng.below(2) == 0 { hollow.inverted() } else { hollow })
+  }
+
+  loops = together(parts).rotated(each(0.0, 30.0)).section(0.0)
+  expect loops.size == 800
+  for at, (kind, _, parent) in loops {
+    expect (kind is :hole) == (at % 2 == 1) and (parent else -1) == at - 1
+  }
+}
