@@ -305,6 +305,14 @@ fn spokes_around(
   halves: [HalfEdge],
   sharing: [HalfEdge],
 ) -> List<Spoke> {
+  claim result.size == sharing.size and every at, spoke in result {
+    spoke.half == sharing[at]
+      and if (every vertex in vertices { not vertex.z.is_nan() }) and spoke.half.is_in(triangles) {
+        spoke.is_leaving
+          == (spoke.half.is_forward == runs_down(vertices, spoke.half.ends(triangles)))
+      }
+  }
+
   // With `map` here, `stet prove` fails in a program that imports the package.
   var spokes = List<Spoke>()
   for half in sharing {

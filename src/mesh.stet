@@ -1,5 +1,7 @@
 // A triangle mesh, checked and prepared for slicing.
 
+part proofs/mesh
+
 import vectors { Vec3 }
 import ./edges { Neighbors, has_no_gaps }
 import ./facing
@@ -78,7 +80,15 @@ pub fn Mesh.new(take vertices: List<Vertex>, triangles: [Triangle]) -> Mesh fail
   if not has_gaps {
     is_inside_out = facing.find_inside_out(vertices, surfaces(vertices, faces, shell_of))
     if is_inside_out.has(true) {
-      turn(edit faces, edit held, shell_of.map(shell => is_inside_out[shell]))
+      is_chosen = shell_of.map(shell => is_inside_out[shell])
+      spec before = faces.map(face => face.corners)
+      turn(edit faces, edit held, is_chosen)
+      proof turning_shells_keeps_balance(
+        before,
+        faces.map(face => face.corners),
+        neighbors,
+        is_chosen,
+      )
       neighbors = edges.link(vertices, faces.map(face => face.corners))
       shell_of = shells.label(neighbors)
     }
@@ -135,7 +145,24 @@ fn surfaces(vertices: [Vertex], faces: [Face], shell_of: [Int]) -> List<Surface>
 
 // Turns over the chosen faces, and the triangles that they came from.
 fn turn(edit faces: List<Face>, edit triangles: ProofOnly<List<Triangle>>, is_chosen: [Bool]) {
+  proved require is_chosen.size == faces.size and are_faces_of(faces, triangles)
+  proved require have_same_surpluses(faces.map(face => face.corners), triangles)
+
+  claim faces.size == (old faces).size and every at, face in old faces {
+    identical(faces[at], if is_chosen[at] { face.turned() } else { face })
+  }
+
+  claim are_faces_of(faces, triangles) and are_given_or_turned(triangles, old triangles)
+  claim have_same_surpluses(faces.map(face => face.corners), triangles)
+
   for at in 0..faces.size {
+    invariant faces.size == (old faces).size and every other, face in old faces {
+      identical(faces[other], if other < at and is_chosen[other] { face.turned() } else { face })
+    }
+
+    invariant are_faces_of(faces, triangles) and are_given_or_turned(triangles, old triangles)
+    invariant have_same_surpluses(faces.map(face => face.corners), triangles)
+
     if not is_chosen[at] { continue }
 
     [a, b, c] = faces[at].corners
@@ -196,6 +223,8 @@ spec fn have_same_surpluses(a: [Triangle], b: [Triangle]) -> Bool {
 }
 
 pub spec fn turned_over(corners: Triangle) -> Triangle { [corners[0], corners[2], corners[1]] }
+
+spec fn Face.turned(self) -> Face { Face { ..self, corners: turned_over(@corners) } }
 
 pub spec fn are_given_or_turned(held: [Triangle], given: [Triangle]) -> Bool {
   held.size == given.size
