@@ -259,7 +259,9 @@ test "cavities that share vertices with their bodies are still empty, whichever 
   var rng = random.new(seed)
   parts = draw_parts(edit rng, count)
   shape = together(parts.map(part => resplit(part.shape(), edit rng))).welded().shuffled(seed)
-  for layer in slice(shape.mesh(), [12.0, 30.5, 48.0, 70.5]) {
+  for layer in slice(shape.rotated(each(0.0, 360.0 * rng.float())).mesh(), [
+    12.0, 30.5, 48.0, 70.5,
+  ]) {
     cut = parts.filter(part => F64(part.low[2]) < layer.level <= F64(part.high[2]))
     expect layer.loops.all(outline => outline.kind is :outer or outline.parent is not none)
     expect layer.area().round()

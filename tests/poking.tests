@@ -144,3 +144,16 @@ test "only a hole that pokes out on the left, and what's in it, are out of order
     (:outer, 3.0, none),
   ]
 }
+
+test "a groove with no width keeps its parent, whichever of its walls rounding puts outside" {
+  boss = 2.0 + each(-1.0, 0.0, 1.0) * 2.0 * F64.epsilon()
+  top = [(4.0, 2.0), (2.0, 2.0), (2.0, 1.0), (boss, 1.0), (boss, 2.0), (1.0, 2.0)]
+  expect revolve([(1.0, 0.0), (4.0, 0.0)][..] + top, 4).section(1.5)
+    == [(:outer, 32.0, none), (:hole, 8.0, 0), (:outer, 8.0, 1), (:hole, 2.0, 2)]
+}
+
+test "a tube keeps its bore at a sharp rim, though it's buried in another body" {
+  cup = revolve([(2.0, 0.0), (4.0, 0.0), (3.0, 1.0)], 4)
+  expect together([cube(-9.0, 9.0), cup]).section(1.0)
+    == [(:outer, 324.0, none), (:outer, 18.0, none), (:hole, 18.0, 1)]
+}
