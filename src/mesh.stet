@@ -156,10 +156,6 @@ fn turn(edit faces: List<Face>, edit triangles: ProofOnly<List<Triangle>>, is_ch
   claim have_same_surpluses(faces.map(face => face.corners), triangles)
 
   for at in 0..faces.size {
-    invariant faces.size == (old faces).size and every other, face in old faces {
-      identical(faces[other], if other < at and is_chosen[other] { face.turned() } else { face })
-    }
-
     invariant are_faces_of(faces, triangles) and are_given_or_turned(triangles, old triangles)
     invariant have_same_surpluses(faces.map(face => face.corners), triangles)
 

@@ -35,6 +35,8 @@ fn find_parents(rings: [Ring], from_left: [Int], gaps: Gaps) -> List<Placement> 
   for place in 0..rings.size {
     invariant is_permutation(order, range_list(0, rings.size))
     invariant placements.map(placed => placed.ring) == order[..place]
+
+    // A parent is always among the rings that are placed already.
     invariant has_parents_first(placements, rings)
 
     earlier = index.find(order[place], place, edit found)
@@ -101,11 +103,9 @@ fn reordered(placements: [Placement], rings: [Ring], ranks: [Int]) -> List<Place
 
   spec all = range_list(0, placements.size)
   prove is_permutation(order, all)
-  proof permutation_map(order, all, place => placements.get(place)?.ring else 0)
   prove moved.map(placed => placed.ring) == order.map(place => placements.get(place)?.ring else 0)
   prove placements.map(placed => placed.ring)
     == all.map(place => placements.get(place)?.ring else 0)
-  prove every at in 0..placements.size { order.has(at) }
   prove every at in 0..placements.size { order.get(moved_to[at]) == at }
   moved
 }
@@ -118,14 +118,7 @@ fn positions_in(order: [Int]) -> List<Int> {
   }
 
   var positions = List.filled(order.size, 0)
-  for position, number in order {
-    invariant every done in order[..position] {
-      0 <= done < order.size and order.get(positions[done]) == done
-    }
-
-    positions[number] = position
-  }
-
+  for position, number in order { positions[number] = position }
   positions
 }
 

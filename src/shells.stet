@@ -15,7 +15,6 @@ internal fn label(neighbors: [Neighbors]) -> List<Int> {
   var shells = List.filled(neighbors.size, unlabeled), shell = 0, waiting = List<Int>()
   for first in 0..neighbors.size {
     invariant shell >= 0 and shells.size == neighbors.size and waiting.is_empty()
-    invariant every at in 0..first { shells[at] != unlabeled }
     invariant every at, own in shells { own == unlabeled or is_joined(neighbors[at], shells, own) }
 
     if shells[first] != unlabeled { continue }
@@ -23,15 +22,13 @@ internal fn label(neighbors: [Neighbors]) -> List<Int> {
     shells[first] = shell
     waiting.push(first)
     while waiting.pop() is some(triangle) {
-      invariant shells.size == neighbors.size and every at in 0..=first { shells[at] != unlabeled }
+      // Only a triangle that's still waiting can have a neighbor outside its shell.
       invariant every at in waiting { shells.get(at) == shell }
       invariant every at, own in shells {
         own == unlabeled or waiting.has(at) or is_joined(neighbors[at], shells, own)
       }
 
       for side, across in neighbors[triangle] {
-        invariant shells.size == neighbors.size
-          and every at in 0..=first { shells[at] != unlabeled }
         invariant shells[triangle] == shell and every at in waiting { shells.get(at) == shell }
         invariant every done in 0..side {
           if neighbors[triangle][done] is some(next) { shells.get(next) == shell }

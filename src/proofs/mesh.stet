@@ -117,11 +117,5 @@ proof fn opposites_cancel(values: [Int], partners: [Int], count: Int) {
       at => paired_value(values, partners, count, at),
       at => paired_value(values, partners, last, at),
     )
-  } else {
-    sum_same(
-      range_list(0, last),
-      at => paired_value(values, partners, count, at),
-      at => paired_value(values, partners, last, at),
-    )
   }
 }
