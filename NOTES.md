@@ -1,9 +1,7 @@
 # Notes
 
 ## Open questions
-- **What if a plane only touches a peak or a ridge?** Its vertices count as above the plane, so the cuts close, but around no area. SPEC.md doesn't say whether that's a loop. It's returned as a *contact*, apart from the loops, so that nothing is lost and every loop has an area.
-- **What makes a loop a hole: how its triangles face, or how deeply it's nested?** They differ only where bodies overlap. Facing decides here, so a body that's buried in another is solid, and not a hole.
-- **Should bodies that overlap be merged into one outline?** They aren't, which keeps each side's triangle, but leaves two flaws. If the sealed cavities of two bodies cross, and both are inside both bodies, one body gets both holes and the other covers them. And bodies that share vertices may come back as one loop, with the right area, as the rules below say.
+None.
 
 ## Rules that must always hold
 1. A closed, consistently oriented mesh never gives an open chain, at any level.
@@ -12,20 +10,23 @@
 4. No cut is lost or reported twice, and each names the triangle that it came from. A gap shows as an open chain, and is never bridged.
 5. Solid is never called a hole, or a hole solid, and each hole belongs to the outer loop around it, however thin the wall between them.
 6. A bad mesh or list of levels is refused, with the position of the fault, before any layer is delivered.
+7. In a closed mesh whose bodies are clear of each other, turning any of them inside out changes no loop's kind, area or parent.
+8. Where walls at most touch, rotating a model about the vertical never costs a hole its parent, or makes a cavity solid.
 
 ## Other rules
 - A triangle that the plane cuts in a single point adds no side, so it isn't among the source triangles, and no point comes twice in a row. An open chain may then be just one point.
 - A triangle that names a vertex twice is ignored.
 - A one-sided wall inside a body is a gap, and the open chain may take part of the body's outline with it.
-- A closed cut is a contact if rounding could account for its area, which is when its average width is under about 1e-14 of its coordinates, or its area is under about 1e-308. So is a self-crossing cut whose lobes cancel.
+- A peak or a ridge that the plane only touches is a contact, and not a loop. Any closed cut is a contact if rounding could account for its area, which is when its average width is under about 1e-14 of its coordinates, or its area is under about 1e-308. So is a self-crossing cut whose lobes cancel.
 - A ridge that's on the plane and joins a loop is part of that loop, as a spike with no width. A ridge that forms a circle gives an outer loop and a hole that coincide.
 - Loops are ordered by their leftmost points, except that one that reaches further left than its parent waits, and comes after it.
 - Bodies that touch along an edge or a wall keep their own loops, even if they share vertices or face different ways. But those that share an edge may be joined there if they overlap, even by rounding, as two rotated cubes with a common wall do. They also may if a triangle on that edge has no area but for rounding, or has none and lies between two shared edges.
 - A body that exactly fills a hole has that hole as its parent. Where there's no solid around them, the same two loops are a wall with no thickness, and the outer loop is the parent. In a layer that has open chains, they're always read as a plug.
-- Other bodies that overlap aren't merged, so their loops cross, and `area()` counts the overlap twice.
+- Bodies that overlap aren't merged, so their loops cross, and `area()` counts the overlap twice. That leaves two flaws. If the sealed cavities of two bodies cross, and both are inside both bodies, one body gets both holes and the other covers them. And bodies that share vertices may come back as one loop, with the right area, as above.
 - A hole's parent holds most of its area, so a hole that pokes through its wall keeps it. Near a half, either answer will do. An island's parent holds all of it, to within rounding.
 - Where bodies overlap, several outer loops may hold most of a hole. It goes to one that doesn't already have a hole around it: the one that its walls are joined to, as a bore's are, or else the innermost. But a loop that has only part of the hole loses to one that has all of it, unless that one surrounds both.
 - An outer loop that's smaller than a hole is its parent only if there's no other solid for the hole to be in. In a mesh with a gap, it also has to reach out of the hole, or it's an island.
-- In a closed mesh, a surface is a cavity if it lies in the solid of a larger body that faces the other way, and it's turned over just when that body is. Any other surface is the outside of a body, and is turned if its volume is negative, by however little.
-- A mesh with a gap is taken as it faces, so a hole has no parent if the wall around it has a gap, or if it's a body that's inside out.
+- Within solid, facing decides what's a hole, so a body that's buried in another is solid. A surface is a cavity if it lies in the solid of bodies that face the other way, and that each enclose at least as much as it does. Any other surface of a closed mesh is turned if its volume is negative, by however little.
+- So of two cavities of one body, one that's mostly inside the other is a mirrored body, and is turned. So is the second of two that coincide.
+- A hole has no parent if the wall around it has a gap.
 - Coordinates are limited to ±1e100, even in unused vertices, so that no area or volume overflows.

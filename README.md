@@ -32,7 +32,7 @@ demo/main.stet is a longer example, with a hole and a gap. Build it with `stet b
 ## Calls
 | Call | What it does |
 |-|-|
-| `Mesh.new(vertices, triangles)` | Checks a mesh and links its triangles. It fails if an index is out of range, or a coordinate isn't a number within ±1e100. |
+| `Mesh.new(vertices, triangles)` | Checks a mesh, links its triangles, and turns any body that's inside out. It fails if an index is out of range, or a coordinate isn't a number within ±1e100. |
 | `mesh.is_closed()` | Says whether the mesh is closed and consistently oriented. |
 | `slice(mesh, levels)` | Returns a layer for each height along z. It fails unless the levels are finite and ascending. They may repeat. |
 | `each_layer(mesh, levels, visit)` | The same, but hands over one layer at a time, to save memory. |
@@ -43,32 +43,38 @@ Triangles are neighbors only if they use the same vertex indexes, so merge the e
 ## Layers
 A vertex exactly on a plane counts as above it. So a box has one outline at the height of its top, and none at its bottom.
 
-- **`loops`** are the closed outlines. Each has a `kind` (`:outer`, counterclockwise, or `:hole`, clockwise), `points`, a positive `area`, and `triangles`, the source of each side. `parent` is the position of the outer loop that holds most of a hole, even one that pokes through its wall, or of the hole that an island is in. Loops run from left to right, except that parents always come first. A hole with no parent is a sign of damage, such as a body that's inside out or a wall that crosses itself, and a closed mesh can have one too.
+- **`loops`** are the closed outlines. Each has a `kind` (`:outer`, counterclockwise, or `:hole`, clockwise), `points`, a positive `area`, and `triangles`, the source of each side. `parent` is the position of the outer loop that holds most of a hole, even one that pokes through its wall, or of the hole that an island is in. Loops run from left to right, except that parents always come first. A hole with no parent is a sign of damage, such as a gap, a wall that crosses itself, or a cavity that's mostly outside its body at that level.
 - **`open_chains`** are cuts that stop at a gap, or at a triangle that faces the wrong way. `start_edge` and `end_edge` say where in the mesh to look.
 - **`contacts`** are closed cuts with no area, where the plane just touches a peak or a ridge.
 - **`area()`** is the area of the outer loops, less that of the holes.
 
-NOTES.md says what happens when bodies touch, overlap or are inside out.
+NOTES.md says what happens when bodies touch or overlap.
+
+## Mirrored bodies
+In a closed mesh, each body that's inside out is turned by itself, with its sealed cavities. A surface that lies in empty space, even in another body's cavity or bore, is the outside of a body. Within solid, one that faces the other way is a cavity. Triangles and edges keep your numbering. There are limits:
+- **A mesh with a gap is taken as it faces,** since a basin in a terrain can't be told from a mirrored cup. A body that's inside out then gives holes with no parent.
+- **A surface that's partly in solid and partly outside goes by where most of its area lies.** The input can't settle what it is, so a mirrored body that's sunk more than halfway into another becomes a cavity, and a cavity that's more than halfway out becomes a body. The area is sampled at up to 64 points, so from about 40% to 60% it may go either way. Each point is moved inward, by the surface's volume over its area, so that a wall that only touches doesn't count.
+- **Bodies that overlap and share edges may be taken for one,** and then aren't turned separately.
 
 ## Speed
-On one core, a torus of two million triangles takes 0.7 s to prepare, and 0.7 s more to slice at 2,000 levels (8 million points). A layer of 30,000 washers takes 0.4 s. A closed mesh whose volume is lost in rounding needs exact arithmetic, and takes about three times as long to prepare. To measure these, build test/large.stet and run it with the argument 10.
+On one core, a torus of two million triangles takes 0.8 s to prepare, and 0.8 s more to slice at 2,000 levels (8 million points). A layer of 30,000 washers takes 0.4 s. A mesh of 30,000 bodies or cavities, some of them mirrored, takes about 1 s to prepare and slice once, and 3 to 4 s if they share vertices or all their walls touch. A large body with a sealed cavity takes about half as long again to prepare as one without. One whose volume is lost in rounding needs exact arithmetic, and takes about three times as long. To measure these, build test/large.stet and run it with the argument 10.
 
-Finding a hole's parent takes longer the more often the loop around it winds back and forth to its right. So one layer of a comb with 4,000 hollow teeth takes about 1 s, and twice the teeth take four times as long. One layer of a rough terrain of two million triangles takes 1 to 3 s, and up to 10 s if the plane passes through a tenth of its vertices.
+Finding a hole's parent takes longer the more often the loop around it winds back and forth to its right. So one layer of a comb with 4,000 hollow teeth takes about 1 s, and twice the teeth take four times as long. It also grows with the square of how deeply loops are nested, and takes 5 to 7 s at a depth of 30,000. Preparing is slower where bodies that face opposite ways have bounding boxes that overlap. It takes 3 s for 30,000 long slats at an angle, each within the bounds of 1,000 others. One layer of a rough terrain of two million triangles takes 1 to 3 s, and up to 10 s if the plane passes through a tenth of its vertices.
 
 ## What's proved, and what's tested
 These are proved for every call that returns. proved.stet states the main ones from the caller's own vertices and triangles, and src/cuts.stet defines a triangle's cut.
 - **Closed meshes give no open chains,** at any level. *Closed* means that as many of the triangles that you passed run along each edge one way as the other, and `is_closed()` is true exactly then.
 - **Every cut comes back once.** A triangle with three different vertices, one below the plane and one on or above it, is named exactly once among a layer's loops, chains and contacts, unless its cut starts and ends at the same rounded point. No other triangle is named, so a flat face never is.
 - **No gap is bridged.** Each side runs from the start to the end of the cut of the triangle that's named for it. An open chain starts on `start_edge` and stops on `end_edge`, and along each of those more triangles run one way than the other.
-- **A Mesh holds your vertices and triangles,** as they were given or, only if it's closed, all turned over.
+- **A Mesh holds your vertices and triangles.** Each triangle is in its place, as it was given or, only if the mesh is closed, turned over.
 - **Levels give the same layers together as alone.** `slice` returns, for each level, exactly what `slice_at` does. `each_layer` hands over those same layers in order until its visitor fails, and none if a level is bad. That's proved with a visitor that collects layers and may fail at any one, and not for each visitor that you might write.
 - **A layer is safe to index.** A parent comes before its child and is of the other kind. A loop has as many triangles as points, and a chain has one fewer. A contact has as many, or else one point and no triangles.
 - **Bad input is refused, and no other.** That's the input that the table above names. An error about a mesh, or from `slice`, has the position of the first fault.
 
 The proofs stop at geometry. They show that a point is what the formula for its edge gives in floats, but not how near that is to the true crossing. These are only tested:
 - How accurate points and areas are, that a loop has at least three points, and the order of the loops. This is tried on random tangles of triangles, open and closed, against a model that cuts each triangle alone. Their vertices are on a grid, a hair off it, scattered or far from the origin, at scales from 1e-120 to 1e83.
-- That a closed mesh is turned just when its volume is negative. The model works that out exactly.
-- Whether a closed cut is an outer loop, a hole or a contact, and which loop is its parent, or that it has one. This is tried on landscapes flooded to their peaks and passes, grids of cells that meet at corners, walls that are thinner than rounding or have no thickness, and pipes and vessels that overlap.
+- Which triangles are turned. A lone surface is held to the model's exact volume. The rest is tried on boxes in cavities in boxes, rings in each other's bores, and bricks and lumps that share vertices, with any of them inside out.
+- Whether a closed cut is an outer loop, a hole or a contact, and which loop is its parent, or that it has one. This is tried on landscapes flooded to their peaks and passes, grids of cells that meet at corners, walls that are thinner than rounding or have no thickness, holes that touch or cross their walls at any rotation, and pipes and vessels that overlap.
 - Which triangles are paired where more than two share an edge, so that bodies that touch keep their own loops. This is tried on cubes and wedges, with and without triangles that have no area.
 
 Following the cuts from triangle to triangle is proved to end, and never to panic. Elsewhere, indexes and sums, and that exact arithmetic is only given finite numbers, are checked at run time. Only a bug in the package could make those checks panic.

@@ -42,7 +42,7 @@ pub data Edge { below: Int, above: Int }
 pub data Contact { points: List<Point>, triangles: List<Int> }
 
 // Returns the area of the outer loops, less that of the holes. That's the area of the solid, unless
-// the layer has open chains, or bodies that overlap or are inside out.
+// the mesh has a gap, or bodies that overlap.
 pub fn Layer.area(self) -> F64 {
   var total = 0.0
   for outline in @loops {
