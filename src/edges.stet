@@ -1,9 +1,8 @@
 // Links each triangle to those that share its edges. It's done once for a mesh, so that following a
 // cut from one triangle to the next needs no search and compares no coordinates.
 
-part untangle, proofs/edges
+part bodies, proofs/edges
 
-import arrays
 import graph { UnionFind }
 import vectors { vec3 }
 import ./exact { Exact, Vector, cross, difference }
@@ -20,13 +19,26 @@ internal type Neighbors = [Int?; 3]
 // which way along it they run.
 type HalfEdge { edge: Int, triangle: Int, side: Side, is_forward: Bool }
 
+// How to pair the sides of an edge that has more than two. They're paired as wedges, unless there's
+// a body for each triangle. `link` notes whether there's such an edge, and whether it's tangled,
+// which means that solid and space don't take turns around it.
+internal data Pairing {
+  body_of: List<Size> = [],
+  is_needed: Bool = false,
+  is_tangled: Bool = false,
+}
+
 internal fn next_corner(corner: Side) -> Side {
   if corner == 2 { 0 } else { corner + 1 }
 }
 
 // Pairs sides that run along the same edge in opposite directions. Each side gets at most one
 // partner, so a walk from neighbor to neighbor can only end at a gap or where it began.
-internal fn link(vertices: [Vertex], triangles: [Triangle]) -> List<Neighbors> {
+internal fn link(
+  vertices: [Vertex],
+  triangles: [Triangle],
+  edit pairing: Pairing,
+) -> List<Neighbors> {
   proved require every vertex in vertices { not vertex.z.is_nan() }
   proved require are_proper(triangles, vertices.size)
 
@@ -40,8 +52,7 @@ internal fn link(vertices: [Vertex], triangles: [Triangle]) -> List<Neighbors> {
     neighbors: List.filled(triangles.size, [none, none, none]),
   }
 
-  // The teams are only found if an edge needs them.
-  var first = 0, teams = List<Bool>()
+  var first = 0
   while first < halves.size {
     invariant first == 0 or first == halves.size or halves[first - 1].edge < halves[first].edge
     invariant every at in first..halves.size { links.is_open(halves[at]) }
@@ -57,7 +68,7 @@ internal fn link(vertices: [Vertex], triangles: [Triangle]) -> List<Neighbors> {
 
     var end = first + 1
     while end < halves.size and halves[end].edge == halves[first].edge { end += 1 }
-    links.pair_up(vertices, triangles, halves, halves[first..end], edit teams)
+    links.pair_up(vertices, triangles, halves, halves[first..end], edit pairing)
     first = end
   }
 
@@ -129,7 +140,7 @@ fn Links.pair_up(
   triangles: [Triangle],
   halves: [HalfEdge],
   sharing: [HalfEdge],
-  edit teams: List<Bool>,
+  edit pairing: Pairing,
 ) {
   proved require every vertex in vertices { not vertex.z.is_nan() }
   proved require triangles == @triangles and sharing.size > 0
@@ -141,7 +152,7 @@ fn Links.pair_up(
   if sharing is [a, b] {
     if a.is_forward != b.is_forward { @join(a, b) }
   } else if sharing.size > 2 {
-    @join_wedges(vertices, triangles, halves, sharing, edit teams)
+    @join_wedges(vertices, triangles, halves, sharing, edit pairing)
   }
 }
 
@@ -187,8 +198,8 @@ fn wall_direction(
   var entered = half
   for _ in triangles {
     tip = triangles[entered.triangle][next_corner(next_corner(entered.side))]
-    [far, bottom, top] = arrays.map([tip, low, high], at => stood_up(vertices[at], edge))
-    direction = way_to(far, bottom, top)
+    (far, bottom) = (stood_up(vertices[tip], edge), stood_up(vertices[low], edge))
+    direction = way_to(far, bottom, stood_up(vertices[high], edge))
     if half_turn(direction) != 0 or not is_below(bottom.z, level) { return direction }
 
     if is_below(far.z, level) { low = tip } else { high = tip }
@@ -199,14 +210,17 @@ fn wall_direction(
   panic("a cut that only crosses edges with two sides meets no triangle twice")
 }
 
-// Rotates a point so that an edge rises from its first end to its second. A level edge is never
-// cut, but its pairs still decide which triangles are one body.
+// Rotates a point so that an edge rises steeply from its first end to its second. A level edge is
+// never cut, but the order around it still decides which triangles are one body.
 fn stood_up(point: Vertex, edge: (Vertex, Vertex)) -> Vertex {
-  (low, high) = edge
-  if low.z != high.z { return point }
-  if low.y < high.y { return vec3(point.x, -point.z, point.y) }
-  if low.y > high.y { return vec3(point.x, point.z, -point.y) }
-  if low.x < high.x { vec3(-point.z, point.y, point.x) } else { vec3(point.z, point.y, -point.x) }
+  way = edge.1 - edge.0
+  match way.dominant_axis() {
+    0 if way.x > 0.0 => vec3(-point.z, point.y, point.x)
+    0 => vec3(point.z, point.y, -point.x)
+    1 if way.y > 0.0 => vec3(point.x, -point.z, point.y)
+    1 => vec3(point.x, point.z, -point.y)
+    else => point
+  }
 }
 
 // Returns the way from an edge to a tip, at the tip's height.
@@ -243,7 +257,7 @@ fn Links.join_wedges(
   triangles: [Triangle],
   halves: [HalfEdge],
   sharing: [HalfEdge],
-  edit teams: List<Bool>,
+  edit pairing: Pairing,
 ) {
   proved require every vertex in vertices { not vertex.z.is_nan() }
   proved require triangles == @triangles and sharing.size > 0
@@ -252,7 +266,7 @@ fn Links.join_wedges(
   claim @differs_only_on(old self, sharing[0].ends(triangles))
   claim @has_no_pair_among(sharing)
 
-  spokes = sorted_spokes(vertices, triangles, halves, sharing, edit teams)
+  spokes = sorted_spokes(vertices, triangles, halves, sharing, edit pairing)
   pairs = wedges(spokes)
   for done, (leaving, arriving) in pairs {
     invariant every at, spoke in spokes {
@@ -269,7 +283,7 @@ fn sorted_spokes(
   triangles: [Triangle],
   halves: [HalfEdge],
   sharing: [HalfEdge],
-  edit teams: List<Bool>,
+  edit pairing: Pairing,
 ) -> List<Spoke> {
   proved require every vertex in vertices { not vertex.z.is_nan() }
   proved require sharing.size > 0 and sharing.all_distinct(half => half.id())
@@ -288,14 +302,14 @@ fn sorted_spokes(
   }
 
   var spokes = spokes_around(vertices, triangles, halves, sharing)
-  spokes.sort_with(is_before)
-  if is_tangled(spokes) {
-    if teams.is_empty() { teams = find_teams(vertices, triangles, halves) }
-    if can_split(spokes, teams) {
-      spokes.sort_by(spoke => (teams[spoke.half.triangle], not spoke.is_leaving))
-    }
+  if pairing.body_of.is_empty() {
+    spokes.sort_with(is_before)
+  } else {
+    spokes.sort_by(spoke => (pairing.body_of[spoke.half.triangle], not spoke.is_leaving))
   }
 
+  pairing.is_needed = true
+  if spokes.chunks_by(spoke => spoke.is_leaving).size < spokes.size { pairing.is_tangled = true }
   spokes
 }
 

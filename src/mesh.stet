@@ -3,7 +3,7 @@
 part proofs/mesh
 
 import vectors { Vec3 }
-import ./edges { Neighbors, has_no_gaps }
+import ./edges { Neighbors, Pairing, has_no_gaps }
 import ./facing
 import ./shells
 import ./surface { Surface }
@@ -72,24 +72,17 @@ pub fn Mesh.new(take vertices: List<Vertex>, triangles: [Triangle]) -> Mesh fail
 
   var held: ProofOnly<List<Triangle>> = proof_only(triangles)
   var faces = sorted_faces(vertices, triangles)
-  var neighbors = edges.link(vertices, faces.map(face => face.corners))
+  var wedges = Pairing {}
+  var neighbors = edges.link(vertices, faces.map(face => face.corners), edit wedges)
   var shell_of = shells.label(neighbors)
 
   // A mesh with gaps has no inside to go by.
   has_gaps = not has_no_gaps(neighbors)
   if not has_gaps {
-    is_inside_out = facing.find_inside_out(vertices, surfaces(vertices, faces, shell_of))
-    if is_inside_out.has(true) {
-      is_chosen = shell_of.map(shell => is_inside_out[shell])
-      spec before = faces.map(face => face.corners)
+    is_chosen = faces_to_turn(vertices, faces, neighbors, shell_of, wedges)
+    if is_chosen.has(true) {
       turn(edit faces, edit held, is_chosen)
-      proof turning_shells_keeps_balance(
-        before,
-        faces.map(face => face.corners),
-        neighbors,
-        is_chosen,
-      )
-      neighbors = edges.link(vertices, faces.map(face => face.corners))
+      neighbors = edges.link(vertices, faces.map(face => face.corners), edit wedges)
       shell_of = shells.label(neighbors)
     }
   }
@@ -131,6 +124,48 @@ pub fn Mesh.is_closed(self) -> Bool {
   not @has_gaps
 }
 
+// Says which faces of a closed mesh are inside out. They're linked as `wedges` paired them.
+fn faces_to_turn(
+  vertices: [Vertex],
+  faces: [Face],
+  neighbors: [Neighbors],
+  shell_of: [Int],
+  wedges: Pairing,
+) -> List<Bool> {
+  proved require every vertex in vertices { is_in_range(vertex) }
+  proved require every face in faces {
+    has_three_vertices(face.corners) and spans_its_corners(face, vertices)
+  }
+
+  proved require edges.are_paired(faces.map(face => face.corners), neighbors)
+    and has_no_gaps(neighbors)
+  proved require is_balanced(faces.map(face => face.corners))
+  proved require shell_of.size == faces.size
+    and every at in 0..faces.size { shells.is_joined(neighbors[at], shell_of, shell_of[at]) }
+
+  claim result.size == faces.size
+    and is_balanced(with_turned(faces.map(face => face.corners), result))
+
+  // Wedges can only have joined an inside-out body to another if something faces inward.
+  found = surfaces(vertices, faces, shell_of)
+  if not (wedges.is_tangled
+      or (wedges.is_needed and found.any(surface => surface.faces_inward(vertices)))) {
+    is_inside_out = facing.find_inside_out(vertices, found)
+    is_chosen = shell_of.map(shell => is_inside_out[shell])
+    proof turning_shells_keeps_balance(faces.map(face => face.corners), neighbors, is_chosen)
+    return is_chosen
+  }
+
+  triangles = faces.map(face => face.corners)
+  var bodies = Pairing { body_of: edges.find_bodies(vertices, triangles) }
+  apart = edges.link(vertices, triangles, edit bodies)
+  surface_of = shells.label(apart)
+  is_inside_out = facing.find_inside_out(vertices, surfaces(vertices, faces, surface_of))
+  is_chosen = surface_of.map(shell => is_inside_out[shell])
+  proof turning_shells_keeps_balance(triangles, apart, is_chosen)
+  is_chosen
+}
+
 fn surfaces(vertices: [Vertex], faces: [Face], shell_of: [Int]) -> List<Surface> {
   var shells_triangles = List<List<Triangle>>()
   for at, face in faces {
@@ -152,6 +187,8 @@ fn turn(edit faces: List<Face>, edit triangles: ProofOnly<List<Triangle>>, is_ch
     identical(faces[at], if is_chosen[at] { face.turned() } else { face })
   }
 
+  claim faces.map(face => face.corners)
+    == with_turned((old faces).map(face => face.corners), is_chosen)
   claim are_faces_of(faces, triangles) and are_given_or_turned(triangles, old triangles)
   claim have_same_surpluses(faces.map(face => face.corners), triangles)
 

@@ -1,6 +1,5 @@
 // A closed surface, and the space that it encloses.
 
-import arrays
 import ./bounds { Block, BlockIndex }
 import ./exact { Exact, cross, difference }
 import ./mesh { Triangle, Vertex }
@@ -158,11 +157,10 @@ internal fn Surface.spots(self, vertices: [Vertex], count: Size) -> List<Spot> {
   size = max((@bounds.high - @bounds.low).max_abs_component(), F64.smallest_normal())
   var normals = List<Vertex>(), areas_so_far = List<F64>(), area = 0.0, volume = 0.0
   for corners in @triangles {
-    [a, b, c] =
-      arrays.map(points(vertices, corners), point => (point - @bounds.low).scale(1.0 / size))
-    normal = (b - a).cross(c - a)
+    [a, b, c] = points(vertices, corners)
+    normal = (b - a).scale(1.0 / size).cross((c - a).scale(1.0 / size))
     area += normal.length()
-    volume += normal.dot(a) / 3.0
+    volume += normal.dot((a - @bounds.low).scale(1.0 / size)) / 3.0
     normals.push(normal)
     areas_so_far.push(area)
   }
@@ -180,8 +178,8 @@ internal fn Surface.spots(self, vertices: [Vertex], count: Size) -> List<Spot> {
 // Roberts' R2 sequence, and the far half of its square is folded back.
 fn spread_over(corners: [Vertex; 3], nth: Int) -> Vertex {
   [a, b, c] = corners
-  [s, t] =
-    arrays.map([0.7548776662466927, 0.5698402909980532], step => (0.5 + step * F64(nth + 1)) % 1.0)
+  s = (0.5 + 0.7548776662466927 * F64(nth + 1)) % 1.0
+  t = (0.5 + 0.5698402909980532 * F64(nth + 1)) % 1.0
   (along_b, along_c) = if s + t > 1.0 { (1.0 - s, 1.0 - t) } else { (s, t) }
   a + (b - a).scale(along_b) + (c - a).scale(along_c)
 }

@@ -1,7 +1,6 @@
 // Slices large meshes of several awkward kinds, checks what comes back, and prints the times. Its
 // argument multiplies the sizes, except for those of the meshes with mirrored bodies.
 
-import arrays
 import math { tau }
 import slicer { Mesh, Triangle, Vertex }
 import vectors { Vec3, vec2, vec3 }
@@ -36,7 +35,7 @@ fn Model.box(edit self, low: Vertex, size: Vertex, is_reversed: Bool) {
   }
 
   for face in [[0, 2, 3, 1], [4, 5, 7, 6], [0, 1, 5, 4], [1, 3, 7, 5], [3, 2, 6, 7], [2, 0, 4, 6]] {
-    [a, b, c, d] = arrays.map(face, at => first + at)
+    (a, b, c, d) = (first + face[0], first + face[1], first + face[2], first + face[3])
     @triangles.extend(if is_reversed { [[a, c, b], [a, d, c]] } else { [[a, b, c], [a, c, d]] })
   }
 }

@@ -1,6 +1,5 @@
 // Closed meshes in which some of the bodies are inside out.
 
-import arrays
 import random { Rng }
 import slicer { slice, slice_at }
 import vectors { vec3 }
@@ -79,8 +78,10 @@ fn draw_parts(edit rng: Rng, count: Int) -> List<Part> {
   parts
 }
 
+fn floats(point: [Int; 3]) -> [F64; 3] { [F64(point[0]), F64(point[1]), F64(point[2])] }
+
 fn Part.shape(self) -> Shape {
-  shape = box(arrays.map(@low, at => F64(at)), arrays.map(@high, at => F64(at)))
+  shape = box(floats(@low), floats(@high))
   if @is_cavity != @is_reversed { shape.inverted() } else { shape }
 }
 
@@ -200,8 +201,9 @@ test "a part and its mirror image are both solid, though they share a wall's ver
 fn draw_bricks(edit rng: Rng, count: Int) -> List<Part> {
   var bricks = List<Part>()
   for _ in 0..count {
-    low = arrays.map([0; 3], _ => rng.below(3))
-    high = arrays.map(low, at => at + 1 + rng.below(4) / 3)
+    low = [rng.below(3), rng.below(3), rng.below(3)]
+    var high = low
+    for edit at in high { at += 1 + rng.below(4) / 3 }
     if bricks.all(
       other => [0, 1, 2].any(at => high[at] <= other.low[at] or other.high[at] <= low[at])
     ) {
@@ -256,6 +258,14 @@ test "cavities that share vertices with their bodies are still empty, whichever 
   seed: u32,
   count: Count,
 ) {
+  expect_welded_parts_are_right(seed, count)
+}
+
+test "bodies are told apart where a cavity and an island both touch the wall between them" {
+  expect_welded_parts_are_right(each(3241661914, 671, 9529, 20221, 47429), 21)
+}
+
+fn expect_welded_parts_are_right(seed: u32, count: Int) {
   var rng = random.new(seed)
   parts = draw_parts(edit rng, count)
   shape = together(parts.map(part => resplit(part.shape(), edit rng))).welded().shuffled(seed)
@@ -275,10 +285,10 @@ fn lump(cells: Set<[Int; 3]>, edit rng: Rng) -> Shape {
   for [x, y, z] in cells {
     var unit = resplit(cube(0.0, 1.0), edit rng).moved(F64(x), F64(y), F64(z))
     unit.triangles.retain(corners => {
-      [a, b, c] = arrays.map(corners, at => unit.vertices[at])
-      normal = (b - a).cross(c - a)
-      [dx, dy, dz] = arrays.map([0, 1, 2], axis => normal.component(axis).to_int_clamped(-1, 1))
-      not cells.has([x + dx, y + dy, z + dz])
+      points = corners.map(at => unit.vertices[at])
+      normal = (points[1] - points[0]).cross(points[2] - points[0])
+      step = [normal.x, normal.y, normal.z].map(along => along.to_int_clamped(-1, 1))
+      not cells.has([x + step[0], y + step[1], z + step[2]])
     })
 
     sides.push(unit)
@@ -338,4 +348,24 @@ test "bodies in a deep nest are solid, whichever of them are inside out" {
   for at, (kind, _, parent) in loops {
     expect (kind is :hole) == (at % 2 == 1) and (parent else -1) == at - 1
   }
+}
+
+test "a cavity that touches its wall stays apart from a mirrored body that shares its edge" {
+  hollow = together([cube(0.0, 10.0), box([2.0, 2.0, 2.0], [10.0, 8.0, 8.0]).inverted()])
+  width = each(3.0, 6.0)
+  beside = box([10.0, 2.0, 2.0], [12.0, 2.0 + width, 8.0])
+  mesh = either_way(together([hollow, beside.inverted()])).welded().mesh()
+  expect slice_at(mesh, 5.0).area() == 100.0 - 48.0 + 2.0 * width
+}
+
+test "bricks that share vertices are solid, though their edges are only just off level" (
+  seed: u32,
+) {
+  var rng = random.new(seed)
+  bricks = draw_bricks(edit rng, 30)
+  var shape = together(bricks.map(brick => resplit(brick.shape(), edit rng))).welded()
+  for edit vertex in shape.vertices { vertex.z += 1e-9 * vertex.x + 3e-10 * vertex.y }
+
+  cut = bricks.filter(brick => brick.low[2] <= 1 < brick.high[2])
+  expect slice_at(shape.mesh(), 1.5).area().round() == F64(cut.sum(brick => brick.area()))
 }

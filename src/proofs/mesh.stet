@@ -7,10 +7,16 @@ spec fn own_surplus(corners: Triangle, start: Int, end: Int) -> Int {
   sides_along(corners, start, end) - sides_along(corners, end, start)
 }
 
+spec fn with_turned(triangles: [Triangle], is_chosen: [Bool]) -> [Triangle] {
+  range_list(0, triangles.size).map(at => {
+    corners = triangles.get(at) else [0, 0, 0]
+    if is_chosen.get(at) == true { turned_over(corners) } else { corners }
+  })
+}
+
 // Whole shells are closed, so the mesh stays closed whichever of them are turned.
 proof fn turning_shells_keeps_balance(
   before: [Triangle],
-  after: [Triangle],
   neighbors: [Neighbors],
   is_chosen: [Bool],
 ) {
@@ -20,17 +26,14 @@ proof fn turning_shells_keeps_balance(
     every side in 0..3 { across[side] is not none }
   }
 
-  require after.size == before.size and is_chosen.size == before.size
-  require every at, corners in before {
-    after[at] == if is_chosen[at] { turned_over(corners) } else { corners }
-  }
-
+  require is_chosen.size == before.size
   require every at, across in neighbors {
     every side in 0..3 {
       if across[side] is some(other) { is_chosen.get(other) == is_chosen[at] }
     }
   }
 
+  spec after = with_turned(before, is_chosen)
   claim is_balanced(after)
 
   prove every start: Int {
