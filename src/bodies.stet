@@ -52,9 +52,7 @@ internal fn find_bodies(vertices: [Vertex], triangles: [Triangle]) -> List<Size>
     if pairs.is_empty() {
       unsettled.push([])
       for bundle, members in around {
-        for spoke in members {
-          unsettled[unsettled.size - 1].push(Wall { half: spoke.half, bundle })
-        }
+        for spoke in members { unsettled[unsettled.size - 1].push(Wall { spoke, bundle }) }
       }
     }
 
@@ -67,35 +65,35 @@ internal fn find_bodies(vertices: [Vertex], triangles: [Triangle]) -> List<Size>
   for walls in unsettled {
     // A body that's already closed along this edge needs nothing more.
     var open = List<Wall>()
-    for _, own in walls.group_by(wall => bodies.find(wall.half.triangle)) {
-      if not is_even(own.map(wall => wall.half)) { open.extend(own) }
+    for _, own in walls.group_by(wall => bodies.find(wall.spoke.half.triangle)) {
+      if not is_even(own.map(wall => wall.spoke.half)) { open.extend(own) }
     }
 
-    one = open.filter(wall => teams.is_in_first(wall.half))
-    if is_even(one.map(wall => wall.half)) {
-      join_walls(edit bodies, one)
-      join_walls(edit bodies, open.filter(wall => not teams.is_in_first(wall.half)))
+    one = open.filter(wall => teams.is_in_first(wall.spoke.half))
+    other = open.filter(wall => not teams.is_in_first(wall.spoke.half))
+    is_first_outward = teams.is_first_outward()
+    if is_even(one.map(wall => wall.spoke.half)) {
+      join_wedges(edit bodies, one, is_first_outward)
+      join_wedges(edit bodies, other, not is_first_outward)
     } else {
-      join_walls(edit bodies, open)
+      join_wedges(edit bodies, open, is_outward: true)
     }
   }
 
   bodies.labels(triangles.size)
 }
 
-// A side of an edge, and the position of its bundle around that edge.
-data Wall { half: HalfEdge, bundle: Int }
+// A spoke, and the position of its bundle around its edge.
+data Wall { spoke: Spoke, bundle: Int }
 
-// Joins walls into one body. But if they're in two equal bundles, several surfaces coincide on both
-// sides of the edge, and each takes one wall from either side.
-fn join_walls(edit bodies: UnionFind, walls: [Wall]) {
-  first = walls.first() else return
-  ordered =
-    walls.sorted_by(wall => (wall.bundle, wall.half.is_forward == (wall.bundle == first.bundle)))
-  sizes = ordered.chunks_by(wall => wall.bundle).map(bundle => bundle.size)
-  for at, wall in ordered {
-    partner = if sizes is [a, b] and a == b { ordered[(at + a) % ordered.size] } else { first }
-    _ = bodies.union(wall.half.triangle, partner.half.triangle)
+// Joins the two walls of each wedge of solid. If the bodies are inside out, a wedge begins with the
+// spoke that arrives.
+fn join_wedges(edit bodies: UnionFind, walls: [Wall], is_outward: Bool) {
+  spokes = walls
+    .sorted_by(wall => (wall.bundle, wall.spoke.is_leaving == is_outward))
+    .map(wall => Spoke { ..wall.spoke, is_leaving: wall.spoke.is_leaving == is_outward })
+  for (a, b) in wedges(spokes) {
+    _ = bodies.union(spokes[a].half.triangle, spokes[b].half.triangle)
   }
 }
 
@@ -117,6 +115,11 @@ fn pairs_at_common_wall(around: [List<Spoke>]) -> List<(HalfEdge, HalfEdge)> {
 type Teams { sets: UnionFind, first_known: (HalfEdge, Bool)? = none }
 
 fn Teams.is_in_first(edit self, half: HalfEdge) -> Bool { @sets.find(2 * half.triangle) % 2 == 0 }
+
+fn Teams.is_first_outward(edit self) -> Bool {
+  (known, is_outward) = @first_known else return true
+  @is_in_first(known) == is_outward
+}
 
 // Only bodies that overlap can contradict what's known already, and then the first word stands.
 fn Teams.relate(edit self, a: HalfEdge, b: HalfEdge, are_together: Bool) {

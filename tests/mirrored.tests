@@ -318,6 +318,15 @@ fn expect_lumps_are_solid(seed: u32, width: Int, count: Int) {
       expect layer.loops.all(outline => outline.kind is :outer or outline.parent is not none)
     }
   }
+
+  // At a slant, rounding parts the walls that coincide.
+  areas = [apart, apart.welded()].map(upright => {
+    var shape = upright.shuffled(seed).rotated(F64(seed))
+    for edit v in shape.vertices { v = vec3(v.x, 0.8 * v.y - 0.6 * v.z, 0.6 * v.y + 0.8 * v.z) }
+    slice_at(shape.mesh(), 1.51).area()
+  })
+
+  expect (areas[0] - areas[1]).abs() < 1e-9
 }
 
 type Few = Int where 2 <= it <= 4
@@ -331,7 +340,7 @@ test "lumps that interlock are solid, whichever of them are inside out" (
 }
 
 test "lumps are solid, though all the walls on some of their edges coincide in pairs" {
-  (seed, width, count) = each((u32(611), 5, 2), (u32(678), 4, 3))
+  (seed, width, count) = each((u32(611), 5, 2), (u32(678), 4, 3), (u32(3027), 5, 2))
   expect_lumps_are_solid(seed, width, count)
 }
 
