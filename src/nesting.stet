@@ -209,8 +209,8 @@ fn Site.gives_way_to(
     if is_hole {
       if @is_solid_in(parent, edit trees) { return none }
       if @has_wall(other, gaps, edit trees) { return place }
-    } else if @has_outline_of(other, edit trees) {
-      return if @is_plug_in(other, edit trees) { place } else { none }
+    } else if @is_plug_in(other, edit trees) {
+      return place
     }
   }
 
@@ -230,17 +230,16 @@ fn Site.has_wall(self, outer: Int, gaps: Gaps, edit trees: SideTrees) -> Bool {
   }
 }
 
-// Returns true if an outer loop fills a hole that has its outline. If not, they're the two faces of
-// a wall with no thickness, as they are too where one body's sharp rim is buried in another.
+// Returns true if an outer loop fills a hole, to within rounding. With no solid around them they're
+// the two faces of a wall with no thickness, as they are too where a sharp rim is buried in another
+// body.
 fn Site.is_plug_in(self, hole: Int, edit trees: SideTrees) -> Bool {
+  if @rings[hole].most_area() < @rings[@ring].least_area() { return false }
+
   owner = @owner(edit trees) else return false
   shell = @rings[@ring].shell
   @is_solid_in(owner, edit trees)
     and (@rings[hole].shell != shell or @ring_at(owner).shell == shell)
-}
-
-fn Site.has_outline_of(self, hole: Int, edit trees: SideTrees) -> Bool {
-  @rings[hole].most_area() >= @rings[@ring].least_area()
     and @share(@ring, hole, edit trees) is :all
     and @share(hole, @ring, edit trees) is :all
 }
