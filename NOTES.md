@@ -20,7 +20,7 @@ None.
 - A peak or a ridge that the plane only touches is a contact, and not a loop. Any closed cut is a contact if rounding could account for its area, which is when its average width is under about 1e-14 of its coordinates, or its area is under about 1e-308. So is a self-crossing cut whose lobes cancel.
 - A ridge that's on the plane and joins a loop is part of that loop, as a spike with no width. A ridge that forms a circle gives an outer loop and a hole that coincide.
 - Loops are ordered by their leftmost points, except that one that reaches further left than its parent waits, and comes after it.
-- Bodies that touch along an edge or a wall keep their own loops, even if they share vertices or face different ways. But those that share an edge may be joined there if they overlap, even by rounding, as two rotated cubes with a common wall do. They also may if a triangle on that edge has no area but for rounding, or has none and lies between two shared edges.
+- Bodies that touch along an edge or a wall keep their own loops, even if they share vertices or face different ways. But those that share an edge may be joined there if they overlap, even by rounding, as two rotated cubes with a common wall do. They also may if a triangle on that edge has no area but for rounding, or has none and lies between two shared edges. A cavity that touches its wall may be joined to a body outside that wall, if the two share an edge.
 - A body that exactly fills a hole has that hole as its parent. Where there's no solid around them, the same two loops are a wall with no thickness, and the outer loop is the parent. In a layer that has open chains, they're always read as a plug.
 - Bodies that overlap aren't merged, so their loops cross, and `area()` counts the overlap twice. That leaves two flaws. If the sealed cavities of two bodies cross, and both are inside both bodies, one body gets both holes and the other covers them. And bodies that share vertices may come back as one loop, with the right area, as above.
 - A hole's parent holds most of its area, so a hole that pokes through its wall keeps it. Near a half, either answer will do. An island's parent holds all of it, to within rounding.

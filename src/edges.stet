@@ -24,7 +24,7 @@ type HalfEdge { edge: Int, triangle: Int, side: Side, is_forward: Bool }
 // which means that solid and space don't take turns around it.
 internal data Pairing {
   body_of: List<Size> = [],
-  is_needed: Bool = false,
+  has_shared_edge: Bool = false,
   is_tangled: Bool = false,
 }
 
@@ -308,7 +308,7 @@ fn sorted_spokes(
     spokes.sort_by(spoke => (pairing.body_of[spoke.half.triangle], not spoke.is_leaving))
   }
 
-  pairing.is_needed = true
+  pairing.has_shared_edge = true
   if spokes.chunks_by(spoke => spoke.is_leaving).size < spokes.size { pairing.is_tangled = true }
   spokes
 }

@@ -149,7 +149,7 @@ fn faces_to_turn(
   // Wedges can only have joined an inside-out body to another if something faces inward.
   found = surfaces(vertices, faces, shell_of)
   if not (wedges.is_tangled
-      or (wedges.is_needed and found.any(surface => surface.faces_inward(vertices)))) {
+      or (wedges.has_shared_edge and found.any(surface => surface.faces_inward(vertices)))) {
     is_inside_out = facing.find_inside_out(vertices, found)
     is_chosen = shell_of.map(shell => is_inside_out[shell])
     proof turning_shells_keeps_balance(faces.map(face => face.corners), neighbors, is_chosen)
