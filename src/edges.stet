@@ -56,6 +56,8 @@ internal fn link(
   while first < halves.size {
     invariant first == 0 or first == halves.size or halves[first - 1].edge < halves[first].edge
     invariant every at in first..halves.size { links.is_open(halves[at]) }
+
+    // The sides that are left on an edge that's done all run one way.
     invariant every i in 0..first {
       every j in 0..first {
         if halves[i].edge == halves[j].edge

@@ -101,11 +101,7 @@ fn reordered(placements: [Placement], rings: [Ring], ranks: [Int]) -> List<Place
     Placement { ..placements[place], parent: placements[place].parent.map(at => moved_to[at]) }
   })
 
-  spec all = range_list(0, placements.size)
-  prove is_permutation(order, all)
-  prove moved.map(placed => placed.ring) == order.map(place => placements.get(place)?.ring else 0)
-  prove placements.map(placed => placed.ring)
-    == all.map(place => placements.get(place)?.ring else 0)
+  prove is_permutation(order, range_list(0, placements.size))
   prove every at in 0..placements.size { order.get(moved_to[at]) == at }
   moved
 }

@@ -22,8 +22,9 @@ internal fn label(neighbors: [Neighbors]) -> List<Int> {
     shells[first] = shell
     waiting.push(first)
     while waiting.pop() is some(triangle) {
-      // Only a triangle that's still waiting can have a neighbor outside its shell.
       invariant every at in waiting { shells.get(at) == shell }
+
+      // Only a triangle that's still waiting can have a neighbor outside its shell.
       invariant every at, own in shells {
         own == unlabeled or waiting.has(at) or is_joined(neighbors[at], shells, own)
       }
