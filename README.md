@@ -54,10 +54,10 @@ NOTES.md says what happens when bodies touch or overlap.
 In a closed mesh, each body that's inside out is turned by itself, with its sealed cavities. A surface that lies in empty space, even in another body's cavity or bore, is the outside of a body. Within solid, one that faces the other way is a cavity. Triangles and edges keep your numbering. There are limits:
 - **A mesh with a gap is taken as it faces,** since a basin in a terrain can't be told from a mirrored cup. A body that's inside out then gives holes with no parent.
 - **A surface that's partly in solid and partly outside goes by where most of its area lies.** The input can't settle what it is, so a mirrored body that's sunk more than halfway into another becomes a cavity, and a cavity that's more than halfway out becomes a body. The area is sampled at up to 64 points, so from about 40% to 60% it may go either way. Each point is moved inward, by the surface's volume over its area, so that a wall that only touches doesn't count.
-- **Bodies that overlap and share edges may be taken for one,** and then aren't turned separately.
+- **Bodies that overlap and share edges may be taken for one,** and then aren't turned separately. A larger body that overlaps just part of a nest of eight or more cavities may not count as solid there.
 
 ## Speed
-On one core, a torus of two million triangles takes 0.8 s to prepare, and 0.8 s more to slice at 2,000 levels (8 million points). A layer of 30,000 washers takes 0.4 s. A mesh of 30,000 bodies or cavities, some of them mirrored, takes about 1 s to prepare and slice once, and about 4 s if they share vertices or all their walls touch. A large body with a sealed cavity takes about half as long again to prepare as one without. One whose volume is lost in rounding needs exact arithmetic, and takes about three times as long. To measure these, build test/large.stet and run it with the argument 10.
+On one core, a torus of two million triangles takes 0.8 s to prepare, and 0.8 s more to slice at 2,000 levels (8 million points). A layer of 30,000 washers takes 0.4 s. A mesh of 30,000 bodies or cavities, some of them mirrored, takes about 1 s to prepare and slice once, and about 4 s if they share vertices or all their walls touch. A large body with a sealed cavity takes about half as long again to prepare as one without. One whose volume is lost in rounding needs exact arithmetic, and takes about three times as long. To measure most of these, build test/large.stet and run it with the argument 10.
 
 Finding a hole's parent takes longer the more often the loop around it winds back and forth to its right. So one layer of a comb with 4,000 hollow teeth takes about 1 s, and twice the teeth take four times as long. It also grows with the square of how deeply loops are nested, and takes 5 to 7 s at a depth of 30,000. Preparing is slower where bodies that face opposite ways have bounding boxes that overlap. It takes 3 s for 30,000 long slats at an angle, each within the bounds of 1,000 others. One layer of a rough terrain of two million triangles takes 1 to 3 s, and up to 10 s if the plane passes through a tenth of its vertices.
 
