@@ -1,17 +1,22 @@
 # Notes
 
 ## Open questions
-None.
+1. Should the triangles that are saved from a repair have their inside-out bodies turned? They don't, since the report doesn't list those, and a repair changes only what it reports. They slice the same either way.
+2. Is a face with a bore in it one gap or two, if it's missing? It's two, since it has two rings. Each is judged and covered by itself, so the outer one's area includes the bore.
 
 ## Rules that must always hold
 1. A closed, consistently oriented mesh never gives an open chain, at any level.
 2. A vertex exactly on a plane counts as above it, so a flat face never gives a doubled outline.
 3. Slicing many levels together gives exactly what slicing each alone does.
-4. No cut is lost or reported twice, and each names the triangle that it came from. A gap shows as an open chain, and is never bridged.
+4. No cut is lost or reported twice, and each names the triangle that it came from. A gap shows as an open chain, and is never bridged, unless a repair was asked for and reports that it filled it.
 5. Solid is never called a hole, or a hole solid, and each hole belongs to the outer loop around it, however thin the wall between them.
 6. A bad mesh or list of levels is refused, with the position of the fault, before any layer is delivered.
 7. In a closed mesh whose bodies are clear of each other, turning any of them inside out changes no loop's kind, area or parent.
 8. Where walls at most touch, rotating a model about the vertical never costs a hole its parent, or makes a cavity solid.
+9. A repair changes only what it reports. No vertex moves further than the weld distance, and no fill is larger than the gap limit.
+10. A closed mesh gives the same layers with a repair as without, and an empty report. One that's closed once its equal vertices are merged gets no other repair.
+11. A repair's report lists no gap as left exactly when the repaired mesh is closed.
+12. Layers and a repair's report keep the caller's numbering, and new triangles are numbered after the last.
 
 ## Other rules
 - A triangle that the plane cuts in a single point adds no side, so it isn't among the source triangles, and no point comes twice in a row. An open chain may then be just one point.
@@ -30,3 +35,8 @@ None.
 - So of two cavities of one body, one that's mostly inside the other is a mirrored body, and is turned. So is the second of two that coincide.
 - A hole has no parent if the wall around it has a gap.
 - Coordinates are limited to ±1e100, even in unused vertices, so that no area or volume overflows.
+- A repair checks the mesh first, then the weld distance, and then the gap limit, even if the mesh is closed.
+- In a weld, 0 and -0 are equal. If the earliest of some equal vertices then joins another, they're all reported as joining that one.
+- A triangle that's given with a vertex twice is dropped by the repair of any mesh that isn't closed.
+- When triangles are turned to face alike, areas that differ by under 1e-12 of their sum are a tie.
+- A gap passes through no vertex twice. If it borders several pieces, their areas are added up.
