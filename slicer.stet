@@ -5,6 +5,7 @@ pub module
 import ./src/crossing
 import ./src/layer as layers
 import ./src/mesh as meshes
+import ./src/repair as repairs
 import ./src/sweep { Sweep, cut_at }
 
 pub type Mesh = meshes.Mesh
@@ -19,6 +20,11 @@ pub type Chain = layers.Chain
 pub type Edge = layers.Edge
 pub type Contact = layers.Contact
 pub type Point = crossing.Point
+
+pub type Repair = repairs.Repair
+pub type Report = repairs.Report
+pub type Gap = repairs.Gap
+pub type LimitError = repairs.LimitError
 
 pub const max_coordinate = meshes.max_coordinate
 

@@ -1,0 +1,31 @@
+// Which triangles run along each edge of a mesh that's being repaired.
+
+import /src/mesh { Triangle }
+
+// One side of one triangle, which runs from `start` to `end`.
+pub data Side { start: Int, end: Int, triangle: Int }
+
+pub fn Side.is_forward(self) -> Bool { @start < @end }
+
+fn Side.edge(self) -> (Int, Int) { (min(@start, @end), max(@start, @end)) }
+
+pub fn is_proper(corners: Triangle) -> Bool {
+  corners[0] != corners[1] and corners[1] != corners[2] and corners[2] != corners[0]
+}
+
+// Lists every side once, with those that are on the same edge together. A triangle that's been
+// dropped has none, and nor has one that names a vertex twice, since its sides cancel.
+pub fn sorted_sides(triangles: [Triangle?], vertex_count: Int) -> List<Side> {
+  var sides = List<Side>()
+  for triangle, corners in triangles {
+    if corners is some([a, b, c]) and is_proper([a, b, c]) {
+      for (start, end) in [(a, b), (b, c), (c, a)] { sides.push(Side { start, end, triangle }) }
+    }
+  }
+
+  sides.sort_by_int(side => side.edge().0 * vertex_count + side.edge().1)
+  sides
+}
+
+// Splits sorted sides into those of each edge.
+pub fn by_edge(sides: [Side]) -> List<[Side]> { sides.chunks_by(side => side.edge()) }

@@ -1,0 +1,65 @@
+// Ways to damage a mesh, and what has to be true of any repair.
+
+import slicer { Gap, LoopKind, Repair, Triangle, slice_at }
+import ./shapes { Shape, cube }
+
+// The ticket's box A. Triangles 0 to 7 are its walls, and 2 and 3 are the one at x = 10.
+pub fn box_a() -> Shape { cube(0.0, 10.0) }
+
+// Gives each triangle three vertices of its own.
+pub fn loose(shape: Shape) -> Shape {
+  Shape {
+    vertices: shape.triangles.flat_map(corners => corners.map(at => shape.vertices[at])),
+    triangles: List.filled_by(shape.triangles.size, at => [3 * at, 3 * at + 1, 3 * at + 2]),
+  }
+}
+
+pub fn without(shape: Shape, missing: [Int]) -> Shape {
+  var triangles = List<Triangle>()
+  for at, corners in shape.triangles {
+    if not missing.has(at) { triangles.push(corners) }
+  }
+
+  Shape { ..shape, triangles }
+}
+
+// Repairs a shape, and checks the rules that must always hold.
+pub fn repaired(shape: Shape, distance: F64 = 0.01, limit: F64 = 50.0) -> Repair {
+  repair = Repair.new(shape.vertices, shape.triangles, distance, limit)
+  expect repair.vertices() == shape.vertices
+  expect repair.triangles() == shape.triangles
+  expect repair.report.gaps_left.is_empty() == repair.mesh.is_closed()
+  expect_gaps_are_the_open_edges(repair.report.gaps_left, repair.triangles())
+  repair
+}
+
+// Says for each open edge how many more triangles run along it one way than the other.
+pub fn open_edges(triangles: [Triangle]) -> Map<(Int, Int), Int> {
+  var surpluses = Map<(Int, Int), Int>()
+  for [a, b, c] in triangles {
+    for (start, end) in [(a, b), (b, c), (c, a)] {
+      surpluses.get_or_insert((start, end), 0) += 1
+      surpluses.get_or_insert((end, start), 0) -= 1
+    }
+  }
+
+  surpluses.retain((_, surplus) => surplus > 0)
+  surpluses
+}
+
+fn expect_gaps_are_the_open_edges(gaps: [Gap], triangles: [Triangle]) {
+  var listed = Map<(Int, Int), Int>()
+  for Gap { vertices } in gaps {
+    expect Set.of(vertices).size == vertices.size and vertices.min() == vertices[0]
+    for at, start in vertices { listed.increment((start, vertices[(at + 1) % vertices.size])) }
+  }
+
+  expect listed == open_edges(triangles)
+}
+
+// Gives each loop's kind, its area to three decimal places, and its parent.
+pub fn section(repair: Repair, level: F64 = 5.0) -> List<(LoopKind, F64, Int?)> {
+  slice_at(repair.mesh, level).loops.map(outline => {
+    (outline.kind, (outline.area * 1000.0).round() / 1000.0, outline.parent)
+  })
+}
