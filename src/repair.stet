@@ -2,7 +2,8 @@
 
 import ./mesh { Mesh, MeshError, Triangle, Vertex }
 import ./repair/gaps
-import ./repair/sides { sorted_sides }
+import ./repair/sides { is_proper, open_vertices, sorted_sides }
+import ./repair/welding
 
 // Says which argument is negative or isn't finite.
 pub type LimitError = bad_weld_distance | bad_gap_limit
@@ -16,39 +17,101 @@ pub LimitError is Shown {
   }
 }
 
+// The triangles that named `vertex` now name `joined`.
+pub data Weld { vertex: Int, joined: Int }
+
 // A ring of open edges. Its vertices start at the earliest, and run the way that the triangles
 // around it do.
 pub data Gap { vertices: List<Int> }
 
 // What a repair did, in the caller's numbering. Each list is in ascending order.
-pub data Report { gaps_left: List<Gap> = [] }
+pub data Report { welded: List<Weld> = [], dropped: List<Int> = [], gaps_left: List<Gap> = [] }
 
-pub fn Report.is_empty(self) -> Bool { @gaps_left.is_empty() }
+pub fn Report.is_empty(self) -> Bool {
+  @welded.is_empty() and @dropped.is_empty() and @gaps_left.is_empty()
+}
 
 // A mesh that's ready to slice, and how it differs from the one that was given.
 pub type Repair { pub readonly mesh: Mesh, pub readonly report: Report, numbered: List<Triangle?> }
 
-// Returns the vertices as they were given.
+// Returns the vertices as they were given. Those that were welded are no longer used.
 pub fn Repair.vertices(self) -> [Vertex] { @mesh.vertices }
 
-// Returns the triangles to save.
+// Returns the triangles to save, without those that were dropped.
 pub fn Repair.triangles(self) -> List<Triangle> { @numbered.filter_map(corners => corners) }
 
-// Returns the triangle that a layer or the report names.
+// Returns the triangle that a layer or the report names, or none if it was dropped.
 pub fn Repair.triangle(self, number: Int) -> Triangle? { try @numbered.get(number) }
 
-pub fn Repair.new(vertices: [Vertex], triangles: [Triangle], weld_distance: F64, gap_limit: F64)
-    -> Repair fails MeshError | LimitError {
+pub fn Repair.new(
+  vertices: [Vertex],
+  triangles: [Triangle],
+  weld_distance: F64,
+  gap_limit: F64,
+) -> Repair fails MeshError | LimitError {
   given = Mesh.new(vertices, triangles)
   if not is_limit(weld_distance) { fail LimitError.bad_weld_distance }
   if not is_limit(gap_limit) { fail LimitError.bad_gap_limit }
 
-  numbered: List<Triangle?> = triangles.map(corners => some(corners))
-  if given.is_closed() { return Repair { mesh: given, report: Report {}, numbered } }
+  if given.is_closed() {
+    return Repair {
+      mesh: given,
+      report: Report {},
+      numbered: triangles.map(corners => some(corners)),
+    }
+  }
+
+  joins = find_joins(vertices, triangles, weld_distance)
+  numbered = welded(triangles, joins)
 
   rims = gaps.find_rims(sorted_sides(numbered, vertices.size), vertices.size)
   gaps_left = rims.map(rim => Gap { vertices: rim.map(side => side.start) })
-  Repair { mesh: given, report: Report { gaps_left }, numbered }
+  report = Report {
+    welded: list_welds(joins),
+    dropped: positions(numbered.map(corners => corners is none)),
+    gaps_left,
+  }
+
+  // A Mesh ignores a triangle that names a vertex twice, so one holds each dropped one's number.
+  Repair {
+    mesh: Mesh.new(vertices, numbered.map(corners => corners else [0, 0, 0])),
+    report,
+    numbered,
+  }
+}
+
+// Returns the vertex that each one joins, which for most is itself.
+fn find_joins(vertices: [Vertex], triangles: [Triangle], weld_distance: F64) -> List<Int> {
+  equal = welding.join_equal(vertices, triangles)
+  is_open = open_vertices(sorted_sides(welded(triangles, equal), vertices.size), vertices.size)
+  near = welding.join_near(vertices, is_open, weld_distance)
+  equal.map(earliest => near[earliest])
+}
+
+// Drops each triangle that's left naming a vertex twice.
+fn welded(triangles: [Triangle], joins: [Int]) -> List<Triangle?> {
+  triangles.map(([a, b, c]) => {
+    corners = [joins[a], joins[b], joins[c]]
+    if is_proper(corners) { corners } else { none }
+  })
+}
+
+fn list_welds(joins: [Int]) -> List<Weld> {
+  var welds = List<Weld>()
+  for vertex, joined in joins {
+    if joined != vertex { welds.push(Weld { vertex, joined }) }
+  }
+
+  welds
+}
+
+fn positions(is_chosen: [Bool]) -> List<Int> {
+  var found = List<Int>()
+  for at, is_one in is_chosen {
+    if is_one { found.push(at) }
+  }
+
+  found
 }
 
 fn is_limit(number: F64) -> Bool { number.is_finite() and number >= 0.0 }

@@ -1,5 +1,6 @@
 // Ways to damage a mesh, and what has to be true of any repair.
 
+import arrays
 import slicer { Gap, LoopKind, Repair, Triangle, slice_at }
 import ./shapes { Shape, cube }
 
@@ -27,10 +28,29 @@ pub fn without(shape: Shape, missing: [Int]) -> Shape {
 pub fn repaired(shape: Shape, distance: F64 = 0.01, limit: F64 = 50.0) -> Repair {
   repair = Repair.new(shape.vertices, shape.triangles, distance, limit)
   expect repair.vertices() == shape.vertices
-  expect repair.triangles() == shape.triangles
+  expect repair.triangles() == replayed(shape, repair)
+  for weld in repair.report.welded {
+    expect (shape.vertices[weld.vertex] - shape.vertices[weld.joined]).length() <= distance
+  }
+
   expect repair.report.gaps_left.is_empty() == repair.mesh.is_closed()
   expect_gaps_are_the_open_edges(repair.report.gaps_left, repair.triangles())
   repair
+}
+
+// Returns the triangles that the report alone leads to.
+fn replayed(shape: Shape, repair: Repair) -> List<Triangle> {
+  report = repair.report
+  joins = Map.of(report.welded, weld => (weld.vertex, weld.joined))
+
+  var triangles = List<Triangle>()
+  for number, given in shape.triangles {
+    corners = arrays.map(given, corner => joins.get(corner) else corner)
+    expect repair.triangle(number) == if report.dropped.has(number) { none } else { corners }
+    if not report.dropped.has(number) { triangles.push(corners) }
+  }
+
+  triangles
 }
 
 // Says for each open edge how many more triangles run along it one way than the other.
@@ -51,7 +71,9 @@ fn expect_gaps_are_the_open_edges(gaps: [Gap], triangles: [Triangle]) {
   var listed = Map<(Int, Int), Int>()
   for Gap { vertices } in gaps {
     expect Set.of(vertices).size == vertices.size and vertices.min() == vertices[0]
-    for at, start in vertices { listed.increment((start, vertices[(at + 1) % vertices.size])) }
+    for at, start in vertices {
+      listed.increment((start, vertices[(at + 1) % vertices.size]))
+    }
   }
 
   expect listed == open_edges(triangles)

@@ -29,3 +29,20 @@ pub fn sorted_sides(triangles: [Triangle?], vertex_count: Int) -> List<Side> {
 
 // Splits sorted sides into those of each edge.
 pub fn by_edge(sides: [Side]) -> List<[Side]> { sides.chunks_by(side => side.edge()) }
+
+// Says whether more of one edge's sides run one way than the other.
+pub fn is_open(sharing: [Side]) -> Bool {
+  2 * sharing.count(side => side.is_forward()) != sharing.size
+}
+
+// Says for each vertex whether it's on an open edge.
+pub fn open_vertices(sides: [Side], vertex_count: Int) -> List<Bool> {
+  var found = List.filled(vertex_count, false)
+  for sharing in by_edge(sides) {
+    if not is_open(sharing) { continue }
+    found[sharing[0].start] = true
+    found[sharing[0].end] = true
+  }
+
+  found
+}

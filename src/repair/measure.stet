@@ -1,0 +1,15 @@
+// Lengths and areas, at any scale that a mesh may have.
+
+import /src/mesh { Vertex }
+
+pub fn distance(a: Vertex, b: Vertex) -> F64 { length(a - b) }
+
+// Scaling by a power of two keeps the squares from overflowing or vanishing, and rounds nothing.
+pub fn length(way: Vertex) -> F64 {
+  largest = way.max_abs_component()
+  if largest == 0.0 { return 0.0 }
+  if 1e-100 < largest < 1e100 { return way.length() }
+
+  (_, exponent) = largest.frexp()
+  way.map(part => part.ldexp(-exponent)).length().ldexp(exponent)
+}
