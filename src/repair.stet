@@ -2,7 +2,8 @@
 
 import ./mesh { Mesh, MeshError, Triangle, Vertex }
 import ./repair/gaps
-import ./repair/sides { is_proper, open_vertices, sorted_sides }
+import ./repair/repeats
+import ./repair/sides { is_closed, is_proper, open_vertices, sorted_sides }
 import ./repair/welding
 
 // Says which argument is negative or isn't finite.
@@ -62,7 +63,10 @@ pub fn Repair.new(
   }
 
   joins = find_joins(vertices, triangles, weld_distance)
-  numbered = welded(triangles, joins)
+  var numbered = welded(triangles, joins)
+  if not is_closed(sorted_sides(numbered, vertices.size)) {
+    drop(edit numbered, repeats.find_repeats(vertices, numbered))
+  }
 
   rims = gaps.find_rims(sorted_sides(numbered, vertices.size), vertices.size)
   gaps_left = rims.map(rim => Gap { vertices: rim.map(side => side.start) })
@@ -94,6 +98,12 @@ fn welded(triangles: [Triangle], joins: [Int]) -> List<Triangle?> {
     corners = [joins[a], joins[b], joins[c]]
     if is_proper(corners) { corners } else { none }
   })
+}
+
+fn drop(edit triangles: List<Triangle?>, is_chosen: [Bool]) {
+  for at in 0..triangles.size {
+    if is_chosen[at] { triangles[at] = none }
+  }
 }
 
 fn list_welds(joins: [Int]) -> List<Weld> {

@@ -24,6 +24,18 @@ pub fn without(shape: Shape, missing: [Int]) -> Shape {
   Shape { ..shape, triangles }
 }
 
+// Gives some triangles again, at the end.
+pub fn repeating(shape: Shape, repeated: [Int], is_reversed: Bool = false) -> Shape {
+  again = repeated.map(at => shape.triangles[at])
+  Shape {
+    ..shape,
+    triangles: shape.triangles
+      + again.map(([a, b, c]) => if is_reversed { [a, c, b] } else { [a, b, c] }),
+  }
+}
+
+pub fn numbers(first: Int, end: Int) -> List<Int> { List.filled_by(end - first, at => first + at) }
+
 // Repairs a shape, and checks the rules that must always hold.
 pub fn repaired(shape: Shape, distance: F64 = 0.01, limit: F64 = 50.0) -> Repair {
   repair = Repair.new(shape.vertices, shape.triangles, distance, limit)

@@ -1,5 +1,6 @@
 // Which triangles run along each edge of a mesh that's being repaired.
 
+import graph { UnionFind }
 import /src/mesh { Triangle }
 
 // One side of one triangle, which runs from `start` to `end`.
@@ -31,9 +32,9 @@ pub fn sorted_sides(triangles: [Triangle?], vertex_count: Int) -> List<Side> {
 pub fn by_edge(sides: [Side]) -> List<[Side]> { sides.chunks_by(side => side.edge()) }
 
 // Says whether more of one edge's sides run one way than the other.
-pub fn is_open(sharing: [Side]) -> Bool {
-  2 * sharing.count(side => side.is_forward()) != sharing.size
-}
+fn is_open(sharing: [Side]) -> Bool { 2 * sharing.count(side => side.is_forward()) != sharing.size }
+
+pub fn is_closed(sides: [Side]) -> Bool { not by_edge(sides).any(is_open) }
 
 // Says for each vertex whether it's on an open edge.
 pub fn open_vertices(sides: [Side], vertex_count: Int) -> List<Bool> {
@@ -45,4 +46,14 @@ pub fn open_vertices(sides: [Side], vertex_count: Int) -> List<Bool> {
   }
 
   found
+}
+
+// A piece is the triangles that are joined through edges. This labels each with its earliest.
+pub fn label_pieces(edges: [[Side]], triangle_count: Int) -> List<Size> {
+  var pieces = UnionFind.new()
+  for sharing in edges {
+    for side in sharing[1..] { _ = pieces.union(sharing[0].triangle, side.triangle) }
+  }
+
+  pieces.labels(triangle_count)
 }
