@@ -1,5 +1,6 @@
 // A closed surface, and the space that it encloses.
 
+import arrays
 import ./bounds { Block, BlockIndex }
 import ./exact { Exact, cross, difference }
 import ./mesh { Triangle, Vertex }
@@ -62,7 +63,11 @@ internal fn Surface.may_equal(self, other: Surface) -> Bool {
 
 // Returns an index of the triangles, which the searches below need.
 internal fn Surface.index(self, vertices: [Vertex]) -> BlockIndex {
-  BlockIndex.new(@triangles.map(corners => block_around(points(vertices, corners))))
+  index_triangles(vertices, @triangles)
+}
+
+internal fn index_triangles(vertices: [Vertex], triangles: [Triangle]) -> BlockIndex {
+  BlockIndex.new(triangles.map(corners => block_around(points(vertices, corners))))
 }
 
 // Returns 1 if a point is inside a surface that faces outward, -1 if it's inside one that faces
@@ -77,6 +82,38 @@ internal fn Surface.winding(
 ) -> Int {
   index.find(Block { low: point, high: Vertex { ..point, z: F64.infinity() } }, edit found)
   found.sum(at => facing_above(points(vertices, @triangles[at]), point))
+}
+
+// Of three rays from a point along the axes, returns how many cross an odd number of triangles. It
+// doesn't matter how they face, and a gap is seldom in the way of more than one ray. `index` is
+// from `index_triangles`, and `found` is scratch space.
+internal fn odd_rays(
+  vertices: [Vertex],
+  triangles: [Triangle],
+  index: BlockIndex,
+  point: Vertex,
+  edit found: List<Int>,
+) -> Int {
+  var odd = 0
+  for axis in 0..3 {
+    far = with_up(Vertex { ..with_up(point, axis), z: F64.infinity() }, axis)
+    index.find(Block { low: point, high: far }, edit found)
+    odd += found.count(at => {
+      corners = arrays.map(points(vertices, triangles[at]), corner => with_up(corner, axis))
+      facing_above(corners, with_up(point, axis)) != 0
+    }) % 2
+  }
+
+  odd
+}
+
+// Swaps one of a point's coordinates with its height.
+fn with_up(point: Vertex, axis: Int) -> Vertex {
+  match axis {
+    0 => Vertex { ..point, x: point.z, z: point.x }
+    1 => Vertex { ..point, y: point.z, z: point.y }
+    else => point
+  }
 }
 
 // Returns 1 if a triangle is straight above a point and faces up, -1 if it faces down, and

@@ -4,7 +4,7 @@ import random
 import slicer { Report, Triangle }
 import vectors { vec3 }
 import ./damage { box_a, loose, numbers, repaired, repeating, section, without }
-import ./shapes { Shape, together }
+import ./shapes { Shape, cube, together }
 
 test "a triangle that's given again is dropped, whichever way it faces" {
   repair = repaired(repeating(box_a(), [each(0..12)], each(false, true)))
@@ -40,6 +40,18 @@ test "a body or a sheet that's given twice is dropped, unless the mesh is closed
   twice = repeating(once, numbers(0, count), is_reversed: count < 12 or each(false, true))
   expect repaired(loose(twice)).report.dropped.is_empty()
   expect repaired(loose(together([twice, stray()]))).report.dropped == numbers(count, 2 * count)
+}
+
+test "a body that fills a cavity keeps its wall, whatever is missing from the body around it" {
+  plug = each(cube(2.0, 8.0), cube(2.0, 8.0).inverted())
+  shape = together([without(box_a(), [each(0..12)]), cube(2.0, 8.0).inverted(), plug])
+  expect repaired(loose(shape)).report.dropped.is_empty()
+}
+
+test "a body that's given twice in a cavity is dropped" {
+  shape =
+    together([without(box_a(), [0]), cube(1.0, 9.0).inverted(), cube(2.0, 8.0), cube(2.0, 8.0)])
+  expect repaired(shape).report.dropped == numbers(35, 47)
 }
 
 // Triangles 6 and 7 of each are the wall at x = 0.

@@ -6,7 +6,9 @@
 // edges too, so the choice is made for a patch at a time, by most of the edges around it.
 
 import graph { UnionFind }
+import /src/bounds { BlockIndex }
 import /src/mesh { Triangle, Vertex }
+import /src/surface
 import ./sides { Side, by_edge, label_pieces, sorted_sides }
 
 // Says for each triangle whether to drop it.
@@ -26,7 +28,7 @@ pub fn find_repeats(vertices: [Vertex], triangles: [Triangle?]) -> List<Bool> {
   sides = sorted_sides(distinct, vertices.size)
   edges = by_edge(sides)
   var patches = Patches.new(edges, copies)
-  patches.guess(fewest_copies(edges, copies))
+  patches.guess(times_given(vertices, distinct, edges, copies))
   patches.settle()
   for patch in patches.all {
     if not patch.is_wall { continue }
@@ -64,12 +66,49 @@ fn face_alike(one: Triangle?, other: Triangle?) -> Bool {
   other == [a, b, c] or other == [b, c, a] or other == [c, a, b]
 }
 
-// Returns for each triangle the fewest copies that any in its piece has.
-fn fewest_copies(edges: [[Side]], copies: [Copies]) -> List<Int> {
+// Returns for each triangle how many times its whole piece was given.
+fn times_given(
+  vertices: [Vertex],
+  distinct: [Triangle?],
+  edges: [[Side]],
+  copies: [Copies],
+) -> List<Int> {
   piece_of = label_pieces(edges, copies.size)
-  var fewest = copies.map(own => own.count)
-  for at, own in copies { fewest[piece_of[at]] = min(fewest[piece_of[at]], own.count) }
-  piece_of.map(piece => fewest[piece])
+  var times = copies.map(own => own.count)
+  for at, own in copies { times[piece_of[at]] = min(times[piece_of[at]], own.count) }
+
+  var plain = List<Triangle>(), doubled = Map<Int, List<Triangle>>()
+  for at, given in distinct {
+    corners = given else continue
+    if copies[at].count == 1 { plain.push(corners) }
+    if times[piece_of[at]] > 1 { doubled.get_or_insert(piece_of[at], []).push(corners) }
+  }
+
+  // In solid, a surface that's there twice is the wall between a cavity and a body that fills it.
+  if not doubled.is_empty() {
+    index = surface.index_triangles(vertices, plain)
+    for piece, own in doubled {
+      if is_in_solid(vertices, own, plain, index) { times[piece] = 1 }
+    }
+  }
+
+  piece_of.map(piece => times[piece])
+}
+
+// Goes by most of nine rays, from the middles of three of a piece's triangles.
+fn is_in_solid(
+  vertices: [Vertex],
+  piece: [Triangle],
+  others: [Triangle],
+  index: BlockIndex,
+) -> Bool {
+  var odd = 0, found = List<Int>()
+  for [a, b, c] in [piece[0], piece[piece.size / 2], piece[piece.size - 1]] {
+    middle = (vertices[a] + vertices[b] + vertices[c]).scale(1.0 / 3.0)
+    odd += surface.odd_rays(vertices, others, index, middle, edit found)
+  }
+
+  odd > 4
 }
 
 // Repeated triangles that are joined across edges that no other is on. `border` has the positions
@@ -116,7 +155,7 @@ fn is_within_patch(sharing: [Side], copies: [Copies]) -> Bool {
 
 // Starts each patch as a wall, unless there's a sign that it's a repeat. Without this, repeats that
 // lie side by side could make each other's edges even.
-fn Patches.guess(edit self, fewest: [Int]) {
+fn Patches.guess(edit self, times: [Int]) {
   for at in 0..@all.size {
     around = @all[at].border.map(edge => @edges[edge].map(side => @copies[side.triangle].count))
 
@@ -128,7 +167,7 @@ fn Patches.guess(edit self, fewest: [Int]) {
     count = @all[at].count
     is_outdone = around.any(counts => counts.any(other => other >= 2 * count))
     @all[at].is_wall =
-      count >= 2 * fewest[@all[at].triangles[0]] and not (runs_into_surface or is_outdone)
+      count >= 2 * times[@all[at].triangles[0]] and not (runs_into_surface or is_outdone)
   }
 }
 
