@@ -3,7 +3,8 @@
 import ./mesh { Mesh, MeshError, Triangle, Vertex }
 import ./repair/gaps
 import ./repair/repeats
-import ./repair/sides { is_closed, is_proper, open_vertices, sorted_sides }
+import ./repair/sides { by_edge, is_closed, is_proper, open_vertices, sorted_sides }
+import ./repair/turning
 import ./repair/welding
 
 // Says which argument is negative or isn't finite.
@@ -26,10 +27,15 @@ pub data Weld { vertex: Int, joined: Int }
 pub data Gap { vertices: List<Int> }
 
 // What a repair did, in the caller's numbering. Each list is in ascending order.
-pub data Report { welded: List<Weld> = [], dropped: List<Int> = [], gaps_left: List<Gap> = [] }
+pub data Report {
+  welded: List<Weld> = [],
+  dropped: List<Int> = [],
+  turned: List<Int> = [],
+  gaps_left: List<Gap> = [],
+}
 
 pub fn Report.is_empty(self) -> Bool {
-  @welded.is_empty() and @dropped.is_empty() and @gaps_left.is_empty()
+  @welded.is_empty() and @dropped.is_empty() and @turned.is_empty() and @gaps_left.is_empty()
 }
 
 // A mesh that's ready to slice, and how it differs from the one that was given.
@@ -68,11 +74,16 @@ pub fn Repair.new(
     drop(edit numbered, repeats.find_repeats(vertices, numbered))
   }
 
+  is_reversed =
+    turning.find_reversed(vertices, numbered, by_edge(sorted_sides(numbered, vertices.size)))
+  turn(edit numbered, is_reversed)
+
   rims = gaps.find_rims(sorted_sides(numbered, vertices.size), vertices.size)
   gaps_left = rims.map(rim => Gap { vertices: rim.map(side => side.start) })
   report = Report {
     welded: list_welds(joins),
     dropped: positions(numbered.map(corners => corners is none)),
+    turned: positions(is_reversed),
     gaps_left,
   }
 
@@ -103,6 +114,12 @@ fn welded(triangles: [Triangle], joins: [Int]) -> List<Triangle?> {
 fn drop(edit triangles: List<Triangle?>, is_chosen: [Bool]) {
   for at in 0..triangles.size {
     if is_chosen[at] { triangles[at] = none }
+  }
+}
+
+fn turn(edit triangles: List<Triangle?>, is_chosen: [Bool]) {
+  for at in 0..triangles.size {
+    if is_chosen[at] and triangles[at] is some([a, b, c]) { triangles[at] = [a, c, b] }
   }
 }
 

@@ -24,6 +24,11 @@ pub fn without(shape: Shape, missing: [Int]) -> Shape {
   Shape { ..shape, triangles }
 }
 
+pub fn reversing(take shape: Shape, reversed: [Int]) -> Shape {
+  for at in reversed { shape.triangles[at].swap(1, 2) }
+  shape
+}
+
 // Gives some triangles again, at the end.
 pub fn repeating(shape: Shape, repeated: [Int], is_reversed: Bool = false) -> Shape {
   again = repeated.map(at => shape.triangles[at])
@@ -41,6 +46,7 @@ pub fn repaired(shape: Shape, distance: F64 = 0.01, limit: F64 = 50.0) -> Repair
   repair = Repair.new(shape.vertices, shape.triangles, distance, limit)
   expect repair.vertices() == shape.vertices
   expect repair.triangles() == replayed(shape, repair)
+  expect not repair.report.turned.any(at => repair.report.dropped.has(at))
   for weld in repair.report.welded {
     expect (shape.vertices[weld.vertex] - shape.vertices[weld.joined]).length() <= distance
   }
@@ -57,7 +63,8 @@ fn replayed(shape: Shape, repair: Repair) -> List<Triangle> {
 
   var triangles = List<Triangle>()
   for number, given in shape.triangles {
-    corners = arrays.map(given, corner => joins.get(corner) else corner)
+    var corners = arrays.map(given, corner => joins.get(corner) else corner)
+    if report.turned.has(number) { corners.swap(1, 2) }
     expect repair.triangle(number) == if report.dropped.has(number) { none } else { corners }
     if not report.dropped.has(number) { triangles.push(corners) }
   }

@@ -1,8 +1,18 @@
 // Lengths and areas, at any scale that a mesh may have.
 
-import /src/mesh { Vertex }
+import /src/mesh { Triangle, Vertex }
 
 pub fn distance(a: Vertex, b: Vertex) -> F64 { length(a - b) }
+
+pub fn area(vertices: [Vertex], corners: Triangle) -> F64 {
+  [a, b, c] = corners
+  length((vertices[b] - vertices[a]).cross(vertices[c] - vertices[a])) / 2.0
+}
+
+// A triangle that's been dropped has no area.
+pub fn areas(vertices: [Vertex], triangles: [Triangle?]) -> List<F64> {
+  triangles.map(given => if given is some(corners) { area(vertices, corners) } else { 0.0 })
+}
 
 // Scaling by a power of two keeps the squares from overflowing or vanishing, and rounds nothing.
 pub fn length(way: Vertex) -> F64 {

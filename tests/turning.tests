@@ -1,0 +1,55 @@
+// The third step of a repair.
+
+import slicer { Report }
+import vectors { vec3 }
+import ./damage { box_a, numbers, repaired, repeating, reversing, section, without }
+import ./shapes { Shape, box, cube, together }
+
+test "one reversed triangle is turned, even the first" {
+  at = each(0..12)
+  repair = repaired(reversing(box_a(), [at]))
+  expect repair.report == Report { turned: [at] }
+  expect section(repair) == [(:outer, 100.0, none)]
+}
+
+test "the facing with more area wins, though it has fewer triangles" {
+  scale = 1.0.ldexp(each(0, -400, 320))
+  plate = reversing(box([0.0; 3], [10.0 * scale, 10.0 * scale, scale]), numbers(0, 8))
+  expect repaired(plate, distance: 0.0).report == Report { turned: numbers(0, 8) }
+}
+
+test "a tie goes to the earliest triangle, and a body that's then inside out is solid" {
+  half = each([0, 1, 2, 3, 4, 5], [6, 7, 8, 9, 10, 11])
+  repair = repaired(reversing(box_a(), half).rotated(F64(each(0..30))))
+  expect repair.report == Report { turned: numbers(6, 12) }
+  expect section(repair) == [(:outer, 100.0, none)]
+}
+
+test "a body and its cavity are judged separately" {
+  repair = repaired(reversing(together([box_a(), cube(2.0, 8.0).inverted()]), [3, 12]))
+  expect repair.report == Report { turned: [3, 12] }
+  expect section(repair) == [(:outer, 100.0, none), (:hole, 36.0, 0)]
+}
+
+test "a reversed triangle is kept and turned, though its repeat faces the right way" {
+  shape = repeating(reversing(box_a(), [4]), [4], is_reversed: true)
+  expect repaired(shape).report == Report { dropped: [12], turned: [4] }
+}
+
+test "a body isn't turned to face like a mirrored one that it touches" {
+  image = Shape { ..box_a(), vertices: box_a().vertices.map(v => vec3(-v.x, v.y, v.z)) }
+  twins = together([box_a(), image]).welded()
+  expect repaired(reversing(twins, [2])).report == Report { turned: [2] }
+
+  // Without their tops, the two sides of their wall have its top edge to themselves.
+  expect repaired(without(twins, [9, 11, 21, 23])).report.turned.is_empty()
+}
+
+test "a one-sided surface is left as it faces" {
+  strip = Shape {
+    vertices: box_a().vertices,
+    triangles: [[0, 1, 2], [1, 2, 5], [2, 5, 7], [5, 7, 0], [7, 0, 1]],
+  }
+
+  expect repaired(strip).report.turned.is_empty()
+}
