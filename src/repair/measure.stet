@@ -9,9 +9,23 @@ pub fn area(vertices: [Vertex], corners: Triangle) -> F64 {
   length((vertices[b] - vertices[a]).cross(vertices[c] - vertices[a])) / 2.0
 }
 
+pub fn total_area(vertices: [Vertex], triangles: [Triangle]) -> F64 {
+  var total = 0.0
+  for corners in triangles { total += area(vertices, corners) }
+  total
+}
+
 // A triangle that's been dropped has no area.
 pub fn areas(vertices: [Vertex], triangles: [Triangle?]) -> List<F64> {
   triangles.map(given => if given is some(corners) { area(vertices, corners) } else { 0.0 })
+}
+
+// Its length is a flat ring's area, or the most that any other shows from one side. Seen from its
+// tip, the ring runs counterclockwise.
+pub fn area_vector(ring: [Vertex]) -> Vertex {
+  var total = Vertex.zero()
+  for at in 2..ring.size { total += (ring[at - 1] - ring[0]).cross(ring[at] - ring[0]) }
+  total.scale(0.5)
 }
 
 // Scaling by a power of two keeps the squares from overflowing or vanishing, and rounds nothing.
