@@ -24,6 +24,7 @@ pub type Point = crossing.Point
 pub type Repair = repairs.Repair
 pub type Report = repairs.Report
 pub type Weld = repairs.Weld
+pub type Fill = repairs.Fill
 pub type Gap = repairs.Gap
 pub type LimitError = repairs.LimitError
 

@@ -1,7 +1,9 @@
 // Mends a damaged mesh, and reports what it changed.
 
 import ./mesh { Mesh, MeshError, Triangle, Vertex }
-import ./repair/gaps
+import ./repair/covering { cover }
+import ./repair/gaps { Rim }
+import ./repair/measure { total_area }
 import ./repair/repeats
 import ./repair/sides { by_edge, is_closed, is_proper, open_vertices, sorted_sides }
 import ./repair/turning
@@ -26,16 +28,24 @@ pub data Weld { vertex: Int, joined: Int }
 // around it do.
 pub data Gap { vertices: List<Int> }
 
+// A gap that was closed. `area` is that of the new triangles, and `triangles` has their numbers.
+pub data Fill { gap: Gap, area: F64, triangles: List<Int> }
+
 // What a repair did, in the caller's numbering. Each list is in ascending order.
 pub data Report {
   welded: List<Weld> = [],
   dropped: List<Int> = [],
   turned: List<Int> = [],
+  filled: List<Fill> = [],
   gaps_left: List<Gap> = [],
 }
 
 pub fn Report.is_empty(self) -> Bool {
-  @welded.is_empty() and @dropped.is_empty() and @turned.is_empty() and @gaps_left.is_empty()
+  @welded.is_empty()
+    and @dropped.is_empty()
+    and @turned.is_empty()
+    and @filled.is_empty()
+    and @gaps_left.is_empty()
 }
 
 // A mesh that's ready to slice, and how it differs from the one that was given.
@@ -78,12 +88,13 @@ pub fn Repair.new(
     turning.find_reversed(vertices, numbered, by_edge(sorted_sides(numbered, vertices.size)))
   turn(edit numbered, is_reversed)
 
-  rims = gaps.find_rims(sorted_sides(numbered, vertices.size), vertices.size)
-  gaps_left = rims.map(rim => Gap { vertices: rim.map(side => side.start) })
+  rims = gaps.find_rims(vertices, numbered, by_edge(sorted_sides(numbered, vertices.size)))
+  (filled, gaps_left) = fill(edit numbered, vertices, rims, gap_limit)
   report = Report {
     welded: list_welds(joins),
     dropped: positions(numbered.map(corners => corners is none)),
     turned: positions(is_reversed),
+    filled,
     gaps_left,
   }
 
@@ -121,6 +132,32 @@ fn turn(edit triangles: List<Triangle?>, is_chosen: [Bool]) {
   for at in 0..triangles.size {
     if is_chosen[at] and triangles[at] is some([a, b, c]) { triangles[at] = [a, c, b] }
   }
+}
+
+// Returns the gaps that were filled, and those that are left.
+fn fill(
+  edit triangles: List<Triangle?>,
+  vertices: [Vertex],
+  take rims: List<Rim>,
+  gap_limit: F64,
+) -> (List<Fill>, List<Gap>) {
+  var filled = List<Fill>(), left = List<Gap>()
+  for rim in take rims {
+    patch = cover(vertices, rim.vertices.reversed())
+    area = total_area(vertices, patch)
+    gap = Gap { vertices: rim.vertices }
+
+    // A loose sheet isn't given a back.
+    if area <= gap_limit and area < rim.piece_area / 2.0 {
+      first = triangles.size
+      for corners in patch { triangles.push(corners) }
+      filled.push(Fill { gap, area, triangles: List.filled_by(patch.size, at => first + at) })
+    } else {
+      left.push(gap)
+    }
+  }
+
+  (filled, left)
 }
 
 fn list_welds(joins: [Int]) -> List<Weld> {

@@ -47,6 +47,7 @@ pub fn repaired(shape: Shape, distance: F64 = 0.01, limit: F64 = 50.0) -> Repair
   expect repair.vertices() == shape.vertices
   expect repair.triangles() == replayed(shape, repair)
   expect not repair.report.turned.any(at => repair.report.dropped.has(at))
+  expect repair.report.filled.all(fill => fill.area <= limit)
   for weld in repair.report.welded {
     expect (shape.vertices[weld.vertex] - shape.vertices[weld.joined]).length() <= distance
   }
@@ -69,7 +70,29 @@ fn replayed(shape: Shape, repair: Repair) -> List<Triangle> {
     if not report.dropped.has(number) { triangles.push(corners) }
   }
 
+  var count = shape.triangles.size
+  for fill in report.filled {
+    expect fill.triangles == numbers(count, count + fill.gap.vertices.size - 2)
+    count += fill.triangles.size
+
+    patch = fill.triangles.filter_map(number => repair.triangle(number))
+    expect patch.all(corners => corners.all(corner => fill.gap.vertices.has(corner)))
+    expect_gaps_are_the_open_edges([fill.gap], patch.map(([a, b, c]) => [a, c, b]))
+    expect (area_of(shape, patch) - fill.area).abs() <= 1e-9 * fill.area
+    triangles.extend(patch)
+  }
+
   triangles
+}
+
+fn area_of(shape: Shape, triangles: [Triangle]) -> F64 {
+  var total = 0.0
+  for [a, b, c] in triangles {
+    normal = (shape.vertices[b] - shape.vertices[a]).cross(shape.vertices[c] - shape.vertices[a])
+    total += normal.x.hypot(normal.y).hypot(normal.z) / 2.0
+  }
+
+  total
 }
 
 // Says for each open edge how many more triangles run along it one way than the other.
