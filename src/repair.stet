@@ -145,10 +145,9 @@ fn fill(
   for rim in take rims {
     patch = cover(vertices, rim.vertices.reversed())
     area = total_area(vertices, patch)
+    is_filled = area <= gap_limit and rim.is_mended_by(area)
     gap = Gap { vertices: rim.vertices }
-
-    // A loose sheet isn't given a back.
-    if area <= gap_limit and area < rim.piece_area / 2.0 {
+    if is_filled {
       first = triangles.size
       for corners in patch { triangles.push(corners) }
       filled.push(Fill { gap, area, triangles: List.filled_by(patch.size, at => first + at) })

@@ -5,11 +5,11 @@
 // a seam that winds around is better stitched across, by the shortest cuts whether or not they're
 // ears.
 
-import vectors { vec2, vec3 }
+import vectors { vec2 }
 import /src/bounds { Bounds, BoundsTree }
 import /src/crossing { Point }
 import /src/mesh { Triangle, Vertex }
-import ./measure { area_vector, length, total_area }
+import ./measure { area_vector, axes_across, length, total_area }
 
 // Returns two fewer triangles than the ring has vertices. They run the way that it does.
 pub fn cover(vertices: [Vertex], ring: [Int]) -> List<Triangle> {
@@ -74,12 +74,10 @@ fn Outline.new(points: [Vertex], wants_ears: Bool) -> Outline {
   places = points.map(point => (point - points[0]).map(part => part.ldexp(-exponent)))
   blur = 4.0 * F64.epsilon() * (2.0 + points[0].max_abs_component().ldexp(-exponent))
 
-  normal = area_vector(places).normalize() else vec3(0.0, 0.0, 1.0)
-  across = normal.unit_perpendicular() else panic("its length is 1")
-  up = normal.cross(across)
+  (right, up) = axes_across(area_vector(places))
   corners = List.filled_by(places.size, at => Corner {
     place: places[at],
-    seen: vec2(places[at].dot(across), places[at].dot(up)),
+    seen: vec2(places[at].dot(right), places[at].dot(up)),
     previous: (at + places.size - 1) % places.size,
     next: (at + 1) % places.size,
   })

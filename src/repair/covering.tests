@@ -1,5 +1,6 @@
 import math { tau }
 import random { Rng }
+import vectors { vec3 }
 import ./measure { area }
 
 // Lays a ring in a plane that's level, or else at a slant and away from the origin.

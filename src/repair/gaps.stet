@@ -1,28 +1,71 @@
 // Finds the rings of open edges in a mesh.
 
+import arrays
+import graph { UnionFind }
 import /src/mesh { Triangle, Vertex }
-import ./measure { areas }
+import ./fans { across_gaps, find_fans }
+import ./measure { area_vector, areas, length }
 import ./sides { Side, label_pieces }
 
 // A ring of open edges, and the area of the pieces that it borders. No vertex comes twice, the
 // first is the earliest, and they run the way that the triangles around them do.
 pub data Rim { vertices: List<Int>, piece_area: F64 }
 
-// Puts each side that has no partner in one rim. The rims are in order of their vertices.
-pub fn find_rims(vertices: [Vertex], triangles: [Triangle?], edges: [[Side]]) -> List<Rim> {
-  var open = List<Side>()
-  for sharing in edges { open.append(unpaired(sharing)) }
-  if open.is_empty() { return [] }
+// A loose sheet isn't given a back.
+pub fn Rim.is_mended_by(self, area: F64) -> Bool { area < @piece_area / 2.0 }
 
-  // As many open sides arrive at a vertex as leave it, so these two orders line up.
-  open.sort_by_int(side => side.end)
-  var next = List.filled_by(open.size, at => at)
-  next.sort_by_int(at => open[at].start)
+// Puts each side that has no partner in one rim. The rims are in order of their vertices.
+//
+// If gaps meet at several vertices, there's more than one way to do that. Rims that go around the
+// holes between fans suit a surface that has lost triangles, and rims that follow the fans suit
+// bodies that touch. Each tangle of open edges gets the way that mends it better.
+pub fn find_rims(vertices: [Vertex], triangles: [Triangle?], edges: [[Side]]) -> List<Rim> {
+  fans = find_fans(vertices, triangles, edges)
+  if fans.is_empty() { return [] }
 
   pieces = Pieces.new(vertices, triangles, edges)
-  var rims = trace(open, next, vertices.size).map(ring => pieces.rim_of(ring))
+  open = fans.map(fan => fan.arriving)
+  (across, along) = (across_gaps(vertices, fans), fans.map(fan => fan.next))
+
+  var rims = trace(open, across, vertices.size).map(ring => pieces.rim_of(ring))
+  if along != across {
+    others = trace(open, along, vertices.size).map(ring => pieces.rim_of(ring))
+    rims = better_of(vertices, rims, others)
+  }
+
   rims.sort_with((a, b) => a.vertices < b.vertices)
   rims
+}
+
+// The better rims leave fewer edges around loose sheets, or else need fewer triangles to fill them,
+// or else less area.
+fn better_of(vertices: [Vertex], rims: [Rim], others: [Rim]) -> List<Rim> {
+  var tangles = UnionFind.new()
+  for rim in rims {
+    for vertex in rim.vertices { _ = tangles.union(rim.vertices[0], vertex) }
+  }
+
+  tangle_of = tangles.labels(vertices.size)
+  [costs, other_costs] = arrays.map([rims, others], found => {
+    var totals = Map<Int, (Int, Int, F64)>()
+    for rim in found {
+      area = length(area_vector(rim.vertices.map(at => vertices[at])))
+      edit total = totals.get_or_insert(tangle_of[rim.vertices[0]], (0, 0, 0.0))
+      if not rim.is_mended_by(area) { total.0 += rim.vertices.size }
+      total.1 += rim.vertices.size - 2
+      total.2 += area
+    }
+
+    totals
+  })
+
+  var switched = Set<Int>()
+  for tangle, cost in costs {
+    if other_costs[tangle] < cost { switched.add(tangle) }
+  }
+
+  rims.filter(rim => not switched.has(tangle_of[rim.vertices[0]]))
+    + others.filter(rim => switched.has(tangle_of[rim.vertices[0]]))
 }
 
 // Each triangle's piece, and each piece's area.
@@ -44,20 +87,6 @@ fn Pieces.rim_of(self, ring: [Side]) -> Rim {
   var vertices = ring.map(side => side.start)
   vertices.rotate_left(vertices.find_min_by(vertex => vertex) else panic("a ring has sides"))
   Rim { vertices, piece_area }
-}
-
-// Returns the sides of one edge that are left once those that run opposite ways are paired.
-fn unpaired(sharing: [Side]) -> List<Side> {
-  var left = List<Side>()
-  for side in sharing {
-    if left.last() is some(last) and last.start == side.end {
-      _ = left.pop()
-    } else {
-      left.push(side)
-    }
-  }
-
-  left
 }
 
 // Follows each side to the next, and cuts off a ring whenever the path comes back to a vertex.

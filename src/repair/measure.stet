@@ -28,6 +28,14 @@ pub fn area_vector(ring: [Vertex]) -> Vertex {
   total.scale(0.5)
 }
 
+// Returns the directions that are right and up, as seen from the tip of a normal. If it's zero, the
+// view is from above.
+pub fn axes_across(normal: Vertex) -> (Vertex, Vertex) {
+  toward = normal.normalize() else Vertex { x: 0.0, y: 0.0, z: 1.0 }
+  right = toward.unit_perpendicular() else panic("its length is 1")
+  (right, toward.cross(right))
+}
+
 // Scaling by a power of two keeps the squares from overflowing or vanishing, and rounds nothing.
 pub fn length(way: Vertex) -> F64 {
   largest = way.max_abs_component()
