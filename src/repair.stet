@@ -80,15 +80,25 @@ pub fn Repair.new(
 
   joins = find_joins(vertices, triangles, weld_distance)
   var numbered = welded(triangles, joins)
-  if not is_closed(sorted_sides(numbered, vertices.size)) {
-    drop(edit numbered, repeats.find_repeats(vertices, numbered))
+
+  // The sides are kept up to date from here on, since sorting them again would be slow.
+  var sides = sorted_sides(numbered, vertices.size)
+  if not is_closed(sides) {
+    is_repeat = repeats.find_repeats(vertices, numbered, sides)
+    drop(edit numbered, is_repeat)
+    sides.retain(side => not is_repeat[side.triangle])
   }
 
-  is_reversed =
-    turning.find_reversed(vertices, numbered, by_edge(sorted_sides(numbered, vertices.size)))
-  turn(edit numbered, is_reversed)
+  var is_reversed = List.filled(triangles.size, false)
+  if not is_closed(sides) {
+    is_reversed = turning.find_reversed(vertices, numbered, by_edge(sides))
+    turn(edit numbered, is_reversed)
+    for edit side in sides {
+      if is_reversed[side.triangle] { swap(edit side.start, edit side.end) }
+    }
+  }
 
-  rims = gaps.find_rims(vertices, numbered, by_edge(sorted_sides(numbered, vertices.size)))
+  rims = if is_closed(sides) { [] } else { gaps.find_rims(vertices, numbered, by_edge(sides)) }
   (filled, gaps_left) = fill(edit numbered, vertices, rims, gap_limit)
   report = Report {
     welded: list_welds(joins),

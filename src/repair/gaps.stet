@@ -21,8 +21,6 @@ pub fn Rim.is_mended_by(self, area: F64) -> Bool { area < @piece_area / 2.0 }
 // bodies that touch. Each tangle of open edges gets the way that mends it better.
 pub fn find_rims(vertices: [Vertex], triangles: [Triangle?], edges: [[Side]]) -> List<Rim> {
   fans = find_fans(vertices, triangles, edges)
-  if fans.is_empty() { return [] }
-
   pieces = Pieces.new(vertices, triangles, edges)
   open = fans.map(fan => fan.arriving)
   (across, along) = (across_gaps(vertices, fans), fans.map(fan => fan.next))

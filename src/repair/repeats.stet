@@ -9,10 +9,10 @@ import graph { UnionFind }
 import /src/bounds { BlockIndex }
 import /src/mesh { Triangle, Vertex }
 import /src/surface
-import ./sides { Side, by_edge, label_pieces, sorted_sides }
+import ./sides { Side, by_edge, label_pieces }
 
 // Says for each triangle whether to drop it.
-pub fn find_repeats(vertices: [Vertex], triangles: [Triangle?]) -> List<Bool> {
+pub fn find_repeats(vertices: [Vertex], triangles: [Triangle?], sides: [Side]) -> List<Bool> {
   copies = find_copies(triangles)
   var is_repeat = triangles.map(corners => corners is not none)
   var distinct: List<Triangle?> = List.filled(triangles.size, none)
@@ -25,8 +25,8 @@ pub fn find_repeats(vertices: [Vertex], triangles: [Triangle?]) -> List<Bool> {
 
   if not is_repeat.has(true) { return is_repeat }
 
-  sides = sorted_sides(distinct, vertices.size)
-  edges = by_edge(sides)
+  distinct_sides = sides.filter(side => not is_repeat[side.triangle])
+  edges = by_edge(distinct_sides)
   var patches = Patches.new(edges, copies)
   patches.guess(times_given(vertices, distinct, edges, copies))
   patches.settle()

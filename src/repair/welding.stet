@@ -40,17 +40,17 @@ fn place_of(point: Vertex) -> Place {
 }
 
 // Vertices, by the cube of space that each is in. They're all out of reach of each other, so a cube
-// only has room for a few hundred. `newest` has each cube's last entry.
-type Grid { reach: F64, margin: F64, width: F64, newest: Map<Place, Int>, entries: List<Entry> }
+// only has room for a few hundred.
+type Grid { reach: F64, margin: F64, width: F64, cubes: Map<Place, List<Entry>> }
 
-data Entry { point: Vertex, vertex: Int, previous: Int? }
+data Entry { point: Vertex, vertex: Int }
 
 // The margin is a little over the reach, for rounding. A cube is over four margins wide, so that
 // even rounded, a search spans at most two along each axis.
 fn Grid.new(reach: F64) -> Grid {
   margin = min(reach, 4.0 * max_coordinate) * (1.0 + 1e-9) + F64.smallest_normal()
   (_, exponent) = margin.frexp()
-  Grid { reach, margin, width: 4.0.ldexp(exponent), newest: Map(), entries: [] }
+  Grid { reach, margin, width: 4.0.ldexp(exponent), cubes: Map() }
 }
 
 // Returns the middle of a coordinate's cube, which puts round numbers far from the borders. Where
@@ -62,8 +62,7 @@ fn Grid.middle(self, coordinate: F64) -> F64 {
 
 fn Grid.add(edit self, vertex: Int, point: Vertex) {
   cube = place_of(point.map(coordinate => @middle(coordinate)))
-  @entries.push(Entry { point, vertex, previous: @newest.get(cube) })
-  @newest[cube] = @entries.size - 1
+  @cubes.get_or_insert(cube, []).push(Entry { point, vertex })
 }
 
 // Returns the nearest vertex that's in reach, or the earliest of those that tie.
@@ -76,15 +75,14 @@ fn Grid.nearest(self, point: Vertex) -> Int? {
   for x in xs[..1 + Int(low.x != high.x)] {
     for y in ys[..1 + Int(low.y != high.y)] {
       for z in zs[..1 + Int(low.z != high.z)] {
-        var next: Int? = @newest.get(place_of(Vertex { x, y, z }))
-        while next is some(at) {
-          entry = @entries[at]
+        entries = @cubes.get(place_of(Vertex { x, y, z })) else continue
+        for entry in entries {
+          if (point - entry.point).max_abs_component() > @margin { continue }
+
           apart = distance(point, entry.point)
           if apart < least or (apart == least and entry.vertex <= (best else entry.vertex)) {
             (best, least) = (entry.vertex, apart)
           }
-
-          next = entry.previous
         }
       }
     }
