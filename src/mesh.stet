@@ -210,7 +210,7 @@ fn is_in_range(vertex: Vertex) -> Bool {
 
 fn are_among(corners: Triangle, count: Int) -> Bool { corners.all(corner => 0 <= corner < count) }
 
-spec fn is_well_formed(vertices: [Vertex], triangles: [Triangle]) -> Bool {
+internal spec fn is_well_formed(vertices: [Vertex], triangles: [Triangle]) -> Bool {
   (every v in vertices {
     v.x.abs() <= 1e100 and v.y.abs() <= 1e100 and v.z.abs() <= 1e100
   })
@@ -220,7 +220,11 @@ spec fn is_well_formed(vertices: [Vertex], triangles: [Triangle]) -> Bool {
 }
 
 // The vertices are checked before the triangles.
-spec fn is_first_fault(problem: MeshError, vertices: [Vertex], triangles: [Triangle]) -> Bool {
+internal spec fn is_first_fault(
+  problem: MeshError,
+  vertices: [Vertex],
+  triangles: [Triangle],
+) -> Bool {
   match problem {
     :bad_vertex(at) => 0 <= at < vertices.size
       and is_well_formed(vertices[..at], [])

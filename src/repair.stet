@@ -1,9 +1,14 @@
 // Mends a damaged mesh, and reports what it changed.
 
-import ./mesh { Mesh, MeshError, Triangle, Vertex }
+part proofs/repair
+
+import ./mesh {
+  Mesh, MeshError, Triangle, Vertex, are_given_or_turned, is_balanced, is_first_fault,
+  is_well_formed, turned_over,
+}
 import ./repair/covering { cover }
 import ./repair/gaps { Rim }
-import ./repair/measure { total_area }
+import ./repair/measure { distance, total_area }
 import ./repair/repeats
 import ./repair/sides { by_edge, is_closed, is_proper, open_vertices, sorted_sides }
 import ./repair/turning
@@ -60,12 +65,41 @@ pub fn Repair.triangles(self) -> List<Triangle> { @numbered.filter_map(corners =
 // Returns the triangle that a layer or the report names, or none if it was dropped.
 pub fn Repair.triangle(self, number: Int) -> Triangle? { try @numbered.get(number) }
 
+// Unless a mesh is closed, this welds its vertices, drops repeated triangles, turns reversed ones
+// and fills gaps, in that order, until it is. No vertex moves further than `weld_distance`, and no
+// fill has more area than `gap_limit`.
 pub fn Repair.new(
   vertices: [Vertex],
   triangles: [Triangle],
   weld_distance: F64,
   gap_limit: F64,
 ) -> Repair fails MeshError | LimitError {
+  claim succeeds
+    == (is_well_formed(vertices, triangles) and is_usable(weld_distance) and is_usable(gap_limit))
+  claim if fails MeshError(problem) { is_first_fault(problem, vertices, triangles) }
+  claim if fails LimitError(problem) {
+    is_well_formed(vertices, triangles)
+      and not is_usable(if problem is :bad_weld_distance { weld_distance } else { gap_limit })
+  }
+
+  claim if succeeds and is_balanced(triangles) {
+    result.report.is_empty() and identical(result.mesh, Mesh.new(vertices, triangles))
+  }
+
+  claim if succeeds { result.report.accounts_for(result.numbered, triangles) }
+  claim if succeeds {
+    result.slices_its_triangles() and identical(result.mesh.vertices[..], vertices)
+  }
+
+  claim if succeeds { are_within(result.report.welded, vertices, weld_distance) }
+  claim if succeeds {
+    every filled in result.report.filled { filled.area <= gap_limit }
+  }
+
+  claim if succeeds {
+    result.report.gaps_left.is_empty() == result.mesh.is_closed()
+  }
+
   given = Mesh.new(vertices, triangles)
   if not is_limit(weld_distance) { fail LimitError.bad_weld_distance }
   if not is_limit(gap_limit) { fail LimitError.bad_gap_limit }
@@ -78,6 +112,31 @@ pub fn Repair.new(
     }
   }
 
+  (numbered, report) = mend(vertices, triangles, weld_distance, gap_limit)
+
+  // A Mesh ignores a triangle that names a vertex twice, so one holds each dropped one's number.
+  mended = Mesh.new(vertices, numbered.map(corners => corners else [0, 0, 0])) catch _ {
+    panic("a repair only uses the vertices that were given")
+  }
+
+  if report.gaps_left.is_empty() != mended.is_closed() {
+    panic("each open edge is in a gap that's left")
+  }
+
+  Repair { mesh: mended, report, numbered }
+}
+
+// The modules in repair/ only propose changes. They're all made and reported here.
+fn mend(
+  vertices: [Vertex],
+  triangles: [Triangle],
+  weld_distance: F64,
+  gap_limit: F64,
+) -> (List<Triangle?>, Report) {
+  claim result.1.accounts_for(result.0, triangles)
+  claim are_within(result.1.welded, vertices, weld_distance)
+  claim every filled in result.1.filled { filled.area <= gap_limit }
+
   joins = find_joins(vertices, triangles, weld_distance)
   var numbered = welded(triangles, joins)
 
@@ -89,10 +148,11 @@ pub fn Repair.new(
     sides.retain(side => not is_repeat[side.triangle])
   }
 
-  var is_reversed = List.filled(triangles.size, false)
+  dropped = positions(numbered.map(corners => corners is none))
+  var turned = List<Int>()
   if not is_closed(sides) {
     is_reversed = turning.find_reversed(vertices, numbered, by_edge(sides))
-    turn(edit numbered, is_reversed)
+    turned = turn(edit numbered, is_reversed)
     for edit side in sides {
       if is_reversed[side.triangle] { swap(edit side.start, edit side.end) }
     }
@@ -100,20 +160,8 @@ pub fn Repair.new(
 
   rims = if is_closed(sides) { [] } else { gaps.find_rims(vertices, numbered, by_edge(sides)) }
   (filled, gaps_left) = fill(edit numbered, vertices, rims, gap_limit)
-  report = Report {
-    welded: list_welds(joins),
-    dropped: positions(numbered.map(corners => corners is none)),
-    turned: positions(is_reversed),
-    filled,
-    gaps_left,
-  }
-
-  // A Mesh ignores a triangle that names a vertex twice, so one holds each dropped one's number.
-  Repair {
-    mesh: Mesh.new(vertices, numbered.map(corners => corners else [0, 0, 0])),
-    report,
-    numbered,
-  }
+  welds = list_welds(vertices, joins, weld_distance)
+  (numbered, Report { welded: welds, dropped, turned, filled, gaps_left })
 }
 
 // Returns the vertex that each one joins, which for most is itself.
@@ -126,6 +174,15 @@ fn find_joins(vertices: [Vertex], triangles: [Triangle], weld_distance: F64) -> 
 
 // Drops each triangle that's left naming a vertex twice.
 fn welded(triangles: [Triangle], joins: [Int]) -> List<Triangle?> {
+  claim result.size == triangles.size and every at, corners in triangles {
+    result[at] is none
+      or result[at] == [
+        joined_in(joins, corners[0]),
+        joined_in(joins, corners[1]),
+        joined_in(joins, corners[2]),
+      ]
+  }
+
   triangles.map(([a, b, c]) => {
     corners = [joins[a], joins[b], joins[c]]
     if is_proper(corners) { corners } else { none }
@@ -133,15 +190,29 @@ fn welded(triangles: [Triangle], joins: [Int]) -> List<Triangle?> {
 }
 
 fn drop(edit triangles: List<Triangle?>, is_chosen: [Bool]) {
+  claim triangles.size == (old triangles).size
+    and every at, corners in triangles { corners is none or corners == (old triangles)[at] }
+
   for at in 0..triangles.size {
     if is_chosen[at] { triangles[at] = none }
   }
 }
 
-fn turn(edit triangles: List<Triangle?>, is_chosen: [Bool]) {
-  for at in 0..triangles.size {
-    if is_chosen[at] and triangles[at] is some([a, b, c]) { triangles[at] = [a, c, b] }
+// Returns the numbers of the triangles that it turned.
+fn turn(edit triangles: List<Triangle?>, is_chosen: [Bool]) -> List<Int> {
+  claim triangles.size == (old triangles).size and every at, corners in old triangles {
+    triangles[at] == if result.has(at) { corners.map(own => turned_over(own)) } else { corners }
   }
+
+  var turned = List<Int>()
+  for at in 0..triangles.size {
+    if is_chosen[at] and triangles[at] is some([a, b, c]) {
+      triangles[at] = [a, c, b]
+      turned.push(at)
+    }
+  }
+
+  turned
 }
 
 // Returns the gaps that were filled, and those that are left.
@@ -151,6 +222,11 @@ fn fill(
   take rims: List<Rim>,
   gap_limit: F64,
 ) -> (List<Fill>, List<Gap>) {
+  claim triangles.size >= (old triangles).size
+    and triangles[..(old triangles).size] == old triangles
+  claim are_numbered(result.0, (old triangles).size, triangles.size)
+  claim every filled in result.0 { filled.area <= gap_limit }
+
   var filled = List<Fill>(), left = List<Gap>()
   for rim in take rims {
     patch = cover(vertices, rim.vertices.reversed())
@@ -169,16 +245,30 @@ fn fill(
   (filled, left)
 }
 
-fn list_welds(joins: [Int]) -> List<Weld> {
+fn list_welds(vertices: [Vertex], joins: [Int], weld_distance: F64) -> List<Weld> {
+  claim are_within(result, vertices, weld_distance)
+  claim every vertex: Int { joined_by(result, vertex) == joined_in(joins, vertex) }
+
   var welds = List<Weld>()
   for vertex, joined in joins {
-    if joined != vertex { welds.push(Weld { vertex, joined }) }
+    invariant are_within(welds, vertices, weld_distance)
+    invariant every weld in welds { weld.vertex < vertex }
+    invariant every other: Int { joined_by(welds, other) == joined_in(joins[..vertex], other) }
+
+    if joined == vertex { continue }
+    if not (distance(vertices[vertex], vertices[joined]) <= weld_distance) {
+      panic("a vertex only joins one that's in reach")
+    }
+
+    welds.push(Weld { vertex, joined })
   }
 
   welds
 }
 
 fn positions(is_chosen: [Bool]) -> List<Int> {
+  claim every at: Int { result.has(at) == (is_chosen.get(at) == true) }
+
   var found = List<Int>()
   for at, is_one in is_chosen {
     if is_one { found.push(at) }
