@@ -112,3 +112,12 @@ test "two bodies that have both lost their tops keep their own outlines" {
   repair = repaired(without(twins, [9, 11, 21, 23]), limit: 200.0)
   expect repair.mesh.is_closed() and slice_at(repair.mesh, 5.0).area() == 200.0
 }
+
+test "a gap beside a shared wall is filled, however the two bodies face or split the wall" {
+  image = Shape { ..box_a(), vertices: box_a().vertices.map(v => vec3(-v.x, v.y, v.z)) }
+  other = each(image, box_a().moved(-10.0, 0.0, 0.0))
+  missing = [0, 1, 2, 3, 4, 5, 8, 9, 10, 11][each(0..10)]
+  repair = repaired(loose(together([without(box_a(), [missing]), each(other, other.inverted())])))
+  expect repair.report == Report { welded: repair.report.welded, filled: repair.report.filled }
+  expect section(repair) == [(:outer, 100.0, none), (:outer, 100.0, none)]
+}

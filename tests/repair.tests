@@ -1,9 +1,10 @@
 // A repair as a whole: what it refuses, what it leaves alone, and what it reports.
 
-import slicer { Gap, LimitError, MeshError, Repair, slice, slice_at }
+import random
+import slicer { Gap, LimitError, MeshError, Repair, Report, slice, slice_at }
 import vectors { vec3 }
-import ./damage { box_a, repaired, without }
-import ./shapes { Shape, cube, together }
+import ./damage { box_a, loose, numbers, repaired, repeating, reversing, section, without }
+import ./shapes { Shape, cube, revolve, together }
 
 test "a closed mesh gets an empty report and its usual layers, at any weld distance" {
   var odd = together([box_a(), box_a(), cube(20.0, 30.0).inverted()])
@@ -48,4 +49,35 @@ test "any tangle of triangles is repaired by the rules" (drawn: List<[Corner; 3]
   vertices = box_a().vertices + cube(0.0, 1.0).vertices[..4]
   triangles = drawn.map(([a, b, c]) => [Int(a), Int(b), Int(c)])
   _ = repaired(Shape { vertices, triangles }, each(0.0, 1.0), each(0.0, 1000.0))
+}
+
+test "a tangle that's closed once its equal vertices are merged gets no other repair" (
+  drawn: List<[Corner; 4]>,
+) {
+  var shape = Shape { vertices: box_a().vertices + cube(1.0, 2.0).vertices }
+  for [a, b, c, d] in drawn {
+    shape.triangles.extend([[a, c, b], [a, b, d], [b, c, d], [c, a, d]])
+  }
+
+  given = loose(shape)
+  report = repaired(given, distance: 100.0).report
+  expect report == Report { welded: report.welded, dropped: report.dropped }
+  expect report.welded.all(weld => given.vertices[weld.vertex] == given.vertices[weld.joined])
+  expect report.dropped
+    == numbers(0, shape.triangles.size).filter(at => Set.of(shape.triangles[at]).size < 3)
+}
+
+test "a loose mesh with every kind of damage slices as it did when it was whole" (seed: u32) {
+  var rng = random.new(seed)
+  tube = revolve([(5.0, 0.0), (10.0, 0.0), (10.0, 8.0), (5.0, 8.0)], 8)
+  hollow = together([box_a(), cube(2.0, 8.0).inverted()]).moved(20.0, 0.0, 0.0)
+  parts = [tube, hollow].map(part => if rng.below(2) == 0 { part.inverted() } else { part })
+  whole = together(parts).rotated(360.0 * rng.float()).shuffled(seed)
+
+  // The shuffle makes these any triangles at all.
+  shape = loose(without(repeating(reversing(whole, [1, 2]), [2, 3, 4], rng.below(2) == 0), [0]))
+  repair = repaired(shape, limit: 51.0)
+  expect repair.report.dropped == numbers(whole.triangles.size - 1, shape.triangles.size)
+  expect repair.report.turned == [0, 1] and repair.report.filled.size == 1
+  expect section(repair) == whole.section(5.0)
 }
