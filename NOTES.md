@@ -40,3 +40,4 @@
 - A triangle that's given with a vertex twice is dropped by the repair of any mesh that isn't closed.
 - When triangles are turned to face alike, areas that differ by under 1e-12 of their sum are a tie.
 - A gap passes through no vertex twice. If it borders several pieces, their areas are added up.
+- A triangle that hangs on by one corner or none is a loose sheet, so the gap around it is judged and covered as if it weren't there.

@@ -33,12 +33,13 @@ demo/main.stet is a longer example, with a hole and a gap. Build it with `stet b
 | Call | What it does |
 |-|-|
 | `Mesh.new(vertices, triangles)` | Checks a mesh, links its triangles, and turns any body that's inside out. It fails if an index is out of range, or a coordinate isn't a number within ±1e100. |
+| `Repair.new(vertices, triangles, weld_distance, gap_limit)` | Mends a damaged mesh first, as below. It fails as `Mesh.new` does, or with a `LimitError` that says whether the distance or the limit is negative or not finite. |
 | `mesh.is_closed()` | Says whether the mesh is closed and consistently oriented. |
 | `slice(mesh, levels)` | Returns a layer for each height along z. It fails unless the levels are finite and ascending. They may repeat. |
 | `each_layer(mesh, levels, visit)` | The same, but hands over one layer at a time, to save memory. |
 | `slice_at(mesh, level)` | Returns one layer. |
 
-Triangles are neighbors only if they use the same vertex indexes, so merge the equal vertices of an STL file first.
+Triangles are neighbors only if they use the same vertex indexes, so the loose triangles of an STL file need a repair.
 
 ## Layers
 A vertex exactly on a plane counts as above it. So a box has one outline at the height of its top, and none at its bottom.
@@ -56,25 +57,56 @@ In a closed mesh, each body that's inside out is turned by itself, with its seal
 - **A surface that's partly in solid and partly outside goes by where most of its area lies.** The input can't settle what it is, so a mirrored body that's sunk more than halfway into another becomes a cavity, and a cavity that's more than halfway out becomes a body. The area is sampled at up to 64 points, so from about 40% to 60% it may go either way. Each point is moved inward, by the surface's volume over its area, so that a wall that only touches doesn't count.
 - **Bodies that overlap and share edges may be taken for one,** and then aren't turned separately. A larger body that overlaps just part of a nest of eight or more cavities may not count as solid there.
 
+## Repairing a mesh
+```stet
+repair = slicer.Repair.new(vertices, triangles, weld_distance: 0.01, gap_limit: 50.0)
+for gap in repair.report.gaps_left { Log.line("there's still a gap through vertices {gap.vertices}") }
+layers = slicer.slice(repair.mesh, [1.0, 2.0])
+```
+An edge is *open* if more triangles run along it one way than the other, and a *gap* is a ring of open edges. A closed mesh is left alone. Any other gets these steps, in order, until it's closed. If it's closed in the end, its inside-out bodies are turned as above.
+
+| Step | What it does | In `repair.report` |
+|-|-|-|
+| Weld | Equal vertices become the earliest of them. Then each that's on an open edge joins the nearest earlier such vertex that hasn't moved, if that's within the weld distance. A triangle that then names a vertex twice is dropped. | `welded`, with each `vertex` and the one that it `joined`, and `dropped` |
+| Drop repeats | A triangle with the same vertices as an earlier one is dropped, but a wall that two bodies share keeps both its sides. | `dropped` |
+| Turn | Triangles that are joined across edges that only two share take the facing with more area, or in a tie, that of the earliest. | `turned` |
+| Fill | A gap is covered with triangles on its own vertices, if their area is at most the gap limit, and under half that of the piece that they mend. A flat gap is covered exactly. | `filled`, with each `gap`, its `area` and its new `triangles`, and `gaps_left`, with each one's `vertices` in order |
+
+Layers and the report keep your numbering. New triangles are numbered after your last, so a side that names one is a guess. `repair.triangle(number)` returns any of them, or none if it was dropped. To save the mesh, use `repair.vertices()`, which are the ones that you gave, and `repair.triangles()`. That list leaves out the dropped triangles, so its positions may not be your numbers, and it leaves an inside-out body for `Mesh.new` to turn.
+
+The input can't settle everything, so there are limits:
+- **A gap that isn't flat** has its corners cut off, shortest cut first. That's done once avoiding corners that are concave as seen from its broadest side, and once taking any, and the cover with less area is used. It may not be the shape that was lost.
+- **A shared wall is told from a repeat by the edges around it,** since a whole mesh has an even number of triangles on each. If most of those edges are damaged too, or a repeat and a gap meet on one, it may be misjudged. Damage to the wall itself gets no special care: copies after two are dropped, a reversed triangle may stay so, and a gap is filled like any other.
+- **A whole surface that's there twice** is a body that fills a cavity if it lies in solid, and otherwise it's a repeat. Nine rays decide that, so large gaps in the body around it can mislead them.
+- **A one-sided surface,** such as a Möbius strip, has none of its triangles turned. Its open edges are gaps like any others.
+- **Gaps that meet at several vertices** can be traced around the holes between the triangles there, or along each body's own rim. The way that's used leaves fewer edges around loose sheets, or else needs fewer new triangles, or else less area.
+
 ## Speed
 On one core, a torus of two million triangles takes 0.8 s to prepare, and 0.8 s more to slice at 2,000 levels (8 million points). A layer of 30,000 washers takes 0.4 s. A mesh of 30,000 bodies or cavities, some of them mirrored, takes about 1 s to prepare and slice once, and about 4 s if they share vertices or all their walls touch. A large body with a sealed cavity takes about half as long again to prepare as one without. One whose volume is lost in rounding needs exact arithmetic, and takes about three times as long. To measure most of these, build test/large.stet and run it with the argument 10.
 
 Finding a hole's parent takes longer the more often the loop around it winds back and forth to its right. So one layer of a comb with 4,000 hollow teeth takes about 1 s, and twice the teeth take four times as long. It also grows with the square of how deeply loops are nested, and takes 5 to 7 s at a depth of 30,000. Preparing is slower where bodies that face opposite ways have bounding boxes that overlap. It takes 3 s for 30,000 long slats at an angle, each within the bounds of 1,000 others. One layer of a rough terrain of two million triangles takes 1 to 3 s, and up to 10 s if the plane passes through a tenth of its vertices.
 
+Repairing two million loose triangles takes 3 to 4 s, and about 8 s if they're also damaged and in random order, or are bodies that share walls. It needs about 1.3 GB. A weld distance that only closes some of their seams, and leaves a million gaps, can take 20 s. Filling 30,000 gaps takes under 1 s, and one gap of 10,000 vertices up to 2 s, which grows with the square of its size at worst. To measure most of these, build test/large_repairs.stet and run it with the argument 10.
+
 ## What's proved, and what's tested
 These are proved for every call that returns. proved.stet states the main ones from the caller's own vertices and triangles, and src/cuts.stet defines a triangle's cut.
 - **Closed meshes give no open chains,** at any level. *Closed* means that as many of the triangles that you passed run along each edge one way as the other, and `is_closed()` is true exactly then.
 - **Every cut comes back once.** A triangle with three different vertices, one below the plane and one on or above it, is named exactly once among a layer's loops, chains and contacts, unless its cut starts and ends at the same rounded point. No other triangle is named, so a flat face never is.
-- **No gap is bridged.** Each side runs from the start to the end of the cut of the triangle that's named for it. An open chain starts on `start_edge` and stops on `end_edge`, and along each of those more triangles run one way than the other.
+- **Slicing bridges no gap.** Each side runs from the start to the end of the cut of the triangle that's named for it. An open chain starts on `start_edge` and stops on `end_edge`, and along each of those more triangles run one way than the other.
 - **A Mesh holds your vertices and triangles.** Each triangle is in its place, as it was given or, only if the mesh is closed, turned over.
 - **Levels give the same layers together as alone.** `slice` returns, for each level, exactly what `slice_at` does. `each_layer` hands over those same layers in order until its visitor fails, and none if a level is bad. That's proved with a visitor that collects layers and may fail at any one, and not for each visitor that you might write.
 - **A layer is safe to index.** A parent comes before its child and is of the other kind. A loop has as many triangles as points, and a chain has one fewer. A contact has as many, or else one point and no triangles.
 - **Bad input is refused, and no other.** That's the input that the table above names. An error about a mesh, or from `slice`, has the position of the first fault.
+- **A repair changes only what it reports.** Each of your triangles keeps its number, and is dropped, welded and turned just as the report says. The only other triangles are the fills', numbered in order after yours, and no fill's reported area is over the gap limit. The mesh to slice holds your vertices and those triangles, each as it is or, only if the mesh is closed, turned over.
+- **A closed mesh needs no repair.** It gets an empty report, and the very Mesh that `Mesh.new` gives.
+
+Two more rules are checked on every repair, which would panic sooner than break them. No vertex joins one that's further than the weld distance, as measured in floats. And no gap is listed as left exactly when the repaired mesh is closed.
 
 The proofs stop at geometry. They show that a point is what the formula for its edge gives in floats, but not how near that is to the true crossing. These are only tested:
 - How accurate points and areas are, that a loop has at least three points, and the order of the loops. This is tried on random tangles of triangles, open and closed, against a model that cuts each triangle alone. Their vertices are on a grid, a hair off it, scattered or far from the origin, at scales from 1e-120 to 1e83.
 - Which triangles are turned. A lone surface is held to the model's exact volume. The rest is tried on boxes in cavities in boxes, rings in each other's bores, and bricks and lumps that share vertices, with any of them inside out.
 - Whether a closed cut is an outer loop, a hole or a contact, and which loop is its parent, or that it has one. This is tried on landscapes flooded to their peaks and passes, grids of cells that meet at corners, walls that are thinner than rounding or have no thickness, holes that touch or cross their walls at any rotation, and pipes and vessels that overlap.
 - Which triangles are paired where more than two share an edge, so that bodies that touch keep their own loops. This is tried on cubes and wedges, with and without triangles that have no area.
+- What a repair chooses to do, that a fill's area is that of its triangles, that the gaps left are all the open edges, and that a mesh that's closed once its equal vertices are merged gets no other repair. Welding is held to a plain search. Covers are tried on stars and mazes at any slant, and the rest on damaged boxes, tubes, blocks of bodies that share walls, and random tangles.
 
 Following the cuts from triangle to triangle is proved to end, and never to panic. Elsewhere, indexes and sums, and that exact arithmetic is only given finite numbers, are checked at run time. Only a bug in the package could make those checks panic.
