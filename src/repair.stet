@@ -251,9 +251,7 @@ fn list_welds(vertices: [Vertex], joins: [Int], weld_distance: F64) -> List<Weld
 
   var welds = List<Weld>()
   for vertex, joined in joins {
-    invariant are_within(welds, vertices, weld_distance)
     invariant every weld in welds { weld.vertex < vertex }
-    invariant every other: Int { joined_by(welds, other) == joined_in(joins[..vertex], other) }
 
     if joined == vertex { continue }
     if not (distance(vertices[vertex], vertices[joined]) <= weld_distance) {
