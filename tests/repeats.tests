@@ -89,6 +89,28 @@ test "bodies that touch keep their wall, though one or both are given twice" {
   expect section(repair) == [(:outer, 100.0, none), (:outer, 100.0, none)]
 }
 
+test "a body that's given twice is dropped, though it shares edges with another" {
+  other = box_a().moved(10.0, each(0.0, 10.0), 0.0)
+  shape = together([without(box_a(), [6]), other, other]).welded()
+  expect repaired(shape).report.dropped == numbers(23, 35)
+}
+
+test "a body keeps its walls, though it shares them all" {
+  mirrors = [vec3(0.0, 5.0, 5.0), vec3(5.0, 0.0, 5.0), vec3(5.0, 5.0, 0.0)]
+  around = (mirrors[..] + mirrors.map(at => vec3(10.0, 10.0, 10.0) - at)).map(middle => {
+    way = (middle - vec3(5.0, 5.0, 5.0)).scale(0.2)
+    Shape {
+      ..box_a(),
+      vertices: box_a().vertices.map(v => v + way.scale(2.0 * (middle - v).dot(way))),
+    }
+  })
+
+  whole = together([box_a()] + around).welded()
+  missing = each(12..84)
+  if box_a().triangles.any(corners => same_vertices(corners, whole.triangles[missing])) { return }
+  expect repaired(without(whole, [missing])).report.dropped.is_empty()
+}
+
 fn same_vertices(a: Triangle, b: Triangle) -> Bool { a.sorted() == b.sorted() }
 
 // Fills some of a grid with boxes. Each is the image of the last, so their walls match.

@@ -66,44 +66,51 @@ fn face_alike(one: Triangle?, other: Triangle?) -> Bool {
   other == [a, b, c] or other == [b, c, a] or other == [c, a, b]
 }
 
-// Returns for each triangle how many times its whole piece was given.
+// Returns for each triangle how many times its whole surface was given. A surface here is repeated
+// triangles that are joined through edges, and it counts as given once if it ends on plain ones.
 fn times_given(
   vertices: [Vertex],
   distinct: [Triangle?],
   edges: [[Side]],
   copies: [Copies],
 ) -> List<Int> {
-  piece_of = label_pieces(edges, copies.size)
+  repeated = edges.map(sharing => sharing.filter(side => copies[side.triangle].count > 1))
+  surface_of = label_pieces(
+    repeated.filter_map(own => if own.is_empty() { none } else { own[..] }),
+    copies.size,
+  )
+
   var times = copies.map(own => own.count)
-  for at, own in copies { times[piece_of[at]] = min(times[piece_of[at]], own.count) }
+  for at, own in copies {
+    times[surface_of[at]] = min(times[surface_of[at]], own.count)
+  }
+
+  for edge, own in repeated {
+    if own.size % 2 == 1 and own.size < edges[edge].size { times[surface_of[own[0].triangle]] = 1 }
+  }
 
   var plain = List<Triangle>(), doubled = Map<Int, List<Triangle>>()
   for at, given in distinct {
     corners = given else continue
     if copies[at].count == 1 { plain.push(corners) }
-    if times[piece_of[at]] > 1 { doubled.get_or_insert(piece_of[at], []).push(corners) }
+    if times[surface_of[at]] > 1 { doubled.get_or_insert(surface_of[at], []).push(corners) }
   }
 
   // In solid, a surface that's there twice is the wall between a cavity and a body that fills it.
   if not doubled.is_empty() {
     index = surface.index_triangles(vertices, plain)
-    for piece, own in doubled {
-      if is_in_solid(vertices, own, plain, index) { times[piece] = 1 }
+    for first, own in doubled {
+      if is_in_solid(vertices, own, plain, index) { times[first] = 1 }
     }
   }
 
-  piece_of.map(piece => times[piece])
+  surface_of.map(first => times[first])
 }
 
-// Goes by most of nine rays, from the middles of three of a piece's triangles.
-fn is_in_solid(
-  vertices: [Vertex],
-  piece: [Triangle],
-  others: [Triangle],
-  index: BlockIndex,
-) -> Bool {
+// Goes by most of nine rays, from the middles of three of a surface's triangles.
+fn is_in_solid(vertices: [Vertex], own: [Triangle], others: [Triangle], index: BlockIndex) -> Bool {
   var odd = 0, found = List<Int>()
-  for [a, b, c] in [piece[0], piece[piece.size / 2], piece[piece.size - 1]] {
+  for [a, b, c] in [own[0], own[own.size / 2], own[own.size - 1]] {
     middle = (vertices[a] + vertices[b] + vertices[c]).scale(1.0 / 3.0)
     odd += surface.odd_rays(vertices, others, index, middle, edit found)
   }
