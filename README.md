@@ -86,7 +86,7 @@ On one core, a torus of two million triangles takes 0.8 s to prepare, and 0.8 s 
 
 Finding a hole's parent takes longer the more often the loop around it winds back and forth to its right. So one layer of a comb with 4,000 hollow teeth takes about 1 s, and twice the teeth take four times as long. It also grows with the square of how deeply loops are nested, and takes 5 to 7 s at a depth of 30,000. Preparing is slower where bodies that face opposite ways have bounding boxes that overlap. It takes 3 s for 30,000 long slats at an angle, each within the bounds of 1,000 others. One layer of a rough terrain of two million triangles takes 1 to 3 s, and up to 10 s if the plane passes through a tenth of its vertices.
 
-Repairing two million loose triangles takes 3 to 4 s, and about 8 s if they're also damaged and in random order, or are bodies that share walls. It needs about 1.3 GB. A weld distance that only closes some of their seams, and leaves a million gaps, can take 20 s. Filling 30,000 gaps takes under 1 s, and one gap of 10,000 vertices up to 2 s, which grows with the square of its size at worst. To measure most of these, build test/large_repairs.stet and run it with the argument 10.
+Repairing two million loose triangles takes 2 to 4 s, and 6 to 8 s if they're also damaged and in random order, or are bodies that share walls. It needs about 1.3 GB. A weld distance that only closes some of their seams, and leaves a million gaps, can take 20 s. Filling 30,000 gaps takes under 1 s, and one gap of 10,000 vertices up to 2 s, which grows with the square of its size at worst. To measure most of these, build test/large_repairs.stet and run it with the argument 10.
 
 ## What's proved, and what's tested
 These are proved for every call that returns. proved.stet states the main ones from the caller's own vertices and triangles, and src/cuts.stet defines a triangle's cut.

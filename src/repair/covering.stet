@@ -6,9 +6,9 @@
 // ears.
 
 import vectors { vec2 }
-import /src/bounds { Bounds, BoundsTree }
-import /src/crossing { Point }
-import /src/mesh { Triangle, Vertex }
+import ../bounds { Bounds, BoundsTree }
+import ../crossing { Point }
+import ../mesh { Triangle, Vertex }
 import ./measure { area_vector, axes_across, length, total_area }
 
 // Returns two fewer triangles than the ring has vertices. They run the way that it does.

@@ -1,7 +1,7 @@
 // Where gaps meet at a vertex, the triangles around it form several fans, with a gap after each.
 
 import graph { UnionFind }
-import /src/mesh { Triangle, Vertex }
+import ../mesh { Triangle, Vertex }
 import ./measure { axes_across }
 import ./sides { Side }
 

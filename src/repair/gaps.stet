@@ -2,7 +2,7 @@
 
 import arrays
 import graph { UnionFind }
-import /src/mesh { Triangle, Vertex }
+import ../mesh { Triangle, Vertex }
 import ./fans { across_gaps, find_fans }
 import ./measure { area_vector, areas, length }
 import ./sides { Side, label_pieces }

@@ -1,6 +1,6 @@
 // Lengths and areas, at any scale that a mesh may have.
 
-import /src/mesh { Triangle, Vertex }
+import ../mesh { Triangle, Vertex }
 
 pub fn distance(a: Vertex, b: Vertex) -> F64 { length(a - b) }
 

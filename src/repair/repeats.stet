@@ -6,9 +6,9 @@
 // edges too, so the choice is made for a patch at a time, by most of the edges around it.
 
 import graph { UnionFind }
-import /src/bounds { BlockIndex }
-import /src/mesh { Triangle, Vertex }
-import /src/surface
+import ../bounds { BlockIndex }
+import ../mesh { Triangle, Vertex }
+import ../surface
 import ./sides { Side, by_edge, label_pieces }
 
 // Says for each triangle whether to drop it.

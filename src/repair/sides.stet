@@ -1,7 +1,7 @@
 // Which triangles run along each edge of a mesh that's being repaired.
 
 import graph { UnionFind }
-import /src/mesh { Triangle }
+import ../mesh { Triangle }
 
 // One side of one triangle, which runs from `start` to `end`.
 pub data Side { start: Int, end: Int, triangle: Int }

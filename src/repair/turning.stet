@@ -1,7 +1,7 @@
 // Decides which triangles to turn, so that they face as their neighbors do.
 
 import graph { UnionFind }
-import /src/mesh { Triangle, Vertex }
+import ../mesh { Triangle, Vertex }
 import ./measure { areas }
 import ./sides { Side }
 

@@ -1,7 +1,7 @@
 // Decides which vertices join which. A list of joins has the vertex that each one joins, which for
 // most is itself.
 
-import /src/mesh { Triangle, Vertex, max_coordinate }
+import ../mesh { Triangle, Vertex, max_coordinate }
 import ./measure { distance }
 
 // Joins each vertex that's used to the earliest such vertex that's equal to it.
