@@ -1,6 +1,5 @@
 // A closed surface, and the space that it encloses.
 
-import arrays
 import ./bounds { Block, BlockIndex }
 import ./exact { Exact, cross, difference }
 import ./mesh { Triangle, Vertex }
@@ -99,8 +98,9 @@ internal fn odd_rays(
     far = with_up(Vertex { ..with_up(point, axis), z: F64.infinity() }, axis)
     index.find(Block { low: point, high: far }, edit found)
     odd += found.count(at => {
-      corners = arrays.map(points(vertices, triangles[at]), corner => with_up(corner, axis))
-      facing_above(corners, with_up(point, axis)) != 0
+      [a, b, c] = points(vertices, triangles[at])
+      facing_above([with_up(a, axis), with_up(b, axis), with_up(c, axis)], with_up(point, axis))
+        != 0
     }) % 2
   }
 

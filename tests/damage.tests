@@ -1,6 +1,5 @@
 // Ways to damage a mesh, and what has to be true of any repair.
 
-import arrays
 import slicer { Gap, LoopKind, Repair, Triangle, slice_at }
 import ./shapes { Shape, cube }
 
@@ -64,7 +63,8 @@ fn replayed(shape: Shape, repair: Repair) -> List<Triangle> {
 
   var triangles = List<Triangle>()
   for number, given in shape.triangles {
-    var corners = arrays.map(given, corner => joins.get(corner) else corner)
+    var corners = given
+    for edit corner in corners { corner = joins.get(corner) else corner }
     if report.turned.has(number) { corners.swap(1, 2) }
     expect repair.triangle(number) == if report.dropped.has(number) { none } else { corners }
     if not report.dropped.has(number) { triangles.push(corners) }

@@ -1,6 +1,5 @@
 // Finds the rings of open edges in a mesh.
 
-import arrays
 import graph { UnionFind }
 import ../mesh { Triangle, Vertex }
 import ./fans { across_gaps, find_fans }
@@ -35,8 +34,7 @@ pub fn find_rims(vertices: [Vertex], triangles: [Triangle?], edges: [[Side]]) ->
   rims
 }
 
-// The better rims leave fewer edges around loose sheets, or else need fewer triangles to fill them,
-// or else less area.
+// For each tangle, takes the rims that cost less.
 fn better_of(vertices: [Vertex], rims: [Rim], others: [Rim]) -> List<Rim> {
   var tangles = UnionFind.new()
   for rim in rims {
@@ -44,26 +42,29 @@ fn better_of(vertices: [Vertex], rims: [Rim], others: [Rim]) -> List<Rim> {
   }
 
   tangle_of = tangles.labels(vertices.size)
-  [costs, other_costs] = arrays.map([rims, others], found => {
-    var totals = Map<Int, (Int, Int, F64)>()
-    for rim in found {
-      area = length(area_vector(rim.vertices.map(at => vertices[at])))
-      edit total = totals.get_or_insert(tangle_of[rim.vertices[0]], (0, 0, 0.0))
-      if not rim.is_mended_by(area) { total.0 += rim.vertices.size }
-      total.1 += rim.vertices.size - 2
-      total.2 += area
-    }
-
-    totals
-  })
+  other_costs = costs(vertices, others, tangle_of)
 
   var switched = Set<Int>()
-  for tangle, cost in costs {
+  for tangle, cost in costs(vertices, rims, tangle_of) {
     if other_costs[tangle] < cost { switched.add(tangle) }
   }
 
   rims.filter(rim => not switched.has(tangle_of[rim.vertices[0]]))
     + others.filter(rim => switched.has(tangle_of[rim.vertices[0]]))
+}
+
+// Returns each tangle's edges around loose sheets, and the triangles and area that would fill it.
+fn costs(vertices: [Vertex], rims: [Rim], tangle_of: [Size]) -> Map<Int, (Int, Int, F64)> {
+  var totals = Map<Int, (Int, Int, F64)>()
+  for rim in rims {
+    area = length(area_vector(rim.vertices.map(at => vertices[at])))
+    edit total = totals.get_or_insert(tangle_of[rim.vertices[0]], (0, 0, 0.0))
+    if not rim.is_mended_by(area) { total.0 += rim.vertices.size }
+    total.1 += rim.vertices.size - 2
+    total.2 += area
+  }
+
+  totals
 }
 
 // Each triangle's piece, and each piece's area.
