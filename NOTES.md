@@ -1,25 +1,27 @@
 # Notes
 
 ## Open questions
-1. Should the triangles that are saved from a repair have their inside-out bodies turned? They don't, since the report doesn't list those, and a repair changes only what it reports. They slice the same either way.
-2. Is a face with a bore in it one gap or two, if it's missing? It's two, since it has two rings. Each is judged and covered by itself, so the outer one's area includes the bore.
+None.
 
 ## Rules that must always hold
-1. A closed, consistently oriented mesh never gives an open chain, at any level.
-2. A vertex exactly on a plane counts as above it, so a flat face never gives a doubled outline.
-3. Slicing many levels together gives exactly what slicing each alone does.
+1. A closed, consistently oriented mesh never gives an open chain, at any level along any axis.
+2. A vertex exactly on a plane counts as above it, so a flat face never gives a doubled outline. *Above* means at a greater coordinate along the axis.
+3. Along any axis, slicing many levels together gives exactly what slicing each alone does.
 4. No cut is lost or reported twice, and each names the triangle that it came from. A gap shows as an open chain, and is never bridged, unless a repair was asked for and reports that it filled it.
 5. Solid is never called a hole, or a hole solid, and each hole belongs to the outer loop around it, however thin the wall between them.
 6. A bad mesh or list of levels is refused, with the position of the fault, before any layer is delivered.
 7. In a closed mesh whose bodies are clear of each other, turning any of them inside out changes no loop's kind, area or parent.
-8. Where walls at most touch, rotating a model about the vertical never costs a hole its parent, or makes a cavity solid.
+8. Where walls at most touch, rotating a model about the axis that it's cut along never costs a hole its parent, or makes a cavity solid.
 9. A repair changes only what it reports. No vertex moves further than the weld distance, and no fill is larger than the gap limit.
 10. A closed mesh gives the same layers with a repair as without, and an empty report. One that's closed once its equal vertices are merged gets no other repair.
 11. A repair's report lists no gap as left exactly when the repaired mesh is closed.
 12. Layers and a repair's report keep the caller's numbering, and new triangles are numbered after the last.
+13. A layer's points are the mesh's other two coordinates, with their signs unchanged: (y, z) along x, (x, z) along y, and (x, y) along z. In those coordinates, outer loops run counterclockwise and holes clockwise.
+14. If no axis is chosen, it's z. The other axes cost a cut along z nothing, in its answers or its speed.
 
 ## Other rules
 - A triangle that the plane cuts in a single point adds no side, so it isn't among the source triangles, and no point comes twice in a row. An open chain may then be just one point.
+- An open chain has the solid on its left in the layer's coordinates, as a loop does, along every axis.
 - A triangle that names a vertex twice is ignored.
 - A one-sided wall inside a body is a gap, and the open chain may take part of the body's outline with it.
 - A peak or a ridge that the plane only touches is a contact, and not a loop. Any closed cut is a contact if rounding could account for its area, which is when its average width is under about 1e-14 of its coordinates, or its area is under about 1e-308. So is a self-crossing cut whose lobes cancel.
