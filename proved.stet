@@ -1,18 +1,21 @@
 // Rules about several calls, as a user of the package would make them.
 
-import ./slicer { Layer, Mesh, Triangle, Vertex, each_layer, slice, slice_at }
+import ./slicer { Axis, Layer, Mesh, Triangle, Vertex, each_layer, slice, slice_at }
 import ./src/cuts { gives_side }
 import ./src/mesh { is_balanced }
+import ./src/plane { Plane }
 
-// A closed, consistently oriented mesh gives no open chain at any level.
+// A closed, consistently oriented mesh gives no open chain at any level along any axis.
 pub proof fn closed_meshes_give_closed_loops(
   vertices: List<Vertex>,
   triangles: [Triangle],
   level: F64,
+  axis: Axis,
 ) {
   require is_balanced(triangles)
 
-  claim if Mesh.new(vertices, triangles) returns given and slice_at(given, level) returns layer {
+  claim if Mesh.new(vertices, triangles) returns given
+      and slice_at(given, level, axis) returns layer {
     layer.open_chains.is_empty()
   }
 }
@@ -23,15 +26,18 @@ pub proof fn every_cut_comes_back_once(
   vertices: List<Vertex>,
   triangles: [Triangle],
   level: F64,
+  axis: Axis,
   at: Int,
 ) {
-  claim if Mesh.new(vertices, triangles) returns given and slice_at(given, level) returns layer {
+  spec plane = Plane { axis, level }
+  claim if Mesh.new(vertices, triangles) returns given
+      and slice_at(given, level, axis) returns layer {
     layer.times_named(at)
-      == Int(triangles.get(at) is some(corners) and gives_side(vertices, level, corners))
+      == Int(triangles.get(at) is some(corners) and gives_side(vertices, plane, corners))
   }
 
   if triangles.get(at) is some([a, b, c]) and [a, b, c].all(corner => 0 <= corner < vertices.size) {
-    prove gives_side(vertices, level, [a, c, b]) == gives_side(vertices, level, [a, b, c])
+    prove gives_side(vertices, plane, [a, c, b]) == gives_side(vertices, plane, [a, b, c])
   }
 }
 

@@ -1,10 +1,11 @@
-// Cuts a triangle mesh with horizontal planes, and chains the cuts into nested outlines.
+// Cuts a triangle mesh with parallel planes, and chains the cuts into nested outlines.
 
 pub module
 
 import ./src/crossing
 import ./src/layer as layers
 import ./src/mesh as meshes
+import ./src/plane as planes { Plane }
 import ./src/repair as repairs
 import ./src/sweep { Sweep, cut_at }
 
@@ -13,6 +14,7 @@ pub type MeshError = meshes.MeshError
 pub type Triangle = meshes.Triangle
 pub type Vertex = meshes.Vertex
 
+pub type Axis = planes.Axis
 pub type Layer = layers.Layer
 pub type Loop = layers.Loop
 pub type LoopKind = layers.LoopKind
@@ -61,18 +63,19 @@ pub fn slice(mesh: Mesh, levels: [F64]) -> List<Layer> fails LevelError {
 }
 
 // Returns the layer at one level. It looks at every triangle, so `slice` is faster for many.
-pub fn slice_at(mesh: Mesh, level: F64) -> Layer fails LevelError {
+pub fn slice_at(mesh: Mesh, level: F64, axis: Axis = :z) -> Layer fails LevelError {
   claim succeeds == level.is_finite()
   claim if succeeds { identical(result.level, level) }
   claim if succeeds and mesh.is_closed() { result.open_chains.is_empty() }
   claim if succeeds { result.has_parents_first() and result.has_matching_lists() }
-  claim if succeeds { result.has_every_cut_once(mesh) }
+  claim if succeeds { result.has_every_cut_once_along(axis, mesh) }
   claim if succeeds {
-    result.has_only_true_sides(mesh) and result.stops_only_at_gaps(mesh)
+    result.has_only_true_sides_along(axis, mesh) and result.stops_only_at_gaps_along(axis, mesh)
   }
 
   if not level.is_finite() { fail :not_finite(0) }
-  layers.build(mesh, level, cut_at(mesh, level))
+  plane = Plane { axis, level }
+  layers.build(mesh, plane, cut_at(mesh, plane))
 }
 
 // Like `slice`, but hands over each layer as it's made, so that they needn't all fit in memory. It
@@ -107,7 +110,7 @@ fn next_layer(edit sweep: Sweep, mesh: Mesh, level: F64) -> Layer {
   claim identical(result, slice_at(mesh, level))
 
   sweep.rise_to(mesh, level)
-  layers.build(mesh, level, sweep.cut)
+  layers.build(mesh, Plane { axis: :z, level }, sweep.cut)
 }
 
 fn check_levels(levels: [F64]) fails LevelError {

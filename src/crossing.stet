@@ -3,6 +3,8 @@
 // A vertex on a plane counts as above it, just as if the plane were infinitesimally lower. The
 // comparisons here are exact for that lowered plane, so outlines that meet on the plane itself, or
 // that rounding has pushed through each other, are still told apart.
+//
+// Vertices are given as `Axis.view` returns them, so z here is the height along any axis.
 
 import vectors { Vec2, vec2 }
 import ./bounds { Bounds }

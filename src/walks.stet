@@ -7,38 +7,35 @@ import bitset { BitSet }
 import ./cuts { edge_with, has_slope, side_with }
 import ./edges { Side, are_opposite, next_corner, run_of }
 import ./mesh { Mesh }
+import ./plane { Plane, Slope }
 import ./sweep { cut_among, is_below, spans }
 
-// Faces in the order that the cut passes through them, with the solid on its left as seen from
-// above. A closed walk goes on from its last face to its first.
+// Faces in the order that the cut passes through them, with the solid on its left in the layer's
+// coordinates. A closed walk goes on from its last face to its first.
 internal data Walk { faces: List<Int>, is_closed: Bool }
 
-// A cut enters a face by the side that runs down through the plane, and leaves by the one that
-// runs up.
-internal type Slope = down | up
-
 // Puts each of the faces in `cut`, which are in ascending order, into exactly one walk.
-internal fn link(mesh: Mesh, level: F64, cut: [Int]) -> List<Walk> {
-  proved require cut == cut_among(mesh, level, mesh.faces.size)
+internal fn link(mesh: Mesh, plane: Plane, cut: [Int]) -> List<Walk> {
+  proved require cut == cut_among(mesh, plane, mesh.faces.size)
 
   claim never panics
   claim terminates
-  claim every walk in result { walk.is_whole(mesh, level) }
+  claim every walk in result { walk.is_whole(mesh, plane) }
   claim every face: Int {
-    result.count(walk => walk.faces.has(face)) == Int(spans(mesh, face, level))
+    result.count(walk => walk.faces.has(face)) == Int(spans(mesh, face, plane))
   }
 
   claim if mesh.is_closed() {
     every walk in result { walk.is_closed }
   }
 
-  proof cut_is_listed(mesh, level, mesh.faces.size)
+  proof cut_is_listed(mesh, plane, mesh.faces.size)
   lowest = cut.first() else return []
 
   // Counting from the lowest face keeps the set small, however much of the mesh is below the plane.
   var walked = BitSet.new(), walks = List<Walk>()
   for at, start in cut {
-    invariant every walk in walks { walk.is_whole(mesh, level) }
+    invariant every walk in walks { walk.is_whole(mesh, plane) }
     invariant every face: Int {
       walks.count(walk => walk.faces.has(face)) == Int(face >= lowest and walked.has(face - lowest))
     }
@@ -46,9 +43,9 @@ internal fn link(mesh: Mesh, level: F64, cut: [Int]) -> List<Walk> {
     invariant every done in cut[..at] { walked.has(done - lowest) }
 
     if walked.has(start - lowest) { continue }
-    walk = walk_through(mesh, level, start)
+    walk = walk_through(mesh, plane, start)
     prove every face in walk.faces { walks.count(other => other.faces.has(face)) == 0 } by {
-      is_unwalked(mesh, level, walks, walk, start, face)
+      is_unwalked(mesh, plane, walks, walk, start, face)
     }
 
     spec before = walked
@@ -69,39 +66,39 @@ internal fn link(mesh: Mesh, level: F64, cut: [Int]) -> List<Walk> {
   walks
 }
 
-fn walk_through(mesh: Mesh, level: F64, start: Int) -> Walk {
-  proved require spans(mesh, start, level)
+fn walk_through(mesh: Mesh, plane: Plane, start: Int) -> Walk {
+  proved require spans(mesh, start, plane)
 
   claim never panics
-  claim result.is_whole(mesh, level) and result.faces.has(start)
+  claim result.is_whole(mesh, plane) and result.faces.has(start)
   claim if mesh.is_closed() { result.is_closed }
 
-  ahead = follow(mesh, level, start, :up)
+  ahead = follow(mesh, plane, start, plane.way_out())
   if ahead.is_closed { return ahead }
 
-  behind = follow(mesh, level, start, :down)
-  proof open_both_ways(mesh, level, ahead, behind)
-  proof halves_join(mesh, level, ahead, behind)
+  behind = follow(mesh, plane, start, plane.way_in())
+  proof open_both_ways(mesh, plane, ahead, behind)
+  proof halves_join(mesh, plane, ahead, behind)
   Walk { faces: behind.faces[1..].reversed() + ahead.faces, is_closed: false }
 }
 
 // Leaves each face by the side that has this slope, until there's a gap or it's back at the start.
-fn follow(mesh: Mesh, level: F64, start: Int, slope: Slope) -> Walk {
-  proved require spans(mesh, start, level)
+fn follow(mesh: Mesh, plane: Plane, start: Int, slope: Slope) -> Walk {
+  proved require spans(mesh, start, plane)
 
   claim never panics
-  claim result.runs_to_its_end(mesh, level, slope) and result.faces[0] == start
+  claim result.runs_to_its_end(mesh, plane, slope) and result.faces[0] == start
   claim result.faces.all_distinct(face => face)
   claim if mesh.is_closed() { result.is_closed }
 
   var faces = List<Int>(), face = start
   while faces.size < mesh.faces.size {
-    invariant is_path(mesh, level, faces + [face], slope) and (faces + [face])[0] == start
+    invariant is_path(mesh, plane, faces + [face], slope) and (faces + [face])[0] == start
     invariant (faces + [face]).all_distinct(each => each)
 
     faces.push(face)
-    proof steps_lead_back(mesh, level, face, slope)
-    side = crossed_side(mesh, level, face, slope)
+    proof steps_lead_back(mesh, plane, face, slope)
+    side = crossed_side(mesh, plane, face, slope)
     face = mesh.neighbors[face][side] else return Walk { faces, is_closed: false }
     if face == start { return Walk { faces, is_closed: true } }
   }
@@ -110,13 +107,13 @@ fn follow(mesh: Mesh, level: F64, start: Int, slope: Slope) -> Walk {
   panic("sides are linked in pairs, so a walk meets no face twice")
 }
 
-internal fn crossed_side(mesh: Mesh, level: F64, face: Int, slope: Slope) -> Side {
-  claim result == side_with(mesh.vertices, level, mesh.faces[face].corners, slope)
+internal fn crossed_side(mesh: Mesh, plane: Plane, face: Int, slope: Slope) -> Side {
+  claim result == side_with(mesh.vertices, plane, mesh.faces[face].corners, slope)
 
   corners = mesh.faces[face].corners
   for side in 0..3 {
-    starts_below = is_below(mesh.vertices[corners[side]].z, level)
-    ends_below = is_below(mesh.vertices[corners[next_corner(side)]].z, level)
+    starts_below = is_below(plane.axis.view(mesh.vertices[corners[side]]).z, plane.level)
+    ends_below = is_below(plane.axis.view(mesh.vertices[corners[next_corner(side)]]).z, plane.level)
     if starts_below != ends_below and starts_below == (slope is :up) { return side }
   }
 
@@ -124,21 +121,21 @@ internal fn crossed_side(mesh: Mesh, level: F64, face: Int, slope: Slope) -> Sid
 }
 
 // The face across the side that has this slope, or none at a gap.
-internal spec fn step(mesh: Mesh, level: F64, face: Int, slope: Slope) -> Int? {
+internal spec fn step(mesh: Mesh, plane: Plane, face: Int, slope: Slope) -> Int? {
   opaque
 
   held = mesh.faces.get(face) else return none
   across = mesh.neighbors.get(face) else return none
-  across[side_with(mesh.vertices, level, held.corners, slope)]
+  across[side_with(mesh.vertices, plane, held.corners, slope)]
 }
 
 // The plane cuts each of these faces, and each is a step from the one before.
-internal spec fn is_path(mesh: Mesh, level: F64, faces: [Int], slope: Slope) -> Bool {
+internal spec fn is_path(mesh: Mesh, plane: Plane, faces: [Int], slope: Slope) -> Bool {
   faces.size > 0
-    and (every face in faces { spans(mesh, face, level) })
+    and (every face in faces { spans(mesh, face, plane) })
     and every at in 1..faces.size {
-      step(mesh, level, faces[at - 1], slope) == faces[at]
-        and step(mesh, level, faces[at], opposite(slope)) == faces[at - 1]
+      step(mesh, plane, faces[at - 1], slope) == faces[at]
+        and step(mesh, plane, faces[at], opposite(slope)) == faces[at - 1]
     }
 }
 
@@ -146,19 +143,19 @@ internal spec fn opposite(slope: Slope) -> Slope {
   if slope is :up { :down } else { :up }
 }
 
-internal spec fn Walk.runs_to_its_end(self, mesh: Mesh, level: F64, slope: Slope) -> Bool {
-  is_path(mesh, level, @faces, slope)
+internal spec fn Walk.runs_to_its_end(self, mesh: Mesh, plane: Plane, slope: Slope) -> Bool {
+  is_path(mesh, plane, @faces, slope)
     and if @is_closed {
-      step(mesh, level, @faces[@faces.size - 1], slope) == @faces[0]
-        and step(mesh, level, @faces[0], opposite(slope)) == @faces[@faces.size - 1]
+      step(mesh, plane, @faces[@faces.size - 1], slope) == @faces[0]
+        and step(mesh, plane, @faces[0], opposite(slope)) == @faces[@faces.size - 1]
     } else {
-      step(mesh, level, @faces[@faces.size - 1], slope) is none
+      step(mesh, plane, @faces[@faces.size - 1], slope) is none
     }
 }
 
 // It meets no face twice, and goes all the way around, or from a gap to a gap.
-internal spec fn Walk.is_whole(self, mesh: Mesh, level: F64) -> Bool {
-  @runs_to_its_end(mesh, level, :up)
+internal spec fn Walk.is_whole(self, mesh: Mesh, plane: Plane) -> Bool {
+  @runs_to_its_end(mesh, plane, plane.way_out())
     and @faces.all_distinct(face => face)
-    and (@is_closed or step(mesh, level, @faces[0], :down) is none)
+    and (@is_closed or step(mesh, plane, @faces[0], plane.way_in()) is none)
 }

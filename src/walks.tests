@@ -6,7 +6,7 @@ import ./sweep { Sweep }
 fn walks_at(mesh: Mesh, level: F64) -> List<(List<Int>, Bool)> {
   var sweep = Sweep.new()
   sweep.rise_to(mesh, level)
-  link(mesh, level, sweep.cut).map(walk => {
+  link(mesh, Plane { axis: :z, level }, sweep.cut).map(walk => {
     (walk.faces.map(face => mesh.faces[face].source), walk.is_closed)
   })
 }

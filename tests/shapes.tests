@@ -2,7 +2,7 @@
 
 import math { tau }
 import random
-import slicer { Loop, LoopKind, Mesh, Point, Triangle, Vertex, slice_at }
+import slicer { Axis, Loop, LoopKind, Mesh, Point, Triangle, Vertex, slice_at }
 import vectors { Vec3, vec2, vec3 }
 
 pub data Shape { vertices: List<Vertex> = [], triangles: List<Triangle> = [] }
@@ -136,8 +136,8 @@ pub fn holds(outline: Loop, point: Point) -> Bool {
 }
 
 // Gives each loop's kind, its area to three decimal places, and its parent.
-pub fn Shape.section(self, level: F64) -> List<(LoopKind, F64, Int?)> {
-  slice_at(@mesh(), level).loops.map(outline => {
+pub fn Shape.section(self, level: F64, axis: Axis = :z) -> List<(LoopKind, F64, Int?)> {
+  slice_at(@mesh(), level, axis).loops.map(outline => {
     (outline.kind, (outline.area * 1000.0).round() / 1000.0, outline.parent)
   })
 }
