@@ -44,20 +44,20 @@ pub LevelError is Shown {
   }
 }
 
-// Returns a layer for each level. The levels are heights along z, in ascending order, and may
-// repeat. A vertex that's exactly on a plane counts as above it.
-pub fn slice(mesh: Mesh, levels: [F64]) -> List<Layer> fails LevelError {
+// Returns a layer for each level. The levels are coordinates along the axis, in ascending order,
+// and may repeat. A vertex that's exactly on a plane counts as above it, on the greater side.
+pub fn slice(mesh: Mesh, levels: [F64], axis: Axis = :z) -> List<Layer> fails LevelError {
   claim succeeds == are_usable(levels)
   claim if fails problem { is_first_fault(problem, levels) }
   claim if succeeds {
     result.size == levels.size
-      and every at, layer in result { identical(layer, slice_at(mesh, levels[at])) }
+      and every at, layer in result { identical(layer, slice_at(mesh, levels[at], axis)) }
   }
 
   check_levels(levels)
 
-  var sweep = Sweep.new(), found = List<Layer>()
-  for level in levels { found.push(next_layer(edit sweep, mesh, level)) }
+  var sweep = Sweep.new(mesh, levels, axis), found = List<Layer>()
+  for _ in levels { found.push(next_layer(edit sweep, mesh)) }
 
   found
 }
@@ -80,14 +80,14 @@ pub fn slice_at(mesh: Mesh, level: F64, axis: Axis = :z) -> Layer fails LevelErr
 
 // Like `slice`, but hands over each layer as it's made, so that they needn't all fit in memory. It
 // stops if `visit` fails.
-pub fn each_layer<E>(mesh: Mesh, levels: [F64], visit: fn(take Layer) fails E)
+pub fn each_layer<E>(mesh: Mesh, levels: [F64], visit: fn(take Layer) fails E, axis: Axis = :z)
     fails LevelError | E {
   // Nothing is delivered if any level is bad. Otherwise each level's layer is, in order, until
   // `visit` fails.
   claim before deliver(layer, _) {
     are_usable(levels)
       and deliver.calls.size < levels.size
-      and identical(layer, slice_at(mesh, levels[deliver.calls.size]))
+      and identical(layer, slice_at(mesh, levels[deliver.calls.size], axis))
       and deliver never failed
   }
 
@@ -96,21 +96,16 @@ pub fn each_layer<E>(mesh: Mesh, levels: [F64], visit: fn(take Layer) fails E)
 
   check_levels(levels)
 
-  var sweep = Sweep.new()
-  for level in levels { deliver(next_layer(edit sweep, mesh, level), visit) }
+  var sweep = Sweep.new(mesh, levels, axis)
+  for _ in levels { deliver(next_layer(edit sweep, mesh), visit) }
 }
 
 // A claim can name the calls of this function, but not those of `visit` itself.
 fn deliver<E>(take layer: Layer, visit: fn(take Layer) fails E) fails E { visit(layer) }
 
-fn next_layer(edit sweep: Sweep, mesh: Mesh, level: F64) -> Layer {
-  proved require sweep.is_in(mesh) and sweep.level <= level and level.is_finite()
-
-  claim sweep.is_in(mesh) and sweep.level == level
-  claim identical(result, slice_at(mesh, level))
-
-  sweep.rise_to(mesh, level)
-  layers.build(mesh, Plane { axis: :z, level }, sweep.cut)
+fn next_layer(edit sweep: Sweep, mesh: Mesh) -> Layer {
+  plane = sweep.rise(mesh)
+  layers.build(mesh, plane, sweep.cut)
 }
 
 fn check_levels(levels: [F64]) fails LevelError {

@@ -1,42 +1,96 @@
-// Moves a plane upward through a mesh, keeping only the faces that it cuts.
+// Moves a plane up an axis through a mesh, keeping only the faces that it cuts.
 
 import ./cuts { height_of }
-import ./mesh { Face, Mesh }
-import ./plane { Plane }
+import ./mesh { Face, Mesh, Vertex }
+import ./plane { Axis, Plane }
 
 // The one place that says which side of a plane a height is on. A height on the plane is above it.
 internal fn is_below(height: F64, level: F64) -> Bool { height < level }
 
+internal fn is_under(vertex: Vertex, plane: Plane) -> Bool {
+  is_below(plane.axis.view(vertex).z, plane.level)
+}
+
+// Says whether a plane along z cuts a face.
 fn is_cut(face: Face, level: F64) -> Bool {
   is_below(face.bottom, level) and not is_below(face.top, level)
 }
 
-// The faces before `reached` begin below the plane, and `cut` lists, in order, those of them that
-// the plane still cuts.
+// A plane that stops at each of `levels`, which are in ascending order, and has been to `passed` of
+// them. `cut` lists, in order, the faces that it cuts at the last of those.
+//
+// Along z, the faces are in the order that the plane meets them, and it has met those before
+// `reached`. Along x or y they aren't, so `arrivals` has the faces that each level is first to cut.
 pub type Sweep {
-  pub readonly level: F64 = -F64.infinity(),
-  reached: Size = 0,
+  pub readonly levels: [F64],
+  pub readonly axis: Axis,
+  pub readonly passed: Size = 0,
   pub readonly cut: List<Int> = [],
+  reached: Size = 0,
+  arrivals: List<List<Int>>,
 }
 
-pub fn Sweep.new() -> Sweep { Sweep {} }
+pub fn Sweep.new(mesh: Mesh, levels: [F64], axis: Axis) -> Sweep {
+  Sweep { levels, axis, arrivals: if axis is :z { [] } else { find_arrivals(mesh, levels, axis) } }
+}
 
-// Moves the plane to `level`, which mustn't be lower than before.
-pub fn Sweep.rise_to(edit self, mesh: Mesh, level: F64) {
-  proved require @is_in(mesh) and @level <= level
-
-  claim @level == level and @is_in(mesh)
-  claim @cut == cut_among(mesh, Plane { axis: :z, level: level }, mesh.faces.size)
-
-  proof rising_only_drops(mesh, @level, level, @reached)
-  @level = level
-  @cut.retain(face => is_cut(mesh.faces[face], level))
-  while @reached < mesh.faces.size and is_below(mesh.faces[@reached].bottom, level) {
-    if is_cut(mesh.faces[@reached], level) { @cut.push(@reached) }
-    @reached += 1
+// Moves the plane to the next level, and returns it.
+pub fn Sweep.rise(edit self, mesh: Mesh) -> Plane {
+  plane = Plane { axis: @axis, level: @levels[@passed] }
+  if @axis is :z {
+    @reached = meet_in_order(edit @cut, mesh, plane.level, @reached)
+  } else {
+    meet_arrivals(edit @cut, mesh, plane, @arrivals[@passed])
   }
 
-  proof higher_faces_add_nothing(mesh, level, @reached, mesh.faces.size)
+  @passed += 1
+  plane
+}
+
+// Brings `cut` up to a level along z, and returns how many faces begin below it.
+fn meet_in_order(edit cut: List<Int>, mesh: Mesh, level: F64, met: Size) -> Size {
+  cut.retain(face => is_cut(mesh.faces[face], level))
+
+  var reached = met
+  while reached < mesh.faces.size and is_below(mesh.faces[reached].bottom, level) {
+    if is_cut(mesh.faces[reached], level) { cut.push(reached) }
+    reached += 1
+  }
+
+  reached
+}
+
+// Brings `cut` up to a plane along x or y.
+fn meet_arrivals(edit cut: List<Int>, mesh: Mesh, plane: Plane, arrivals: [Int]) {
+  // These are scattered through the mesh, so a walk would wait for each of them to be loaded.
+  for face in arrivals {
+    mesh.faces.prefetch(face)
+    mesh.neighbors.prefetch(face)
+  }
+
+  cut.retain(
+    face => mesh.faces[face].corners.any(corner => not is_under(mesh.vertices[corner], plane))
+  )
+  cut.extend(arrivals)
+  cut.sort()
+}
+
+// Lists for each level, in order, the faces that it's the first to cut. That's faster than sorting
+// the faces by height.
+fn find_arrivals(mesh: Mesh, levels: [F64], axis: Axis) -> List<List<Int>> {
+  // A vertex's rank is the position of the first level that it's below.
+  ranks = mesh.vertices.map(vertex => {
+    levels.partition_point(level => not is_under(vertex, Plane { axis, level }))
+  })
+
+  var arrivals = List.filled(levels.size, List<Int>())
+  for at, face in mesh.faces {
+    [a, b, c] = face.corners
+    first = min(ranks[a], min(ranks[b], ranks[c]))
+    if first < max(ranks[a], max(ranks[b], ranks[c])) { arrivals[first].push(at) }
+  }
+
+  arrivals
 }
 
 // Returns the faces that a plane cuts, in order, by looking at every face.
@@ -65,7 +119,7 @@ pub fn cut_at(mesh: Mesh, plane: Plane) -> List<Int> {
     }
   } else {
     // A face doesn't hold these heights, and a short list is faster to look them up in.
-    is_low = mesh.vertices.map(vertex => is_below(plane.axis.view(vertex).z, plane.level))
+    is_low = mesh.vertices.map(vertex => is_under(vertex, plane))
     for at, face in mesh.faces {
       invariant cut == cut_among(mesh, plane, at)
 
@@ -85,18 +139,12 @@ pub spec fn cut_among(mesh: Mesh, plane: Plane, count: Int) -> [Int] {
 pub spec fn spans(mesh: Mesh, at: Int, plane: Plane) -> Bool {
   face = mesh.faces.get(at) else return false
   [a, b, c] = face.corners
-  is_under(mesh, a, plane) != is_under(mesh, b, plane)
-    or is_under(mesh, a, plane) != is_under(mesh, c, plane)
+  is_corner_below(mesh, a, plane) != is_corner_below(mesh, b, plane)
+    or is_corner_below(mesh, a, plane) != is_corner_below(mesh, c, plane)
 }
 
-spec fn is_under(mesh: Mesh, corner: Int, plane: Plane) -> Bool {
+spec fn is_corner_below(mesh: Mesh, corner: Int, plane: Plane) -> Bool {
   mesh.vertices.get(corner) is some(vertex) and height_of(vertex, plane.axis) < plane.level
-}
-
-pub spec fn Sweep.is_in(self, mesh: Mesh) -> Bool {
-  @reached <= mesh.faces.size
-    and (every at in 0..@reached { mesh.faces[at].bottom < @level })
-    and @cut == cut_among(mesh, Plane { axis: :z, level: @level }, @reached)
 }
 
 proof fn rising_only_drops(mesh: Mesh, from: F64, to: F64, count: Int) {

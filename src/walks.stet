@@ -8,7 +8,7 @@ import ./cuts { edge_with, has_slope, side_with }
 import ./edges { Side, are_opposite, next_corner, run_of }
 import ./mesh { Mesh }
 import ./plane { Plane, Slope }
-import ./sweep { cut_among, is_below, spans }
+import ./sweep { cut_among, is_under, spans }
 
 // Faces in the order that the cut passes through them, with the solid on its left in the layer's
 // coordinates. A closed walk goes on from its last face to its first.
@@ -112,8 +112,8 @@ internal fn crossed_side(mesh: Mesh, plane: Plane, face: Int, slope: Slope) -> S
 
   corners = mesh.faces[face].corners
   for side in 0..3 {
-    starts_below = is_below(plane.axis.view(mesh.vertices[corners[side]]).z, plane.level)
-    ends_below = is_below(plane.axis.view(mesh.vertices[corners[next_corner(side)]]).z, plane.level)
+    starts_below = is_under(mesh.vertices[corners[side]], plane)
+    ends_below = is_under(mesh.vertices[corners[next_corner(side)]], plane)
     if starts_below != ends_below and starts_below == (slope is :up) { return side }
   }
 

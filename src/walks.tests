@@ -4,9 +4,10 @@ import ./sweep { Sweep }
 
 // Returns each walk's triangles, and whether it's closed.
 fn walks_at(mesh: Mesh, level: F64) -> List<(List<Int>, Bool)> {
-  var sweep = Sweep.new()
-  sweep.rise_to(mesh, level)
-  link(mesh, Plane { axis: :z, level }, sweep.cut).map(walk => {
+  levels = [level]
+  var sweep = Sweep.new(mesh, levels, :z)
+  plane = sweep.rise(mesh)
+  link(mesh, plane, sweep.cut).map(walk => {
     (walk.faces.map(face => mesh.faces[face].source), walk.is_closed)
   })
 }

@@ -1,6 +1,6 @@
 // Sections along x and y.
 
-import slicer { Axis, Contact, Edge, Layer, Loop, slice_at }
+import slicer { Axis, Contact, Edge, Layer, Loop, each_layer, slice, slice_at }
 import vectors { vec2, vec3 }
 import ./damage { loose, repaired, without }
 import ./shapes { Shape, box, together }
@@ -38,7 +38,38 @@ test "the axis is z unless another is chosen" {
   mesh = box_b().mesh()
   expect slice_at(mesh, 5.0) == slice_at(mesh, 5.0, axis: :z)
   expect slice_at(mesh, 5.0).area() == 200.0
+  expect slice(mesh, [5.0]) == [slice_at(mesh, 5.0)]
+  each_layer(mesh, [5.0], layer => { expect layer.area() == 200.0 })
 }
+
+test "a box has one outline at its far side, and none at its near side" {
+  (axis, far, area) = each((Axis.x, 10.0, 600.0), (Axis.y, 20.0, 300.0))
+  (mesh, levels) = (box_b().mesh(), [0.0, far, far + 1.0])
+  layers = slice(mesh, levels, axis)
+  expect layers.size == 3 and only_loop(layers[1]).area == area
+  for at in [0, 2] {
+    expect layers[at] == Layer { level: levels[at], loops: [], open_chains: [], contacts: [] }
+  }
+
+  var delivered = List<Layer>()
+  each_layer(mesh, levels, layer => delivered.push(layer), axis)
+  expect delivered == layers and levels.map(level => slice_at(mesh, level, axis)) == layers
+}
+
+test "bad levels are refused along x and y, before any layer is delivered" {
+  mesh = box_b().mesh()
+  expect slice(mesh, [1.0, 3.0, 2.0], :y) fails :out_of_order(2)
+  expect slice(mesh, [1.0, F64.infinity()], :x) fails :not_finite(1)
+  expect slice_at(mesh, F64.nan(), each(Axis.all)) fails :not_finite(0)
+
+  var delivered = 0
+  expect each_layer(mesh, [1.0, 3.0, 2.0], _ => { delivered += 1 }, :y) fails :out_of_order(2)
+  expect each_layer(mesh, [1.0, F64.infinity()], _ => { delivered += 1 }, :x) fails :not_finite(1)
+  expect delivered == 0
+}
+
+expect slice(box_b().mesh(), [], :x).is_empty()
+expect slice(Shape {}.mesh(), [1.0], :y).map(layer => layer.area()) == [0.0]
 
 test "each side names its own triangle, and a tip on the plane is a contact" {
   mesh = Shape {
