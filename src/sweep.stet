@@ -7,8 +7,9 @@ import ./plane { Axis, Plane }
 // The one place that says which side of a plane a height is on. A height on the plane is above it.
 internal fn is_below(height: F64, level: F64) -> Bool { height < level }
 
+// This is in every walk's inner loop, where going through `Axis.view` would be slower.
 internal fn is_under(vertex: Vertex, plane: Plane) -> Bool {
-  is_below(plane.axis.view(vertex).z, plane.level)
+  is_below(vertex.component(Int(plane.axis)), plane.level)
 }
 
 // Says whether a plane along z cuts a face.

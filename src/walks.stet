@@ -5,8 +5,8 @@ part proofs/walks
 
 import bitset { BitSet }
 import ./cuts { edge_with, has_slope, side_with }
-import ./edges { Side, are_opposite, next_corner, run_of }
-import ./mesh { Mesh }
+import ./edges { Side, are_opposite, run_of }
+import ./mesh { Mesh, Vertex }
 import ./plane { Plane, Slope }
 import ./sweep { cut_among, is_under, spans }
 
@@ -110,14 +110,16 @@ fn follow(mesh: Mesh, plane: Plane, start: Int, slope: Slope) -> Walk {
 internal fn crossed_side(mesh: Mesh, plane: Plane, face: Int, slope: Slope) -> Side {
   claim result == side_with(mesh.vertices, plane, mesh.faces[face].corners, slope)
 
-  corners = mesh.faces[face].corners
-  for side in 0..3 {
-    starts_below = is_under(mesh.vertices[corners[side]], plane)
-    ends_below = is_under(mesh.vertices[corners[next_corner(side)]], plane)
-    if starts_below != ends_below and starts_below == (slope is :up) { return side }
-  }
+  [a, b, c] = mesh.faces[face].corners
+  if runs_through(mesh.vertices[a], mesh.vertices[b], plane, slope) { return 0 }
+  if runs_through(mesh.vertices[b], mesh.vertices[c], plane, slope) { return 1 }
+  if runs_through(mesh.vertices[c], mesh.vertices[a], plane, slope) { return 2 }
 
   panic("a face that's cut has a corner on each side of the plane")
+}
+
+fn runs_through(start: Vertex, end: Vertex, plane: Plane, slope: Slope) -> Bool {
+  is_under(start, plane) == (slope is :up) and is_under(end, plane) != (slope is :up)
 }
 
 // The face across the side that has this slope, or none at a gap.
