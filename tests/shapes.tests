@@ -2,7 +2,7 @@
 
 import math { tau }
 import random
-import slicer { Axis, Loop, LoopKind, Mesh, Point, Triangle, Vertex, slice_at }
+import slicer { Axis, Layer, Loop, LoopKind, Mesh, Point, Triangle, Vertex, slice, slice_at }
 import vectors { Vec3, vec2, vec3 }
 
 pub data Shape { vertices: List<Vertex> = [], triangles: List<Triangle> = [] }
@@ -67,6 +67,23 @@ pub fn Shape.rotated(self, degrees: F64) -> Shape {
 // Turns a solid into a cavity.
 pub fn Shape.inverted(self) -> Shape {
   Shape { ..self, triangles: @triangles.map(([a, b, c]) => [a, c, b]) }
+}
+
+// Lays a shape down, so that its sections along an axis are the ones that it had along z.
+pub fn Shape.laid_along(self, axis: Axis) -> Shape {
+  match axis {
+    :x => Shape { ..self, vertices: @vertices.map(v => vec3(v.z, v.x, v.y)) }
+
+    // This is a mirror image, so its triangles are turned to keep it facing as it did.
+    :y => Shape { ..@inverted(), vertices: @vertices.map(v => vec3(v.x, v.z, v.y)) }
+    :z => self
+  }
+}
+
+// Returns a shape's layers. The test is run once for each axis, with the shape laid along it.
+pub fn Shape.layers_each_way(self, levels: [F64]) -> List<Layer> {
+  axis = each(Axis.all)
+  slice(@laid_along(axis).mesh(), levels, axis)
 }
 
 // Puts shapes in one mesh, in which they share no vertices.

@@ -3,7 +3,7 @@
 import big { Integer }
 import math
 import random
-import slicer { Layer, Loop, Point, Triangle, Vertex, each_layer, slice, slice_at }
+import slicer { Axis, Layer, Loop, Point, Triangle, Vertex, each_layer, slice, slice_at }
 import vectors { vec2, vec3 }
 import ./shapes { Shape }
 
@@ -73,7 +73,7 @@ fn Space.closed_tangle(self, tetrahedra: [[Corner; 4]]) -> Tangle {
   @tangle(triangles)
 }
 
-fn Tangle.layers(self) -> List<Layer> { slice(@shape.mesh(), @levels) }
+fn Tangle.layers(self) -> List<Layer> { @shape.layers_each_way(@levels) }
 
 // Counts the triangles that run from one vertex to another.
 fn uses(shape: Shape, start: Int, end: Int) -> Int {
@@ -250,12 +250,15 @@ test "levels give the same layers together as alone" (
   triangles: List<Corners>,
   tetrahedra: List<[Corner; 4]>,
 ) {
+  set_time_limit(120s)
+
   tangle = each(space.open_tangle(triangles), space.closed_tangle(tetrahedra))
-  mesh = tangle.shape.mesh()
-  alone = tangle.levels.map(level => slice_at(mesh, level))
-  expect slice(mesh, tangle.levels) == alone
+  axis = each(Axis.all)
+  mesh = tangle.shape.laid_along(axis).mesh()
+  alone = tangle.levels.map(level => slice_at(mesh, level, axis))
+  expect slice(mesh, tangle.levels, axis) == alone
 
   var delivered = List<Layer>()
-  each_layer(mesh, tangle.levels, layer => delivered.push(layer))
+  each_layer(mesh, tangle.levels, layer => delivered.push(layer), axis)
   expect delivered == alone
 }

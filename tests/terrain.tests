@@ -1,7 +1,7 @@
 // Checks outlines and their nesting on solids whose sections are known by other means.
 
 import random
-import slicer { Layer, Point, slice_at }
+import slicer { Layer, Point }
 import vectors { vec2, vec3 }
 import ./shapes { Shape, cube, holds, together }
 
@@ -49,10 +49,10 @@ test "a flooded landscape has the right shores, even through its peaks, ridges a
     if is_border { 0 } else { 1 + rng.below(4) }
   })
 
-  mesh = terrain(heights).shuffled(seed).mesh()
-  expect mesh.is_closed()
-  for level in [1.0, 2.0, 2.5, 3.0, 4.0] {
-    layer = slice_at(mesh, level)
+  shape = terrain(heights).shuffled(seed)
+  expect shape.mesh().is_closed()
+  for layer in shape.layers_each_way([1.0, 2.0, 2.5, 3.0, 4.0]) {
+    level = layer.level
     expect layer.open_chains.is_empty()
 
     // One point in each triangle of the ground is tried. None of them is on a shore.
@@ -92,7 +92,7 @@ test "cells that meet at their corners give the right outlines" (seed: u32) {
     }
   }
 
-  layer = slice_at(together(walls).welded().shuffled(seed).mesh(), 1.0)
+  layer = together(walls).welded().shuffled(seed).layers_each_way([1.0])[0]
   expect layer.open_chains.is_empty() and layer.contacts.is_empty()
   expect layer.area() == F64(cells.size)
   for at in 0..width * width {

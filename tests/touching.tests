@@ -5,7 +5,8 @@ import ./shapes { Shape, cube, prism, together }
 
 test "cubes that share an edge or a wall keep their own outlines" (seed: u32) {
   other = cube(0.0, 1.0).moved(each(-1.0, 1.0), each(-1.0, 0.0, 1.0), 0.0)
-  layer = slice_at(together([cube(0.0, 1.0), other]).welded().shuffled(seed).mesh(), each(0.5, 1.0))
+  shape = together([cube(0.0, 1.0), other]).welded().shuffled(seed)
+  layer = shape.layers_each_way([each(0.5, 1.0)])[0]
   expect layer.loops.map(outline => outline.area) == [1.0, 1.0]
   expect layer.open_chains.is_empty() and layer.contacts.is_empty()
 }
@@ -18,7 +19,7 @@ test "wedges around one leaning edge keep their own outlines" (seed: u32) {
 
   for edit vertex in shape.vertices { vertex.x += 9.0 * vertex.z }
 
-  layer = slice_at(shape.welded().shuffled(seed).mesh(), 0.5)
+  layer = shape.welded().shuffled(seed).layers_each_way([0.5])[0]
   expect layer.loops.map(outline => outline.area).sorted() == [2.0, 2.0, 2.0, 2.0, 4.0, 4.0]
 }
 
@@ -84,9 +85,7 @@ test "wedges around one edge keep their own outlines, however their walls are sp
     areas.push(2.0 * (x * x + y * y))
   }
 
-  mesh = together(parts).welded().shuffled(seed).mesh()
-  for level in [0.0625, 0.5, 1.0] {
-    layer = slice_at(mesh, level)
+  for layer in together(parts).welded().shuffled(seed).layers_each_way([0.0625, 0.5, 1.0]) {
     expect layer.loops.map(outline => outline.area.round()).sorted() == areas.sorted()
     expect layer.open_chains.is_empty() and layer.contacts.is_empty()
   }
@@ -98,7 +97,7 @@ test "a fin on a cube's edge is an open chain, and leaves the cube's outline who
   shape.vertices.push(tip)
   shape.triangles.push(each([0, 4, 8], [4, 0, 8]))
 
-  layer = slice_at(shape.shuffled(seed).mesh(), 0.5)
+  layer = shape.shuffled(seed).layers_each_way([0.5])[0]
   expect layer.loops.map(outline => outline.area) == [1.0]
   expect layer.open_chains.map(chain => chain.triangles.size) == [1]
 }
