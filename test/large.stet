@@ -2,7 +2,7 @@
 // argument multiplies the sizes, except for those of the meshes with mirrored bodies.
 
 import math { tau }
-import slicer { Mesh, Triangle, Vertex }
+import slicer { Axis, Mesh, Triangle, Vertex }
 import vectors { Vec3, vec2, vec3 }
 
 data Model { vertices: List<Vertex> = [], triangles: List<Triangle> = [] }
@@ -46,6 +46,15 @@ fn Model.rotate(edit self) {
   }
 }
 
+// Returns the model laid down, so that what was its height runs along an axis.
+fn Model.laid_along(self, axis: Axis) -> Model {
+  match axis {
+    :x => Model { ..self, vertices: @vertices.map(v => vec3(v.z, v.x, v.y)) }
+    :y => Model { ..self, vertices: @vertices.map(v => vec3(v.y, v.z, v.x)) }
+    :z => self
+  }
+}
+
 // Makes the triangles share their vertices wherever those coincide.
 fn Model.weld(edit self) {
   var first_at = Map<[u64; 3], Int>()
@@ -59,7 +68,7 @@ fn Model.weld(edit self) {
 
 // Each layer must have this many outer loops and holes. The holes must all have parents, and as
 // many different ones as there can be.
-fn run(name: Str, model: Model, level_count: Int, outers: Int, holes: Int) {
+fn run(name: Str, model: Model, level_count: Int, outers: Int, holes: Int, axis: Axis = :z) {
   started = Clock.monotonic()
   mesh = Mesh.new(model.vertices, model.triangles)
   prepared = Clock.monotonic()
@@ -75,12 +84,12 @@ fn run(name: Str, model: Model, level_count: Int, outers: Int, holes: Int) {
       and Set.of(parents).size == min(outers, holes)
     if not is_right or not layer.open_chains.is_empty() { panic("a layer is wrong") }
     points += layer.loops.sum(outline => outline.points.size)
-  })
+  }, axis)
 
   sizes = "{model.triangles.size} triangles, {level_count} levels, {points} points"
   times =
     "{(prepared - started).ms()} ms to prepare, {(Clock.monotonic() - prepared).ms()} ms to slice"
-  Console.print("{name}: {sizes}: {times}")
+  Console.print("{name}, along {axis.name}: {sizes}: {times}")
 }
 
 fn main() {
@@ -89,7 +98,9 @@ fn main() {
   var torus = Model {}
   circle = List.filled_by(100 * scale, at => tau * F64(at) / F64(100 * scale))
   torus.revolve(circle.map(angle => (3.0 + angle.cos(), 0.5 + 0.6 * angle.sin())), 1000)
-  run("a torus", torus, 200 * scale, 1, 1)
+  for axis in Axis.all {
+    run("a torus", torus.laid_along(axis), 200 * scale, 1, 1, axis)
+  }
 
   for (name, columns) in [("a tray of washers", 100), ("a column of washers", 1)] {
     var washers = Model {}
@@ -97,7 +108,9 @@ fn main() {
       washers.revolve(tube(1.0, 2.0), 8, F64(at % columns * 5), F64(at / columns * 5))
     }
 
-    run(name, washers, 10, 3000 * scale, 3000 * scale)
+    for axis in Axis.all {
+      run(name, washers.laid_along(axis), 10, 3000 * scale, 3000 * scale, axis)
+    }
   }
 
   var tubes = Model {}
