@@ -45,9 +45,9 @@ data Full {}
 
 // A visitor that has room for only so many layers gets the first of those that `slice` returns, and
 // none at all if `slice` refuses the levels.
-pub fn visited_layers(mesh: Mesh, levels: [F64], room: Size) -> List<Layer> {
-  claim if slice(mesh, levels) fails _ { result.is_empty() }
-  claim if slice(mesh, levels) returns layers {
+pub fn visited_layers(mesh: Mesh, levels: [F64], axis: Axis, room: Size) -> List<Layer> {
+  claim if slice(mesh, levels, axis) fails _ { result.is_empty() }
+  claim if slice(mesh, levels, axis) returns layers {
     result.size == min(room, layers.size)
       and every at, layer in result { identical(layer, layers[at]) }
   }
@@ -56,7 +56,7 @@ pub fn visited_layers(mesh: Mesh, levels: [F64], room: Size) -> List<Layer> {
   each_layer(mesh, levels, layer => {
     if visited.size == room { fail Full {} }
     visited.push(layer)
-  }) catch _ {}
+  }, axis) catch _ {}
 
   visited
 }

@@ -104,6 +104,13 @@ pub fn each_layer<E>(mesh: Mesh, levels: [F64], visit: fn(take Layer) fails E, a
 fn deliver<E>(take layer: Layer, visit: fn(take Layer) fails E) fails E { visit(layer) }
 
 fn next_layer(edit sweep: Sweep, mesh: Mesh) -> Layer {
+  proved require sweep.is_in(mesh) and sweep.passed < sweep.levels.size
+  proved require sweep.levels[sweep.passed].is_finite()
+
+  claim sweep.is_in(mesh) and sweep.passed == old sweep.passed + 1
+  claim identical(sweep.levels, old sweep.levels) and sweep.axis == old sweep.axis
+  claim identical(result, slice_at(mesh, sweep.levels[old sweep.passed], sweep.axis))
+
   plane = sweep.rise(mesh)
   layers.build(mesh, plane, sweep.cut)
 }

@@ -49,6 +49,7 @@ pub type Mesh {
   claim @has_gaps != is_balanced(@triangles)
   claim have_same_surpluses(@faces.map(face => face.corners), @triangles)
   claim are_in_order(@faces)
+  claim every vertex in @vertices { is_in_range(vertex) }
   claim every face in @faces { spans_its_corners(face, @vertices) }
 
 // Checks a mesh, and finds which triangles share an edge. They share one only if they use the same

@@ -8,7 +8,7 @@ import ./cuts { edge_with, has_slope, side_with }
 import ./edges { Side, are_opposite, run_of }
 import ./mesh { Mesh, Vertex }
 import ./plane { Plane, Slope }
-import ./sweep { cut_among, is_under, spans }
+import ./sweep { cut_among, cut_is_listed, is_under, spans }
 
 // Faces in the order that the cut passes through them, with the solid on its left in the layer's
 // coordinates. A closed walk goes on from its last face to its first.

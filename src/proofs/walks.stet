@@ -2,16 +2,6 @@
 
 part of walks
 
-proof fn cut_is_listed(mesh: Mesh, plane: Plane, count: Int) {
-  require 0 <= count <= mesh.faces.size
-
-  spec cut = cut_among(mesh, plane, count)
-  claim every face: Int { cut.has(face) == (face < count and spans(mesh, face, plane)) }
-  claim every face in cut { cut[0] <= face }
-
-  if count > 0 { cut_is_listed(mesh, plane, count - 1) }
-}
-
 // The next face shares the edge that the cut leaves by, so it's cut too, and enters by that edge.
 internal proof fn steps_lead_back(mesh: Mesh, plane: Plane, face: Int, slope: Slope) {
   require spans(mesh, face, plane)
