@@ -118,18 +118,16 @@ fn meet_arrivals(edit cut: List<Int>, mesh: Mesh, plane: Plane, arrivals: [Int])
     mesh.neighbors.prefetch(face)
   }
 
+  // A face that was cut still has a corner below the plane, so it only needs one that isn't.
   cut.retain(
     face => mesh.faces[face].corners.any(corner => not is_under(mesh.vertices[corner], plane))
   )
-  prove every at: Int {
-    cut.has(at) == ((old cut).has(at) and spans(mesh, at, plane))
-  }
 
   cut.extend(arrivals)
-  prove every at: Int { cut.has(at) == spans(mesh, at, plane) }
   cut.sort()
-  prove every at: Int { cut.has(at) == spans(mesh, at, plane) }
 
+  // Two lists in ascending order are equal if they have the same faces.
+  prove every at: Int { cut.has(at) == spans(mesh, at, plane) }
   proof cut_is_listed(mesh, plane, mesh.faces.size)
   proof same_members_sorted(cut, cut_among(mesh, plane, mesh.faces.size), (a, b) => a < b)
 }

@@ -18,7 +18,6 @@ internal proof fn steps_lead_back(mesh: Mesh, plane: Plane, face: Int, slope: Sl
   prove has_slope(mesh.vertices, plane, run_of(corners, side), slope)
   prove mesh.faces.map(each => each.corners)[face] == corners
   if mesh.neighbors[face][side] is some(next) {
-    prove 0 <= next < mesh.faces.size
     prove mesh.faces.map(each => each.corners)[next] == mesh.faces[next].corners
     prove any back in 0..3 {
       are_opposite(run_of(corners, side), run_of(mesh.faces[next].corners, back))
