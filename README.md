@@ -75,6 +75,7 @@ An edge is *open* if more triangles run along it one way than the other, and a *
 Layers and the report keep your numbering. New triangles are numbered after your last, so a side that names one is a guess. `repair.triangle(number)` returns any of them, or none if it was dropped. To save the mesh, use `repair.vertices()`, which are the ones that you gave, and `repair.triangles()`. That list leaves out the dropped triangles, so its positions may not be your numbers, and it leaves an inside-out body for `Mesh.new` to turn.
 
 The input can't settle everything, so there are limits:
+- **A missing face with a bore in it is two gaps, and their covers close off the bore.** Each ring is judged and covered by itself, so the outer cover's area includes the bore. The two make a lid with no thickness, and a section along the bore shows the walls on its two sides joined by that lid.
 - **A gap that isn't flat** has its corners cut off, shortest cut first. That's done once avoiding corners that are concave as seen from its broadest side, and once taking any, and the cover with less area is used. It may not be the shape that was lost.
 - **A shared wall is told from a repeat by the edges around it,** since a whole mesh has an even number of triangles on each. If most of those edges are damaged too, or a repeat and a gap meet on one, it may be misjudged. Damage to the wall itself gets no special care: copies after two are dropped, a reversed triangle may stay so, and a gap is filled like any other.
 - **A whole surface that's there twice** is a body that fills a cavity if it lies in solid, and otherwise it's a repeat. Nine rays decide that, so large gaps in the body around it can mislead them.
