@@ -1,6 +1,6 @@
 # slicer
 
-A Stet package that cuts a triangle mesh with horizontal planes, and chains the cuts into nested outlines, for layered fabrication or section drawings. Planes may pass exactly through vertices, edges and flat faces.
+A Stet package that cuts a triangle mesh with planes at levels along x, y or z, and chains the cuts into nested outlines, for layered fabrication or section drawings. Planes may pass exactly through vertices, edges and flat faces.
 
 Add it to a program with `stet add PATH/TO/THIS/FOLDER local/slicer`.
 
@@ -35,11 +35,30 @@ demo/main.stet is a longer example, with a hole and a gap. Build it with `stet b
 | `Mesh.new(vertices, triangles)` | Checks a mesh, links its triangles, and turns any body that's inside out. It fails if an index is out of range, or a coordinate isn't a number within ±1e100. |
 | `Repair.new(vertices, triangles, weld_distance, gap_limit)` | Mends a damaged mesh first, as below. It fails as `Mesh.new` does, or with a `LimitError` that says whether the distance or the limit is negative or not finite. |
 | `mesh.is_closed()` | Says whether the mesh is closed and consistently oriented. |
-| `slice(mesh, levels)` | Returns a layer for each height along z. It fails unless the levels are finite and ascending. They may repeat. |
-| `each_layer(mesh, levels, visit)` | The same, but hands over one layer at a time, to save memory. |
-| `slice_at(mesh, level)` | Returns one layer. |
+| `slice(mesh, levels, axis)` | Returns a layer for each level along the axis, which is `:z` if you leave it out. It fails unless the levels are finite and ascending. They may repeat. |
+| `each_layer(mesh, levels, visit, axis)` | The same, but hands over one layer at a time, to save memory. |
+| `slice_at(mesh, level, axis)` | Returns one layer. |
 
 Triangles are neighbors only if they use the same vertex indexes, so the loose triangles of an STL file need a repair.
+
+## Side and front sections
+One mesh, repaired or not, serves all three axes. This cuts a front section of the tetrahedron above, at y = 1:
+```stet
+front = slicer.slice_at(mesh, 1.0, axis: :y)
+for point in front.loops[0].points { Console.print("x = {point.x}, z = {point.y}") }
+```
+```text
+x = 0, z = 0
+x = 3, z = 0
+x = 0, z = 3
+```
+A layer's points are the mesh's other two coordinates, with their signs unchanged. Left, right and counterclockwise are meant in those, and *above* a plane means at a greater coordinate along the axis, as it does in an edge's `below` and `above`.
+
+| `axis` | View | `point.x` | `point.y` |
+|-|-|-|-|
+| `:x` | Side | y | z |
+| `:y` | Front | x | z |
+| `:z` | Plan | x | y |
 
 ## Layers
 A vertex exactly on a plane counts as above it. So a box has one outline at the height of its top, and none at its bottom.
@@ -85,12 +104,14 @@ The input can't settle everything, so there are limits:
 ## Speed
 On one core, a torus of two million triangles takes 0.8 s to prepare, and 0.8 s more to slice at 2,000 levels (8 million points). A layer of 30,000 washers takes 0.4 s. A mesh of 30,000 bodies or cavities, some of them mirrored, takes about 1 s to prepare and slice once, and about 4 s if they share vertices or all their walls touch. A large body with a sealed cavity takes about half as long again to prepare as one without. One whose volume is lost in rounding needs exact arithmetic, and takes about three times as long. To measure most of these, build test/large.stet and run it with the argument 10.
 
+Preparing serves all three axes, and along x or y the same sections take up to about twice as long to slice as along z. Each call along x or y also looks at the whole mesh once, which adds 10 to 40 ms for two million triangles that share their vertices, and more for loose ones that were welded, so ask for many levels in one call. Tens of thousands of layers with only a few dozen points each take about three times as long. With preparing counted, all of these are under twice as long.
+
 Finding a hole's parent takes longer the more often the loop around it winds back and forth to its right. So one layer of a comb with 4,000 hollow teeth takes about 1 s, and twice the teeth take four times as long. It also grows with the square of how deeply loops are nested, and takes 5 to 7 s at a depth of 30,000. Preparing is slower where bodies that face opposite ways have bounding boxes that overlap. It takes 3 s for 30,000 long slats at an angle, each within the bounds of 1,000 others. One layer of a rough terrain of two million triangles takes 1 to 3 s, and up to 10 s if the plane passes through a tenth of its vertices.
 
 Repairing two million loose triangles takes 2 to 4 s, and 6 to 8 s if they're also damaged and in random order, or are bodies that share walls. It needs about 1.3 GB. A weld distance that only closes some of their seams, and leaves a million gaps, can take 20 s. Filling 30,000 gaps takes under 1 s, and one gap of 10,000 vertices up to 2 s, which grows with the square of its size at worst. To measure most of these, build test/large_repairs.stet and run it with the argument 10.
 
 ## What's proved, and what's tested
-These are proved for every call that returns. proved.stet states the main ones from the caller's own vertices and triangles, and src/cuts.stet defines a triangle's cut.
+These are proved for every call that returns, along each of the three axes. proved.stet states the main ones from the caller's own vertices and triangles, and src/cuts.stet defines a triangle's cut.
 - **Closed meshes give no open chains,** at any level. *Closed* means that as many of the triangles that you passed run along each edge one way as the other, and `is_closed()` is true exactly then.
 - **Every cut comes back once.** A triangle with three different vertices, one below the plane and one on or above it, is named exactly once among a layer's loops, chains and contacts, unless its cut starts and ends at the same rounded point. No other triangle is named, so a flat face never is.
 - **Slicing bridges no gap.** Each side runs from the start to the end of the cut of the triangle that's named for it. An open chain starts on `start_edge` and stops on `end_edge`, and along each of those more triangles run one way than the other.
@@ -104,10 +125,11 @@ These are proved for every call that returns. proved.stet states the main ones f
 Two more rules are checked on every repair, which would panic sooner than break them. No vertex joins one that's further than the weld distance, as measured in floats. And no gap is listed as left exactly when the repaired mesh is closed.
 
 The proofs stop at geometry. They show that a point is what the formula for its edge gives in floats, but not how near that is to the true crossing. These are only tested:
-- How accurate points and areas are, that a loop has at least three points, and the order of the loops. This is tried on random tangles of triangles, open and closed, against a model that cuts each triangle alone. Their vertices are on a grid, a hair off it, scattered or far from the origin, at scales from 1e-120 to 1e83.
+- How accurate points and areas are, that a loop has at least three points, and the order of the loops. This is tried along each axis on random tangles of triangles, open and closed, against a model that cuts each triangle alone. Their vertices are on a grid, a hair off it, scattered or far from the origin, at scales from 1e-120 to 1e83.
 - Which triangles are turned. A lone surface is held to the model's exact volume. The rest is tried on boxes in cavities in boxes, rings in each other's bores, and bricks and lumps that share vertices, with any of them inside out.
 - Whether a closed cut is an outer loop, a hole or a contact, and which loop is its parent, or that it has one. This is tried on landscapes flooded to their peaks and passes, grids of cells that meet at corners, walls that are thinner than rounding or have no thickness, holes that touch or cross their walls at any rotation, and pipes and vessels that overlap.
 - Which triangles are paired where more than two share an edge, so that bodies that touch keep their own loops. This is tried on cubes and wedges, with and without triangles that have no area.
+- That those choices are as good along x and y as along z. The landscapes, the grids of cells, the bricks and most of the cubes and wedges are tried along each axis, and so is a box with a cavity. The other shapes are only tried along z.
 - What a repair chooses to do, that a fill's area is that of its triangles, that the gaps left are all the open edges, and that a mesh that's closed once its equal vertices are merged gets no other repair. Welding is held to a plain search. Covers are tried on stars and mazes at any slant, and the rest on damaged boxes, tubes, blocks of bodies that share walls, and random tangles.
 
 Following the cuts from triangle to triangle is proved to end, and never to panic. Elsewhere, indexes and sums, and that exact arithmetic is only given finite numbers, are checked at run time. Only a bug in the package could make those checks panic.
