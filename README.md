@@ -37,7 +37,7 @@ demo/main.stet is a longer example, with a hole and a gap. Build it with `stet b
 | `mesh.is_closed()` | Says whether the mesh is closed and consistently oriented. |
 | `slice(mesh, levels, axis)` | Returns a layer for each level along the axis, which is `:z` if you leave it out. It fails unless the levels are finite and ascending. They may repeat. |
 | `each_layer(mesh, levels, visit, axis)` | The same, but hands over one layer at a time, to save memory. |
-| `slice_at(mesh, level, axis)` | Returns one layer. |
+| `slice_at(mesh, level, axis)` | Returns one layer. It fails unless the level is finite. |
 
 Triangles are neighbors only if they use the same vertex indexes, so the loose triangles of an STL file need a repair.
 
@@ -116,15 +116,15 @@ These are proved for every call that returns, along each of the three axes. prov
 - **Every cut comes back once.** A triangle with three different vertices, one below the plane and one on or above it, is named exactly once among a layer's loops, chains and contacts, unless its cut starts and ends at the same rounded point. No other triangle is named, so a flat face never is.
 - **Slicing bridges no gap.** Each side runs from the start to the end of the cut of the triangle that's named for it. An open chain starts on `start_edge` and stops on `end_edge`, and along each of those more triangles run one way than the other.
 - **A Mesh holds your vertices and triangles.** Each triangle is in its place, as it was given or, only if the mesh is closed, turned over.
-- **Levels give the same layers together as alone.** `slice` returns, for each level, exactly what `slice_at` does. `each_layer` hands over those same layers in order until its visitor fails, and none if a level is bad. That's proved with a visitor that collects layers and may fail at any one, and not for each visitor that you might write.
-- **A layer is safe to index.** A parent comes before its child and is of the other kind. A loop has as many triangles as points, and a chain has one fewer. A contact has as many, or else one point and no triangles.
-- **Bad input is refused, and no other.** That's the input that the table above names. An error about a mesh, or from `slice`, has the position of the first fault.
-- **A repair changes only what it reports.** Each of your triangles keeps its number, and is dropped, welded and turned just as the report says. The only other triangles are the fills', numbered in order after yours, and no fill's reported area is over the gap limit. The mesh to slice holds your vertices and those triangles, each as it is or, only if the mesh is closed, turned over.
+- **Levels give the same layers together as alone.** `slice` returns, for each level, exactly what `slice_at` does. `each_layer` hands over those same layers in order until its visitor fails, and none if a level is bad. That's proved for one visitor, which collects the layers and may fail at any of them.
+- **A layer's lists fit together.** A parent comes before its child and is of the other kind. A loop has as many triangles as points, and a chain has one fewer. A contact has as many, or else one point and no triangles.
+- **Bad input is refused, and no other.** The table under Calls says what's bad. An error about a mesh, or from `slice`, has the position of the first fault.
+- **A repair changes only what it reports.** Each of your triangles keeps its number, and is dropped, welded and turned just as the report says. The only other triangles are the fills', numbered in order after yours, and no fill's reported area is over the gap limit. The mesh to slice holds your vertices and those triangles, each as it is or, only if the mesh is closed, turned over. What you read back or save with `repair.triangle`, `repair.triangles` and `repair.vertices` is only tested.
 - **A closed mesh needs no repair.** It gets an empty report, and the very Mesh that `Mesh.new` gives.
 
-Two more rules are checked on every repair, which would panic sooner than break them. No vertex joins one that's further than the weld distance, as measured in floats. And no gap is listed as left exactly when the repaired mesh is closed.
+Two more rules are checked on every repair, which panics if one is broken. No vertex joins one that's further than the weld distance, as measured in floats. And `gaps_left` is empty if the repaired mesh is closed, and only then.
 
-The proofs stop at geometry. They show that a point is what the formula for its edge gives in floats, but not how near that is to the true crossing. These are only tested:
+Nothing is proved about which parts of a layer are solid, so a closed mesh, or a repair that leaves no gap, isn't proof of the right shape. A point is proved to be what the formula for its edge gives in floats, but not to be near the true crossing. These are only tested:
 - How accurate points and areas are, that a loop has at least three points, and the order of the loops. This is tried along each axis on random tangles of triangles, open and closed, against a model that cuts each triangle alone. Their vertices are on a grid, a hair off it, scattered or far from the origin, at scales from 1e-120 to 1e83.
 - Which triangles are turned. A lone surface is held to the model's exact volume. The rest is tried on boxes in cavities in boxes, rings in each other's bores, and bricks and lumps that share vertices, with any of them inside out.
 - Whether a closed cut is an outer loop, a hole or a contact, and which loop is its parent, or that it has one. This is tried on landscapes flooded to their peaks and passes, grids of cells that meet at corners, walls that are thinner than rounding or have no thickness, holes that touch or cross their walls at any rotation, and pipes and vessels that overlap.
@@ -132,4 +132,4 @@ The proofs stop at geometry. They show that a point is what the formula for its 
 - That those choices are as good along x and y as along z. The landscapes, the grids of cells, the bricks and most of the cubes and wedges are tried along each axis, and so is a box with a cavity. The other shapes are only tried along z.
 - What a repair chooses to do, that a fill's area is that of its triangles, that the gaps left are all the open edges, and that a mesh that's closed once its equal vertices are merged gets no other repair. Welding is held to a plain search. Covers are tried on stars and mazes at any slant, and the rest on damaged boxes, tubes, blocks of bodies that share walls, and random tangles.
 
-Following the cuts from triangle to triangle is proved to end, and never to panic. Elsewhere, indexes and sums, and that exact arithmetic is only given finite numbers, are checked at run time. Only a bug in the package could make those checks panic.
+Following the cuts from triangle to triangle is proved to end, and never to panic. The rest of the package checks its indexes and arithmetic as it runs, and only a bug of its own could make those checks panic.
