@@ -1,6 +1,6 @@
 // Ways to damage a mesh, and what has to be true of any repair.
 
-import slicer { Gap, LoopKind, Repair, Triangle, slice_at }
+import slicer { Axis, Gap, LoopKind, Repair, Triangle, Vertex, slice_at }
 import ./shapes { Shape, cube }
 
 // The ticket's box A. Triangles 0 to 7 are its walls, and 2 and 3 are the one at x = 10.
@@ -122,8 +122,28 @@ fn expect_gaps_are_the_open_edges(gaps: [Gap], triangles: [Triangle]) {
 }
 
 // Gives each loop's kind, its area to three decimal places, and its parent.
-pub fn section(repair: Repair, level: F64 = 5.0) -> List<(LoopKind, F64, Int?)> {
-  slice_at(repair.mesh, level).loops.map(outline => {
+pub fn section(repair: Repair, level: F64 = 5.0, axis: Axis = :z) -> List<(LoopKind, F64, Int?)> {
+  slice_at(repair.mesh, level, axis).loops.map(outline => {
     (outline.kind, (outline.area * 1000.0).round() / 1000.0, outline.parent)
   })
+}
+
+// Returns the position of the triangle that has these corners, in any order.
+pub fn triangle_at(shape: Shape, places: [Vertex; 3]) -> Int {
+  shape.triangles.find_where(corners => corners.all(at => places.has(shape.vertices[at])))
+    else panic("the shape has that triangle")
+}
+
+// Splits a triangle in two at a new vertex, which is on the side between two of its corners.
+pub fn splitting(take shape: Shape, triangle: Int, ends: [Vertex; 2], middle: Vertex) -> Shape {
+  var corners = copy shape.triangles[triangle]
+  corners.rotate_left(
+    corners.find_where(at => not ends.has(shape.vertices[at])) else panic("it has a third corner")
+  )
+
+  [tip, start, end] = corners
+  shape.triangles[triangle] = [tip, start, shape.vertices.size]
+  shape.triangles.push([tip, shape.vertices.size, end])
+  shape.vertices.push(middle)
+  shape
 }
