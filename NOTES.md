@@ -18,6 +18,7 @@ None.
 12. Layers and a repair's report keep the caller's numbering, and new triangles are numbered after the last.
 13. A layer's points are the mesh's other two coordinates, with their signs unchanged: (y, z) along x, (x, z) along y, and (x, y) along z. In those coordinates, outer loops run counterclockwise and holes clockwise.
 14. If no axis is chosen, it's z. The other axes cost a cut along z nothing, in its answers or its speed.
+15. Bodies that only touch along an edge are each mended as they would be alone, within the limits in README.md.
 
 ## Other rules
 - A triangle that the plane cuts in a single point adds no side, so it isn't among the source triangles, and no point comes twice in a row. An open chain may then be just one point.
@@ -43,3 +44,5 @@ None.
 - When triangles are turned to face alike, areas that differ by under 1e-12 of their sum are a tie.
 - A gap passes through no vertex twice. If it borders several pieces, their areas are added up.
 - A triangle that hangs on by one corner or none is a loose sheet, so the gap around it is judged and covered as if it weren't there.
+- An edge with two triangles doesn't join them in a repair if it lies along another edge, to within the weld distance, or runs across a gap with a body on each side. A *body* is a piece that could be closed with under half its own area.
+- A gap is parted at such an edge if its parts are flat, and don't face each other within about 14°. Parts that are both left are reported as one gap.

@@ -88,7 +88,7 @@ An edge is *open* if more triangles run along it one way than the other, and a *
 |-|-|-|
 | Weld | Equal vertices become the earliest of them. Then each that's on an open edge joins the nearest earlier such vertex that hasn't moved, if that's within the weld distance. A triangle that then names a vertex twice is dropped. | `welded`, with each `vertex` and the one that it `joined`, and `dropped` |
 | Drop repeats | A triangle with the same vertices as an earlier one is dropped, but a wall that two bodies share keeps both its sides. | `dropped` |
-| Turn | Triangles that are joined across edges that only two share take the facing with more area, or in a tie, that of the earliest. | `turned` |
+| Turn | Triangles that are joined across edges that only two share take the facing with more area, or in a tie, that of the earliest. Bodies that only touch along an edge aren't joined there, even if each has lost or split a triangle on it. | `turned` |
 | Fill | A gap is covered with triangles on its own vertices, if their area is at most the gap limit, and under half that of the piece that they mend. A flat gap is covered exactly. | `filled`, with each `gap`, its `area` and its new `triangles`, and `gaps_left`, with each one's `vertices` in order |
 
 Layers and the report keep your numbering. New triangles are numbered after your last, so a side that names one is a guess. `repair.triangle(number)` returns any of them, or none if it was dropped. To save the mesh, use `repair.vertices()`, which are the ones that you gave, and `repair.triangles()`. That list leaves out the dropped triangles, so its positions may not be your numbers, and it leaves an inside-out body for `Mesh.new` to turn.
@@ -98,6 +98,8 @@ The input can't settle everything, so there are limits:
 - **A gap that isn't flat** has its corners cut off, shortest cut first. That's done once avoiding corners that are concave as seen from its broadest side, and once taking any, and the cover with less area is used. It may not be the shape that was lost.
 - **A shared wall is told from a repeat by the edges around it,** since a whole mesh has an even number of triangles on each. If most of those edges are damaged too, or a repeat and a gap meet on one, it may be misjudged. Damage to the wall itself gets no special care: copies after two are dropped, a reversed triangle may stay so, and a gap is filled like any other.
 - **A whole surface that's there twice** is a body that fills a cavity if it lies in solid, and otherwise it's a repeat. Nine rays decide that, so large gaps in the body around it can mislead them.
+- **Two bodies that each have a triangle split on the edge that they share may already be closed,** and then get no repair. If one of them is inside out, it's subtracted from the other, and nothing is reported.
+- **Bodies that touch along a damaged edge may still be mended as one** if a gap there isn't flat, or is too large to fill, or is a wall with vertices partway along that edge.
 - **A one-sided surface,** such as a Möbius strip, has none of its triangles turned. Its open edges are gaps like any others.
 - **Gaps that meet at several vertices** can be traced around the holes between the triangles there, or along each body's own rim. The way that's used leaves fewer edges around loose sheets, or else needs fewer new triangles, or else less area.
 

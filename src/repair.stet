@@ -8,6 +8,7 @@ import ./mesh {
 }
 import ./repair/covering { cover }
 import ./repair/gaps { Rim }
+import ./repair/hinges { find_hinges }
 import ./repair/measure { distance, total_area }
 import ./repair/repeats
 import ./repair/sides { by_edge, is_closed, is_proper, open_vertices, sorted_sides }
@@ -149,17 +150,26 @@ fn mend(
   }
 
   dropped = positions(numbered.map(corners => corners is none))
-  var turned = List<Int>()
+  var turned = List<Int>(), hinges = List<Int>()
   if not is_closed(sides) {
-    is_reversed = turning.find_reversed(vertices, numbered, by_edge(sides))
+    edges = by_edge(sides)
+    is_hinge = find_hinges(vertices, numbered, edges, weld_distance)
+    is_reversed = turning.find_reversed(vertices, numbered, edges, is_hinge)
+    hinges = positions(is_hinge)
     turned = turn(edit numbered, is_reversed)
     for edit side in sides {
       if is_reversed[side.triangle] { swap(edit side.start, edit side.end) }
     }
   }
 
-  rims = if is_closed(sides) { [] } else { gaps.find_rims(vertices, numbered, by_edge(sides)) }
-  (filled, gaps_left) = fill(edit numbered, vertices, rims, gap_limit)
+  rims = if is_closed(sides) {
+    []
+  } else {
+    gaps.find_rims(vertices, numbered, by_edge(sides), hinges)
+  }
+
+  (filled, left) = fill(edit numbered, vertices, rims, gap_limit)
+  gaps_left = if hinges.is_empty() { left } else { rejoined(vertices, numbered, left) }
   welds = list_welds(vertices, joins, weld_distance)
   (numbered, Report { welded: welds, dropped, turned, filled, gaps_left })
 }
@@ -167,7 +177,8 @@ fn mend(
 // Returns the vertex that each one joins, which for most is itself.
 fn find_joins(vertices: [Vertex], triangles: [Triangle], weld_distance: F64) -> List<Int> {
   equal = welding.join_equal(vertices, triangles)
-  is_open = open_vertices(sorted_sides(welded(triangles, equal), vertices.size), vertices.size)
+  sides = sorted_sides(welded(triangles, equal), vertices.size)
+  is_open = open_vertices(by_edge(sides), vertices.size)
   near = welding.join_near(vertices, is_open, weld_distance)
   equal.map(earliest => near[earliest])
 }
@@ -243,6 +254,19 @@ fn fill(
   }
 
   (filled, left)
+}
+
+// A hinge isn't open if the gaps on both its sides are left, so those are traced again as one.
+fn rejoined(vertices: [Vertex], triangles: [Triangle?], take left: List<Gap>) -> List<Gap> {
+  var open = Set<(Int, Int)>()
+  for Gap { vertices: ring } in left {
+    for at, start in ring { open.add((start, ring[(at + 1) % ring.size])) }
+  }
+
+  if not open.any(((start, end)) => open.has((end, start))) { return left }
+
+  sides = sorted_sides(triangles, vertices.size)
+  gaps.find_rims(vertices, triangles, by_edge(sides), []).map(rim => Gap { vertices: rim.vertices })
 }
 
 fn list_welds(vertices: [Vertex], joins: [Int], weld_distance: F64) -> List<Weld> {

@@ -6,7 +6,7 @@ import vectors { vec3 }
 import ./damage {
   box_a, loose, numbers, repaired, reversing, section, splitting, triangle_at, without,
 }
-import ./shapes { Shape, box, cube, prism, together }
+import ./shapes { Shape, box, cube, loft, square, together }
 
 const hinge: [Vertex; 2] = [vec3(0.0, 0.0, 0.0), vec3(0.0, 0.0, 10.0)]
 
@@ -112,4 +112,59 @@ fn filled_area(repair: Repair) -> F64 { repair.report.filled.map(fill => fill.ar
 test "bodies that only touch along edges are each mended as they would be alone" (seed: u32) {
   var rng = random.new(seed)
   expect_mended_as_if_alone(board_of_boxes(edit rng), F64(rng.below(2)) * 90.0 * rng.float())
+}
+
+// Returns one of a box's two triangles on the z axis. The test is run for each.
+fn on_hinge(shape: Shape) -> Int {
+  numbers(0, shape.triangles.size)
+    .filter(at => {
+      shape.triangles[at].count(corner => hinge.has(shape.vertices[corner])) == 2
+    })[each(0, 1)]
+}
+
+fn tall_boxes() -> List<Shape> {
+  [box([-1.0, -2.0, 0.0], [0.0, 0.0, 10.0]), box([0.0, 0.0, 0.0], [1.0, 3.0, 10.0])]
+}
+
+test "each body's gap at a shared edge is judged by itself" {
+  parts = tall_boxes().map(shape => without(shape, [on_hinge(shape)]))
+  limit = each(1.0, 5.0, 10.0, 15.0)
+  alone = parts.flat_map(part => repaired(part, limit: limit).report.filled)
+
+  report = repaired(together(parts).welded(), limit: limit).report
+  expect report.turned.is_empty()
+  expect report.filled.map(fill => fill.area).sorted() == alone.map(fill => fill.area).sorted()
+}
+
+test "a mirrored body keeps its cavity, though the edge that it shares is damaged" {
+  hollow = together([box_a(), cube(2.0, 8.0).inverted()]).inverted()
+  parts = [hinged_boxes(20.0)[0].0, hollow].map(shape => {
+    triangle = on_hinge(shape)
+    if each(false, true) {
+      splitting(shape, triangle, hinge, vec3(0.0, 0.0, 5.0))
+    } else {
+      without(shape, [triangle])
+    }
+  })
+
+  // Two splits may leave no edge open, and a closed mesh gets no repair.
+  if together(parts).welded().mesh().is_closed() { return }
+  expect_mended_as_if_alone(parts, 0.0)
+}
+
+test "boxes stay solid, though each lacks a wall that has several sides on their shared edge" {
+  parts = [-20.0, 10.0].map(far => {
+    corners = [(0.0, 0.0), (far, 0.0), (far, far), (0.0, far)]
+    shape = loft([0.0, 3.0, 7.0, 10.0].map(z => corners.map(((x, y)) => vec3(x, y, z))))
+    without(shape, [0, 1, 8, 9, 16, 17])
+  })
+
+  expect_mended_as_if_alone(parts, 0.0)
+}
+
+test "the halves of one body are still turned to face alike, though gaps lie between them" {
+  shape = loft([0.0, 10.0, 30.0].map(z => square(1.0, z)))
+  lower = numbers(0, 8) + [16, 18]
+  repair = repaired(without(reversing(shape, lower), [each(8..16), each(8..16)]))
+  expect repair.report.turned.size == 10 and section(repair) == [(:outer, 4.0, none)]
 }

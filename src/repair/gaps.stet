@@ -2,8 +2,9 @@
 
 import graph { UnionFind }
 import ../mesh { Triangle, Vertex }
+import ./covering { cover }
 import ./fans { across_gaps, find_fans }
-import ./measure { area_vector, areas, length }
+import ./measure { area_vector, areas, length, rounding, total_area }
 import ./sides { Side, label_pieces }
 
 // A ring of open edges, and the area of the pieces that it borders. No vertex comes twice, the
@@ -18,15 +19,31 @@ pub fn Rim.is_mended_by(self, area: F64) -> Bool { area < @piece_area / 2.0 }
 // If gaps meet at several vertices, there's more than one way to do that. Rims that go around the
 // holes between fans suit a surface that has lost triangles, and rims that follow the fans suit
 // bodies that touch. Each tangle of open edges gets the way that mends it better.
-pub fn find_rims(vertices: [Vertex], triangles: [Triangle?], edges: [[Side]]) -> List<Rim> {
+//
+// `hinges` has the positions of the edges where bodies only touch. Each body gets its own rim
+// there.
+pub fn find_rims(
+  vertices: [Vertex],
+  triangles: [Triangle?],
+  edges: [[Side]],
+  hinges: [Int],
+) -> List<Rim> {
   fans = find_fans(vertices, triangles, edges)
   pieces = Pieces.new(vertices, triangles, edges)
   open = fans.map(fan => fan.arriving)
   (across, along) = (across_gaps(vertices, fans), fans.map(fan => fan.next))
 
-  var rims = trace(open, across, vertices.size).map(ring => pieces.rim_of(ring))
+  var joints = Joints()
+  for edge in hinges {
+    if edges[edge] is [a, b] and a.start == b.end {
+      joints.get_or_insert(a.start, []).push((a, b))
+      joints.get_or_insert(b.start, []).push((b, a))
+    }
+  }
+
+  var rims = pieces.rims_of(parted(vertices, trace(open, across, vertices.size), joints))
   if along != across {
-    others = trace(open, along, vertices.size).map(ring => pieces.rim_of(ring))
+    others = pieces.rims_of(parted(vertices, trace(open, along, vertices.size), joints))
     rims = better_of(vertices, rims, others)
   }
 
@@ -77,6 +94,8 @@ fn Pieces.new(vertices: [Vertex], triangles: [Triangle?], edges: [[Side]]) -> Pi
   Pieces { piece_of, areas: totals }
 }
 
+fn Pieces.rims_of(self, rings: [List<Side>]) -> List<Rim> { rings.map(ring => @rim_of(ring)) }
+
 fn Pieces.rim_of(self, ring: [Side]) -> Rim {
   var bordered = ring.map(side => @piece_of[side.triangle]), piece_area = 0.0
   bordered.sort()
@@ -111,4 +130,54 @@ fn trace(open: [Side], next: [Int], vertex_count: Int) -> List<List<Side>> {
   }
 
   rings
+}
+
+// For each vertex, the hinges there whose sides cancel, as the side that leaves and its partner.
+type Joints = Map<Int, List<(Side, Side)>>
+
+// Cuts a ring apart at the hinges that run across it, if that leaves flat parts, as missing faces
+// are. But parts that face each other so closely that their areas all but cancel are one seam.
+fn parted(vertices: [Vertex], take rings: List<List<Side>>, joints: Joints) -> List<List<Side>> {
+  if joints.is_empty() { return rings }
+
+  rings.flat_map(ring => {
+    parts = cut_at_joints(ring, joints)
+    if parts.size == 1 { return parts }
+
+    var whole = Vertex.zero(), shown = 0.0, covered = 0.0
+    for part in parts {
+      corners = part.map(side => side.start)
+      normal = area_vector(corners.map(at => vertices[at]))
+      whole += normal
+      shown += length(normal)
+      covered += total_area(vertices, cover(vertices, corners))
+    }
+
+    if covered <= shown * (1.0 + rounding) and length(whole) >= shown / 8.0 {
+      parts
+    } else {
+      [ring]
+    }
+  })
+}
+
+fn cut_at_joints(ring: [Side], joints: Joints) -> List<List<Side>> {
+  var parts = List<List<Side>>(), path = List<Side>(), place_in_path = Map<Int, Int>()
+  for side in ring {
+    if joints.get(side.start) is some(own) {
+      reached = own.filter(((back, _)) => place_in_path.has(back.end))
+      for (back, onward) in reached.sorted_by(((back, _)) => -place_in_path[back.end]) {
+        part = path.split_off(place_in_path[back.end])
+        for passed in part[1..] { _ = place_in_path.swap_remove(passed.start) }
+        parts.push(part + [back])
+        path.push(onward)
+      }
+
+      place_in_path[side.start] = path.size
+    }
+
+    path.push(side)
+  }
+
+  parts + [path]
 }

@@ -2,6 +2,10 @@
 
 import ../mesh { Triangle, Vertex }
 
+// Rounding to 32 bits takes a point off a line or a plane through others by less than this share of
+// their coordinates.
+pub const rounding = 1e-6
+
 pub fn distance(a: Vertex, b: Vertex) -> F64 { length(a - b) }
 
 pub fn area(vertices: [Vertex], corners: Triangle) -> F64 {

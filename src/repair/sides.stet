@@ -37,9 +37,9 @@ fn is_open(sharing: [Side]) -> Bool { 2 * sharing.count(side => side.is_forward(
 pub fn is_closed(sides: [Side]) -> Bool { not by_edge(sides).any(is_open) }
 
 // Says for each vertex whether it's on an open edge.
-pub fn open_vertices(sides: [Side], vertex_count: Int) -> List<Bool> {
+pub fn open_vertices(edges: [[Side]], vertex_count: Int) -> List<Bool> {
   var found = List.filled(vertex_count, false)
-  for sharing in by_edge(sides) {
+  for sharing in edges {
     if not is_open(sharing) { continue }
     found[sharing[0].start] = true
     found[sharing[0].end] = true

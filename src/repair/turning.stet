@@ -10,11 +10,17 @@ import ./sides { Side }
 const tie = 1e-12
 
 // Says for each triangle whether to turn it. Those of a one-sided surface stay as they are.
-pub fn find_reversed(vertices: [Vertex], triangles: [Triangle?], edges: [[Side]]) -> List<Bool> {
+pub fn find_reversed(
+  vertices: [Vertex],
+  triangles: [Triangle?],
+  edges: [[Side]],
+  is_hinge: [Bool],
+) -> List<Bool> {
   // The number 2n stands for the way that triangle n faces, and 2n + 1 for the other way.
   var facings = UnionFind.new()
-  for sharing in edges {
+  for edge, sharing in edges {
     [a, b] = sharing else continue
+    if is_hinge[edge] { continue }
 
     // The two sides of a shared wall belong to different bodies, even where nothing else is left.
     if tip(triangles, a) == tip(triangles, b) { continue }
