@@ -2,7 +2,7 @@
 
 import slicer { Layer, Point, slice_at }
 import vectors { vec2 }
-import ./shapes { Shape, holds, prism, revolve, together }
+import ./shapes { Shape, box, holds, prism, revolve, together }
 
 fn tube(inside: F64, outside: F64) -> Shape {
   revolve([(inside, 0.0), (outside, 0.0), (outside, 1.0), (inside, 1.0)], 8)
@@ -76,4 +76,23 @@ test "vessels that overlap are drawn solid just where one of them is" (
     is_solid = vessels.any(vessel => vessel.hollow <= step < vessel.hollow + vessel.wall)
     expect is_drawn(layer, vec2(F64(step) + 0.5, 0.01)) == is_solid
   }
+}
+
+fn bracket() -> Shape {
+  outside = [(-5.0, 15.0), (-5.0, -10.0), (105.0, -10.0), (105.0, 15.0)]
+  prism(outside[..] + [(95.0, 15.0), (95.0, -7.0), (5.0, -7.0), (5.0, 15.0)], 0.0, 10.0)
+}
+
+test "a hollow beam keeps its hole, though its ends are sunk in a bracket" {
+  cavity = box([2.0, 2.0, 2.0], [98.0, 8.0, 8.0]).inverted()
+  shape = together([box([0.0; 3], [100.0, 10.0, 10.0]), cavity, bracket()])
+  expect shape.section(each(2.1, 3.0, 5.0, 7.9, 8.0))
+    == [(:outer, 770.0, none), (:outer, 1000.0, none), (:hole, 576.0, 1)]
+}
+
+test "a bar isn't an island in a hole that holds only its ends" {
+  block = box([-20.0, -20.0, -5.0], [120.0, 30.0, 15.0])
+  shape = together([block, bracket().inverted(), box([2.0, 2.0, 2.0], [98.0, 5.0, 8.0])])
+  expect shape.section(each(2.1, 3.0, 5.0, 7.9, 8.0))
+    == [(:outer, 7000.0, none), (:hole, 770.0, 0), (:outer, 288.0, none)]
 }
