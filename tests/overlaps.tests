@@ -1,5 +1,6 @@
 // Bodies that overlap, so that more than one outer loop may be around a hole.
 
+import random { Rng }
 import slicer { Layer, Point, slice_at }
 import vectors { vec2 }
 import ./shapes { Shape, box, holds, prism, revolve, together }
@@ -95,4 +96,67 @@ test "a bar isn't an island in a hole that holds only its ends" {
   shape = together([block, bracket().inverted(), box([2.0, 2.0, 2.0], [98.0, 5.0, 8.0])])
   expect shape.section(each(2.1, 3.0, 5.0, 7.9, 8.0))
     == [(:outer, 7000.0, none), (:hole, 770.0, 0), (:outer, 288.0, none)]
+}
+
+// Columns of whole cells that stand side by side on one line, so that they make a comb of any
+// shape.
+data Skyline { left: Int, base: Int, heights: List<Int> }
+
+fn Skyline.drawn(edit rng: Rng) -> Skyline {
+  heights = List.filled_by(1 + rng.below(6), _ => [1, 2, 9, 12][rng.below(4)])
+  left = rng.below(7 - heights.size)
+  if rng.below(2) == 0 { return Skyline { left, base: rng.below(3), heights } }
+
+  // A bar has no corners but at its ends.
+  Skyline { left, base: rng.below(8), heights: List.filled(heights.size, 1 + rng.below(3)) }
+}
+
+fn Skyline.shared_cells(self, other: Skyline) -> Int {
+  var count = 0
+  for at, height in @heights {
+    rival = other.heights.get(@left + at - other.left) else continue
+    count += max(0, min(@base + height, other.base + rival) - max(@base, other.base))
+  }
+
+  count
+}
+
+fn Skyline.shape(self) -> Shape {
+  var outline: List<(Int, Int)> = [(@left, @base), (@left + @heights.size, @base)]
+  for at, height in reverse @heights {
+    for x in [@left + at + 1, @left + at] {
+      if outline.size > 2 and outline[outline.size - 1] == (x, @base + height) {
+        _ = outline.pop()
+      } else {
+        outline.push((x, @base + height))
+      }
+    }
+  }
+
+  prism(outline.map(((x, y)) => (F64(x), F64(y))), 0.0, 1.0)
+}
+
+test "a hole's parent holds most of it, and an island's all, whatever their shapes" (seed: u32) {
+  var rng = random.new(seed)
+  skylines = List.filled_by(12, _ => Skyline.drawn(edit rng))
+  var parts = skylines.map(skyline => skyline.shape())
+  for edit part in parts[6..] { part = part.inverted() }
+
+  // With a gap in the mesh, none of them is turned.
+  _ = parts[0].triangles.pop()
+  var source = List<Int>()
+  for at, part in parts { source.grow_by(part.triangles.size, at) }
+
+  shape = together(parts).rotated(each(0.0, 360.0 * rng.float()))
+  loops = slice_at(shape.mesh(), each(0.5, 1.0)).loops
+  for outline in loops {
+    own = skylines[source[outline.triangles[0]]]
+    parent = outline.parent else continue
+    held = own.shared_cells(skylines[source[loops[parent].triangles[0]]])
+    expect if outline.kind is :hole {
+      2 * held >= own.heights.sum()
+    } else {
+      held == own.heights.sum()
+    }
+  }
 }
