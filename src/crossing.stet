@@ -49,6 +49,12 @@ internal fn compare(a: Crossing, b: Crossing, axis: Axis) -> Int {
 // Returns 1 if c is to the left of the line from a to b, -1 if it's to the right, and 0 if it's on
 // that line.
 internal fn turn(a: Crossing, b: Crossing, c: Crossing) -> Int {
+  rough = rough_turn(a, b, c)
+  if rough != 0 { rough } else { exact_turn(a, b, c) }
+}
+
+// The same, but it also returns 0 if c is too close to the line for floats to tell.
+internal fn rough_turn(a: Crossing, b: Crossing, c: Crossing) -> Int {
   (to_b, to_c) = (b.point - a.point, c.point - a.point)
   estimate = to_b.cross(to_c)
 
@@ -56,11 +62,8 @@ internal fn turn(a: Crossing, b: Crossing, c: Crossing) -> Int {
   // one.
   error = max(a.error(), max(b.error(), c.error()))
   reach = to_b.x.abs() + to_b.y.abs() + to_c.x.abs() + to_c.y.abs()
-  if estimate.abs() > 4.0 * error * (reach + 4.0 * error) + F64.smallest_normal() {
-    return sign_of(estimate)
-  }
-
-  exact_turn(a, b, c)
+  is_sure = estimate.abs() > 4.0 * error * (reach + 4.0 * error) + F64.smallest_normal()
+  if is_sure { sign_of(estimate) } else { 0 }
 }
 
 // The cross product is a quadratic in how far the plane is lowered, so its sign is that of the

@@ -2,7 +2,7 @@
 
 import math { ExactSum }
 import ./bounds { Bounds, BoundsTree }
-import ./crossing { Crossing, Point, compare, turn }
+import ./crossing { Crossing, Point, compare, rough_turn, turn }
 import ./ring { Ring }
 
 // `ring` is a position in the list of rings, and `parent` is a position in the list of Placements.
@@ -169,12 +169,20 @@ type Share = little | most | all
 
 fn Site.share(self, inner: Int, around: Int, edit trees: SideTrees) -> Share {
   edit sides = trees.get_or_insert_by(around, () => side_tree(@rings[around]))
-  if surrounds(@rings[around], sides, @rings[inner]) { return :all }
+  if is_well_inside(@rings[around], sides, @rings[inner]) { return :all }
 
   inside = shared_area(@rings[around], sides, @rings[inner])
   outside = @rings[inner].signed_area.abs() - inside
-  if inside <= outside { return :little }
-  if outside <= @rings[inner].area_error + @rings[around].area_error { :all } else { :most }
+  if outside > @rings[inner].area_error + @rings[around].area_error {
+    return if inside > outside { :most } else { :little }
+  }
+
+  // If rounding could account for both parts, the ring is too thin to go by its area.
+  if inside > outside or has_corners_of(@rings[around], sides, @rings[inner]) {
+    :all
+  } else {
+    :little
+  }
 }
 
 fn Site.share_in(self, place: Int, edit trees: SideTrees) -> Share {
@@ -393,8 +401,8 @@ fn shallowest_first(rings: [Ring], some_rings: [Int]) -> List<Int> {
 }
 
 fn encloses(around: Ring, inner: Ring) -> Bool {
-  if not surrounds(around, side_tree(around), inner) { return false }
-  if not surrounds(inner, side_tree(inner), around) { return true }
+  if not has_corners_of(around, side_tree(around), inner) { return false }
+  if not has_corners_of(inner, side_tree(inner), around) { return true }
 
   // Each has all of the other's corners, but one may have a notch. If neither has, the outer loop
   // is taken for a plug that fills the hole.
@@ -444,9 +452,28 @@ fn side_tree(ring: Ring) -> BoundsTree {
 
 fn side_bounds(side: (Crossing, Crossing)) -> Bounds { side.0.bounds().union(side.1.bounds()) }
 
-// Returns true if every corner of `inner` is inside `around`, whose sides are in `sides`. One
-// corner would do if rings never crossed, but those of overlapping bodies do.
-fn surrounds(around: Ring, sides: BoundsTree, inner: Ring) -> Bool {
+// Returns true if `inner` is inside `around`, whose sides are in `sides`, and surely doesn't meet
+// it.
+fn is_well_inside(around: Ring, sides: BoundsTree, inner: Ring) -> Bool {
+  var found = List<Int>()
+  for at in 0..inner.crossings.size {
+    side = inner.side(at)
+    sides.find(side_bounds(side), edit found)
+    if found.any(other => may_meet(side, around.side(other))) { return false }
+  }
+
+  (start, end) = inner.side(0)
+  Probe { start, end, leftward: 1 }.is_inside(around, sides, edit found)
+}
+
+fn may_meet(a: (Crossing, Crossing), b: (Crossing, Crossing)) -> Bool {
+  rough_turn(a.0, a.1, b.0) * rough_turn(a.0, a.1, b.1) <= 0
+    and rough_turn(b.0, b.1, a.0) * rough_turn(b.0, b.1, a.1) <= 0
+}
+
+// Returns true if every corner of `inner` is inside `around`. Its sides may still reach out, so
+// this is only for rings whose areas can't settle it.
+fn has_corners_of(around: Ring, sides: BoundsTree, inner: Ring) -> Bool {
   var is_known_inside = false, found = List<Int>()
   for at in 0..inner.crossings.size {
     (start, end) = inner.side(at)
