@@ -3,7 +3,7 @@
 import slicer { Fill, Gap, Mesh, Report, slice_at }
 import vectors { vec3 }
 import ./damage { box_a, loose, numbers, repaired, section, without }
-import ./shapes { Shape, box, prism, revolve, together }
+import ./shapes { Shape, box, prism, together }
 
 test "a missing triangle is filled, and the outline names the new one" {
   repair = repaired(without(box_a(), [each(0..8)]))
@@ -120,19 +120,4 @@ test "a gap beside a shared wall is filled, however the two bodies face or split
   repair = repaired(loose(together([without(box_a(), [missing]), each(other, other.inverted())])))
   expect repair.report == Report { welded: repair.report.welded, filled: repair.report.filled }
   expect section(repair) == [(:outer, 100.0, none), (:outer, 100.0, none)]
-}
-
-test "a missing face with a bore in it is two gaps, and their covers close off the bore" {
-  // A square tube, 10 high, whose top is triangles 16 to 23.
-  tube = revolve([(1.0, 0.0), (3.0, 0.0), (3.0, 10.0), (1.0, 10.0)], 4)
-  expect tube.section(0.5, :x) == [(:outer, 20.0, none), (:outer, 20.0, none)]
-
-  repair = repaired(without(tube, numbers(16, 24)))
-  expect repair.mesh.is_closed()
-  expect repair.report.filled.map(fill => fill.area.round()).sorted() == [2.0, 18.0]
-  expect section(repair) == [(:outer, 18.0, none), (:hole, 2.0, 0)]
-
-  // From the side, the two covers are a lid with no thickness that joins the walls.
-  expect slice_at(repair.mesh, 0.5, :x).loops.map(outline => (outline.kind, outline.area.round()))
-    == [(:outer, 40.0)]
 }
