@@ -1,5 +1,6 @@
 // Repairs of flat faces that are missing, and had bores in them.
 
+import random
 import slicer { Repair, Vertex, slice_at }
 import vectors { Vec3, vec2, vec3 }
 import ./damage { loose, numbers, repaired, section, without }
@@ -66,4 +67,39 @@ test "a face may have several bores, and a pin in one gets a face of its own" {
   expect fills(repair) == [(268.0, 16), (4.0, 2)] and repair.report.gaps_left.is_empty()
   expect section(repair, 5.0, :y)
     == [(:outer, 30.0, none), (:outer, 20.0, none), (:outer, 160.0, none), (:outer, 30.0, none)]
+}
+
+// Unit cells that are 10 high, as one solid without its top. They may meet at just a corner.
+fn topless(cells: Set<(Int, Int)>) -> Shape {
+  var parts = List<Shape>()
+  for (x, y) in cells {
+    var missing: List<Int> = [9, 11]
+    for wall, next in [(x, y - 1), (x + 1, y), (x, y + 1), (x - 1, y)] {
+      if cells.has(next) { missing.extend([2 * wall, 2 * wall + 1]) }
+    }
+
+    parts.push(without(box([F64(x), F64(y), 0.0], [F64(x + 1), F64(y + 1), 10.0]), missing))
+  }
+
+  together(parts).welded()
+}
+
+test "a missing face is covered just where it was, whatever its shape and slant" (seed: u32) {
+  var rng = random.new(seed), cells = Set<(Int, Int)>()
+
+  // Half the time it starts from rings within rings.
+  (share, has_rings) = (0.6 + 0.4 * rng.float(), rng.below(2) == 0)
+  for x in -3..=3 {
+    for y in -3..=3 {
+      is_moat = has_rings and max(x.abs(), y.abs()) == 2
+      if rng.float() < share and not is_moat { cells.add((x, y)) }
+    }
+  }
+
+  level = topless(cells).shuffled(seed)
+  repair = repaired(each(level, exported(level, 360.0 * rng.float(), 360.0 * rng.float())))
+  expect repair.report.gaps_left.is_empty()
+
+  // Triangles that close the rings and add up to no more than the cells' area can cover no other.
+  expect (repair.report.filled.map(fill => fill.area).sum() - F64(cells.size)).abs() < 1e-3
 }
