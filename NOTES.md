@@ -1,7 +1,7 @@
 # Notes
 
 ## Open questions
-None.
+- Should a flat sheet with a gap in it have that gap filled? The gap lies inside the sheet's own rim and runs the other way, so by the rule for bores it's a hole in the sheet's missing back. That's too large to fill, so both rings are left. A sheet that isn't flat has its gap filled.
 
 ## Rules that must always hold
 1. A closed, consistently oriented mesh never gives an open chain, at any level along any axis.
@@ -19,6 +19,7 @@ None.
 13. A layer's points are the mesh's other two coordinates, with their signs unchanged: (y, z) along x, (x, z) along y, and (x, y) along z. In those coordinates, outer loops run counterclockwise and holes clockwise.
 14. If no axis is chosen, it's z. The other axes cost a cut along z nothing, in its answers or its speed.
 15. Bodies that only touch along an edge are each mended as they would be alone, within the limits in README.md.
+16. A repair never covers a bore in a missing flat face.
 
 ## Other rules
 - A triangle that the plane cuts in a single point adds no side, so it isn't among the source triangles, and no point comes twice in a row. An open chain may then be just one point.
@@ -42,7 +43,9 @@ None.
 - In a weld, 0 and -0 are equal. If the earliest of some equal vertices then joins another, they're all reported as joining that one.
 - A triangle that's given with a vertex twice is dropped by the repair of any mesh that isn't closed.
 - When triangles are turned to face alike, areas that differ by under 1e-12 of their sum are a tie.
-- A gap passes through no vertex twice. If it borders several pieces, their areas are added up.
-- A triangle that hangs on by one corner or none is a loose sheet, so the gap around it is judged and covered as if it weren't there.
+- A gap passes through no vertex twice. If it borders several pieces, their areas are added up, and so are those around all the rings of one face.
+- A triangle that hangs on by one corner or none is a loose sheet, so the gap around it is judged and covered as if it weren't there. But if it lies in a flat gap and faces as the missing face did, it's a hole in that face, and is kept as part of it. A loose triangle has no holes of its own.
+- A gap is flat, and another is in its plane, to within a millionth of their coordinates, or a hundredth of its size if that's less. A hole may touch the side of its face, or another hole, but it has to be smaller than the face. A gap that's so thin that rounding could have turned it over has no holes.
+- Where missing faces overlap, a hole goes to the one that's on its own piece, or else to the smallest.
 - An edge with two triangles doesn't join them in a repair if it lies along another edge, to within the weld distance, or runs across a gap with a body on each side. A *body* is a piece that could be closed with under half its own area.
 - A gap is parted at such an edge if its parts are flat, and don't face each other within about 14°. Parts that are both left are reported as one gap.

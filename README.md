@@ -89,12 +89,14 @@ An edge is *open* if more triangles run along it one way than the other, and a *
 | Weld | Equal vertices become the earliest of them. Then each that's on an open edge joins the nearest earlier such vertex that hasn't moved, if that's within the weld distance. A triangle that then names a vertex twice is dropped. | `welded`, with each `vertex` and the one that it `joined`, and `dropped` |
 | Drop repeats | A triangle with the same vertices as an earlier one is dropped, but a wall that two bodies share keeps both its sides. | `dropped` |
 | Turn | Triangles that are joined across edges that only two share take the facing with more area, or in a tie, that of the earliest. Bodies that only touch along an edge aren't joined there, even if each has lost or split a triangle on it. | `turned` |
-| Fill | A gap is covered with triangles on its own vertices, if their area is at most the gap limit, and under half that of the piece that they mend. A flat gap is covered exactly. | `filled`, with each `gap`, its `area` and its new `triangles`, and `gaps_left`, with each one's `vertices` in order |
+| Fill | A gap is covered with triangles on its own vertices, if their area is at most the gap limit, and under half that of the piece that they mend. A flat gap is covered exactly, and around its bores. | `filled`, with each `gap`, any `holes` in it, its `area` and its new `triangles`, and `gaps_left`, with each one's `vertices` in order |
+
+A gap that lies in a flat gap's plane, inside it, and runs the other way, is a *hole* in the same missing face, and a gap inside that hole is a face of its own. This holds at any slant, and allows for coordinates that were rounded to 32 bits. The face is one fill, which covers only what lies between its rings. The limits go by that area, and if it's too large, every ring is left as a gap.
 
 Layers and the report keep your numbering. New triangles are numbered after your last, so a side that names one is a guess. `repair.triangle(number)` returns any of them, or none if it was dropped. To save the mesh, use `repair.vertices()`, which are the ones that you gave, and `repair.triangles()`. That list leaves out the dropped triangles, so its positions may not be your numbers, and it leaves an inside-out body for `Mesh.new` to turn.
 
 The input can't settle everything, so there are limits:
-- **A missing face with a bore in it is two gaps, and their covers close off the bore.** Each ring is judged and covered by itself, so the outer cover's area includes the bore. The two make a lid with no thickness, and a section along the bore shows the walls on its two sides joined by that lid.
+- **Every other gap is judged and covered by itself.** So a tube that has lost a whole wall is repaired into a rod. And a bore is closed off if the face that's missing around it isn't flat, or if its gap runs on into a wall.
 - **A gap that isn't flat** has its corners cut off, shortest cut first. That's done once avoiding corners that are concave as seen from its broadest side, and once taking any, and the cover with less area is used. It may not be the shape that was lost.
 - **A shared wall is told from a repeat by the edges around it,** since a whole mesh has an even number of triangles on each. If most of those edges are damaged too, or a repeat and a gap meet on one, it may be misjudged. Damage to the wall itself gets no special care: copies after two are dropped, a reversed triangle may stay so, and a gap is filled like any other.
 - **A whole surface that's there twice** is a body that fills a cavity if it lies in solid, and otherwise it's a repeat. Nine rays decide that, so large gaps in the body around it can mislead them.
@@ -110,7 +112,7 @@ Preparing serves all three axes, and along x or y the same sections take up to a
 
 Finding a hole's parent takes longer the more often the loop around it winds back and forth to its right. So one layer of a comb with 4,000 hollow teeth takes about 1 s, and twice the teeth take four times as long. It also grows with the square of how deeply loops are nested, and takes 5 to 7 s at a depth of 30,000. Preparing is slower where bodies that face opposite ways have bounding boxes that overlap. It takes 3 s for 30,000 long slats at an angle, each within the bounds of 1,000 others. One layer of a rough terrain of two million triangles takes 1 to 3 s, and up to 10 s if the plane passes through a tenth of its vertices.
 
-Repairing two million loose triangles takes 2 to 4 s, and 6 to 8 s if they're also damaged and in random order, or are bodies that share walls. It needs about 1.3 GB. A weld distance that only closes some of their seams, and leaves a million gaps, can take 20 s. Filling 30,000 gaps takes under 1 s, and one gap of 10,000 vertices up to 2 s, which grows with the square of its size at worst. To measure most of these, build test/large_repairs.stet and run it with the argument 10.
+Repairing two million loose triangles takes 2 to 4 s, and 6 to 8 s if they're also damaged and in random order, or are bodies that share walls. It needs about 1.3 GB. A weld distance that only closes some of their seams, and leaves a million gaps, can take 20 s. Filling 30,000 gaps takes under 1 s, as does one face with 30,000 bores, and one gap of 10,000 vertices up to 2 s, which grows with the square of its size at worst. To measure most of these, build test/large_repairs.stet and run it with the argument 10.
 
 ## What's proved, and what's tested
 These are proved for every call that returns, along each of the three axes. proved.stet states the main ones from the caller's own vertices and triangles, and src/cuts.stet defines a triangle's cut.
@@ -132,6 +134,6 @@ Nothing is proved about which parts of a layer are solid, so a closed mesh, or a
 - Whether a closed cut is an outer loop, a hole or a contact, and which loop is its parent, or that it has one. This is tried on landscapes flooded to their peaks and passes, grids of cells that meet at corners, walls that are thinner than rounding or have no thickness, holes that touch or cross their walls at any rotation, and pipes and vessels that overlap.
 - Which triangles are paired where more than two share an edge, so that bodies that touch keep their own loops. This is tried on cubes and wedges, with and without triangles that have no area.
 - That those choices are as good along x and y as along z. The landscapes, the grids of cells, the bricks and most of the cubes and wedges are tried along each axis, and so is a box with a cavity. The other shapes are only tried along z.
-- What a repair chooses to do, that a fill's area is that of its triangles, that the gaps left are all the open edges, and that a mesh that's closed once its equal vertices are merged gets no other repair. Welding is held to a plain search. Covers are tried on stars and mazes at any slant, and the rest on damaged boxes, tubes, blocks of bodies that share walls, and random tangles.
+- What a repair chooses to do, that a fill's area is that of its triangles, that the gaps left are all the open edges, and that a mesh that's closed once its equal vertices are merged gets no other repair. Welding is held to a plain search. Covers are tried on stars and mazes at any slant, and on jagged faces and grids of cells with bores in them. The rest is tried on damaged boxes, tubes, bodies that share edges or walls, and random tangles.
 
 Following the cuts from triangle to triangle is proved to end, and never to panic. The rest of the package checks its indexes and arithmetic as it runs, and only a bug of its own could make those checks panic.

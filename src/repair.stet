@@ -6,8 +6,8 @@ import ./mesh {
   Mesh, MeshError, Triangle, Vertex, are_given_or_turned, is_balanced, is_first_fault,
   is_well_formed, turned_over,
 }
-import ./repair/covering { cover }
-import ./repair/gaps { Rim }
+import ./repair/faces { Face, find_faces }
+import ./repair/gaps
 import ./repair/hinges { find_hinges }
 import ./repair/measure { distance, total_area }
 import ./repair/repeats
@@ -35,7 +35,8 @@ pub data Weld { vertex: Int, joined: Int }
 pub data Gap { vertices: List<Int> }
 
 // A gap that was closed. `area` is that of the new triangles, and `triangles` has their numbers.
-pub data Fill { gap: Gap, area: F64, triangles: List<Int> }
+// If it was a flat face with bores in it, they cover only what lies between `gap` and its `holes`.
+pub data Fill { gap: Gap, area: F64, triangles: List<Int>, holes: List<Gap> = [] }
 
 // What a repair did, in the caller's numbering. Each list is in ascending order.
 pub data Report {
@@ -168,7 +169,7 @@ fn mend(
     gaps.find_rims(vertices, numbered, by_edge(sides), hinges)
   }
 
-  (filled, left) = fill(edit numbered, vertices, rims, gap_limit)
+  (filled, left) = fill(edit numbered, vertices, find_faces(vertices, rims), gap_limit)
   gaps_left = if hinges.is_empty() { left } else { rejoined(vertices, numbered, left) }
   welds = list_welds(vertices, joins, weld_distance)
   (numbered, Report { welded: welds, dropped, turned, filled, gaps_left })
@@ -230,7 +231,7 @@ fn turn(edit triangles: List<Triangle?>, is_chosen: [Bool]) -> List<Int> {
 fn fill(
   edit triangles: List<Triangle?>,
   vertices: [Vertex],
-  take rims: List<Rim>,
+  take faces: List<Face>,
   gap_limit: F64,
 ) -> (List<Fill>, List<Gap>) {
   claim triangles.size >= (old triangles).size
@@ -239,20 +240,24 @@ fn fill(
   claim every filled in result.0 { filled.area <= gap_limit }
 
   var filled = List<Fill>(), left = List<Gap>()
-  for rim in take rims {
-    patch = cover(vertices, rim.vertices.reversed())
+  for face in take faces {
+    patch = face.cover(vertices)
     area = total_area(vertices, patch)
-    is_filled = area <= gap_limit and rim.is_mended_by(area)
-    gap = Gap { vertices: rim.vertices }
+    is_filled = area <= gap_limit and face.is_mended_by(area)
+    holes = face.holes.map(hole => Gap { vertices: hole.vertices })
+    gap = Gap { vertices: face.rim.vertices }
     if is_filled {
       first = triangles.size
       for corners in patch { triangles.push(corners) }
-      filled.push(Fill { gap, area, triangles: List.filled_by(patch.size, at => first + at) })
+      numbers = List.filled_by(patch.size, at => first + at)
+      filled.push(Fill { gap, area, triangles: numbers, holes })
     } else {
       left.push(gap)
+      left.append(holes)
     }
   }
 
+  left.sort_with((a, b) => a.vertices < b.vertices)
   (filled, left)
 }
 

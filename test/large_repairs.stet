@@ -17,6 +17,12 @@ fn Model.add_band(edit self, lower: Int, upper: Int, count: Int) {
   }
 }
 
+fn Model.add(edit self, other: Model) {
+  first = @vertices.size
+  @vertices.extend(other.vertices)
+  for [a, b, c] in other.triangles { @triangles.push([first + a, first + b, first + c]) }
+}
+
 fn torus(bands: Int) -> Model {
   var model = Model {}
   for band in 0..bands {
@@ -133,6 +139,18 @@ fn run_ring(name: Str, outline: [(F64, F64)]) {
   run(name, walls(outline), 0.0, [0, 0, 2, 0], area)
 }
 
+// The walls of a square plate with square bores in it.
+fn perforated(rows: Int) -> Model {
+  side = F64(2 * rows + 1)
+  var model = walls([(0.0, 0.0), (side, 0.0), (side, side), (0.0, side)])
+  for at in 0..rows * rows {
+    (x, y) = (F64(at % rows * 2 + 1), F64(at / rows * 2 + 1))
+    model.add(walls([(x, y), (x, y + 1.0), (x + 1.0, y + 1.0), (x + 1.0, y)]))
+  }
+
+  model
+}
+
 fn main() {
   scale = if Env.args() is [given] { given.to_int() else panic("the scale is a number") } else { 1 }
 
@@ -186,4 +204,26 @@ fn main() {
   var crumpled = walls(circle.map(angle => (angle.cos(), angle.sin())))
   for edit vertex in crumpled.vertices { vertex += Vertex.zero().map(_ => rng.float()) }
   run("a crumpled tube", crumpled, 0.0, [0, 0, 2, 0])
+
+  // In each of these, the missing faces have bores.
+  run(
+    "a plate with 30,000 bores",
+    perforated(174),
+    0.0,
+    [0, 0, 2, 0],
+    349.0 * 349.0 - 174.0 * 174.0,
+  )
+
+  var pipe = walls(circle.map(angle => (2.0 * angle.cos(), 2.0 * angle.sin())))
+  pipe.add(walls(circle.map(angle => (angle.cos(), -angle.sin()))))
+  run("a round pipe", pipe, 0.0, [0, 0, 2, 0], 1.5 * tau)
+
+  var slats = Model {}
+  for at in 0..1000 * scale {
+    y = F64(4 * at)
+    slats.add(walls([(0.0, y), (4000.0, y), (4000.0, y + 3.0), (0.0, y + 3.0)]))
+    slats.add(walls([(1.0, y + 1.0), (1.0, y + 2.0), (3999.0, y + 2.0), (3999.0, y + 1.0)]))
+  }
+
+  run("hollow slats at an angle", slats, 0.0, [0, 0, 2000 * scale, 0], 8002.0)
 }

@@ -1,5 +1,6 @@
 // Repairs of flat faces that are missing, and had bores in them.
 
+import math { tau }
 import random
 import slicer { Repair, Vertex, slice_at }
 import vectors { Vec3, vec2, vec3 }
@@ -29,13 +30,16 @@ fn bored_box(left: F64, right: F64) -> Shape {
   shape
 }
 
-fn fills(repair: Repair) -> List<(F64, Int)> {
-  repair.report.filled.map(fill => ((fill.area * 100.0).round() / 100.0, fill.triangles.size))
+// Gives each fill's area, and how many rings and triangles it has.
+fn fills(repair: Repair) -> List<(F64, Int, Int)> {
+  repair.report.filled.map(
+    fill => ((fill.area * 100.0).round() / 100.0, 1 + fill.holes.size, fill.triangles.size)
+  )
 }
 
 test "a missing face is covered around its bore" {
   repair = repaired(bored_box(0.0, 10.0), limit: each(150.0, 90.0))
-  expect fills(repair) == [(84.0, 8)] and repair.report.gaps_left.is_empty()
+  expect fills(repair) == [(84.0, 2, 8)] and repair.report.gaps_left.is_empty()
   expect section(repair, 5.0, :y) == [(:outer, 30.0, none), (:outer, 30.0, none)]
 }
 
@@ -56,7 +60,7 @@ test "a round tube gets its top back, even at a slant and rounded to 32 bits" {
   tube = revolve([(5.0, 0.0), (10.0, 0.0), (10.0, 20.0), (5.0, 20.0)], 64)
   open = without(tube, numbers(256, 384))
   repair = repaired(each(open, exported(open, 37.0, 21.0)), limit: 250.0)
-  expect fills(repair) == [(235.24, 128)] and repair.report.gaps_left.is_empty()
+  expect fills(repair) == [(235.24, 2, 128)] and repair.report.gaps_left.is_empty()
 }
 
 test "a face may have several bores, and a pin in one gets a face of its own" {
@@ -64,9 +68,102 @@ test "a face may have several bores, and a pin in one gets a face of its own" {
   halves = [without(bored_box(0.0, 20.0), [2, 3]), without(bored_box(20.0, 30.0), [6, 7])]
   pin = without(box([4.0, 4.0, 0.0], [6.0, 6.0, 10.0]), [9, 11])
   repair = repaired(together(halves[..] + [pin]).welded(), limit: 400.0)
-  expect fills(repair) == [(268.0, 16), (4.0, 2)] and repair.report.gaps_left.is_empty()
+  expect fills(repair) == [(268.0, 3, 16), (4.0, 1, 2)] and repair.report.gaps_left.is_empty()
   expect section(repair, 5.0, :y)
     == [(:outer, 30.0, none), (:outer, 20.0, none), (:outer, 160.0, none), (:outer, 30.0, none)]
+}
+
+test "a gap in a hole is a face of its own, whichever way it runs" {
+  pin = without(box([4.0, 4.0, 0.0], [6.0, 6.0, 10.0]), [9, 11])
+  repair = repaired(together([bored_box(0.0, 10.0), each(pin, pin.inverted())]), limit: 90.0)
+  expect fills(repair) == [(84.0, 2, 8), (4.0, 1, 2)]
+}
+
+test "a gap is no hole if it's off the plane, reaches out, or runs the same way" {
+  post = walls(rectangle(3.0, 3.0, 7.0, 7.0))
+  shape = each(post.inverted().moved(0.0, 0.0, 0.001), post.inverted().moved(4.0, 0.0, 0.0), post)
+  repair = repaired(together([walls(rectangle(0.0, 0.0, 10.0, 10.0)), shape]), limit: 150.0)
+  expect fills(repair) == [(100.0, 1, 2), (100.0, 1, 2), (16.0, 1, 2), (16.0, 1, 2)]
+}
+
+test "a gap whose corners are all inside another is no hole if it spans a notch" {
+  notched = [
+    (0.0, 0.0),
+    (9.0, 0.0),
+    (9.0, 9.0),
+    (6.0, 9.0),
+    (6.0, 3.0),
+    (3.0, 3.0),
+    (3.0, 9.0),
+    (0.0, 9.0),
+  ]
+  bar = walls(rectangle(1.0, 5.0, 8.0, 6.0)).inverted()
+  repair = repaired(together([walls(notched), bar]), limit: 150.0)
+  expect fills(repair) == [(63.0, 1, 6), (63.0, 1, 6), (7.0, 1, 2), (7.0, 1, 2)]
+}
+
+test "a bore may touch the side of its face" {
+  bore = each(rectangle(0.0, 3.0, 4.0, 7.0), [(0.0, 5.0), (4.0, 3.0), (8.0, 5.0), (4.0, 7.0)])
+  level = together([walls(rectangle(0.0, 0.0, 10.0, 10.0)), walls(bore).inverted()])
+  repair = repaired(each(level, exported(level, 37.0, 21.0)), limit: 90.0)
+  expect fills(repair) == [(84.0, 2, 8), (84.0, 2, 8)]
+}
+
+test "where two missing faces overlap, each keeps its own bore" {
+  repair = repaired(
+    together([bored_box(0.0, 12.0), bored_box(0.0, 10.0).moved(1.0, 1.0, 0.0)]),
+    limit: 150.0,
+  )
+  expect fills(repair) == [(104.0, 2, 8), (84.0, 2, 8)]
+}
+
+test "a face has to be under half the area of all the pieces that it joins" {
+  // The face is 84, and the walls are 56 times their height.
+  height = each(3.0, 3.1)
+  tube = together([
+    walls(rectangle(0.0, 0.0, 10.0, 10.0)),
+    walls(rectangle(3.0, 3.0, 7.0, 7.0)).inverted(),
+  ])
+  low = Shape { ..tube, vertices: tube.vertices.map(v => vec3(v.x, v.y, min(v.z, height))) }
+  report = repaired(low, limit: 90.0).report
+  expect (report.filled.size, report.gaps_left.size) == if height == 3.0 { (0, 4) } else { (2, 0) }
+}
+
+test "a tube that has lost its inner wall is repaired into a rod" {
+  tube = revolve([(5.0, 0.0), (10.0, 0.0), (10.0, 20.0), (5.0, 20.0)], 64)
+  repair = repaired(without(tube, numbers(384, 512)), limit: 250.0)
+  expect section(repair) == [(:outer, 313.655, none)]
+}
+
+// Its corners are between `near` and `far` from its middle.
+fn star(edit rng: random.Rng, x: F64, y: F64, near: F64, far: F64) -> List<(F64, F64)> {
+  count = 8 + rng.below(12)
+  List.filled_by(count, at => {
+    (angle, radius) = (tau * F64(at) / F64(count), near + (far - near) * rng.float())
+    (x + radius * angle.cos(), y + radius * angle.sin())
+  })
+}
+
+test "a jagged face is covered exactly around jagged bores, at any scale" (seed: u32) {
+  var rng = random.new(seed)
+  var parts: List<Shape> = [walls(star(edit rng, 0.0, 0.0, 5.0, 12.0))]
+  for at in 0..9 {
+    (x, y) = (F64(at % 3 * 2 - 2), F64(at / 3 * 2 - 2))
+    if rng.below(2) == 0 {
+      parts.push(walls(star(edit rng, x, y, 0.1, 0.99)).inverted())
+    }
+  }
+
+  (level, scale) = (together(parts), 10.0.powi(rng.below(161) - 80))
+  slanted = level.rotated(360.0 * rng.float()).laid_along(:x).rotated(360.0 * rng.float())
+  scaled = Shape { ..slanted, vertices: slanted.vertices.map(vertex => vertex.scale(scale)) }
+  filled = repaired(scaled, distance: 0.0, limit: 1e300).report.filled
+
+  expect filled.map(fill => 1 + fill.holes.size) == [parts.size, parts.size]
+  expect filled.all(fill => fill.triangles.size == level.vertices.size / 2 + 2 * parts.size - 4)
+
+  area = slice_at(level.mesh(), 5.0).area() * scale * scale
+  expect filled.all(fill => (fill.area - area).abs() < 1e-6 * area)
 }
 
 // Unit cells that are 10 high, as one solid without its top. They may meet at just a corner.

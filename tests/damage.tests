@@ -51,6 +51,7 @@ pub fn repaired(shape: Shape, distance: F64 = 0.01, limit: F64 = 50.0) -> Repair
     expect (shape.vertices[weld.vertex] - shape.vertices[weld.joined]).length() <= distance
   }
 
+  expect repair.report.gaps_left.map(gap => gap.vertices).is_sorted()
   expect repair.report.gaps_left.is_empty() == repair.mesh.is_closed()
   expect_gaps_are_the_open_edges(repair.report.gaps_left, repair.triangles())
   repair
@@ -72,12 +73,15 @@ fn replayed(shape: Shape, repair: Repair) -> List<Triangle> {
 
   var count = shape.triangles.size
   for fill in report.filled {
-    expect fill.triangles == numbers(count, count + fill.gap.vertices.size - 2)
+    rings = [fill.gap][..] + fill.holes
+    used = rings.flat_map(ring => ring.vertices)
+    if fill.holes.is_empty() { expect fill.triangles.size == used.size - 2 }
+    expect fill.triangles == numbers(count, count + fill.triangles.size)
     count += fill.triangles.size
 
     patch = fill.triangles.filter_map(number => repair.triangle(number))
-    expect patch.all(corners => corners.all(corner => fill.gap.vertices.has(corner)))
-    expect_gaps_are_the_open_edges([fill.gap], patch.map(([a, b, c]) => [a, c, b]))
+    expect patch.all(corners => corners.all(corner => used.has(corner)))
+    expect_gaps_are_the_open_edges(rings, patch.map(([a, b, c]) => [a, c, b]))
     expect (area_of(shape, patch) - fill.area).abs() <= 1e-9 * fill.area
     triangles.extend(patch)
   }

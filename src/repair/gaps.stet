@@ -7,12 +7,21 @@ import ./fans { across_gaps, find_fans }
 import ./measure { area_vector, areas, length, rounding, total_area }
 import ./sides { Side, label_pieces }
 
-// A ring of open edges, and the area of the pieces that it borders. No vertex comes twice, the
-// first is the earliest, and they run the way that the triangles around them do.
-pub data Rim { vertices: List<Int>, piece_area: F64 }
+// A ring of open edges, and the pieces that it borders. No vertex comes twice, the first is the
+// earliest, and they run the way that the triangles around them do.
+pub data Rim { vertices: List<Int>, pieces: List<Piece> }
+
+// `size` is how many triangles it has.
+pub data Piece { number: Int, size: Int, area: F64 }
 
 // A loose sheet isn't given a back.
-pub fn Rim.is_mended_by(self, area: F64) -> Bool { area < @piece_area / 2.0 }
+pub fn are_mended_by(pieces: [Piece], area: F64) -> Bool {
+  area < pieces.sum(piece => piece.area) / 2.0
+}
+
+pub fn Rim.is_loose_triangle(self) -> Bool { @pieces is [piece] and piece.size == 1 }
+
+pub fn Rim.shares_a_piece(self, other: Rim) -> Bool { @pieces.any(own => other.pieces.has(own)) }
 
 // Puts each side that has no partner in one rim. The rims are in order of their vertices.
 //
@@ -76,7 +85,7 @@ fn costs(vertices: [Vertex], rims: [Rim], tangle_of: [Size]) -> Map<Int, (Int, I
   for rim in rims {
     area = length(area_vector(rim.vertices.map(at => vertices[at])))
     edit total = totals.get_or_insert(tangle_of[rim.vertices[0]], (0, 0, 0.0))
-    if not rim.is_mended_by(area) { total.0 += rim.vertices.size }
+    if not are_mended_by(rim.pieces, area) { total.0 += rim.vertices.size }
     total.1 += rim.vertices.size - 2
     total.2 += area
   }
@@ -84,27 +93,31 @@ fn costs(vertices: [Vertex], rims: [Rim], tangle_of: [Size]) -> Map<Int, (Int, I
   totals
 }
 
-// Each triangle's piece, and each piece's area.
-type Pieces { piece_of: List<Size>, areas: List<F64> }
+// `piece_of` has the number of each triangle's piece.
+type Pieces { piece_of: List<Size>, all: List<Piece> }
 
 fn Pieces.new(vertices: [Vertex], triangles: [Triangle?], edges: [[Side]]) -> Pieces {
   piece_of = label_pieces(edges, triangles.size)
-  var totals = List.filled(triangles.size, 0.0)
-  for at, area in areas(vertices, triangles) { totals[piece_of[at]] += area }
-  Pieces { piece_of, areas: totals }
+  count = (piece_of.max() else -1) + 1
+  var all = List.filled_by(count, number => Piece { number, size: 0, area: 0.0 })
+  for at, area in areas(vertices, triangles) {
+    all[piece_of[at]].size += 1
+    all[piece_of[at]].area += area
+  }
+
+  Pieces { piece_of, all }
 }
 
 fn Pieces.rims_of(self, rings: [List<Side>]) -> List<Rim> { rings.map(ring => @rim_of(ring)) }
 
 fn Pieces.rim_of(self, ring: [Side]) -> Rim {
-  var bordered = ring.map(side => @piece_of[side.triangle]), piece_area = 0.0
+  var bordered = ring.map(side => @piece_of[side.triangle])
   bordered.sort()
   bordered.dedup()
-  for piece in bordered { piece_area += @areas[piece] }
 
   var vertices = ring.map(side => side.start)
   vertices.rotate_left(vertices.find_min_by(vertex => vertex) else panic("a ring has sides"))
-  Rim { vertices, piece_area }
+  Rim { vertices, pieces: bordered.map(number => @all[number]) }
 }
 
 // Follows each side to the next, and cuts off a ring whenever the path comes back to a vertex.
