@@ -2,7 +2,7 @@
 // leave room for a slow or busy machine.
 
 import slicer { Layer, LoopKind, Mesh, Triangle, Vertex }
-import vectors { vec3 }
+import vectors { Vec3, vec2, vec3 }
 
 data Model { vertices: List<Vertex> = [], triangles: List<Triangle> = [] }
 
@@ -28,6 +28,11 @@ fn Model.add(edit self, lower: [Vertex], upper: [Vertex], is_cavity: Bool) {
   }
 }
 
+fn Model.rotated(self, degrees: F64) -> Model {
+  turn = vec2(degrees.to_radians().cos(), degrees.to_radians().sin())
+  Model { ..self, vertices: @vertices.map(vertex => Vec3.of(vertex.xy().rotate(turn), vertex.z)) }
+}
+
 // A square around the z axis, with each side in equal parts.
 fn square(radius: F64, z: F64, parts: Int = 1) -> List<Vertex> {
   steps = List.filled_by(parts, at => radius * (2.0 * F64(at) / F64(parts) - 1.0))
@@ -37,13 +42,26 @@ fn square(radius: F64, z: F64, parts: Int = 1) -> List<Vertex> {
     + steps.map(step => vec3(-radius, -step, z))
 }
 
-// A block with a tapered cavity, and an insert that exactly fills it.
-fn insert(strips: Int) -> Model {
+// A block with a cavity, and an insert that exactly fills it. Each has its walls in so many strips.
+fn insert(cavity_strips: Int, insert_strips: Int, top: F64 = 62.5) -> Model {
   var model = Model {}
   model.add(square(99.0, -5.0), square(99.0, 15.0), is_cavity: false)
-  for is_cavity in [true, false] {
-    model.add(square(50.0, 0.0, strips), square(62.5, 10.0, strips), is_cavity)
+  for (strips, is_cavity) in [(cavity_strips, true), (insert_strips, false)] {
+    model.add(square(50.0, 0.0, strips), square(top, 10.0, strips), is_cavity)
   }
+
+  model
+}
+
+// A tapered block, and a cavity in it that lies against two of its walls.
+fn flush_cavity(strips: Int) -> Model {
+  var model = Model {}
+  model.add(square(48.0, -1.0, strips), square(72.0, 11.0, strips), is_cavity: false)
+  model.add(
+    square(25.0, 0.0, strips).map(vertex => vertex - vec3(25.0, 25.0, 0.0)),
+    square(35.0, 10.0, strips).map(vertex => vertex - vec3(35.0, 35.0, 0.0)),
+    is_cavity: true,
+  )
 
   model
 }
@@ -70,8 +88,40 @@ fn is_filled_cavity(layer: Layer) -> Bool {
     == [(:outer, none), (:hole, 0), (:outer, 1)]
 }
 
+// Returns the least time that one layer takes in a few tries.
+fn time_to_slice(model: Model) -> F64 {
+  mesh = Mesh.new(model.vertices, model.triangles)
+
+  var least = F64.infinity()
+  for level in [3.3, 4.7, 6.1] {
+    started = Clock.monotonic()
+    layer = slicer.slice_at(mesh, level)
+    least = min(least, (Clock.monotonic() - started).float_seconds())
+    if layer.loops.any(outline => outline.kind is :hole and outline.parent is none) {
+      panic("a hole has no parent")
+    }
+  }
+
+  least
+}
+
+// Sixteen times the size should take about sixteen times as long, and not 256, at any angle.
+fn check_growth(name: Str, size: Int, model: fn(Int) -> Model) {
+  (small, large) = (model(size), model(16 * size))
+  for degrees in [0.0, 90.0, 180.0, 45.0, 1e-9, 0.3, 117.0] {
+    growth = time_to_slice(large.rotated(degrees)) / time_to_slice(small.rotated(degrees))
+    Console.print("{name}, at {degrees}°: 16 times the size takes {growth.round()} times as long")
+    if growth > 80.0 { panic("the time grows too fast") }
+  }
+}
+
 fn main() {
-  model = insert(100)
+  check_growth("an insert", 20, strips => insert(strips, strips))
+  check_growth("one that's split another way", 20, strips => insert(strips, strips + 7))
+  check_growth("one that's upright", 200, strips => insert(strips, strips, top: 50.0))
+  check_growth("a cavity against its walls", 200, strips => flush_cavity(strips))
+
+  model = insert(100, 100)
   run("an insert in a tapered cavity", model, 0.05, 9.95, 100, is_filled_cavity)
 
   middle = slicer.slice_at(Mesh.new(model.vertices, model.triangles), 5.0)
