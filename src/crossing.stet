@@ -33,6 +33,36 @@ internal fn Crossing.error(self) -> F64 {
 // Returns a rectangle that holds the true crossing.
 internal fn Crossing.bounds(self) -> Bounds { Bounds.around(@point, @error()) }
 
+// Rays to the right are tilted by this slope, which no model is likely to have. One that ran along
+// a wall would come close to each of the wall's corners.
+const tilt = 1.2345678912345e-6
+
+// Returns the point, sheared so that those rays are level. That changes no area and no turn, and
+// its rounding stays within `error()`.
+internal fn Crossing.sheared(self) -> Point { vec2(@point.x, @point.y + tilt * @point.x) }
+
+internal fn Crossing.sheared_bounds(self) -> Bounds { Bounds.around(@sheared(), @error()) }
+
+// Returns the sign of a's y minus b's, once they're sheared.
+internal fn compare_sheared(a: Crossing, b: Crossing) -> Int {
+  gap = a.sheared().y - b.sheared().y
+  if gap.abs() > a.error() + b.error() { return sign_of(gap) }
+  if a.is_plainly(b) { return 0 }
+
+  offset = a.exact().offset_from(b.exact())
+  at_level = sheared_sign(offset.at_level)
+  if at_level != 0 { at_level } else { sheared_sign(offset.drift) }
+}
+
+fn sheared_sign(way: Vector) -> Int { way.y.plus(way.x.times(Exact(tilt))).sign() }
+
+// Returns true if two crossings on one plane are the same point, and it takes no arithmetic to see.
+fn Crossing.is_plainly(self, other: Crossing) -> Bool {
+  @below.xy() == other.below.xy()
+    and @above.xy() == other.above.xy()
+    and (@below.xy() == @above.xy() or (@below.z == other.below.z and @above.z == other.above.z))
+}
+
 // Returns the sign of a's coordinate minus b's.
 internal fn compare(a: Crossing, b: Crossing, axis: Axis) -> Int {
   gap = a.point.component(Int(axis)) - b.point.component(Int(axis))
@@ -40,6 +70,7 @@ internal fn compare(a: Crossing, b: Crossing, axis: Axis) -> Int {
   // Upright walls make many ties, and their crossings aren't rounded.
   is_exact = a.is_upright(axis) and b.is_upright(axis)
   if is_exact or gap.abs() > a.error() + b.error() { return sign_of(gap) }
+  if a.is_plainly(b) { return 0 }
 
   offset = a.exact().offset_from(b.exact())
   at_level = offset.at_level.along(axis).sign()
@@ -50,7 +81,7 @@ internal fn compare(a: Crossing, b: Crossing, axis: Axis) -> Int {
 // that line.
 internal fn turn(a: Crossing, b: Crossing, c: Crossing) -> Int {
   rough = rough_turn(a, b, c)
-  if rough != 0 { rough } else { exact_turn(a, b, c) }
+  if rough != 0 or c.is_plainly(a) or c.is_plainly(b) { rough } else { exact_turn(a, b, c) }
 }
 
 // The same, but it also returns 0 if c is too close to the line for floats to tell.

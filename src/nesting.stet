@@ -2,7 +2,7 @@
 
 import math { ExactSum }
 import ./bounds { Bounds, BoundsTree }
-import ./crossing { Crossing, Point, compare, rough_turn, turn }
+import ./crossing { Crossing, Point, compare, compare_sheared, rough_turn, turn }
 import ./ring { Ring }
 
 // `ring` is a position in the list of rings, and `parent` is a position in the list of Placements.
@@ -173,8 +173,9 @@ fn Site.share(self, inner: Int, around: Int, edit trees: SideTrees) -> Share {
 
   inside = shared_area(@rings[around], sides, @rings[inner])
   outside = @rings[inner].signed_area.abs() - inside
-  if outside > @rings[inner].area_error + @rings[around].area_error {
-    return if inside > outside { :most } else { :little }
+  error = @rings[inner].area_error + @rings[around].area_error
+  if outside > error {
+    return if inside > outside + error { :most } else { :little }
   }
 
   // If rounding could account for both parts, the ring is too thin to go by its area.
@@ -450,7 +451,10 @@ fn side_tree(ring: Ring) -> BoundsTree {
   BoundsTree.new(List.filled_by(ring.crossings.size, at => side_bounds(ring.side(at))))
 }
 
-fn side_bounds(side: (Crossing, Crossing)) -> Bounds { side.0.bounds().union(side.1.bounds()) }
+// Sides are found by their sheared points, for the sake of the rays.
+fn side_bounds(side: (Crossing, Crossing)) -> Bounds {
+  side.0.sheared_bounds().union(side.1.sheared_bounds())
+}
 
 // Returns true if `inner` is inside `around`, whose sides are in `sides`, and surely doesn't meet
 // it.
@@ -492,7 +496,7 @@ fn has_corners_of(around: Ring, sides: BoundsTree, inner: Ring) -> Bool {
   true
 }
 
-// Returns the area that's inside both rings, from their rounded points. Each side of `inner` adds
+// Returns the area that's inside both rings, from their sheared points. Each side of `inner` adds
 // or takes away the part of `around` that's to its right.
 fn shared_area(around: Ring, sides: BoundsTree, inner: Ring) -> F64 {
   var total = ExactSum.new(), found = List<Int>()
@@ -508,7 +512,7 @@ fn shared_area(around: Ring, sides: BoundsTree, inner: Ring) -> F64 {
 // Returns the area that has one side on its left and the other on its right. It's negative if one
 // of them runs up and the other down.
 fn area_between(left: (Crossing, Crossing), right: (Crossing, Crossing)) -> F64 {
-  (a, b, c, d) = (left.0.point, left.1.point, right.0.point, right.1.point)
+  (a, b, c, d) = (left.0.sheared(), left.1.sheared(), right.0.sheared(), right.1.sheared())
   (low, high) = (max(min(a.y, b.y), min(c.y, d.y)), min(max(a.y, b.y), max(c.y, d.y)))
   if low >= high { return 0.0 }
 
@@ -530,12 +534,12 @@ fn coincide(a: Crossing, b: Crossing) -> Bool { compare(a, b, :x) == 0 and compa
 
 // A point that's just beside a ring, and so is on no side of any other ring, even one that touches
 // it. It's infinitesimally far from `start` toward `end`, and then less far again to the left, or
-// to the right if `leftward` is -1.
+// to the right if `leftward` is -1. Up and down are meant of the sheared points.
 type Probe { start: Crossing, end: Crossing, leftward: Int }
 
 // The ring's sides are in `sides`, and `found` is scratch space.
 fn Probe.is_inside(self, ring: Ring, sides: BoundsTree, edit found: List<Int>) -> Bool {
-  sides.find(@start.bounds().and_rightward(), edit found)
+  sides.find(@start.sheared_bounds().and_rightward(), edit found)
   found.sum(side => @winding(ring.side(side))) != 0
 }
 
@@ -547,10 +551,10 @@ fn Probe.winding(self, side: (Crossing, Crossing)) -> Int {
 }
 
 fn Probe.is_lower_than(self, crossing: Crossing) -> Bool {
-  at_start = compare(@start, crossing, :y)
+  at_start = compare_sheared(@start, crossing)
   if at_start != 0 { return at_start < 0 }
 
-  heading = compare(@end, @start, :y)
+  heading = compare_sheared(@end, @start)
   if heading != 0 { heading < 0 } else { @leftward * compare(@end, @start, :x) < 0 }
 }
 
@@ -561,5 +565,5 @@ fn Probe.turn_from(self, tail: Crossing, head: Crossing, rise: Int) -> Int {
   if at_start != 0 { return at_start }
 
   heading = turn(tail, head, @end)
-  if heading != 0 { heading } else { @leftward * rise * compare(@end, @start, :y) }
+  if heading != 0 { heading } else { @leftward * rise * compare_sheared(@end, @start) }
 }

@@ -6,6 +6,8 @@ import vectors { Vec3, vec2, vec3 }
 
 data Model { vertices: List<Vertex> = [], triangles: List<Triangle> = [] }
 
+fn Model.mesh(self) -> Mesh { Mesh.new(@vertices, @triangles) }
+
 // Adds the body between two rings that run counterclockwise, or a cavity of that shape.
 fn Model.add(edit self, lower: [Vertex], upper: [Vertex], is_cavity: Bool) {
   (first, count) = (@vertices.size, lower.size)
@@ -75,7 +77,7 @@ fn outlines(layer: Layer) -> List<(LoopKind, F64, Int?)> {
 fn run(name: Str, model: Model, first: F64, last: F64, count: Int, is_right: fn(Layer) -> Bool) {
   started = Clock.monotonic()
   levels = List.filled_by(count, at => first + (last - first) * F64(at) / F64(count - 1))
-  slicer.each_layer(Mesh.new(model.vertices, model.triangles), levels, layer => {
+  slicer.each_layer(model.mesh(), levels, layer => {
     if not is_right(layer) { panic("a layer is wrong") }
     if Clock.monotonic() - started > 15s { panic("slicing is too slow") }
   })
@@ -88,30 +90,31 @@ fn is_filled_cavity(layer: Layer) -> Bool {
     == [(:outer, none), (:hole, 0), (:outer, 1)]
 }
 
-// Returns the least time that one layer takes in a few tries.
-fn time_to_slice(model: Model) -> F64 {
-  mesh = Mesh.new(model.vertices, model.triangles)
-
-  var least = F64.infinity()
-  for level in [3.3, 4.7, 6.1] {
-    started = Clock.monotonic()
-    layer = slicer.slice_at(mesh, level)
-    least = min(least, (Clock.monotonic() - started).float_seconds())
+// Returns the time that one layer takes, on average over some levels.
+fn time_to_slice(mesh: Mesh, count: Int) -> F64 {
+  started = Clock.monotonic()
+  slicer.each_layer(mesh, List.filled_by(count, at => 3.3 + 0.1 * F64(at)), layer => {
     if layer.loops.any(outline => outline.kind is :hole and outline.parent is none) {
       panic("a hole has no parent")
     }
-  }
+  })
 
-  least
+  (Clock.monotonic() - started).float_seconds() / F64(count)
 }
 
 // Sixteen times the size should take about sixteen times as long, and not 256, at any angle.
 fn check_growth(name: Str, size: Int, model: fn(Int) -> Model) {
-  (small, large) = (model(size), model(16 * size))
   for degrees in [0.0, 90.0, 180.0, 45.0, 1e-9, 0.3, 117.0] {
-    growth = time_to_slice(large.rotated(degrees)) / time_to_slice(small.rotated(degrees))
+    (small, large) = (model(size).rotated(degrees).mesh(), model(16 * size).rotated(degrees).mesh())
+
+    // Each is timed for about as long, and the best of three counts, so other work does no harm.
+    var growth = F64.infinity()
+    for _ in 0..3 {
+      growth = min(growth, time_to_slice(large, 1) / time_to_slice(small, 16))
+    }
+
     Console.print("{name}, at {degrees}°: 16 times the size takes {growth.round()} times as long")
-    if growth > 80.0 { panic("the time grows too fast") }
+    if growth > 64.0 { panic("the time grows too fast") }
   }
 }
 
@@ -123,8 +126,9 @@ fn main() {
 
   model = insert(100, 100)
   run("an insert in a tapered cavity", model, 0.05, 9.95, 100, is_filled_cavity)
+  run("one that's split another way", insert(100, 107), 0.05, 9.95, 100, is_filled_cavity)
 
-  middle = slicer.slice_at(Mesh.new(model.vertices, model.triangles), 5.0)
+  middle = slicer.slice_at(model.mesh(), 5.0)
   if outlines(middle) != [(:outer, 39204.0, none), (:hole, 12656.25, 0), (:outer, 12656.25, 1)] {
     panic("the insert's section is wrong")
   }
