@@ -68,6 +68,39 @@ fn flush_cavity(strips: Int) -> Model {
   model
 }
 
+fn rectangle(left: F64, front: F64, right: F64, back: F64, z: F64) -> List<Vertex> {
+  [vec3(left, front, z), vec3(right, front, z), vec3(right, back, z), vec3(left, back, z)]
+}
+
+// Adds a hollow slat that's 1 wide and 10 high, and runs along x from a corner.
+fn Model.add_slat(edit self, x: F64, y: F64, length: F64) {
+  for (wall, bottom, top) in [(0.0, 0.0, 10.0), (0.2, 1.0, 9.0)] {
+    rings =
+      [bottom, top].map(z => rectangle(x + wall, y + wall, x + length - wall, y + 1.0 - wall, z))
+    @add(rings[0], rings[1], is_cavity: wall > 0.0)
+  }
+}
+
+// They lie side by side, and together make a square.
+fn slats(count: Int) -> Model {
+  var model = Model {}
+  for at in 0..count { model.add_slat(0.0, F64(2 * at), F64(2 * count)) }
+  model
+}
+
+// Each slat has 24 triangles.
+fn has_whole_slats(layer: Layer) -> Bool {
+  layer.loops.size == 2000 and layer.loops.all(outline => {
+    if outline.kind is :outer {
+      return (outline.area - 2000.0).abs() < 1e-6 and outline.parent is none
+    }
+
+    (outline.area - 1199.76).abs() < 1e-6
+      and outline.parent is some(parent)
+      and layer.loops[parent].triangles[0] / 24 == outline.triangles[0] / 24
+  })
+}
+
 // Gives each loop's kind, its area to two decimal places, and its parent.
 fn outlines(layer: Layer) -> List<(LoopKind, F64, Int?)> {
   layer.loops.map(outline => (outline.kind, (outline.area * 100.0).round() / 100.0, outline.parent))
@@ -132,4 +165,6 @@ fn main() {
   if outlines(middle) != [(:outer, 39204.0, none), (:hole, 12656.25, 0), (:outer, 12656.25, 1)] {
     panic("the insert's section is wrong")
   }
+
+  run("hollow slats at 45°", slats(1000).rotated(45.0), 1.02, 8.98, 200, has_whole_slats)
 }
