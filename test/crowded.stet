@@ -1,6 +1,7 @@
 // Checks that loops which crowd each other are nested quickly, and prints the times. The limits
 // leave room for a slow or busy machine.
 
+import random
 import slicer { Layer, LoopKind, Mesh, Triangle, Vertex }
 import vectors { Vec3, vec2, vec3 }
 
@@ -28,6 +29,12 @@ fn Model.add(edit self, lower: [Vertex], upper: [Vertex], is_cavity: Bool) {
       if is_cavity { [first + a, first + c, first + b] } else { [first + a, first + b, first + c] }
     )
   }
+}
+
+fn Model.join(edit self, other: Model) {
+  first = @vertices.size
+  @vertices.extend(other.vertices)
+  for [a, b, c] in other.triangles { @triangles.push([first + a, first + b, first + c]) }
 }
 
 fn Model.rotated(self, degrees: F64) -> Model {
@@ -85,6 +92,26 @@ fn Model.add_slat(edit self, x: F64, y: F64, length: F64) {
 fn slats(count: Int) -> Model {
   var model = Model {}
   for at in 0..count { model.add_slat(0.0, F64(2 * at), F64(2 * count)) }
+  model
+}
+
+// Their ends are anywhere, and a second lot lies beside the first, at another angle.
+fn ragged_slats(count: Int) -> Model {
+  var rng = random.new(1), lot = Model {}
+  for at in 0..count / 2 {
+    lot.add_slat(F64(count) * (2.0 + rng.float()), F64(2 * at), F64(count) * (0.5 + rng.float()))
+  }
+
+  var model = lot.rotated(70.0)
+  model.join(lot)
+  model
+}
+
+// They point out from a hub.
+fn spokes(count: Int) -> Model {
+  var spoke = Model {}, model = Model {}
+  spoke.add_slat(F64(count), 0.0, F64(4 * count))
+  for at in 0..count { model.join(spoke.rotated(360.0 * F64(at) / F64(count))) }
   model
 }
 
@@ -156,6 +183,9 @@ fn main() {
   check_growth("one that's split another way", 20, strips => insert(strips, strips + 7))
   check_growth("one that's upright", 200, strips => insert(strips, strips, top: 50.0))
   check_growth("a cavity against its walls", 200, strips => flush_cavity(strips))
+  check_growth("slats", 120, count => slats(count))
+  check_growth("ragged ones", 120, count => ragged_slats(count))
+  check_growth("spokes", 120, count => spokes(count))
 
   model = insert(100, 100)
   run("an insert in a tapered cavity", model, 0.05, 9.95, 100, is_filled_cavity)
