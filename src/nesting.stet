@@ -1,8 +1,9 @@
 // Finds the outer loop that each hole is in, and the hole that each island is in.
 
 import math { ExactSum }
-import ./bounds { Bounds, BoundsTree }
+import ./bounds { Bounds, BoundsTree, RegionTree }
 import ./crossing { Crossing, Point, compare, compare_sheared, rough_turn, turn }
+import ./planks { Plank }
 import ./ring { Ring }
 
 // `ring` is a position in the list of rings, and `parent` is a position in the list of Placements.
@@ -120,27 +121,28 @@ fn positions_in(order: [Int]) -> List<Int> {
 
 // `leaves` has the ring at each of the tree's leaves, and `places` has each ring's turn to be
 // placed.
-type RingIndex { tree: BoundsTree, leaves: List<Int>, cores: List<Bounds>, places: List<Int> }
+type RingIndex { tree: RegionTree<Plank>, leaves: List<Int>, cores: List<Plank>, places: List<Int> }
 
 fn RingIndex.new(rings: [Ring], from_left: [Int], order: [Int]) -> RingIndex {
-  extents = rings.map(ring => ring.extent())
-  leaves = in_strips(from_left, extents)
+  planks = rings.map(ring => ring.plank())
+  leaves = in_strips(from_left, planks)
   RingIndex {
-    tree: BoundsTree.new(leaves.map(ring => extents[ring])),
+    tree: RegionTree.new(leaves.map(ring => planks[ring])),
     leaves,
-    cores: List.filled_by(rings.size, ring => core(rings[ring], extents[ring])),
+    cores: List.filled_by(rings.size, ring => core(rings[ring], planks[ring])),
     places: positions_in(order),
   }
 }
 
 // Returns a rectangle that a ring's parent must reach. An island's holds all of it. A hole's holds
-// most of it, and what's left off each side of the extent has room for only half.
-fn core(ring: Ring, extent: Bounds) -> Bounds {
-  if not ring.is_hole() { return ring.crossings[0].bounds() }
+// most of it, and what's left off each side of its plank has room for only half. A slanted line
+// that misses the core cuts off no more than that.
+fn core(ring: Ring, plank: Plank) -> Plank {
+  if not ring.is_hole() { return Plank.upright(ring.crossings[0].bounds()) }
 
-  size = extent.high - extent.low
-  margin = size.scale(min(ring.least_area() / (size.x * size.y), 1.0) / 2.0)
-  Bounds { low: extent.low + margin, high: extent.high - margin }
+  Bounds { low, high } = plank.bounds
+  margin = (high - low).scale(min(ring.least_area() / plank.area(), 1.0) / 2.0)
+  Plank { way: plank.way, bounds: Bounds { low: low + margin, high: high - margin } }
 }
 
 // Puts in `found`, in order, the places of the rings that may be this one's parent, and returns
@@ -437,11 +439,11 @@ fn leftmost_crossing(ring: Ring) -> Crossing {
 
 // Orders rings that run from left to right so that neighbors stay together, by cutting them into
 // upright strips and sorting each from bottom to top.
-fn in_strips(from_left: [Int], extents: [Bounds]) -> List<Int> {
+fn in_strips(from_left: [Int], planks: [Plank]) -> List<Int> {
   var order = copy from_left
   width = order.size.isqrt() + 1
   for first in 0..order.size by width {
-    order[first..min(first + width, order.size)].sort_by(ring => extents[ring].low.y)
+    order[first..min(first + width, order.size)].sort_by(ring => planks[ring].start().y)
   }
 
   order

@@ -3,6 +3,7 @@
 import math { ExactSum }
 import ./bounds { Bounds }
 import ./crossing { Crossing }
+import ./planks { Plank }
 
 internal type Ring {
   // Side n runs from crossing n to the next one, and the last side runs back to the first crossing.
@@ -58,4 +59,15 @@ internal fn Ring.extent(self) -> Bounds {
   var extent = @crossings[0].bounds()
   for crossing in @crossings[1..] { extent = extent.union(crossing.bounds()) }
   extent
+}
+
+// Returns a rectangle that holds the ring. It's upright unless the ring fills little of that.
+internal fn Ring.plank(self) -> Plank {
+  upright = Plank.upright(@extent())
+  if @most_area() > upright.area() / 4.0 { return upright }
+
+  var error = 0.0
+  for crossing in @crossings { error = max(error, crossing.error()) }
+  slanted = Plank.around(@crossings.map(crossing => crossing.point), error)
+  if slanted.area() < upright.area() / 2.0 { slanted } else { upright }
 }

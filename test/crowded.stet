@@ -162,8 +162,9 @@ fn time_to_slice(mesh: Mesh, count: Int) -> F64 {
   (Clock.monotonic() - started).float_seconds() / F64(count)
 }
 
-// Sixteen times the size should take about sixteen times as long, and not 256, at any angle.
-fn check_growth(name: Str, size: Int, model: fn(Int) -> Model) {
+// Sixteen times the size may take at `most` so many times as long, at any angle. A time that grew
+// with the square of the size would take 256.
+fn check_growth(name: Str, size: Int, most: F64, model: fn(Int) -> Model) {
   for degrees in [0.0, 90.0, 180.0, 45.0, 1e-9, 0.3, 117.0] {
     (small, large) = (model(size).rotated(degrees).mesh(), model(16 * size).rotated(degrees).mesh())
 
@@ -174,18 +175,20 @@ fn check_growth(name: Str, size: Int, model: fn(Int) -> Model) {
     }
 
     Console.print("{name}, at {degrees}°: 16 times the size takes {growth.round()} times as long")
-    if growth > 64.0 { panic("the time grows too fast") }
+    if growth > most { panic("the time grows too fast") }
   }
 }
 
 fn main() {
-  check_growth("an insert", 20, strips => insert(strips, strips))
-  check_growth("one that's split another way", 20, strips => insert(strips, strips + 7))
-  check_growth("one that's upright", 200, strips => insert(strips, strips, top: 50.0))
-  check_growth("a cavity against its walls", 200, strips => flush_cavity(strips))
-  check_growth("slats", 120, count => slats(count))
-  check_growth("ragged ones", 120, count => ragged_slats(count))
-  check_growth("spokes", 120, count => spokes(count))
+  check_growth("an insert", 20, 64.0, strips => insert(strips, strips))
+  check_growth("one that's split another way", 20, 64.0, strips => insert(strips, strips + 7))
+  check_growth("one that's upright", 200, 64.0, strips => insert(strips, strips, top: 50.0))
+  check_growth("a cavity against its walls", 200, 64.0, strips => flush_cavity(strips))
+
+  // The search for each parent takes up to four times as long among sixteen times as many loops.
+  check_growth("slats", 120, 128.0, count => slats(count))
+  check_growth("ragged ones", 120, 128.0, count => ragged_slats(count))
+  check_growth("spokes", 120, 128.0, count => spokes(count))
 
   model = insert(100, 100)
   run("an insert in a tapered cavity", model, 0.05, 9.95, 100, is_filled_cavity)

@@ -1,7 +1,7 @@
 // Holes that poke through the wall around them, if only by rounding.
 
 import random
-import slicer { LoopKind }
+import slicer { LoopKind, slice_at }
 import vectors { vec2, vec3 }
 import ./shapes { Shape, box, cube, loft, prism, revolve, together }
 
@@ -156,4 +156,36 @@ test "a tube keeps its bore at a sharp rim, though it's buried in another body" 
   cup = revolve([(2.0, 0.0), (4.0, 0.0), (3.0, 1.0)], 4)
   expect together([cube(-9.0, 9.0), cup]).section(1.0)
     == [(:outer, 324.0, none), (:outer, 18.0, none), (:hole, 18.0, 1)]
+}
+
+test "a long thin hole belongs to its slat just when that holds most of it, at any angle" (
+  seed: u32,
+) {
+  var rng = random.new(seed), parts = List<Shape>(), shares = List<F64>()
+  for _ in 0..12 {
+    slat = box([100.0, 0.0, 0.0], [1100.0, 1.0, 1.0])
+    (along, across) = if rng.below(4) == 0 {
+      (0.0, 0.0)
+    } else {
+      (rng.float() - 0.5, rng.float() - 0.5)
+    }
+
+    degrees = 30.0 * F64(shares.size) + 20.0 * rng.float()
+    parts.push(slat.moved(600.0, 0.0, 0.0).rotated(degrees))
+    parts.push(slat.inverted().moved(600.0 + 1000.0 * along, across, 0.0).rotated(degrees))
+    shares.push((1.0 - along.abs()) * (1.0 - across.abs()))
+  }
+
+  // With a gap in the mesh, none of them is turned.
+  var shape = together(parts).moved(each(0.0, 1e7), 0.0, 0.0)
+  _ = shape.triangles.pop()
+
+  loops = slice_at(shape.mesh(), 0.5).loops
+  expect loops.count(outline => outline.kind is :hole) == 12
+  for hole in loops.filter(outline => outline.kind is :hole) {
+    slat = hole.triangles[0] / 24
+    if (shares[slat] - 0.5).abs() < 1e-3 { continue }
+    expect hole.parent.map(at => loops[at].triangles[0] / 24)
+      == if shares[slat] > 0.5 { slat } else { none }
+  }
 }
