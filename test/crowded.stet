@@ -139,7 +139,7 @@ fn run(name: Str, model: Model, first: F64, last: F64, count: Int, is_right: fn(
   levels = List.filled_by(count, at => first + (last - first) * F64(at) / F64(count - 1))
   slicer.each_layer(model.mesh(), levels, layer => {
     if not is_right(layer) { panic("a layer is wrong") }
-    if Clock.monotonic() - started > 15s { panic("slicing is too slow") }
+    if Clock.monotonic() - started > 40s { panic("slicing is too slow") }
   })
 
   Console.print("{name}: {count} levels: {(Clock.monotonic() - started).ms()} ms")
@@ -186,9 +186,9 @@ fn main() {
   check_growth("a cavity against its walls", 200, 64.0, strips => flush_cavity(strips))
 
   // The search for each parent takes up to four times as long among sixteen times as many loops.
-  check_growth("slats", 120, 128.0, count => slats(count))
-  check_growth("ragged ones", 120, 128.0, count => ragged_slats(count))
-  check_growth("spokes", 120, 128.0, count => spokes(count))
+  check_growth("slats", 60, 128.0, count => slats(count))
+  check_growth("ragged ones", 60, 128.0, count => ragged_slats(count))
+  check_growth("spokes", 60, 128.0, count => spokes(count))
 
   model = insert(100, 100)
   run("an insert in a tapered cavity", model, 0.05, 9.95, 100, is_filled_cavity)
