@@ -8,7 +8,7 @@
 2. A vertex exactly on a plane counts as above it, so a flat face never gives a doubled outline. *Above* means at a greater coordinate along the axis.
 3. Along any axis, slicing many levels together gives exactly what slicing each alone does.
 4. No cut is lost or reported twice, and each names the triangle that it came from. A gap shows as an open chain, and is never bridged, unless a repair was asked for and reports that it filled it.
-5. Solid is never called a hole, or a hole solid, and each hole belongs to the outer loop around it, however thin the wall between them.
+5. Solid is never called a hole, or a hole solid, and each hole belongs to the outer loop around it, however thin the wall between them. README.md gives the limits, for mirrored bodies, overlaps and gaps.
 6. A bad mesh or list of levels is refused, with the position of the fault, before any layer is delivered.
 7. In a closed mesh whose bodies are clear of each other, turning any of them inside out changes no loop's kind, area or parent.
 8. Where walls at most touch, rotating a model about the axis that it's cut along never costs a hole its parent, or makes a cavity solid.
@@ -20,6 +20,7 @@
 14. If no axis is chosen, it's z. The other axes cost a cut along z nothing, in its answers or its speed.
 15. Bodies that only touch along an edge are each mended as they would be alone, within the limits in README.md.
 16. A repair never covers a bore in a missing flat face.
+17. A hole's parent holds most of it, and an island's parent holds all of it, whatever their shapes.
 
 ## Other rules
 - A triangle that the plane cuts in a single point adds no side, so it isn't among the source triangles, and no point comes twice in a row. An open chain may then be just one point.
@@ -32,12 +33,12 @@
 - Bodies that touch along an edge or a wall keep their own loops, even if they share vertices or face different ways. But those that share an edge may be joined there if they overlap, even by rounding, as two rotated cubes with a common wall do. They also may if a triangle on that edge has no area but for rounding, or has none and lies between two shared edges. A cavity that touches its wall may be joined to a body outside that wall, if the two share an edge.
 - A body that exactly fills a hole has that hole as its parent. Where there's no solid around them, the same two loops are a wall with no thickness, and the outer loop is the parent. In a layer that has open chains, they're always read as a plug.
 - Bodies that overlap aren't merged, so their loops cross, and `area()` counts the overlap twice. That leaves two flaws. If the sealed cavities of two bodies cross, and both are inside both bodies, one body gets both holes and the other covers them. And bodies that share vertices may come back as one loop, with the right area, as above.
-- A hole's parent holds most of its area, so a hole that pokes through its wall keeps it. Near a half, either answer will do. An island's parent holds all of it, to within rounding.
+- *Most* of a hole means of its area, so a hole that pokes through its wall keeps its parent. Near a half, either answer will do. *All* of an island is to within rounding.
 - Where bodies overlap, several outer loops may hold most of a hole. It goes to one that doesn't already have a hole around it: the one that its walls are joined to, as a bore's are, or else the innermost. But a loop that has only part of the hole loses to one that has all of it, unless that one surrounds both.
 - An outer loop that's smaller than a hole is its parent only if there's no other solid for the hole to be in. In a mesh with a gap, it also has to reach out of the hole, or it's an island.
-- Within solid, facing decides what's a hole, so a body that's buried in another is solid. A surface is a cavity if it lies in the solid of bodies that face the other way, and that each enclose at least as much as it does. Any other surface of a closed mesh is turned if its volume is negative, by however little.
+- Within solid, facing decides what's a hole, so a body that's buried in another is solid. A surface is a cavity if it lies in the solid of bodies that face the other way, and that each enclose at least as much as it does. That's judged by samples, which can mislead if it's only partly in solid. Any other surface of a closed mesh is turned if its volume is negative, by however little.
 - So of two cavities of one body, one that's mostly inside the other is a mirrored body, and is turned. So is the second of two that coincide.
-- A hole has no parent if the wall around it has a gap.
+- A hole whose wall has a gap goes to a body further out that holds it, even if it's in that body's cavity. If there's none, it has no parent.
 - Coordinates are limited to ±1e100, even in unused vertices, so that no area or volume overflows.
 - A repair checks the mesh first, then the weld distance, and then the gap limit, even if the mesh is closed.
 - In a weld, 0 and -0 are equal. If the earliest of some equal vertices then joins another, they're all reported as joining that one.

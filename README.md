@@ -63,7 +63,7 @@ A layer's points are the mesh's other two coordinates, with their signs unchange
 ## Layers
 A vertex exactly on a plane counts as above it. So a box has one outline at the height of its top, and none at its bottom.
 
-- **`loops`** are the closed outlines. Each has a `kind` (`:outer`, counterclockwise, or `:hole`, clockwise), `points`, a positive `area`, and `triangles`, the source of each side. `parent` is the position of the outer loop that holds most of a hole, even one that pokes through its wall, or of the hole that an island is in. Loops run from left to right, except that parents always come first. A hole with no parent is a sign of damage, such as a gap, a wall that crosses itself, or a cavity that's mostly outside its body at that level.
+- **`loops`** are the closed outlines. Each has a `kind` (`:outer`, counterclockwise, or `:hole`, clockwise), `points`, a positive `area`, and `triangles`, the source of each side. `parent` is the position of the outer loop that holds most of a hole, even one that pokes through its wall, or of the hole that an island is in. Loops run from left to right, except that parents always come first. A hole with no parent is a sign of damage, such as a gap, a wall that crosses itself, or a cavity that's mostly outside its body at that level. But a hole with a gap in its wall can also go to a body further out, which may not be solid there, so check `open_chains` too.
 - **`open_chains`** are cuts that stop at a gap, or at a triangle that faces the wrong way. `start_edge` and `end_edge` say where in the mesh to look.
 - **`contacts`** are closed cuts with no area, where the plane just touches a peak or a ridge.
 - **`area()`** is the area of the outer loops, less that of the holes.
@@ -73,8 +73,8 @@ NOTES.md says what happens when bodies touch or overlap.
 ## Mirrored bodies
 In a closed mesh, each body that's inside out is turned by itself, with its sealed cavities. A surface that lies in empty space, even in another body's cavity or bore, is the outside of a body. Within solid, one that faces the other way is a cavity. Triangles and edges keep your numbering. There are limits:
 - **A mesh with a gap is taken as it faces,** since a basin in a terrain can't be told from a mirrored cup. A body that's inside out then gives holes with no parent.
-- **A surface that's partly in solid and partly outside goes by where most of its area lies.** The input can't settle what it is, so a mirrored body that's sunk more than halfway into another becomes a cavity, and a cavity that's more than halfway out becomes a body. The area is sampled at up to 64 points, so from about 40% to 60% it may go either way. Each point is moved inward, by the surface's volume over its area, so that a wall that only touches doesn't count.
-- **Bodies that overlap and share edges may be taken for one,** and then aren't turned separately. A larger body that overlaps just part of a nest of eight or more cavities may not count as solid there.
+- **A surface that's partly in solid and partly outside may be taken for either a body or a cavity.** The input can't settle what it is, so it goes by samples of its area, at up to 64 points. As a rule, a mirrored body that's sunk more than halfway into another becomes a cavity, and a cavity that's more than halfway out becomes a body. But the samples can be far off. A mirrored post that's only a fifth in solid, where it runs through evenly spaced shelves, can be taken for a cavity, and a channel that's four fifths in solid for a body. Each point is moved inward, by the surface's volume over its area, so that a wall that only touches doesn't count. So a thin part, such as a blade on a handle, may not count as it should.
+- **Bodies that share edges and overlap, even by rounding, may be taken for one,** and then aren't turned separately. A larger body that overlaps just part of a nest of eight or more cavities may not count as solid there.
 
 ## Repairing a mesh
 ```stet
@@ -96,7 +96,7 @@ A gap that lies in a flat gap's plane, inside it, and runs the other way, is a *
 Layers and the report keep your numbering. New triangles are numbered after your last, so a side that names one is a guess. `repair.triangle(number)` returns any of them, or none if it was dropped. To save the mesh, use `repair.vertices()`, which are the ones that you gave, and `repair.triangles()`. That list leaves out the dropped triangles, so its positions may not be your numbers, and it leaves an inside-out body for `Mesh.new` to turn.
 
 The input can't settle everything, so there are limits:
-- **Every other gap is judged and covered by itself.** So a tube that has lost a whole wall is repaired into a rod. And a bore is closed off if the face that's missing around it isn't flat, or if its gap runs on into a wall.
+- **A tube that has lost a whole wall is repaired into a rod.** Any gap that isn't part of a flat face with holes is judged and covered by itself, as the two rims of that wall are. Likewise a bore is closed off if the face that's missing around it isn't flat, or if its gap runs on into a wall.
 - **A gap that isn't flat** has its corners cut off, shortest cut first. That's done once avoiding corners that are concave as seen from its broadest side, and once taking any, and the cover with less area is used. It may not be the shape that was lost.
 - **A shared wall is told from a repeat by the edges around it,** since a whole mesh has an even number of triangles on each. If most of those edges are damaged too, or a repeat and a gap meet on one, it may be misjudged. Damage to the wall itself gets no special care: copies after two are dropped, a reversed triangle may stay so, and a gap is filled like any other.
 - **A whole surface that's there twice** is a body that fills a cavity if it lies in solid, and otherwise it's a repeat. Nine rays decide that, so large gaps in the body around it can mislead them.
@@ -133,7 +133,7 @@ Two more rules are checked on every repair, which panics if one is broken. No ve
 Nothing is proved about which parts of a layer are solid, so a closed mesh, or a repair that leaves no gap, isn't proof of the right shape. A point is proved to be what the formula for its edge gives in floats, but not to be near the true crossing. These are only tested:
 - How accurate points and areas are, that a loop has at least three points, and the order of the loops. This is tried along each axis on random tangles of triangles, open and closed, against a model that cuts each triangle alone. Their vertices are on a grid, a hair off it, scattered or far from the origin, at scales from 1e-120 to 1e83.
 - Which triangles are turned. A lone surface is held to the model's exact volume. The rest is tried on boxes in cavities in boxes, rings in each other's bores, and bricks and lumps that share vertices, with any of them inside out.
-- Whether a closed cut is an outer loop, a hole or a contact, and which loop is its parent, or that it has one. This is tried on landscapes flooded to their peaks and passes, grids of cells that meet at corners, walls that are thinner than rounding or have no thickness, holes that touch or cross their walls at any rotation, and pipes and vessels that overlap.
+- Whether a closed cut is an outer loop, a hole or a contact, and which loop is its parent, or that it has one. This is tried on landscapes flooded to their peaks and passes, grids of cells that meet at corners, walls that are thinner than rounding or have no thickness, holes that touch or cross their walls at any rotation, pipes and vessels that overlap, combs and bars that cross, and long thin slats at any angle.
 - Which triangles are paired where more than two share an edge, so that bodies that touch keep their own loops. This is tried on cubes and wedges, with and without triangles that have no area.
 - That those choices are as good along x and y as along z. The landscapes, the grids of cells, the bricks and most of the cubes and wedges are tried along each axis, and so is a box with a cavity. The other shapes are only tried along z.
 - What a repair chooses to do, that a fill's area is that of its triangles, that the gaps left are all the open edges, and that a mesh that's closed once its equal vertices are merged gets no other repair. Welding is held to a plain search. Covers are tried on stars and mazes at any slant, and on jagged faces and grids of cells with bores in them. The rest is tried on damaged boxes, tubes, bodies that share edges or walls, and random tangles.
