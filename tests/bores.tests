@@ -200,3 +200,17 @@ test "a missing face is covered just where it was, whatever its shape and slant"
   // Triangles that close the rings and add up to no more than the cells' area can cover no other.
   expect (repair.report.filled.map(fill => fill.area).sum() - F64(cells.size)).abs() < 1e-3
 }
+
+test "whatever is left of a tube's top is kept, and only the rest is covered" (seed: u32) {
+  var rng = random.new(seed)
+  (tube, share) = (revolve([(5.0, 0.0), (10.0, 0.0), (10.0, 20.0), (5.0, 20.0)], 12), rng.float())
+  missing = numbers(48, 72).filter(_ => rng.float() < share.sqrt())
+  level = without(tube, missing).shuffled(seed)
+  repair =
+    repaired(each(level, exported(level, 360.0 * rng.float(), 360.0 * rng.float())), limit: 250.0)
+  expect repair.report.gaps_left.is_empty() and repair.report.turned.is_empty()
+
+  // Each twelfth of the top has a triangle of 12.5 on its outer side, and one of 6.25 on its inner.
+  lost = missing.sum(at => if at % 2 == 0 { 12.5 } else { 6.25 })
+  expect (repair.report.filled.sum(fill => fill.area) - lost).abs() < 1e-2
+}
