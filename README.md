@@ -110,7 +110,7 @@ On one core, a torus of two million triangles takes 0.8 s to prepare, and 0.8 s 
 
 Preparing serves all three axes, and along x or y the same sections take up to about twice as long to slice as along z. Each call along x or y also looks at the whole mesh once, which adds 10 to 40 ms for two million triangles that share their vertices, and more for loose ones that were welded, so ask for many levels in one call. Tens of thousands of layers with only a few dozen points each take about three times as long. With preparing counted, all of these are under twice as long.
 
-An insert that exactly fills a tapered cavity with 400 strips in its walls takes 0.4 s to slice at 100 levels, or 2 s if its own walls are split another way. That grows in proportion to the strips. A thousand long hollow slats take 0.5 s to slice at 200 levels if they run along an axis, and 1 to 4 s at other angles, or in several directions at once. test/crowded.stet measures these.
+An insert that exactly fills a tapered cavity with 400 strips in its walls takes 0.4 s to slice at 100 levels, or 2 s if its own walls are split another way. That grows in proportion to the strips. A thousand long hollow slats take 0.5 s to slice at 200 levels if they run along an axis, and 1 to 4 s at other angles, or in several directions at once. To measure most of these, build test/crowded.stet and run it.
 
 Finding a hole's parent takes longer the more often the loop around it winds back and forth to its right. So one layer of a comb with 4,000 hollow teeth takes about 1 s, and twice the teeth take four times as long. It also grows with the square of how deeply loops are nested, and takes 5 to 7 s at a depth of 30,000. Bent bodies that lie within each other's bends count as nested for that. Preparing is slower where bodies that face opposite ways have bounding boxes that overlap. It takes 3 s for 30,000 long slats at an angle, each within the bounds of 1,000 others. One layer of a rough terrain of two million triangles takes 1 to 3 s, and up to 10 s if the plane passes through a tenth of its vertices.
 
