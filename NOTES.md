@@ -1,26 +1,19 @@
 # Notes
 
-## Open questions
-- Should a flat sheet with a gap in it have that gap filled? The gap lies inside the sheet's own rim and runs the other way, so by the rule for bores it's a hole in the sheet's missing back. That's too large to fill, so both rings are left. A sheet that isn't flat has its gap filled.
-
 ## Rules that must always hold
 1. A closed, consistently oriented mesh never gives an open chain, at any level along any axis.
 2. A vertex exactly on a plane counts as above it, so a flat face never gives a doubled outline. *Above* means at a greater coordinate along the axis.
 3. Along any axis, slicing many levels together gives exactly what slicing each alone does.
 4. No cut is lost or reported twice, and each names the triangle that it came from. A gap shows as an open chain, and is never bridged, unless a repair was asked for and reports that it filled it.
-5. Solid is never called a hole, or a hole solid, and each hole belongs to the outer loop around it, however thin the wall between them. README.md gives the limits, for mirrored bodies, overlaps and gaps.
-6. A bad mesh or list of levels is refused, with the position of the fault, before any layer is delivered.
-7. In a closed mesh whose bodies are clear of each other, turning any of them inside out changes no loop's kind, area or parent.
-8. Where walls at most touch, rotating a model about the axis that it's cut along never costs a hole its parent, or makes a cavity solid.
-9. A repair changes only what it reports. No vertex moves further than the weld distance, and no fill is larger than the gap limit.
-10. A closed mesh gives the same layers with a repair as without, and an empty report. One that's closed once its equal vertices are merged gets no other repair.
-11. A repair's report lists no gap as left exactly when the repaired mesh is closed.
-12. Layers and a repair's report keep the caller's numbering, and new triangles are numbered after the last.
-13. A layer's points are the mesh's other two coordinates, with their signs unchanged: (y, z) along x, (x, z) along y, and (x, y) along z. In those coordinates, outer loops run counterclockwise and holes clockwise.
-14. If no axis is chosen, it's z. The other axes cost a cut along z nothing, in its answers or its speed.
-15. Bodies that only touch along an edge are each mended as they would be alone, within the limits in README.md.
-16. A repair never covers a bore in a missing flat face.
-17. A hole's parent holds most of it, and an island's parent holds all of it, whatever their shapes.
+5. Solid is never called a hole, or a hole solid. Each hole belongs to the outer loop around it, which holds most of it, and an island's parent holds all of it. That's so whatever their shapes and however thin the wall between them. Where walls at most touch, it's also so however the model is rotated about the axis that it's cut along. README.md gives the limits, for mirrored bodies, overlaps and gaps.
+6. A layer's points are the mesh's other two coordinates, with their signs unchanged: (y, z) along x, (x, z) along y, and (x, y) along z. In those coordinates, outer loops run counterclockwise and holes clockwise.
+7. A bad mesh or list of levels is refused, with the position of the fault, before any layer is delivered.
+8. In a closed mesh whose bodies are clear of each other, turning any of them inside out changes no loop's kind, area or parent.
+9. Layers and a repair's report keep the caller's numbering, and new triangles are numbered after the last.
+10. A repair changes only what it reports, and lists no gap as left exactly when the repaired mesh is closed. No vertex moves further than the weld distance, and no fill is larger than the gap limit.
+11. A closed mesh gives the same layers with a repair as without, and an empty report. One that's closed once its equal vertices are merged gets no other repair.
+12. Bodies that only touch along an edge are each mended as they would be alone, within the limits in README.md.
+13. A repair never covers a bore in a missing flat face.
 
 ## Other rules
 - A triangle that the plane cuts in a single point adds no side, so it isn't among the source triangles, and no point comes twice in a row. An open chain may then be just one point.

@@ -97,6 +97,7 @@ Layers and the report keep your numbering. New triangles are numbered after your
 
 The input can't settle everything, so there are limits:
 - **A tube that has lost a whole wall is repaired into a rod.** Any gap that isn't part of a flat face with holes is judged and covered by itself, as the two rims of that wall are. Likewise a bore is closed off if the face that's missing around it isn't flat, or if its gap runs on into a wall.
+- **A gap in a lone flat sheet is left.** It lies inside the sheet's own rim and runs the other way, so it counts as a hole in the sheet's missing back, which is too large to fill. If the sheet isn't flat, its gap is judged like any other.
 - **A gap that isn't flat** has its corners cut off, shortest cut first. That's done once avoiding corners that are concave as seen from its broadest side, and once taking any, and the cover with less area is used. It may not be the shape that was lost.
 - **A shared wall is told from a repeat by the edges around it,** since a whole mesh has an even number of triangles on each. If most of those edges are damaged too, or a repeat and a gap meet on one, it may be misjudged. Damage to the wall itself gets no special care: copies after two are dropped, a reversed triangle may stay so, and a gap is filled like any other.
 - **A whole surface that's there twice** is a body that fills a cavity if it lies in solid, and otherwise it's a repeat. Nine rays decide that, so large gaps in the body around it can mislead them.
