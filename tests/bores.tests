@@ -214,3 +214,34 @@ test "whatever is left of a tube's top is kept, and only the rest is covered" (s
   lost = missing.sum(at => if at % 2 == 0 { 12.5 } else { 6.25 })
   expect (repair.report.filled.sum(fill => fill.area) - lost).abs() < 1e-2
 }
+
+test "a bore is closed off if the face that's missing around it isn't flat" {
+  var shape = bored_box(0.0, 10.0)
+  expect shape.vertices[4] == vec3(0.0, 0.0, 10.0)
+  shape.vertices[4].z = 11.0
+
+  report = repaired(shape, limit: 150.0).report
+  expect report.filled.map(fill => fill.area.to_fixed(3)) == ["100.498", "16.000"]
+  expect report.filled.all(fill => fill.holes.is_empty()) and report.gaps_left.is_empty()
+}
+
+// A three by three grid of squares at z = 0, without the middle one. Vertex 0 is at the origin.
+fn pierced_sheet() -> Shape {
+  corners = numbers(0, 16).map(at => vec3(F64(at % 4 * 10), F64(at / 4 * 10), 0.0))
+  var sheet = Shape { vertices: corners }
+  for at in [0, 1, 2, 4, 6, 8, 9, 10] {
+    sheet.triangles.extend([[at, at + 1, at + 5], [at, at + 5, at + 4]])
+  }
+
+  sheet
+}
+
+test "a gap in a lone sheet is left if the sheet is flat, and filled if it isn't" {
+  var sheet = pierced_sheet()
+  flat = repaired(sheet, limit: 150.0)
+  expect fills(flat).is_empty() and flat.report.gaps_left.size == 2
+
+  sheet.vertices[0].z = 1.0
+  bent = repaired(sheet, limit: 150.0)
+  expect fills(bent) == [(100.0, 1, 2)] and bent.report.gaps_left.size == 1
+}

@@ -3,6 +3,7 @@
 import random { Rng }
 import slicer { slice, slice_at }
 import vectors { vec3 }
+import ./damage { repaired, section }
 import ./shapes { Shape, box, cube, revolve, together }
 
 fn either_way(shape: Shape) -> Shape {
@@ -45,6 +46,20 @@ test "a body that's inside out and has a gap is taken as it faces" {
   _ = shape.triangles.pop()
   expect not shape.mesh().is_closed()
   expect shape.section(5.0) == [(:hole, 100.0, none)]
+}
+
+test "one stray triangle stops a body that's inside out from being turned, even by a repair" {
+  bodies = together([cube(0.0, 10.0), box([20.0, 0.0, 0.0], [30.0, 10.0, 10.0]).inverted()])
+  expect section(repaired(bodies, limit: 150.0)) == [(:outer, 100.0, none), (:outer, 100.0, none)]
+
+  stray = Shape {
+    vertices: [vec3(99.0, 0.0, 0.0), vec3(99.0, 1.0, 0.0), vec3(99.0, 0.0, 1.0)],
+    triangles: [[0, 1, 2]],
+  }
+
+  repair = repaired(together([bodies, stray]), limit: 150.0)
+  expect repair.report.gaps_left.size == 1
+  expect section(repair) == [(:outer, 100.0, none), (:hole, 100.0, none)]
 }
 
 // The outside of a body, or a cavity. `parent` is the position of the part that it's in.

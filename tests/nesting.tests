@@ -1,5 +1,6 @@
 import slicer { LoopKind, slice_at }
 import vectors { vec2, vec3 }
+import ./damage { without }
 import ./shapes { Shape, cube, holds, loft, prism, revolve, together }
 
 fn nesting(shapes: [Shape], level: F64) -> List<(LoopKind, Int?)> {
@@ -67,6 +68,16 @@ test "a plug is still solid if the wall around its hole has a gap" {
   _ = housing.triangles.remove(0)
   plug = block(1.0, 1.0, 2.0, 2.0)
   expect nesting([housing, plug.inverted(), plug], 1.0) == [(:hole, none), (:outer, 0)]
+}
+
+test "a hole whose wall has a gap goes to a body further out, if there is one" {
+  // The missing triangles are the wall at y = 3.
+  inner = together([without(cube(3.0, 7.0), [0, 1]), cube(4.0, 6.0).inverted()])
+  expect inner.section(5.0) == [(:hole, 4.0, none)]
+
+  shape = together([cube(0.0, 10.0), cube(1.0, 9.0).inverted(), inner])
+  expect slice_at(shape.mesh(), 5.0).open_chains.size == 1
+  expect shape.section(5.0) == [(:outer, 100.0, none), (:hole, 64.0, 0), (:hole, 4.0, 0)]
 }
 
 test "a hole may touch its loop along any wall" {

@@ -35,6 +35,14 @@ test "a bad mesh is refused at the same position as without a repair" {
   expect Repair.new(shape.vertices, shape.triangles, 0.01, 50.0) fails MeshError.bad_vertex(8)
 }
 
+test "a bad vertex is refused though it's unused, and then the distance before the limit" {
+  shape = box_a()
+  vertices = shape.vertices + [vec3(2e100, 0.0, 0.0)]
+  expect Shape { ..shape, vertices }.mesh() fails :bad_vertex(8)
+  expect Repair.new(vertices, shape.triangles, -1.0, -1.0) fails MeshError.bad_vertex(8)
+  expect Repair.new(shape.vertices, shape.triangles, -1.0, -1.0) fails LimitError.bad_weld_distance
+}
+
 test "a gap that's over the limit is left, with its vertices in order" {
   repair = repaired(without(box_a(), [0]), limit: 49.0)
   expect repair.report.gaps_left == [Gap { vertices: [0, 5, 1] }]

@@ -1,7 +1,7 @@
 // The second step of a repair.
 
 import random
-import slicer { Report, Triangle }
+import slicer { Report, Triangle, slice_at }
 import vectors { vec3 }
 import ./damage { box_a, loose, numbers, repaired, repeating, section, without }
 import ./shapes { Shape, cube, together }
@@ -40,6 +40,19 @@ test "a body or a sheet that's given twice is dropped, unless the mesh is closed
   twice = repeating(once, numbers(0, count), is_reversed: count < 12 or each(false, true))
   expect repaired(loose(twice)).report.dropped.is_empty()
   expect repaired(loose(together([twice, stray()]))).report.dropped == numbers(count, 2 * count)
+}
+
+test "loose triangles that are each given both ways are only welded, and have no solid" {
+  repair = repaired(loose(repeating(box_a(), numbers(0, 12), is_reversed: true)), limit: 150.0)
+  expect repair.report == Report { welded: repair.report.welded }
+  expect section(repair) == [(:outer, 100.0, none), (:hole, 100.0, 0)]
+  expect slice_at(repair.mesh, 5.0).area() == 0.0
+}
+
+test "loose triangles that are each given twice the same way are only welded, and are two bodies" {
+  repair = repaired(loose(repeating(box_a(), numbers(0, 12))), limit: 150.0)
+  expect repair.report == Report { welded: repair.report.welded }
+  expect section(repair) == [(:outer, 100.0, none), (:outer, 100.0, none)]
 }
 
 test "a body that fills a cavity keeps its wall, whatever is missing from the body around it" {

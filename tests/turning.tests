@@ -1,6 +1,6 @@
 // The third step of a repair.
 
-import slicer { Report }
+import slicer { Report, slice_at }
 import vectors { vec3 }
 import ./damage { box_a, numbers, repaired, repeating, reversing, section, without }
 import ./shapes { Shape, box, cube, together }
@@ -29,6 +29,20 @@ test "a body and its cavity are judged separately" {
   repair = repaired(reversing(together([box_a(), cube(2.0, 8.0).inverted()]), [3, 12]))
   expect repair.report == Report { turned: [3, 12] }
   expect section(repair) == [(:outer, 100.0, none), (:hole, 36.0, 0)]
+}
+
+test "a cavity is made solid if most of its surface, or of the body's outside, is reversed" {
+  hollow = together([box_a(), cube(2.0, 8.0).inverted()])
+
+  // The cavity's triangles start at 12, and the outside's at 0.
+  first = each(12, 0)
+  few = repaired(reversing(hollow, numbers(first, first + 5)), limit: 150.0)
+  expect few.report == Report { turned: numbers(first, first + 5) }
+  expect slice_at(few.mesh, 5.0).area() == 64.0
+
+  most = repaired(reversing(hollow, numbers(first, first + 7)), limit: 150.0)
+  expect most.report == Report { turned: numbers(first + 7, first + 12) }
+  expect section(most) == [(:outer, 100.0, none), (:outer, 36.0, none)]
 }
 
 test "a reversed triangle is kept and turned, though its repeat faces the right way" {
