@@ -6,12 +6,12 @@ import ./mesh {
   Mesh, MeshError, Triangle, Vertex, are_given_or_turned, is_balanced, is_first_fault,
   is_well_formed, turned_over,
 }
-import ./repair/faces { Face, find_faces }
+import ./repair/faces { find_faces }
 import ./repair/gaps
-import ./repair/hinges { find_hinges }
+import ./repair/hinges { Hinges }
 import ./repair/measure { distance, total_area }
 import ./repair/repeats
-import ./repair/sides { by_edge, is_closed, is_proper, open_vertices, sorted_sides }
+import ./repair/sides { Side, by_edge, is_closed, is_proper, open_vertices, sorted_sides }
 import ./repair/turning
 import ./repair/welding
 
@@ -128,7 +128,8 @@ pub fn Repair.new(
   Repair { mesh: mended, report, numbered }
 }
 
-// The modules in repair/ only propose changes. They're all made and reported here.
+// Takes the four steps, of which the last three do nothing once the mesh is closed. The modules in
+// repair/ only propose changes. They're all made and reported in this file.
 fn mend(
   vertices: [Vertex],
   triangles: [Triangle],
@@ -140,38 +141,18 @@ fn mend(
   claim every filled in result.1.filled { filled.area <= gap_limit }
 
   joins = find_joins(vertices, triangles, weld_distance)
+  welds = list_welds(vertices, joins, weld_distance)
   var numbered = welded(triangles, joins)
 
-  // The sides are kept up to date from here on, since sorting them again would be slow.
+  // The next two steps keep the sides up to date, since sorting them again would be slow.
   var sides = sorted_sides(numbered, vertices.size)
-  if not is_closed(sides) {
-    is_repeat = repeats.find_repeats(vertices, numbered, sides)
-    drop(edit numbered, is_repeat)
-    sides.retain(side => not is_repeat[side.triangle])
-  }
+  dropped = drop_repeats(edit numbered, edit sides, vertices)
 
-  dropped = positions(numbered.map(corners => corners is none))
-  var turned = List<Int>(), hinges = List<Int>()
-  if not is_closed(sides) {
-    edges = by_edge(sides)
-    is_hinge = find_hinges(vertices, numbered, edges, weld_distance)
-    is_reversed = turning.find_reversed(vertices, numbered, edges, is_hinge)
-    hinges = positions(is_hinge)
-    turned = turn(edit numbered, is_reversed)
-    for edit side in sides {
-      if is_reversed[side.triangle] { swap(edit side.start, edit side.end) }
-    }
-  }
+  hinges = Hinges.find(vertices, numbered, sides, weld_distance)
+  turned = turn_reversed(edit numbered, edit sides, vertices, hinges)
 
-  rims = if is_closed(sides) {
-    []
-  } else {
-    gaps.find_rims(vertices, numbered, by_edge(sides), hinges)
-  }
+  (filled, gaps_left) = fill_gaps(edit numbered, sides, vertices, hinges, gap_limit)
 
-  (filled, left) = fill(edit numbered, vertices, find_faces(vertices, rims), gap_limit)
-  gaps_left = if hinges.is_empty() { left } else { rejoined(vertices, numbered, left) }
-  welds = list_welds(vertices, joins, weld_distance)
   (numbered, Report { welded: welds, dropped, turned, filled, gaps_left })
 }
 
@@ -182,96 +163,6 @@ fn find_joins(vertices: [Vertex], triangles: [Triangle], weld_distance: F64) -> 
   is_open = open_vertices(by_edge(sides), vertices.size)
   near = welding.join_near(vertices, is_open, weld_distance)
   equal.map(earliest => near[earliest])
-}
-
-// Drops each triangle that's left naming a vertex twice.
-fn welded(triangles: [Triangle], joins: [Int]) -> List<Triangle?> {
-  claim result.size == triangles.size and every at, corners in triangles {
-    result[at] is none
-      or result[at] == [
-        joined_in(joins, corners[0]),
-        joined_in(joins, corners[1]),
-        joined_in(joins, corners[2]),
-      ]
-  }
-
-  triangles.map(([a, b, c]) => {
-    corners = [joins[a], joins[b], joins[c]]
-    if is_proper(corners) { corners } else { none }
-  })
-}
-
-fn drop(edit triangles: List<Triangle?>, is_chosen: [Bool]) {
-  claim triangles.size == (old triangles).size
-    and every at, corners in triangles { corners is none or corners == (old triangles)[at] }
-
-  for at in 0..triangles.size {
-    if is_chosen[at] { triangles[at] = none }
-  }
-}
-
-// Returns the numbers of the triangles that it turned.
-fn turn(edit triangles: List<Triangle?>, is_chosen: [Bool]) -> List<Int> {
-  claim triangles.size == (old triangles).size and every at, corners in old triangles {
-    triangles[at] == if result.has(at) { corners.map(own => turned_over(own)) } else { corners }
-  }
-
-  var turned = List<Int>()
-  for at in 0..triangles.size {
-    if is_chosen[at] and triangles[at] is some([a, b, c]) {
-      triangles[at] = [a, c, b]
-      turned.push(at)
-    }
-  }
-
-  turned
-}
-
-// Returns the gaps that were filled, and those that are left.
-fn fill(
-  edit triangles: List<Triangle?>,
-  vertices: [Vertex],
-  take faces: List<Face>,
-  gap_limit: F64,
-) -> (List<Fill>, List<Gap>) {
-  claim triangles.size >= (old triangles).size
-    and triangles[..(old triangles).size] == old triangles
-  claim are_numbered(result.0, (old triangles).size, triangles.size)
-  claim every filled in result.0 { filled.area <= gap_limit }
-
-  var filled = List<Fill>(), left = List<Gap>()
-  for face in take faces {
-    patch = face.cover(vertices)
-    area = total_area(vertices, patch)
-    is_filled = area <= gap_limit and face.is_mended_by(area)
-    holes = face.holes.map(hole => Gap { vertices: hole.vertices })
-    gap = Gap { vertices: face.rim.vertices }
-    if is_filled {
-      first = triangles.size
-      for corners in patch { triangles.push(corners) }
-      numbers = List.filled_by(patch.size, at => first + at)
-      filled.push(Fill { gap, area, triangles: numbers, holes })
-    } else {
-      left.push(gap)
-      left.append(holes)
-    }
-  }
-
-  left.sort_with((a, b) => a.vertices < b.vertices)
-  (filled, left)
-}
-
-// A hinge isn't open if the gaps on both its sides are left, so those are traced again as one.
-fn rejoined(vertices: [Vertex], triangles: [Triangle?], take left: List<Gap>) -> List<Gap> {
-  var open = Set<(Int, Int)>()
-  for Gap { vertices: ring } in left {
-    for at, start in ring { open.add((start, ring[(at + 1) % ring.size])) }
-  }
-
-  if not open.any(((start, end)) => open.has((end, start))) { return left }
-
-  sides = sorted_sides(triangles, vertices.size)
-  gaps.find_rims(vertices, triangles, by_edge(sides), []).map(rim => Gap { vertices: rim.vertices })
 }
 
 fn list_welds(vertices: [Vertex], joins: [Int], weld_distance: F64) -> List<Weld> {
@@ -291,6 +182,116 @@ fn list_welds(vertices: [Vertex], joins: [Int], weld_distance: F64) -> List<Weld
   }
 
   welds
+}
+
+// Drops each triangle that's left naming a vertex twice.
+fn welded(triangles: [Triangle], joins: [Int]) -> List<Triangle?> {
+  claim result.size == triangles.size and every at, corners in triangles {
+    result[at] is none
+      or result[at] == [
+        joined_in(joins, corners[0]),
+        joined_in(joins, corners[1]),
+        joined_in(joins, corners[2]),
+      ]
+  }
+
+  triangles.map(([a, b, c]) => {
+    corners = [joins[a], joins[b], joins[c]]
+    if is_proper(corners) { corners } else { none }
+  })
+}
+
+// Returns the numbers of all the triangles that are gone, with those that welding dropped.
+fn drop_repeats(
+  edit triangles: List<Triangle?>,
+  edit sides: List<Side>,
+  vertices: [Vertex],
+) -> List<Int> {
+  claim triangles.size == (old triangles).size
+    and every at, corners in triangles { corners is none or corners == (old triangles)[at] }
+  claim every at, corners in triangles { result.has(at) == (corners is none) }
+
+  if not is_closed(sides) {
+    is_repeat = repeats.find_repeats(vertices, triangles, sides)
+    sides.retain(side => not is_repeat[side.triangle])
+    for at in 0..triangles.size {
+      if is_repeat[at] { triangles[at] = none }
+    }
+  }
+
+  positions(triangles.map(corners => corners is none))
+}
+
+// Returns the numbers of the triangles that it turned.
+fn turn_reversed(
+  edit triangles: List<Triangle?>,
+  edit sides: List<Side>,
+  vertices: [Vertex],
+  hinges: Hinges,
+) -> List<Int> {
+  claim triangles.size == (old triangles).size and every at, corners in old triangles {
+    triangles[at] == if result.has(at) { corners.map(own => turned_over(own)) } else { corners }
+  }
+
+  if is_closed(sides) { return [] }
+
+  is_reversed = turning.find_reversed(vertices, triangles, by_edge(sides), hinges)
+  for edit side in sides {
+    if is_reversed[side.triangle] { swap(edit side.start, edit side.end) }
+  }
+
+  var turned = List<Int>()
+  for at in 0..triangles.size {
+    if is_reversed[at] and triangles[at] is some([a, b, c]) {
+      triangles[at] = [a, c, b]
+      turned.push(at)
+    }
+  }
+
+  turned
+}
+
+// Returns the gaps that were filled, and those that are left.
+fn fill_gaps(
+  edit triangles: List<Triangle?>,
+  sides: [Side],
+  vertices: [Vertex],
+  hinges: Hinges,
+  gap_limit: F64,
+) -> (List<Fill>, List<Gap>) {
+  claim triangles.size >= (old triangles).size
+    and triangles[..(old triangles).size] == old triangles
+  claim are_numbered(result.0, (old triangles).size, triangles.size)
+  claim every filled in result.0 { filled.area <= gap_limit }
+
+  if is_closed(sides) { return ([], []) }
+
+  faces = find_faces(vertices, gaps.find_rims(vertices, triangles, by_edge(sides), hinges))
+  var filled = List<Fill>(), unfilled = List<List<Int>>()
+  for face in take faces {
+    patch = face.cover(vertices)
+    area = total_area(vertices, patch)
+    if area <= gap_limit and face.is_mended_by(area) {
+      first = triangles.size
+      for corners in patch { triangles.push(corners) }
+      numbers = List.filled_by(patch.size, at => first + at)
+      holes = face.holes.map(hole => Gap { vertices: hole.vertices })
+      filled.push(Fill {
+        gap: Gap { vertices: face.rim.vertices },
+        area,
+        triangles: numbers,
+        holes,
+      })
+    } else {
+      for hole in face.holes { unfilled.push(hole.vertices) }
+      unfilled.push(face.rim.vertices)
+    }
+  }
+
+  rings = gaps.rings_left(vertices, triangles, unfilled, hinges)
+  var left = List<Gap>()
+  for ring in take rings { left.push(Gap { vertices: ring }) }
+  (filled, left)
 }
 
 fn positions(is_chosen: [Bool]) -> List<Int> {

@@ -2,10 +2,10 @@
 
 import graph { UnionFind }
 import ../mesh { Triangle, Vertex }
-import ./covering { cover }
 import ./fans { across_gaps, find_fans }
-import ./measure { area_vector, areas, length, rounding, total_area }
-import ./sides { Side, label_pieces }
+import ./hinges { Hinges }
+import ./measure { area_vector, areas, length }
+import ./sides { Side, by_edge, label_pieces, sorted_sides }
 
 // A ring of open edges, and the pieces that it borders. No vertex comes twice, the first is the
 // earliest, and they run the way that the triangles around them do.
@@ -23,41 +23,59 @@ pub fn Rim.is_loose_triangle(self) -> Bool { @pieces is [piece] and piece.size =
 
 pub fn Rim.shares_a_piece(self, other: Rim) -> Bool { @pieces.any(own => other.pieces.has(own)) }
 
-// Puts each side that has no partner in one rim. The rims are in order of their vertices.
+// Puts each side that has no partner in one rim, and gives each body its own rim at a hinge. The
+// rims are in order of their vertices.
 //
 // If gaps meet at several vertices, there's more than one way to do that. Rims that go around the
 // holes between fans suit a surface that has lost triangles, and rims that follow the fans suit
 // bodies that touch. Each tangle of open edges gets the way that mends it better.
-//
-// `hinges` has the positions of the edges where bodies only touch. Each body gets its own rim
-// there.
 pub fn find_rims(
   vertices: [Vertex],
   triangles: [Triangle?],
   edges: [[Side]],
-  hinges: [Int],
+  hinges: Hinges,
 ) -> List<Rim> {
   fans = find_fans(vertices, triangles, edges)
   pieces = Pieces.new(vertices, triangles, edges)
   open = fans.map(fan => fan.arriving)
   (across, along) = (across_gaps(vertices, fans), fans.map(fan => fan.next))
 
-  var joints = Joints()
-  for edge in hinges {
-    if edges[edge] is [a, b] and a.start == b.end {
-      joints.get_or_insert(a.start, []).push((a, b))
-      joints.get_or_insert(b.start, []).push((b, a))
-    }
-  }
-
-  var rims = pieces.rims_of(parted(vertices, trace(open, across, vertices.size), joints))
+  var rims = pieces.rims_of(hinges.part_rings(vertices, edges, trace(open, across, vertices.size)))
   if along != across {
-    others = pieces.rims_of(parted(vertices, trace(open, along, vertices.size), joints))
+    others = pieces.rims_of(hinges.part_rings(vertices, edges, trace(open, along, vertices.size)))
     rims = better_of(vertices, rims, others)
   }
 
   rims.sort_with((a, b) => a.vertices < b.vertices)
   rims
+}
+
+// Returns the rings of open edges in a mended mesh, in order, from the rims that weren't filled.
+//
+// As a rule, those are the same. But a hinge isn't open if the rims on both its sides are left, and
+// which rings its ends are then on depends on the fills around them. So they're traced afresh.
+pub fn rings_left(
+  vertices: [Vertex],
+  mended: [Triangle?],
+  take unfilled: List<List<Int>>,
+  hinges: Hinges,
+) -> List<List<Int>> {
+  if hinges.is_empty() or not have_edge_both_ways(unfilled) {
+    unfilled.sort_with((a, b) => a < b)
+    return unfilled
+  }
+
+  sides = sorted_sides(mended, vertices.size)
+  find_rims(vertices, mended, by_edge(sides), Hinges.empty()).map(rim => rim.vertices)
+}
+
+fn have_edge_both_ways(rings: [List<Int>]) -> Bool {
+  var steps = Set<(Int, Int)>()
+  for ring in rings {
+    for at, start in ring { steps.add((start, ring[(at + 1) % ring.size])) }
+  }
+
+  steps.any(((start, end)) => steps.has((end, start)))
 }
 
 // For each tangle, takes the rims that cost less.
@@ -143,54 +161,4 @@ fn trace(open: [Side], next: [Int], vertex_count: Int) -> List<List<Side>> {
   }
 
   rings
-}
-
-// For each vertex, the hinges there whose sides cancel, as the side that leaves and its partner.
-type Joints = Map<Int, List<(Side, Side)>>
-
-// Cuts a ring apart at the hinges that run across it, if that leaves flat parts, as missing faces
-// are. But parts that face each other so closely that their areas all but cancel are one seam.
-fn parted(vertices: [Vertex], take rings: List<List<Side>>, joints: Joints) -> List<List<Side>> {
-  if joints.is_empty() { return rings }
-
-  rings.flat_map(ring => {
-    parts = cut_at_joints(ring, joints)
-    if parts.size == 1 { return parts }
-
-    var whole = Vertex.zero(), shown = 0.0, covered = 0.0
-    for part in parts {
-      corners = part.map(side => side.start)
-      normal = area_vector(corners.map(at => vertices[at]))
-      whole += normal
-      shown += length(normal)
-      covered += total_area(vertices, cover(vertices, corners))
-    }
-
-    if covered <= shown * (1.0 + rounding) and length(whole) >= shown / 8.0 {
-      parts
-    } else {
-      [ring]
-    }
-  })
-}
-
-fn cut_at_joints(ring: [Side], joints: Joints) -> List<List<Side>> {
-  var parts = List<List<Side>>(), path = List<Side>(), place_in_path = Map<Int, Int>()
-  for side in ring {
-    if joints.get(side.start) is some(own) {
-      reached = own.filter(((back, _)) => place_in_path.has(back.end))
-      for (back, onward) in reached.sorted_by(((back, _)) => -place_in_path[back.end]) {
-        part = path.split_off(place_in_path[back.end])
-        for passed in part[1..] { _ = place_in_path.swap_remove(passed.start) }
-        parts.push(part + [back])
-        path.push(onward)
-      }
-
-      place_in_path[side.start] = path.size
-    }
-
-    path.push(side)
-  }
-
-  parts + [path]
 }

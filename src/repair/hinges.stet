@@ -1,256 +1,109 @@
-// Finds the hinges, which are edges whose two triangles belong to bodies that only touch there.
+// A hinge is an edge whose two triangles belong to bodies that only touch there.
 //
 // Such an edge should have four triangles. If each body has lost or split one of its own, the two
-// that are left look like neighbors, and the bodies would be mended as one surface.
+// that are left look like neighbors, and the bodies would be mended as one surface. So no triangle
+// is turned to face like another across a hinge, and a gap that one runs across is parted there.
 
-import graph { UnionFind }
-import vectors { vec3 }
 import ../mesh { Triangle, Vertex }
-import ./measure { areas, distance, length, rounding }
-import ./sides { Side, open_vertices }
+import ./covering { cover }
+import ./hinge_search { mark_hinges }
+import ./measure { area_vector, length, rounding, total_area }
+import ./sides { Side, by_edge, is_closed }
 
-// Says for each edge whether it's a hinge.
-pub fn find_hinges(
+// The parts of a gap are one seam if their areas cancel to less than this share of their sum. Two
+// equal parts do when they face each other within about 14°, since this is the sine of half that.
+const seam_share = 1.0 / 8.0
+
+// For each vertex, the positions of its hinges among the mesh's edges, in ascending order. Turning
+// triangles doesn't change those.
+pub type Hinges { at_vertex: Map<Int, List<Int>> }
+
+pub fn Hinges.empty() -> Hinges { Hinges { at_vertex: Map() } }
+
+pub fn Hinges.find(
   vertices: [Vertex],
   triangles: [Triangle?],
-  edges: [[Side]],
+  sides: [Side],
   weld_distance: F64,
-) -> List<Bool> {
-  damage = Damage {
-    vertices,
-    triangles,
-    edges,
-    weld_distance,
-    spokes: open_spokes(vertices, edges),
+) -> Hinges {
+  if is_closed(sides) { return Hinges.empty() }
+
+  edges = by_edge(sides)
+  var at_vertex = Map<Int, List<Int>>()
+  for edge, is_hinge in mark_hinges(vertices, triangles, edges, weld_distance) {
+    if not is_hinge { continue }
+    at_vertex.get_or_insert(edges[edge][0].start, []).push(edge)
+    at_vertex.get_or_insert(edges[edge][0].end, []).push(edge)
   }
 
-  cracks = damage.cracks()
-
-  // A triangle with no area also has sides along each other, but it closes the crack.
-  var is_hinge = List.filled(edges.size, false)
-  for Crack { long, short } in cracks {
-    for edge in [long, short] {
-      is_hinge[edge] = edges[edge] is [a, b] and not (damage.is_sliver(a) or damage.is_sliver(b))
-    }
-  }
-
-  chords = damage.chords().filter(edge => not is_hinge[edge])
-  if chords.is_empty() { return is_hinge }
-
-  for edge in damage.between_bodies(chords, is_hinge, cracks) { is_hinge[edge] = true }
-  is_hinge
+  Hinges { at_vertex }
 }
 
-type Damage {
-  vertices: [Vertex],
-  triangles: [Triangle?],
-  edges: [[Side]],
-  weld_distance: F64,
-  spokes: List<Spoke>,
+pub fn Hinges.is_empty(self) -> Bool { @at_vertex.is_empty() }
+
+// `vertex` is either end of the edge.
+pub fn Hinges.has(self, edge: Int, vertex: Int) -> Bool {
+  @at_vertex.get(vertex) is some(own)
+    and own.get(own.partition_point(other => other < edge)) == edge
 }
 
-// An edge, as it leads away from one of its ends.
-data Spoke { start: Int, end: Int, edge: Int }
-
-// Returns the spokes between vertices that are on open edges, unless none could be a hinge. Those
-// from one vertex are together, and any that lead the same way are next to each other.
-fn open_spokes(vertices: [Vertex], edges: [[Side]]) -> List<Spoke> {
-  is_open = open_vertices(edges, vertices.size)
-  var spokes = List<Spoke>()
-  if edges.any(sharing => sharing is [side, _] and is_open[side.start] and is_open[side.end]) {
-    for edge, sharing in edges {
-      (a, b) = (sharing[0].start, sharing[0].end)
-      if is_open[a] and is_open[b] {
-        spokes.extend([Spoke { start: a, end: b, edge }, Spoke { start: b, end: a, edge }])
-      }
-    }
-  }
-
-  // The slant is one that a model is unlikely to be symmetric about.
-  spokes.sort_by(spoke => {
-    way = vertices[spoke.end] - vertices[spoke.start]
-    way.dot(vec3(0.4301, 0.5698, 0.7549)) / length(way)
-  })
-
-  spokes.sort_by_int(spoke => spoke.start)
-  spokes
-}
-
-fn Damage.spokes_from(self, vertex: Int) -> [Spoke] {
-  rest = @spokes[@spokes.partition_point(spoke => spoke.start < vertex)..]
-  rest[..rest.partition_point(spoke => spoke.start == vertex)]
-}
-
-// Says whether a vertex is on the line between two others, but for rounding or a weld. It's never
-// off that line by more than a hundredth of the length.
-fn Damage.is_between(self, start: Int, middle: Int, end: Int) -> Bool {
-  (a, b, c) = (@vertices[start], @vertices[middle], @vertices[end])
-  span = distance(a, c)
-  way = (c - a).map(part => part / span)
-  slack = max(@weld_distance, rounding * max(a.max_abs_component(), c.max_abs_component()))
-  middle != end
-    and 0.0 < way.dot(b - a) < span
-    and length(way.cross(b - a)) <= min(slack, span / 100.0)
-}
-
-fn Damage.is_sliver(self, side: Side) -> Bool {
-  [a, b, c] = @triangles[side.triangle] else panic("a dropped triangle has no sides")
-  @is_between(a, b, c) or @is_between(b, c, a) or @is_between(c, a, b)
-}
-
-// An edge that lies along a longer one, as it does where a triangle has been split.
-data Crack { long: Int, short: Int }
-
-fn Damage.cracks(self) -> List<Crack> {
-  var cracks = List<Crack>(), waiting = List<Spoke>()
-  for at in 1..@spokes.size {
-    for (short, long) in [(@spokes[at - 1], @spokes[at]), (@spokes[at], @spokes[at - 1])] {
-      if short.start != long.start or not @is_between(long.start, short.end, long.end) { continue }
-
-      var seen = Set<Int>()
-      waiting.push(short)
-      while waiting.pop() is some(spoke) {
-        cracks.push(Crack { long: long.edge, short: spoke.edge })
-        if spoke.end == long.end or not seen.add(spoke.end) { continue }
-        waiting.extend(@spokes_from(spoke.end).filter(next => {
-          next.end == long.end or @is_between(next.start, next.end, long.end)
-        }))
-      }
-    }
-  }
-
-  cracks
-}
-
-// Returns the edges with two triangles that run straight from one vertex of a gap to another.
-// Facing isn't settled yet, so the gaps here are the tangles of edges that have an odd number.
-fn Damage.chords(self) -> List<Int> {
-  var tangles = UnionFind.new(), is_on_gap = List.filled(@vertices.size, false)
-  for spoke in @spokes {
-    if @edges[spoke.edge].size % 2 == 0 { continue }
-    is_on_gap[spoke.start] = true
-    _ = tangles.union(spoke.start, spoke.end)
-  }
-
-  var chords = List<Int>(), run = List<Int>()
-  for first in @spokes {
-    if not is_on_gap[first.start] { continue }
-
-    var spoke = first
-    run.clear()
-    while @edges[spoke.edge].size == 2 {
-      run.push(spoke.edge)
-      if is_on_gap[spoke.end] {
-        is_chord = tangles.find(first.start) == tangles.find(spoke.end)
-        if is_chord and first.start < spoke.end { chords.extend(run) }
-        break
-      }
-
-      onward = @spokes_from(spoke.end)
-      spoke = onward.first_where(next => @is_between(first.start, next.start, next.end)) else break
-    }
-  }
-
-  chords
-}
-
-// Returns the chords that have a body on each side. Most only have a loose sheet on one, such as a
-// triangle that juts into a gap. So each sheet is joined to a neighbor, until there's none to join.
-fn Damage.between_bodies(
+// Cuts each ring apart at the hinges that run across it, if that leaves the faces of several
+// bodies.
+pub fn Hinges.part_rings(
   self,
-  take chords: List<Int>,
-  is_hinge: [Bool],
-  cracks: [Crack],
-) -> List<Int> {
-  var is_border = copy is_hinge, pieces = UnionFind.new(), borders = List<Int>()
-  for edge in chords { is_border[edge] = true }
-  for edge, sharing in @edges {
-    if sharing is [a, b] and not is_border[edge] {
-      _ = pieces.union(a.triangle, b.triangle)
-    } else {
-      borders.push(edge)
-    }
-  }
+  vertices: [Vertex],
+  edges: [[Side]],
+  take rings: List<List<Side>>,
+) -> List<List<Side>> {
+  if @is_empty() { return rings }
 
-  while not chords.is_empty() {
-    piece_of = pieces.labels(@triangles.size)
-    is_sheet = @find_sheets(piece_of, @open_sides(piece_of, borders, cracks))
-
-    var joints = List<Joint>()
-    for edge in chords {
-      [a, b] = @edges[edge] else panic("a chord has two sides")
-      span = distance(@vertices[a.start], @vertices[a.end])
-      (one, other) = (piece_of[a.triangle], piece_of[b.triangle])
-      if is_sheet[one] { joints.push(Joint { sheet: one, neighbor: other, span }) }
-      if is_sheet[other] { joints.push(Joint { sheet: other, neighbor: one, span }) }
-    }
-
-    if joints.is_empty() { break }
-    join_to_neighbors(edit pieces, joints)
-    chords.retain(edge => {
-      (a, b) = (@edges[edge][0].triangle, @edges[edge][1].triangle)
-      pieces.find(a) != pieces.find(b) or not (is_sheet[piece_of[a]] or is_sheet[piece_of[b]])
-    })
-  }
-
-  chords
+  rings.flat_map(ring => {
+    parts = @cut(edges, ring)
+    if parts.size == 1 or are_separate_faces(vertices, parts) { parts } else { [ring] }
+  })
 }
 
-data Joint { sheet: Int, neighbor: Int, span: F64 }
-
-// Joins each sheet to the neighbor that it has the most chords with, or else the longest.
-fn join_to_neighbors(edit pieces: UnionFind, take joints: List<Joint>) {
-  joints.sort_by_int(joint => joint.neighbor)
-  joints.sort_by_int(joint => joint.sheet)
-  for own in joints.chunks_by(joint => joint.sheet) {
-    borders = own.chunks_by(joint => joint.neighbor)
-    best =
-      borders.max_by(run => (run.size, run.map(joint => joint.span).sum())) else panic("it has one")
-    _ = pieces.union(own[0].sheet, best[0].neighbor)
-  }
-}
-
-// Returns the sides that have no partner in their own piece, even across a crack.
-fn Damage.open_sides(self, piece_of: [Size], borders: [Int], cracks: [Crack]) -> List<Side> {
-  var partnered = Set<Side>()
-  for Crack { long, short } in cracks {
-    for a in @edges[long] {
-      for b in @edges[short] {
-        if piece_of[a.triangle] == piece_of[b.triangle] { partnered.extend([a, b]) }
+// Follows a ring, and cuts off a part whenever a hinge leads back to a vertex on the path.
+fn Hinges.cut(self, edges: [[Side]], ring: [Side]) -> List<List<Side>> {
+  var parts = List<List<Side>>(), path = List<Side>(), place_in_path = Map<Int, Int>()
+  for side in ring {
+    if @at_vertex.get(side.start) is some(own) {
+      var reached = own.filter_map(edge => both_ways(edges[edge], side.start))
+      reached.retain(((back, _)) => place_in_path.has(back.end))
+      reached.sort_by(((back, _)) => -place_in_path[back.end])
+      for (back, onward) in reached {
+        part = path.split_off(place_in_path[back.end])
+        for passed in part[1..] { _ = place_in_path.swap_remove(passed.start) }
+        parts.push(part + [back])
+        path.push(onward)
       }
+
+      place_in_path[side.start] = path.size
     }
+
+    path.push(side)
   }
 
-  var open = List<Side>()
-  for edge in borders {
-    sharing = @edges[edge].sorted_by(side => piece_of[side.triangle])
-    for own in sharing.chunks_by(side => piece_of[side.triangle]) {
-      if own.size % 2 == 1 and not partnered.has(own[0]) { open.push(own[0]) }
-    }
-  }
-
-  open
+  parts + [path]
 }
 
-// Says for each piece whether it's a loose sheet, which would take half its own area to close. Each
-// of its openings is measured as a cone from the middle.
-fn Damage.find_sheets(self, piece_of: [Size], take open: List<Side>) -> List<Bool> {
-  var spare = List.filled(piece_of.size, 0.0), tangles = UnionFind.new()
-  for at, area in areas(@vertices, @triangles) { spare[piece_of[at]] += area / 2.0 }
-  for side in open { _ = tangles.union(side.start, side.end) }
+// Returns a hinge's side that leaves a vertex, and the one that arrives there. If they both run one
+// way, the hinge is on a gap, and not across it.
+fn both_ways(sharing: [Side], vertex: Int) -> (Side, Side)? {
+  [a, b] = sharing else panic("a hinge has two sides")
+  if a.start == b.start { none } else if a.start == vertex { (a, b) } else { (b, a) }
+}
 
-  tangle_of = tangles.labels(@vertices.size)
-  open.sort_by_int(side => piece_of[side.triangle] * @vertices.size + tangle_of[side.start])
-  for opening in open.chunks_by(side => (piece_of[side.triangle], tangle_of[side.start])) {
-    var middle = Vertex.zero()
-    for side in opening { middle += @vertices[side.start] + @vertices[side.end] }
-    middle = middle.scale(0.5 / F64(opening.size))
-
-    for side in opening {
-      normal = (@vertices[side.start] - middle).cross(@vertices[side.end] - middle)
-      spare[piece_of[side.triangle]] -= length(normal) / 2.0
-    }
+// Returns true if each part is flat, as a missing face is, and they aren't one seam.
+fn are_separate_faces(vertices: [Vertex], parts: [List<Side>]) -> Bool {
+  var whole = Vertex.zero(), shown = 0.0, covered = 0.0
+  for part in parts {
+    corners = part.map(side => side.start)
+    normal = area_vector(corners.map(at => vertices[at]))
+    whole += normal
+    shown += length(normal)
+    covered += total_area(vertices, cover(vertices, corners))
   }
 
-  spare.map(area => area <= 0.0)
+  covered <= shown * (1.0 + rounding) and length(whole) >= shown * seam_share
 }

@@ -34,7 +34,16 @@ pub fn by_edge(sides: [Side]) -> List<[Side]> { sides.chunks_by(side => side.edg
 // Says whether more of one edge's sides run one way than the other.
 fn is_open(sharing: [Side]) -> Bool { 2 * sharing.count(side => side.is_forward()) != sharing.size }
 
-pub fn is_closed(sides: [Side]) -> Bool { not by_edge(sides).any(is_open) }
+// Each step of a repair asks this, so it doesn't spend time on making a list of the edges.
+pub fn is_closed(sides: [Side]) -> Bool {
+  var surplus = 0
+  for at, side in sides {
+    if surplus != 0 and side.edge() != sides[at - 1].edge() { return false }
+    surplus += if side.is_forward() { 1 } else { -1 }
+  }
+
+  surplus == 0
+}
 
 // Says for each vertex whether it's on an open edge.
 pub fn open_vertices(edges: [[Side]], vertex_count: Int) -> List<Bool> {

@@ -2,6 +2,7 @@
 
 import graph { UnionFind }
 import ../mesh { Triangle, Vertex }
+import ./hinges { Hinges }
 import ./measure { areas }
 import ./sides { Side }
 
@@ -14,13 +15,13 @@ pub fn find_reversed(
   vertices: [Vertex],
   triangles: [Triangle?],
   edges: [[Side]],
-  is_hinge: [Bool],
+  hinges: Hinges,
 ) -> List<Bool> {
   // The number 2n stands for the way that triangle n faces, and 2n + 1 for the other way.
   var facings = UnionFind.new()
   for edge, sharing in edges {
     [a, b] = sharing else continue
-    if is_hinge[edge] { continue }
+    if hinges.has(edge, a.start) { continue }
 
     // The two sides of a shared wall belong to different bodies, even where nothing else is left.
     if tip(triangles, a) == tip(triangles, b) { continue }
