@@ -7,8 +7,8 @@ import ./covering { cover }
 import ./flats { Flat, Polygon }
 import ./gaps { Rim, are_mended_by }
 import ./measure { area_vector }
-import ./parting { without_holes }
 import ./sides { is_proper }
+import ./subdivision { without_holes }
 
 // What one fill would cover. Only a flat rim has holes.
 pub data Face { rim: Rim, holes: List<Rim> }

@@ -1,4 +1,4 @@
-// Parts a polygon that has holes into polygons that have none, by cuts between its own corners.
+// Divides a polygon that has holes into polygons that have none, by cuts between its own corners.
 //
 // A line sweeps up the polygon. Where it comes to the foot of a hole, or of a notch, a cut goes
 // back to the last corner that it passed in that stretch of the inside. Then it sweeps down and
