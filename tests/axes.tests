@@ -3,9 +3,8 @@
 import slicer { Axis, Contact, Edge, Layer, Loop, each_layer, slice, slice_at }
 import vectors { vec2, vec3 }
 import ./damage { loose, repaired, without }
-import ./shapes { Shape, box, together }
+import ./shapes { Shape, box, box_top, together }
 
-// Triangles 9 and 11 are its top.
 fn box_b() -> Shape { box([0.0; 3], [10.0, 20.0, 30.0]) }
 
 // Returns the start and the triangle of each side, from the one that starts at the origin.
@@ -106,7 +105,7 @@ test "loops run from left to right in the layer's coordinates" {
 }
 
 test "a gap in the top shows from the side, and one repair serves both views" {
-  shape = without(box_b(), [each(9, 11)])
+  shape = without(box_b(), [box_top[each(0, 1)]])
   layer = slice_at(shape.mesh(), 5.0, :x)
   expect layer.open_chains.size == 1 and layer.loops.is_empty()
 
@@ -118,9 +117,10 @@ test "a gap in the top shows from the side, and one repair serves both views" {
 }
 
 test "an open chain along y has the solid on its left, and its edges rise along y" {
-  expect box_b().triangles[9] == [4, 5, 6]
+  expect box_b().triangles[box_top[0]] == [4, 5, 6]
 
-  [chain] = slice_at(without(box_b(), [9]).mesh(), 5.0, :y).open_chains else panic("one gap")
+  [chain] =
+    slice_at(without(box_b(), [box_top[0]]).mesh(), 5.0, :y).open_chains else panic("one gap")
   expect chain.points[..2] == [vec2(2.5, 30.0), vec2(0.0, 30.0)]
   expect chain.points.last() == vec2(10.0, 30.0)
   expect chain.start_edge == Edge { below: 4, above: 6 }

@@ -4,12 +4,8 @@ import math { tau }
 import random
 import slicer { Repair, Vertex, slice_at }
 import vectors { Vec3, vec2, vec3 }
-import ./damage { loose, numbers, repaired, section, without }
-import ./shapes { Shape, box, prism, revolve, together }
-
-fn rectangle(left: F64, front: F64, right: F64, back: F64) -> List<(F64, F64)> {
-  [(left, front), (right, front), (right, back), (left, back)]
-}
+import ./damage { loose, numbers, repaired, section, tall_tube, without }
+import ./shapes { Shape, box, box_top, notched_square, prism, rectangle, together }
 
 // The walls around an outline, 10 high, with neither a floor nor a roof.
 fn walls(outline: [(F64, F64)]) -> Shape {
@@ -57,8 +53,7 @@ fn exported(shape: Shape, tilt: F64, degrees: F64) -> Shape {
 }
 
 test "a round tube gets its top back, even at a slant and rounded to 32 bits" {
-  tube = revolve([(5.0, 0.0), (10.0, 0.0), (10.0, 20.0), (5.0, 20.0)], 64)
-  open = without(tube, numbers(256, 384))
+  open = without(tall_tube(64), numbers(256, 384))
   repair = repaired(each(open, exported(open, 37.0, 21.0)), limit: 250.0)
   expect fills(repair) == [(235.24, 2, 128)] and repair.report.gaps_left.is_empty()
 }
@@ -66,7 +61,7 @@ test "a round tube gets its top back, even at a slant and rounded to 32 bits" {
 test "a face may have several bores, and a pin in one gets a face of its own" {
   // The two halves are one body once the walls between them are gone.
   halves = [without(bored_box(0.0, 20.0), [2, 3]), without(bored_box(20.0, 30.0), [6, 7])]
-  pin = without(box([4.0, 4.0, 0.0], [6.0, 6.0, 10.0]), [9, 11])
+  pin = without(box([4.0, 4.0, 0.0], [6.0, 6.0, 10.0]), box_top)
   repair = repaired(together(halves[..] + [pin]).welded(), limit: 400.0)
   expect fills(repair) == [(268.0, 3, 16), (4.0, 1, 2)] and repair.report.gaps_left.is_empty()
   expect section(repair, 5.0, :y)
@@ -74,7 +69,7 @@ test "a face may have several bores, and a pin in one gets a face of its own" {
 }
 
 test "a gap in a hole is a face of its own, whichever way it runs" {
-  pin = without(box([4.0, 4.0, 0.0], [6.0, 6.0, 10.0]), [9, 11])
+  pin = without(box([4.0, 4.0, 0.0], [6.0, 6.0, 10.0]), box_top)
   repair = repaired(together([bored_box(0.0, 10.0), each(pin, pin.inverted())]), limit: 90.0)
   expect fills(repair) == [(84.0, 2, 8), (4.0, 1, 2)]
 }
@@ -87,18 +82,8 @@ test "a gap is no hole if it's off the plane, reaches out, or runs the same way"
 }
 
 test "a gap whose corners are all inside another is no hole if it spans a notch" {
-  notched = [
-    (0.0, 0.0),
-    (9.0, 0.0),
-    (9.0, 9.0),
-    (6.0, 9.0),
-    (6.0, 3.0),
-    (3.0, 3.0),
-    (3.0, 9.0),
-    (0.0, 9.0),
-  ]
   bar = walls(rectangle(1.0, 5.0, 8.0, 6.0)).inverted()
-  repair = repaired(together([walls(notched), bar]), limit: 150.0)
+  repair = repaired(together([walls(notched_square), bar]), limit: 150.0)
   expect fills(repair) == [(63.0, 1, 6), (63.0, 1, 6), (7.0, 1, 2), (7.0, 1, 2)]
 }
 
@@ -120,18 +105,17 @@ test "where two missing faces overlap, each keeps its own bore" {
 test "a face has to be under half the area of all the pieces that it joins" {
   // The face is 84, and the walls are 56 times their height.
   height = each(3.0, 3.1)
-  tube = together([
+  tall = together([
     walls(rectangle(0.0, 0.0, 10.0, 10.0)),
     walls(rectangle(3.0, 3.0, 7.0, 7.0)).inverted(),
   ])
-  low = Shape { ..tube, vertices: tube.vertices.map(v => vec3(v.x, v.y, min(v.z, height))) }
+  low = Shape { ..tall, vertices: tall.vertices.map(v => vec3(v.x, v.y, min(v.z, height))) }
   report = repaired(low, limit: 90.0).report
   expect (report.filled.size, report.gaps_left.size) == if height == 3.0 { (0, 4) } else { (2, 0) }
 }
 
 test "a tube that has lost its inner wall is repaired into a rod" {
-  tube = revolve([(5.0, 0.0), (10.0, 0.0), (10.0, 20.0), (5.0, 20.0)], 64)
-  repair = repaired(without(tube, numbers(384, 512)), limit: 250.0)
+  repair = repaired(without(tall_tube(64), numbers(384, 512)), limit: 250.0)
   expect section(repair) == [(:outer, 313.655, none)]
 }
 
@@ -170,7 +154,7 @@ test "a jagged face is covered exactly around jagged bores, at any scale" (seed:
 fn topless(cells: Set<(Int, Int)>) -> Shape {
   var parts = List<Shape>()
   for (x, y) in cells {
-    var missing: List<Int> = [9, 11]
+    var missing = copy box_top[..]
     for wall, next in [(x, y - 1), (x + 1, y), (x, y + 1), (x - 1, y)] {
       if cells.has(next) { missing.extend([2 * wall, 2 * wall + 1]) }
     }
@@ -203,9 +187,9 @@ test "a missing face is covered just where it was, whatever its shape and slant"
 
 test "whatever is left of a tube's top is kept, and only the rest is covered" (seed: u32) {
   var rng = random.new(seed)
-  (tube, share) = (revolve([(5.0, 0.0), (10.0, 0.0), (10.0, 20.0), (5.0, 20.0)], 12), rng.float())
+  share = rng.float()
   missing = numbers(48, 72).filter(_ => rng.float() < share.sqrt())
-  level = without(tube, missing).shuffled(seed)
+  level = without(tall_tube(12), missing).shuffled(seed)
   repair =
     repaired(each(level, exported(level, 360.0 * rng.float(), 360.0 * rng.float())), limit: 250.0)
   expect repair.report.gaps_left.is_empty() and repair.report.turned.is_empty()

@@ -1,10 +1,24 @@
 // Ways to damage a mesh, and what has to be true of any repair.
 
 import slicer { Axis, Gap, LoopKind, Repair, Triangle, Vertex, slice_at }
-import ./shapes { Shape, cube }
+import vectors { vec3 }
+import ./shapes { Shape, cube, summary, together, tube }
 
 // The ticket's box A. Triangles 0 to 7 are its walls, and 2 and 3 are the one at x = 10.
 pub fn box_a() -> Shape { cube(0.0, 10.0) }
+
+// The same, with a cavity from 2 to 8 whose triangles come last.
+pub fn hollow_cube() -> Shape { together([box_a(), cube(2.0, 8.0).inverted()]) }
+
+pub fn tall_tube(steps: Int) -> Shape { tube(5.0, 10.0, height: 20.0, steps: steps) }
+
+// A triangle far from the rest, so that a mesh isn't closed.
+pub fn stray() -> Shape {
+  Shape {
+    vertices: [vec3(99.0, 0.0, 0.0), vec3(99.0, 1.0, 0.0), vec3(99.0, 0.0, 1.0)],
+    triangles: [[0, 1, 2]],
+  }
+}
 
 // Gives each triangle three vertices of its own.
 pub fn loose(shape: Shape) -> Shape {
@@ -125,11 +139,8 @@ fn expect_gaps_are_the_open_edges(gaps: [Gap], triangles: [Triangle]) {
   expect listed == open_edges(triangles)
 }
 
-// Gives each loop's kind, its area to three decimal places, and its parent.
 pub fn section(repair: Repair, level: F64 = 5.0, axis: Axis = :z) -> List<(LoopKind, F64, Int?)> {
-  slice_at(repair.mesh, level, axis).loops.map(outline => {
-    (outline.kind, (outline.area * 1000.0).round() / 1000.0, outline.parent)
-  })
+  summary(slice_at(repair.mesh, level, axis))
 }
 
 // Returns the position of the triangle that has these corners, in any order.

@@ -3,7 +3,7 @@
 import slicer { Fill, Gap, Mesh, Report, slice_at }
 import vectors { vec3 }
 import ./damage { box_a, loose, numbers, repaired, section, without }
-import ./shapes { Shape, box, prism, together }
+import ./shapes { Shape, box, box_top, notched_square, prism, together }
 
 test "a missing triangle is filled, and the outline names the new one" {
   repair = repaired(without(box_a(), [each(0..8)]))
@@ -26,7 +26,7 @@ test "two gaps that share a vertex are judged separately" {
 }
 
 test "a body that's inside out is solid once it's filled, and so is what's saved" {
-  shape = without(box_a().inverted(), [9])
+  shape = without(box_a().inverted(), [box_top[0]])
   expect shape.section(5.0) == [(:hole, 100.0, none)]
 
   repair = repaired(shape)
@@ -36,18 +36,7 @@ test "a body that's inside out is solid once it's filled, and so is what's saved
 }
 
 test "a concave face is covered exactly" {
-  section_corners = [
-    (0.0, 0.0),
-    (9.0, 0.0),
-    (9.0, 9.0),
-    (6.0, 9.0),
-    (6.0, 3.0),
-    (3.0, 3.0),
-    (3.0, 9.0),
-    (0.0, 9.0),
-  ]
-
-  var shape = prism(section_corners, 0.0, 10.0)
+  var shape = prism(notched_square, 0.0, 10.0)
   shape.vertices = shape.vertices.map(v => vec3(v.x, 10.0 - v.z, v.y))
 
   // After its 16 wall triangles, it has just the face at y = 10.
@@ -72,8 +61,7 @@ test "a crack is closed by a triangle with no area" {
 }
 
 test "a loose body with a gap is mended beside its mirror image, and a thin plate is left alone" {
-  image = Shape { ..box_a(), vertices: box_a().vertices.map(v => vec3(-v.x, v.y, v.z)) }
-  pair = together([without(box_a(), [each(2, 3)]), image])
+  pair = together([without(box_a(), [each(2, 3)]), box_a().mirrored()])
   has_plate = each(false, true)
   plate = if has_plate { box([20.0, 0.0, 0.0], [30.0, 0.001, 10.0]) } else { Shape {} }
 
@@ -87,7 +75,7 @@ test "a loose body with a gap is mended beside its mirror image, and a thin plat
 test "a gap is filled only if it's under half the area of its own piece" {
   // A tray's floor is as large as its gap, and so are its walls if they're 2.5 high.
   height = each(2.5, 2.6)
-  tray = without(box([0.0; 3], [10.0, 10.0, height]), [9, 11])
+  tray = without(box([0.0; 3], [10.0, 10.0, height]), box_top)
   report = repaired(together([tray, box_a().moved(20.0, 0.0, 0.0)]), limit: 1000.0).report
   expect (report.filled.size, report.gaps_left.size) == if height == 2.5 { (0, 1) } else { (1, 0) }
 }
@@ -107,15 +95,14 @@ test "new triangles are numbered after the last, even if that one is dropped" {
 }
 
 test "two bodies that have both lost their tops keep their own outlines" {
-  image = Shape { ..box_a(), vertices: box_a().vertices.map(v => vec3(-v.x, v.y, v.z)) }
-  twins = together([box_a(), each(image, image.inverted())]).welded()
-  repair = repaired(without(twins, [9, 11, 21, 23]), limit: 200.0)
+  cup = without(box_a(), box_top)
+  twins = together([cup, each(cup.mirrored(), cup.mirrored().inverted())]).welded()
+  repair = repaired(twins, limit: 200.0)
   expect repair.mesh.is_closed() and slice_at(repair.mesh, 5.0).area() == 200.0
 }
 
 test "a gap beside a shared wall is filled, however the two bodies face or split the wall" {
-  image = Shape { ..box_a(), vertices: box_a().vertices.map(v => vec3(-v.x, v.y, v.z)) }
-  other = each(image, box_a().moved(-10.0, 0.0, 0.0))
+  other = each(box_a().mirrored(), box_a().moved(-10.0, 0.0, 0.0))
   missing = [0, 1, 2, 3, 4, 5, 8, 9, 10, 11][each(0..10)]
   repair = repaired(loose(together([without(box_a(), [missing]), each(other, other.inverted())])))
   expect repair.report == Report { welded: repair.report.welded, filled: repair.report.filled }

@@ -4,7 +4,7 @@ import math { tau }
 import random
 import slicer { Triangle, slice_at }
 import ./damage { box_a, numbers, repaired, without }
-import ./shapes { Shape, box, octahedron, revolve, together }
+import ./shapes { Shape, box, box_top, octahedron, revolve, together }
 
 fn share_an_edge(a: Triangle, b: Triangle) -> Bool { a.count(corner => b.has(corner)) > 1 }
 
@@ -51,7 +51,7 @@ test "a triangle that only hangs on by its corners is part of the surface" {
 
 test "cups that touch along their edges each get their own lid" (seed: u32) {
   cups = numbers(0, 9).filter(at => at % 2 == 1).map(at => {
-    without(box_a(), [9, 11]).moved(10.0 * F64(at % 3), 10.0 * F64(at / 3), 0.0)
+    without(box_a(), box_top).moved(10.0 * F64(at % 3), 10.0 * F64(at / 3), 0.0)
   })
 
   repair = repaired(together(cups).welded().shuffled(seed), limit: 1000.0)

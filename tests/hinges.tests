@@ -4,9 +4,9 @@ import random { Rng }
 import slicer { Axis, Repair, Vertex, slice_at }
 import vectors { vec3 }
 import ./damage {
-  box_a, loose, numbers, repaired, reversing, section, splitting, triangle_at, without,
+  box_a, hollow_cube, loose, numbers, repaired, reversing, section, splitting, triangle_at, without,
 }
-import ./shapes { Shape, box, cube, loft, square, together }
+import ./shapes { Shape, box, cube, loft, rectangle, square, together }
 
 const hinge: [Vertex; 2] = [vec3(0.0, 0.0, 0.0), vec3(0.0, 0.0, 10.0)]
 
@@ -137,7 +137,7 @@ test "each body's gap at a shared edge is judged by itself" {
 }
 
 test "a mirrored body keeps its cavity, though the edge that it shares is damaged" {
-  hollow = together([box_a(), cube(2.0, 8.0).inverted()]).inverted()
+  hollow = hollow_cube().inverted()
   parts = [hinged_boxes(20.0)[0].0, hollow].map(shape => {
     triangle = on_hinge(shape)
     if each(false, true) {
@@ -154,7 +154,7 @@ test "a mirrored body keeps its cavity, though the edge that it shares is damage
 
 test "boxes stay solid, though each lacks a wall that has several sides on their shared edge" {
   parts = [-20.0, 10.0].map(far => {
-    corners = [(0.0, 0.0), (far, 0.0), (far, far), (0.0, far)]
+    corners = rectangle(0.0, 0.0, far, far)
     shape = loft([0.0, 3.0, 7.0, 10.0].map(z => corners.map(((x, y)) => vec3(x, y, z))))
     without(shape, [0, 1, 8, 9, 16, 17])
   })

@@ -1,6 +1,6 @@
 import slicer { Contact, Edge, Layer, LevelError, Vertex, each_layer, slice, slice_at }
 import vectors { vec2, vec3 }
-import ./shapes { Shape, cube, loft, octahedron, prism, revolve, square, together }
+import ./shapes { Shape, cube, loft, octahedron, prism, rectangle, revolve, square, together }
 
 fn is_empty(layer: Layer) -> Bool {
   layer.loops.is_empty() and layer.open_chains.is_empty() and layer.contacts.is_empty()
@@ -180,7 +180,7 @@ test "a cut that crosses itself is a contact if its lobes cancel" {
 }
 
 test "a sliver that's wider than rounding is a loop" {
-  sliver = prism([(1.0, 1.0), (2.0, 1.0), (2.0, 1.0 + 1e-13), (1.0, 1.0 + 1e-13)], 0.0, 1.0)
+  sliver = prism(rectangle(1.0, 1.0, 2.0, 1.0 + 1e-13), 0.0, 1.0)
   expect slice_at(sliver.mesh(), 0.5).loops.map(outline => outline.kind) == [:outer]
 }
 

@@ -3,15 +3,11 @@
 import random { Rng }
 import slicer { slice, slice_at }
 import vectors { vec3 }
-import ./damage { repaired, section }
-import ./shapes { Shape, box, cube, revolve, together }
+import ./damage { hollow_cube, repaired, section, stray }
+import ./shapes { Shape, box, cube, revolve, together, tube }
 
 fn either_way(shape: Shape) -> Shape {
   if each(false, true) { shape.inverted() } else { shape }
-}
-
-fn mirrored(shape: Shape) -> Shape {
-  Shape { ..shape, vertices: shape.vertices.map(vertex => vec3(-vertex.x, vertex.y, vertex.z)) }
 }
 
 test "each of two bodies is solid, whichever way it faces" {
@@ -21,12 +17,12 @@ test "each of two bodies is solid, whichever way it faces" {
 }
 
 test "a part and its mirror image are both solid" {
-  expect together([cube(0.0, 10.0), mirrored(cube(0.0, 10.0))]).section(5.0)
+  expect together([cube(0.0, 10.0), cube(0.0, 10.0).mirrored()]).section(5.0)
     == [(:outer, 100.0, none), (:outer, 100.0, none)]
 }
 
 test "a body is turned with its cavity, and a body in that cavity by itself" {
-  hollow = together([cube(0.0, 10.0), cube(2.0, 8.0).inverted()]).moved(20.0, 0.0, 0.0)
+  hollow = hollow_cube().moved(20.0, 0.0, 0.0)
   parts = [cube(0.0, 10.0), hollow.inverted()]
   expect together(parts).section(5.0)
     == [(:outer, 100.0, none), (:outer, 100.0, none), (:hole, 36.0, 1)]
@@ -35,15 +31,13 @@ test "a body is turned with its cavity, and a body in that cavity by itself" {
 }
 
 test "within solid, facing tells a cavity from a buried body" {
-  expect either_way(together([cube(0.0, 10.0), cube(2.0, 8.0).inverted()])).section(5.0)
-    == [(:outer, 100.0, none), (:hole, 36.0, 0)]
+  expect either_way(hollow_cube()).section(5.0) == [(:outer, 100.0, none), (:hole, 36.0, 0)]
   expect either_way(together([cube(0.0, 10.0), cube(2.0, 8.0)])).section(5.0)
     == [(:outer, 100.0, none), (:outer, 36.0, none)]
 }
 
 test "a body that's inside out and has a gap is taken as it faces" {
-  var shape = cube(0.0, 10.0).inverted()
-  _ = shape.triangles.pop()
+  shape = cube(0.0, 10.0).inverted().opened()
   expect not shape.mesh().is_closed()
   expect shape.section(5.0) == [(:hole, 100.0, none)]
 }
@@ -52,12 +46,7 @@ test "one stray triangle stops a body that's inside out from being turned, even 
   bodies = together([cube(0.0, 10.0), box([20.0, 0.0, 0.0], [30.0, 10.0, 10.0]).inverted()])
   expect section(repaired(bodies, limit: 150.0)) == [(:outer, 100.0, none), (:outer, 100.0, none)]
 
-  stray = Shape {
-    vertices: [vec3(99.0, 0.0, 0.0), vec3(99.0, 1.0, 0.0), vec3(99.0, 0.0, 1.0)],
-    triangles: [[0, 1, 2]],
-  }
-
-  repair = repaired(together([bodies, stray]), limit: 150.0)
+  repair = repaired(together([bodies, stray()]), limit: 150.0)
   expect repair.report.gaps_left.size == 1
   expect section(repair) == [(:outer, 100.0, none), (:hole, 100.0, none)]
 }
@@ -165,9 +154,9 @@ test "a surface that's partly in solid goes by where most of it lies" {
   inside = each(1.0, 3.5, 6.5, 9.0)
   var low = [10.0, 10.0, 10.0]
   low[each(0..3)] = 30.0 - inside
-  stray = cube(0.0, 10.0).inverted().moved(low[0], low[1], low[2])
+  sunk = cube(0.0, 10.0).inverted().moved(low[0], low[1], low[2])
 
-  shape = either_way(together([cube(0.0, 30.0), stray])).rotated(each(0.0, 33.0))
+  shape = either_way(together([cube(0.0, 30.0), sunk])).rotated(each(0.0, 33.0))
   expect shape.section(low[2] + 0.5)[1].0 == if inside > 5.0 { :hole } else { :outer }
 }
 
@@ -180,8 +169,8 @@ test "a mirrored rod is solid, though its middle passes through a plate" {
 }
 
 test "a mirrored pin is solid, though it fills a bore or a cavity" {
-  pin = revolve([(1.0, 1.0), (2.0, 1.0), (2.0, 2.0), (1.0, 2.0)], 8)
-  bore = revolve([(2.0, 0.0), (3.0, 0.0), (3.0, 3.0), (2.0, 3.0)], 8)
+  pin = tube(1.0, 2.0).moved(0.0, 0.0, 1.0)
+  bore = tube(2.0, 3.0, height: 3.0)
   expect together([either_way(bore), either_way(pin)]).section(1.5)
     == [(:outer, 25.456, none), (:hole, 11.314, 0), (:outer, 11.314, 1), (:hole, 2.828, 2)]
 
@@ -204,7 +193,7 @@ test "a cavity is a hole, though a mirrored body overlaps it" {
 }
 
 test "a part and its mirror image are both solid, though they share a wall's vertices" {
-  shape = together([cube(0.0, 10.0), mirrored(cube(0.0, 10.0))]).welded()
+  shape = together([cube(0.0, 10.0), cube(0.0, 10.0).mirrored()]).welded()
   expect shape.section(5.0) == [(:outer, 100.0, none), (:outer, 100.0, none)]
 
   // Each loop names only its own body's triangles.

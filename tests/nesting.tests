@@ -1,20 +1,14 @@
 import slicer { LoopKind, slice_at }
 import vectors { vec2, vec3 }
 import ./damage { without }
-import ./shapes { Shape, cube, holds, loft, prism, revolve, together }
+import ./shapes { Shape, cube, holds, loft, prism, rectangle, revolve, together, tube }
 
 fn nesting(shapes: [Shape], level: F64) -> List<(LoopKind, Int?)> {
   slice_at(together(shapes).mesh(), level).loops.map(outline => (outline.kind, outline.parent))
 }
 
 fn block(left: F64, front: F64, right: F64, back: F64) -> Shape {
-  prism([(left, front), (right, front), (right, back), (left, back)], 0.0, 9.0)
-}
-
-// Leaves a gap in a block's top, so that a hole that strays from any solid isn't turned.
-fn opened(take shape: Shape) -> Shape {
-  _ = shape.triangles.pop()
-  shape
+  prism(rectangle(left, front, right, back), 0.0, 9.0)
 }
 
 test "each of a set of nested shells is in the next one out" {
@@ -24,7 +18,7 @@ test "each of a set of nested shells is in the next one out" {
 
 test "a hole belongs to the loop around it, and not to one that only wraps around that" {
   corners = [(0.0, 0.0), (9.0, 0.0), (9.0, 1.0), (1.0, 1.0), (1.0, 9.0), (0.0, 9.0)]
-  parts = [prism(corners, 0.0, 9.0), opened(block(3.0, 3.0, 4.0, 4.0).inverted())]
+  parts = [prism(corners, 0.0, 9.0), block(3.0, 3.0, 4.0, 4.0).inverted().opened()]
   expect nesting(parts, 1.0) == [(:outer, none), (:hole, none)]
   expect nesting(parts + [block(2.0, 2.0, 5.0, 5.0)], 1.0)
     == [(:outer, none), (:outer, none), (:hole, 1)]
@@ -45,7 +39,7 @@ test "an island stays in its hole where the moat between them narrows to nothing
 }
 
 test "a tube whose wall has no thickness is still hollow" {
-  sheet = revolve([(3.0, 0.0), (3.0, 0.0), (3.0, 1.0), (3.0, 1.0)], 8)
+  sheet = tube(3.0, 3.0)
   expect nesting([sheet], 0.5) == [(:outer, none), (:hole, 0)]
 }
 
@@ -116,7 +110,7 @@ test "a hole belongs to its island, though the island's bounds reach past the lo
     block(0.0, 0.0, 8.0, 8.0),
     block(1.0, 0.0, 7.0, 7.0).inverted(),
     leaned(block(2.0, 0.0, 6.0, 6.0), 1024.0, 0.0),
-    opened(block(3.0, 1.0, 5.0, 5.0).inverted()),
+    block(3.0, 1.0, 5.0, 5.0).inverted().opened(),
   ]
 
   expect nesting(parts, 4.5) == [(:outer, none), (:hole, 0), (:outer, 1), (:hole, 2)]
@@ -125,7 +119,7 @@ test "a hole belongs to its island, though the island's bounds reach past the lo
 test "a hole stays in its loop, though another loop comes between them in size" {
   wall = 1.0.ldexp(-32)
   hole = leaned(block(0.0, wall, 1.0, 1.0 - wall), 0.0, 1.0.ldexp(20)).inverted()
-  parts = [block(0.0, 0.0, 1.0, 1.0), opened(hole), block(0.0, 2.0, 1.0 + wall, 3.0)]
+  parts = [block(0.0, 0.0, 1.0, 1.0), hole.opened(), block(0.0, 2.0, 1.0 + wall, 3.0)]
   expect nesting(parts, 4.5) == [(:outer, none), (:outer, none), (:hole, 1)]
 }
 
@@ -190,7 +184,7 @@ test "shells that coincide still take turns as outer loop and hole" (seed: u32, 
 }
 
 fn overlapped_hole(reach: F64) -> List<Shape> {
-  var corners = [(3.0, 3.0), (5.0, 3.0), (5.0, 5.0), (3.0, 5.0)]
+  var corners = rectangle(3.0, 3.0, 5.0, 5.0)
   corners.rotate_left(each(0..4))
   overlapping = prism([(2.0, 2.0), (reach, 2.0), (2.0, 7.0)], 0.0, 9.0)
   [cube(0.0, 9.0), overlapping, prism(corners, 0.0, 9.0).inverted()]
@@ -216,7 +210,7 @@ test "a body that's buried in another is solid" {
 }
 
 test "each of a tray of washers has its own hole" {
-  washer = revolve([(1.0, 0.0), (2.0, 0.0), (2.0, 1.0), (1.0, 1.0)], 5)
+  washer = tube(1.0, 2.0, steps: 5)
   tray = together(List.filled_by(100, at => washer.moved(F64(at % 10 * 4), F64(at / 10 * 4), 0.0)))
   loops = slice_at(tray.mesh(), 0.5).loops
   expect loops.count(outline => outline.kind is :hole) == 100

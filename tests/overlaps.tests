@@ -3,11 +3,7 @@
 import random { Rng }
 import slicer { Layer, Point, slice_at }
 import vectors { vec2 }
-import ./shapes { Shape, box, holds, prism, revolve, together }
-
-fn tube(inside: F64, outside: F64) -> Shape {
-  revolve([(inside, 0.0), (outside, 0.0), (outside, 1.0), (inside, 1.0)], 8)
-}
+import ./shapes { Shape, box, holds, prism, rectangle, revolve, together, tube }
 
 test "a housing keeps its bore when a bushing is pressed into it" {
   loops = slice_at(together([tube(3.0, 5.0), tube(2.0, 3.01)]).mesh(), 0.5).loops
@@ -16,7 +12,7 @@ test "a housing keeps its bore when a bushing is pressed into it" {
 }
 
 test "a bore belongs to the wall around it, though a sealed channel parts that from the outside" {
-  channel = revolve([(2.0, 0.25), (3.0, 0.25), (3.0, 0.75), (2.0, 0.75)], 8).inverted()
+  channel = revolve(rectangle(2.0, 0.25, 3.0, 0.75), 8).inverted()
   loops = slice_at(together([tube(1.0, 4.0), channel, tube(0.5, 5.0)]).mesh(), 0.5).loops
   expect loops.map(outline => (outline.kind, outline.parent))
     == [(:outer, none), (:outer, none), (:hole, 1), (:outer, 2), (:hole, 3), (:hole, 0)]
@@ -141,9 +137,8 @@ test "a hole's parent holds most of it, and an island's all, whatever their shap
   skylines = List.filled_by(12, _ => Skyline.drawn(edit rng))
   var parts = skylines.map(skyline => skyline.shape())
   for edit part in parts[6..] { part = part.inverted() }
+  parts[0] = parts[0].opened()
 
-  // With a gap in the mesh, none of them is turned.
-  _ = parts[0].triangles.pop()
   var source = List<Int>()
   for at, part in parts { source.grow_by(part.triangles.size, at) }
 

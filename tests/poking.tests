@@ -3,7 +3,7 @@
 import random
 import slicer { LoopKind, slice_at }
 import vectors { vec2, vec3 }
-import ./shapes { Shape, box, cube, loft, prism, revolve, together }
+import ./shapes { Shape, box, cube, loft, prism, rectangle, revolve, together, tube }
 
 fn with_cavity(low: [F64; 3], high: [F64; 3]) -> Shape {
   together([cube(0.0, 10.0), box(low, high).inverted()])
@@ -22,14 +22,14 @@ test "a cavity that touches its wall keeps its parent, however the model is rota
 
 // Each corner of its bore pokes through the middle of an outer side.
 fn thin_tube() -> Shape {
-  var tube = revolve([(9.9, 0.0), (10.0, 0.0), (10.0, 20.0), (9.9, 20.0)], 16)
-  twisted = tube.rotated(11.25).vertices
+  var shape = tube(9.9, 10.0, height: 20.0, steps: 16)
+  twisted = shape.rotated(11.25).vertices
   for at in 0..16 {
-    tube.vertices[at] = twisted[at]
-    tube.vertices[48 + at] = twisted[48 + at]
+    shape.vertices[at] = twisted[at]
+    shape.vertices[48 + at] = twisted[48 + at]
   }
 
-  tube
+  shape
 }
 
 test "a thin tube keeps its bore, though every corner of the bore pokes through" {
@@ -62,7 +62,7 @@ test "shells that at most touch stay in each other at any rotation" (seed: u32, 
 
     // With a vertex of its own along each side, no shell is rounded just as another is.
     [left, front, right, back] = sides
-    corners = [vec2(left, front), vec2(right, front), vec2(right, back), vec2(left, back)]
+    corners = rectangle(left, front, right, back).map(((x, y)) => vec2(x, y))
     outline = [0, 1, 2, 3].flat_map(at => {
       [corners[at], corners[at].mix(corners[(at + 1) % 4], F64(1 + rng.below(7)) / 8.0)]
     })
@@ -99,7 +99,7 @@ test "a hole belongs to its wall just when the wall holds most of it" (
   shaft = [2.0, 2.0, 5.0, 5.0]
   top = [F64(corner.0), F64(corner.1), F64(corner.0 + size.0), F64(corner.1 + size.1)]
   rings = [(shaft, -999.0), (shaft, 0.0), (top, 1.0), (top, 2.0)].map((([a, b, c, d], z)) => {
-    [(a, b), (c, b), (c, d), (a, d)].map(((x, y)) => vec3(x, y, z))
+    rectangle(a, b, c, d).map(((x, y)) => vec3(x, y, z))
   })
 
   parts.push(loft(rings).inverted())
@@ -176,10 +176,7 @@ test "a long thin hole belongs to its slat just when that holds most of it, at a
     shares.push((1.0 - along.abs()) * (1.0 - across.abs()))
   }
 
-  // With a gap in the mesh, none of them is turned.
-  var shape = together(parts).moved(each(0.0, 1e7), 0.0, 0.0)
-  _ = shape.triangles.pop()
-
+  shape = together(parts).moved(each(0.0, 1e7), 0.0, 0.0).opened()
   loops = slice_at(shape.mesh(), 0.5).loops
   expect loops.count(outline => outline.kind is :hole) == 12
   for hole in loops.filter(outline => outline.kind is :hole) {

@@ -3,8 +3,10 @@
 import random
 import slicer { Gap, LimitError, MeshError, Repair, Report, slice, slice_at }
 import vectors { vec3 }
-import ./damage { box_a, loose, numbers, repaired, repeating, reversing, section, without }
-import ./shapes { Shape, cube, revolve, together }
+import ./damage {
+  box_a, hollow_cube, loose, numbers, repaired, repeating, reversing, section, without,
+}
+import ./shapes { Shape, cube, together, tube }
 
 test "a closed mesh gets an empty report and its usual layers, at any weld distance" {
   var odd = together([box_a(), box_a(), cube(20.0, 30.0).inverted()])
@@ -77,9 +79,9 @@ test "a tangle that's closed once its equal vertices are merged gets no other re
 
 test "a loose mesh with every kind of damage slices as it did when it was whole" (seed: u32) {
   var rng = random.new(seed)
-  tube = revolve([(5.0, 0.0), (10.0, 0.0), (10.0, 8.0), (5.0, 8.0)], 8)
-  hollow = together([box_a(), cube(2.0, 8.0).inverted()]).moved(20.0, 0.0, 0.0)
-  parts = [tube, hollow].map(part => if rng.below(2) == 0 { part.inverted() } else { part })
+  pipe = tube(5.0, 10.0, height: 8.0)
+  hollow = hollow_cube().moved(20.0, 0.0, 0.0)
+  parts = [pipe, hollow].map(part => if rng.below(2) == 0 { part.inverted() } else { part })
   whole = together(parts).rotated(360.0 * rng.float()).shuffled(seed)
 
   // The shuffle makes these any triangles at all.

@@ -3,7 +3,7 @@
 import random
 import slicer { Report, Triangle, slice_at }
 import vectors { vec3 }
-import ./damage { box_a, loose, numbers, repaired, repeating, section, without }
+import ./damage { box_a, loose, numbers, repaired, repeating, section, stray, without }
 import ./shapes { Shape, cube, together }
 
 test "a triangle that's given again is dropped, whichever way it faces" {
@@ -24,14 +24,6 @@ test "all repeats on a lone body are dropped" (alike: Numbers, reversed: Numbers
 test "all repeats are dropped, though every triangle has some and the first has the most" {
   shape = repeating(repeating(box_a(), numbers(0, 12)), [0, 0, 0])
   expect repaired(shape).report == Report { dropped: numbers(12, 27) }
-}
-
-// A triangle far from the rest, so that a mesh isn't closed.
-fn stray() -> Shape {
-  Shape {
-    vertices: [vec3(90.0, 0.0, 0.0), vec3(91.0, 0.0, 0.0), vec3(90.0, 1.0, 0.0)],
-    triangles: [[0, 1, 2]],
-  }
 }
 
 test "a body or a sheet that's given twice is dropped, unless the mesh is closed" {
@@ -69,7 +61,7 @@ test "a body that's given twice in a cavity is dropped" {
 
 // Triangles 6 and 7 of each are the wall at x = 0.
 fn twins(is_mirrored: Bool) -> Shape {
-  image = Shape { ..box_a(), vertices: box_a().vertices.map(v => vec3(-v.x, v.y, v.z)) }
+  image = box_a().mirrored()
   together([box_a(), if is_mirrored { image } else { image.inverted() }]).welded()
 }
 

@@ -38,15 +38,32 @@ pub fn prism(outline: [(F64, F64)], bottom: F64, top: F64) -> Shape {
   loft([bottom, top].map(z => outline.map(((x, y)) => vec3(x, y, z))))
 }
 
-// Triangles 0 to 7 are its walls.
-pub fn cube(low: F64, high: F64) -> Shape {
-  prism([(low, low), (high, low), (high, high), (low, high)], low, high)
+pub fn rectangle(left: F64, front: F64, right: F64, back: F64) -> List<(F64, F64)> {
+  [(left, front), (right, front), (right, back), (left, back)]
 }
 
+// An outline like a U, with an area of 63.
+pub const notched_square = [
+  (0.0, 0.0),
+  (9.0, 0.0),
+  (9.0, 9.0),
+  (6.0, 9.0),
+  (6.0, 3.0),
+  (3.0, 3.0),
+  (3.0, 9.0),
+  (0.0, 9.0),
+]
+
+// Triangles 0 to 7 are its walls, two each for the front, the right, the back and the left.
 pub fn box(low: [F64; 3], high: [F64; 3]) -> Shape {
   ([left, front, bottom], [right, back, top]) = (low, high)
-  prism([(left, front), (right, front), (right, back), (left, back)], bottom, top)
+  prism(rectangle(left, front, right, back), bottom, top)
 }
+
+// The positions of the two triangles of a box's top.
+pub const box_top = [9, 11]
+
+pub fn cube(low: F64, high: F64) -> Shape { box([low; 3], [high; 3]) }
 
 pub fn square(radius: F64, z: F64) -> List<Vertex> {
   [(-1.0, -1.0), (1.0, -1.0), (1.0, 1.0), (-1.0, 1.0)].map(
@@ -67,6 +84,17 @@ pub fn Shape.rotated(self, degrees: F64) -> Shape {
 // Turns a solid into a cavity.
 pub fn Shape.inverted(self) -> Shape {
   Shape { ..self, triangles: @triangles.map(([a, b, c]) => [a, c, b]) }
+}
+
+// Returns the mirror image in the plane x = 0, which is inside out.
+pub fn Shape.mirrored(self) -> Shape {
+  Shape { ..self, vertices: @vertices.map(v => vec3(-v.x, v.y, v.z)) }
+}
+
+// Leaves out the last triangle, which for a prism is in its top. The mesh then has a gap, so each
+// surface is taken as it faces, and none is turned.
+pub fn Shape.opened(self) -> Shape {
+  Shape { ..self, triangles: @triangles[..@triangles.size - 1] }
 }
 
 // Lays a shape down, so that its sections along an axis are the ones that it had along z.
@@ -123,6 +151,12 @@ pub fn revolve(profile: [(F64, F64)], steps: Int) -> Shape {
   shape
 }
 
+// It stands on z = 0. Its floor, outer wall, top and bore each have `2 * steps` triangles, in
+// order.
+pub fn tube(inside: F64, outside: F64, height: F64 = 1.0, steps: Int = 8) -> Shape {
+  revolve(rectangle(inside, 0.0, outside, height), steps)
+}
+
 // Makes the triangles share their vertices wherever those coincide.
 pub fn Shape.welded(self) -> Shape {
   first_equal = @vertices.map(vertex => @vertices.find(vertex) else panic("it's in the list"))
@@ -153,8 +187,12 @@ pub fn holds(outline: Loop, point: Point) -> Bool {
 }
 
 // Gives each loop's kind, its area to three decimal places, and its parent.
-pub fn Shape.section(self, level: F64, axis: Axis = :z) -> List<(LoopKind, F64, Int?)> {
-  slice_at(@mesh(), level, axis).loops.map(outline => {
+pub fn summary(layer: Layer) -> List<(LoopKind, F64, Int?)> {
+  layer.loops.map(outline => {
     (outline.kind, (outline.area * 1000.0).round() / 1000.0, outline.parent)
   })
+}
+
+pub fn Shape.section(self, level: F64, axis: Axis = :z) -> List<(LoopKind, F64, Int?)> {
+  summary(slice_at(@mesh(), level, axis))
 }

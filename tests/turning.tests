@@ -2,8 +2,8 @@
 
 import slicer { Report, slice_at }
 import vectors { vec3 }
-import ./damage { box_a, numbers, repaired, repeating, reversing, section, without }
-import ./shapes { Shape, box, cube, together }
+import ./damage { box_a, hollow_cube, numbers, repaired, repeating, reversing, section, without }
+import ./shapes { Shape, box, box_top, together }
 
 test "one reversed triangle is turned, even the first" {
   at = each(0..12)
@@ -26,21 +26,19 @@ test "a tie goes to the earliest triangle, and a body that's then inside out is 
 }
 
 test "a body and its cavity are judged separately" {
-  repair = repaired(reversing(together([box_a(), cube(2.0, 8.0).inverted()]), [3, 12]))
+  repair = repaired(reversing(hollow_cube(), [3, 12]))
   expect repair.report == Report { turned: [3, 12] }
   expect section(repair) == [(:outer, 100.0, none), (:hole, 36.0, 0)]
 }
 
 test "a cavity is made solid if most of its surface, or of the body's outside, is reversed" {
-  hollow = together([box_a(), cube(2.0, 8.0).inverted()])
-
   // The cavity's triangles start at 12, and the outside's at 0.
   first = each(12, 0)
-  few = repaired(reversing(hollow, numbers(first, first + 5)), limit: 150.0)
+  few = repaired(reversing(hollow_cube(), numbers(first, first + 5)), limit: 150.0)
   expect few.report == Report { turned: numbers(first, first + 5) }
   expect slice_at(few.mesh, 5.0).area() == 64.0
 
-  most = repaired(reversing(hollow, numbers(first, first + 7)), limit: 150.0)
+  most = repaired(reversing(hollow_cube(), numbers(first, first + 7)), limit: 150.0)
   expect most.report == Report { turned: numbers(first + 7, first + 12) }
   expect section(most) == [(:outer, 100.0, none), (:outer, 36.0, none)]
 }
@@ -51,12 +49,12 @@ test "a reversed triangle is kept and turned, though its repeat faces the right 
 }
 
 test "a body isn't turned to face like a mirrored one that it touches" {
-  image = Shape { ..box_a(), vertices: box_a().vertices.map(v => vec3(-v.x, v.y, v.z)) }
-  twins = together([box_a(), image]).welded()
+  twins = together([box_a(), box_a().mirrored()]).welded()
   expect repaired(reversing(twins, [2])).report == Report { turned: [2] }
 
   // Without their tops, the two sides of their wall have its top edge to themselves.
-  expect repaired(without(twins, [9, 11, 21, 23])).report.turned.is_empty()
+  cup = without(box_a(), box_top)
+  expect repaired(together([cup, cup.mirrored()]).welded()).report.turned.is_empty()
 }
 
 test "a one-sided surface is left as it faces" {

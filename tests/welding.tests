@@ -3,12 +3,10 @@
 import random
 import slicer { Report, Vertex, Weld, slice_at }
 import vectors { vec3 }
-import ./damage { box_a, loose, open_edges, repaired, section }
-import ./shapes { Shape, box, revolve, together }
+import ./damage { box_a, loose, open_edges, repaired, section, tall_tube }
+import ./shapes { Shape, box, together }
 
-fn loose_tube() -> Shape {
-  loose(revolve([(5.0, 0.0), (10.0, 0.0), (10.0, 20.0), (5.0, 20.0)], 64))
-}
+fn loose_tube() -> Shape { loose(tall_tube(64)) }
 
 fn shaken(shape: Shape) -> Shape {
   var rng = random.new(1)
