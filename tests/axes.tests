@@ -2,8 +2,8 @@
 
 import slicer { Axis, Contact, Edge, Layer, Loop, each_layer, slice, slice_at }
 import vectors { vec2, vec3 }
-import ./damage { loose, repaired, without }
-import ./shapes { Shape, box, box_top, together }
+import ./damage { repaired, without }
+import ./shapes { Shape, box, box_top, loose, together }
 
 fn box_b() -> Shape { box([0.0; 3], [10.0, 20.0, 30.0]) }
 

@@ -4,15 +4,8 @@ import math { tau }
 import random
 import slicer { Repair, Vertex, slice_at }
 import vectors { Vec3, vec2, vec3 }
-import ./damage { loose, numbers, repaired, section, tall_tube, without }
-import ./shapes { Shape, box, box_top, notched_square, prism, rectangle, together }
-
-// The walls around an outline, 10 high, with neither a floor nor a roof.
-fn walls(outline: [(F64, F64)]) -> Shape {
-  var shape = prism(outline, 0.0, 10.0)
-  shape.triangles.truncate(2 * outline.size)
-  shape
-}
+import ./damage { numbers, repaired, section, tall_tube, without }
+import ./shapes { Shape, box, box_top, loose, notched_square, rectangle, together, walls }
 
 // A box with an upright square bore through it, 10 high and deep, without its top.
 fn bored_box(left: F64, right: F64) -> Shape {

@@ -20,14 +20,6 @@ pub fn stray() -> Shape {
   }
 }
 
-// Gives each triangle three vertices of its own.
-pub fn loose(shape: Shape) -> Shape {
-  Shape {
-    vertices: shape.triangles.flat_map(corners => corners.map(at => shape.vertices[at])),
-    triangles: List.filled_by(shape.triangles.size, at => [3 * at, 3 * at + 1, 3 * at + 2]),
-  }
-}
-
 pub fn without(shape: Shape, missing: [Int]) -> Shape {
   var triangles = List<Triangle>()
   for at, corners in shape.triangles {

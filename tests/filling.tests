@@ -2,8 +2,8 @@
 
 import slicer { Fill, Gap, Mesh, Report, slice_at }
 import vectors { vec3 }
-import ./damage { box_a, loose, numbers, repaired, section, without }
-import ./shapes { Shape, box, box_top, notched_square, prism, together }
+import ./damage { box_a, numbers, repaired, section, without }
+import ./shapes { Shape, box, box_top, loose, notched_square, prism, together }
 
 test "a missing triangle is filled, and the outline names the new one" {
   repair = repaired(without(box_a(), [each(0..8)]))

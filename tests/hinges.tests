@@ -4,9 +4,9 @@ import random { Rng }
 import slicer { Axis, Repair, Vertex, slice_at }
 import vectors { vec3 }
 import ./damage {
-  box_a, hollow_cube, loose, numbers, repaired, reversing, section, splitting, triangle_at, without,
+  box_a, hollow_cube, numbers, repaired, reversing, section, splitting, triangle_at, without,
 }
-import ./shapes { Shape, box, cube, loft, rectangle, square, together }
+import ./shapes { Shape, box, cube, loft, loose, rectangle, square, together }
 
 const hinge: [Vertex; 2] = [vec3(0.0, 0.0, 0.0), vec3(0.0, 0.0, 10.0)]
 

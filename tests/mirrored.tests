@@ -1,7 +1,7 @@
 // Closed meshes in which some of the bodies are inside out.
 
 import random { Rng }
-import slicer { slice, slice_at }
+import slicer { Axis, slice, slice_at }
 import vectors { vec3 }
 import ./damage { hollow_cube, repaired, section, stray }
 import ./shapes { Shape, box, cube, revolve, together, tube }
@@ -251,7 +251,8 @@ test "bricks that share vertices are solid, whichever of them are inside out" (
   var rng = random.new(seed)
   bricks = draw_bricks(edit rng, 2 * count)
   shape = together(bricks.map(brick => resplit(brick.shape(), edit rng))).welded().shuffled(seed)
-  for layer in shape.rotated(each(0.0, 360.0 * rng.float())).layers_each_way([0.5, 1.5, 2.0, 2.5]) {
+  for layer in shape.rotated(each(0.0, 360.0 * rng.float()))
+      .layers_along(each(Axis.all), [0.5, 1.5, 2.0, 2.5]) {
     cut = bricks.filter(brick => F64(brick.low[2]) < layer.level <= F64(brick.high[2]))
     expect layer.loops.all(outline => outline.kind is :outer or outline.parent is not none)
     expect layer.area().round() == F64(cut.sum(brick => brick.area()))
@@ -274,7 +275,7 @@ fn expect_welded_parts_are_right(seed: u32, count: Int) {
   parts = draw_parts(edit rng, count)
   shape = together(parts.map(part => resplit(part.shape(), edit rng))).welded().shuffled(seed)
   for layer in shape.rotated(each(0.0, 360.0 * rng.float()))
-      .layers_each_way([12.0, 30.5, 48.0, 70.5]) {
+      .layers_along(each(Axis.all), [12.0, 30.5, 48.0, 70.5]) {
     cut = parts.filter(part => F64(part.low[2]) < layer.level <= F64(part.high[2]))
     expect layer.loops.all(outline => outline.kind is :outer or outline.parent is not none)
     expect layer.area().round()

@@ -3,10 +3,8 @@
 import random
 import slicer { Gap, LimitError, MeshError, Repair, Report, slice, slice_at }
 import vectors { vec3 }
-import ./damage {
-  box_a, hollow_cube, loose, numbers, repaired, repeating, reversing, section, without,
-}
-import ./shapes { Shape, cube, together, tube }
+import ./damage { box_a, hollow_cube, numbers, repaired, repeating, reversing, section, without }
+import ./shapes { Shape, cube, loose, together, tube }
 
 test "a closed mesh gets an empty report and its usual layers, at any weld distance" {
   var odd = together([box_a(), box_a(), cube(20.0, 30.0).inverted()])

@@ -3,8 +3,8 @@
 import random
 import slicer { Report, Triangle, slice_at }
 import vectors { vec3 }
-import ./damage { box_a, loose, numbers, repaired, repeating, section, stray, without }
-import ./shapes { Shape, cube, together }
+import ./damage { box_a, numbers, repaired, repeating, section, stray, without }
+import ./shapes { Shape, cube, loose, together }
 
 test "a triangle that's given again is dropped, whichever way it faces" {
   repair = repaired(repeating(box_a(), [each(0..12)], each(false, true)))

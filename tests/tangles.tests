@@ -73,7 +73,7 @@ fn Space.closed_tangle(self, tetrahedra: [[Corner; 4]]) -> Tangle {
   @tangle(triangles)
 }
 
-fn Tangle.layers(self) -> List<Layer> { @shape.layers_each_way(@levels) }
+fn Tangle.layers(self) -> List<Layer> { @shape.layers_along(each(Axis.all), @levels) }
 
 // Counts the triangles that run from one vertex to another.
 fn uses(shape: Shape, start: Int, end: Int) -> Int {

@@ -1,7 +1,7 @@
 // Checks outlines and their nesting on solids whose sections are known by other means.
 
 import random
-import slicer { Layer, Point }
+import slicer { Axis, Layer, Point }
 import vectors { vec2, vec3 }
 import ./shapes { Shape, cube, holds, together }
 
@@ -51,7 +51,7 @@ test "a flooded landscape has the right shores, even through its peaks, ridges a
 
   shape = terrain(heights).shuffled(seed)
   expect shape.mesh().is_closed()
-  for layer in shape.layers_each_way([1.0, 2.0, 2.5, 3.0, 4.0]) {
+  for layer in shape.layers_along(each(Axis.all), [1.0, 2.0, 2.5, 3.0, 4.0]) {
     level = layer.level
     expect layer.open_chains.is_empty()
 
@@ -92,7 +92,7 @@ test "cells that meet at their corners give the right outlines" (seed: u32) {
     }
   }
 
-  layer = together(walls).welded().shuffled(seed).layers_each_way([1.0])[0]
+  layer = together(walls).welded().shuffled(seed).layers_along(each(Axis.all), [1.0])[0]
   expect layer.open_chains.is_empty() and layer.contacts.is_empty()
   expect layer.area() == F64(cells.size)
   for at in 0..width * width {

@@ -1,12 +1,12 @@
 import random
-import slicer { slice_at }
+import slicer { Axis, slice_at }
 import vectors { vec3 }
 import ./shapes { Shape, cube, prism, together }
 
 test "cubes that share an edge or a wall keep their own outlines" (seed: u32) {
   other = cube(0.0, 1.0).moved(each(-1.0, 1.0), each(-1.0, 0.0, 1.0), 0.0)
   shape = together([cube(0.0, 1.0), other]).welded().shuffled(seed)
-  layer = shape.layers_each_way([each(0.5, 1.0)])[0]
+  layer = shape.layers_along(each(Axis.all), [each(0.5, 1.0)])[0]
   expect layer.loops.map(outline => outline.area) == [1.0, 1.0]
   expect layer.open_chains.is_empty() and layer.contacts.is_empty()
 }
@@ -19,7 +19,7 @@ test "wedges around one leaning edge keep their own outlines" (seed: u32) {
 
   for edit vertex in shape.vertices { vertex.x += 9.0 * vertex.z }
 
-  layer = shape.welded().shuffled(seed).layers_each_way([0.5])[0]
+  layer = shape.welded().shuffled(seed).layers_along(each(Axis.all), [0.5])[0]
   expect layer.loops.map(outline => outline.area).sorted() == [2.0, 2.0, 2.0, 2.0, 4.0, 4.0]
 }
 
@@ -85,7 +85,10 @@ test "wedges around one edge keep their own outlines, however their walls are sp
     areas.push(2.0 * (x * x + y * y))
   }
 
-  for layer in together(parts).welded().shuffled(seed).layers_each_way([0.0625, 0.5, 1.0]) {
+  for layer in together(parts)
+      .welded()
+      .shuffled(seed)
+      .layers_along(each(Axis.all), [0.0625, 0.5, 1.0]) {
     expect layer.loops.map(outline => outline.area.round()).sorted() == areas.sorted()
     expect layer.open_chains.is_empty() and layer.contacts.is_empty()
   }
@@ -97,7 +100,7 @@ test "a fin on a cube's edge is an open chain, and leaves the cube's outline who
   shape.vertices.push(tip)
   shape.triangles.push(each([0, 4, 8], [4, 0, 8]))
 
-  layer = shape.shuffled(seed).layers_each_way([0.5])[0]
+  layer = shape.shuffled(seed).layers_along(each(Axis.all), [0.5])[0]
   expect layer.loops.map(outline => outline.area) == [1.0]
   expect layer.open_chains.map(chain => chain.triangles.size) == [1]
 }

@@ -3,18 +3,10 @@
 import random
 import slicer { Report, Vertex, Weld, slice_at }
 import vectors { vec3 }
-import ./damage { box_a, loose, open_edges, repaired, section, tall_tube }
-import ./shapes { Shape, box, together }
+import ./damage { box_a, open_edges, repaired, section, tall_tube }
+import ./shapes { Shape, box, loose, shaken, together }
 
 fn loose_tube() -> Shape { loose(tall_tube(64)) }
-
-fn shaken(shape: Shape) -> Shape {
-  var rng = random.new(1)
-  Shape {
-    ..shape,
-    vertices: shape.vertices.map(vertex => vertex.map(at => at + 0.002 * (rng.float() - 0.5))),
-  }
-}
 
 test "a tube of loose triangles only has its equal vertices welded" {
   repair = repaired(loose_tube(), distance: 0.0)

@@ -1,4 +1,4 @@
-// Meshes for the tests, and a way to look at their sections.
+// Meshes for the tests here and the programs in test/, and a way to look at their sections.
 
 import math { tau }
 import random
@@ -36,6 +36,13 @@ fn Shape.add_band(edit self, lower: Int, upper: Int, count: Int) {
 
 pub fn prism(outline: [(F64, F64)], bottom: F64, top: F64) -> Shape {
   loft([bottom, top].map(z => outline.map(((x, y)) => vec3(x, y, z))))
+}
+
+// The walls around an outline, with neither a floor nor a roof.
+pub fn walls(outline: [(F64, F64)], height: F64 = 10.0) -> Shape {
+  var shape = prism(outline, 0.0, height)
+  shape.triangles.truncate(2 * outline.size)
+  shape
 }
 
 pub fn rectangle(left: F64, front: F64, right: F64, back: F64) -> List<(F64, F64)> {
@@ -108,9 +115,8 @@ pub fn Shape.laid_along(self, axis: Axis) -> Shape {
   }
 }
 
-// Returns a shape's layers. The test is run once for each axis, with the shape laid along it.
-pub fn Shape.layers_each_way(self, levels: [F64]) -> List<Layer> {
-  axis = each(Axis.all)
+// Returns a shape's layers, with the shape laid along an axis. Each axis should give the same.
+pub fn Shape.layers_along(self, axis: Axis, levels: [F64]) -> List<Layer> {
   slice(@laid_along(axis).mesh(), levels, axis)
 }
 
@@ -159,11 +165,32 @@ pub fn tube(inside: F64, outside: F64, height: F64 = 1.0, steps: Int = 8) -> Sha
 
 // Makes the triangles share their vertices wherever those coincide.
 pub fn Shape.welded(self) -> Shape {
-  first_equal = @vertices.map(vertex => @vertices.find(vertex) else panic("it's in the list"))
+  // Adding 0 turns -0 into 0.
+  var earliest = Map<[u64; 3], Int>(), first_equal = List<Int>()
+  for at, v in @vertices {
+    place = [(v.x + 0.0).bits(), (v.y + 0.0).bits(), (v.z + 0.0).bits()]
+    first_equal.push(earliest.get_or_insert(place, at))
+  }
+
   Shape {
     ..self,
     triangles: @triangles.map(([a, b, c]) => [first_equal[a], first_equal[b], first_equal[c]]),
   }
+}
+
+// Gives each triangle three vertices of its own.
+pub fn loose(shape: Shape) -> Shape {
+  Shape {
+    vertices: shape.triangles.flat_map(corners => corners.map(at => shape.vertices[at])),
+    triangles: List.filled_by(shape.triangles.size, at => [3 * at, 3 * at + 1, 3 * at + 2]),
+  }
+}
+
+// Moves each vertex by up to 0.001 along each axis.
+pub fn shaken(take shape: Shape) -> Shape {
+  var rng = random.new(1)
+  for edit vertex in shape.vertices { vertex = vertex.map(at => at + 0.002 * (rng.float() - 0.5)) }
+  shape
 }
 
 // Lists the triangles in another order, each starting from any of its corners.
