@@ -2,117 +2,54 @@
 // leave room for a slow or busy machine.
 
 import random
-import slicer { Layer, LoopKind, Mesh, Triangle, Vertex }
-import vectors { Vec3, vec2, vec3 }
-
-data Model { vertices: List<Vertex> = [], triangles: List<Triangle> = [] }
-
-fn Model.mesh(self) -> Mesh { Mesh.new(@vertices, @triangles) }
-
-// Adds the body between two rings that run counterclockwise, or a cavity of that shape.
-fn Model.add(edit self, lower: [Vertex], upper: [Vertex], is_cavity: Bool) {
-  (first, count) = (@vertices.size, lower.size)
-  @vertices.extend(lower)
-  @vertices.extend(upper)
-
-  var own = List<Triangle>()
-  for at in 0..count {
-    next = (at + 1) % count
-    own.extend([[at, next, count + next], [at, count + next, count + at]])
-    if 0 < at < next {
-      own.extend([[0, next, at], [count, count + at, count + next]])
-    }
-  }
-
-  for [a, b, c] in own {
-    @triangles.push(
-      if is_cavity { [first + a, first + c, first + b] } else { [first + a, first + b, first + c] }
-    )
-  }
-}
-
-fn Model.join(edit self, other: Model) {
-  first = @vertices.size
-  @vertices.extend(other.vertices)
-  for [a, b, c] in other.triangles { @triangles.push([first + a, first + b, first + c]) }
-}
-
-fn Model.rotated(self, degrees: F64) -> Model {
-  turn = vec2(degrees.to_radians().cos(), degrees.to_radians().sin())
-  Model { ..self, vertices: @vertices.map(vertex => Vec3.of(vertex.xy().rotate(turn), vertex.z)) }
-}
-
-// A square around the z axis, with each side in equal parts.
-fn square(radius: F64, z: F64, parts: Int = 1) -> List<Vertex> {
-  steps = List.filled_by(parts, at => radius * (2.0 * F64(at) / F64(parts) - 1.0))
-  steps.map(step => vec3(step, -radius, z))
-    + steps.map(step => vec3(radius, step, z))
-    + steps.map(step => vec3(-step, radius, z))
-    + steps.map(step => vec3(-radius, -step, z))
-}
+import slicer { Layer, Mesh }
+import vectors { vec3 }
+import ../tests/shapes { Shape, box, loft, square, summary, together }
 
 // A block with a cavity, and an insert that exactly fills it. Each has its walls in so many strips.
-fn insert(cavity_strips: Int, insert_strips: Int, top: F64 = 62.5) -> Model {
-  var model = Model {}
-  model.add(square(99.0, -5.0), square(99.0, 15.0), is_cavity: false)
-  for (strips, is_cavity) in [(cavity_strips, true), (insert_strips, false)] {
-    model.add(square(50.0, 0.0, strips), square(top, 10.0, strips), is_cavity)
-  }
+fn insert(cavity_strips: Int, insert_strips: Int, top: F64 = 62.5) -> Shape {
+  tapers = [cavity_strips, insert_strips].map(strips => {
+    loft([square(50.0, 0.0, strips), square(top, 10.0, strips)])
+  })
 
-  model
+  together([box([-99.0, -99.0, -5.0], [99.0, 99.0, 15.0]), tapers[0].inverted(), tapers[1]])
 }
 
 // A tapered block, and a cavity in it that lies against two of its walls.
-fn flush_cavity(strips: Int) -> Model {
-  var model = Model {}
-  model.add(square(48.0, -1.0, strips), square(72.0, 11.0, strips), is_cavity: false)
-  model.add(
+fn flush_cavity(strips: Int) -> Shape {
+  cavity = loft([
     square(25.0, 0.0, strips).map(vertex => vertex - vec3(25.0, 25.0, 0.0)),
     square(35.0, 10.0, strips).map(vertex => vertex - vec3(35.0, 35.0, 0.0)),
-    is_cavity: true,
-  )
+  ])
 
-  model
+  together([loft([square(48.0, -1.0, strips), square(72.0, 11.0, strips)]), cavity.inverted()])
 }
 
-fn rectangle(left: F64, front: F64, right: F64, back: F64, z: F64) -> List<Vertex> {
-  [vec3(left, front, z), vec3(right, front, z), vec3(right, back, z), vec3(left, back, z)]
-}
-
-// Adds a hollow slat that's 1 wide and 10 high, and runs along x from a corner.
-fn Model.add_slat(edit self, x: F64, y: F64, length: F64) {
-  for (wall, bottom, top) in [(0.0, 0.0, 10.0), (0.2, 1.0, 9.0)] {
-    rings =
-      [bottom, top].map(z => rectangle(x + wall, y + wall, x + length - wall, y + 1.0 - wall, z))
-    @add(rings[0], rings[1], is_cavity: wall > 0.0)
-  }
+// A hollow slat that's 1 wide and 10 high, and runs along x from a corner.
+fn slat(x: F64, y: F64, length: F64) -> Shape {
+  cavity = box([x + 0.2, y + 0.2, 1.0], [x + length - 0.2, y + 1.0 - 0.2, 9.0])
+  together([box([x, y, 0.0], [x + length, y + 1.0, 10.0]), cavity.inverted()])
 }
 
 // They lie side by side, and together make a square.
-fn slats(count: Int) -> Model {
-  var model = Model {}
-  for at in 0..count { model.add_slat(0.0, F64(2 * at), F64(2 * count)) }
-  model
+fn slats(count: Int) -> Shape {
+  together(List.filled_by(count, at => slat(0.0, F64(2 * at), F64(2 * count))))
 }
 
 // Their ends are anywhere, and a second lot lies beside the first, at another angle.
-fn ragged_slats(count: Int) -> Model {
-  var rng = random.new(1), lot = Model {}
-  for at in 0..count / 2 {
-    lot.add_slat(F64(count) * (2.0 + rng.float()), F64(2 * at), F64(count) * (0.5 + rng.float()))
-  }
+fn ragged_slats(count: Int) -> Shape {
+  var rng = random.new(1)
+  lot = together(List.filled_by(count / 2, at => {
+    slat(F64(count) * (2.0 + rng.float()), F64(2 * at), F64(count) * (0.5 + rng.float()))
+  }))
 
-  var model = lot.rotated(70.0)
-  model.join(lot)
-  model
+  together([lot.rotated(70.0), lot])
 }
 
 // They point out from a hub.
-fn spokes(count: Int) -> Model {
-  var spoke = Model {}, model = Model {}
-  spoke.add_slat(F64(count), 0.0, F64(4 * count))
-  for at in 0..count { model.join(spoke.rotated(360.0 * F64(at) / F64(count))) }
-  model
+fn spokes(count: Int) -> Shape {
+  spoke = slat(F64(count), 0.0, F64(4 * count))
+  together(List.filled_by(count, at => spoke.rotated(360.0 * F64(at) / F64(count))))
 }
 
 // Each slat has 24 triangles.
@@ -128,16 +65,11 @@ fn has_whole_slats(layer: Layer) -> Bool {
   })
 }
 
-// Gives each loop's kind, its area to two decimal places, and its parent.
-fn outlines(layer: Layer) -> List<(LoopKind, F64, Int?)> {
-  layer.loops.map(outline => (outline.kind, (outline.area * 100.0).round() / 100.0, outline.parent))
-}
-
 // Slices at evenly spaced levels, which should take a few seconds at most.
-fn run(name: Str, model: Model, first: F64, last: F64, count: Int, is_right: fn(Layer) -> Bool) {
+fn run(name: Str, shape: Shape, first: F64, last: F64, count: Int, is_right: fn(Layer) -> Bool) {
   started = Clock.monotonic()
   levels = List.filled_by(count, at => first + (last - first) * F64(at) / F64(count - 1))
-  slicer.each_layer(model.mesh(), levels, layer => {
+  slicer.each_layer(shape.mesh(), levels, layer => {
     if not is_right(layer) { panic("a layer is wrong") }
     if Clock.monotonic() - started > 40s { panic("slicing is too slow") }
   })
@@ -164,9 +96,9 @@ fn time_to_slice(mesh: Mesh, count: Int) -> F64 {
 
 // Sixteen times the size may take at `most` so many times as long, at any angle. A time that grew
 // with the square of the size would take 256.
-fn check_growth(name: Str, size: Int, most: F64, model: fn(Int) -> Model) {
+fn check_growth(name: Str, size: Int, most: F64, shape: fn(Int) -> Shape) {
   for degrees in [0.0, 90.0, 180.0, 45.0, 1e-9, 0.3, 117.0] {
-    (small, large) = (model(size).rotated(degrees).mesh(), model(16 * size).rotated(degrees).mesh())
+    (small, large) = (shape(size).rotated(degrees).mesh(), shape(16 * size).rotated(degrees).mesh())
 
     // Each is timed for about as long, and the best of three counts, so other work does no harm.
     var growth = F64.infinity()
@@ -190,12 +122,12 @@ fn main() {
   check_growth("ragged ones", 60, 128.0, count => ragged_slats(count))
   check_growth("spokes", 60, 128.0, count => spokes(count))
 
-  model = insert(100, 100)
-  run("an insert in a tapered cavity", model, 0.05, 9.95, 100, is_filled_cavity)
+  shape = insert(100, 100)
+  run("an insert in a tapered cavity", shape, 0.05, 9.95, 100, is_filled_cavity)
   run("one that's split another way", insert(100, 107), 0.05, 9.95, 100, is_filled_cavity)
 
-  middle = slicer.slice_at(model.mesh(), 5.0)
-  if outlines(middle) != [(:outer, 39204.0, none), (:hole, 12656.25, 0), (:outer, 12656.25, 1)] {
+  middle = slicer.slice_at(shape.mesh(), 5.0)
+  if summary(middle) != [(:outer, 39204.0, none), (:hole, 12656.25, 0), (:outer, 12656.25, 1)] {
     panic("the insert's section is wrong")
   }
 

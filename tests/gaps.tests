@@ -1,17 +1,13 @@
 // Gaps that meet at vertices.
 
-import math { tau }
 import random
 import slicer { Triangle, slice_at }
 import ./damage { box_a, numbers, repaired, without }
-import ./shapes { Shape, box, box_top, octahedron, revolve, together }
+import ./shapes { Shape, box, box_top, circle, octahedron, revolve, together }
 
 fn share_an_edge(a: Triangle, b: Triangle) -> Bool { a.count(corner => b.has(corner)) > 1 }
 
-fn torus() -> Shape {
-  circle = List.filled_by(6, at => tau * F64(at) / 6.0)
-  revolve(circle.map(angle => (3.0 + angle.cos(), angle.sin())), 8)
-}
+fn torus() -> Shape { revolve(circle(1.0, 6).map(((x, y)) => (3.0 + x, y)), 8) }
 
 test "missing triangles that share no edge are each a gap" (seed: u32) {
   expect_each_is_found(seed)

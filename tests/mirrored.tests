@@ -6,9 +6,7 @@ import vectors { vec3 }
 import ./damage { hollow_cube, repaired, section, stray }
 import ./shapes { Shape, box, cube, revolve, together, tube }
 
-fn either_way(shape: Shape) -> Shape {
-  if each(false, true) { shape.inverted() } else { shape }
-}
+fn either_way(shape: Shape) -> Shape { shape.inverted_if(each(false, true)) }
 
 test "each of two bodies is solid, whichever way it faces" {
   parts = [either_way(cube(0.0, 10.0)), either_way(box([20.0, 0.0, 0.0], [25.0, 5.0, 10.0]))]
@@ -86,7 +84,7 @@ fn floats(point: [Int; 3]) -> [F64; 3] { [F64(point[0]), F64(point[1]), F64(poin
 
 fn Part.shape(self) -> Shape {
   shape = box(floats(@low), floats(@high))
-  if @is_cavity != @is_reversed { shape.inverted() } else { shape }
+  shape.inverted_if(@is_cavity != @is_reversed)
 }
 
 fn Part.area(self) -> Int { (@high[0] - @low[0]) * (@high[1] - @low[1]) }
@@ -132,7 +130,7 @@ test "turning rings that are in each other's bores changes no layer, at any slan
 
     body = if ring.is_hollow { together([walls[0], walls[1].inverted()]) } else { walls[0] }
     upright.push(body)
-    given.push(if ring.is_reversed { body.inverted() } else { body })
+    given.push(body.inverted_if(ring.is_reversed))
   }
 
   (slant, scale) = (rng.float(), 1.0.ldexp([0, -400, 275][rng.below(3)]))
@@ -313,7 +311,7 @@ fn expect_lumps_are_solid(seed: u32, width: Int, count: Int) {
 
   apart = together(lumps.map(cells => {
     body = lump(cells, edit rng)
-    if rng.below(2) == 0 { body.inverted() } else { body }
+    body.inverted_if(rng.below(2) == 0)
   }))
 
   for shape in [apart, apart.welded()] {
@@ -353,7 +351,7 @@ test "bodies in a deep nest are solid, whichever of them are inside out" {
   for depth in 0..400 {
     reach = F64(1000 - 2 * depth)
     hollow = together([cube(-reach, reach), cube(1.0 - reach, reach - 1.0).inverted()])
-    parts.push(if rng.below(2) == 0 { hollow.inverted() } else { hollow })
+    parts.push(hollow.inverted_if(rng.below(2) == 0))
   }
 
   loops = together(parts).rotated(each(0.0, 30.0)).section(0.0)

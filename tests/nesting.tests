@@ -147,7 +147,7 @@ test "shells stay in each other, whichever of their sides touch or nearly touch"
     for at, gap in gaps { sides[at] = gap.inward(sides[at]) }
     shell = block(sides[0], sides[1], sides[2], sides[3])
     expected.push((if is_hole { :hole } else { :outer }, parts.size - 1))
-    parts.push(if is_hole { shell.inverted() } else { shell })
+    parts.push(shell.inverted_if(is_hole))
   }
 
   expect nesting([together(parts).shuffled(seed)], each(1.0, 9.0)) == expected
@@ -165,7 +165,7 @@ test "shells that coincide still take turns as outer loop and hole" (seed: u32, 
     for depth, is_inset in stack {
       if is_inset { side -= 1.0 }
       shell = block(-side, -side, side, side).moved(0.0, 20.0 * F64(row), 0.0)
-      parts.push(if depth % 2 == 1 { shell.inverted() } else { shell })
+      parts.push(shell.inverted_if(depth % 2 == 1))
     }
   }
 

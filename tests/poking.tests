@@ -69,7 +69,7 @@ test "shells that at most touch stay in each other at any rotation" (seed: u32, 
 
     shell = prism(outline.map(point => (point.x, point.y)), 0.0, 9.0)
     is_hole = depth % 2 == 1
-    parts.push(if is_hole { shell.inverted() } else { shell })
+    parts.push(shell.inverted_if(is_hole))
     parent: Int? = if depth > 0 { depth - 1 } else { none }
     expected.push((if is_hole { :hole } else { :outer }, (right - left) * (back - front), parent))
   }

@@ -79,7 +79,7 @@ test "a loose mesh with every kind of damage slices as it did when it was whole"
   var rng = random.new(seed)
   pipe = tube(5.0, 10.0, height: 8.0)
   hollow = hollow_cube().moved(20.0, 0.0, 0.0)
-  parts = [pipe, hollow].map(part => if rng.below(2) == 0 { part.inverted() } else { part })
+  parts = [pipe, hollow].map(part => part.inverted_if(rng.below(2) == 0))
   whole = together(parts).rotated(360.0 * rng.float()).shuffled(seed)
 
   // The shuffle makes these any triangles at all.

@@ -49,6 +49,14 @@ pub fn rectangle(left: F64, front: F64, right: F64, back: F64) -> List<(F64, F64
   [(left, front), (right, front), (right, back), (left, back)]
 }
 
+// It runs counterclockwise around the origin.
+pub fn circle(radius: F64, steps: Int) -> List<(F64, F64)> {
+  List.filled_by(steps, step => {
+    angle = tau * F64(step) / F64(steps)
+    (radius * angle.cos(), radius * angle.sin())
+  })
+}
+
 // An outline like a U, with an area of 63.
 pub const notched_square = [
   (0.0, 0.0),
@@ -72,10 +80,13 @@ pub const box_top = [9, 11]
 
 pub fn cube(low: F64, high: F64) -> Shape { box([low; 3], [high; 3]) }
 
-pub fn square(radius: F64, z: F64) -> List<Vertex> {
-  [(-1.0, -1.0), (1.0, -1.0), (1.0, 1.0), (-1.0, 1.0)].map(
-    ((x, y)) => vec3(x * radius, y * radius, z)
-  )
+// A square around the z axis, with each side in equal parts.
+pub fn square(radius: F64, z: F64, parts: Int = 1) -> List<Vertex> {
+  steps = List.filled_by(parts, at => radius * (2.0 * F64(at) / F64(parts) - 1.0))
+  steps.map(step => vec3(step, -radius, z))
+    + steps.map(step => vec3(radius, step, z))
+    + steps.map(step => vec3(-step, radius, z))
+    + steps.map(step => vec3(-radius, -step, z))
 }
 
 pub fn Shape.moved(self, x: F64, y: F64, z: F64) -> Shape {
@@ -84,13 +95,23 @@ pub fn Shape.moved(self, x: F64, y: F64, z: F64) -> Shape {
 
 // Rotates a shape about the z axis.
 pub fn Shape.rotated(self, degrees: F64) -> Shape {
-  turn = vec2(degrees.to_radians().cos(), degrees.to_radians().sin())
+  @rotated_to(vec2(degrees.to_radians().cos(), degrees.to_radians().sin()))
+}
+
+// Rotates it by about 37°, so that its walls run along no axis and its coordinates are rounded.
+pub fn Shape.askew(self) -> Shape { @rotated_to(vec2(0.8, 0.6)) }
+
+fn Shape.rotated_to(self, turn: Point) -> Shape {
   Shape { ..self, vertices: @vertices.map(vertex => Vec3.of(vertex.xy().rotate(turn), vertex.z)) }
 }
 
 // Turns a solid into a cavity.
 pub fn Shape.inverted(self) -> Shape {
   Shape { ..self, triangles: @triangles.map(([a, b, c]) => [a, c, b]) }
+}
+
+pub fn Shape.inverted_if(self, is_inverted: Bool) -> Shape {
+  if is_inverted { @inverted() } else { self }
 }
 
 // Returns the mirror image in the plane x = 0, which is inside out.
@@ -132,6 +153,11 @@ pub fn together(shapes: [Shape]) -> Shape {
   all
 }
 
+// Copies of a shape in rows of 200, `pitch` apart.
+pub fn rows_of(shape: Shape, count: Int, pitch: F64) -> List<Shape> {
+  List.filled_by(count, at => shape.moved(pitch * F64(at % 200), pitch * F64(at / 200), 0.0))
+}
+
 // Its equator is at height 0, and its poles are at -1 and 1.
 pub fn octahedron() -> Shape {
   var shape = Shape { vertices: square(1.0, 0.0) + [vec3(0.0, 0.0, -1.0), vec3(0.0, 0.0, 1.0)] }
@@ -146,11 +172,7 @@ pub fn octahedron() -> Shape {
 pub fn revolve(profile: [(F64, F64)], steps: Int) -> Shape {
   var shape = Shape {}
   for at, (radius, z) in profile {
-    for step in 0..steps {
-      angle = tau * F64(step) / F64(steps)
-      shape.vertices.push(vec3(radius * angle.cos(), radius * angle.sin(), z))
-    }
-
+    for (x, y) in circle(radius, steps) { shape.vertices.push(vec3(x, y, z)) }
     shape.add_band(at * steps, (at + 1) % profile.size * steps, steps)
   }
 

@@ -188,7 +188,7 @@ test "a lone surface is turned just when its volume is negative" (space: Space, 
   var tangle = space.tangle(triangles)
   if each(false, true) { tangle.shape = tangle.shape.inverted() }
 
-  facing_out = if tangle.is_inside_out() { tangle.shape.inverted() } else { tangle.shape }
+  facing_out = tangle.shape.inverted_if(tangle.is_inside_out())
   expect_every_cut_once(facing_out, tangle.layers(), may_turn: false)
 }
 
