@@ -1,8 +1,8 @@
 // Finds the outer loop that each hole is in, and the hole that each island is in.
 
-import math { ExactSum }
 import ./bounds { Bounds, BoundsTree, RegionTree }
-import ./crossing { Crossing, Point, compare, compare_sheared, rough_turn, turn }
+import ./crossing { Crossing, compare }
+import ./nesting/containment { Share, SideTrees, share, wins_tie }
 import ./planks { Plank }
 import ./ring { Ring }
 
@@ -160,40 +160,11 @@ fn RingIndex.find(self, ring: Int, place: Int, edit found: List<Int>) -> Size {
 // outermost in.
 type Site { rings: [Ring], placements: [Placement], ring: Int, nearby: [Int] }
 
-// The tree of each ring's sides, made when it's first needed.
-type SideTrees = Map<Int, BoundsTree>
-
 fn Site.ring_at(self, place: Int) -> read Ring { @rings[@placements[place].ring] }
 
-// How much of one ring is inside another. `all` allows for rounding, which pushes walls that touch
-// through each other.
-type Share = little | most | all
-
-fn Site.share(self, inner: Int, around: Int, edit trees: SideTrees) -> Share {
-  edit sides = trees.get_or_insert_by(around, () => side_tree(@rings[around]))
-  if is_well_inside(@rings[around], sides, @rings[inner]) { return :all }
-
-  inside = shared_area(@rings[around], sides, @rings[inner])
-  outside = @rings[inner].signed_area.abs() - inside
-  error = @rings[inner].area_error + @rings[around].area_error
-  if outside > error {
-    return if inside > outside + error { :most } else { :little }
-  }
-
-  // If rounding could account for both parts, the ring is too thin to go by its area.
-  if inside > outside or has_corners_of(@rings[around], sides, @rings[inner]) {
-    :all
-  } else {
-    :little
-  }
-}
-
+// Returns how much of this ring is inside one that's been placed.
 fn Site.share_in(self, place: Int, edit trees: SideTrees) -> Share {
-  @share(@ring, @placements[place].ring, edit trees)
-}
-
-fn Site.is_in(self, place: Int, edit trees: SideTrees) -> Bool {
-  @share_in(place, edit trees) is :all
+  share(@rings, @ring, @placements[place].ring, edit trees)
 }
 
 // Returns the first of some later places whose ring is really around this one, though it's no
@@ -227,13 +198,13 @@ fn Site.gives_way_to(
 // Returns true if an outer loop is the wall of a hole that has no solid to be in. A gap may have
 // opened the real wall, and then a loop that's within the hole is an island or a plug.
 fn Site.has_wall(self, outer: Int, gaps: Gaps, edit trees: SideTrees) -> Bool {
-  held = @share(@ring, outer, edit trees)
+  held = share(@rings, @ring, outer, edit trees)
   if held is :little { return false }
 
   match gaps {
     :nowhere => true
     :elsewhere if held is :all => true
-    else => @share(outer, @ring, edit trees) is not :all
+    else => share(@rings, outer, @ring, edit trees) is not :all
   }
 }
 
@@ -247,8 +218,8 @@ fn Site.is_plug_in(self, hole: Int, edit trees: SideTrees) -> Bool {
   shell = @rings[@ring].shell
   @is_solid_in(owner, edit trees)
     and (@rings[hole].shell != shell or @ring_at(owner).shell == shell)
-    and @share(@ring, hole, edit trees) is :all
-    and @share(hole, @ring, edit trees) is :all
+    and share(@rings, @ring, hole, edit trees) is :all
+    and share(@rings, hole, @ring, edit trees) is :all
 }
 
 spec fn Site.has_kind_at(self, place: Int, is_hole: Bool) -> Bool {
@@ -268,7 +239,7 @@ fn Site.hole_around(self, edit trees: SideTrees) -> Int? {
   claim if result is some(place) { @has_kind_at(place, is_hole: true) }
 
   for place in reverse @nearby {
-    if @ring_at(place).is_hole() and @is_in(place, edit trees) { return place }
+    if @ring_at(place).is_hole() and @share_in(place, edit trees) is :all { return place }
   }
 
   none
@@ -295,9 +266,9 @@ fn Site.owner(self, edit trees: SideTrees) -> Int? {
 
 // Returns true if a loop has just part of the hole, and reaches out of a rival that has all of it.
 fn Site.only_overlaps(self, outer: Int, rivals: [Int], edit trees: SideTrees) -> Bool {
-  not @is_in(outer, edit trees) and rivals.any(rival => {
-    @is_in(rival, edit trees)
-      and @share(@placements[outer].ring, @placements[rival].ring, edit trees) is not :all
+  @share_in(outer, edit trees) is not :all and rivals.any(rival => {
+    @share_in(rival, edit trees) is :all
+      and share(@rings, @placements[outer].ring, @placements[rival].ring, edit trees) is not :all
   })
 }
 
@@ -325,7 +296,7 @@ fn Site.is_solid_in(self, owner: Int?, edit trees: SideTrees) -> Bool {
 
 fn Site.is_in_hole_of(self, outer: Int, edit trees: SideTrees) -> Bool {
   for place in @nearby[@nearby.partition_point(other => other <= outer)..] {
-    if @placements[place].parent == outer and @is_in(place, edit trees) { return true }
+    if @placements[place].parent == outer and @share_in(place, edit trees) is :all { return true }
   }
 
   false
@@ -387,7 +358,7 @@ fn count_tied(rings: [Ring], leftmost: [Crossing], order: [Int]) -> Size {
   order.size
 }
 
-// Orders some of the rings by how many of the others enclose each one.
+// Orders some of the rings by how many of the others are around each one.
 fn shallowest_first(rings: [Ring], some_rings: [Int]) -> List<Int> {
   claim is_permutation(result, some_rings)
 
@@ -397,35 +368,10 @@ fn shallowest_first(rings: [Ring], some_rings: [Int]) -> List<Int> {
   var depths = Map<Int, Int>(), found = List<Int>()
   for at in upward {
     tree.find(rings[at].crossings[0].bounds(), edit found)
-    depths[at] = found.count(hit => upward[hit] != at and encloses(rings[upward[hit]], rings[at]))
+    depths[at] = found.count(hit => upward[hit] != at and wins_tie(rings[upward[hit]], rings[at]))
   }
 
   some_rings.sorted_by(at => depths[at])
-}
-
-fn encloses(around: Ring, inner: Ring) -> Bool {
-  if not has_corners_of(around, side_tree(around), inner) { return false }
-  if not has_corners_of(inner, side_tree(inner), around) { return true }
-
-  // Each has all of the other's corners, but one may have a notch. If neither has, the outer loop
-  // is taken for a plug that fills the hole.
-  if around.is_hole() { not is_notched(around, inner) } else { is_notched(inner, around) }
-}
-
-// Returns true if there's a point just outside a corner of `ring` that's inside `other`.
-fn is_notched(ring: Ring, other: Ring) -> Bool {
-  sides = side_tree(other)
-
-  var found = List<Int>()
-  for at in 0..ring.crossings.size {
-    (start, end) = ring.side(at)
-    if coincide(start, end) { continue }
-
-    outside = Probe { start, end, leftward: if ring.is_hole() { 1 } else { -1 } }
-    if outside.is_inside(other, sides, edit found) { return true }
-  }
-
-  false
 }
 
 fn leftmost_crossing(ring: Ring) -> Crossing {
@@ -447,125 +393,4 @@ fn in_strips(from_left: [Int], planks: [Plank]) -> List<Int> {
   }
 
   order
-}
-
-fn side_tree(ring: Ring) -> BoundsTree {
-  BoundsTree.new(List.filled_by(ring.crossings.size, at => side_bounds(ring.side(at))))
-}
-
-// Sides are found by their sheared points, for the sake of the rays.
-fn side_bounds(side: (Crossing, Crossing)) -> Bounds {
-  side.0.sheared_bounds().union(side.1.sheared_bounds())
-}
-
-// Returns true if `inner` is inside `around`, whose sides are in `sides`, and surely doesn't meet
-// it.
-fn is_well_inside(around: Ring, sides: BoundsTree, inner: Ring) -> Bool {
-  var found = List<Int>()
-  for at in 0..inner.crossings.size {
-    side = inner.side(at)
-    sides.find(side_bounds(side), edit found)
-    if found.any(other => may_meet(side, around.side(other))) { return false }
-  }
-
-  (start, end) = inner.side(0)
-  Probe { start, end, leftward: 1 }.is_inside(around, sides, edit found)
-}
-
-fn may_meet(a: (Crossing, Crossing), b: (Crossing, Crossing)) -> Bool {
-  rough_turn(a.0, a.1, b.0) * rough_turn(a.0, a.1, b.1) <= 0
-    and rough_turn(b.0, b.1, a.0) * rough_turn(b.0, b.1, a.1) <= 0
-}
-
-// Returns true if every corner of `inner` is inside `around`. Its sides may still reach out, so
-// this is only for rings whose areas can't settle it.
-fn has_corners_of(around: Ring, sides: BoundsTree, inner: Ring) -> Bool {
-  var is_known_inside = false, found = List<Int>()
-  for at in 0..inner.crossings.size {
-    (start, end) = inner.side(at)
-
-    // A ring can only get out by a side that comes close to the other ring.
-    sides.find(side_bounds((start, end)), edit found)
-    stays_clear = found.is_empty()
-    if is_known_inside and stays_clear { continue }
-    if coincide(start, end) { continue }
-
-    probe = Probe { start, end, leftward: if inner.is_hole() { -1 } else { 1 } }
-    if not probe.is_inside(around, sides, edit found) { return false }
-    is_known_inside = stays_clear
-  }
-
-  true
-}
-
-// Returns the area that's inside both rings, from their sheared points. Each side of `inner` adds
-// or takes away the part of `around` that's to its right.
-fn shared_area(around: Ring, sides: BoundsTree, inner: Ring) -> F64 {
-  var total = ExactSum.new(), found = List<Int>()
-  for at in 0..inner.crossings.size {
-    side = inner.side(at)
-    sides.find(side_bounds(side).and_rightward(), edit found)
-    for other in found { total.add(area_between(side, around.side(other))) }
-  }
-
-  total.value().abs()
-}
-
-// Returns the area that has one side on its left and the other on its right. It's negative if one
-// of them runs up and the other down.
-fn area_between(left: (Crossing, Crossing), right: (Crossing, Crossing)) -> F64 {
-  (a, b, c, d) = (left.0.sheared(), left.1.sheared(), right.0.sheared(), right.1.sheared())
-  (low, high) = (max(min(a.y, b.y), min(c.y, d.y)), min(max(a.y, b.y), max(c.y, d.y)))
-  if low >= high { return 0.0 }
-
-  (below, above) = (x_at(c, d, low) - x_at(a, b, low), x_at(c, d, high) - x_at(a, b, high))
-  (narrow, wide) = (min(below, above), max(below, above))
-  if wide <= 0.0 { return 0.0 }
-
-  // It's a trapezoid, or a triangle if the sides cross.
-  widths = if narrow >= 0.0 { narrow + wide } else { wide * (wide / (wide - narrow)) }
-  area = widths * (high - low) / 2.0
-  if (a.y < b.y) == (c.y < d.y) { area } else { -area }
-}
-
-fn x_at(start: Point, end: Point, y: F64) -> F64 {
-  start.x + (end.x - start.x) * ((y - start.y) / (end.y - start.y))
-}
-
-fn coincide(a: Crossing, b: Crossing) -> Bool { compare(a, b, :x) == 0 and compare(a, b, :y) == 0 }
-
-// A point that's just beside a ring, and so is on no side of any other ring, even one that touches
-// it. It's infinitesimally far from `start` toward `end`, and then less far again to the left, or
-// to the right if `leftward` is -1. Up and down are meant of the sheared points.
-type Probe { start: Crossing, end: Crossing, leftward: Int }
-
-// The ring's sides are in `sides`, and `found` is scratch space.
-fn Probe.is_inside(self, ring: Ring, sides: BoundsTree, edit found: List<Int>) -> Bool {
-  sides.find(@start.sheared_bounds().and_rightward(), edit found)
-  found.sum(side => @winding(ring.side(side))) != 0
-}
-
-// Returns 1 if a side passes to the probe's right going up, -1 if it does going down, or else 0.
-fn Probe.winding(self, side: (Crossing, Crossing)) -> Int {
-  (tail, head) = side
-  rise = Int(@is_lower_than(head)) - Int(@is_lower_than(tail))
-  if rise != 0 and @turn_from(tail, head, rise) == rise { rise } else { 0 }
-}
-
-fn Probe.is_lower_than(self, crossing: Crossing) -> Bool {
-  at_start = compare_sheared(@start, crossing)
-  if at_start != 0 { return at_start < 0 }
-
-  heading = compare_sheared(@end, @start)
-  if heading != 0 { heading < 0 } else { @leftward * compare(@end, @start, :x) < 0 }
-}
-
-// Returns 1 if the probe is to the left of a side, and -1 if it's to the right. `rise` is 1 if the
-// side runs up, and -1 if it runs down.
-fn Probe.turn_from(self, tail: Crossing, head: Crossing, rise: Int) -> Int {
-  at_start = turn(tail, head, @start)
-  if at_start != 0 { return at_start }
-
-  heading = turn(tail, head, @end)
-  if heading != 0 { heading } else { @leftward * rise * compare_sheared(@end, @start) }
 }
