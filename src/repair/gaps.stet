@@ -19,6 +19,8 @@ pub fn are_mended_by(pieces: [Piece], area: F64) -> Bool {
   area < pieces.sum(piece => piece.area) / 2.0
 }
 
+pub fn Rim.places(self, vertices: [Vertex]) -> List<Vertex> { @vertices.map(at => vertices[at]) }
+
 pub fn Rim.is_loose_triangle(self) -> Bool { @pieces is [piece] and piece.size == 1 }
 
 pub fn Rim.shares_a_piece(self, other: Rim) -> Bool { @pieces.any(own => other.pieces.has(own)) }
