@@ -5,7 +5,17 @@ import vectors { vec2 }
 import ../bounds { Block, Bounds, BoundsTree }
 import ../crossing { Point }
 import ../mesh { Vertex }
-import ./measure { area_vector, distance, length, rounding }
+import ./measure { area_vector, capped_slack, distance, length, rounding }
+
+// If a ring is on average no wider than this share of its `blur`, rounding could have turned it
+// over.
+const least_width_in_blurs = 1.0 / 8.0
+
+// Shrinking a ring takes at most about this share of its area, so that a thin one stays a ring.
+const most_area_shrunk = 1.0 / 4.0
+
+// It moves a corner by at most this share of the shorter side there, so that no side is reversed.
+const most_side_shrunk = 1.0 / 8.0
 
 // The plane of a flat ring, which runs counterclockwise as seen from the tip of `normal`. Rounding
 // may have moved a vertex by `lift` off the plane, and by `blur` along it. The ring reaches `width`
@@ -35,10 +45,9 @@ pub fn Flat.new(ring: [Vertex]) -> Flat? {
   for point in ring { (low, high) = (low.min(point), high.max(point)) }
   (far, size) = (low.abs().max(high.abs()), distance(origin, end))
 
-  // A ring that's tiny for its coordinates can't have been rounded that coarsely.
-  blur = min(rounding * (length(far) + size), size / 100.0)
+  blur = capped_slack(rounding * (length(far) + size), size)
   lift = min(rounding * (across.abs().dot(far) + size), blur)
-  if shown.abs() <= blur * size / 8.0 { return none }
+  if shown.abs() <= blur * size * least_width_in_blurs { return none }
 
   flat = Flat {
     origin,
@@ -73,12 +82,12 @@ pub fn Flat.see_shrunk(self, ring: [Vertex]) -> List<Point> {
   points = ring.map(point => @see(point))
   ways = List.filled_by(points.size, at => points[(at + 1) % points.size] - points[at])
   area = area_vector(ring).dot(@normal)
-  hair = min(@blur, area.abs() / ways.sum(way => way.length()) / 4.0)
+  hair = min(@blur, area.abs() / ways.sum(way => way.length()) * most_area_shrunk)
 
   List.filled_by(points.size, at => {
     (back, ahead) = (ways[(at + points.size - 1) % points.size], ways[at])
     heading = (back.normalize_or_zero() + ahead.normalize_or_zero()).normalize_or_zero()
-    step = min(hair, min(back.length(), ahead.length()) / 8.0)
+    step = min(hair, min(back.length(), ahead.length()) * most_side_shrunk)
     points[at] + vec2(-heading.y, heading.x).scale(if area > 0.0 { step } else { -step })
   })
 }

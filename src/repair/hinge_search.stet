@@ -4,7 +4,7 @@
 import graph { UnionFind }
 import vectors { vec3 }
 import ../mesh { Triangle, Vertex }
-import ./measure { areas, distance, length, rounding }
+import ./measure { areas, capped_slack, distance, length, rounding }
 import ./sides { Side, open_vertices }
 
 // Says for each edge whether it's a hinge.
@@ -79,8 +79,7 @@ fn Damage.spokes_from(self, vertex: Int) -> [Spoke] {
   rest[..rest.partition_point(spoke => spoke.start == vertex)]
 }
 
-// Says whether a vertex is on the line between two others, but for rounding or a weld. It's never
-// off that line by more than a hundredth of the length.
+// Says whether a vertex is on the line between two others, but for rounding or a weld.
 fn Damage.is_between(self, start: Int, middle: Int, end: Int) -> Bool {
   (a, b, c) = (@vertices[start], @vertices[middle], @vertices[end])
   span = distance(a, c)
@@ -88,7 +87,7 @@ fn Damage.is_between(self, start: Int, middle: Int, end: Int) -> Bool {
   slack = max(@weld_distance, rounding * max(a.max_abs_component(), c.max_abs_component()))
   middle != end
     and 0.0 < way.dot(b - a) < span
-    and length(way.cross(b - a)) <= min(slack, span / 100.0)
+    and length(way.cross(b - a)) <= capped_slack(slack, span)
 }
 
 fn Damage.is_sliver(self, side: Side) -> Bool {

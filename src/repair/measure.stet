@@ -6,6 +6,10 @@ import ../mesh { Triangle, Vertex }
 // their coordinates.
 pub const rounding = 1e-6
 
+// Limits an allowance for rounding to a hundredth of a shape's size. One that's tiny for its
+// coordinates can't have been rounded that coarsely.
+pub fn capped_slack(slack: F64, size: F64) -> F64 { min(slack, size / 100.0) }
+
 pub fn distance(a: Vertex, b: Vertex) -> F64 { length(a - b) }
 
 pub fn area(vertices: [Vertex], corners: Triangle) -> F64 {
