@@ -97,10 +97,12 @@ fn join_wedges(edit bodies: UnionFind, walls: [Wall], is_outward: Bool) {
   }
 }
 
-fn is_even(halves: [HalfEdge]) -> Bool { 2 * halves.count(half => half.is_forward) == halves.size }
+fn is_even(halves: [NumberedHalfEdge]) -> Bool {
+  2 * halves.count(half => half.is_forward) == halves.size
+}
 
 // If just two surfaces meet, with walls that face each other, this pairs each with its own wall.
-fn pairs_at_common_wall(around: [List<Spoke>]) -> List<(HalfEdge, HalfEdge)> {
+fn pairs_at_common_wall(around: [List<Spoke>]) -> List<(NumberedHalfEdge, NumberedHalfEdge)> {
   spokes = around.sorted_by(bundle => bundle.size).flat_map(bundle => bundle)
   [one, other, a, b] = spokes else return []
   if around.size == 1 or not coincide(a, b) or a.is_leaving == b.is_leaving { return [] }
@@ -112,9 +114,11 @@ fn pairs_at_common_wall(around: [List<Spoke>]) -> List<(HalfEdge, HalfEdge)> {
 
 // The number 2n stands for triangle n's team, and 2n + 1 for the other team. `first_known` is the
 // first side whose body was seen to face outward or not.
-type Teams { sets: UnionFind, first_known: (HalfEdge, Bool)? = none }
+type Teams { sets: UnionFind, first_known: (NumberedHalfEdge, Bool)? = none }
 
-fn Teams.is_in_first(edit self, half: HalfEdge) -> Bool { @sets.find(2 * half.triangle) % 2 == 0 }
+fn Teams.is_in_first(edit self, half: NumberedHalfEdge) -> Bool {
+  @sets.find(2 * half.triangle) % 2 == 0
+}
 
 fn Teams.is_first_outward(edit self) -> Bool {
   (known, is_outward) = @first_known else return true
@@ -122,7 +126,7 @@ fn Teams.is_first_outward(edit self) -> Bool {
 }
 
 // Only bodies that overlap can contradict what's known already, and then the first word stands.
-fn Teams.relate(edit self, a: HalfEdge, b: HalfEdge, are_together: Bool) {
+fn Teams.relate(edit self, a: NumberedHalfEdge, b: NumberedHalfEdge, are_together: Bool) {
   (same, other) = (2 * b.triangle + Int(not are_together), 2 * b.triangle + Int(are_together))
   if @sets.find(2 * a.triangle) == @sets.find(other) { return }
 
@@ -135,7 +139,7 @@ fn Teams.relate(edit self, a: HalfEdge, b: HalfEdge, are_together: Bool) {
 fn Teams.learn_from(edit self, around: [List<Spoke>]) {
   // This has each bundle that's one wall, or two that face each other, with the sum of the depths
   // on its two sides.
-  var walls = List<(HalfEdge, Int)>(), depths = List<Int>(), depth = 0
+  var walls = List<(NumberedHalfEdge, Int)>(), depths = List<Int>(), depth = 0
   for bundle in around {
     rise = bundle.sum(spoke => if spoke.is_leaving { 1 } else { -1 })
     if bundle is [a, b] { @relate(a.half, b.half, are_together: rise == 0) }

@@ -10,14 +10,15 @@ import ./mesh { Triangle, Vertex, has_three_vertices, is_balanced, surplus }
 import ./sweep { is_below }
 
 // Side n of a triangle runs from corner n to the next corner.
-internal type Side = Int where 0 <= it < 3
+internal type SideNumber = Int where 0 <= it < 3
 
 // The triangle across each side, or none at a gap.
 internal type Neighbors = [Int?; 3]
 
-// One side of one triangle. Sides on the same edge have the same `edge`, and `is_forward` says
-// which way along it they run.
-type HalfEdge { edge: Int, triangle: Int, side: Side, is_forward: Bool }
+// A half-edge is one side of one triangle. Linking needs the numbers of its edge and its side, and
+// not its ends. Halves of the same edge have the same `edge`, and `is_forward` says which way along
+// it they run.
+type NumberedHalfEdge { edge: Int, triangle: Int, side: SideNumber, is_forward: Bool }
 
 // How to pair the sides of an edge that has more than two. They're paired as wedges, unless there's
 // a body for each triangle. `link` notes whether there's such an edge, and whether it's tangled,
@@ -28,7 +29,7 @@ internal data Pairing {
   is_tangled: Bool = false,
 }
 
-internal fn next_corner(corner: Side) -> Side {
+internal fn next_corner(corner: SideNumber) -> SideNumber {
   if corner == 2 { 0 } else { corner + 1 }
 }
 
@@ -85,7 +86,7 @@ internal fn has_no_gaps(neighbors: [Neighbors]) -> Bool {
 }
 
 // Lists every side once, with those that are on the same edge together.
-fn sorted_halves(triangles: [Triangle], vertex_count: Int) -> List<HalfEdge> {
+fn sorted_halves(triangles: [Triangle], vertex_count: Int) -> List<NumberedHalfEdge> {
   proved require are_proper(triangles, vertex_count)
 
   claim every half in result { half.is_in(triangles) }
@@ -98,7 +99,7 @@ fn sorted_halves(triangles: [Triangle], vertex_count: Int) -> List<HalfEdge> {
     }
   }
 
-  var halves = List<HalfEdge>()
+  var halves = List<NumberedHalfEdge>()
   for triangle, corners in triangles {
     invariant halves.size == 3 * triangle
     invariant every at, half in halves {
@@ -110,7 +111,7 @@ fn sorted_halves(triangles: [Triangle], vertex_count: Int) -> List<HalfEdge> {
     for side in 0..3 {
       (start, end) = (corners[side], corners[next_corner(side)])
       edge = edge_between(start, end, vertex_count)
-      halves.push(HalfEdge { edge, triangle, side, is_forward: start < end })
+      halves.push(NumberedHalfEdge { edge, triangle, side, is_forward: start < end })
     }
   }
 
@@ -140,8 +141,8 @@ fn Links.pair_up(
   edit self,
   vertices: [Vertex],
   triangles: [Triangle],
-  halves: [HalfEdge],
-  sharing: [HalfEdge],
+  halves: [NumberedHalfEdge],
+  sharing: [NumberedHalfEdge],
   edit pairing: Pairing,
 ) {
   proved require every vertex in vertices { not vertex.z.is_nan() }
@@ -161,12 +162,12 @@ fn Links.pair_up(
 // Where bodies touch along an edge, more than two triangles meet there. Seen from above, their cuts
 // are spokes from one point, and each wedge of solid runs counterclockwise from a spoke that leaves
 // the point to one that arrives.
-type Spoke { half: HalfEdge, direction: Vector, is_leaving: Bool }
+type Spoke { half: NumberedHalfEdge, direction: Vector, is_leaving: Bool }
 
 fn Spoke.new(
   vertices: [Vertex],
   corners: Triangle,
-  half: HalfEdge,
+  half: NumberedHalfEdge,
   take direction: Vector,
 ) -> Spoke {
   claim result.half == half
@@ -187,8 +188,8 @@ fn Spoke.new(
 fn wall_direction(
   vertices: [Vertex],
   triangles: [Triangle],
-  halves: [HalfEdge],
-  half: HalfEdge,
+  halves: [NumberedHalfEdge],
+  half: NumberedHalfEdge,
 ) -> Vector {
   // The indexes break a tie, so that all sides of a level edge agree on which end is lower.
   corners = triangles[half.triangle]
@@ -231,7 +232,7 @@ fn way_to(tip: Vertex, low: Vertex, high: Vertex) -> Vector {
   to_tip.minus(exact.offset(low, high).times(difference(tip.z, low.z)))
 }
 
-fn sides_on(edge: Int, halves: [HalfEdge]) -> [HalfEdge] {
+fn sides_on(edge: Int, halves: [NumberedHalfEdge]) -> [NumberedHalfEdge] {
   rest = halves[halves.partition_point(half => half.edge < edge)..]
   rest[..rest.partition_point(half => half.edge == edge)]
 }
@@ -257,8 +258,8 @@ fn Links.join_wedges(
   edit self,
   vertices: [Vertex],
   triangles: [Triangle],
-  halves: [HalfEdge],
-  sharing: [HalfEdge],
+  halves: [NumberedHalfEdge],
+  sharing: [NumberedHalfEdge],
   edit pairing: Pairing,
 ) {
   proved require every vertex in vertices { not vertex.z.is_nan() }
@@ -283,8 +284,8 @@ fn Links.join_wedges(
 fn sorted_spokes(
   vertices: [Vertex],
   triangles: [Triangle],
-  halves: [HalfEdge],
-  sharing: [HalfEdge],
+  halves: [NumberedHalfEdge],
+  sharing: [NumberedHalfEdge],
   edit pairing: Pairing,
 ) -> List<Spoke> {
   proved require every vertex in vertices { not vertex.z.is_nan() }
@@ -318,8 +319,8 @@ fn sorted_spokes(
 fn spokes_around(
   vertices: [Vertex],
   triangles: [Triangle],
-  halves: [HalfEdge],
-  sharing: [HalfEdge],
+  halves: [NumberedHalfEdge],
+  sharing: [NumberedHalfEdge],
 ) -> List<Spoke> {
   claim result.size == sharing.size and every at, spoke in result {
     spoke.half == sharing[at]
@@ -388,12 +389,12 @@ fn wedges(spokes: [Spoke]) -> List<(Int, Int)> {
   pairs
 }
 
-fn Links.join(edit self, a: HalfEdge, b: HalfEdge) {
+fn Links.join(edit self, a: NumberedHalfEdge, b: NumberedHalfEdge) {
   proved require a.is_in(@triangles) and b.is_in(@triangles) and @is_open(a) and @is_open(b)
   proved require a.ends(@triangles) == b.ends(@triangles) and a.is_forward != b.is_forward
 
   claim @differs_only_on(old self, a.ends(@triangles))
-  claim every half: HalfEdge {
+  claim every half: NumberedHalfEdge {
     @is_open(half) == ((old self).is_open(half) and half.id() != a.id() and half.id() != b.id())
   }
 

@@ -8,10 +8,12 @@ import ./mesh {
 }
 import ./repair/faces { find_faces }
 import ./repair/gaps
+import ./repair/half_edges {
+  HalfEdge, by_edge, is_closed, is_proper, open_vertices, sorted_half_edges,
+}
 import ./repair/hinges { Hinges }
 import ./repair/measure { distance, total_area }
 import ./repair/repeats
-import ./repair/sides { Side, by_edge, is_closed, is_proper, open_vertices, sorted_sides }
 import ./repair/turning
 import ./repair/welding
 
@@ -144,14 +146,14 @@ fn mend(
   welds = list_welds(vertices, joins, weld_distance)
   var numbered = welded(triangles, joins)
 
-  // The next two steps keep the sides up to date, since sorting them again would be slow.
-  var sides = sorted_sides(numbered, vertices.size)
-  dropped = drop_repeats(edit numbered, edit sides, vertices)
+  // The next two steps keep the half-edges up to date, since sorting them again would be slow.
+  var halves = sorted_half_edges(numbered, vertices.size)
+  dropped = drop_repeats(edit numbered, edit halves, vertices)
 
-  hinges = Hinges.find(vertices, numbered, sides, weld_distance)
-  turned = turn_reversed(edit numbered, edit sides, vertices, hinges)
+  hinges = Hinges.find(vertices, numbered, halves, weld_distance)
+  turned = turn_reversed(edit numbered, edit halves, vertices, hinges)
 
-  (filled, gaps_left) = fill_gaps(edit numbered, sides, vertices, hinges, gap_limit)
+  (filled, gaps_left) = fill_gaps(edit numbered, halves, vertices, hinges, gap_limit)
 
   (numbered, Report { welded: welds, dropped, turned, filled, gaps_left })
 }
@@ -159,8 +161,8 @@ fn mend(
 // Returns the vertex that each one joins, which for most is itself.
 fn find_joins(vertices: [Vertex], triangles: [Triangle], weld_distance: F64) -> List<Int> {
   equal = welding.join_equal(vertices, triangles)
-  sides = sorted_sides(welded(triangles, equal), vertices.size)
-  is_open = open_vertices(by_edge(sides), vertices.size)
+  halves = sorted_half_edges(welded(triangles, equal), vertices.size)
+  is_open = open_vertices(by_edge(halves), vertices.size)
   near = welding.join_near(vertices, is_open, weld_distance)
   equal.map(earliest => near[earliest])
 }
@@ -204,16 +206,16 @@ fn welded(triangles: [Triangle], joins: [Int]) -> List<Triangle?> {
 // Returns the numbers of all the triangles that are gone, with those that welding dropped.
 fn drop_repeats(
   edit triangles: List<Triangle?>,
-  edit sides: List<Side>,
+  edit halves: List<HalfEdge>,
   vertices: [Vertex],
 ) -> List<Int> {
   claim triangles.size == (old triangles).size
     and every at, corners in triangles { corners is none or corners == (old triangles)[at] }
   claim every at, corners in triangles { result.has(at) == (corners is none) }
 
-  if not is_closed(sides) {
-    is_repeat = repeats.find_repeats(vertices, triangles, sides)
-    sides.retain(side => not is_repeat[side.triangle])
+  if not is_closed(halves) {
+    is_repeat = repeats.find_repeats(vertices, triangles, halves)
+    halves.retain(half => not is_repeat[half.triangle])
     for at in 0..triangles.size {
       if is_repeat[at] { triangles[at] = none }
     }
@@ -225,7 +227,7 @@ fn drop_repeats(
 // Returns the numbers of the triangles that it turned.
 fn turn_reversed(
   edit triangles: List<Triangle?>,
-  edit sides: List<Side>,
+  edit halves: List<HalfEdge>,
   vertices: [Vertex],
   hinges: Hinges,
 ) -> List<Int> {
@@ -233,11 +235,11 @@ fn turn_reversed(
     triangles[at] == if result.has(at) { corners.map(own => turned_over(own)) } else { corners }
   }
 
-  if is_closed(sides) { return [] }
+  if is_closed(halves) { return [] }
 
-  is_reversed = turning.find_reversed(vertices, triangles, by_edge(sides), hinges)
-  for edit side in sides {
-    if is_reversed[side.triangle] { swap(edit side.start, edit side.end) }
+  is_reversed = turning.find_reversed(vertices, triangles, by_edge(halves), hinges)
+  for edit half in halves {
+    if is_reversed[half.triangle] { swap(edit half.start, edit half.end) }
   }
 
   var turned = List<Int>()
@@ -254,7 +256,7 @@ fn turn_reversed(
 // Returns the gaps that were filled, and those that are left.
 fn fill_gaps(
   edit triangles: List<Triangle?>,
-  sides: [Side],
+  halves: [HalfEdge],
   vertices: [Vertex],
   hinges: Hinges,
   gap_limit: F64,
@@ -264,9 +266,9 @@ fn fill_gaps(
   claim are_numbered(result.0, (old triangles).size, triangles.size)
   claim every filled in result.0 { filled.area <= gap_limit }
 
-  if is_closed(sides) { return ([], []) }
+  if is_closed(halves) { return ([], []) }
 
-  faces = find_faces(vertices, gaps.find_rims(vertices, triangles, by_edge(sides), hinges))
+  faces = find_faces(vertices, gaps.find_rims(vertices, triangles, by_edge(halves), hinges))
   var filled = List<Fill>(), unfilled = List<List<Int>>()
   for face in take faces {
     patch = face.cover(vertices)

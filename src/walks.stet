@@ -5,7 +5,7 @@ part proofs/walks
 
 import bitset { BitSet }
 import ./cuts { edge_with, has_slope, side_with }
-import ./edges { Side, are_opposite, run_of }
+import ./edges { SideNumber, are_opposite, run_of }
 import ./mesh { Mesh, Vertex }
 import ./plane { Plane, Slope }
 import ./sweep { cut_among, cut_is_listed, is_under, spans }
@@ -107,7 +107,7 @@ fn follow(mesh: Mesh, plane: Plane, start: Int, slope: Slope) -> Walk {
   panic("sides are linked in pairs, so a walk meets no face twice")
 }
 
-internal fn crossed_side(mesh: Mesh, plane: Plane, face: Int, slope: Slope) -> Side {
+internal fn crossed_side(mesh: Mesh, plane: Plane, face: Int, slope: Slope) -> SideNumber {
   claim result == side_with(mesh.vertices, plane, mesh.faces[face].corners, slope)
 
   [a, b, c] = mesh.faces[face].corners

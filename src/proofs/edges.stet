@@ -20,29 +20,29 @@ spec fn runs_down(vertices: [Vertex], ends: (Int, Int)) -> Bool {
   vertices.get(ends.0) is some(start) and vertices.get(ends.1) is some(end) and start.z >= end.z
 }
 
-spec fn HalfEdge.id(self) -> Int { 3 * @triangle + @side }
+spec fn NumberedHalfEdge.id(self) -> Int { 3 * @triangle + @side }
 
-spec fn HalfEdge.ends(self, triangles: [Triangle]) -> (Int, Int) {
+spec fn NumberedHalfEdge.ends(self, triangles: [Triangle]) -> (Int, Int) {
   if triangles.get(@triangle) is some(corners) { ends_of(corners, @side) } else { (0, 0) }
 }
 
-spec fn HalfEdge.is_in(self, triangles: [Triangle]) -> Bool {
+spec fn NumberedHalfEdge.is_in(self, triangles: [Triangle]) -> Bool {
   triangles.get(@triangle) is some(corners)
     and @is_forward == (run_of(corners, @side).0 < run_of(corners, @side).1)
 }
 
-spec fn Links.is_open(self, half: HalfEdge) -> Bool {
+spec fn Links.is_open(self, half: NumberedHalfEdge) -> Bool {
   @neighbors.get(half.triangle) is some(across) and across[half.side] is none
 }
 
 // These are different sides of one edge, and none has a partner yet.
-spec fn Links.are_waiting(self, halves: [HalfEdge], ends: (Int, Int)) -> Bool {
+spec fn Links.are_waiting(self, halves: [NumberedHalfEdge], ends: (Int, Int)) -> Bool {
   halves.all_distinct(half => half.id()) and every half in halves {
     half.is_in(@triangles) and half.ends(@triangles) == ends and @is_open(half)
   }
 }
 
-spec fn Links.has_no_pair_among(self, halves: [HalfEdge]) -> Bool {
+spec fn Links.has_no_pair_among(self, halves: [NumberedHalfEdge]) -> Bool {
   every a in halves {
     every b in halves {
       if @is_open(a) and @is_open(b) { a.is_forward == b.is_forward }
@@ -77,7 +77,7 @@ proof fn a_later_pair_counts(pairs: [(Int, Int)], done: Int, at: Int) {
   if done + 1 < pairs.size { a_later_pair_counts(pairs[..pairs.size - 1], done, at) }
 }
 
-spec fn are_all_sides(halves: [HalfEdge], triangles: [Triangle]) -> Bool {
+spec fn are_all_sides(halves: [NumberedHalfEdge], triangles: [Triangle]) -> Bool {
   every triangle in 0..triangles.size {
     every side in 0..3 {
       any half in halves { half.triangle == triangle and half.side == side }
@@ -85,7 +85,7 @@ spec fn are_all_sides(halves: [HalfEdge], triangles: [Triangle]) -> Bool {
   }
 }
 
-proof fn no_pair_is_left(links: Links, halves: [HalfEdge]) {
+proof fn no_pair_is_left(links: Links, halves: [NumberedHalfEdge]) {
   require are_all_sides(halves, links.triangles)
     and every half in halves { half.is_in(links.triangles) }
   require every corners in links.triangles { has_three_vertices(corners) }
@@ -145,7 +145,7 @@ proof fn linking_one_side(
   triangles: [Triangle],
   before: [Neighbors],
   after: [Neighbors],
-  half: HalfEdge,
+  half: NumberedHalfEdge,
   start: Int,
   end: Int,
 ) {

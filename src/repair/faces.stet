@@ -6,7 +6,7 @@ import ./bores { find_owners }
 import ./covering { cover }
 import ./flats { Flat, Polygon }
 import ./gaps { Rim, are_mended_by }
-import ./sides { is_proper }
+import ./half_edges { is_proper }
 import ./subdivision { without_holes }
 
 // What one fill would cover. Only a flat rim has holes.

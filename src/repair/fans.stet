@@ -2,43 +2,43 @@
 
 import graph { UnionFind }
 import ../mesh { Triangle, Vertex }
+import ./half_edges { HalfEdge }
 import ./measure { axes_across }
-import ./sides { Side }
 
 // Triangles around one vertex, from an open side that arrives there to one that leaves, which is
 // the `arriving` of the fan at position `next`. `normal` is the way that they face on the whole.
-pub data Fan { arriving: Side, next: Int, normal: Vertex }
+pub data Fan { arriving: HalfEdge, next: Int, normal: Vertex }
 
 // What's beyond a side: a triangle, or else a gap, in which case the side arrives at that fan.
 type Beyond = triangle(Int) | gap(Int)
 
 // Returns a fan for each side that has no partner.
-pub fn find_fans(vertices: [Vertex], triangles: [Triangle?], edges: [[Side]]) -> List<Fan> {
+pub fn find_fans(vertices: [Vertex], triangles: [Triangle?], edges: [[HalfEdge]]) -> List<Fan> {
   var patches = UnionFind.new()
   for sharing in edges {
     if sharing is [a, b] { _ = patches.union(a.triangle, b.triangle) }
   }
 
   var links = Links { triangles, beyond: List.filled(3 * triangles.size, none) }
-  var open = List<Side>()
+  var open = List<HalfEdge>()
   for sharing in edges {
     var left = copy sharing
 
     // Where bodies touch, each one's own sides are paired first.
     if left.size > 2 {
       left = left
-        .sorted_by(side => patches.find(side.triangle))
-        .chunks_by(side => patches.find(side.triangle))
+        .sorted_by(half => patches.find(half.triangle))
+        .chunks_by(half => patches.find(half.triangle))
         .flat_map(own => links.pair(own))
     }
 
-    for side in links.pair(left) {
-      links.set(side, :gap(open.size))
-      open.push(side)
+    for half in links.pair(left) {
+      links.set(half, :gap(open.size))
+      open.push(half)
     }
   }
 
-  open.map(side => links.fan_from(vertices, side))
+  open.map(half => links.fan_from(vertices, half))
 }
 
 // `beyond` has three places for each triangle, for the sides that start at its corners.
@@ -52,19 +52,19 @@ fn Links.corner_at(self, triangle: Int, vertex: Int) -> Int {
   @corners(triangle).find(vertex) else panic("a triangle has the ends of its sides")
 }
 
-fn Links.set(edit self, side: Side, found: Beyond) {
-  @beyond[3 * side.triangle + @corner_at(side.triangle, side.start)] = found
+fn Links.set(edit self, half: HalfEdge, found: Beyond) {
+  @beyond[3 * half.triangle + @corner_at(half.triangle, half.start)] = found
 }
 
 // Links sides of one edge that run opposite ways, and returns those that are left.
-fn Links.pair(edit self, sharing: [Side]) -> List<Side> {
-  var left = List<Side>()
-  for side in sharing {
-    if left.last()?.start == side.end and left.pop() is some(partner) {
-      @set(side, :triangle(partner.triangle))
-      @set(partner, :triangle(side.triangle))
+fn Links.pair(edit self, sharing: [HalfEdge]) -> List<HalfEdge> {
+  var left = List<HalfEdge>()
+  for half in sharing {
+    if left.last()?.start == half.end and left.pop() is some(partner) {
+      @set(half, :triangle(partner.triangle))
+      @set(partner, :triangle(half.triangle))
     } else {
-      left.push(side)
+      left.push(half)
     }
   }
 
@@ -72,7 +72,7 @@ fn Links.pair(edit self, sharing: [Side]) -> List<Side> {
 }
 
 // No two sides lead to the same one, and none leads to an open one, so this can't go in circles.
-fn Links.fan_from(self, vertices: [Vertex], arriving: Side) -> Fan {
+fn Links.fan_from(self, vertices: [Vertex], arriving: HalfEdge) -> Fan {
   var triangle = arriving.triangle, normal = Vertex.zero()
   loop {
     (corners, corner) = (@corners(triangle), @corner_at(triangle, arriving.end))

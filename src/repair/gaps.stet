@@ -3,9 +3,9 @@
 import graph { UnionFind }
 import ../mesh { Triangle, Vertex }
 import ./fans { across_gaps, find_fans }
+import ./half_edges { HalfEdge, by_edge, label_pieces, sorted_half_edges }
 import ./hinges { Hinges }
 import ./measure { area_vector, areas, length }
-import ./sides { Side, by_edge, label_pieces, sorted_sides }
 
 // A ring of open edges, and the pieces that it borders. No vertex comes twice, the first is the
 // earliest, and they run the way that the triangles around them do.
@@ -34,7 +34,7 @@ pub fn Rim.shares_a_piece(self, other: Rim) -> Bool { @pieces.any(own => other.p
 pub fn find_rims(
   vertices: [Vertex],
   triangles: [Triangle?],
-  edges: [[Side]],
+  edges: [[HalfEdge]],
   hinges: Hinges,
 ) -> List<Rim> {
   fans = find_fans(vertices, triangles, edges)
@@ -67,8 +67,8 @@ pub fn rings_left(
     return unfilled
   }
 
-  sides = sorted_sides(mended, vertices.size)
-  find_rims(vertices, mended, by_edge(sides), Hinges.empty()).map(rim => rim.vertices)
+  halves = sorted_half_edges(mended, vertices.size)
+  find_rims(vertices, mended, by_edge(halves), Hinges.empty()).map(rim => rim.vertices)
 }
 
 fn have_edge_both_ways(rings: [List<Int>]) -> Bool {
@@ -116,7 +116,7 @@ fn costs(vertices: [Vertex], rims: [Rim], tangle_of: [Size]) -> Map<Int, (Int, I
 // `piece_of` has the number of each triangle's piece.
 type Pieces { piece_of: List<Size>, all: List<Piece> }
 
-fn Pieces.new(vertices: [Vertex], triangles: [Triangle?], edges: [[Side]]) -> Pieces {
+fn Pieces.new(vertices: [Vertex], triangles: [Triangle?], edges: [[HalfEdge]]) -> Pieces {
   piece_of = label_pieces(edges, triangles.size)
   count = (piece_of.max() else -1) + 1
   var all = List.filled_by(count, number => Piece { number, size: 0, area: 0.0 })
@@ -128,21 +128,23 @@ fn Pieces.new(vertices: [Vertex], triangles: [Triangle?], edges: [[Side]]) -> Pi
   Pieces { piece_of, all }
 }
 
-fn Pieces.rims_of(self, rings: [List<Side>]) -> List<Rim> { rings.map(ring => @rim_of(ring)) }
+fn Pieces.rims_of(self, rings: [List<HalfEdge>]) -> List<Rim> { rings.map(ring => @rim_of(ring)) }
 
-fn Pieces.rim_of(self, ring: [Side]) -> Rim {
-  var bordered = ring.map(side => @piece_of[side.triangle])
+fn Pieces.rim_of(self, ring: [HalfEdge]) -> Rim {
+  var bordered = ring.map(half => @piece_of[half.triangle])
   bordered.sort()
   bordered.dedup()
 
-  var vertices = ring.map(side => side.start)
+  var vertices = ring.map(half => half.start)
   vertices.rotate_left(vertices.find_min_by(vertex => vertex) else panic("a ring has sides"))
   Rim { vertices, pieces: bordered.map(number => @all[number]) }
 }
 
 // Follows each side to the next, and cuts off a ring whenever the path comes back to a vertex.
-fn trace(open: [Side], next: [Int], vertex_count: Int) -> List<List<Side>> {
-  var rings = List<List<Side>>(), path = List<Side>(), is_traced = List.filled(open.size, false)
+fn trace(open: [HalfEdge], next: [Int], vertex_count: Int) -> List<List<HalfEdge>> {
+  var rings = List<List<HalfEdge>>()
+  var path = List<HalfEdge>()
+  var is_traced = List.filled(open.size, false)
   var place_in_path: List<Int?> = List.filled(vertex_count, none)
   for first in 0..open.size {
     var at = first
@@ -154,7 +156,7 @@ fn trace(open: [Side], next: [Int], vertex_count: Int) -> List<List<Side>> {
       path.push(open[at])
       if place_in_path[open[at].end] is some(place) {
         ring = path.split_off(place)
-        for side in ring { place_in_path[side.start] = none }
+        for half in ring { place_in_path[half.start] = none }
         rings.push(ring)
       }
 

@@ -4,14 +4,14 @@
 import graph { UnionFind }
 import vectors { vec3 }
 import ../mesh { Triangle, Vertex }
+import ./half_edges { HalfEdge, open_vertices }
 import ./measure { areas, capped_slack, distance, length, rounding }
-import ./sides { Side, open_vertices }
 
 // Says for each edge whether it's a hinge.
 pub fn mark_hinges(
   vertices: [Vertex],
   triangles: [Triangle?],
-  edges: [[Side]],
+  edges: [[HalfEdge]],
   weld_distance: F64,
 ) -> List<Bool> {
   damage = Damage {
@@ -42,7 +42,7 @@ pub fn mark_hinges(
 type Damage {
   vertices: [Vertex],
   triangles: [Triangle?],
-  edges: [[Side]],
+  edges: [[HalfEdge]],
   weld_distance: F64,
   spokes: List<Spoke>,
 }
@@ -52,10 +52,10 @@ data Spoke { start: Int, end: Int, edge: Int }
 
 // Returns the spokes between vertices that are on open edges, unless none could be a hinge. Those
 // from one vertex are together, and any that lead the same way are next to each other.
-fn open_spokes(vertices: [Vertex], edges: [[Side]]) -> List<Spoke> {
+fn open_spokes(vertices: [Vertex], edges: [[HalfEdge]]) -> List<Spoke> {
   is_open = open_vertices(edges, vertices.size)
   var spokes = List<Spoke>()
-  if edges.any(sharing => sharing is [side, _] and is_open[side.start] and is_open[side.end]) {
+  if edges.any(sharing => sharing is [half, _] and is_open[half.start] and is_open[half.end]) {
     for edge, sharing in edges {
       (a, b) = (sharing[0].start, sharing[0].end)
       if is_open[a] and is_open[b] {
@@ -90,8 +90,8 @@ fn Damage.is_between(self, start: Int, middle: Int, end: Int) -> Bool {
     and length(way.cross(b - a)) <= capped_slack(slack, span)
 }
 
-fn Damage.is_sliver(self, side: Side) -> Bool {
-  [a, b, c] = @triangles[side.triangle] else panic("a dropped triangle has no sides")
+fn Damage.is_sliver(self, half: HalfEdge) -> Bool {
+  [a, b, c] = @triangles[half.triangle] else panic("a dropped triangle has no sides")
   @is_between(a, b, c) or @is_between(b, c, a) or @is_between(c, a, b)
 }
 
@@ -171,7 +171,7 @@ fn Damage.between_bodies(
 
   while not chords.is_empty() {
     piece_of = pieces.labels(@triangles.size)
-    is_sheet = @find_sheets(piece_of, @open_sides(piece_of, borders, cracks))
+    is_sheet = @find_sheets(piece_of, @open_halves(piece_of, borders, cracks))
 
     var attachments = List<Attachment>()
     for edge in chords {
@@ -214,8 +214,8 @@ fn join_to_neighbors(edit pieces: UnionFind, take attachments: List<Attachment>)
 }
 
 // Returns the sides that have no partner in their own piece, even across a crack.
-fn Damage.open_sides(self, piece_of: [Size], borders: [Int], cracks: [Crack]) -> List<Side> {
-  var partnered = Set<Side>()
+fn Damage.open_halves(self, piece_of: [Size], borders: [Int], cracks: [Crack]) -> List<HalfEdge> {
+  var partnered = Set<HalfEdge>()
   for Crack { long, short } in cracks {
     for a in @edges[long] {
       for b in @edges[short] {
@@ -224,10 +224,10 @@ fn Damage.open_sides(self, piece_of: [Size], borders: [Int], cracks: [Crack]) ->
     }
   }
 
-  var open = List<Side>()
+  var open = List<HalfEdge>()
   for edge in borders {
-    sharing = @edges[edge].sorted_by(side => piece_of[side.triangle])
-    for own in sharing.chunks_by(side => piece_of[side.triangle]) {
+    sharing = @edges[edge].sorted_by(half => piece_of[half.triangle])
+    for own in sharing.chunks_by(half => piece_of[half.triangle]) {
       if own.size % 2 == 1 and not partnered.has(own[0]) { open.push(own[0]) }
     }
   }
@@ -237,21 +237,21 @@ fn Damage.open_sides(self, piece_of: [Size], borders: [Int], cracks: [Crack]) ->
 
 // Says for each piece whether it's a loose sheet, which would take half its own area to close. Each
 // of its openings is measured as a cone from the middle.
-fn Damage.find_sheets(self, piece_of: [Size], take open: List<Side>) -> List<Bool> {
+fn Damage.find_sheets(self, piece_of: [Size], take open: List<HalfEdge>) -> List<Bool> {
   var spare = List.filled(piece_of.size, 0.0), tangles = UnionFind.new()
   for at, area in areas(@vertices, @triangles) { spare[piece_of[at]] += area / 2.0 }
-  for side in open { _ = tangles.union(side.start, side.end) }
+  for half in open { _ = tangles.union(half.start, half.end) }
 
   tangle_of = tangles.labels(@vertices.size)
-  open.sort_by_int(side => piece_of[side.triangle] * @vertices.size + tangle_of[side.start])
-  for opening in open.chunks_by(side => (piece_of[side.triangle], tangle_of[side.start])) {
+  open.sort_by_int(half => piece_of[half.triangle] * @vertices.size + tangle_of[half.start])
+  for opening in open.chunks_by(half => (piece_of[half.triangle], tangle_of[half.start])) {
     var middle = Vertex.zero()
-    for side in opening { middle += @vertices[side.start] + @vertices[side.end] }
+    for half in opening { middle += @vertices[half.start] + @vertices[half.end] }
     middle = middle.scale(0.5 / F64(opening.size))
 
-    for side in opening {
-      normal = (@vertices[side.start] - middle).cross(@vertices[side.end] - middle)
-      spare[piece_of[side.triangle]] -= length(normal) / 2.0
+    for half in opening {
+      normal = (@vertices[half.start] - middle).cross(@vertices[half.end] - middle)
+      spare[piece_of[half.triangle]] -= length(normal) / 2.0
     }
   }
 

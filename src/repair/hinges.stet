@@ -6,9 +6,9 @@
 
 import ../mesh { Triangle, Vertex }
 import ./covering { cover }
+import ./half_edges { HalfEdge, by_edge, is_closed }
 import ./hinge_search { mark_hinges }
 import ./measure { area_vector, length, rounding, total_area }
-import ./sides { Side, by_edge, is_closed }
 
 // The parts of a gap are one seam if their areas cancel to less than this share of their sum. Two
 // equal parts do when they face each other within about 14°, since this is the sine of half that.
@@ -23,12 +23,12 @@ pub fn Hinges.empty() -> Hinges { Hinges { at_vertex: Map() } }
 pub fn Hinges.find(
   vertices: [Vertex],
   triangles: [Triangle?],
-  sides: [Side],
+  halves: [HalfEdge],
   weld_distance: F64,
 ) -> Hinges {
-  if is_closed(sides) { return Hinges.empty() }
+  if is_closed(halves) { return Hinges.empty() }
 
-  edges = by_edge(sides)
+  edges = by_edge(halves)
   var at_vertex = Map<Int, List<Int>>()
   for edge, is_hinge in mark_hinges(vertices, triangles, edges, weld_distance) {
     if not is_hinge { continue }
@@ -52,9 +52,9 @@ pub fn Hinges.has(self, edge: Int, vertex: Int) -> Bool {
 pub fn Hinges.part_rings(
   self,
   vertices: [Vertex],
-  edges: [[Side]],
-  take rings: List<List<Side>>,
-) -> List<List<Side>> {
+  edges: [[HalfEdge]],
+  take rings: List<List<HalfEdge>>,
+) -> List<List<HalfEdge>> {
   if @is_empty() { return rings }
 
   rings.flat_map(ring => {
@@ -64,11 +64,11 @@ pub fn Hinges.part_rings(
 }
 
 // Follows a ring, and cuts off a part whenever a hinge leads back to a vertex on the path.
-fn Hinges.cut(self, edges: [[Side]], ring: [Side]) -> List<List<Side>> {
-  var parts = List<List<Side>>(), path = List<Side>(), place_in_path = Map<Int, Int>()
-  for side in ring {
-    if @at_vertex.get(side.start) is some(own) {
-      var reached = own.filter_map(edge => both_ways(edges[edge], side.start))
+fn Hinges.cut(self, edges: [[HalfEdge]], ring: [HalfEdge]) -> List<List<HalfEdge>> {
+  var parts = List<List<HalfEdge>>(), path = List<HalfEdge>(), place_in_path = Map<Int, Int>()
+  for half in ring {
+    if @at_vertex.get(half.start) is some(own) {
+      var reached = own.filter_map(edge => both_ways(edges[edge], half.start))
       reached.retain(((back, _)) => place_in_path.has(back.end))
       reached.sort_by(((back, _)) => -place_in_path[back.end])
       for (back, onward) in reached {
@@ -78,10 +78,10 @@ fn Hinges.cut(self, edges: [[Side]], ring: [Side]) -> List<List<Side>> {
         path.push(onward)
       }
 
-      place_in_path[side.start] = path.size
+      place_in_path[half.start] = path.size
     }
 
-    path.push(side)
+    path.push(half)
   }
 
   parts + [path]
@@ -89,16 +89,16 @@ fn Hinges.cut(self, edges: [[Side]], ring: [Side]) -> List<List<Side>> {
 
 // Returns a hinge's side that leaves a vertex, and the one that arrives there. If they both run one
 // way, the hinge is on a gap, and not across it.
-fn both_ways(sharing: [Side], vertex: Int) -> (Side, Side)? {
+fn both_ways(sharing: [HalfEdge], vertex: Int) -> (HalfEdge, HalfEdge)? {
   [a, b] = sharing else panic("a hinge has two sides")
   if a.start == b.start { none } else if a.start == vertex { (a, b) } else { (b, a) }
 }
 
 // Returns true if each part is flat, as a missing face is, and they aren't one seam.
-fn are_separate_faces(vertices: [Vertex], parts: [List<Side>]) -> Bool {
+fn are_separate_faces(vertices: [Vertex], parts: [List<HalfEdge>]) -> Bool {
   var whole = Vertex.zero(), shown = 0.0, covered = 0.0
   for part in parts {
-    corners = part.map(side => side.start)
+    corners = part.map(half => half.start)
     normal = area_vector(corners.map(at => vertices[at]))
     whole += normal
     shown += length(normal)

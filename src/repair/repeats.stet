@@ -9,10 +9,10 @@ import graph { UnionFind }
 import ../bounds { BlockIndex }
 import ../mesh { Triangle, Vertex }
 import ../surface
-import ./sides { Side, by_edge, label_pieces }
+import ./half_edges { HalfEdge, by_edge, label_pieces }
 
 // Says for each triangle whether to drop it.
-pub fn find_repeats(vertices: [Vertex], triangles: [Triangle?], sides: [Side]) -> List<Bool> {
+pub fn find_repeats(vertices: [Vertex], triangles: [Triangle?], halves: [HalfEdge]) -> List<Bool> {
   copies = find_copies(triangles)
   var is_repeat = triangles.map(corners => corners is not none)
   var distinct: List<Triangle?> = List.filled(triangles.size, none)
@@ -25,8 +25,8 @@ pub fn find_repeats(vertices: [Vertex], triangles: [Triangle?], sides: [Side]) -
 
   if not is_repeat.has(true) { return is_repeat }
 
-  distinct_sides = sides.filter(side => not is_repeat[side.triangle])
-  edges = by_edge(distinct_sides)
+  distinct_halves = halves.filter(half => not is_repeat[half.triangle])
+  edges = by_edge(distinct_halves)
   var patches = Patches.new(edges, copies)
   patches.guess(times_given(vertices, distinct, edges, copies))
   patches.settle()
@@ -71,10 +71,10 @@ fn face_alike(one: Triangle?, other: Triangle?) -> Bool {
 fn times_given(
   vertices: [Vertex],
   distinct: [Triangle?],
-  edges: [[Side]],
+  edges: [[HalfEdge]],
   copies: [Copies],
 ) -> List<Int> {
-  repeated = edges.map(sharing => sharing.filter(side => copies[side.triangle].count > 1))
+  repeated = edges.map(sharing => sharing.filter(half => copies[half.triangle].count > 1))
   surface_of = label_pieces(
     repeated.filter_map(own => if own.is_empty() { none } else { own[..] }),
     copies.size,
@@ -124,9 +124,9 @@ fn is_in_solid(vertices: [Vertex], own: [Triangle], others: [Triangle], index: B
 data Patch { count: Int, triangles: List<Int> = [], border: List<Int> = [], is_wall: Bool = false }
 
 // The edges have only the earliest copy of each triangle.
-type Patches { edges: [[Side]], copies: [Copies], all: List<Patch>, patch_of: List<Int?> }
+type Patches { edges: [[HalfEdge]], copies: [Copies], all: List<Patch>, patch_of: List<Int?> }
 
-fn Patches.new(edges: [[Side]], copies: [Copies]) -> Patches {
+fn Patches.new(edges: [[HalfEdge]], copies: [Copies]) -> Patches {
   var joined = UnionFind.new()
   for sharing in edges {
     if is_within_patch(sharing, copies) {
@@ -147,8 +147,8 @@ fn Patches.new(edges: [[Side]], copies: [Copies]) -> Patches {
 
   for edge, sharing in edges {
     if is_within_patch(sharing, copies) { continue }
-    for side in sharing {
-      edit border = all[patch_of[side.triangle] else continue].border
+    for half in sharing {
+      edit border = all[patch_of[half.triangle] else continue].border
       if border.last() != edge { border.push(edge) }
     }
   }
@@ -156,15 +156,15 @@ fn Patches.new(edges: [[Side]], copies: [Copies]) -> Patches {
   Patches { edges, copies, all, patch_of }
 }
 
-fn is_within_patch(sharing: [Side], copies: [Copies]) -> Bool {
-  sharing.size == 2 and sharing.all(side => copies[side.triangle].count > 1)
+fn is_within_patch(sharing: [HalfEdge], copies: [Copies]) -> Bool {
+  sharing.size == 2 and sharing.all(half => copies[half.triangle].count > 1)
 }
 
 // Starts each patch as a wall, unless there's a sign that it's a repeat. Without this, repeats that
 // lie side by side could make each other's edges even.
 fn Patches.guess(edit self, times: [Int]) {
   for at in 0..@all.size {
-    around = @all[at].border.map(edge => @edges[edge].map(side => @copies[side.triangle].count))
+    around = @all[at].border.map(edge => @edges[edge].map(half => @copies[half.triangle].count))
 
     // A wall usually ends between two plain surfaces, or among other walls.
     runs_into_surface = around.any(counts => counts.size <= 2)
@@ -193,7 +193,7 @@ fn Patches.settle(edit self) {
     for at in waiting {
       if not @switch_if_better(at) { continue }
       for edge in @all[at].border {
-        again.extend(@edges[edge].filter_map(side => @patch_of[side.triangle]))
+        again.extend(@edges[edge].filter_map(half => @patch_of[half.triangle]))
       }
     }
 
@@ -214,7 +214,7 @@ fn Patches.switch_if_better(edit self, at: Int) -> Bool {
 fn Patches.faults_around(self, at: Int) -> Int {
   @all[at].border.sum(edge => {
     sharing = @edges[edge]
-    walls = sharing.count(side => @patch_of[side.triangle] is some(patch) and @all[patch].is_wall)
+    walls = sharing.count(half => @patch_of[half.triangle] is some(patch) and @all[patch].is_wall)
     if sharing.size == 1 { 1 + walls } else { (sharing.size + walls) % 2 }
   })
 }

@@ -2,9 +2,9 @@
 
 import graph { UnionFind }
 import ../mesh { Triangle, Vertex }
+import ./half_edges { HalfEdge }
 import ./hinges { Hinges }
 import ./measure { areas }
-import ./sides { Side }
 
 // Areas tie if they differ by less than this share of their sum, since rounding could account for
 // it.
@@ -14,7 +14,7 @@ const tie = 1e-12
 pub fn find_reversed(
   vertices: [Vertex],
   triangles: [Triangle?],
-  edges: [[Side]],
+  edges: [[HalfEdge]],
   hinges: Hinges,
 ) -> List<Bool> {
   // The number 2n stands for the way that triangle n faces, and 2n + 1 for the other way.
@@ -44,7 +44,7 @@ pub fn find_reversed(
 }
 
 // Returns the corner that's across from a side.
-fn tip(triangles: [Triangle?], side: Side) -> Int {
-  corners = triangles[side.triangle] else panic("a dropped triangle has no sides")
-  corners.sum() - side.start - side.end
+fn tip(triangles: [Triangle?], half: HalfEdge) -> Int {
+  corners = triangles[half.triangle] else panic("a dropped triangle has no sides")
+  corners.sum() - half.start - half.end
 }
