@@ -8,7 +8,7 @@
 
 import vectors { Vec2, vec2 }
 import ./bounds { Bounds }
-import ./exact { Axis, Exact, Vector, cross, difference }
+import ./exact { Coordinate, Exact, Vector, cross, difference }
 import ./mesh { Vertex }
 
 pub type Point = Vec2<F64>
@@ -64,17 +64,17 @@ fn Crossing.is_plainly(self, other: Crossing) -> Bool {
 }
 
 // Returns the sign of a's coordinate minus b's.
-internal fn compare(a: Crossing, b: Crossing, axis: Axis) -> Int {
-  gap = a.point.component(Int(axis)) - b.point.component(Int(axis))
+internal fn compare(a: Crossing, b: Crossing, coordinate: Coordinate) -> Int {
+  gap = a.point.component(Int(coordinate)) - b.point.component(Int(coordinate))
 
   // Upright walls make many ties, and their crossings aren't rounded.
-  is_exact = a.is_upright(axis) and b.is_upright(axis)
+  is_exact = a.is_upright(coordinate) and b.is_upright(coordinate)
   if is_exact or gap.abs() > a.error() + b.error() { return sign_of(gap) }
   if a.is_plainly(b) { return 0 }
 
   offset = a.exact().offset_from(b.exact())
-  at_level = offset.at_level.along(axis).sign()
-  if at_level != 0 { at_level } else { offset.drift.along(axis).sign() }
+  at_level = offset.at_level.along(coordinate).sign()
+  if at_level != 0 { at_level } else { offset.drift.along(coordinate).sign() }
 }
 
 // Returns 1 if c is to the left of the line from a to b, -1 if it's to the right, and 0 if it's on
@@ -112,8 +112,8 @@ fn exact_turn(a: Crossing, b: Crossing, c: Crossing) -> Int {
 
 fn sign_of(number: F64) -> Int { Int(number > 0.0) - Int(number < 0.0) }
 
-fn Crossing.is_upright(self, axis: Axis) -> Bool {
-  @below.component(Int(axis)) == @above.component(Int(axis))
+fn Crossing.is_upright(self, coordinate: Coordinate) -> Bool {
+  @below.component(Int(coordinate)) == @above.component(Int(coordinate))
 }
 
 // When the plane is lowered by e, the point is at (at_level + e * drift) / scale. The scale is

@@ -35,7 +35,7 @@ internal fn Exact.minus(self, other: Exact) -> Exact {
 
 fn Exact.in_units_of(self, exponent: Int) -> Integer { @mantissa.shl(@exponent - exponent) }
 
-internal type Axis = x | y
+internal type Coordinate = x | y
 internal data Vector { x: Exact, y: Exact }
 
 // Returns the way from `start` to `end`, as seen from above.
@@ -43,8 +43,8 @@ internal fn offset(start: Vec3<F64>, end: Vec3<F64>) -> Vector {
   Vector { x: difference(end.x, start.x), y: difference(end.y, start.y) }
 }
 
-internal fn Vector.along(self, axis: Axis) -> read Exact {
-  if axis is :x { @x } else { @y }
+internal fn Vector.along(self, coordinate: Coordinate) -> read Exact {
+  if coordinate is :x { @x } else { @y }
 }
 
 internal fn Vector.times(self, factor: Exact) -> Vector {

@@ -111,12 +111,12 @@ test "bodies are solid and cavities are holes, whichever bodies are inside out" 
   }
 }
 
-data Ring { is_hollow: Bool, is_reversed: Bool }
-type Rings = List<Ring> where it.size <= 4
+data RingBody { is_hollow: Bool, is_reversed: Bool }
+type RingBodies = List<RingBody> where it.size <= 4
 
 test "turning rings that are in each other's bores changes no layer, at any slant or scale" (
   seed: u32,
-  rings: Rings,
+  rings: RingBodies,
 ) {
   var rng = random.new(seed), upright = List<Shape>(), given = List<Shape>()
   for at, ring in rings {

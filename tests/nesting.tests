@@ -124,10 +124,10 @@ test "a hole stays in its loop, though another loop comes between them in size" 
 }
 
 // How far a shell's side is inside that of the shell around it.
-type Gap = touching | least | wide
-type Shells = List<[Gap; 4]> where it.size <= 6
+type Clearance = touching | least | wide
+type Shells = List<[Clearance; 4]> where it.size <= 6
 
-fn Gap.inward(self, side: F64) -> F64 {
+fn Clearance.inward(self, side: F64) -> F64 {
   match self {
     :touching => side
     :least => side.nextafter(0.0)
@@ -142,9 +142,9 @@ test "shells stay in each other, whichever of their sides touch or nearly touch"
   var sides = [-1.1, -0.7, 2.3, 1.9]
   var parts: List<Shape> = [block(sides[0], sides[1], sides[2], sides[3])]
   var expected: List<(LoopKind, Int?)> = [(:outer, none)]
-  for gaps in shells {
+  for clearances in shells {
     is_hole = parts.size % 2 == 1
-    for at, gap in gaps { sides[at] = gap.inward(sides[at]) }
+    for at, clearance in clearances { sides[at] = clearance.inward(sides[at]) }
     shell = block(sides[0], sides[1], sides[2], sides[3])
     expected.push((if is_hole { :hole } else { :outer }, parts.size - 1))
     parts.push(shell.inverted_if(is_hole))

@@ -113,22 +113,22 @@ fn model_cut(corners: [Vertex], level: F64) -> (Point, Point)? {
   (try start, try end)
 }
 
-data Side { triangle: Int, start: Point, end: Point }
+data OutlineSide { triangle: Int, start: Point, end: Point }
 
-fn sides_of(points: [Point], triangles: [Int]) -> List<Side> {
+fn sides_of(points: [Point], triangles: [Int]) -> List<OutlineSide> {
   List.filled_by(triangles.size, at => {
-    Side { triangle: triangles[at], start: points[at], end: points[(at + 1) % points.size] }
+    OutlineSide { triangle: triangles[at], start: points[at], end: points[(at + 1) % points.size] }
   })
 }
 
-fn sides_in(layer: Layer) -> List<Side> {
+fn sides_in(layer: Layer) -> List<OutlineSide> {
   layer.loops.flat_map(outline => sides_of(outline.points, outline.triangles))
     + layer.open_chains.flat_map(chain => sides_of(chain.points, chain.triangles))
     + layer.contacts.flat_map(contact => sides_of(contact.points, contact.triangles))
 }
 
 // Returns true if the sides that are named for a triangle are just its cut.
-fn are_its_cut(found: [Side], corners: [Vertex], level: F64, slack: Point) -> Bool {
+fn are_its_cut(found: [OutlineSide], corners: [Vertex], level: F64, slack: Point) -> Bool {
   (start, end) = model_cut(corners, level) else return found.is_empty()
   (found.size == 1 or (found.is_empty() and is_near(start, end, slack)))
     and found.all(side => is_near(side.start, start, slack) and is_near(side.end, end, slack))

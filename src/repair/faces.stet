@@ -10,24 +10,24 @@ import ./half_edges { is_proper }
 import ./subdivision { without_holes }
 
 // What one fill would cover. Only a flat rim has holes.
-pub data Face { rim: Rim, holes: List<Rim> }
+pub data MissingFace { rim: Rim, holes: List<Rim> }
 
 // The faces and their holes stay in the order of the rims.
-pub fn find_faces(vertices: [Vertex], take rims: List<Rim>) -> List<Face> {
+pub fn find_faces(vertices: [Vertex], take rims: List<Rim>) -> List<MissingFace> {
   owners = find_owners(vertices, rims)
 
-  var faces = List<Face>(), holes = Map<Int, List<Rim>>()
+  var faces = List<MissingFace>(), holes = Map<Int, List<Rim>>()
   for hole in owners.keys().sorted() { holes.get_or_insert(owners[hole], []).push(rims[hole]) }
   for at, rim in take rims {
     if not owners.has(at) {
-      faces.push(Face { rim, holes: holes.swap_remove(at) else [] })
+      faces.push(MissingFace { rim, holes: holes.swap_remove(at) else [] })
     }
   }
 
   faces
 }
 
-pub fn Face.is_mended_by(self, area: F64) -> Bool {
+pub fn MissingFace.is_mended_by(self, area: F64) -> Bool {
   if @holes.is_empty() { return are_mended_by(@rim.pieces, area) }
 
   var pieces = @rim.pieces + @holes.flat_map(hole => hole.pieces)
@@ -37,7 +37,7 @@ pub fn Face.is_mended_by(self, area: F64) -> Bool {
 }
 
 // Returns triangles that close each of the rings, and cover only what lies between them.
-pub fn Face.cover(self, vertices: [Vertex]) -> List<Triangle> {
+pub fn MissingFace.cover(self, vertices: [Vertex]) -> List<Triangle> {
   if @holes.is_empty() { return cover(vertices, @rim.vertices.reversed()) }
 
   outside = @rim.places(vertices)

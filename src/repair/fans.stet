@@ -19,7 +19,7 @@ pub fn find_fans(vertices: [Vertex], triangles: [Triangle?], edges: [[HalfEdge]]
     if sharing is [a, b] { _ = patches.union(a.triangle, b.triangle) }
   }
 
-  var links = Links { triangles, beyond: List.filled(3 * triangles.size, none) }
+  var adjacency = Adjacency { triangles, beyond: List.filled(3 * triangles.size, none) }
   var open = List<HalfEdge>()
   for sharing in edges {
     var left = copy sharing
@@ -29,35 +29,35 @@ pub fn find_fans(vertices: [Vertex], triangles: [Triangle?], edges: [[HalfEdge]]
       left = left
         .sorted_by(half => patches.find(half.triangle))
         .chunks_by(half => patches.find(half.triangle))
-        .flat_map(own => links.pair(own))
+        .flat_map(own => adjacency.pair(own))
     }
 
-    for half in links.pair(left) {
-      links.set(half, :gap(open.size))
+    for half in adjacency.pair(left) {
+      adjacency.set(half, :gap(open.size))
       open.push(half)
     }
   }
 
-  open.map(half => links.fan_from(vertices, half))
+  open.map(half => adjacency.fan_from(vertices, half))
 }
 
 // `beyond` has three places for each triangle, for the sides that start at its corners.
-type Links { triangles: [Triangle?], beyond: List<Beyond?> }
+type Adjacency { triangles: [Triangle?], beyond: List<Beyond?> }
 
-fn Links.corners(self, triangle: Int) -> Triangle {
+fn Adjacency.corners(self, triangle: Int) -> Triangle {
   @triangles[triangle] else panic("a dropped triangle has no sides")
 }
 
-fn Links.corner_at(self, triangle: Int, vertex: Int) -> Int {
+fn Adjacency.corner_at(self, triangle: Int, vertex: Int) -> Int {
   @corners(triangle).find(vertex) else panic("a triangle has the ends of its sides")
 }
 
-fn Links.set(edit self, half: HalfEdge, found: Beyond) {
+fn Adjacency.set(edit self, half: HalfEdge, found: Beyond) {
   @beyond[3 * half.triangle + @corner_at(half.triangle, half.start)] = found
 }
 
 // Links sides of one edge that run opposite ways, and returns those that are left.
-fn Links.pair(edit self, sharing: [HalfEdge]) -> List<HalfEdge> {
+fn Adjacency.pair(edit self, sharing: [HalfEdge]) -> List<HalfEdge> {
   var left = List<HalfEdge>()
   for half in sharing {
     if left.last()?.start == half.end and left.pop() is some(partner) {
@@ -72,7 +72,7 @@ fn Links.pair(edit self, sharing: [HalfEdge]) -> List<HalfEdge> {
 }
 
 // No two sides lead to the same one, and none leads to an open one, so this can't go in circles.
-fn Links.fan_from(self, vertices: [Vertex], arriving: HalfEdge) -> Fan {
+fn Adjacency.fan_from(self, vertices: [Vertex], arriving: HalfEdge) -> Fan {
   var triangle = arriving.triangle, normal = Vertex.zero()
   loop {
     (corners, corner) = (@corners(triangle), @corner_at(triangle, arriving.end))

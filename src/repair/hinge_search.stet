@@ -19,7 +19,7 @@ pub fn mark_hinges(
     triangles,
     edges,
     weld_distance,
-    spokes: open_spokes(vertices, edges),
+    branches: open_branches(vertices, edges),
   }
 
   cracks = damage.cracks()
@@ -44,39 +44,39 @@ type Damage {
   triangles: [Triangle?],
   edges: [[HalfEdge]],
   weld_distance: F64,
-  spokes: List<Spoke>,
+  branches: List<Branch>,
 }
 
 // An edge, as it leads away from one of its ends.
-data Spoke { start: Int, end: Int, edge: Int }
+data Branch { start: Int, end: Int, edge: Int }
 
-// Returns the spokes between vertices that are on open edges, unless none could be a hinge. Those
+// Returns the branches between vertices that are on open edges, unless none could be a hinge. Those
 // from one vertex are together, and any that lead the same way are next to each other.
-fn open_spokes(vertices: [Vertex], edges: [[HalfEdge]]) -> List<Spoke> {
+fn open_branches(vertices: [Vertex], edges: [[HalfEdge]]) -> List<Branch> {
   is_open = open_vertices(edges, vertices.size)
-  var spokes = List<Spoke>()
+  var branches = List<Branch>()
   if edges.any(sharing => sharing is [half, _] and is_open[half.start] and is_open[half.end]) {
     for edge, sharing in edges {
       (a, b) = (sharing[0].start, sharing[0].end)
       if is_open[a] and is_open[b] {
-        spokes.extend([Spoke { start: a, end: b, edge }, Spoke { start: b, end: a, edge }])
+        branches.extend([Branch { start: a, end: b, edge }, Branch { start: b, end: a, edge }])
       }
     }
   }
 
   // The slant is one that a model is unlikely to be symmetric about.
-  spokes.sort_by(spoke => {
-    way = vertices[spoke.end] - vertices[spoke.start]
+  branches.sort_by(branch => {
+    way = vertices[branch.end] - vertices[branch.start]
     way.dot(vec3(0.4301, 0.5698, 0.7549)) / length(way)
   })
 
-  spokes.sort_by_int(spoke => spoke.start)
-  spokes
+  branches.sort_by_int(branch => branch.start)
+  branches
 }
 
-fn Damage.spokes_from(self, vertex: Int) -> [Spoke] {
-  rest = @spokes[@spokes.partition_point(spoke => spoke.start < vertex)..]
-  rest[..rest.partition_point(spoke => spoke.start == vertex)]
+fn Damage.branches_from(self, vertex: Int) -> [Branch] {
+  rest = @branches[@branches.partition_point(branch => branch.start < vertex)..]
+  rest[..rest.partition_point(branch => branch.start == vertex)]
 }
 
 // Says whether a vertex is on the line between two others, but for rounding or a weld.
@@ -99,17 +99,17 @@ fn Damage.is_sliver(self, half: HalfEdge) -> Bool {
 data Crack { long: Int, short: Int }
 
 fn Damage.cracks(self) -> List<Crack> {
-  var cracks = List<Crack>(), waiting = List<Spoke>()
-  for at in 1..@spokes.size {
-    for (short, long) in [(@spokes[at - 1], @spokes[at]), (@spokes[at], @spokes[at - 1])] {
+  var cracks = List<Crack>(), waiting = List<Branch>()
+  for at in 1..@branches.size {
+    for (short, long) in [(@branches[at - 1], @branches[at]), (@branches[at], @branches[at - 1])] {
       if short.start != long.start or not @is_between(long.start, short.end, long.end) { continue }
 
       var seen = Set<Int>()
       waiting.push(short)
-      while waiting.pop() is some(spoke) {
-        cracks.push(Crack { long: long.edge, short: spoke.edge })
-        if spoke.end == long.end or not seen.add(spoke.end) { continue }
-        waiting.extend(@spokes_from(spoke.end).filter(next => {
+      while waiting.pop() is some(branch) {
+        cracks.push(Crack { long: long.edge, short: branch.edge })
+        if branch.end == long.end or not seen.add(branch.end) { continue }
+        waiting.extend(@branches_from(branch.end).filter(next => {
           next.end == long.end or @is_between(next.start, next.end, long.end)
         }))
       }
@@ -123,28 +123,28 @@ fn Damage.cracks(self) -> List<Crack> {
 // Facing isn't settled yet, so the gaps here are the tangles of edges that have an odd number.
 fn Damage.chords(self) -> List<Int> {
   var tangles = UnionFind.new(), is_on_gap = List.filled(@vertices.size, false)
-  for spoke in @spokes {
-    if @edges[spoke.edge].size % 2 == 0 { continue }
-    is_on_gap[spoke.start] = true
-    _ = tangles.union(spoke.start, spoke.end)
+  for branch in @branches {
+    if @edges[branch.edge].size % 2 == 0 { continue }
+    is_on_gap[branch.start] = true
+    _ = tangles.union(branch.start, branch.end)
   }
 
   var chords = List<Int>(), run = List<Int>()
-  for first in @spokes {
+  for first in @branches {
     if not is_on_gap[first.start] { continue }
 
-    var spoke = first
+    var branch = first
     run.clear()
-    while @edges[spoke.edge].size == 2 {
-      run.push(spoke.edge)
-      if is_on_gap[spoke.end] {
-        is_chord = tangles.find(first.start) == tangles.find(spoke.end)
-        if is_chord and first.start < spoke.end { chords.extend(run) }
+    while @edges[branch.edge].size == 2 {
+      run.push(branch.edge)
+      if is_on_gap[branch.end] {
+        is_chord = tangles.find(first.start) == tangles.find(branch.end)
+        if is_chord and first.start < branch.end { chords.extend(run) }
         break
       }
 
-      onward = @spokes_from(spoke.end)
-      spoke = onward.first_where(next => @is_between(first.start, next.start, next.end)) else break
+      onward = @branches_from(branch.end)
+      branch = onward.first_where(next => @is_between(first.start, next.start, next.end)) else break
     }
   }
 

@@ -9,7 +9,7 @@ import vectors { vec2 }
 import ../crossing { Point }
 import ./flats { is_left }
 
-data Corner { place: Point, previous: Int, next: Int }
+data RingCorner { place: Point, previous: Int, next: Int }
 
 // The rings have the inside on their left, and don't touch. Their corners are numbered in one run,
 // and each part is a list of those numbers. Whatever the rings are like, the parts run along each
@@ -18,11 +18,11 @@ pub fn without_holes(rings: [List<Point>]) -> List<List<Int>> {
   // A slant keeps the line from coming to a whole row of corners at once.
   slant = vec2(1.0.cos(), 1.0.sin())
 
-  var corners = List<Corner>()
+  var corners = List<RingCorner>()
   for ring in rings {
     first = corners.size
     for at, point in ring {
-      corners.push(Corner {
+      corners.push(RingCorner {
         place: point.rotate(slant),
         previous: first + (at + ring.size - 1) % ring.size,
         next: first + (at + 1) % ring.size,
@@ -31,7 +31,7 @@ pub fn without_holes(rings: [List<Point>]) -> List<List<Int>> {
   }
 
   var cuts = Set.of(cuts_back(corners))
-  cuts.extend(cuts_back(corners.map(corner => Corner { ..corner, place: -corner.place })))
+  cuts.extend(cuts_back(corners.map(corner => RingCorner { ..corner, place: -corner.place })))
   parts_between(corners, cuts)
 }
 
@@ -40,7 +40,7 @@ pub fn without_holes(rings: [List<Point>]) -> List<List<Int>> {
 data Stretch { side: Int, last: Int }
 
 // Sweeps upward, and returns each cut with its earlier corner first.
-fn cuts_back(corners: [Corner]) -> List<(Int, Int)> {
+fn cuts_back(corners: [RingCorner]) -> List<(Int, Int)> {
   var cuts = List<(Int, Int)>(), line = List<Stretch>()
   var is_passed = List.filled(corners.size, false)
   upward = List
@@ -48,7 +48,7 @@ fn cuts_back(corners: [Corner]) -> List<(Int, Int)> {
     .sorted_by(at => { (corners[at].place.y, corners[at].place.x) })
 
   for at in upward {
-    Corner { place, previous, next } = corners[at]
+    RingCorner { place, previous, next } = corners[at]
     on_left = line.partition_point(Stretch { side, .. } => {
       side != at and is_left(place, (corners[side].place, corners[corners[side].next].place))
     })
@@ -82,7 +82,7 @@ fn cuts_back(corners: [Corner]) -> List<(Int, Int)> {
 }
 
 // Follows the sides and the cuts, and turns as far left as it can at each corner.
-fn parts_between(corners: [Corner], cuts: Set<(Int, Int)>) -> List<List<Int>> {
+fn parts_between(corners: [RingCorner], cuts: Set<(Int, Int)>) -> List<List<Int>> {
   var ends = List.filled(corners.size, List<Int>())
   for (a, b) in cuts {
     if corners[a].next == b or corners[b].next == a { continue }
@@ -91,7 +91,7 @@ fn parts_between(corners: [Corner], cuts: Set<(Int, Int)>) -> List<List<Int>> {
   }
 
   var onward = Map<(Int, Int), Int>()
-  for at, Corner { place, previous, next } in corners {
+  for at, RingCorner { place, previous, next } in corners {
     ahead = corners[next].place - place
     ends[at].sort_by(end => {
       way = corners[end].place - place
