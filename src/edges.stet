@@ -20,14 +20,13 @@ internal type Neighbors = [Int?; 3]
 // it they run.
 type NumberedHalfEdge { edge: Int, triangle: Int, side: SideNumber, is_forward: Bool }
 
-// How to pair the sides of an edge that has more than two. They're paired as wedges, unless there's
-// a body for each triangle. `link` notes whether there's such an edge, and whether it's tangled,
-// which means that solid and space don't take turns around it.
-internal data Pairing {
-  body_of: List<Size> = [],
-  has_shared_edge: Bool = false,
-  is_tangled: Bool = false,
-}
+// How to pair the sides of a shared edge, which is one that has more than two. `by_body` holds each
+// triangle's body.
+internal type Pairing = by_wedge | by_body(List<Size>)
+
+// Whether a mesh has shared edges. They're `tangled` if solid and space don't take turns around
+// one.
+internal type SharedEdges = absent | alternating | tangled
 
 internal fn next_corner(corner: SideNumber) -> SideNumber {
   if corner == 2 { 0 } else { corner + 1 }
@@ -38,14 +37,14 @@ internal fn next_corner(corner: SideNumber) -> SideNumber {
 internal fn link(
   vertices: [Vertex],
   triangles: [Triangle],
-  edit pairing: Pairing,
-) -> List<Neighbors> {
+  pairing: Pairing,
+) -> (List<Neighbors>, SharedEdges) {
   proved require every vertex in vertices { not vertex.z.is_nan() }
   proved require are_proper(triangles, vertices.size)
 
-  claim are_paired(triangles, result)
-  claim has_only_real_gaps(triangles, result)
-  claim has_no_gaps(result) == is_balanced(triangles)
+  claim are_paired(triangles, result.0)
+  claim has_only_real_gaps(triangles, result.0)
+  claim has_no_gaps(result.0) == is_balanced(triangles)
 
   halves = sorted_halves(triangles, vertices.size)
   var links = Links {
@@ -71,14 +70,14 @@ internal fn link(
 
     var end = first + 1
     while end < halves.size and halves[end].edge == halves[first].edge { end += 1 }
-    links.pair_up(vertices, triangles, halves, halves[first..end], edit pairing)
+    links.pair_up(vertices, triangles, halves, halves[first..end], pairing)
     first = end
   }
 
   proof no_pair_is_left(links, halves)
   proof gaps_match_surpluses(links)
 
-  links.neighbors
+  (links.neighbors, links.shared_edges)
 }
 
 internal fn has_no_gaps(neighbors: [Neighbors]) -> Bool {
@@ -130,7 +129,11 @@ fn sorted_halves(triangles: [Triangle], vertex_count: Int) -> List<NumberedHalfE
 fn edge_between(a: Int, b: Int, vertex_count: Int) -> Int { min(a, b) * vertex_count + max(a, b) }
 
 // The sides that have been paired so far.
-type Links { triangles: ProofOnly<List<Triangle>>, neighbors: List<Neighbors> }
+type Links {
+  triangles: ProofOnly<List<Triangle>>,
+  neighbors: List<Neighbors>,
+  shared_edges: SharedEdges = :absent,
+}
   claim are_paired(@triangles, @neighbors)
   claim every start: Int {
     every end: Int { linked_surplus(@triangles, @neighbors, start, end) == 0 }
@@ -143,7 +146,7 @@ fn Links.pair_up(
   triangles: [Triangle],
   halves: [NumberedHalfEdge],
   sharing: [NumberedHalfEdge],
-  edit pairing: Pairing,
+  pairing: Pairing,
 ) {
   proved require every vertex in vertices { not vertex.z.is_nan() }
   proved require triangles == @triangles and sharing.size > 0
@@ -155,7 +158,7 @@ fn Links.pair_up(
   if sharing is [a, b] {
     if a.is_forward != b.is_forward { @join(a, b) }
   } else if sharing.size > 2 {
-    @join_wedges(vertices, triangles, halves, sharing, edit pairing)
+    @join_wedges(vertices, triangles, halves, sharing, pairing)
   }
 }
 
@@ -260,7 +263,7 @@ fn Links.join_wedges(
   triangles: [Triangle],
   halves: [NumberedHalfEdge],
   sharing: [NumberedHalfEdge],
-  edit pairing: Pairing,
+  pairing: Pairing,
 ) {
   proved require every vertex in vertices { not vertex.z.is_nan() }
   proved require triangles == @triangles and sharing.size > 0
@@ -269,7 +272,14 @@ fn Links.join_wedges(
   claim @differs_only_on(old self, sharing[0].ends(triangles))
   claim @has_no_pair_among(sharing)
 
-  spokes = sorted_spokes(vertices, triangles, halves, sharing, edit pairing)
+  spokes = sorted_spokes(vertices, triangles, halves, sharing, pairing)
+  takes_turns = spokes.chunks_by(spoke => spoke.is_leaving).size == spokes.size
+  @shared_edges = if takes_turns and @shared_edges is not :tangled {
+    :alternating
+  } else {
+    :tangled
+  }
+
   pairs = wedges(spokes)
   for done, (leaving, arriving) in pairs {
     invariant every at, spoke in spokes {
@@ -286,7 +296,7 @@ fn sorted_spokes(
   triangles: [Triangle],
   halves: [NumberedHalfEdge],
   sharing: [NumberedHalfEdge],
-  edit pairing: Pairing,
+  pairing: Pairing,
 ) -> List<Spoke> {
   proved require every vertex in vertices { not vertex.z.is_nan() }
   proved require sharing.size > 0 and sharing.all_distinct(half => half.id())
@@ -305,14 +315,12 @@ fn sorted_spokes(
   }
 
   var spokes = spokes_around(vertices, triangles, halves, sharing)
-  if pairing.body_of.is_empty() {
-    spokes.sort_with(is_before)
-  } else {
-    spokes.sort_by(spoke => (pairing.body_of[spoke.half.triangle], not spoke.is_leaving))
+  match pairing {
+    :by_wedge => spokes.sort_with(is_before)
+    :by_body(body_of) =>
+      spokes.sort_by(spoke => (body_of[spoke.half.triangle], not spoke.is_leaving))
   }
 
-  pairing.has_shared_edge = true
-  if spokes.chunks_by(spoke => spoke.is_leaving).size < spokes.size { pairing.is_tangled = true }
   spokes
 }
 

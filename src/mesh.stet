@@ -3,7 +3,7 @@
 part proofs/mesh
 
 import vectors { Vec3 }
-import ./edges { Neighbors, Pairing, has_no_gaps }
+import ./edges { Neighbors, SharedEdges, has_no_gaps }
 import ./facing
 import ./shells
 import ./surface { Surface }
@@ -73,17 +73,16 @@ pub fn Mesh.new(take vertices: List<Vertex>, triangles: [Triangle]) -> Mesh fail
 
   var held: ProofOnly<List<Triangle>> = proof_only(triangles)
   var faces = sorted_faces(vertices, triangles)
-  var wedges = Pairing {}
-  var neighbors = edges.link(vertices, faces.map(face => face.corners), edit wedges)
+  var (neighbors, shared_edges) = edges.link(vertices, faces.map(face => face.corners), :by_wedge)
   var shell_of = shells.label(neighbors)
 
   // A mesh with gaps has no inside to go by.
   has_gaps = not has_no_gaps(neighbors)
   if not has_gaps {
-    is_chosen = faces_to_turn(vertices, faces, neighbors, shell_of, wedges)
+    is_chosen = faces_to_turn(vertices, faces, neighbors, shell_of, shared_edges)
     if is_chosen.has(true) {
       turn(edit faces, edit held, is_chosen)
-      neighbors = edges.link(vertices, faces.map(face => face.corners), edit wedges)
+      neighbors = edges.link(vertices, faces.map(face => face.corners), :by_wedge).0
       shell_of = shells.label(neighbors)
     }
   }
@@ -125,13 +124,13 @@ pub fn Mesh.is_closed(self) -> Bool {
   not @has_gaps
 }
 
-// Says which faces of a closed mesh are inside out. They're linked as `wedges` paired them.
+// Says which faces of a closed mesh are inside out. They've been linked by wedge.
 fn faces_to_turn(
   vertices: [Vertex],
   faces: [Face],
   neighbors: [Neighbors],
   shell_of: [Int],
-  wedges: Pairing,
+  shared_edges: SharedEdges,
 ) -> List<Bool> {
   proved require every vertex in vertices { is_in_range(vertex) }
   proved require every face in faces {
@@ -149,8 +148,13 @@ fn faces_to_turn(
 
   // Wedges can only have joined an inside-out body to another if something faces inward.
   found = surfaces(vertices, faces, shell_of)
-  if not (wedges.is_tangled
-      or (wedges.has_shared_edge and found.any(surface => surface.faces_inward(vertices)))) {
+  may_be_joined = match shared_edges {
+    :absent => false
+    :alternating => found.any(surface => surface.faces_inward(vertices))
+    :tangled => true
+  }
+
+  if not may_be_joined {
     is_inside_out = facing.find_inside_out(vertices, found)
     is_chosen = shell_of.map(shell => is_inside_out[shell])
     proof turning_shells_keeps_balance(faces.map(face => face.corners), neighbors, is_chosen)
@@ -158,8 +162,7 @@ fn faces_to_turn(
   }
 
   triangles = faces.map(face => face.corners)
-  var bodies = Pairing { body_of: edges.find_bodies(vertices, triangles) }
-  apart = edges.link(vertices, triangles, edit bodies)
+  (apart, _) = edges.link(vertices, triangles, :by_body(edges.find_bodies(vertices, triangles)))
   surface_of = shells.label(apart)
   is_inside_out = facing.find_inside_out(vertices, surfaces(vertices, faces, surface_of))
   is_chosen = surface_of.map(shell => is_inside_out[shell])
