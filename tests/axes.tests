@@ -5,7 +5,7 @@ import vectors { vec2, vec3 }
 import ./damage { repaired, without }
 import ./shapes { Shape, box, box_top, loose, together }
 
-fn box_b() -> Shape { box([0.0; 3], [10.0, 20.0, 30.0]) }
+fn oblong() -> Shape { box([0.0; 3], [10.0, 20.0, 30.0]) }
 
 // Returns the start and the triangle of each side, from the one that starts at the origin.
 fn sides(outline: Loop) -> List<(F64, F64, Int)> {
@@ -24,7 +24,7 @@ fn only_loop(layer: Layer) -> read Loop {
 
 test "a box's section is in the other two coordinates, and runs counterclockwise" {
   (axis, width, height) = each((Axis.x, 20.0, 30.0), (Axis.y, 10.0, 30.0), (Axis.z, 10.0, 20.0))
-  layer = slice_at(box_b().mesh(), 5.0, axis)
+  layer = slice_at(oblong().mesh(), 5.0, axis)
   expect layer.level == 5.0 and only_loop(layer).area == width * height
 
   // The other points are where the plane crosses a wall's diagonal.
@@ -34,7 +34,7 @@ test "a box's section is in the other two coordinates, and runs counterclockwise
 }
 
 test "the axis is z unless another is chosen" {
-  mesh = box_b().mesh()
+  mesh = oblong().mesh()
   expect slice_at(mesh, 5.0) == slice_at(mesh, 5.0, axis: :z)
   expect slice_at(mesh, 5.0).area() == 200.0
   expect slice(mesh, [5.0]) == [slice_at(mesh, 5.0)]
@@ -43,7 +43,7 @@ test "the axis is z unless another is chosen" {
 
 test "a box has one outline at its far side, and none at its near side" {
   (axis, far, area) = each((Axis.x, 10.0, 600.0), (Axis.y, 20.0, 300.0))
-  (mesh, levels) = (box_b().mesh(), [0.0, far, far + 1.0])
+  (mesh, levels) = (oblong().mesh(), [0.0, far, far + 1.0])
   layers = slice(mesh, levels, axis)
   expect layers.size == 3 and only_loop(layers[1]).area == area
   for at in [0, 2] {
@@ -56,7 +56,7 @@ test "a box has one outline at its far side, and none at its near side" {
 }
 
 test "bad levels are refused along x and y, before any layer is delivered" {
-  mesh = box_b().mesh()
+  mesh = oblong().mesh()
   expect slice(mesh, [1.0, 3.0, 2.0], :y) fails :out_of_order(2)
   expect slice(mesh, [1.0, F64.infinity()], :x) fails :not_finite(1)
   expect slice_at(mesh, F64.nan(), each(Axis.all)) fails :not_finite(0)
@@ -67,7 +67,7 @@ test "bad levels are refused along x and y, before any layer is delivered" {
   expect delivered == 0
 }
 
-expect slice(box_b().mesh(), [], :x).is_empty()
+expect slice(oblong().mesh(), [], :x).is_empty()
 expect slice(Shape {}.mesh(), [1.0], :y).map(layer => layer.area()) == [0.0]
 
 test "each side names its own triangle, and a tip on the plane is a contact" {
@@ -87,7 +87,7 @@ test "each side names its own triangle, and a tip on the plane is a contact" {
 }
 
 test "a cavity is a hole from the side and the front, even in a mesh that's inside out" {
-  hollow = together([box_b(), box([2.0, 4.0, 6.0], [8.0, 16.0, 24.0]).inverted()])
+  hollow = together([oblong(), box([2.0, 4.0, 6.0], [8.0, 16.0, 24.0]).inverted()])
   shape = each(hollow, hollow.inverted())
   expect shape.section(5.0, :x) == [(:outer, 600.0, none), (:hole, 216.0, 0)]
   expect shape.section(10.0, :y) == [(:outer, 300.0, none), (:hole, 108.0, 0)]
@@ -95,7 +95,7 @@ test "a cavity is a hole from the side and the front, even in a mesh that's insi
 
 test "loops run from left to right in the layer's coordinates" {
   shape = together([
-    box_b(),
+    oblong(),
     box([-5.0, -5.0, 0.0], [-1.0, 15.0, 2.0]),
     box([0.0, -9.0, 0.0], [10.0, -6.0, 2.0]),
   ])
@@ -105,7 +105,7 @@ test "loops run from left to right in the layer's coordinates" {
 }
 
 test "a gap in the top shows from the side, and one repair serves both views" {
-  shape = without(box_b(), [box_top[each(0, 1)]])
+  shape = without(oblong(), [box_top[each(0, 1)]])
   layer = slice_at(shape.mesh(), 5.0, :x)
   expect layer.open_chains.size == 1 and layer.loops.is_empty()
 
@@ -117,10 +117,10 @@ test "a gap in the top shows from the side, and one repair serves both views" {
 }
 
 test "an open chain along y has the solid on its left, and its edges rise along y" {
-  expect box_b().triangles[box_top[0]] == [4, 5, 6]
+  expect oblong().triangles[box_top[0]] == [4, 5, 6]
 
   [chain] =
-    slice_at(without(box_b(), [box_top[0]]).mesh(), 5.0, :y).open_chains else panic("one gap")
+    slice_at(without(oblong(), [box_top[0]]).mesh(), 5.0, :y).open_chains else panic("one gap")
   expect chain.points[..2] == [vec2(2.5, 30.0), vec2(0.0, 30.0)]
   expect chain.points.last() == vec2(10.0, 30.0)
   expect chain.start_edge == Edge { below: 4, above: 6 }

@@ -4,11 +4,11 @@ import slicer { Axis, Gap, LoopKind, Repair, Triangle, Vertex, slice_at }
 import vectors { vec3 }
 import ./shapes { Shape, cube, summary, together, tube }
 
-// The ticket's box A. Triangles 0 to 7 are its walls, and 2 and 3 are the one at x = 10.
-pub fn box_a() -> Shape { cube(0.0, 10.0) }
+// The body that most repairs start from. Triangles 2 and 3 are its wall at x = 10.
+pub fn solid_cube() -> Shape { cube(0.0, 10.0) }
 
 // The same, with a cavity from 2 to 8 whose triangles come last.
-pub fn hollow_cube() -> Shape { together([box_a(), cube(2.0, 8.0).inverted()]) }
+pub fn hollow_cube() -> Shape { together([solid_cube(), cube(2.0, 8.0).inverted()]) }
 
 pub fn tall_tube(steps: Int) -> Shape { tube(5.0, 10.0, height: 20.0, steps: steps) }
 

@@ -2,7 +2,7 @@
 
 import random
 import slicer { Triangle, slice_at }
-import ./damage { box_a, numbers, repaired, without }
+import ./damage { numbers, repaired, solid_cube, without }
 import ./shapes { Shape, box, box_top, circle, octahedron, revolve, together }
 
 fn share_an_edge(a: Triangle, b: Triangle) -> Bool { a.count(corner => b.has(corner)) > 1 }
@@ -19,7 +19,7 @@ test "a chain of gaps around a tube isn't taken for two cut ends" {
 
 fn expect_each_is_found(seed: u32) {
   var rng = random.new(seed), missing = List<Int>()
-  whole = each(box_a(), box([0.0; 3], [10.0, 8.0, 3.0]), torus()).shuffled(seed)
+  whole = each(solid_cube(), box([0.0; 3], [10.0, 8.0, 3.0]), torus()).shuffled(seed)
   for at in 0..1 + rng.below(whole.triangles.size / 3) {
     if not missing.any(other => share_an_edge(whole.triangles[at], whole.triangles[other])) {
       missing.push(at)
@@ -33,7 +33,7 @@ fn expect_each_is_found(seed: u32) {
 }
 
 test "a triangle that only hangs on by its corners is part of the surface" {
-  whole = each(box_a(), box([0.0; 3], [10.0, 8.0, 0.1]), octahedron(), torus())
+  whole = each(solid_cube(), box([0.0; 3], [10.0, 8.0, 0.1]), octahedron(), torus())
   island = whole.triangles[each(0..8)]
   around = numbers(0, whole.triangles.size).filter(at => {
     whole.triangles[at] != island and share_an_edge(whole.triangles[at], island)
@@ -47,7 +47,7 @@ test "a triangle that only hangs on by its corners is part of the surface" {
 
 test "cups that touch along their edges each get their own lid" (seed: u32) {
   cups = numbers(0, 9).filter(at => at % 2 == 1).map(at => {
-    without(box_a(), box_top).moved(10.0 * F64(at % 3), 10.0 * F64(at / 3), 0.0)
+    without(solid_cube(), box_top).moved(10.0 * F64(at % 3), 10.0 * F64(at / 3), 0.0)
   })
 
   repair = repaired(together(cups).welded().shuffled(seed), limit: 1000.0)

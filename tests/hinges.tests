@@ -4,7 +4,7 @@ import random { Rng }
 import slicer { Axis, Repair, Vertex, slice_at }
 import vectors { vec3 }
 import ./damage {
-  box_a, hollow_cube, numbers, repaired, reversing, section, splitting, triangle_at, without,
+  hollow_cube, numbers, repaired, reversing, section, solid_cube, splitting, triangle_at, without,
 }
 import ./shapes { Shape, box, cube, loft, loose, rectangle, square, together }
 
@@ -14,7 +14,7 @@ const hinge: [Vertex; 2] = [vec3(0.0, 0.0, 0.0), vec3(0.0, 0.0, 10.0)]
 // that lies in the plane x = 0.
 fn hinged_boxes(width: F64) -> List<(Shape, Int)> {
   first = box([-width, -width, 0.0], [0.0, 0.0, 10.0])
-  [(first, -width), (box_a(), 10.0)].map(
+  [(first, -width), (solid_cube(), 10.0)].map(
     ((shape, y)) => (shape, triangle_at(shape, [hinge[0], hinge[1], vec3(0.0, y, 0.0)]))
   )
 }

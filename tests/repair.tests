@@ -3,21 +3,23 @@
 import random
 import slicer { Gap, LimitError, MeshError, Repair, Report, slice, slice_at }
 import vectors { vec3 }
-import ./damage { box_a, hollow_cube, numbers, repaired, repeating, reversing, section, without }
+import ./damage {
+  hollow_cube, numbers, repaired, repeating, reversing, section, solid_cube, without,
+}
 import ./shapes { Shape, cube, loose, together, tube }
 
 test "a closed mesh gets an empty report and its usual layers, at any weld distance" {
-  var odd = together([box_a(), box_a(), cube(20.0, 30.0).inverted()])
+  var odd = together([solid_cube(), solid_cube(), cube(20.0, 30.0).inverted()])
   odd.triangles.extend([[0, 0, 6], [0, 1, 6], [6, 1, 0]])
 
-  shape = each(box_a(), odd, Shape {})
+  shape = each(solid_cube(), odd, Shape {})
   repair = repaired(shape, distance: 100.0)
   expect repair.report.is_empty()
   expect slice(repair.mesh, [5.0, 25.0]) == slice(shape.mesh(), [5.0, 25.0])
 }
 
 test "a distance or a limit that's negative or not finite is refused, and the error says which" {
-  shape = each(box_a(), without(box_a(), [0]))
+  shape = each(solid_cube(), without(solid_cube(), [0]))
   bad = each(-1.0, -1e-300, F64.infinity(), -F64.infinity(), F64.nan())
   expect Repair.new(shape.vertices, shape.triangles, bad, 50.0) fails LimitError.bad_weld_distance
   expect Repair.new(shape.vertices, shape.triangles, 0.01, bad) fails LimitError.bad_gap_limit
@@ -27,7 +29,7 @@ expect "{LimitError.bad_weld_distance}" == "the weld distance is negative or isn
 expect "{LimitError.bad_gap_limit}" == "the gap limit is negative or isn't a finite number"
 
 test "a bad mesh is refused at the same position as without a repair" {
-  var shape = box_a()
+  var shape = solid_cube()
   shape.triangles.push([0, 1, 8])
   expect Repair.new(shape.vertices, shape.triangles, 0.01, 50.0) fails MeshError.bad_triangle(12)
 
@@ -36,7 +38,7 @@ test "a bad mesh is refused at the same position as without a repair" {
 }
 
 test "a bad vertex is refused though it's unused, and then the distance before the limit" {
-  shape = box_a()
+  shape = solid_cube()
   vertices = shape.vertices + [vec3(2e100, 0.0, 0.0)]
   expect Shape { ..shape, vertices }.mesh() fails :bad_vertex(8)
   expect Repair.new(vertices, shape.triangles, -1.0, -1.0) fails MeshError.bad_vertex(8)
@@ -44,7 +46,7 @@ test "a bad vertex is refused though it's unused, and then the distance before t
 }
 
 test "a gap that's over the limit is left, with its vertices in order" {
-  repair = repaired(without(box_a(), [0]), limit: 49.0)
+  repair = repaired(without(solid_cube(), [0]), limit: 49.0)
   expect repair.report.gaps_left == [Gap { vertices: [0, 5, 1] }]
 
   layer = slice_at(repair.mesh, 5.0)
@@ -54,7 +56,7 @@ test "a gap that's over the limit is left, with its vertices in order" {
 type Corner = Int where 0 <= it < 12
 
 test "any tangle of triangles is repaired by the rules" (drawn: List<[Corner; 3]>) {
-  vertices = box_a().vertices + cube(0.0, 1.0).vertices[..4]
+  vertices = solid_cube().vertices + cube(0.0, 1.0).vertices[..4]
   triangles = drawn.map(([a, b, c]) => [Int(a), Int(b), Int(c)])
   _ = repaired(Shape { vertices, triangles }, each(0.0, 1.0), each(0.0, 1000.0))
 }
@@ -62,7 +64,7 @@ test "any tangle of triangles is repaired by the rules" (drawn: List<[Corner; 3]
 test "a tangle that's closed once its equal vertices are merged gets no other repair" (
   drawn: List<[Corner; 4]>,
 ) {
-  var shape = Shape { vertices: box_a().vertices + cube(1.0, 2.0).vertices }
+  var shape = Shape { vertices: solid_cube().vertices + cube(1.0, 2.0).vertices }
   for [a, b, c, d] in drawn {
     shape.triangles.extend([[a, c, b], [a, b, d], [b, c, d], [c, a, d]])
   }

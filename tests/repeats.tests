@@ -3,11 +3,11 @@
 import random
 import slicer { Report, Triangle, slice_at }
 import vectors { vec3 }
-import ./damage { box_a, numbers, repaired, repeating, section, stray, without }
+import ./damage { numbers, repaired, repeating, section, solid_cube, stray, without }
 import ./shapes { Shape, cube, loose, together }
 
 test "a triangle that's given again is dropped, whichever way it faces" {
-  repair = repaired(repeating(box_a(), [each(0..12)], each(false, true)))
+  repair = repaired(repeating(solid_cube(), [each(0..12)], each(false, true)))
   expect repair.report == Report { dropped: [12] }
   expect section(repair) == [(:outer, 100.0, none)]
 }
@@ -16,18 +16,18 @@ type Number = Int where 0 <= it < 12
 type Numbers = List<Number> where it.size <= 30
 
 test "all repeats on a lone body are dropped" (alike: Numbers, reversed: Numbers) {
-  shape = repeating(repeating(box_a(), alike.map(at => at)), reversed.map(at => at), true)
+  shape = repeating(repeating(solid_cube(), alike.map(at => at)), reversed.map(at => at), true)
   dropped = if shape.mesh().is_closed() { [] } else { numbers(12, shape.triangles.size) }
   expect repaired(shape).report == Report { dropped }
 }
 
 test "all repeats are dropped, though every triangle has some and the first has the most" {
-  shape = repeating(repeating(box_a(), numbers(0, 12)), [0, 0, 0])
+  shape = repeating(repeating(solid_cube(), numbers(0, 12)), [0, 0, 0])
   expect repaired(shape).report == Report { dropped: numbers(12, 27) }
 }
 
 test "a body or a sheet that's given twice is dropped, unless the mesh is closed" {
-  once = each(box_a(), without(box_a(), [0]), without(box_a(), numbers(1, 12)))
+  once = each(solid_cube(), without(solid_cube(), [0]), without(solid_cube(), numbers(1, 12)))
   count = once.triangles.size
   twice = repeating(once, numbers(0, count), is_reversed: count < 12 or each(false, true))
   expect repaired(loose(twice)).report.dropped.is_empty()
@@ -35,34 +35,38 @@ test "a body or a sheet that's given twice is dropped, unless the mesh is closed
 }
 
 test "loose triangles that are each given both ways are only welded, and have no solid" {
-  repair = repaired(loose(repeating(box_a(), numbers(0, 12), is_reversed: true)), limit: 150.0)
+  repair = repaired(loose(repeating(solid_cube(), numbers(0, 12), is_reversed: true)), limit: 150.0)
   expect repair.report == Report { welded: repair.report.welded }
   expect section(repair) == [(:outer, 100.0, none), (:hole, 100.0, 0)]
   expect slice_at(repair.mesh, 5.0).area() == 0.0
 }
 
 test "loose triangles that are each given twice the same way are only welded, and are two bodies" {
-  repair = repaired(loose(repeating(box_a(), numbers(0, 12))), limit: 150.0)
+  repair = repaired(loose(repeating(solid_cube(), numbers(0, 12))), limit: 150.0)
   expect repair.report == Report { welded: repair.report.welded }
   expect section(repair) == [(:outer, 100.0, none), (:outer, 100.0, none)]
 }
 
 test "a body that fills a cavity keeps its wall, whatever is missing from the body around it" {
   plug = each(cube(2.0, 8.0), cube(2.0, 8.0).inverted())
-  shape = together([without(box_a(), [each(0..12)]), cube(2.0, 8.0).inverted(), plug])
+  shape = together([without(solid_cube(), [each(0..12)]), cube(2.0, 8.0).inverted(), plug])
   expect repaired(loose(shape)).report.dropped.is_empty()
 }
 
 test "a body that's given twice in a cavity is dropped" {
-  shape =
-    together([without(box_a(), [0]), cube(1.0, 9.0).inverted(), cube(2.0, 8.0), cube(2.0, 8.0)])
+  shape = together([
+    without(solid_cube(), [0]),
+    cube(1.0, 9.0).inverted(),
+    cube(2.0, 8.0),
+    cube(2.0, 8.0),
+  ])
   expect repaired(shape).report.dropped == numbers(35, 47)
 }
 
 // Triangles 6 and 7 of each are the wall at x = 0.
 fn twins(is_mirrored: Bool) -> Shape {
-  image = box_a().mirrored()
-  together([box_a(), if is_mirrored { image } else { image.inverted() }]).welded()
+  image = solid_cube().mirrored()
+  together([solid_cube(), if is_mirrored { image } else { image.inverted() }]).welded()
 }
 
 fn off_the_wall() -> List<Int> { numbers(0, 24).filter(at => at % 12 != 6 and at % 12 != 7) }
@@ -95,8 +99,8 @@ test "bodies that touch keep their wall, though one or both are given twice" {
 }
 
 test "a body that's given twice is dropped, though it shares edges with another" {
-  other = box_a().moved(10.0, each(0.0, 10.0), 0.0)
-  shape = together([without(box_a(), [6]), other, other]).welded()
+  other = solid_cube().moved(10.0, each(0.0, 10.0), 0.0)
+  shape = together([without(solid_cube(), [6]), other, other]).welded()
   expect repaired(shape).report.dropped == numbers(23, 35)
 }
 
@@ -105,14 +109,17 @@ test "a body keeps its walls, though it shares them all" {
   around = (mirrors[..] + mirrors.map(at => vec3(10.0, 10.0, 10.0) - at)).map(middle => {
     way = (middle - vec3(5.0, 5.0, 5.0)).scale(0.2)
     Shape {
-      ..box_a(),
-      vertices: box_a().vertices.map(v => v + way.scale(2.0 * (middle - v).dot(way))),
+      ..solid_cube(),
+      vertices: solid_cube().vertices.map(v => v + way.scale(2.0 * (middle - v).dot(way))),
     }
   })
 
-  whole = together([box_a()] + around).welded()
+  whole = together([solid_cube()] + around).welded()
   missing = each(12..84)
-  if box_a().triangles.any(corners => same_vertices(corners, whole.triangles[missing])) { return }
+  if solid_cube().triangles.any(corners => same_vertices(corners, whole.triangles[missing])) {
+    return
+  }
+
   expect repaired(without(whole, [missing])).report.dropped.is_empty()
 }
 
@@ -125,8 +132,8 @@ fn block(edit rng: random.Rng) -> Shape {
   for at in 0..27 {
     cell = vec3(F64(at % 3), F64(at / 3 % 3), F64(at / 9))
     odd = cell.map(place => place % 2.0)
-    vertices = box_a().vertices.map(v => (v - odd.scale(10.0)).abs() + cell.scale(10.0))
-    shape = Shape { ..box_a(), vertices }
+    vertices = solid_cube().vertices.map(v => (v - odd.scale(10.0)).abs() + cell.scale(10.0))
+    shape = Shape { ..solid_cube(), vertices }
     if at == 0 or rng.float() < share {
       boxes.push(if rng.below(2) == 0 { shape } else { shape.inverted() })
     }

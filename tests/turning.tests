@@ -2,12 +2,14 @@
 
 import slicer { Report, slice_at }
 import vectors { vec3 }
-import ./damage { box_a, hollow_cube, numbers, repaired, repeating, reversing, section, without }
+import ./damage {
+  hollow_cube, numbers, repaired, repeating, reversing, section, solid_cube, without,
+}
 import ./shapes { Shape, box, box_top, together }
 
 test "one reversed triangle is turned, even the first" {
   at = each(0..12)
-  repair = repaired(reversing(box_a(), [at]))
+  repair = repaired(reversing(solid_cube(), [at]))
   expect repair.report == Report { turned: [at] }
   expect section(repair) == [(:outer, 100.0, none)]
 }
@@ -20,7 +22,7 @@ test "the facing with more area wins, though it has fewer triangles" {
 
 test "a tie goes to the earliest triangle, and a body that's then inside out is solid" {
   half = each([0, 1, 2, 3, 4, 5], [6, 7, 8, 9, 10, 11])
-  repair = repaired(reversing(box_a(), half).rotated(F64(each(0..30))))
+  repair = repaired(reversing(solid_cube(), half).rotated(F64(each(0..30))))
   expect repair.report == Report { turned: numbers(6, 12) }
   expect section(repair) == [(:outer, 100.0, none)]
 }
@@ -44,22 +46,22 @@ test "a cavity is made solid if most of its surface, or of the body's outside, i
 }
 
 test "a reversed triangle is kept and turned, though its repeat faces the right way" {
-  shape = repeating(reversing(box_a(), [4]), [4], is_reversed: true)
+  shape = repeating(reversing(solid_cube(), [4]), [4], is_reversed: true)
   expect repaired(shape).report == Report { dropped: [12], turned: [4] }
 }
 
 test "a body isn't turned to face like a mirrored one that it touches" {
-  twins = together([box_a(), box_a().mirrored()]).welded()
+  twins = together([solid_cube(), solid_cube().mirrored()]).welded()
   expect repaired(reversing(twins, [2])).report == Report { turned: [2] }
 
   // Without their tops, the two sides of their wall have its top edge to themselves.
-  cup = without(box_a(), box_top)
+  cup = without(solid_cube(), box_top)
   expect repaired(together([cup, cup.mirrored()]).welded()).report.turned.is_empty()
 }
 
 test "a one-sided surface is left as it faces" {
   strip = Shape {
-    vertices: box_a().vertices,
+    vertices: solid_cube().vertices,
     triangles: [[0, 1, 2], [1, 2, 5], [2, 5, 7], [5, 7, 0], [7, 0, 1]],
   }
 

@@ -3,7 +3,7 @@
 import random
 import slicer { Report, Vertex, Weld, slice_at }
 import vectors { vec3 }
-import ./damage { box_a, open_edges, repaired, section, tall_tube }
+import ./damage { open_edges, repaired, section, solid_cube, tall_tube }
 import ./shapes { Shape, box, loose, shaken, together }
 
 fn loose_tube() -> Shape { loose(tall_tube(64)) }
@@ -58,12 +58,12 @@ test "distances at the ends of the range of floats weld just what's in reach" {
 
 test "a plate that's thinner than the weld distance is closed by its equal vertices alone" {
   plate = box([20.0, 0.0, 0.0], [30.0, 0.001, 10.0])
-  expect section(repaired(loose(together([box_a(), plate]))))
+  expect section(repaired(loose(together([solid_cube(), plate]))))
     == [(:outer, 100.0, none), (:outer, 0.01, none)]
 }
 
 test "a triangle that welding flattens is dropped, and the others keep their numbers" {
-  var shape = box_a()
+  var shape = solid_cube()
   shape.vertices.push(vec3(0.0, 0.0, each(0.0, -0.0, 0.001)))
   shape.triangles.insert(0, [0, 8, 1])
   shape.triangles[1] = [8, 1, 5]
@@ -73,7 +73,7 @@ test "a triangle that welding flattens is dropped, and the others keep their num
   expect slice_at(repair.mesh, 5.0).loops[0].triangles.sorted() == [1, 2, 3, 4, 5, 6, 7, 8]
 }
 
-// Follows the ticket's words, with no grid.
+// Follows the rule in README.md, with no grid.
 fn model_welds(shape: Shape, distance: F64) -> List<Weld> {
   var used = shape.triangles.flat_map(corners => corners).sorted()
   used.dedup()
