@@ -1,4 +1,4 @@
-// Closed meshes in which some of the bodies are inside out.
+// Meshes in which some or all of the bodies are inside out.
 
 import random { Rng }
 import slicer { Axis, slice, slice_at }
@@ -47,6 +47,63 @@ test "one stray triangle stops a body that's inside out from being turned, even 
   repair = repaired(together([bodies, stray()]), limit: 150.0)
   expect repair.report.gaps_left.size == 1
   expect section(repair) == [(:outer, 100.0, none), (:hole, 100.0, none)]
+}
+
+test "a closed mesh that's inside out gives the same solid" {
+  shift = each(0.0, -1e9, 1e9)
+  hollow = together([cube(0.0, 4.0), cube(1.0, 2.0).inverted()]).moved(shift, shift, shift)
+  level = shift + each(1.5, 2.0)
+  expect slice_at(hollow.inverted().mesh(), level) == slice_at(hollow.mesh(), level)
+}
+
+test "a mesh with a gap is taken as it faces" {
+  var shape = together([cube(0.0, 4.0), cube(1.0, 2.0).inverted()])
+  _ = shape.triangles.remove(0)
+
+  layer = slice_at(shape.mesh(), 1.5)
+  expect layer.loops.map(outline => (outline.kind, outline.parent)) == [(:hole, none)]
+  expect layer.open_chains.size == 1
+}
+
+test "a solid that's inside out is turned, though its volume underflows" {
+  layer = slice_at(cube(0.0, 1e-120).inverted().mesh(), 1e-120)
+  expect layer.loops.map(outline => outline.kind) == [:outer]
+}
+
+test "each body faces outward, though each one's volume underflows" {
+  // The reversed one's volume is the least float, and each other's is an eighth of that.
+  width = 1.0.ldexp(-358)
+  solids = List.filled_by(9, at => cube(0.0, width / 2.0).moved(F64(at + 2) * width, 0.0, 0.0))
+  layer = slice_at(together(solids + [cube(0.0, width).inverted()]).mesh(), width / 2.0)
+  expect layer.loops.count(outline => outline.kind is :outer) == 10
+}
+
+test "a hollow solid faces outward, though rounding hides its volume" (seed: u32) {
+  // The cavity is the solid itself, with one vertex moved inward by the least step that there is.
+  solid = revolve([(0.3, 0.1), (1.7, 0.2), (0.9, 1.3)], 7).moved(0.1, 0.2, 0.3)
+  var cavity = solid.inverted()
+  cavity.vertices[7].x = cavity.vertices[7].x.nextafter(0.0)
+
+  // Triangle 14 is on the solid's outer wall.
+  hollow = together([solid, cavity])
+  var shape = each(hollow, hollow.inverted()).shuffled(seed)
+  loops = slice_at(shape.mesh(), 1.0).loops
+  wall = shape.triangles.find_where(corners => corners.sorted() == hollow.triangles[14].sorted())
+  expect loops.filter(outline => outline.triangles.has(wall else -1)).map(outline => outline.kind)
+    == [:outer]
+}
+
+test "a body that's inside out beside a larger one is turned" {
+  layer =
+    slice_at(together([cube(0.0, 4.0), cube(1.0, 2.0).moved(9.0, 0.0, 0.0).inverted()]).mesh(), 1.5)
+  expect layer.loops.map(outline => (outline.kind, outline.parent))
+    == [(:outer, none), (:outer, none)]
+}
+
+test "a body that's inside out is turned, though the mesh has no volume" {
+  (solid, reversed) = (cube(0.0, 1.0), cube(0.0, 1.0).moved(2.0, 0.0, 0.0).inverted())
+  expect slice_at(together([solid, reversed]).mesh(), 0.5).loops.map(outline => outline.kind)
+    == [:outer, :outer]
 }
 
 // The outside of a body, or a cavity. `parent` is the position of the part that it's in.
