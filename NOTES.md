@@ -18,28 +18,28 @@
 ## Other rules
 - A triangle that the plane cuts in a single point adds no side, so it isn't among the source triangles, and no point comes twice in a row. An open chain may then be just one point.
 - An open chain has the solid on its left in the layer's coordinates, as a loop does, along every axis.
-- A triangle that names a vertex twice is ignored.
+- A triangle that names a vertex twice is ignored, and is dropped by the repair of any mesh that isn't closed.
 - A one-sided wall inside a body is a gap, and the open chain may take part of the body's outline with it.
-- A peak or a ridge that the plane only touches is a contact, and not a loop. Any closed cut is a contact if rounding could account for its area, which is when its average width is under about 1e-14 of its coordinates, or its area is under about 1e-308. So is a self-crossing cut whose lobes cancel.
+- Any closed cut is a contact if rounding could account for its area, which is when its average width is under about 1e-14 of its coordinates, or its area is under about 1e-308. So is a self-crossing cut whose lobes cancel.
 - A ridge that's on the plane and joins a loop is part of that loop, as a spike with no width. A ridge that forms a circle gives an outer loop and a hole that coincide.
-- Loops are ordered by their leftmost points, except that one that reaches further left than its parent waits, and comes after it.
+- The order of loops goes by their leftmost points. If one reaches further left than its parent, the parent keeps its place, and the child waits.
 - Bodies that touch along an edge or a wall keep their own loops, even if they share vertices or face different ways. But those that share an edge may be joined there if they overlap, even by rounding, as two rotated cubes with a common wall do. They also may if a triangle on that edge has no area but for rounding, or has none and lies between two shared edges. A cavity that touches its wall may be joined to a body outside that wall, if the two share an edge.
 - A body that exactly fills a hole has that hole as its parent. Where there's no solid around them, the same two loops are a wall with no thickness, and the outer loop is the parent. In a layer that has open chains, they're always read as a plug.
-- Bodies that overlap aren't merged, so their loops cross, and `area()` counts the overlap twice. That leaves two flaws. If the sealed cavities of two bodies cross, and both are inside both bodies, one body gets both holes and the other covers them. And bodies that share vertices may come back as one loop, with the right area, as above.
 - *Most* of a hole means of its area, so a hole that pokes through its wall keeps its parent. Near a half, either answer will do. *All* of an island is to within rounding.
 - Where bodies overlap, several outer loops may hold most of a hole. It goes to one that doesn't already have a hole around it: the one that its walls are joined to, as a bore's are, or else the innermost. But a loop that has only part of the hole loses to one that has all of it, unless that one surrounds both.
 - An outer loop that's smaller than a hole is its parent only if there's no other solid for the hole to be in. In a mesh with a gap, it also has to reach out of the hole, or it's an island.
-- Within solid, facing decides what's a hole, so a body that's buried in another is solid. A surface is a cavity if it lies in the solid of bodies that face the other way, and that each enclose at least as much as it does. That's judged by samples, which can mislead if it's only partly in solid. Any other surface of a closed mesh is turned if its volume is negative, by however little.
-- So of two cavities of one body, one that's mostly inside the other is a mirrored body, and is turned. So is the second of two that coincide.
-- A hole whose wall has a gap goes to a body further out that holds it, even if it's in that body's cavity. If there's none, it has no parent.
-- Coordinates are limited to ±1e100, even in unused vertices, so that no area or volume overflows.
-- A repair checks the mesh first, then the weld distance, and then the gap limit, even if the mesh is closed.
-- In a weld, 0 and -0 are equal. If the earliest of some equal vertices then joins another, they're all reported as joining that one.
-- A triangle that's given with a vertex twice is dropped by the repair of any mesh that isn't closed.
-- When triangles are turned to face alike, areas that differ by under 1e-12 of their sum are a tie.
+- A body that's buried in another, and faces the same way, is solid. A surface is a cavity if it lies in the solid of bodies that face the other way, and that each enclose at least as much as it does. Any other surface of a closed mesh is turned if its volume is negative, by however little. So of two cavities of one body, one that's mostly inside the other is a mirrored body, and is turned. So is the second of two that coincide.
+- Whether a surface lies in solid goes by samples of its area, at up to 64 points. Each is moved inward by the surface's volume over its area, so that a wall that only touches doesn't count.
+- A vertex is checked even if no triangle uses it. A repair checks the mesh first, then the weld distance, and then the gap limit, even if the mesh is closed.
+- In a weld, equal vertices become the earliest of them, and 0 and -0 are equal. Then each that's on an open edge joins the nearest earlier such vertex that hasn't moved, if that's in reach. If the earliest of some equal vertices then joins another, they're all reported as joining that one.
+- A repeat has the same vertices as an earlier triangle, which is the one that's kept. A shared wall is told from a repeat by the edges around it, since a whole mesh has an even number of triangles on each. Damage to the wall itself gets no special care: copies after two are dropped, a reversed triangle may stay so, and a gap is filled like any other.
+- Triangles are turned to face alike if they're joined across edges that only two share. Areas that differ by under 1e-12 of their sum are a tie, which the earliest triangle's facing wins.
 - A gap passes through no vertex twice. If it borders several pieces, their areas are added up, and so are those around all the rings of one face.
+- Gaps that meet at several vertices can be traced around the holes between the triangles there, or along each body's own rim. The way that's used leaves fewer edges around loose sheets, or else needs fewer new triangles, or else less area.
+- A gap that isn't flat has its corners cut off, shortest cut first. That's done once avoiding corners that are concave as seen from its broadest side, and once taking any, and the cover with less area is used.
 - A triangle that hangs on by one corner or none is a loose sheet, so the gap around it is judged and covered as if it weren't there. But if it lies in a flat gap and faces as the missing face did, it's a hole in that face, and is kept as part of it. A loose triangle has no holes of its own.
+- A gap that lies in a flat gap's plane, inside it, and runs the other way, is a *hole* in the same missing face, and a gap inside that hole is a face of its own. This holds at any slant, and for coordinates that were rounded to 32 bits. The face is one fill, and the limits go by the area between its rings. If that's too large, every ring is left as a gap.
 - A gap is flat, and another is in its plane, to within a millionth of their coordinates, or a hundredth of its size if that's less. A hole may touch the side of its face, or another hole, but it has to be smaller than the face. A gap that's so thin that rounding could have turned it over has no holes.
 - Where missing faces overlap, a hole goes to the one that's on its own piece, or else to the smallest.
-- An edge with two triangles doesn't join them in a repair if it lies along another edge, to within the weld distance, or runs across a gap with a body on each side. A *body* is a piece that could be closed with under half its own area.
-- A gap is parted at such an edge if its parts are flat, and don't face each other within about 14°. Parts that are both left are reported as one gap.
+- An edge with two triangles is a *hinge*, and doesn't join them in a repair, if it lies along another edge, to within the weld distance, or runs across a gap with a body on each side. A *body* is a piece that could be closed with under half its own area.
+- A gap is parted at a hinge if its parts are flat, and don't face each other within about 14°. Parts that are both left are reported as one gap.

@@ -73,7 +73,7 @@ test "a triangle that welding flattens is dropped, and the others keep their num
   expect slice_at(repair.mesh, 5.0).loops[0].triangles.sorted() == [1, 2, 3, 4, 5, 6, 7, 8]
 }
 
-// Follows the rule in README.md, with no grid.
+// Follows the rule in NOTES.md, with no grid.
 fn model_welds(shape: Shape, distance: F64) -> List<Weld> {
   var used = shape.triangles.flat_map(corners => corners).sorted()
   used.dedup()
