@@ -1,5 +1,8 @@
 # Notes
 
+## Open questions
+- Should a fill's `gap` and one of its `holes` be reported as one ring if they were parted at a hinge? Today both list that edge, though it isn't open, as when a tube has lost all but three triangles of its top. The new triangles and their area are right either way.
+
 ## Rules that must always hold
 1. A closed, consistently oriented mesh never gives an open chain, at any level along any axis.
 2. A vertex exactly on a plane counts as above it, so a flat face never gives a doubled outline. *Above* means at a greater coordinate along the axis.
@@ -42,4 +45,4 @@
 - A gap is flat, and another is in its plane, to within a millionth of their coordinates, or a hundredth of its size if that's less. A hole may touch the side of its face, or another hole, but it has to be smaller than the face. A gap that's so thin that rounding could have turned it over has no holes.
 - Where missing faces overlap, a hole goes to the one that's on its own piece, or else to the smallest.
 - An edge with two triangles is a *hinge*, and doesn't join them in a repair, if it lies along another edge, to within the weld distance, or runs across a gap with a body on each side. A *body* is a piece that could be closed with under half its own area.
-- A gap is parted at a hinge if its parts are flat, and don't face each other within about 14°. Parts that are both left are reported as one gap.
+- A gap is parted at a hinge if its parts are flat, and their areas don't cancel to under an eighth of their sum, as those of two equal parts do if they face each other within about 14°. Parts that are both left are reported as one gap.

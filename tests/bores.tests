@@ -179,6 +179,20 @@ test "a missing face is covered just where it was, whatever its shape and slant"
 }
 
 test "whatever is left of a tube's top is kept, and only the rest is covered" (seed: u32) {
+  expect_rest_of_top_is_covered(seed)
+}
+
+test "the rest of a tube's top is covered, though what's left meets the wall at a hinge" {
+  expect_rest_of_top_is_covered(25672)
+
+  // That seed leaves these three triangles. The hinge runs from vertex 30 to 31.
+  shape = without(tall_tube(12), numbers(48, 72).filter(at => not [60, 61, 63].has(at)))
+  repair = repaired(shape, limit: 250.0)
+  expect fills(repair) == [(200.0, 2, 21)] and repair.mesh.is_closed()
+  expect repair.report.filled[0].holes[0].vertices[..2] == [30, 31]
+}
+
+fn expect_rest_of_top_is_covered(seed: u32) {
   var rng = random.new(seed)
   share = rng.float()
   missing = numbers(48, 72).filter(_ => rng.float() < share.sqrt())

@@ -59,7 +59,7 @@ pub fn repaired(shape: Shape, distance: F64 = 0.01, limit: F64 = 50.0) -> Repair
 
   expect repair.report.gaps_left.map(gap => gap.vertices).is_sorted()
   expect repair.report.gaps_left.is_empty() == repair.mesh.is_closed()
-  expect_gaps_are_the_open_edges(repair.report.gaps_left, repair.triangles())
+  expect edges_of(repair.report.gaps_left) == open_edges(repair.triangles())
   repair
 }
 
@@ -87,7 +87,7 @@ fn replayed(shape: Shape, repair: Repair) -> List<Triangle> {
 
     patch = fill.triangles.filter_map(number => repair.triangle(number))
     expect patch.all(corners => corners.all(corner => used.has(corner)))
-    expect_gaps_are_the_open_edges(rings, patch.map(([a, b, c]) => [a, c, b]))
+    expect border_of(rings, triangles) == open_edges(patch.map(([a, b, c]) => [a, c, b]))
     expect (area_of(shape, patch) - fill.area).abs() <= 1e-9 * fill.area
     triangles.extend(patch)
   }
@@ -119,7 +119,8 @@ pub fn open_edges(triangles: [Triangle]) -> Map<(Int, Int), Int> {
   surpluses
 }
 
-fn expect_gaps_are_the_open_edges(gaps: [Gap], triangles: [Triangle]) {
+// Counts how often some gaps run along each edge, and checks that each is a proper ring.
+fn edges_of(gaps: [Gap]) -> Map<(Int, Int), Int> {
   var listed = Map<(Int, Int), Int>()
   for Gap { vertices } in gaps {
     expect Set.of(vertices).size == vertices.size and vertices.min() == vertices[0]
@@ -128,7 +129,20 @@ fn expect_gaps_are_the_open_edges(gaps: [Gap], triangles: [Triangle]) {
     }
   }
 
-  expect listed == open_edges(triangles)
+  listed
+}
+
+// Returns the edges that a fill has to close. If two of its rings were parted at a hinge, they both
+// run along it, but its own two triangles already close it.
+fn border_of(rings: [Gap], triangles: [Triangle]) -> Map<(Int, Int), Int> {
+  var border = edges_of(rings)
+  hinges = border.keys().filter(((start, end)) => border.has((end, start)))
+  for (start, end) in hinges {
+    expect triangles.count(corners => corners.has(start) and corners.has(end)) == 2
+    expect border.swap_remove((start, end)) == 1
+  }
+
+  border
 }
 
 pub fn section(repair: Repair, level: F64 = 5.0, axis: Axis = :z) -> List<(LoopKind, F64, Int?)> {
